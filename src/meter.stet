@@ -1,0 +1,111 @@
+// Works out a machine's hours at a failure, from dated hour meter readings.
+import json { Json }
+import time { Date }
+
+pub type MeterTenths = Decimal(1)
+
+// The calendar has fewer hours than this, so no real meter is refused.
+pub type Hours = MeterTenths where 0 <= it <= 100_000_000
+
+pub data Reading is Json { date: Date, hours: Hours }
+
+// The hours that the readings allow, with both ends included.
+pub data Span is Json { at_least: MeterTenths, at_most: MeterTenths }
+
+pub type HoursAtFailure =
+  | no_readings
+  | conflicting(first: Reading, second: Reading)  // No working meter could have shown both.
+  | known(span: Span, estimate: MeterTenths)
+
+pub type Standing = within | over | unclear
+
+// Only the span decides. The estimate assumes steady use, which a harvest is anything but.
+pub fn Span.standing(self, limit: Hours) -> Standing {
+  if @at_most <= limit { :within } else if @at_least > limit { :over } else { :unclear }
+}
+
+// The readings may be in any order.
+pub fn hours_at_failure(readings: [Reading], failed_on: Date) -> HoursAtFailure {
+  in_order = readings.sorted_by(reading => (reading.date.day_number(), reading.hours))
+  if first_conflict(in_order) is some((first, second)) { return :conflicting(first, second) }
+
+  that_day = span_read_on(readings, failed_on)
+  floor = readings.max_by(reading => allowed_by(reading, failed_on, that_day).at_least)
+    else return :no_readings
+  ceiling = readings.min_by(reading => allowed_by(reading, failed_on, that_day).at_most)
+    else return :no_readings
+  span = Span {
+    at_least: allowed_by(floor, failed_on, that_day).at_least,
+    at_most: allowed_by(ceiling, failed_on, that_day).at_most,
+  }
+
+  // Each step from one reading to the next can be possible, though all of them together aren't.
+  if span.at_least > span.at_most {
+    return if floor.date < ceiling.date {
+      :conflicting(floor, ceiling)
+    } else {
+      :conflicting(ceiling, floor)
+    }
+  }
+
+  // Steady use can lead outside of what's possible, as to below zero before the first reading.
+  :known(span, at_steady_use(in_order, failed_on).clamp(span.at_least, span.at_most))
+}
+
+// The most that a meter can gain between two dates. Both days count, as readings have no time.
+fn most_gained(a: Date, b: Date) -> MeterTenths {
+  MeterTenths(24) * (time.days_between(a, b).abs() + 1)
+}
+
+fn first_conflict(in_order: [Reading]) -> (Reading, Reading)? {
+  for i in 1..in_order.size {
+    first = in_order[i - 1]
+    second = in_order[i]
+    gained = second.hours - first.hours
+    if gained < 0 or gained > most_gained(first.date, second.date) { return (first, second) }
+  }
+
+  none
+}
+
+fn span_read_on(readings: [Reading], date: Date) -> Span? {
+  that_day = readings.filter(reading => reading.date == date)
+  lowest = try that_day.min_by(reading => reading.hours)
+  highest = try that_day.max_by(reading => reading.hours)
+  Span { at_least: lowest.hours, at_most: highest.hours }
+}
+
+// What one reading says about the hours at the failure. Those from the day itself speak together,
+// since any of them could be the one that was taken at the failure.
+fn allowed_by(reading: Reading, failed_on: Date, that_day: Span?) -> Span {
+  if reading.date == failed_on and that_day is some(span) { return span }
+
+  gain = most_gained(reading.date, failed_on)
+  if reading.date < failed_on {
+    Span { at_least: reading.hours, at_most: reading.hours + gain }
+  } else {
+    Span { at_least: max(reading.hours - gain, 0), at_most: reading.hours }
+  }
+}
+
+// Follows the line through the readings on each side of the date. If they're all on one side, it
+// follows the line through the first and the last, which evens out the seasons.
+fn at_steady_use(in_order: [Reading], date: Date) -> MeterTenths {
+  require not in_order.is_empty()
+
+  later = in_order.count(reading => reading.date <= date)
+  (from, to) = if 0 < later < in_order.size {
+    (in_order[later - 1], in_order[later])
+  } else {
+    (in_order[0], in_order[in_order.size - 1])
+  }
+
+  days = time.days_between(from.date, to.date)
+  if days == 0 {
+    return if date < from.date { from.hours } else { to.hours }
+  }
+
+  gained = (to.hours - from.hours).mul_div(time.days_between(from.date, date), days, :half_up)
+    else panic("the largest reading, times all the days of the calendar, fits in an Int")
+  from.hours + gained
+}

@@ -1,0 +1,99 @@
+import ./samples { date }
+
+fn on(day: Str, hours: Hours) -> Reading { Reading { date: date(day), hours } }
+
+fn on_june_11(readings: [Reading]) -> HoursAtFailure {
+  hours_at_failure(readings, date("2025-06-11"))
+}
+
+fn between(at_least: Hours, at_most: Hours) -> Span { Span { at_least, at_most } }
+
+expect on_june_11([]) == :no_readings
+
+test "the estimate is on the line between the nearest readings, in whatever order they come" {
+  readings = [on("2025-07-11", 1100), on("2024-01-01", 10), on("2025-06-01", 1000)]
+  expect on_june_11(readings) == :known(between(1000, 1100), 1025)
+}
+
+test "readings on one side are bounded by 24 hours a day, and follow the average use" {
+  expect on_june_11([on("2025-05-22", 950), on("2025-06-01", 1000)])
+    == :known(between(1000, 1264), 1050)
+  expect on_june_11([on("2025-06-21", 1000), on("2025-07-01", 1050)])
+    == :known(between(736, 1000), 950)
+  expect on_june_11([on("2025-06-01", 1000)]) == :known(between(1000, 1264), 1000)
+}
+
+test "the estimate is never below zero" {
+  expect on_june_11([on("2025-08-01", 10), on("2025-08-02", 30)]) == :known(between(0, 10), 0)
+}
+
+test "readings on the day of the failure are the hours at the failure" {
+  expect on_june_11([on("2025-06-01", 900), on("2025-06-11", 1000), on("2025-07-01", 1200)])
+    == :known(between(1000, 1000), 1000)
+  expect on_june_11([on("2025-06-11", 1000.5), on("2025-06-11", 998)])
+    == :known(between(998, 1000.5), 1000.5)
+}
+
+test "a meter that goes back or outruns the clock is a conflict" {
+  first = on("2025-01-01", 2900)
+  for second in [on("2025-02-01", 40), on("2025-01-02", 2948.1), on("2025-01-01", 2924.1)] {
+    expect on_june_11([second, first]) == :conflicting(first, second)
+  }
+
+  expect on_june_11([first, on("2025-01-02", 2948)]) is :known(_, _)
+}
+
+test "steps that are each possible can conflict together" {
+  readings = [
+    on("2025-06-08", 0),
+    on("2025-06-09", 48),
+    on("2025-06-10", 96),
+    on("2025-06-11", 144),
+  ]
+  expect on_june_11(readings) == :conflicting(readings[0], readings[3])
+}
+
+test "the ends of the calendar don't overflow" {
+  readings = [on("0000-01-01", 0), on("0000-01-02", 48)]
+  expect hours_at_failure(readings, date("9999-12-31")) is :known(_, _)
+}
+
+test "the limit itself is within the limit" {
+  expect between(2900, 3000).standing(3000) == :within
+  expect between(3000, 3000.1).standing(3000) == :unclear
+  expect between(3000.1, 3200).standing(3000) == :over
+}
+
+type HoursInDay = Int where 0 <= it <= 24
+
+// A day's work, with what was run before and after the moment when the meter may have been read.
+data Workday { morning: HoursInDay, afternoon: HoursInDay, is_read: Bool }
+  where morning + afternoon <= 24
+
+test "a working meter never conflicts, and the span has the true hours" (
+  before: List<Workday>,
+  failure: Workday,
+  after: List<Workday>,
+) {
+  start = date("2025-01-01")
+  var readings = List<Reading>(), run = 0, true_hours = MeterTenths(0)
+  for index, day in before + [failure] + after {
+    run += day.morning
+    if index == before.size { true_hours = MeterTenths(run) }
+    today = start.plus_days(index) else panic("that's in the calendar")
+    if day.is_read {
+      readings.push(Reading { date: today, hours: MeterTenths(run) })
+    }
+
+    run += day.afternoon
+  }
+
+  failed_on = start.plus_days(before.size) else panic("that's in the calendar")
+  found = hours_at_failure(readings.reversed(), failed_on)
+  if found is :known(span, estimate) {
+    expect span.at_least <= true_hours <= span.at_most
+    expect span.at_least <= estimate <= span.at_most
+  } else {
+    expect found == :no_readings and readings.is_empty()
+  }
+}

@@ -24,8 +24,36 @@ pub fn Span.standing(self, limit: Hours) -> Standing {
   if @at_most <= limit { :within } else if @at_least > limit { :over } else { :unclear }
 }
 
+// Whether the meter could have shown these hours at the failure. It never runs backward, and gains
+// at most 24 hours on each day. If it was read on the day itself, the hours are among what was
+// read.
+pub spec fn could_have_shown(readings: [Reading], failed_on: Date, hours: MeterTenths) -> Bool {
+  that_day = readings.filter(reading => reading.date == failed_on)
+  is_as_read = that_day.any(low => low.hours <= hours) and that_day.any(high => high.hours >= hours)
+
+  hours >= 0 and every reading in readings {
+    days = time.days_between(reading.date, failed_on)
+    tenths = hours.units - reading.hours.units
+    if reading.date == failed_on {
+      is_as_read
+    } else if days > 0 {
+      0 <= tenths <= 240 * (days + 1)
+    } else {
+      0 <= -tenths <= 240 * (1 - days)
+    }
+  }
+}
+
 // The readings may be in any order.
 pub fn hours_at_failure(readings: [Reading], failed_on: Date) -> HoursAtFailure {
+  claim (result is :no_readings) == readings.is_empty()
+  claim if result is :known(span, estimate) { span.at_least <= estimate <= span.at_most }
+  claim if result is :known(span, _) {
+    every hours: MeterTenths {
+      (span.at_least <= hours <= span.at_most) == could_have_shown(readings, failed_on, hours)
+    }
+  }
+
   in_order = readings.sorted_by(reading => (reading.date.day_number(), reading.hours))
   if first_conflict(in_order) is some((first, second)) { return :conflicting(first, second) }
 
@@ -81,7 +109,7 @@ fn allowed_by(reading: Reading, failed_on: Date, that_day: Span?) -> Span {
   if reading.date == failed_on and that_day is some(span) { return span }
 
   gain = most_gained(reading.date, failed_on)
-  if reading.date < failed_on {
+  if time.days_between(reading.date, failed_on) > 0 {
     Span { at_least: reading.hours, at_most: reading.hours + gain }
   } else {
     Span { at_least: max(reading.hours - gain, 0), at_most: reading.hours }

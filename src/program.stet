@@ -1,0 +1,73 @@
+// The maker's program: which machines and parts it covers, and its limits.
+import json { Json }
+import time { Date }
+import ./meter { Hours }
+import ./money { Amount }
+
+pub type Name = Text where not it.is_blank(), "can't be blank"
+pub type Months = Int where it >= 0
+
+pub data Program is Json {
+  name: Name,
+  serials: List<SerialRange>,
+  hour_limit: Hours,
+  month_limit: Months? = none,  // Counted from the machine's first delivery.
+  cap: Amount? = none,          // The most that the maker pays for one failure, goodwill included.
+  parts: PartsLists,
+}
+
+// The serial numbers that are the prefix and then a number from first to last.
+pub data SerialRange is Json { prefix: Text = "", first: u64, last: u64 }
+  where first <= last, "first is above last"
+
+pub data PartsLists is Json {
+  covered: List<Name>,                // The parts whose failure the program is about.
+  resulting_damage: List<Name> = [],  // The parts that such a failure can ruin.
+  supplies: List<Name> = [],          // The oil, seals and fasteners that the repair uses up.
+  routine: List<Name> = [],           // The parts that are replaced in routine service.
+}
+
+pub type Listing = covered | resulting_damage | supplies | routine | unlisted
+
+// Finds the list that a part is on.
+pub type Catalog { listings: Map<Text, Listing> }
+
+pub data PartOnTwoLists { number: Text }
+
+// Serial, part and invoice numbers are read out over the phone, so their case, spaces and hyphens
+// mean nothing.
+pub fn number_key(number: Str) -> Text { number.upper_ascii().replace(" ", "").replace("-", "") }
+
+pub fn Program.covers_serial(self, serial: Str) -> Bool {
+  key = number_key(serial)
+  @serials.any(range => {
+    digits = key.strip_prefix(number_key(range.prefix)) else return false
+    digits.to_u64() is some(number) and range.first <= number <= range.last
+  })
+}
+
+// Returns the last day that's covered, or none if coverage doesn't end within the calendar.
+pub fn Program.last_day(self, delivered_on: Date) -> Date? {
+  delivered_on.plus_months(try @month_limit)
+}
+
+pub fn Catalog.new(lists: PartsLists) -> Catalog {
+  var catalog = Catalog { listings: Map() }
+  catalog.add(lists.covered, :covered)
+  catalog.add(lists.resulting_damage, :resulting_damage)
+  catalog.add(lists.supplies, :supplies)
+  catalog.add(lists.routine, :routine)
+  catalog
+}
+
+fn Catalog.add(edit self, numbers: [Name], listing: Listing) {
+  for number in numbers {
+    if @listings.get_or_insert(number_key(number), listing) != listing {
+      fail PartOnTwoLists { number }
+    }
+  }
+}
+
+pub fn Catalog.listing(self, number: Str) -> Listing {
+  @listings.get(number_key(number)) else :unlisted
+}

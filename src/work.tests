@@ -1,0 +1,75 @@
+import ./invoice { Part }
+import ./samples { gearbox_program, invoice_for, job }
+
+fn catalog() -> Catalog {
+  Catalog(gearbox_program().parts) catch _ { panic("the lists are apart") }
+}
+
+fn job_with(parts: Str, finding: Bool?) -> Job {
+  Job {
+    name: "Job",
+    parts: parts.words().map(number => Part { number, amount: 10 }),
+    labor: 100,
+    caused_by_failure: finding,
+  }
+}
+
+// Returns the category of each part of one job and then of its labor, or else what's needed.
+fn sorted_out(parts: Str, finding: Bool?) -> Text {
+  match separate(invoice_for([job_with(parts, finding)]), catalog()) {
+    :separated(lines) => lines.map(line => line.category.name).join(" ")
+    :needs([:dealer_finding("71", "Job")]) => "needs a finding"
+    :needs([:itemized_job("71", "Job")]) => "needs a split"
+    :needs(needed) => "{needed}"
+  }
+}
+
+test sorted_out {
+  "GEARBOX OIL", none    => "covered covered covered"
+  "GEARBOX", true        => "covered covered"
+  "GEARBOX TIRE", none   => "covered other covered"
+  "GEARBOX", false       => "other other"
+  "GEARBOX FILTER", none => "needs a split"
+  "GEARBOX PUMP", none   => "needs a finding"
+  "GEARBOX PUMP", true   => "covered resulting_damage covered"
+  "GEARBOX PUMP", false  => "needs a split"
+  "PUMP OIL", true       => "resulting_damage resulting_damage resulting_damage"
+  "PUMP", none           => "needs a finding"
+  "PUMP", false          => "other other"
+  "PUMP FILTER", true    => "needs a split"
+  "FILTER OIL", none     => "routine routine routine"
+  "FILTER OIL", true     => "routine routine routine"
+  "OIL", none            => "routine routine"
+  "OIL", true            => "resulting_damage resulting_damage"
+  "TIRE", none           => "other other"
+  "TIRE", true           => "other other"
+  "", none               => "needs a finding"
+  "", true               => "resulting_damage"
+  "", false              => "other"
+}
+
+test "each charge becomes a line" {
+  expect separate(invoice_for([job("GEARBOX", 4000, labor: 600), job("FILTER", 50)]), catalog())
+    == :separated([
+      Line { description: "GEARBOX: part GEARBOX", category: :covered, amount: 4000 },
+      Line { description: "GEARBOX: labor", category: :covered, amount: 600 },
+      Line { description: "FILTER: part FILTER", category: :routine, amount: 50 },
+    ])
+}
+
+test "an invoice with only a total has to be itemized" {
+  expect separate(invoice_for([]), catalog()) == :needs([:itemized_invoice("71")])
+}
+
+fn may_be_covered(parts: Str, finding: Bool?) -> Bool {
+  may_have_covered_work(invoice_for([job_with(parts, finding)]), catalog())
+}
+
+test may_be_covered {
+  "GEARBOX", none        => true
+  "GEARBOX PUMP", none   => true
+  "GEARBOX FILTER", none => true
+  "GEARBOX", false       => false
+  "PUMP", true           => false
+  "PUMP", none           => false
+}

@@ -1,6 +1,6 @@
 // Separates an invoice's covered work and resulting damage from everything else on it.
 import ./evidence { Evidence }
-import ./invoice { Invoice, Job }
+import ./invoice { HourHundredths, Invoice, Job, SharedLabor }
 import ./money { Amount }
 import ./program { Catalog, Listing }
 
@@ -32,6 +32,21 @@ pub fn separate(invoice: Invoice, catalog: Catalog) -> Separation {
     }
   }
 
+  var untimed = Set<Text>()
+  for shared in invoice.shared_labor {
+    served = invoice.jobs.filter(job => shared.jobs.is_empty() or shared.jobs.has(job.name))
+    if not may_be_on_both_sides(served, catalog) {
+      is_covered = served.all(job => is_reimbursed(job, catalog) == true)
+      category: Category = if is_covered { :covered } else { :other }
+      lines.push(Line { description: shared.name, category, amount: shared.amount })
+    } else if apportion(shared, served, catalog) is some(shares) {
+      lines.append(shares)
+    } else {
+      untimed.extend(served.filter(job => job.hours is none).map(job => job.name))
+    }
+  }
+
+  for name in untimed { needed.push(:job_hours(invoice.number, name)) }
   if needed.is_empty() { :separated(lines) } else { :needs(needed) }
 }
 
@@ -88,4 +103,45 @@ fn job_lines(job: Job, category: Category, catalog: Catalog) -> List<Line> {
   }
 
   lines
+}
+
+// Returns none until the job is decided.
+fn is_reimbursed(job: Job, catalog: Catalog) -> Bool? {
+  if job_status(job, catalog) is :decided(category) { category.is_reimbursed } else { none }
+}
+
+// An undecided job could fall on either side. Asking for hours now saves a second call to the
+// dealer.
+fn may_be_on_both_sides(jobs: [Job], catalog: Catalog) -> Bool {
+  jobs.size > 1
+    and jobs.any(job => is_reimbursed(job, catalog) != true)
+    and jobs.any(job => is_reimbursed(job, catalog) != false)
+}
+
+// Shares the labor between the reimbursed jobs and the rest, by the hours that the jobs take.
+// Returns none if a job's hours weren't given.
+fn apportion(shared: SharedLabor, served: [Job], catalog: Catalog) -> List<Line>? {
+  require not served.is_empty()
+
+  var covered_hours = HourHundredths(0), all_hours = HourHundredths(0)
+  for job in served {
+    hours = try job.hours
+    all_hours += hours
+    if is_reimbursed(job, catalog) == true { covered_hours += hours }
+  }
+
+  share = shared.amount.mul_div(covered_hours.units, all_hours.units, :half_up)
+    else panic("every job takes some time")
+  [
+    Line {
+      description: "{shared.name}: {covered_hours} of {all_hours} h",
+      category: :covered,
+      amount: share,
+    },
+    Line {
+      description: "{shared.name}: {all_hours - covered_hours} of {all_hours} h",
+      category: :other,
+      amount: shared.amount - share,
+    },
+  ]
 }

@@ -1,4 +1,4 @@
-import ./invoice { Part }
+import ./invoice { JobHours, Part }
 import ./samples { gearbox_program, invoice_for, job }
 
 fn catalog() -> Catalog {
@@ -72,4 +72,44 @@ test may_be_covered {
   "GEARBOX", false       => false
   "PUMP", true           => false
   "PUMP", none           => false
+}
+
+fn timed(part: Str, hours: JobHours?, finding: Bool? = none) -> Job {
+  Job { ..job(part, 0), hours, caused_by_failure: finding }
+}
+
+fn with_shared(jobs: [Job], amount: Amount, served: List<Text> = []) -> Separation {
+  shared = SharedLabor { name: "Split tractor", amount, jobs: served.map(name => name) }
+  separate(invoice_for(copy jobs, [shared]), catalog())
+}
+
+// Returns the parts of the shared labor that are reimbursed, and that aren't.
+fn shares(separation: Separation) -> (Amount, Amount) {
+  :separated(lines) = separation else panic("nothing more should be needed")
+  (
+    lines.filter(line => line.category.is_reimbursed).sum(line => line.amount),
+    lines.filter(line => not line.category.is_reimbursed).sum(line => line.amount),
+  )
+}
+
+test "shared labor is apportioned by the hours of the jobs that it served" {
+  jobs = [timed("GEARBOX", 9), timed("PUMP", 1, true), timed("CLUTCH", 5), timed("FILTER", 1)]
+  expect shares(with_shared(jobs, 1600)) == (1000, 600)
+  expect shares(with_shared(jobs, 1600, ["GEARBOX", "FILTER"])) == (1440, 160)
+  expect shares(with_shared(jobs, 100, ["GEARBOX", "PUMP", "CLUTCH"])) == (66.67, 33.33)
+  expect shares(with_shared(jobs, 0.01, ["PUMP", "FILTER", "FILTER"])) == (0.01, 0)
+}
+
+test "hours are needed only if the labor served both kinds of work" {
+  jobs = [timed("GEARBOX", 9), timed("PUMP", none, true), timed("CLUTCH", none), timed("OIL", 1)]
+  expect shares(with_shared(jobs, 500, ["GEARBOX", "PUMP"])) == (500, 0)
+  expect shares(with_shared(jobs, 500, ["CLUTCH", "OIL"])) == (0, 500)
+  expect with_shared(jobs, 500) == :needs([:job_hours("71", "PUMP"), :job_hours("71", "CLUTCH")])
+}
+
+test "the hours that an undecided job may need are asked for with its finding" {
+  jobs = [timed("GEARBOX", 9), timed("PUMP", none)]
+  finding: Evidence = :dealer_finding("71", "PUMP")
+  expect with_shared(jobs, 500) == :needs([finding, :job_hours("71", "PUMP")])
+  expect with_shared(jobs, 500, ["PUMP"]) == :needs([finding])
 }

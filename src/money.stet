@@ -2,3 +2,12 @@
 
 pub type Money = Decimal(2)
 pub type Amount = Money where it >= 0
+
+// Shares an amount in proportion to the parts of a whole that's at least as large. Spare cents go
+// to the shares that rounding took the most from.
+pub fn share_out(amount: Amount, parts: [Amount]) -> List<Money> {
+  require amount <= parts.sum()
+
+  if amount == 0 { return List.filled(parts.size, Money(0)) }
+  amount.split_by_weights(parts.map(part => part.units)) else panic("some part is above zero")
+}

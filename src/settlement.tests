@@ -1,0 +1,62 @@
+import ./samples { invoice_for, job, payment }
+
+// An invoice for 4,000 of covered work and 1,000 of routine service.
+fn mixed() -> Invoice { invoice_for([job("GEARBOX", 4000), job("FILTER", 1000)]) }
+
+fn bill(invoice: Invoice) -> Bill {
+  Bill(invoice, invoice.jobs.map(each => Line {
+    description: each.name,
+    category: if each.name == "GEARBOX" { :covered } else { :routine },
+    amount: each.charges(),
+  }))
+}
+
+fn paid_by(take payments: List<Payment>) -> Invoice { Invoice { ..mixed(), payments } }
+
+fn owed(invoices: [Invoice], goodwill: [Goodwill] = [], cap: Amount? = none) -> Text {
+  settlement = settle(invoices.map(invoice => bill(invoice)), goodwill, cap)
+  settlement.reimbursements.map(each => "{each.payer} {each.owed}").join(", ")
+}
+
+test "the payer gets the covered work, with its part of the tax and the discount" {
+  expect owed([mixed()]) == "Ann 4000.00"
+  taxed = Invoice { ..paid_by([payment("Ann", 5400)]), tax: 400, total: 5400 }
+  expect owed([taxed]) == "Ann 4320.00"
+  discounted = Invoice { ..paid_by([payment("Ann", 4500)]), discount: 500, total: 4500 }
+  expect owed([discounted]) == "Ann 3600.00"
+  expect owed([invoice_for([job("GEARBOX", 0)])]) == "Ann 0.00"
+}
+
+test "payers share an invoice by what they paid, to the cent" {
+  expect owed([paid_by([payment("Ann", 500), payment("Mutual", 4000), payment("Ann", 500)])])
+    == "Ann 800.00, Mutual 3200.00"
+  thirds = paid_by([payment("Ann", 1000), payment("Bo", 1000), payment("Cy", 1000)])
+  expect owed([Invoice { ..thirds, discount: 2000, total: 3000 }], cap: 100)
+    == "Ann 33.34, Bo 33.33, Cy 33.33"
+}
+
+test "an unpaid balance isn't reimbursed, and takes its part of the cap" {
+  expect owed([paid_by([payment("Ann", 2500)])]) == "Ann 2000.00"
+  expect owed([paid_by([payment("Ann", 2500)])], cap: 1000) == "Ann 500.00"
+}
+
+test "paying for routine service earns nothing from another's repair" {
+  service = Invoice { ..invoice_for([job("FILTER", 900)]), payments: [payment("Bo", 900)] }
+  expect owed([mixed(), service]) == "Ann 4000.00, Bo 0.00"
+}
+
+test "goodwill comes off its own payer's share, and isn't asked back" {
+  halves = paid_by([payment("Ann", 2500), payment("Bo", 2500)])
+  first = Goodwill { payer: "Ann", amount: 1500 }
+  expect owed([halves], [first]) == "Ann 500.00, Bo 2000.00"
+  expect owed([halves], [first, first]) == "Ann 0.00, Bo 2000.00"
+  expect owed([mixed()], [first], cap: 3000) == "Ann 1500.00"
+}
+
+test "a goodwill credit comes off the covered work alone, and counts toward the cap" {
+  credited = Invoice { ..paid_by([payment("Ann", 2000)]), goodwill_credit: 3000, total: 2000 }
+  expect owed([credited]) == "Ann 1000.00"
+  expect owed([credited], cap: 3500) == "Ann 500.00"
+  expect owed([credited, paid_by([payment("Bo", 5000)])], cap: 3500) == "Ann 100.00, Bo 400.00"
+  expect owed([credited, paid_by([payment("Bo", 5000)])], cap: 2000) == "Ann 0.00, Bo 0.00"
+}

@@ -1,6 +1,8 @@
 // Helpers and sample data that the tests share.
 import time { Date }
+import ./filing { Claim }
 import ./invoice { Invoice, Job, Part, Payment, SharedLabor }
+import ./meter { Reading }
 import ./money { Amount }
 import ./program { PartsLists, Program, SerialRange }
 
@@ -43,4 +45,15 @@ pub fn invoice_for(take jobs: List<Job>, take shared_labor: List<SharedLabor> = 
   invoice.total = invoice.charges()
   invoice.payments = [payment("Ann", invoice.total)]
   invoice
+}
+
+// A claim with nothing missing, for 4,000 of covered work that Ann paid for at 2,000 hours.
+pub fn complete_claim() -> Claim {
+  Claim {
+    serial: "GX1500",
+    delivered_on: date("2021-04-01"),
+    failed_on: date("2025-06-11"),
+    readings: [Reading { date: date("2025-06-11"), hours: 2000 }],
+    invoices: [invoice_for([job("GEARBOX", 3400, labor: 600), job("FILTER", 1000)])],
+  }
 }

@@ -1,0 +1,94 @@
+// A claim as the hotline entered it, and the checks for entries that contradict each other.
+import json { Json }
+import time { Date }
+import unicode
+import ./invoice { Invoice, InvoiceMistake }
+import ./meter { Reading }
+import ./money { Amount }
+import ./program { Name, number_key }
+import ./settlement { Goodwill }
+
+// One failure of one machine. It names no owner, since only who paid matters. Whatever the caller
+// doesn't have yet may be left out.
+pub data Claim is Json {
+  serial: Name? = none,
+  delivered_on: Date? = none,  // To the machine's first owner.
+  failed_on: Date? = none,
+  readings: List<Reading> = [],
+  invoices: List<Invoice> = [],
+  goodwill: List<Goodwill> = [],
+}
+
+pub type Mistake =
+  | too_much_money
+  | failed_before_delivery
+  | invoiced_before_failure(invoice: Text)
+  | repeated_invoice(invoice: Text)
+  | in_invoice(invoice: Text, mistake: InvoiceMistake)
+  | two_spellings(first: Text, second: Text)
+
+pub Mistake is Shown {
+  fn text(self) -> Text {
+    match self {
+      :too_much_money => "the amounts are too large to add up"
+      :failed_before_delivery => "the failure is dated before the delivery"
+      :invoiced_before_failure(invoice) => "invoice {invoice} is dated before the failure"
+      :repeated_invoice(invoice) => "invoice {invoice} was entered twice"
+      :in_invoice(invoice, mistake) => "invoice {invoice}: {mistake}"
+      :two_spellings(first, second) => "one payer is spelled both \"{first}\" and \"{second}\""
+    }
+  }
+}
+
+pub fn Claim.mistake(self) -> Mistake? {
+  // This comes first, since it's what keeps every later sum from overflowing.
+  if @all_cents() > Int.max_value() { return :too_much_money }
+
+  if @failed_on is some(failed) and @delivered_on is some(delivered) and failed < delivered {
+    return :failed_before_delivery
+  }
+
+  var seen = Set<(Text, Text)>()
+  for invoice in @invoices {
+    number = invoice.number
+    if invoice.mistake() is some(mistake) { return :in_invoice(number, mistake) }
+    if @failed_on is some(failed) and invoice.date < failed {
+      return :invoiced_before_failure(number)
+    }
+
+    if not seen.add((name_key(invoice.dealer), number_key(number))) {
+      return :repeated_invoice(number)
+    }
+  }
+
+  // If these counted as two payers, one's goodwill wouldn't come off the other's share.
+  var spellings = Map<Text, Text>()
+  for payer in @payers() + @goodwill.map(earlier => earlier.payer) {
+    first = spellings.get_or_insert(name_key(payer), payer)
+    if first != payer { return :two_spellings(first, payer) }
+  }
+
+  none
+}
+
+// Has a name for each payment, so one may be repeated.
+pub fn Claim.payers(self) -> List<Name> {
+  @invoices.flat_map(invoice => invoice.payments.map(payment => payment.payer))
+}
+
+fn name_key(name: Str) -> Text { unicode.name_key(name.words().list().join(" ")) }
+
+fn Claim.all_cents(self) -> i128 {
+  var amounts: List<Amount> = @goodwill.map(earlier => earlier.amount)
+  for invoice in @invoices {
+    amounts.extend([invoice.tax, invoice.discount, invoice.goodwill_credit, invoice.total])
+    amounts.extend(invoice.shared_labor.map(shared => shared.amount))
+    amounts.extend(invoice.payments.map(payment => payment.amount))
+    for job in invoice.jobs {
+      amounts.push(job.labor)
+      amounts.extend(job.parts.map(part => part.amount))
+    }
+  }
+
+  amounts.sum(amount => i128(amount.units))
+}

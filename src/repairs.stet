@@ -1,0 +1,114 @@
+// The library's way in: `assess` decides one claim under one program.
+import time { Date }
+import ./evidence { Evidence }
+import ./filing { Claim }
+import ./invoice { Invoice }
+import ./meter { HoursAtFailure, Standing, hours_at_failure }
+import ./program { Catalog, Program }
+import ./settlement { Bill, Settlement, settle }
+import ./work { may_have_covered_work, separate }
+
+// The hours are none until the date of the failure is known.
+pub data Assessment { hours: HoursAtFailure?, outcome: Outcome }
+
+pub type Outcome =
+  | approved(Settlement)
+  | needs_evidence(List<Evidence>)
+  | referred(also_needed: List<Evidence>)  // The machine may or may not have been within its hours.
+  | declined(List<Ground>)
+
+pub type Ground = serial_not_covered | too_old(last_day: Date) | over_hour_limit | no_covered_work
+
+// Fails if the program's lists, or the claim's entries, contradict each other.
+pub fn assess(program: Program, filed: Claim) -> Assessment {
+  catalog = Catalog(program.parts)
+  if filed.mistake() is some(mistake) { fail mistake }
+
+  hours = filed.failed_on.map(failed_on => hours_at_failure(filed.readings, failed_on))
+  Assessment { hours, outcome: decide(program, catalog, filed, hours_standing(hours, program)) }
+}
+
+// Returns none if there's nothing to judge by yet.
+fn hours_standing(hours: HoursAtFailure?, program: Program) -> Standing? {
+  match try hours {
+    :no_readings => none
+    :conflicting(_, _) => :unclear
+    :known(span, _) => span.standing(program.hour_limit)
+  }
+}
+
+fn decide(program: Program, catalog: Catalog, filed: Claim, standing: Standing?) -> Outcome {
+  // Nobody is sent looking for papers, or made to wait for a review, that can't help them.
+  grounds = grounds_to_decline(program, catalog, filed, standing)
+  if not grounds.is_empty() { return :declined(grounds) }
+
+  var needed = missing_facts(program, filed), bills = List<Bill>()
+  for invoice in filed.invoices {
+    match separate(invoice, catalog) {
+      :separated(lines) => {
+        bill = Bill(invoice, lines)
+        if bill.eligible > 0 { needed.append(missing_proofs(invoice)) }
+        bills.push(bill)
+      }
+      :needs(evidence) => needed.append(evidence + missing_proofs(invoice))
+    }
+  }
+
+  if standing == :unclear { return :referred(needed) }
+  if not needed.is_empty() { return :needs_evidence(needed) }
+  :approved(settle(bills, filed.goodwill, program.cap))
+}
+
+fn grounds_to_decline(
+  program: Program,
+  catalog: Catalog,
+  filed: Claim,
+  standing: Standing?,
+) -> List<Ground> {
+  var grounds = List<Ground>()
+  if filed.serial is some(serial) and not program.covers_serial(serial) {
+    grounds.push(:serial_not_covered)
+  }
+
+  if filed.delivered_on is some(delivered_on) and program.last_day(delivered_on) is some(last_day) {
+    if filed.failed_on is some(failed_on) and failed_on > last_day {
+      grounds.push(:too_old(last_day))
+    }
+  }
+
+  if standing == :over { grounds.push(:over_hour_limit) }
+
+  has_hope = filed.invoices.any(invoice => may_have_covered_work(invoice, catalog))
+  if not filed.invoices.is_empty() and not has_hope { grounds.push(:no_covered_work) }
+  grounds
+}
+
+fn missing_facts(program: Program, filed: Claim) -> List<Evidence> {
+  var needed = List<Evidence>()
+  if filed.serial is none { needed.push(:serial_number) }
+  if filed.failed_on is none { needed.push(:failure_date) }
+  if filed.delivered_on is none and program.month_limit is not none { needed.push(:delivery_date) }
+  if filed.readings.is_empty() { needed.push(:meter_reading) }
+  if filed.invoices.is_empty() { needed.push(:repair_invoice) }
+
+  // This is often a payer under another name, who'd be paid twice if the goodwill were ignored.
+  payers = Set.of(filed.payers())
+  for earlier in filed.goodwill {
+    if not payers.has(earlier.payer) { needed.push_unique(:goodwill_payer(earlier.payer)) }
+  }
+
+  needed
+}
+
+fn missing_proofs(invoice: Invoice) -> List<Evidence> {
+  if invoice.payments.is_empty() and invoice.total > 0 { return [:who_paid(invoice.number)] }
+
+  var needed = List<Evidence>()
+  for payment in invoice.payments {
+    if payment.proof is none {
+      needed.push_unique(:proof_of_payment(invoice.number, payment.payer))
+    }
+  }
+
+  needed
+}

@@ -1,0 +1,127 @@
+import ./filing { Mistake }
+import ./invoice { Job, Payment }
+import ./meter { Hours, Reading }
+import ./program { PartOnTwoLists, PartsLists }
+import ./samples { complete_claim, date, gearbox_program, invoice_for, job, payment }
+import ./settlement { Goodwill }
+
+fn outcome(filed: Claim, program: Program = gearbox_program()) -> Outcome {
+  assess(program, filed).outcome
+}
+
+fn owed(filed: Claim, program: Program = gearbox_program()) -> Text {
+  :approved(settlement) = outcome(filed, program) else return "not approved"
+  settlement.reimbursements.map(each => "{each.payer} {each.owed}").join(", ")
+}
+
+fn with_invoices(take invoices: List<Invoice>) -> Claim { Claim { ..complete_claim(), invoices } }
+
+// The failure is on June 11.
+fn read_in_june(first: Hours, last: Hours) -> Claim {
+  Claim {
+    ..complete_claim(),
+    readings: [
+      Reading { date: date("2025-06-10"), hours: first },
+      Reading { date: date("2025-06-30"), hours: last },
+    ],
+  }
+}
+
+test "a complete claim is paid, less goodwill and within the cap" {
+  expect owed(complete_claim()) == "Ann 4000.00"
+  helped = Claim { ..complete_claim(), goodwill: [Goodwill { payer: "Ann", amount: 750 }] }
+  expect owed(helped) == "Ann 3250.00"
+  expect owed(helped, Program { ..gearbox_program(), cap: 1000 }) == "Ann 250.00"
+}
+
+test "a seller gets the repair, and the buyer the damage that showed up later" {
+  later = Invoice {
+    ..invoice_for([Job { ..job("PUMP", 900), caused_by_failure: true }]),
+    number: "95",
+    payments: [payment("Bo", 900)],
+  }
+
+  expect owed(with_invoices(complete_claim().invoices + [later])) == "Ann 4000.00, Bo 900.00"
+  expect outcome(with_invoices([later])) == :declined([:no_covered_work])
+}
+
+test "the hour limit is judged by what the readings allow, and not by the estimate" {
+  expect owed(read_in_june(2900, 3000)) == "Ann 4000.00"
+  expect owed(read_in_june(2952, 3100)) == "Ann 4000.00"  // Two days can't add more than 48 hours.
+  expect outcome(read_in_june(2952.1, 3100)) == :referred([])
+  expect outcome(read_in_june(3000, 3400)) == :referred([])
+  expect outcome(read_in_june(3000.1, 3100)) == :declined([:over_hour_limit])
+}
+
+test "conflicting readings are referred, on whichever side of the limit they are" {
+  expect outcome(read_in_june(1200, 30)) == :referred([])
+  expect outcome(read_in_june(9000, 4000)) == :referred([])
+}
+
+test "a referral lists the other evidence too, and gives way to a sure refusal" {
+  unclear = read_in_june(2990, 3010)
+  expect outcome(Claim { ..unclear, serial: none }) == :referred([:serial_number])
+  expect outcome(Claim { ..unclear, serial: "GX2000" }) == :declined([:serial_not_covered])
+}
+
+test "the month limit includes its last day, and needs the date of delivery" {
+  limited = Program { ..gearbox_program(), month_limit: 48 }
+  expect owed(Claim { ..complete_claim(), delivered_on: date("2021-06-11") }, limited)
+    == "Ann 4000.00"
+  expect outcome(Claim { ..complete_claim(), delivered_on: date("2021-06-10") }, limited)
+    == :declined([:too_old(date("2025-06-10"))])
+
+  undated = Claim { ..complete_claim(), delivered_on: none }
+  expect outcome(undated, limited) == :needs_evidence([:delivery_date])
+  expect owed(undated) == "Ann 4000.00"
+}
+
+test "every ground for declining is given" {
+  hopeless = Claim {
+    ..read_in_june(4000, 4001),
+    serial: "X",
+    invoices: [invoice_for([job("OIL", 9)])],
+  }
+
+  expect outcome(hopeless, Program { ..gearbox_program(), month_limit: 12 }) == :declined([
+    :serial_not_covered,
+    :too_old(date("2022-04-01")),
+    :over_hour_limit,
+    :no_covered_work,
+  ])
+}
+
+test "an empty claim needs everything" {
+  expect assess(gearbox_program(), Claim {}) == Assessment {
+    hours: none,
+    outcome: :needs_evidence([:serial_number, :failure_date, :meter_reading, :repair_invoice]),
+  }
+}
+
+test "a payment needs proof, unless its invoice earns nothing" {
+  repair = invoice_for([job("GEARBOX", 10)])
+  unproved = Payment { payer: "Bo", amount: 5 }
+  expect outcome(with_invoices([Invoice { ..repair, payments: [unproved, unproved] }]))
+    == :needs_evidence([:proof_of_payment("71", "Bo")])
+  expect outcome(with_invoices([Invoice { ..repair, jobs: [], payments: [] }]))
+    == :needs_evidence([:itemized_invoice("71"), :who_paid("71")])
+
+  service = Invoice { ..invoice_for([job("FILTER", 5)]), number: "72", payments: [unproved] }
+  expect owed(with_invoices([repair, service])) == "Ann 10.00, Bo 0.00"
+}
+
+test "goodwill to someone who isn't a payer holds the claim up" {
+  goodwill = Goodwill { payer: "Ann's Farm", amount: 750 }
+  expect outcome(Claim { ..complete_claim(), goodwill: [goodwill] })
+    == :needs_evidence([:goodwill_payer("Ann's Farm")])
+}
+
+test "contradictions are refused" {
+  expect outcome(
+    with_invoices(complete_claim().invoices + complete_claim().invoices)
+  ) fails Mistake.repeated_invoice("71")
+  parts = PartsLists { covered: ["A"], supplies: ["A"] }
+  expect outcome(complete_claim(), Program { ..gearbox_program(), parts }) fails PartOnTwoLists {
+    number: "A",
+  }
+}

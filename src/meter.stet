@@ -10,7 +10,7 @@ pub type Hours = MeterTenths where 0 <= it <= 100_000_000
 pub data Reading is Json { date: Date, hours: Hours }
 
 // The hours that the readings allow, with both ends included.
-pub data Span is Json { at_least: MeterTenths, at_most: MeterTenths }
+pub data Span { at_least: MeterTenths, at_most: MeterTenths }
 
 pub type HoursAtFailure =
   | no_readings

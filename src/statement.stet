@@ -1,0 +1,96 @@
+// Writes an assessment out, for hotline staff to read to a caller.
+import printf
+import unicode
+import ./evidence { Evidence }
+import ./meter { HoursAtFailure, Reading }
+import ./money { Money }
+import ./program { Program }
+import ./repairs { Assessment, Ground }
+import ./settlement { Bill, Settlement }
+
+pub fn statement(program: Program, assessment: Assessment) -> Text {
+  heading = line(program.name)
+    + line("Hours at failure: {hours_text(assessment.hours)}")
+    + line("Hour limit: {program.hour_limit}")
+
+  body = match assessment.outcome {
+    :approved(settlement) => "APPROVED\n\n" + settlement_text(settlement)
+    :needs_evidence(needed) => "EVIDENCE NEEDED\n" + evidence_text(needed)
+    :declined(grounds) =>
+      "DECLINED\n" + grounds.map(ground => line("- {ground_text(ground)}")).join("")
+    :referred(needed) => "REFERRED FOR REVIEW\n"
+      + "The readings don't show whether the machine was within the hour limit.\n"
+      + if needed.is_empty() { "" } else { "\nAlso needed:\n" + evidence_text(needed) }
+  }
+
+  "{heading}\n{body}"
+}
+
+// Names come from outside, and a line break in one could pass for a line of the statement.
+fn line(text: Str) -> Text { printf.replace_control_chars(text) + "\n" }
+
+fn hours_text(hours: HoursAtFailure?) -> Text {
+  match hours else return "unknown" {
+    :no_readings => "unknown"
+    :conflicting(first, second) =>
+      "unknown, as no meter could show {reading_text(first)} and {reading_text(second)}"
+    :known(span, estimate) if span.at_least == span.at_most => "{estimate}"
+    :known(span, estimate) => "about {estimate} (from {span.at_least} to {span.at_most})"
+  }
+}
+
+fn reading_text(reading: Reading) -> Text { "{reading.hours} on {reading.date}" }
+
+fn ground_text(ground: Ground) -> Text {
+  match ground {
+    :serial_not_covered => "the serial number isn't in the program"
+    :too_old(last_day) => "the failure came after coverage ended on {last_day}"
+    :over_hour_limit => "the machine was over the hour limit"
+    :no_covered_work => "the invoices have no covered repair"
+  }
+}
+
+fn evidence_text(needed: [Evidence]) -> Text {
+  needed.map(evidence => line("- {evidence}")).join("")
+}
+
+fn settlement_text(settlement: Settlement) -> Text {
+  var rows = settlement.bills.flat_map(bill => bill_rows(bill))
+  rows.push(row("Eligible in all", settlement.eligible))
+  if settlement.over_cap > 0 {
+    rows.push(row("Over the program's cap", -settlement.over_cap))
+  }
+
+  if settlement.goodwill_credit > 0 {
+    rows.push(row("Goodwill credited by the dealer", -settlement.goodwill_credit))
+  }
+
+  var payers: List<List<Text>> = [["Payer", "Paid", "Share", "Goodwill", "Owed"]]
+  for each in settlement.reimbursements {
+    amounts = [each.paid, each.share, each.goodwill, each.owed]
+    payers.push([each.payer] + amounts.map(amount => money_text(amount)))
+  }
+
+  unicode.format_table(rows, [:left, :right])
+    + "\n"
+    + unicode.format_table(payers, [:left, :right, :right, :right, :right])
+}
+
+fn bill_rows(bill: Bill) -> List<List<Text>> {
+  var rows: List<List<Text>> = [["Invoice {bill.number}"]]
+  for each in bill.lines {
+    rows.push(["  {each.description}", money_text(each.amount), each.category.label])
+  }
+
+  rows.push(row("  Eligible, with its tax and discount", bill.eligible))
+  if bill.unpaid > 0 {
+    rows.push(row("  Unpaid, whose share nobody gets", bill.unpaid))
+  }
+
+  rows.push([])
+  rows
+}
+
+fn row(label: Str, amount: Money) -> List<Text> { [label, money_text(amount)] }
+
+fn money_text(amount: Money) -> Text { amount.text().with_commas() }

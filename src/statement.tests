@@ -1,0 +1,81 @@
+import ./filing { Claim }
+import ./invoice { Invoice }
+import ./repairs { assess }
+import ./samples { complete_claim, date, gearbox_program, invoice_for, job, payment }
+
+// Leaves out the program's name, which is the first line.
+fn shown(filed: Claim, program: Program = gearbox_program()) -> Text {
+  statement(program, assess(program, filed)).lines()[1..].join("\n")
+}
+
+test "an approval shows each step from the invoice to what's owed" {
+  invoice = Invoice {
+    ..invoice_for([job("GEARBOX", 4000), job("FILTER", 1000)]),
+    goodwill_credit: 1000,
+    total: 4000,
+    payments: [payment("Ann", 3000)],
+  }
+
+  capped = Program { ..gearbox_program(), cap: 3000 }
+  expect shown(Claim { ..complete_claim(), invoices: [invoice] }, capped) == """
+    Hours at failure: 2000.0
+    Hour limit: 3000.0
+
+    APPROVED
+
+    Invoice 71
+      GEARBOX: part GEARBOX                 4,000.00  covered
+      FILTER: part FILTER                   1,000.00  routine service
+      Eligible, with its tax and discount   4,000.00
+      Unpaid, whose share nobody gets       1,000.00
+
+    Eligible in all                         4,000.00
+    Over the program's cap                 -1,000.00
+    Goodwill credited by the dealer        -1,000.00
+
+    Payer      Paid     Share  Goodwill      Owed
+    Ann    3,000.00  1,500.00      0.00  1,500.00
+    """
+}
+
+test "a referral names the readings that conflict, and what else is needed" {
+  readings = complete_claim().readings + [Reading { date: date("2025-07-01"), hours: 12 }]
+  expect shown(Claim { ..complete_claim(), readings, serial: none }) == """
+    Hours at failure: unknown, as no meter could show 2000.0 on 2025-06-11 and 12.0 on 2025-07-01
+    Hour limit: 3000.0
+
+    REFERRED FOR REVIEW
+    The readings don't show whether the machine was within the hour limit.
+
+    Also needed:
+    - the machine's serial number
+    """
+}
+
+test "a refusal gives its grounds" {
+  readings = [Reading { date: date("2025-06-10"), hours: 3500 }]
+  hopeless = Claim {
+    ..complete_claim(),
+    readings,
+    serial: "X",
+    invoices: [invoice_for([job("OIL", 9)])],
+  }
+
+  expect shown(hopeless, Program { ..gearbox_program(), month_limit: 12 }) == """
+    Hours at failure: about 3500.0 (from 3500.0 to 3548.0)
+    Hour limit: 3000.0
+
+    DECLINED
+    - the serial number isn't in the program
+    - the failure came after coverage ended on 2022-04-01
+    - the machine was over the hour limit
+    - the invoices have no covered repair
+    """
+}
+
+test "a name can't add a line to the list of evidence" {
+  invoice = Invoice { ..invoice_for([]), number: "71\nAPPROVED" }
+  lines = shown(Claim { ..complete_claim(), invoices: [invoice] }).lines()
+  expect lines.size == 5 and lines[3] == "EVIDENCE NEEDED"
+  expect lines[4].starts_with("- an itemized copy of invoice 71")
+}

@@ -1,0 +1,62 @@
+// These tests run the real main on a simulated machine.
+import server/scenarios { CommandResult, run_command, write_file }
+
+const program_json: Str = embed "../examples/program.json"
+const claim_json: Str = embed "../examples/claim.json"
+const expected: Str = embed "../examples/statement.txt"
+
+fn with_tool(scene: fn()) {
+  scenarios.run(main, autostart: false, files: [("p", program_json), ("c", claim_json)], scene)
+}
+
+// Runs the example with one piece of text changed, in whichever file has it.
+fn changed(from: Str, to: Str) -> CommandResult {
+  write_file("p", program_json.replace(from, to))
+  write_file("c", claim_json.replace(from, to))
+  run_command("p c")
+}
+
+fn refusal(message: Str) -> CommandResult {
+  CommandResult { exit_code: 1, stderr: "repairs: {message}\n" }
+}
+
+test "the example" with scenarios {
+  with_tool(() => {
+    expect run_command("p c") == CommandResult { stdout: expected }
+  })
+}
+
+test "a claim that isn't approved still exits with 0" with scenarios {
+  with_tool(() => {
+    referred = changed("2620", "3100")
+    expect referred.exit_code == 0 and referred.stdout.contains("\nREFERRED FOR REVIEW\n")
+    unproved = changed(`"check 1042"`, "null")
+    expect unproved.exit_code == 0
+    expect unproved.stdout.ends_with("NEEDED\n- proof that Ann Okafor paid toward invoice 7731\n")
+  })
+}
+
+test "a mistake in a file exits with 1, and says where it is" with scenarios {
+  with_tool(() => {
+    expect changed("10500", "10050")
+      == refusal("in the claim: invoice 7731: its lines add up to 10500.00, which isn't its total")
+    expect changed("OC-75", "gb4410") == refusal("in the program: part gb4410 is on two lists")
+    expect changed(`"goodwill"`, `"good_will"`)
+      == refusal("in the claim: line 42: good_will isn't allowed here. Did you mean goodwill?")
+    expect changed("1500", "-1500")
+      == refusal(`in the claim: "goodwill[0].amount": must be at least 0`)
+    expect changed("1500", "1500.005")
+      == refusal(`in the claim: "goodwill[0].amount": must have at most 2 digits after the point`)
+    expect changed("2025-09-18", "2025-09-31")
+      == refusal(`in the claim: "failed_on": must be a date, such as 2026-01-02`)
+    expect changed("47999", "4799") == refusal(`in the program: "serials[0]": first is above last`)
+  })
+}
+
+test "a missing file or argument exits with 2" with scenarios {
+  with_tool(() => {
+    expect run_command("p x")
+      == CommandResult { exit_code: 2, stderr: "repairs: \"x\": no such file or folder\n" }
+    expect run_command("p").exit_code == 2
+  })
+}

@@ -1,0 +1,56 @@
+#!/usr/bin/env python3
+# Runs the built program on a claim far larger than a real one, and checks what each payer is owed.
+import datetime
+import json
+import os
+import subprocess
+
+INVOICES, JOBS, READINGS, LISTED_PARTS = 2_000, 20, 100_000, 100_000
+
+program = {
+    "name": "Large",
+    "serials": [{"prefix": "GX", "first": 1, "last": 9}],
+    "hour_limit": 3000,
+    "parts": {"covered": [f"C{n}" for n in range(LISTED_PARTS)]},
+}
+
+
+# Half of the jobs are covered, so the payer's share is half of the total.
+def invoice(n):
+    jobs = [
+        {"name": f"J{j}", "parts": [{"number": f"{'CX'[j % 2]}{n + j}", "amount": 10}], "hours": 1}
+        for j in range(JOBS)
+    ]
+    total = JOBS * 10 + 100
+    return {
+        "dealer": "D",
+        "number": str(n),
+        "date": "2025-07-01",
+        "jobs": jobs,
+        "shared_labor": [{"name": "Travel", "amount": 100}],
+        "total": total,
+        "payments": [{"payer": f"P{n}", "amount": total, "proof": "receipt"}],
+    }
+
+
+start = datetime.date(2020, 1, 1)
+claim = {
+    "serial": "GX5",
+    "failed_on": "2025-06-11",
+    "readings": [
+        {"date": str(start + datetime.timedelta(days=n // 40)), "hours": n // 40}
+        for n in reversed(range(READINGS))
+    ],
+    "invoices": [invoice(n) for n in range(INVOICES)],
+    "goodwill": [{"payer": f"P{n}", "amount": 25} for n in range(INVOICES)],
+}
+
+for name, value in [("program.json", program), ("claim.json", claim)]:
+    with open(name, "w") as file:
+        json.dump(value, file)
+
+command = [os.environ["PROGRAM"], "program.json", "claim.json"]
+lines = subprocess.run(command, check=True, capture_output=True, text=True).stdout.splitlines()
+assert lines[1] == "Hours at failure: 1988.0", lines[1]
+for n, line in enumerate(lines[-INVOICES:]):
+    assert line.split() == [f"P{n}", "300.00", "150.00", "25.00", "125.00"], line

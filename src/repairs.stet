@@ -3,7 +3,7 @@ import time { Date }
 import ./evidence { Evidence }
 import ./filing { Claim }
 import ./invoice { Invoice }
-import ./meter { HoursAtFailure, Standing, hours_at_failure }
+import ./meter { HoursAtFailure, MeterTenths, Standing, could_have_shown, hours_at_failure }
 import ./program { Catalog, Program }
 import ./settlement { Bill, Settlement, settle }
 import ./work { may_have_covered_work, separate }
@@ -19,8 +19,39 @@ pub type Outcome =
 
 pub type Ground = serial_not_covered | too_old(last_day: Date) | over_hour_limit | no_covered_work
 
+// Whether the claim has readings, and they allow these hours at the failure.
+spec fn may_have_run(filed: Claim, hours: MeterTenths) -> Bool {
+  filed.failed_on is some(failed_on)
+    and not filed.readings.is_empty()
+    and could_have_shown(filed.readings, failed_on, hours)
+}
+
 // Fails if the program's lists, or the claim's entries, contradict each other.
 pub fn assess(program: Program, filed: Claim) -> Assessment {
+  // A claim is paid, or declined for its hours, only if the readings leave no doubt.
+  claim if succeeds and result.outcome is :approved(_) {
+    result.hours is some(:known(_, estimate)) and may_have_run(filed, estimate)
+  }
+
+  claim every hours: MeterTenths {
+    if succeeds and may_have_run(filed, hours) {
+      match result.outcome {
+        :approved(_) | :needs_evidence(_) => hours <= program.hour_limit
+        :declined(grounds) => hours > program.hour_limit or not grounds.has(:over_hour_limit)
+        :referred(_) => true
+      }
+    }
+  }
+
+  // It's referred only if the readings conflict, or allow hours on both sides of the limit.
+  claim if succeeds and result.outcome is :referred(_) {
+    result.hours is some(:conflicting(_, _))
+      or (result.hours is some(:known(span, _))
+        and span.at_least <= program.hour_limit < span.at_most
+        and may_have_run(filed, span.at_least)
+        and may_have_run(filed, span.at_most))
+  }
+
   catalog = Catalog(program.parts)
   if filed.mistake() is some(mistake) { fail mistake }
 

@@ -8,6 +8,15 @@ pub type Amount = Money where it >= 0
 pub fn share_out(amount: Amount, parts: [Amount]) -> List<Money> {
   require amount <= parts.sum()
 
+  claim result.size == parts.size and result.sum() == amount
+  claim every i in 0..parts.size { 0 <= result[i] <= parts[i] }
+
+  // Each share is within a cent of its exact proportion.
+  spec whole = parts.sum().units
+  claim every i in 0..parts.size {
+    whole == 0 or (result[i].units * whole - amount.units * parts[i].units).abs() < whole
+  }
+
   if amount == 0 { return List.filled(parts.size, Money(0)) }
   amount.split_by_weights(parts.map(part => part.units)) else panic("some part is above zero")
 }

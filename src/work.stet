@@ -1,7 +1,7 @@
 // Separates an invoice's covered work and resulting damage from everything else on it.
 import ./evidence { Evidence }
 import ./invoice { HourHundredths, Invoice, Job, SharedLabor }
-import ./money { Amount }
+import ./money { Amount, Money }
 import ./program { Catalog, Listing }
 
 pub table Category | is_reimbursed: Bool | label: Str {
@@ -20,11 +20,43 @@ type JobStatus =
   | no_finding  // Only the dealer can say whether the failure caused it.
   | mixed       // Part of its labor was for the failure, and part wasn't.
 
+spec fn charged(job: Job) -> Money { job.parts.sum(part => part.amount) + job.labor }
+
+spec fn total(lines: [Line]) -> Money { lines.sum(line => line.amount) }
+
+spec fn reimbursed(lines: [Line]) -> Money {
+  lines.sum(line => if line.category.is_reimbursed { line.amount } else { 0 })
+}
+
+spec fn excluded_parts(job: Job, catalog: Catalog) -> Money {
+  job.parts.sum(part => if catalog.listing(part.number) is :routine | :unlisted {
+    part.amount
+  } else {
+    0
+  })
+}
+
 pub fn separate(invoice: Invoice, catalog: Catalog) -> Separation {
+  claim if result is :separated(lines) {
+    total(lines)
+      == invoice.jobs.sum(job => charged(job)) + invoice.shared_labor.sum(shared => shared.amount)
+  }
+
+  // However the jobs are arranged, the price of the routine and unlisted parts is left over.
+  claim if result is :separated(lines) {
+    reimbursed(lines) + invoice.jobs.sum(job => excluded_parts(job, catalog)) <= total(lines)
+  }
+
   if invoice.jobs.is_empty() { return :needs([:itemized_invoice(invoice.number)]) }
 
   var lines = List<Line>(), needed = List<Evidence>()
-  for job in invoice.jobs {
+  for at, job in invoice.jobs {
+    invariant if needed.is_empty() {
+      total(lines) == invoice.jobs[..at].sum(each => charged(each))
+        and reimbursed(lines) + invoice.jobs[..at].sum(each => excluded_parts(each, catalog))
+          <= total(lines)
+    }
+
     match job_status(job, catalog) {
       :decided(category) => lines.append(job_lines(job, category, catalog))
       :no_finding => needed.push(:dealer_finding(invoice.number, job.name))
@@ -33,7 +65,15 @@ pub fn separate(invoice: Invoice, catalog: Catalog) -> Separation {
   }
 
   var untimed = Set<Text>()
-  for shared in invoice.shared_labor {
+  for at, shared in invoice.shared_labor {
+    invariant if needed.is_empty() and untimed.is_empty() {
+      total(lines)
+          == invoice.jobs.sum(job => charged(job))
+            + invoice.shared_labor[..at].sum(each => each.amount)
+        and reimbursed(lines) + invoice.jobs.sum(job => excluded_parts(job, catalog))
+          <= total(lines)
+    }
+
     served = invoice.jobs.filter(job => shared.jobs.is_empty() or shared.jobs.has(job.name))
     if not may_be_on_both_sides(served, catalog) {
       is_covered = served.all(job => is_reimbursed(job, catalog) == true)
@@ -92,6 +132,9 @@ table part_category(listing: Listing, job: Category) -> Category {
 }
 
 fn job_lines(job: Job, category: Category, catalog: Catalog) -> List<Line> {
+  claim total(result) == charged(job)
+  claim reimbursed(result) + excluded_parts(job, catalog) <= total(result)
+
   var lines = job.parts.map(part => Line {
     description: "{job.name}: part {part.number}",
     category: part_category(catalog.listing(part.number), category),
@@ -122,6 +165,11 @@ fn may_be_on_both_sides(jobs: [Job], catalog: Catalog) -> Bool {
 // Returns none if a job's hours weren't given.
 fn apportion(shared: SharedLabor, served: [Job], catalog: Catalog) -> List<Line>? {
   require not served.is_empty()
+
+  claim (result is none) == served.any(job => job.hours is none)
+  claim if result is some(lines) {
+    reimbursed(lines) <= total(lines) and total(lines) == shared.amount
+  }
 
   var covered_hours = HourHundredths(0), all_hours = HourHundredths(0)
   for job in served {

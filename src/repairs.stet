@@ -5,7 +5,7 @@ import ./filing { Claim }
 import ./invoice { Invoice }
 import ./meter { HoursAtFailure, MeterTenths, Standing, could_have_shown, hours_at_failure }
 import ./program { Catalog, Program }
-import ./settlement { Bill, Settlement, settle }
+import ./settlement { Bill, Settlement, given_to, has_each_payer_once, paid_by, settle }
 import ./work { may_have_covered_work, separate }
 
 // The hours are none until the date of the failure is known.
@@ -28,6 +28,23 @@ spec fn may_have_run(filed: Claim, hours: MeterTenths) -> Bool {
 
 // Fails if the program's lists, or the claim's entries, contradict each other.
 pub fn assess(program: Program, filed: Claim) -> Assessment {
+  // Nobody recovers more than their own outlay, so someone who paid nothing gets nothing.
+  claim if succeeds and result.outcome is :approved(settlement) {
+    has_each_payer_once(settlement.reimbursements) and every each in settlement.reimbursements {
+      outlay = filed.invoices.sum(invoice => paid_by(each.payer, invoice.payments))
+      0 <= each.owed <= max(outlay - given_to(each.payer, filed.goodwill), 0)
+    }
+  }
+
+  claim if succeeds and result.outcome is :approved(settlement) and program.cap is some(cap) {
+    settlement.reimbursements.sum(each => each.owed) <= cap
+  }
+
+  // Nothing is approved for a machine that isn't known to be in the program.
+  claim if succeeds and result.outcome is :approved(_) {
+    filed.serial is some(serial) and program.covers_serial(serial)
+  }
+
   // A claim is paid, or declined for its hours, only if the readings leave no doubt.
   claim if succeeds and result.outcome is :approved(_) {
     result.hours is some(:known(_, estimate)) and may_have_run(filed, estimate)
@@ -74,7 +91,16 @@ fn decide(program: Program, catalog: Catalog, filed: Claim, standing: Standing?)
   if not grounds.is_empty() { return :declined(grounds) }
 
   var needed = missing_facts(program, filed), bills = List<Bill>()
-  for invoice in filed.invoices {
+  for at, invoice in filed.invoices {
+    invariant if filed.serial is none or filed.failed_on is none or filed.readings.is_empty() {
+      not needed.is_empty()
+    }
+
+    invariant every payer: Text {
+      bills.sum(bill => paid_by(payer, bill.payments))
+        <= filed.invoices[..at].sum(each => paid_by(payer, each.payments))
+    }
+
     match separate(invoice, catalog) {
       :separated(lines) => {
         bill = Bill(invoice, lines)

@@ -38,6 +38,24 @@ pub data Settlement {
 // What one payment earns its payer.
 data Share { payer: Text, paid: Money, amount: Money }
 
+pub spec fn paid_by(payer: Str, payments: [Payment]) -> Money {
+  payments.sum(payment => if payment.payer == payer { payment.amount } else { 0 })
+}
+
+pub spec fn given_to(payer: Str, goodwill: [Goodwill]) -> Money {
+  goodwill.sum(earlier => if earlier.payer == payer { earlier.amount } else { 0 })
+}
+
+pub spec fn has_each_payer_once(list: [Reimbursement]) -> Bool {
+  every i in 0..list.size {
+    every j in 0..i { list[i].payer != list[j].payer }
+  }
+}
+
+spec fn earned_by(payer: Str, shares: [Share]) -> Money {
+  shares.sum(share => if share.payer == payer { share.amount } else { 0 })
+}
+
 pub fn Bill.new(invoice: Invoice, take lines: List<Line>) -> Bill {
   require invoice.paid() <= invoice.total
 
@@ -66,9 +84,17 @@ fn Bill.uncredited(self) -> Amount { max(@eligible - @goodwill_credit, 0) }
 // The unpaid balance takes a share too, which nobody gets. So a payer's share stays the same, but
 // for rounding, when someone else pays the rest.
 fn Bill.shares(self, payable: Amount) -> List<Share> {
+  claim payable - @unpaid <= result.sum(share => share.amount) <= payable
+  claim every share in result { share.amount >= 0 }
+  claim every payer: Text { earned_by(payer, result) <= paid_by(payer, @payments) }
+
   amounts = share_out(payable, @payments.map(payment => payment.amount) + [@unpaid])
   var shares = List<Share>()
   for i, payment in @payments {
+    invariant shares.sum(share => share.amount) == amounts[..i].sum()
+    invariant every share in shares { share.amount >= 0 }
+    invariant every payer: Text { earned_by(payer, shares) <= paid_by(payer, @payments[..i]) }
+
     shares.push(Share { payer: payment.payer, paid: payment.amount, amount: amounts[i] })
   }
 
@@ -76,6 +102,25 @@ fn Bill.shares(self, payable: Amount) -> List<Share> {
 }
 
 pub fn settle(take bills: List<Bill>, goodwill: [Goodwill], cap: Amount?) -> Settlement {
+  claim every each in result.reimbursements {
+    outlay = (old bills).sum(bill => paid_by(each.payer, bill.payments))
+    0 <= each.owed <= max(outlay - given_to(each.payer, goodwill), 0)
+  }
+
+  claim has_each_payer_once(result.reimbursements)
+
+  claim result.reimbursements.sum(each => each.owed) <= result.payable
+  claim result.payable <= (old bills).sum(bill => bill.eligible)
+  claim if cap is some(most) { result.payable <= most }
+
+  // All that's payable reaches the payers, less their goodwill, unless a balance is unpaid.
+  claim result.payable - (old bills).sum(bill => bill.unpaid)
+    <= result.reimbursements.sum(each => each.share)
+    <= result.payable
+  claim every each in result.reimbursements {
+    each.owed == max(each.share - given_to(each.payer, goodwill), 0)
+  }
+
   eligible = bills.sum(bill => bill.eligible)
   allowed = if cap is some(most) { min(eligible, most) } else { eligible }
   goodwill_credit = bills.sum(bill => bill.goodwill_credit)
@@ -83,7 +128,17 @@ pub fn settle(take bills: List<Bill>, goodwill: [Goodwill], cap: Amount?) -> Set
 
   payable_by_bill = share_out(payable, bills.map(bill => bill.uncredited()))
   var shares = List<Share>()
-  for i, bill in bills { shares.append(bill.shares(payable_by_bill[i])) }
+  for i, bill in bills {
+    invariant payable_by_bill[..i].sum() - bills[..i].sum(each => each.unpaid)
+      <= shares.sum(share => share.amount)
+      <= payable_by_bill[..i].sum()
+    invariant every share in shares { share.amount >= 0 }
+    invariant every payer: Text {
+      earned_by(payer, shares) <= bills[..i].sum(each => paid_by(payer, each.payments))
+    }
+
+    shares.append(bill.shares(payable_by_bill[i]))
+  }
 
   Settlement {
     bills,
@@ -97,15 +152,35 @@ pub fn settle(take bills: List<Bill>, goodwill: [Goodwill], cap: Amount?) -> Set
 
 // Lists the payers in the order of their first payments.
 fn by_payer(shares: [Share], goodwill: [Goodwill]) -> List<Reimbursement> {
-  var payers = List<Text>()
-  for share in shares { payers.push_unique(share.payer) }
-  payers.map(payer => reimbursement(payer, shares, goodwill))
+  claim every each in result {
+    each.share == earned_by(each.payer, shares)
+      and each.owed == max(each.share - given_to(each.payer, goodwill), 0)
+  }
+
+  claim result.sum(each => each.share) == shares.sum(share => share.amount)
+
+  claim has_each_payer_once(result)
+  claim if shares.all(share => share.amount >= 0) {
+    result.sum(each => each.owed) <= shares.sum(share => share.amount)
+  }
+
+  var earned = Map<Text, Money>()
+  for at, share in shares {
+    invariant every payer: Text { (earned.get(payer) else 0) == earned_by(payer, shares[..at]) }
+    invariant earned.values().sum() == shares[..at].sum(each => each.amount)
+    invariant if shares.all(each => each.amount >= 0) {
+      every _, amount in earned { amount >= 0 }
+    }
+
+    earned.get_or_insert(share.payer, 0) += share.amount
+  }
+
+  earned.entry_list().map(entry => reimbursement(entry.key, entry.value, shares, goodwill))
 }
 
 // Goodwill beyond a payer's share isn't asked back, and costs the other payers nothing.
-fn reimbursement(payer: Str, shares: [Share], goodwill: [Goodwill]) -> Reimbursement {
+fn reimbursement(payer: Str, share: Money, shares: [Share], goodwill: [Goodwill]) -> Reimbursement {
   paid = shares.sum(each => if each.payer == payer { each.paid } else { 0 })
-  share = shares.sum(each => if each.payer == payer { each.amount } else { 0 })
   received = goodwill.sum(each => if each.payer == payer { each.amount } else { 0 })
   Reimbursement { payer, paid, share, goodwill: received, owed: max(share - received, 0) }
 }

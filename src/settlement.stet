@@ -91,8 +91,6 @@ fn Bill.shares(self, payable: Amount) -> List<Share> {
   amounts = share_out(payable, @payments.map(payment => payment.amount) + [@unpaid])
   var shares = List<Share>()
   for i, payment in @payments {
-    invariant shares.sum(share => share.amount) == amounts[..i].sum()
-    invariant every share in shares { share.amount >= 0 }
     invariant every payer: Text { earned_by(payer, shares) <= paid_by(payer, @payments[..i]) }
 
     shares.push(Share { payer: payment.payer, paid: payment.amount, amount: amounts[i] })

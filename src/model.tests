@@ -1,0 +1,157 @@
+// Tries whole claims against a plain model in floats, which shares no code with the library.
+import ./filing { Claim }
+import ./invoice { HourHundredths, Invoice, Job, SharedLabor }
+import ./money { Money }
+import ./program { Program }
+import ./repairs { assess }
+import ./samples { complete_claim, gearbox_program, invoice_for, job, payment }
+import ./settlement { Goodwill, Reimbursement }
+import ./statement { statement }
+
+table Task    | part: Str | finding: Bool? | is_paid_for: Bool {
+  gearbox     | "GEARBOX" | none           | true
+  ruined_pump | "PUMP"    | true           | true
+  worn_pump   | "PUMP"    | false          | false
+  clutch      | "CLUTCH"  | none           | false
+  service     | "FILTER"  | none           | false
+}
+
+type Payer = ann | bo | insurer
+type Percent = Int where 0 <= it <= 100
+type WholeHours = Int where 1 <= it <= 20
+
+// Amounts are in cents. Each installment pays a percentage of what's still due.
+data DraftJob { task: Task, part: u16, labor: u16, hours: WholeHours }
+data Installment { payer: Payer, percent: Percent }
+
+data DraftInvoice {
+  jobs: List<DraftJob>,
+  shared: u16,
+  tax: Percent,
+  discount: Percent,
+  credit: Percent,
+  installments: List<Installment>,
+} where 1 <= jobs.size <= 5 and 1 <= installments.size <= 4
+
+type Drafts = List<DraftInvoice> where 1 <= it.size <= 3
+
+fn charges(draft: DraftInvoice) -> Int {
+  draft.jobs.sum(each => Int(each.part) + each.labor) + draft.shared
+}
+
+fn entered(draft: DraftInvoice, number: Int) -> Invoice {
+  var jobs = List<Job>()
+  for i, each in draft.jobs {
+    jobs.push(Job {
+      ..job(each.task.part, Money.units(each.part), Money.units(each.labor)),
+      name: "Job {i}",
+      hours: HourHundredths(each.hours),
+      caused_by_failure: each.task.finding,
+    })
+  }
+
+  tax = charges(draft) * draft.tax / 100
+  discount = charges(draft) * draft.discount / 100
+  credit = (charges(draft) + tax - discount) * draft.credit / 100
+  var due = charges(draft) + tax - discount - credit
+  var invoice = Invoice {
+    ..invoice_for(jobs, [SharedLabor { name: "Travel", amount: Money.units(draft.shared) }]),
+    number: "{number}",
+    tax: Money.units(tax),
+    discount: Money.units(discount),
+    goodwill_credit: Money.units(credit),
+    total: Money.units(due),
+    payments: [],
+  }
+
+  for installment in draft.installments {
+    cents = due * installment.percent / 100
+    invoice.payments.push(payment(installment.payer.name, Money.units(cents)))
+    due -= cents
+  }
+
+  invoice
+}
+
+fn claim_for(drafts: Drafts) -> Claim {
+  var invoices = List<Invoice>()
+  for i, draft in drafts { invoices.push(entered(draft, i)) }
+  Claim { ..complete_claim(), invoices }
+}
+
+fn cents(amount: Money) -> F64 { F64(amount.units) }
+
+fn ratio(part: F64, whole: F64) -> F64 {
+  if whole == 0.0 { 0.0 } else { part / whole }
+}
+
+fn model_eligible(draft: DraftInvoice, invoice: Invoice) -> F64 {
+  repair = draft.jobs.filter(each => each.task.is_paid_for)
+  by_hours = ratio(F64(repair.sum(each => each.hours)), F64(draft.jobs.sum(each => each.hours)))
+  work = F64(repair.sum(each => Int(each.part) + each.labor)) + F64(draft.shared) * by_hours
+  work * (1.0 + ratio(cents(invoice.tax - invoice.discount), F64(charges(draft))))
+}
+
+fn model_share(payer: Str, drafts: Drafts, invoices: [Invoice], cap: u16?) -> F64 {
+  var eligible = 0.0, credits = 0.0, borne_by_all = 0.0, borne_by_payer = 0.0
+  for i, invoice in invoices {
+    cost = model_eligible(drafts[i], invoice)
+    borne = max(cost - cents(invoice.goodwill_credit), 0.0)
+    paid = invoice.payments.filter(each => each.payer == payer).sum(each => each.amount)
+    eligible += cost
+    credits += cents(invoice.goodwill_credit)
+    borne_by_all += borne
+    borne_by_payer += borne * ratio(cents(paid), cents(invoice.total))
+  }
+
+  if cap is some(most) { eligible = min(eligible, F64(most)) }
+  max(eligible - credits, 0.0) * ratio(borne_by_payer, borne_by_all)
+}
+
+fn capped(cap: u16?) -> Program {
+  Program { ..gearbox_program(), cap: cap.map(n => Money.units(n)) }
+}
+
+fn reimbursements(program: Program, filed: Claim) -> List<Reimbursement>? {
+  :approved(settlement) = assess(program, filed).outcome else return none
+  settlement.reimbursements
+}
+
+test "each payer's share is the model's, but for rounding" (drafts: Drafts, cap: u16?) {
+  filed = claim_for(drafts)
+  if not drafts.any(draft => draft.jobs.any(each => each.task == :gearbox)) {
+    expect assess(capped(cap), filed).outcome == :declined([:no_covered_work])
+    return
+  }
+
+  found = reimbursements(capped(cap), filed) else panic("nothing is missing from the claim")
+  for payer in Payer.all {
+    // Rounding labor and tax moves an invoice by up to 1.5 cents, which can reach a share both
+    // directly and through the cap. Each invoice's and each payment's own share adds a cent.
+    rounding = drafts.sum(draft => 4 + draft.installments.size)
+    share = found.filter(each => each.payer == payer.name).sum(each => each.share)
+    expect (cents(share) - model_share(payer.name, drafts, filed.invoices, cap)).abs()
+      <= F64(rounding)
+  }
+}
+
+test "once what's owed is entered as goodwill, nothing more is owed" (drafts: Drafts, cap: u16?) {
+  filed = claim_for(drafts)
+  first = reimbursements(capped(cap), filed) else return
+  goodwill = first.map(each => Goodwill { payer: each.payer, amount: each.owed })
+  expect reimbursements(capped(cap), Claim { ..filed, goodwill })
+    == first.map(each => Reimbursement { ..each, goodwill: each.owed, owed: 0 })
+}
+
+test "any program and claim are refused or written out" (program: Program, filed: Claim) {
+  assessment = assess(program, filed) catch _ { return }
+  expect statement(program, assessment).ends_with("\n")
+}
+
+test "the largest amounts are paid exactly" {
+  // The amount is entered three times: as the part, the total and the payment.
+  most = Money.units(Int.max_value() / 3)
+  filed = Claim { ..complete_claim(), invoices: [invoice_for([job("GEARBOX", most)])] }
+  expect reimbursements(gearbox_program(), filed)
+    == [Reimbursement { payer: "Ann", paid: most, share: most, goodwill: 0, owed: most }]
+}

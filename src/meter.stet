@@ -68,13 +68,7 @@ pub fn hours_at_failure(readings: [Reading], failed_on: Date) -> HoursAtFailure 
   }
 
   // Each step from one reading to the next can be possible, though all of them together aren't.
-  if span.at_least > span.at_most {
-    return if floor.date < ceiling.date {
-      :conflicting(floor, ceiling)
-    } else {
-      :conflicting(ceiling, floor)
-    }
-  }
+  if span.at_least > span.at_most { return :conflicting(ceiling, floor) }
 
   // Steady use can lead outside of what's possible, as to below zero before the first reading.
   :known(span, at_steady_use(in_order, failed_on).clamp(span.at_least, span.at_most))

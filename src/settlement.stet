@@ -8,14 +8,15 @@ import ./work { Line }
 // Money that the maker has already given a payer for this failure.
 pub data Goodwill is Json { payer: Name, amount: Amount }
 
-// One invoice, with its work separated and priced.
-pub data Bill {
-  number: Text,
-  lines: List<Line>,
-  eligible: Amount,  // The reimbursed lines, with their part of the tax and the discount.
-  goodwill_credit: Amount,
-  payments: List<Payment>,
-  unpaid: Amount,
+// One invoice, with its work separated and priced. Only `Bill.new` makes one, since `settle` relies
+// on its amounts agreeing with each other.
+pub type Bill {
+  pub readonly number: Text,
+  pub readonly lines: List<Line>,
+  pub readonly eligible: Amount,  // The reimbursed lines, with their part of the tax and discount.
+  pub readonly goodwill_credit: Amount,
+  pub readonly payments: List<Payment>,
+  pub readonly unpaid: Amount,
 }
 
 pub data Reimbursement {

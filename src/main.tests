@@ -60,3 +60,47 @@ test "a missing file or argument exits with 2" with scenarios {
     expect run_command("p").exit_code == 2
   })
 }
+
+test "each contradiction is explained" with scenarios {
+  with_tool(() => {
+    for (from, to, message) in [
+      ("2022-03-15", "2026-03-15", "the failure is dated before the delivery"),
+      ("2025-09-18", "2025-10-03", "invoice 7731 is dated before the failure"),
+      ("5200", "92233720368547758", "the amounts are too large to add up"),
+      ("Service", "Pump", `invoice 7731: it has two jobs named "Pump"`),
+      (
+        `"Clutch"]`,
+        `"Hood"]`,
+        `invoice 7731: its shared labor names "Hood", which isn't one of its jobs`,
+      ),
+      (
+        "2625",
+        "2626",
+        "invoice 7731: its payments add up to 10501.00, which is more than its total",
+      ),
+      ("Prairie Mutual", "ann okafor", `one payer is spelled both "Ann Okafor" and "ann okafor"`),
+    ] {
+      expect changed(from, to) == refusal("in the claim: {message}")
+    }
+  })
+}
+
+test "missing evidence is named in words that a caller can act on" with scenarios {
+  with_tool(() => {
+    for (from, to, evidence) in [
+      ("true", "null", `the dealer's finding on whether the failure caused "Pump" on invoice 7731`),
+      (
+        `"hours": 5`,
+        `"hours": null`,
+        `the hours for "Clutch" on invoice 7731, to apportion shared labor`,
+      ),
+      (
+        `"number": "TO-20L"`,
+        `"number": "EF-10"`,
+        `the dealer's split of "Gearbox" on invoice 7731 into the repair and other work`,
+      ),
+    ] {
+      expect changed(from, to).stdout.ends_with("\nEVIDENCE NEEDED\n- {evidence}\n")
+    }
+  })
+}

@@ -50,6 +50,10 @@ pub fn assess(program: Program, filed: Claim) -> Assessment {
     result.hours is some(:known(_, estimate)) and may_have_run(filed, estimate)
   }
 
+  claim if succeeds and result.outcome is :declined(grounds) and grounds.has(:over_hour_limit) {
+    result.hours is some(:known(_, estimate)) and may_have_run(filed, estimate)
+  }
+
   claim every hours: MeterTenths {
     if succeeds and may_have_run(filed, hours) {
       match result.outcome {

@@ -60,6 +60,8 @@ spec fn earned_by(payer: Str, shares: [Share]) -> Money {
 pub fn Bill.new(invoice: Invoice, take lines: List<Line>) -> Bill {
   require invoice.paid() <= invoice.total
 
+  claim result.unpaid + invoice.payments.sum(payment => payment.amount) == invoice.total
+
   charges = lines.sum(line => line.amount)
   reimbursed = lines.sum(line => if line.category.is_reimbursed { line.amount } else { 0 })
   price = invoice.total + invoice.goodwill_credit

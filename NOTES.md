@@ -27,3 +27,36 @@ SPEC.md is a short brief. These choices move money, so the owner should confirm 
    never more than the program's cap.
 5. No cent is lost or invented when labor or a reimbursement is shared out.
 6. Nothing is paid on a guess. If evidence is missing, the answer names it.
+
+## Other rules that a user would notice
+
+- A sure ground to decline comes first, then referral, then missing evidence. Nobody is paid until
+  the whole claim is complete.
+- The hour limit itself is within the limit, and so is the day that ends the month limit, counted
+  from first delivery. The date of delivery is asked for only if there's a month limit.
+- Readings have no time of day, so the meter may gain 24 hours on both the first and the last day.
+- A meter that goes backward or gains more than that, at any date, gets the claim referred.
+- The estimate assumes steady use between the readings on each side of the failure, or the average
+  use if they're all on one side. With readings from just one day, it's the nearest reading.
+- Serial, part and invoice numbers match whatever their case, spaces and hyphens. A serial's number
+  may have leading zeros.
+- A job with a covered part is covered, unless the dealer found that the failure didn't cause it.
+- A job with a part on the damage list, or with no parts (such as towing), needs the dealer's finding.
+  One with only supplies is routine unless the dealer found that the failure caused it.
+- Resulting damage may be on a later invoice, but is paid only if the claim has a covered repair.
+- Supplies are paid only in a reimbursed job. An unlisted part is never paid, but takes nothing off
+  its job's labor.
+- The dealer has to split a reimbursed job that has a routine part, and a job with both a covered
+  and a damage part that the failure didn't cause.
+- Shared labor is split by the jobs' hours, which are asked for only if it may have served both
+  reimbursed work and other work. Half a cent goes to the reimbursed side.
+- Tax and discount are spread over an invoice by price. A goodwill credit comes off the eligible
+  amount alone, after the cap.
+- Those who paid one invoice share its reimbursement by what they paid, whatever each meant to pay
+  for. An unpaid balance takes a share that nobody gets. A tied spare cent goes to the earlier entry.
+- A payer's goodwill comes off their own share. Any excess isn't asked back, or taken from others.
+- Each payment needs proof, unless its invoice has nothing eligible. Goodwill to someone who isn't
+  a payer holds the claim up.
+- These are refused as mistakes: an unknown field, a part on two lists, an invoice that doesn't add
+  up, is overpaid, is repeated or is dated before the failure, a failure before delivery, two jobs of
+  one name, shared labor for an unknown job, and payers whose names differ only in case or spacing.

@@ -36,6 +36,13 @@ spec fn excluded_parts(job: Job, catalog: Catalog) -> Money {
   })
 }
 
+// What the failure cost the owner in this job, by the dealer's finding.
+spec fn caused_work(job: Job, catalog: Catalog) -> Money {
+  listed =
+    job.parts.sum(part => if catalog.listing(part.number) != :unlisted { part.amount } else { 0 })
+  if job.caused_by_failure == true { listed + job.labor } else { 0 }
+}
+
 pub fn separate(invoice: Invoice, catalog: Catalog) -> Separation {
   claim if result is :separated(lines) {
     total(lines)
@@ -45,6 +52,11 @@ pub fn separate(invoice: Invoice, catalog: Catalog) -> Separation {
   // However the jobs are arranged, the price of the routine and unlisted parts is left over.
   claim if result is :separated(lines) {
     reimbursed(lines) + invoice.jobs.sum(job => excluded_parts(job, catalog)) <= total(lines)
+  }
+
+  // Work that the failure caused is never written off. It's reimbursed, or the dealer is asked.
+  claim if result is :separated(lines) {
+    reimbursed(lines) >= invoice.jobs.sum(job => caused_work(job, catalog))
   }
 
   if invoice.jobs.is_empty() { return :needs([:itemized_invoice(invoice.number)]) }
@@ -120,6 +132,15 @@ fn job_status(job: Job, catalog: Catalog) -> JobStatus {
   if not has_covered and not is_consequence { return unrelated }
   if has_routine { return :mixed }
   :decided(if has_covered { :covered } else { :resulting_damage })
+}
+
+// A job's labor, its other parts and its side of shared labor all follow from its status.
+pub proof fn unlisted_part_is_ignored(job: Job, with_part: Job, at: Int, catalog: Catalog) {
+  require job.caused_by_failure == true, with_part.caused_by_failure == true
+  require 0 <= at < with_part.parts.size, with_part.parts.without(at) == job.parts
+  require catalog.listing(with_part.parts[at].number) == :unlisted
+
+  claim job_status(with_part, catalog) == job_status(job, catalog)
 }
 
 table part_category(listing: Listing, job: Category) -> Category {

@@ -113,3 +113,34 @@ test "the hours that an undecided job may need are asked for with its finding" {
   expect with_shared(jobs, 500) == :needs([finding, :job_hours("71", "PUMP")])
   expect with_shared(jobs, 500, ["PUMP"]) == :needs([finding])
 }
+
+type Kind = gearbox | pump | oil | filter | tire
+type FewHours = Int where 1 <= it <= 9
+
+data DraftJob { parts: List<Kind>, finding: Bool?, hours: FewHours? } where parts.size <= 3
+
+fn drafted(name: Str, draft: DraftJob) -> Job {
+  Job {
+    ..job_with(draft.parts.map(kind => kind.name).join(" "), draft.finding),
+    name,
+    hours: draft.hours.map(hours => HourHundredths(hours)),
+  }
+}
+
+test "an unlisted part in a job that the failure caused changes no other line or request" (
+  draft: DraftJob,
+  other: DraftJob,
+  position: u8,
+) {
+  caused = Job { ..drafted("Job", draft), caused_by_failure: true }
+  var clamped = caused
+  at = Int(position) % (caused.parts.size + 1)
+  clamped.parts.insert(at, Part { number: "CLAMP", amount: 4 })
+
+  var expected = with_shared([caused, drafted("Other", other)], 1000)
+  if edit expected is :separated(lines) {
+    lines.insert(at, Line { description: "Job: part CLAMP", category: :other, amount: 4 })
+  }
+
+  expect with_shared([clamped, drafted("Other", other)], 1000) == expected
+}

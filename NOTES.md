@@ -27,6 +27,8 @@ SPEC.md is a short brief. These choices move money, so the owner should confirm 
    never more than the program's cap.
 5. No cent is lost or invented when labor or a reimbursement is shared out.
 6. Nothing is paid on a guess. If evidence is missing, the answer names it.
+7. When the dealer found that the failure caused a job, adding an unlisted part to it never changes
+   how its other charges are counted.
 
 ## Other rules that a user would notice
 
@@ -42,10 +44,11 @@ SPEC.md is a short brief. These choices move money, so the owner should confirm 
   may have leading zeros.
 - A job with a covered part is covered, unless the dealer found that the failure didn't cause it.
 - A job with a part on the damage list, or with no parts (such as towing), needs the dealer's finding.
-  One with only supplies is routine unless the dealer found that the failure caused it.
+  Any other job with no covered part is unpaid unless the dealer found that the failure caused it,
+  and that finding isn't asked for.
 - Resulting damage may be on a later invoice, but is paid only if the claim has a covered repair.
 - Supplies are paid only in a reimbursed job. An unlisted part is never paid, but takes nothing off
-  its job's labor.
+  a reimbursed job's labor.
 - The dealer has to split a reimbursed job that has a routine part, and a job with both a covered
   and a damage part that the failure didn't cause.
 - Shared labor is split by the jobs' hours, which are asked for only if it may have served both

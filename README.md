@@ -13,6 +13,12 @@ A claim is for one failure of one machine, and has one of four outcomes:
 | referred | the range of hours or the conflicting readings that need review, and any evidence to ask for |
 | declined | each ground: serial number, age, hours, or no covered repair |
 
+When the dealer found that the failure caused a job with no covered part:
+
+- With no routine part, the job is resulting damage. Its labor, supplies and damage parts are paid,
+  and it counts as reimbursed work for shared labor. Its unlisted parts are never paid.
+- With a routine part, the answer asks for the dealer's split of that job.
+
 NOTES.md has the open questions and the finer rules.
 
 ## The command
@@ -86,10 +92,13 @@ These are proved for every claim that gets an answer, going by what was entered:
 - The estimate is among the hours that the readings allow.
 - An invoice's separated lines add up to its parts and labor, shared labor included. Those that
   aren't reimbursed come to at least the price of its routine and unlisted parts.
+- Its reimbursed lines come to at least the labor and listed parts of the jobs that the dealer found
+  the failure caused. Adding an unlisted part to such a job doesn't change whether it's covered,
+  resulting damage or needs a split. That every other line then stays the same is only tested.
 - If the invoices are paid in full, the payers' shares add up to the payable amount exactly, and
   each is owed their share less their goodwill, or else nothing.
 
-The rest is only tested: which list a part is on and which jobs count, the proportions for shared
+The rest is only tested: which list a part is on and which other jobs count, the proportions for shared
 labor and tax, the payable amount and each payer's part of it, serial ranges, the month limit, which
 evidence is asked for, the checks on entries, and the command. Generated claims are compared with a
 plain model, and a script runs one with 2,000 invoices and 100,000 readings. That nothing panics is

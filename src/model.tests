@@ -8,12 +8,14 @@ import ./samples { complete_claim, gearbox_program, invoice_for, job, payment }
 import ./settlement { Goodwill, Reimbursement }
 import ./statement { statement }
 
-table Task    | part: Str | finding: Bool? | is_paid_for: Bool {
-  gearbox     | "GEARBOX" | none           | true
-  ruined_pump | "PUMP"    | true           | true
-  worn_pump   | "PUMP"    | false          | false
-  clutch      | "CLUTCH"  | none           | false
-  service     | "FILTER"  | none           | false
+table Task    | part: Str | finding: Bool? | is_paid_for: Bool | is_part_paid_for: Bool {
+  gearbox     | "GEARBOX" | none           | true              | true
+  ruined_pump | "PUMP"    | true           | true              | true
+  worn_pump   | "PUMP"    | false          | false             | false
+  flush       | "OIL"     | true           | true              | true
+  tow         | "STRAP"   | true           | true              | false
+  clutch      | "CLUTCH"  | none           | false             | false
+  service     | "FILTER"  | none           | false             | false
 }
 
 type Payer = ann | bo | insurer
@@ -88,7 +90,8 @@ fn ratio(part: F64, whole: F64) -> F64 {
 fn model_eligible(draft: DraftInvoice, invoice: Invoice) -> F64 {
   repair = draft.jobs.filter(each => each.task.is_paid_for)
   by_hours = ratio(F64(repair.sum(each => each.hours)), F64(draft.jobs.sum(each => each.hours)))
-  work = F64(repair.sum(each => Int(each.part) + each.labor)) + F64(draft.shared) * by_hours
+  parts = draft.jobs.filter(each => each.task.is_part_paid_for).sum(each => Int(each.part))
+  work = F64(parts + repair.sum(each => Int(each.labor))) + F64(draft.shared) * by_hours
   work * (1.0 + ratio(cents(invoice.tax - invoice.discount), F64(charges(draft))))
 }
 

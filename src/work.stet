@@ -67,6 +67,7 @@ pub fn separate(invoice: Invoice, catalog: Catalog) -> Separation {
       total(lines) == invoice.jobs[..at].sum(each => charged(each))
         and reimbursed(lines) + invoice.jobs[..at].sum(each => excluded_parts(each, catalog))
           <= total(lines)
+        and reimbursed(lines) >= invoice.jobs[..at].sum(each => caused_work(each, catalog))
     }
 
     match job_status(job, catalog) {
@@ -84,6 +85,7 @@ pub fn separate(invoice: Invoice, catalog: Catalog) -> Separation {
             + invoice.shared_labor[..at].sum(each => each.amount)
         and reimbursed(lines) + invoice.jobs.sum(job => excluded_parts(job, catalog))
           <= total(lines)
+        and reimbursed(lines) >= invoice.jobs.sum(job => caused_work(job, catalog))
     }
 
     served = invoice.jobs.filter(job => shared.jobs.is_empty() or shared.jobs.has(job.name))
@@ -126,10 +128,8 @@ fn job_status(job: Job, catalog: Catalog) -> JobStatus {
     some(true) => {}
   }
 
-  // Towing and flushing have no parts, or only supplies.
-  is_consequence =
-    job.caused_by_failure == true and (has_damage or listings.all(listing => listing == :supplies))
-  if not has_covered and not is_consequence { return unrelated }
+  // Parts lists can't tell a clamp from a clutch, so without a covered part the finding decides.
+  if not has_covered and job.caused_by_failure != true { return unrelated }
   if has_routine { return :mixed }
   :decided(if has_covered { :covered } else { :resulting_damage })
 }
@@ -155,6 +155,9 @@ table part_category(listing: Listing, job: Category) -> Category {
 fn job_lines(job: Job, category: Category, catalog: Catalog) -> List<Line> {
   claim total(result) == charged(job)
   claim reimbursed(result) + excluded_parts(job, catalog) <= total(result)
+  claim if job_status(job, catalog) == :decided(category) {
+    reimbursed(result) >= caused_work(job, catalog)
+  }
 
   var lines = job.parts.map(part => Line {
     description: "{job.name}: part {part.number}",
@@ -189,7 +192,7 @@ fn apportion(shared: SharedLabor, served: [Job], catalog: Catalog) -> List<Line>
 
   claim (result is none) == served.any(job => job.hours is none)
   claim if result is some(lines) {
-    reimbursed(lines) <= total(lines) and total(lines) == shared.amount
+    0 <= reimbursed(lines) <= total(lines) and total(lines) == shared.amount
   }
 
   var covered_hours = HourHundredths(0), all_hours = HourHundredths(0)

@@ -38,11 +38,15 @@ test sorted_out {
   "PUMP", false          => "other other"
   "PUMP FILTER", true    => "needs a split"
   "FILTER OIL", none     => "routine routine routine"
-  "FILTER OIL", true     => "routine routine routine"
+  "FILTER OIL", true     => "needs a split"
+  "FILTER", true         => "needs a split"
   "OIL", none            => "routine routine"
   "OIL", true            => "resulting_damage resulting_damage"
   "TIRE", none           => "other other"
-  "TIRE", true           => "other other"
+  "TIRE", true           => "other resulting_damage"
+  "TIRE", false          => "other other"
+  "OIL TIRE", none       => "routine other routine"
+  "OIL TIRE", true       => "resulting_damage other resulting_damage"
   "", none               => "needs a finding"
   "", true               => "resulting_damage"
   "", false              => "other"

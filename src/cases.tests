@@ -2,12 +2,13 @@
 // claim's serial number, dates and readings.
 import json
 import ./filing { Claim }
-import ./invoice { Invoice, Job, Part, SharedLabor }
+import ./invoice { Invoice, Job, Part, Payment, SharedLabor }
 import ./money { Amount }
 import ./program { Program }
 import ./repairs { Outcome, assess }
-import ./samples { date, invoice_for, job }
-import ./settlement { Settlement }
+import ./samples { date, invoice_for, job, payment }
+import ./settlement { Goodwill, Settlement }
+import ./statement { statement }
 
 const program_json: Str = embed "../examples/program.json"
 const claim_json: Str = embed "../examples/claim.json"
@@ -88,4 +89,83 @@ test "a flush that the failure caused isn't paid without a covered repair" {
   for flush in [flush_with("CLAMP-2", 4, true), flush_with("EF-10", 40, true)] {
     expect outcome(claim_for(invoice_for([flush]))) == :declined([:no_covered_work])
   }
+}
+
+fn repair(price: Amount, take payments: List<Payment>, goodwill_credit: Amount = 0) -> Invoice {
+  Invoice {
+    ..invoice_for([job("GB-4410", price)]),
+    payments,
+    goodwill_credit,
+    total: price - goodwill_credit,
+  }
+}
+
+fn after_goodwill_to_ann(amount: Amount, invoice: Invoice) -> Claim {
+  Claim { ..claim_for(invoice), goodwill: [Goodwill { payer: "Ann", amount }] }
+}
+
+// Returns the statement from its table of payers on.
+fn ending(filed: Claim) -> Text {
+  text = statement(example_program(), assess(example_program(), filed))
+  (_, some(rest)) = text.cut_text("\nPayer") else panic("it lists the payers")
+  "Payer{rest}"
+}
+
+test "a deductible that was given back leaves less of the cap for the insurer" {
+  invoice = repair(20_000, [payment("Ann", 2500), payment("Mutual", 17_500)])
+  expect ending(after_goodwill_to_ann(2500, invoice)) == """
+    Payer        Paid      Share  Goodwill      Owed
+    Ann      2,500.00   1,500.00  2,500.00      0.00
+    Mutual  17,500.00  10,500.00      0.00  9,500.00
+
+    Cut by 1,000.00, as earlier goodwill counts toward the cap.
+
+    """
+}
+
+test "goodwill above the cap leaves nothing owed, and isn't asked back" {
+  invoice = repair(20_000, [payment("Ann", 2500), payment("Mutual", 17_500)])
+  expect ending(after_goodwill_to_ann(13_000, invoice)) == """
+    Payer        Paid      Share   Goodwill  Owed
+    Ann      2,500.00   1,500.00  13,000.00  0.00
+    Mutual  17,500.00  10,500.00       0.00  0.00
+
+    Cut by 10,500.00, as earlier goodwill counts toward the cap.
+
+    """
+}
+
+test "the room under the cap is shared in proportion to what was owed" {
+  invoice = repair(20_000, [payment("Ann", 2000), payment("Bo", 6000), payment("Mutual", 12_000)])
+  expect ending(after_goodwill_to_ann(2200, invoice)) == """
+    Payer        Paid     Share  Goodwill      Owed
+    Ann      2,000.00  1,200.00  2,200.00      0.00
+    Bo       6,000.00  3,600.00      0.00  3,266.67
+    Mutual  12,000.00  7,200.00      0.00  6,533.33
+
+    Cut by 1,000.00, as earlier goodwill counts toward the cap.
+
+    """
+}
+
+test "both kinds of goodwill take up room under the cap" {
+  invoice = repair(20_000, [payment("Ann", 1800), payment("Mutual", 16_200)], goodwill_credit: 2000)
+  expect ending(after_goodwill_to_ann(1800, invoice)) == """
+    Payer        Paid     Share  Goodwill      Owed
+    Ann      1,800.00  1,000.00  1,800.00      0.00
+    Mutual  16,200.00  9,000.00      0.00  8,200.00
+
+    Cut by 800.00, as earlier goodwill counts toward the cap.
+
+    """
+}
+
+test "excess goodwill costs the others nothing while there's room under the cap" {
+  invoice = repair(5000, [payment("Ann", 500), payment("Mutual", 4500)])
+  expect ending(after_goodwill_to_ann(1000, invoice)) == """
+    Payer       Paid     Share  Goodwill      Owed
+    Ann       500.00    500.00  1,000.00      0.00
+    Mutual  4,500.00  4,500.00      0.00  4,500.00
+
+    """
 }

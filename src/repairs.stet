@@ -36,8 +36,11 @@ pub fn assess(program: Program, filed: Claim) -> Assessment {
     }
   }
 
+  // No payment takes the maker over its cap, counting all that it has given for this failure.
   claim if succeeds and result.outcome is :approved(settlement) and program.cap is some(cap) {
-    settlement.reimbursements.sum(each => each.owed) <= cap
+    owed = settlement.reimbursements.sum(each => each.owed)
+    credited = filed.invoices.sum(invoice => invoice.goodwill_credit)
+    owed == 0 or owed + credited + filed.goodwill.sum(earlier => earlier.amount) <= cap
   }
 
   // Nothing is approved for a machine that isn't known to be in the program.

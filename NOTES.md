@@ -23,8 +23,8 @@ SPEC.md is a short brief. These choices move money, so the owner should confirm 
 2. The money goes to whoever paid, and to nobody else, whoever owns the tractor now.
 3. If the readings leave it unclear whether the machine was within the hour limit, the claim is
    referred. It's never paid or declined on an estimate.
-4. The maker pays for covered work and the damage that resulted, never for routine service, and
-   never more than the program's cap.
+4. The maker pays for covered work and the damage that resulted, never for routine service. If
+   anything is owed, then all that's owed, plus all earlier goodwill of both kinds, is within the cap.
 5. No cent is lost or invented when labor or a reimbursement is shared out.
 6. Nothing is paid on a guess. If evidence is missing, the answer names it.
 7. When the dealer found that the failure caused a job, adding an unlisted part to it never changes
@@ -57,7 +57,10 @@ SPEC.md is a short brief. These choices move money, so the owner should confirm 
   amount alone, after the cap.
 - Those who paid one invoice share its reimbursement by what they paid, whatever each meant to pay
   for. An unpaid balance takes a share that nobody gets. A tied spare cent goes to the earlier entry.
-- A payer's goodwill comes off their own share. Any excess isn't asked back, or taken from others.
+- A payer's goodwill comes off their own share. Any excess isn't asked back, and costs the others
+  something only by using up room under the cap.
+- When the room under the cap is shared out, spare cents go to the largest remainders, and on a tie
+  to the payer listed first. Payers are listed in the order of their first payments.
 - Each payment needs proof, unless its invoice has nothing eligible. Goodwill to someone who isn't
   a payer holds the claim up.
 - These are refused as mistakes: an unknown field, a part on two lists, an invoice that doesn't add

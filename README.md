@@ -19,6 +19,13 @@ When the dealer found that the failure caused a job with no covered part:
   and it counts as reimbursed work for shared labor. Its unlisted parts are never paid.
 - With a routine part, the answer asks for the dealer's split of that job.
 
+Earlier goodwill counts toward the cap. The room left is the cap, less all dealer goodwill credits
+and all goodwill given directly, and never below zero. If the amounts owed don't fit in it, exactly
+the room is shared out in proportion to them. The shares stay as they are, and the statement ends
+with the total that was cut, which is `settlement.cut` in the library:
+
+    Cut by 1,000.00, as earlier goodwill counts toward the cap.
+
 NOTES.md has the open questions and the finer rules.
 
 ## The command
@@ -85,7 +92,8 @@ These are proved for every claim that gets an answer, going by what was entered:
 - Nobody is owed more than they paid less the goodwill that they've had, so someone who paid nothing
   gets nothing. No payer is listed twice, or owed a negative amount. Payers are told apart by name,
   and noticing two spellings of one is only tested.
-- All that's owed is within the program's cap, and within what was found eligible.
+- If anything is owed, then all that's owed, plus all earlier goodwill of both kinds, is within the
+  program's cap. All that's owed is also within what was found eligible.
 - A claim is approved only if all the hours that the readings allow are within the limit, and is
   declined for its hours only if they're all over it. It's referred only if they lie on both sides,
   or the readings were found to conflict. Finding conflicts is only tested.
@@ -95,11 +103,13 @@ These are proved for every claim that gets an answer, going by what was entered:
 - Its reimbursed lines come to at least the labor and listed parts of the jobs that the dealer found
   the failure caused. Adding an unlisted part to such a job doesn't change whether it's covered,
   resulting damage or needs a split. That every other line then stays the same is only tested.
-- If the invoices are paid in full, the payers' shares add up to the payable amount exactly, and
-  each is owed their share less their goodwill, or else nothing.
+- If the invoices are paid in full, the payers' shares add up to the payable amount exactly.
+- Each payer is owed their share less their goodwill, or else nothing, unless those amounts don't
+  fit in the room under the cap. Then nobody's goes up, they come to exactly the room, and the cut
+  is the difference.
 
 The rest is only tested: which list a part is on and which other jobs count, the proportions for shared
-labor and tax, the payable amount and each payer's part of it, serial ranges, the month limit, which
-evidence is asked for, the checks on entries, and the command. Generated claims are compared with a
-plain model, and a script runs one with 2,000 invoices and 100,000 readings. That nothing panics is
-tested too, and not proved.
+labor and tax, the payable amount, each payer's part of it and of a cut, serial ranges, the month
+limit, which evidence is asked for, the checks on entries, and the command. Generated claims are
+compared with a plain model, and a script runs one with 2,000 invoices and 100,000 readings. That
+nothing panics is tested too, and not proved.

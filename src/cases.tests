@@ -113,7 +113,9 @@ fn ending(filed: Claim) -> Text {
 
 test "a deductible that was given back leaves less of the cap for the insurer" {
   invoice = repair(20_000, [payment("Ann", 2500), payment("Mutual", 17_500)])
-  expect ending(after_goodwill_to_ann(2500, invoice)) == """
+  filed = after_goodwill_to_ann(2500, invoice)
+  expect settled(filed).cut == 1000
+  expect ending(filed) == """
     Payer        Paid      Share  Goodwill      Owed
     Ann      2,500.00   1,500.00  2,500.00      0.00
     Mutual  17,500.00  10,500.00      0.00  9,500.00

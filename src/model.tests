@@ -138,6 +138,64 @@ test "each payer's share is the model's, but for rounding" (drafts: Drafts, cap:
   }
 }
 
+// Each gift goes to whoever made one of the payments.
+data Gift { payment: u8, cents: u16 }
+
+fn with_gifts(filed: Claim, gifts: [Gift]) -> Claim {
+  payers = filed.payers()
+  Claim {
+    ..filed,
+    goodwill: gifts.map(gift => Goodwill {
+      payer: payers[Int(gift.payment) % payers.size],
+      amount: Money.units(gift.cents),
+    }),
+  }
+}
+
+// Rounds each part of the room down, and hands out the spare cents one at a time.
+fn model_owed(due: [Int], room: Int) -> List<Int> {
+  whole = due.sum()
+  if whole <= room { return copy due }
+
+  var owed = due.map(each => each * room / whole)
+  while owed.sum() < room {
+    var neediest = 0
+    for i in 1..due.size {
+      if due[i] * room - owed[i] * whole > due[neediest] * room - owed[neediest] * whole {
+        neediest = i
+      }
+    }
+
+    owed[neediest] += 1
+  }
+
+  owed
+}
+
+test "goodwill changes no share, and what's owed is the model's to the cent" (
+  drafts: Drafts,
+  gifts: List<Gift>,
+  cap_above_goodwill: i16,
+) {
+  filed = with_gifts(claim_for(drafts), gifts)
+  given =
+    filed.invoices.sum(each => each.goodwill_credit.units) + gifts.sum(gift => Int(gift.cents))
+  cap = max(given + cap_above_goodwill, 0)
+  program = Program { ..gearbox_program(), cap: Money.units(cap) }
+  before = reimbursements(program, claim_for(drafts)) else return
+  :approved(settlement) = assess(program, filed).outcome else panic("only payers had goodwill")
+
+  due = before.map(each => {
+    received = filed.goodwill.filter(earlier => earlier.payer == each.payer)
+    max(each.share.units - received.sum(earlier => earlier.amount.units), 0)
+  })
+
+  owed = model_owed(due, max(cap - given, 0))
+  expect settlement.reimbursements.map(each => each.share) == before.map(each => each.share)
+  expect settlement.reimbursements.map(each => each.owed.units) == owed
+  expect settlement.cut.units == due.sum() - owed.sum()
+}
+
 test "once what's owed is entered as goodwill, nothing more is owed" (drafts: Drafts, cap: u16?) {
   filed = claim_for(drafts)
   first = reimbursements(capped(cap), filed) else return

@@ -108,6 +108,11 @@ fn decide(program: Program, catalog: Catalog, filed: Claim, standing: Standing?)
         <= filed.invoices[..at].sum(each => paid_by(payer, each.payments))
     }
 
+    invariant if needed.is_empty() {
+      bills.sum(bill => bill.goodwill_credit)
+        == filed.invoices[..at].sum(each => each.goodwill_credit)
+    }
+
     match separate(invoice, catalog) {
       :separated(lines) => {
         bill = Bill(invoice, lines)

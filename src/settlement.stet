@@ -34,6 +34,7 @@ pub data Settlement {
   goodwill_credit: Money,
   payable: Money,  // What's left to share among those who paid, and any unpaid balance.
   reimbursements: List<Reimbursement>,
+  cut: Money,  // What came off the amounts owed, as earlier goodwill counts toward the cap.
 }
 
 // What one payment earns its payer.
@@ -53,6 +54,11 @@ pub spec fn has_each_payer_once(list: [Reimbursement]) -> Bool {
   }
 }
 
+// What a payer is owed before any cut.
+spec fn due(each: Reimbursement, goodwill: [Goodwill]) -> Money {
+  max(each.share - given_to(each.payer, goodwill), 0)
+}
+
 spec fn earned_by(payer: Str, shares: [Share]) -> Money {
   shares.sum(share => if share.payer == payer { share.amount } else { 0 })
 }
@@ -61,6 +67,7 @@ pub fn Bill.new(invoice: Invoice, take lines: List<Line>) -> Bill {
   require invoice.paid() <= invoice.total
 
   claim result.unpaid + invoice.payments.sum(payment => payment.amount) == invoice.total
+  claim result.goodwill_credit == invoice.goodwill_credit
 
   charges = lines.sum(line => line.amount)
   reimbursed = lines.sum(line => if line.category.is_reimbursed { line.amount } else { 0 })
@@ -110,16 +117,31 @@ pub fn settle(take bills: List<Bill>, goodwill: [Goodwill], cap: Amount?) -> Set
 
   claim has_each_payer_once(result.reimbursements)
 
-  claim result.reimbursements.sum(each => each.owed) <= result.payable
+  spec all_owed = result.reimbursements.sum(each => each.owed)
+  claim all_owed <= result.payable
   claim result.payable <= (old bills).sum(bill => bill.eligible)
   claim if cap is some(most) { result.payable <= most }
 
-  // All that's payable reaches the payers, less their goodwill, unless a balance is unpaid.
+  // All that's payable reaches the payers, less their goodwill and the cut, unless a balance is
+  // unpaid.
   claim result.payable - (old bills).sum(bill => bill.unpaid)
     <= result.reimbursements.sum(each => each.share)
     <= result.payable
+  claim all_owed + result.cut == result.reimbursements.sum(each => due(each, goodwill))
   claim every each in result.reimbursements {
-    each.owed == max(each.share - given_to(each.payer, goodwill), 0)
+    if result.cut == 0 {
+      each.owed == due(each, goodwill)
+    } else {
+      each.owed <= due(each, goodwill)
+    }
+  }
+
+  // The cut is no more and no less than the cap calls for.
+  claim if cap is some(most) {
+    given = (old bills).sum(bill => bill.goodwill_credit) + goodwill.sum(earlier => earlier.amount)
+    all_owed == min(all_owed + result.cut, max(most - given, 0))
+  } else {
+    result.cut == 0
   }
 
   eligible = bills.sum(bill => bill.eligible)
@@ -141,14 +163,43 @@ pub fn settle(take bills: List<Bill>, goodwill: [Goodwill], cap: Amount?) -> Set
     shares.append(bill.shares(payable_by_bill[i]))
   }
 
+  uncut = by_payer(shares, goodwill)
+  all_goodwill = goodwill_credit + goodwill.sum(earlier => earlier.amount)
+  reimbursements = if cap is some(most) {
+    cut_to_fit(uncut, max(most - all_goodwill, 0))
+  } else {
+    uncut
+  }
+
   Settlement {
     bills,
     eligible,
     over_cap: eligible - allowed,
     goodwill_credit,
     payable,
-    reimbursements: by_payer(shares, goodwill),
+    reimbursements,
+    cut: uncut.sum(each => each.owed) - reimbursements.sum(each => each.owed),
   }
+}
+
+// If the amounts owed come to more than the room, shares the room in proportion to them.
+fn cut_to_fit(uncut: [Reimbursement], room: Amount) -> List<Reimbursement> {
+  require uncut.all(each => each.owed >= 0)
+
+  claim result.size == uncut.size
+  claim result.sum(each => each.owed) == min(uncut.sum(each => each.owed), room)
+  claim every i in 0..uncut.size {
+    result[i].payer == uncut[i].payer
+      and result[i].share == uncut[i].share
+      and 0 <= result[i].owed <= uncut[i].owed
+  }
+
+  var reimbursements = copy uncut
+  if uncut.sum(each => each.owed) <= room { return reimbursements }
+
+  amounts = share_out(room, uncut.map(each => each.owed))
+  for i, amount in amounts { reimbursements[i].owed = amount }
+  reimbursements
 }
 
 // Lists the payers in the order of their first payments.
@@ -179,7 +230,7 @@ fn by_payer(shares: [Share], goodwill: [Goodwill]) -> List<Reimbursement> {
   earned.entry_list().map(entry => reimbursement(entry.key, entry.value, shares, goodwill))
 }
 
-// Goodwill beyond a payer's share isn't asked back, and costs the other payers nothing.
+// Goodwill beyond a payer's share isn't asked back.
 fn reimbursement(payer: Str, share: Money, shares: [Share], goodwill: [Goodwill]) -> Reimbursement {
   paid = shares.sum(each => if each.payer == payer { each.paid } else { 0 })
   received = goodwill.sum(each => if each.payer == payer { each.amount } else { 0 })

@@ -60,3 +60,33 @@ test "a goodwill credit comes off the covered work alone, and counts toward the 
   expect owed([credited, paid_by([payment("Bo", 5000)])], cap: 3500) == "Ann 100.00, Bo 400.00"
   expect owed([credited, paid_by([payment("Bo", 5000)])], cap: 2000) == "Ann 0.00, Bo 0.00"
 }
+
+// Ann pays nothing, so all of her goodwill is beyond her share.
+fn owed_after(given: Amount, take payments: List<Payment>) -> Text {
+  invoice = paid_by(payments + [payment("Ann", 0)])
+  owed([invoice], [Goodwill { payer: "Ann", amount: given }], cap: 4100)
+}
+
+test "nothing is cut until the room under the cap runs out" {
+  expect owed_after(100, [payment("Bo", 5000)]) == "Bo 4000.00, Ann 0.00"
+  expect owed_after(100.01, [payment("Bo", 5000)]) == "Bo 3999.99, Ann 0.00"
+  expect owed_after(4099.99, [payment("Bo", 5000)]) == "Bo 0.01, Ann 0.00"
+  expect owed_after(4100, [payment("Bo", 5000)]) == "Bo 0.00, Ann 0.00"
+}
+
+test "a spare cent of the room goes to the largest remainder, or to the payer listed first" {
+  expect owed_after(4099, [payment("Cy", 1000), payment("Bo", 2000)])
+    == "Cy 0.33, Bo 0.67, Ann 0.00"
+  expect owed_after(4099, [
+    payment("Cy", 500),
+    payment("Bo", 1000),
+    payment("Di", 1000),
+    payment("Cy", 500),
+  ]) == "Cy 0.34, Bo 0.33, Di 0.33, Ann 0.00"
+}
+
+test "the room is shared by what's owed after each payer's own goodwill" {
+  invoice = paid_by([payment("Ann", 0), payment("Bo", 2500), payment("Cy", 2500)])
+  goodwill = [Goodwill { payer: "Ann", amount: 1500 }, Goodwill { payer: "Bo", amount: 1000 }]
+  expect owed([invoice], goodwill, cap: 4000) == "Ann 0.00, Bo 500.00, Cy 1000.00"
+}

@@ -71,9 +71,14 @@ fn settlement_text(settlement: Settlement) -> Text {
     payers.push([each.payer] + amounts.map(amount => money_text(amount)))
   }
 
-  unicode.format_table(rows, [:left, :right])
+  var text = unicode.format_table(rows, [:left, :right])
     + "\n"
     + unicode.format_table(payers, [:left, :right, :right, :right, :right])
+  if settlement.cut > 0 {
+    text.add("\nCut by {money_text(settlement.cut)}, as earlier goodwill counts toward the cap.\n")
+  }
+
+  text
 }
 
 fn bill_rows(bill: Bill) -> List<List<Text>> {

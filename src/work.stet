@@ -49,6 +49,9 @@ pub fn separate(invoice: Invoice, catalog: Catalog) -> Separation {
       == invoice.jobs.sum(job => charged(job)) + invoice.shared_labor.sum(shared => shared.amount)
   }
 
+  // An invoice is never set aside without something to ask for.
+  claim if result is :needs(needed) { not needed.is_empty() }
+
   // However the jobs are arranged, the price of the routine and unlisted parts is left over.
   claim if result is :separated(lines) {
     reimbursed(lines) + invoice.jobs.sum(job => excluded_parts(job, catalog)) <= total(lines)

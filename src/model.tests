@@ -216,3 +216,24 @@ test "the largest amounts are paid exactly" {
   expect reimbursements(gearbox_program(), filed)
     == [Reimbursement { payer: "Ann", paid: most, share: most, goodwill: 0, owed: most }]
 }
+
+test "the largest amounts are cut exactly" {
+  // Three of these are entered as the part, three as the total, three as payments and one as
+  // goodwill.
+  tenth = Money.units(Int.max_value() / 10)
+  invoice = Invoice {
+    ..invoice_for([job("GEARBOX", tenth * 3)]),
+    payments: [payment("Ann", 0), payment("Bo", tenth), payment("Cy", tenth * 2)],
+  }
+
+  filed = Claim {
+    ..complete_claim(),
+    invoices: [invoice],
+    goodwill: [Goodwill { payer: "Ann", amount: tenth }],
+  }
+
+  found = reimbursements(Program { ..gearbox_program(), cap: tenth * 3 }, filed)
+    else panic("nothing is missing from the claim")
+  expect found.map(each => each.owed.units)
+    == [0, 614_891_469_123_651_720, 1_229_782_938_247_303_440]
+}

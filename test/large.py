@@ -45,12 +45,26 @@ claim = {
     "goodwill": [{"payer": f"P{n}", "amount": 25} for n in range(INVOICES)],
 }
 
-for name, value in [("program.json", program), ("claim.json", claim)]:
-    with open(name, "w") as file:
-        json.dump(value, file)
 
-command = [os.environ["PROGRAM"], "program.json", "claim.json"]
-lines = subprocess.run(command, check=True, capture_output=True, text=True).stdout.splitlines()
+def statement(program, claim):
+    for name, value in [("program.json", program), ("claim.json", claim)]:
+        with open(name, "w") as file:
+            json.dump(value, file)
+
+    command = [os.environ["PROGRAM"], "program.json", "claim.json"]
+    return subprocess.run(command, check=True, capture_output=True, text=True).stdout.splitlines()
+
+
+lines = statement(program, claim)
 assert lines[1] == "Hours at failure: 1988.0", lines[1]
 for n, line in enumerate(lines[-INVOICES:]):
     assert line.split() == [f"P{n}", "300.00", "150.00", "25.00", "125.00"], line
+
+# The shares fill the cap, and the first payer's extra goodwill leaves room for 100 to each other.
+claim["goodwill"].append({"payer": "P0", "amount": 125 + 25 * (INVOICES - 1)})
+lines = statement({**program, "cap": 150 * INVOICES}, claim)
+assert lines[-2:] == ["", "Cut by 49,975.00, as earlier goodwill counts toward the cap."], lines[-2:]
+first, *others = lines[-INVOICES - 2 : -2]
+assert first.split() == ["P0", "300.00", "150.00", "50,125.00", "0.00"], first
+for n, line in enumerate(others, 1):
+    assert line.split() == [f"P{n}", "300.00", "150.00", "25.00", "100.00"], line

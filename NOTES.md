@@ -2,20 +2,7 @@
 
 ## Open questions
 
-SPEC.md is a short brief. These choices move money, so the owner should confirm them.
-
-1. **Is a reading on the day of the failure the reading at the failure?** It's taken to be, since
-   that's what a dealer's job card records. The machine could have run a few more hours that day.
-2. **How much use is too much to believe?** Only more than 24 hours a day is ruled out. So a claim
-   is referred even if its estimate is well inside the limit, as long as the readings allow more.
-3. **How does a reviewer's decision come back?** It doesn't yet. A referred claim has no amount until
-   its readings are corrected or added to, and it's assessed again.
-4. **Is goodwill deducted in full?** It is, and it counts toward the program's cap, even if the
-   maker meant some of it for routine service or downtime.
-5. **Is sales tax reimbursed?** The covered work's part of it is. For a payer who has reclaimed the
-   tax, that's more than their real outlay, unless their invoice is entered net of tax.
-6. **Who stops the same invoice being claimed twice?** The library keeps no records, so it sees
-   repeats only within one claim. An earlier reimbursement has to be entered as goodwill.
+None.
 
 ## Rules that must always hold
 
@@ -24,7 +11,8 @@ SPEC.md is a short brief. These choices move money, so the owner should confirm 
 3. If the readings leave it unclear whether the machine was within the hour limit, the claim is
    referred. It's never paid or declined on an estimate.
 4. The maker pays for covered work and the damage that resulted, never for routine service. If
-   anything is owed, then all that's owed, plus all earlier goodwill of both kinds, is within the cap.
+   anything is owed, then all that's owed, plus all earlier goodwill of both kinds, is within the
+   cap.
 5. No cent is lost or invented when labor or a reimbursement is shared out.
 6. Nothing is paid on a guess. If evidence is missing, the answer names it.
 7. When the dealer found that the failure caused a job, adding an unlisted part to it never changes
@@ -36,6 +24,11 @@ SPEC.md is a short brief. These choices move money, so the owner should confirm 
   the whole claim is complete.
 - The hour limit itself is within the limit, and so is the day that ends the month limit, counted
   from first delivery. The date of delivery is asked for only if there's a month limit.
+- A reading on the day of the failure is the reading at the failure.
+- Only use above 24 hours a day is ruled out. So a claim is referred even if its estimate is well
+  inside the limit, as long as the readings allow more.
+- A reviewer's decision has no way back in for now. A referred claim has no amount until its
+  readings are corrected or added to, and it's assessed again.
 - Readings have no time of day, so the meter may gain 24 hours on both the first and the last day.
 - A meter that goes backward or gains more than that, at any date, gets the claim referred.
 - The estimate assumes steady use between the readings on each side of the failure, or the average
@@ -53,16 +46,20 @@ SPEC.md is a short brief. These choices move money, so the owner should confirm 
   and a damage part that the failure didn't cause.
 - Shared labor is split by the jobs' hours, which are asked for only if it may have served both
   reimbursed work and other work. Half a cent goes to the reimbursed side.
+- The covered work's tax is reimbursed. Staff enter an invoice net of any tax that was reclaimed.
 - Tax and discount are spread over an invoice by price. A goodwill credit comes off the eligible
   amount alone, after the cap.
 - Those who paid one invoice share its reimbursement by what they paid, whatever each meant to pay
   for. An unpaid balance takes a share that nobody gets. A tied spare cent goes to the earlier entry.
+- Goodwill is deducted in full, even if the maker meant some of it for routine service or downtime.
 - A payer's goodwill comes off their own share. Any excess isn't asked back, and costs the others
   something only by using up room under the cap.
 - When the room under the cap is shared out, spare cents go to the largest remainders, and on a tie
   to the payer listed first. Payers are listed in the order of their first payments.
 - Each payment needs proof, unless its invoice has nothing eligible. Goodwill to someone who isn't
   a payer holds the claim up.
+- Catching one invoice in two claims is the caller's job, since the library keeps no records. An
+  earlier reimbursement has to be entered as goodwill.
 - These are refused as mistakes: an unknown field, a part on two lists, an invoice that doesn't add
   up, is overpaid, is repeated or is dated before the failure, a failure before delivery, two jobs of
   one name, shared labor for an unknown job, and payers whose names differ only in case or spacing.

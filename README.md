@@ -26,7 +26,7 @@ with the total that was cut, which is `settlement.cut` in the library:
 
     Cut by 1,000.00, as earlier goodwill counts toward the cap.
 
-NOTES.md has the open questions and the finer rules.
+NOTES.md has the finer rules, and what the library leaves to its caller.
 
 ## The command
 
@@ -52,9 +52,10 @@ wrong command line. The files are JSON, with these fields. Those marked ? may be
 | shared labor | `name`, `amount`, `jobs`? (the names of those that it served, or all if left out) |
 | payment | `payer`, `amount`, `proof`? |
 
-Money has up to two decimal places, and meter readings one. Enter a part net of any core credit.
-`goodwill_credit` is goodwill that the dealer took off the invoice, and `goodwill` is what a payer
-got directly. If an insurer paid the owner back, enter both as payers, each for what they bore.
+Money has up to two decimal places, and meter readings one. Enter a part net of any core credit,
+and an invoice net of any tax that was reclaimed. `goodwill_credit` is goodwill that the dealer took
+off the invoice, and `goodwill` is what a payer got directly. If an insurer paid the owner back,
+enter both as payers, each for what they bore.
 
 ## The library
 

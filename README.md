@@ -109,8 +109,8 @@ These are proved for every claim that gets an answer, going by what was entered:
   fit in the room under the cap. Then nobody's goes up, they come to exactly the room, and the cut
   is the difference.
 
-The rest is only tested: which list a part is on and which other jobs count, the proportions for shared
-labor and tax, the payable amount, each payer's part of it and of a cut, serial ranges, the month
-limit, which evidence is asked for, the checks on entries, and the command. Generated claims are
-compared with a plain model, and a script runs one with 2,000 invoices and 100,000 readings. That
-nothing panics is tested too, and not proved.
+The rest is only tested: which list a part is on and which other jobs count, the proportions for
+shared labor and tax, the payable amount, each payer's part of it and of a cut, serial ranges, the
+month limit, which evidence is asked for, the checks on entries, and the command. Generated claims
+are compared with a plain model, and a script runs one with 2,000 invoices and 100,000 readings.
+That nothing panics is tested too, and not proved.

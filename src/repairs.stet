@@ -43,6 +43,14 @@ pub fn assess(program: Program, filed: Claim) -> Assessment {
     owed == 0 or owed + credited + filed.goodwill.sum(earlier => earlier.amount) <= cap
   }
 
+  // Nobody loses anything to a cut while there's room under the cap.
+  claim if succeeds and result.outcome is :approved(settlement) and settlement.cut != 0 {
+    credited = filed.invoices.sum(invoice => invoice.goodwill_credit)
+    given = credited + filed.goodwill.sum(earlier => earlier.amount)
+    program.cap is some(cap)
+      and settlement.reimbursements.sum(each => each.owed) == max(cap - given, 0)
+  }
+
   // Nothing is approved for a machine that isn't known to be in the program.
   claim if succeeds and result.outcome is :approved(_) {
     filed.serial is some(serial) and program.covers_serial(serial)

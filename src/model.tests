@@ -1,4 +1,4 @@
-// Tries whole claims against a plain model in floats, which shares no code with the library.
+// Tries whole claims against a plain model in cents, which shares no code with the library.
 import ./filing { Claim }
 import ./invoice { HourHundredths, Invoice, Job, SharedLabor }
 import ./money { Money }
@@ -81,79 +81,14 @@ fn claim_for(drafts: Drafts) -> Claim {
   Claim { ..complete_claim(), invoices }
 }
 
-fn cents(amount: Money) -> F64 { F64(amount.units) }
-
-fn ratio(part: F64, whole: F64) -> F64 {
-  if whole == 0.0 { 0.0 } else { part / whole }
-}
-
-fn model_eligible(draft: DraftInvoice, invoice: Invoice) -> F64 {
-  repair = draft.jobs.filter(each => each.task.is_paid_for)
-  by_hours = ratio(F64(repair.sum(each => each.hours)), F64(draft.jobs.sum(each => each.hours)))
-  parts = draft.jobs.filter(each => each.task.is_part_paid_for).sum(each => Int(each.part))
-  work = F64(parts + repair.sum(each => Int(each.labor))) + F64(draft.shared) * by_hours
-  work * (1.0 + ratio(cents(invoice.tax - invoice.discount), F64(charges(draft))))
-}
-
-fn model_share(payer: Str, drafts: Drafts, invoices: [Invoice], cap: u16?) -> F64 {
-  var eligible = 0.0, credits = 0.0, borne_by_all = 0.0, borne_by_payer = 0.0
-  for i, invoice in invoices {
-    cost = model_eligible(drafts[i], invoice)
-    borne = max(cost - cents(invoice.goodwill_credit), 0.0)
-    paid = invoice.payments.filter(each => each.payer == payer).sum(each => each.amount)
-    eligible += cost
-    credits += cents(invoice.goodwill_credit)
-    borne_by_all += borne
-    borne_by_payer += borne * ratio(cents(paid), cents(invoice.total))
-  }
-
-  if cap is some(most) { eligible = min(eligible, F64(most)) }
-  max(eligible - credits, 0.0) * ratio(borne_by_payer, borne_by_all)
-}
-
-fn capped(cap: u16?) -> Program {
-  Program { ..gearbox_program(), cap: cap.map(n => Money.units(n)) }
-}
-
-fn reimbursements(program: Program, filed: Claim) -> List<Reimbursement>? {
-  :approved(settlement) = assess(program, filed).outcome else return none
-  settlement.reimbursements
-}
-
-test "each payer's share is the model's, but for rounding" (drafts: Drafts, cap: u16?) {
-  filed = claim_for(drafts)
-  if not drafts.any(draft => draft.jobs.any(each => each.task == :gearbox)) {
-    expect assess(capped(cap), filed).outcome == :declined([:no_covered_work])
-    return
-  }
-
-  found = reimbursements(capped(cap), filed) else panic("nothing is missing from the claim")
-  for payer in Payer.all {
-    // Rounding labor and tax moves an invoice by up to 1.5 cents, which can reach a share both
-    // directly and through the cap. Each invoice's and each payment's own share adds a cent.
-    rounding = drafts.sum(draft => 4 + draft.installments.size)
-    share = found.filter(each => each.payer == payer.name).sum(each => each.share)
-    expect (cents(share) - model_share(payer.name, drafts, filed.invoices, cap)).abs()
-      <= F64(rounding)
-  }
-}
-
-// Each gift goes to whoever made one of the payments.
-data Gift { payment: u8, cents: u16 }
-
-fn with_gifts(filed: Claim, gifts: [Gift]) -> Claim {
-  payers = filed.payers()
-  Claim {
-    ..filed,
-    goodwill: gifts.map(gift => Goodwill {
-      payer: payers[Int(gift.payment) % payers.size],
-      amount: Money.units(gift.cents),
-    }),
-  }
+// Half a cent is rounded up.
+fn model_part(cents: Int, part: Int, whole: Int) -> Int {
+  if whole == 0 { return 0 }
+  cents * part / whole + if cents * part % whole * 2 >= whole { 1 } else { 0 }
 }
 
 // Rounds each part of the room down, and hands out the spare cents one at a time.
-fn model_owed(due: [Int], room: Int) -> List<Int> {
+fn model_split(due: [Int], room: Int) -> List<Int> {
   whole = due.sum()
   if whole <= room { return copy due }
 
@@ -170,6 +105,72 @@ fn model_owed(due: [Int], room: Int) -> List<Int> {
   }
 
   owed
+}
+
+fn model_eligible(draft: DraftInvoice, invoice: Invoice) -> Int {
+  repair = draft.jobs.filter(each => each.task.is_paid_for)
+  hours = repair.sum(each => each.hours)
+  shared = model_part(draft.shared, hours, draft.jobs.sum(each => each.hours))
+  parts = draft.jobs.filter(each => each.task.is_part_paid_for).sum(each => Int(each.part))
+  work = parts + repair.sum(each => Int(each.labor)) + shared
+  model_part(charges(draft) + invoice.tax.units - invoice.discount.units, work, charges(draft))
+}
+
+// Lists the payers in the order of their first payments.
+fn model_shares(drafts: Drafts, invoices: [Invoice], cap: u16?) -> List<(Text, Int)> {
+  var left = 0, borne = List<Int>()
+  for i, invoice in invoices {
+    eligible = model_eligible(drafts[i], invoice)
+    left += eligible
+    borne.push(max(eligible - invoice.goodwill_credit.units, 0))
+  }
+
+  if cap is some(most) { left = min(left, most) }
+  left -= invoices.sum(invoice => invoice.goodwill_credit.units)
+
+  var shares = Map<Text, Int>()
+  for i, for_invoice in model_split(borne, max(left, 0)) {
+    paid = invoices[i].payments.map(each => each.amount.units)
+    amounts = model_split(paid + [invoices[i].total.units - paid.sum()], for_invoice)
+    for j, each in invoices[i].payments { shares.get_or_insert(each.payer, 0) += amounts[j] }
+  }
+
+  shares.map((payer, share) => (payer, share))
+}
+
+fn capped(cap: u16?) -> Program {
+  Program { ..gearbox_program(), cap: cap.map(n => Money.units(n)) }
+}
+
+fn reimbursements(program: Program, filed: Claim) -> List<Reimbursement>? {
+  :approved(settlement) = assess(program, filed).outcome else return none
+  settlement.reimbursements
+}
+
+test "each payer's share is the model's to the cent" (drafts: Drafts, cap: u16?) {
+  filed = claim_for(drafts)
+  if not drafts.any(draft => draft.jobs.any(each => each.task == :gearbox)) {
+    expect assess(capped(cap), filed).outcome == :declined([:no_covered_work])
+    return
+  }
+
+  found = reimbursements(capped(cap), filed) else panic("nothing is missing from the claim")
+  expect found.map(each => (each.payer, each.share.units))
+    == model_shares(drafts, filed.invoices, cap)
+}
+
+// Each gift goes to whoever made one of the payments.
+data Gift { payment: u8, cents: u16 }
+
+fn with_gifts(filed: Claim, gifts: [Gift]) -> Claim {
+  payers = filed.payers()
+  Claim {
+    ..filed,
+    goodwill: gifts.map(gift => Goodwill {
+      payer: payers[Int(gift.payment) % payers.size],
+      amount: Money.units(gift.cents),
+    }),
+  }
 }
 
 test "goodwill changes no share, and what's owed is the model's to the cent" (
@@ -190,7 +191,7 @@ test "goodwill changes no share, and what's owed is the model's to the cent" (
     max(each.share.units - received.sum(earlier => earlier.amount.units), 0)
   })
 
-  owed = model_owed(due, max(cap - given, 0))
+  owed = model_split(due, max(cap - given, 0))
   expect settlement.reimbursements.map(each => each.share) == before.map(each => each.share)
   expect settlement.reimbursements.map(each => each.owed.units) == owed
   expect settlement.cut.units == due.sum() - owed.sum()

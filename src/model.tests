@@ -1,6 +1,7 @@
 // Tries whole claims against a plain model in cents, which shares no code with the library.
+import ./drafts { DraftInvoice, DraftJob, DraftShared, Drafts, claim_for }
 import ./filing { Claim }
-import ./invoice { HourHundredths, Invoice, Job, SharedLabor }
+import ./invoice { Invoice }
 import ./money { Money }
 import ./program { Program }
 import ./repairs { assess }
@@ -8,77 +9,45 @@ import ./samples { complete_claim, gearbox_program, invoice_for, job, payment }
 import ./settlement { Goodwill, Reimbursement }
 import ./statement { statement }
 
-table Task    | part: Str | finding: Bool? | is_paid_for: Bool | is_part_paid_for: Bool {
-  gearbox     | "GEARBOX" | none           | true              | true
-  ruined_pump | "PUMP"    | true           | true              | true
-  worn_pump   | "PUMP"    | false          | false             | false
-  flush       | "OIL"     | true           | true              | true
-  tow         | "STRAP"   | true           | true              | false
-  clutch      | "CLUTCH"  | none           | false             | false
-  service     | "FILTER"  | none           | false             | false
+type Verdict = paid_for | not_paid_for | needs_finding | needs_split
+
+table verdict_on(finding: Bool?, has_gearbox: Bool, has_pump: Bool, has_filter: Bool) -> Verdict {
+  some(true)  | _    | _    | true => :needs_split
+  some(true)  | _    | _    | _    => :paid_for
+  some(false) | true | true | _    => :needs_split
+  some(false) | _    | _    | _    => :not_paid_for
+  none        | _    | true | _    => :needs_finding
+  none        | true | _    | true => :needs_split
+  none        | true | _    | _    => :paid_for
+  none        | _    | _    | _    => :not_paid_for
 }
 
-type Payer = ann | bo | insurer
-type Percent = Int where 0 <= it <= 100
-type WholeHours = Int where 1 <= it <= 20
-
-// Amounts are in cents. Each installment pays a percentage of what's still due.
-data DraftJob { task: Task, part: u16, labor: u16, hours: WholeHours }
-data Installment { payer: Payer, percent: Percent }
-
-data DraftInvoice {
-  jobs: List<DraftJob>,
-  shared: u16,
-  tax: Percent,
-  discount: Percent,
-  credit: Percent,
-  installments: List<Installment>,
-} where 1 <= jobs.size <= 5 and 1 <= installments.size <= 4
-
-type Drafts = List<DraftInvoice> where 1 <= it.size <= 3
-
-fn charges(draft: DraftInvoice) -> Int {
-  draft.jobs.sum(each => Int(each.part) + each.labor) + draft.shared
+fn verdict(draft: DraftJob) -> Verdict {
+  if draft.parts.is_empty() and draft.finding is none { return :needs_finding }
+  verdict_on(draft.finding, draft.has(:gearbox), draft.has(:pump), draft.has(:filter))
 }
 
-fn entered(draft: DraftInvoice, number: Int) -> Invoice {
-  var jobs = List<Job>()
-  for i, each in draft.jobs {
-    jobs.push(Job {
-      ..job(each.task.part, Money.units(each.part), Money.units(each.labor)),
-      name: "Job {i}",
-      hours: HourHundredths(each.hours),
-      caused_by_failure: each.task.finding,
-    })
-  }
-
-  tax = charges(draft) * draft.tax / 100
-  discount = charges(draft) * draft.discount / 100
-  credit = (charges(draft) + tax - discount) * draft.credit / 100
-  var due = charges(draft) + tax - discount - credit
-  var invoice = Invoice {
-    ..invoice_for(jobs, [SharedLabor { name: "Travel", amount: Money.units(draft.shared) }]),
-    number: "{number}",
-    tax: Money.units(tax),
-    discount: Money.units(discount),
-    goodwill_credit: Money.units(credit),
-    total: Money.units(due),
-    payments: [],
-  }
-
-  for installment in draft.installments {
-    cents = due * installment.percent / 100
-    invoice.payments.push(payment(installment.payer.name, Money.units(cents)))
-    due -= cents
-  }
-
-  invoice
+fn has_no_covered_work(drafts: [DraftInvoice]) -> Bool {
+  drafts.all(draft => draft.jobs.all(each => {
+    not each.has(:gearbox) or verdict(each) == :not_paid_for
+  }))
 }
 
-fn claim_for(drafts: Drafts) -> Claim {
-  var invoices = List<Invoice>()
-  for i, draft in drafts { invoices.push(entered(draft, i)) }
-  Claim { ..complete_claim(), invoices }
+fn served_by(shared: DraftShared, draft: DraftInvoice) -> List<Int> {
+  List
+    .filled_by(draft.jobs.size, i => i)
+    .filter(i => shared.named.is_empty() or draft.named_by(shared).has(i))
+}
+
+// Whether some shared labor served this job, and may have served one that's paid for and another
+// that isn't.
+fn needs_hours(at: Int, draft: DraftInvoice) -> Bool {
+  draft.shared.any(shared => {
+    served = served_by(shared, draft)
+    served.has(at) and served.any(i => served.any(j => {
+      i != j and verdict(draft.jobs[i]) != :not_paid_for and verdict(draft.jobs[j]) != :paid_for
+    }))
+  })
 }
 
 // Half a cent is rounded up.
@@ -107,20 +76,58 @@ fn model_split(due: [Int], room: Int) -> List<Int> {
   owed
 }
 
-fn model_eligible(draft: DraftInvoice, invoice: Invoice) -> Int {
-  repair = draft.jobs.filter(each => each.task.is_paid_for)
-  hours = repair.sum(each => each.hours)
-  shared = model_part(draft.shared, hours, draft.jobs.sum(each => each.hours))
-  parts = draft.jobs.filter(each => each.task.is_part_paid_for).sum(each => Int(each.part))
-  work = parts + repair.sum(each => Int(each.labor)) + shared
-  model_part(charges(draft) + invoice.tax.units - invoice.discount.units, work, charges(draft))
+// The model knows every job's hours, even those that the invoice leaves out.
+fn model_eligible(draft: DraftInvoice) -> Int {
+  var work = 0
+  for each in draft.jobs.filter(each => verdict(each) == :paid_for) {
+    work += each.parts.filter(part => part.kind != :strap).sum(part => Int(part.cents)) + each.labor
+  }
+
+  for shared in draft.shared {
+    served = served_by(shared, draft).map(i => draft.jobs[i])
+    hours = served.filter(each => verdict(each) == :paid_for).sum(each => each.hours)
+    work += model_part(shared.cents, hours, served.sum(each => each.hours))
+  }
+
+  charges = draft.charges()
+  model_part(charges + charges * draft.tax / 100 - charges * draft.discount / 100, work, charges)
 }
 
+// The invoice once the evidence that it needs has come in, and no more than that. The dealer splits
+// a job by moving its other work to an invoice that isn't part of the claim.
+fn answered(take draft: DraftInvoice) -> DraftInvoice {
+  for i in 0..draft.jobs.size {
+    var each = draft.jobs[i]
+    if verdict(each) == :needs_finding { each.finding = each.finding_if_asked }
+    if verdict(each) == :needs_split {
+      is_pump_unrelated = each.finding == false
+      each.parts.retain(
+        part => part.kind != :filter and not (is_pump_unrelated and part.kind == :pump)
+      )
+      each.finding = true
+    }
+
+    draft.jobs[i] = each
+  }
+
+  for i in 0..draft.jobs.size {
+    if needs_hours(i, draft) { draft.jobs[i].is_timed = true }
+  }
+
+  if model_eligible(draft) > 0 {
+    for i in 0..draft.installments.size { draft.installments[i].has_proof = true }
+  }
+
+  draft
+}
+
+fn answered_claim(drafts: Drafts) -> Claim { claim_for(drafts.map(draft => answered(draft))) }
+
 // Lists the payers in the order of their first payments.
-fn model_shares(drafts: Drafts, invoices: [Invoice], cap: u16?) -> List<(Text, Int)> {
+fn model_shares(drafts: [DraftInvoice], invoices: [Invoice], cap: u16?) -> List<(Text, Int)> {
   var left = 0, borne = List<Int>()
   for i, invoice in invoices {
-    eligible = model_eligible(drafts[i], invoice)
+    eligible = model_eligible(drafts[i])
     left += eligible
     borne.push(max(eligible - invoice.goodwill_credit.units, 0))
   }
@@ -148,15 +155,16 @@ fn reimbursements(program: Program, filed: Claim) -> List<Reimbursement>? {
 }
 
 test "each payer's share is the model's to the cent" (drafts: Drafts, cap: u16?) {
-  filed = claim_for(drafts)
-  if not drafts.any(draft => draft.jobs.any(each => each.task == :gearbox)) {
+  complete = drafts.map(draft => answered(draft))
+  filed = claim_for(complete)
+  if has_no_covered_work(complete) {
     expect assess(capped(cap), filed).outcome == :declined([:no_covered_work])
     return
   }
 
   found = reimbursements(capped(cap), filed) else panic("nothing is missing from the claim")
   expect found.map(each => (each.payer, each.share.units))
-    == model_shares(drafts, filed.invoices, cap)
+    == model_shares(complete, filed.invoices, cap)
 }
 
 // Each gift goes to whoever made one of the payments.
@@ -178,12 +186,12 @@ test "goodwill changes no share, and what's owed is the model's to the cent" (
   gifts: List<Gift>,
   cap_above_goodwill: i16,
 ) {
-  filed = with_gifts(claim_for(drafts), gifts)
+  filed = with_gifts(answered_claim(drafts), gifts)
   given =
     filed.invoices.sum(each => each.goodwill_credit.units) + gifts.sum(gift => Int(gift.cents))
   cap = max(given + cap_above_goodwill, 0)
   program = Program { ..gearbox_program(), cap: Money.units(cap) }
-  before = reimbursements(program, claim_for(drafts)) else return
+  before = reimbursements(program, answered_claim(drafts)) else return
   :approved(settlement) = assess(program, filed).outcome else panic("only payers had goodwill")
 
   due = before.map(each => {
@@ -198,7 +206,7 @@ test "goodwill changes no share, and what's owed is the model's to the cent" (
 }
 
 test "once what's owed is entered as goodwill, nothing more is owed" (drafts: Drafts, cap: u16?) {
-  filed = claim_for(drafts)
+  filed = answered_claim(drafts)
   first = reimbursements(capped(cap), filed) else return
   goodwill = first.map(each => Goodwill { payer: each.payer, amount: each.owed })
   expect reimbursements(capped(cap), Claim { ..filed, goodwill })

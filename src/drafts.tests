@@ -7,7 +7,7 @@ import ./samples { complete_claim, invoice_for }
 // Each is also a part number. The sample program has a list for each but the strap.
 pub type Kind = gearbox | pump | oil | filter | strap
 
-type Payer = ann | bo | insurer
+pub type Payer = ann | bo | insurer
 type Percent = Int where 0 <= it <= 100
 type WholeHours = Int where 1 <= it <= 20
 
@@ -15,13 +15,13 @@ type WholeHours = Int where 1 <= it <= 20
 pub data DraftPart { kind: Kind, cents: u16 }
 
 pub data DraftJob {
-  parts: List<DraftPart>,
+  slots: [DraftPart?; 4],  // As a list this deep in a draft, it would never get three parts.
   labor: u16,
   hours: WholeHours,
   is_timed: Bool,  // Whether its hours are on the invoice.
   finding: Bool?,
   finding_if_asked: Bool,
-} where parts.size <= 4
+}
 
 // It names the jobs at these positions, counted round and round.
 pub data DraftShared { cents: u16, named: List<u8> } where named.size <= 3
@@ -40,10 +40,12 @@ pub data DraftInvoice {
 
 pub type Drafts = List<DraftInvoice> where 1 <= it.size <= 3
 
-pub fn DraftJob.has(self, kind: Kind) -> Bool { @parts.any(part => part.kind == kind) }
+pub fn DraftJob.parts(self) -> List<DraftPart> { @slots.filter_map(slot => slot) }
+
+pub fn DraftJob.has(self, kind: Kind) -> Bool { @parts().any(part => part.kind == kind) }
 
 pub fn DraftInvoice.charges(self) -> Int {
-  parts = @jobs.sum(job => job.parts.sum(part => Int(part.cents)))
+  parts = @jobs.sum(job => job.parts().sum(part => Int(part.cents)))
   parts + @jobs.sum(job => Int(job.labor)) + @shared.sum(shared => Int(shared.cents))
 }
 
@@ -57,10 +59,8 @@ fn entered(draft: DraftInvoice, number: Int) -> Invoice {
   for i, job in draft.jobs {
     jobs.push(Job {
       name: "{i}",
-      parts: job.parts.map(part => Part {
-        number: part.kind.name,
-        amount: Money.units(part.cents),
-      }),
+      parts: job.parts()
+        .map(part => Part { number: part.kind.name, amount: Money.units(part.cents) }),
       labor: Money.units(job.labor),
       hours: if job.is_timed { HourHundredths(job.hours) } else { none },
       caused_by_failure: job.finding,

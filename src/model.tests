@@ -1,11 +1,13 @@
 // Tries whole claims against a plain model in cents, which shares no code with the library.
 import ./drafts { DraftInvoice, DraftJob, DraftShared, Drafts, claim_for }
+import ./evidence { Evidence }
 import ./filing { Claim }
 import ./invoice { Invoice }
+import ./meter { Reading }
 import ./money { Money }
 import ./program { Program }
 import ./repairs { assess }
-import ./samples { complete_claim, gearbox_program, invoice_for, job, payment }
+import ./samples { complete_claim, date, gearbox_program, invoice_for, job, payment }
 import ./settlement { Goodwill, Reimbursement }
 import ./statement { statement }
 
@@ -23,7 +25,7 @@ table verdict_on(finding: Bool?, has_gearbox: Bool, has_pump: Bool, has_filter: 
 }
 
 fn verdict(draft: DraftJob) -> Verdict {
-  if draft.parts.is_empty() and draft.finding is none { return :needs_finding }
+  if draft.parts().is_empty() and draft.finding is none { return :needs_finding }
   verdict_on(draft.finding, draft.has(:gearbox), draft.has(:pump), draft.has(:filter))
 }
 
@@ -80,7 +82,8 @@ fn model_split(due: [Int], room: Int) -> List<Int> {
 fn model_eligible(draft: DraftInvoice) -> Int {
   var work = 0
   for each in draft.jobs.filter(each => verdict(each) == :paid_for) {
-    work += each.parts.filter(part => part.kind != :strap).sum(part => Int(part.cents)) + each.labor
+    work += each.parts().filter(part => part.kind != :strap).sum(part => Int(part.cents))
+      + each.labor
   }
 
   for shared in draft.shared {
@@ -93,6 +96,23 @@ fn model_eligible(draft: DraftInvoice) -> Int {
   model_part(charges + charges * draft.tax / 100 - charges * draft.discount / 100, work, charges)
 }
 
+fn model_needs(draft: DraftInvoice, number: Text) -> List<Evidence> {
+  var needed = List<Evidence>()
+  for i, each in draft.jobs {
+    if verdict(each) == :needs_finding { needed.push(:dealer_finding(number, "{i}")) }
+    if verdict(each) == :needs_split { needed.push(:itemized_job(number, "{i}")) }
+    if not each.is_timed and needs_hours(i, draft) { needed.push(:job_hours(number, "{i}")) }
+  }
+
+  if not needed.is_empty() or model_eligible(draft) > 0 {
+    for installment in draft.installments.filter(each => not each.has_proof) {
+      needed.push_unique(:proof_of_payment(number, installment.payer.name))
+    }
+  }
+
+  needed
+}
+
 // The invoice once the evidence that it needs has come in, and no more than that. The dealer splits
 // a job by moving its other work to an invoice that isn't part of the claim.
 fn answered(take draft: DraftInvoice) -> DraftInvoice {
@@ -101,9 +121,10 @@ fn answered(take draft: DraftInvoice) -> DraftInvoice {
     if verdict(each) == :needs_finding { each.finding = each.finding_if_asked }
     if verdict(each) == :needs_split {
       is_pump_unrelated = each.finding == false
-      each.parts.retain(
-        part => part.kind != :filter and not (is_pump_unrelated and part.kind == :pump)
-      )
+      for edit slot in each.slots {
+        if slot?.kind == :filter or (slot?.kind == :pump and is_pump_unrelated) { slot = none }
+      }
+
       each.finding = true
     }
 
@@ -152,6 +173,29 @@ fn capped(cap: u16?) -> Program {
 fn reimbursements(program: Program, filed: Claim) -> List<Reimbursement>? {
   :approved(settlement) = assess(program, filed).outcome else return none
   settlement.reimbursements
+}
+
+// The order of the requests is left open.
+fn requests(needed: [Evidence]) -> List<Text> { needed.map(evidence => "{evidence}").sorted() }
+
+test "the evidence that's asked for is the model's, whether or not the claim is referred" (
+  drafts: Drafts,
+) {
+  filed = claim_for(drafts)
+  outcome = assess(gearbox_program(), filed).outcome
+  if has_no_covered_work(drafts) {
+    expect outcome == :declined([:no_covered_work])
+    return
+  }
+
+  var expected = List<Evidence>()
+  for i, draft in drafts { expected.append(model_needs(draft, "{i}")) }
+  needed: List<Evidence> = if outcome is :needs_evidence(list) { list } else { [] }
+  expect requests(needed) == requests(expected)
+  expect (outcome is :approved(_)) == expected.is_empty()
+
+  unclear = Claim { ..filed, readings: [Reading { date: date("2025-06-10"), hours: 2990 }] }
+  expect assess(gearbox_program(), unclear).outcome == :referred(needed)
 }
 
 test "each payer's share is the model's to the cent" (drafts: Drafts, cap: u16?) {

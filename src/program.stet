@@ -51,7 +51,23 @@ pub fn Program.last_day(self, delivered_on: Date) -> Date? {
   delivered_on.plus_months(try @month_limit)
 }
 
+spec fn is_among(key: Str, numbers: [Name]) -> Bool {
+  any number in numbers { number_key(number) == key }
+}
+
 pub fn Catalog.new(lists: PartsLists) -> Catalog {
+  // A part is found on just the list that the program has it on, or else is unlisted.
+  claim if succeeds {
+    every number: Text {
+      key = number_key(number)
+      listing = result.listing(number)
+      (listing == :covered) == is_among(key, lists.covered)
+        and (listing == :resulting_damage) == is_among(key, lists.resulting_damage)
+        and (listing == :supplies) == is_among(key, lists.supplies)
+        and (listing == :routine) == is_among(key, lists.routine)
+    }
+  }
+
   var catalog = Catalog { listings: Map() }
   catalog.add(lists.covered, :covered)
   catalog.add(lists.resulting_damage, :resulting_damage)
@@ -61,6 +77,17 @@ pub fn Catalog.new(lists: PartsLists) -> Catalog {
 }
 
 fn Catalog.add(edit self, numbers: [Name], listing: Listing) {
+  claim if succeeds {
+    every key: Text {
+      before = (old @listings).get(key)
+      if is_among(key, numbers) {
+        @listings.get(key) == listing and (before is none or before == listing)
+      } else {
+        @listings.get(key) == before
+      }
+    }
+  }
+
   for number in numbers {
     if @listings.get_or_insert(number_key(number), listing) != listing {
       fail PartOnTwoLists { number }

@@ -3,6 +3,7 @@ import ./evidence { Evidence }
 import ./invoice { HourHundredths, Invoice, Job, SharedLabor }
 import ./money { Amount, Money }
 import ./program { Catalog, Listing }
+import ./rules
 
 pub table Category | is_reimbursed: Bool | label: Str {
   covered          | true                | "covered"
@@ -62,6 +63,17 @@ pub fn separate(invoice: Invoice, catalog: Catalog) -> Separation {
     reimbursed(lines) >= invoice.jobs.sum(job => caused_work(job, catalog))
   }
 
+  // Just the repairs are reimbursed: their labor, their listed parts and their side of shared
+  // labor.
+  claim if result is :separated(lines) {
+    reimbursed(lines).units == rules.due_for_work(invoice, catalog)
+  }
+
+  // No job is sorted out on a guess.
+  claim if result is :separated(_) {
+    not invoice.jobs.is_empty() and every job in invoice.jobs { rules.is_decided(job, catalog) }
+  }
+
   if invoice.jobs.is_empty() { return :needs([:itemized_invoice(invoice.number)]) }
 
   var lines = List<Line>(), needed = List<Evidence>()
@@ -71,6 +83,9 @@ pub fn separate(invoice: Invoice, catalog: Catalog) -> Separation {
         and reimbursed(lines) + invoice.jobs[..at].sum(each => excluded_parts(each, catalog))
           <= total(lines)
         and reimbursed(lines) >= invoice.jobs[..at].sum(each => caused_work(each, catalog))
+        and reimbursed(lines).units
+          == invoice.jobs[..at].sum(each => rules.due_for_job(each, catalog))
+        and every each in invoice.jobs[..at] { rules.is_decided(each, catalog) }
     }
 
     match job_status(job, catalog) {
@@ -89,11 +104,18 @@ pub fn separate(invoice: Invoice, catalog: Catalog) -> Separation {
         and reimbursed(lines) + invoice.jobs.sum(job => excluded_parts(job, catalog))
           <= total(lines)
         and reimbursed(lines) >= invoice.jobs.sum(job => caused_work(job, catalog))
+        and reimbursed(lines).units
+          == invoice.jobs.sum(job => rules.due_for_job(job, catalog))
+            + invoice.shared_labor[..at].sum(
+              each => rules.due_for_shared(each, invoice.jobs, catalog)
+            )
     }
 
     served = invoice.jobs.filter(job => shared.jobs.is_empty() or shared.jobs.has(job.name))
+    prove served == rules.served_by(shared, invoice.jobs)
+    prove if needed.is_empty() { served.all(job => rules.is_decided(job, catalog)) }
     if not may_be_on_both_sides(served, catalog) {
-      is_covered = served.all(job => is_reimbursed(job, catalog) == true)
+      is_covered = served.any(job => is_reimbursed(job, catalog) == true)
       category: Category = if is_covered { :covered } else { :other }
       lines.push(Line { description: shared.name, category, amount: shared.amount })
     } else if apportion(shared, served, catalog) is some(shares) {
@@ -116,6 +138,13 @@ pub fn may_have_covered_work(invoice: Invoice, catalog: Catalog) -> Bool {
 }
 
 fn job_status(job: Job, catalog: Catalog) -> JobStatus {
+  claim match result {
+    :no_finding => rules.needs_finding(job, catalog)
+    :mixed => rules.needs_split(job, catalog) and not rules.needs_finding(job, catalog)
+    :decided(category) =>
+      rules.is_decided(job, catalog) and category.is_reimbursed == rules.is_repair(job, catalog)
+  }
+
   listings = job.parts.map(part => catalog.listing(part.number))
   has_covered = listings.has(:covered)
   has_damage = listings.has(:resulting_damage)
@@ -160,6 +189,7 @@ fn job_lines(job: Job, category: Category, catalog: Catalog) -> List<Line> {
   claim reimbursed(result) + excluded_parts(job, catalog) <= total(result)
   claim if job_status(job, catalog) == :decided(category) {
     reimbursed(result) >= caused_work(job, catalog)
+      and reimbursed(result).units == rules.due_for_job(job, catalog)
   }
 
   var lines = job.parts.map(part => Line {
@@ -183,6 +213,10 @@ fn is_reimbursed(job: Job, catalog: Catalog) -> Bool? {
 // An undecided job could fall on either side. Asking for hours now saves a second call to the
 // dealer.
 fn may_be_on_both_sides(jobs: [Job], catalog: Catalog) -> Bool {
+  claim if jobs.all(job => rules.is_decided(job, catalog)) {
+    result == rules.are_on_both_sides(jobs, catalog)
+  }
+
   jobs.size > 1
     and jobs.any(job => is_reimbursed(job, catalog) != true)
     and jobs.any(job => is_reimbursed(job, catalog) != false)
@@ -198,8 +232,17 @@ fn apportion(shared: SharedLabor, served: [Job], catalog: Catalog) -> List<Line>
     0 <= reimbursed(lines) <= total(lines) and total(lines) == shared.amount
   }
 
+  claim if result is some(lines) and served.all(job => rules.is_decided(job, catalog)) {
+    reimbursed(lines).units == rules.by_hours(shared, served, catalog)
+  }
+
   var covered_hours = HourHundredths(0), all_hours = HourHundredths(0)
-  for job in served {
+  for at, job in served {
+    invariant all_hours.units == served[..at].sum(each => rules.hours_of(each))
+    invariant if served.all(each => rules.is_decided(each, catalog)) {
+      covered_hours.units == rules.repair_hours(served[..at], catalog)
+    }
+
     hours = try job.hours
     all_hours += hours
     if is_reimbursed(job, catalog) == true { covered_hours += hours }

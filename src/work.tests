@@ -111,6 +111,11 @@ test "hours are needed only if the labor served both kinds of work" {
   expect with_shared(jobs, 500) == :needs([:job_hours("71", "PUMP"), :job_hours("71", "CLUTCH")])
 }
 
+// `assess` refuses such an invoice, but `separate` can be called by itself.
+test "shared labor that served none of the jobs isn't reimbursed" {
+  expect shares(with_shared([timed("FILTER", 1)], 500, ["GEARBOX"])) == (0, 500)
+}
+
 test "the hours that an undecided job may need are asked for with its finding" {
   jobs = [timed("GEARBOX", 9), timed("PUMP", none)]
   finding: Evidence = :dealer_finding("71", "PUMP")

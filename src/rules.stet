@@ -1,0 +1,75 @@
+// What's due on the entries as they were made, for claims to hold the library to. None of this
+// runs, and it mustn't call the code that it judges, or one slip would change both.
+import ./invoice { Invoice, Job, SharedLabor }
+import ./program { Catalog, Listing }
+
+pub spec fn has_part(job: Job, listing: Listing, catalog: Catalog) -> Bool {
+  job.parts.any(part => catalog.listing(part.number) == listing)
+}
+
+// Whether the job was for the failure. Without the dealer's finding, that takes a covered part.
+pub spec fn is_repair(job: Job, catalog: Catalog) -> Bool {
+  job.caused_by_failure else has_part(job, :covered, catalog)
+}
+
+pub spec fn needs_finding(job: Job, catalog: Catalog) -> Bool {
+  job.caused_by_failure is none
+    and (job.parts.is_empty() or has_part(job, :resulting_damage, catalog))
+}
+
+pub spec fn needs_split(job: Job, catalog: Catalog) -> Bool {
+  if is_repair(job, catalog) {
+    has_part(job, :routine, catalog)
+  } else {
+    has_part(job, :covered, catalog) and has_part(job, :resulting_damage, catalog)
+  }
+}
+
+pub spec fn is_decided(job: Job, catalog: Catalog) -> Bool {
+  not needs_finding(job, catalog) and not needs_split(job, catalog)
+}
+
+// A repair's labor and listed parts, in cents.
+pub spec fn due_for_job(job: Job, catalog: Catalog) -> Int {
+  listed = job.parts.sum(part => {
+    if catalog.listing(part.number) != :unlisted { part.amount.units } else { 0 }
+  })
+
+  if is_repair(job, catalog) { listed + job.labor.units } else { 0 }
+}
+
+pub spec fn served_by(shared: SharedLabor, jobs: [Job]) -> [Job] {
+  jobs.filter(job => shared.jobs.is_empty() or shared.jobs.has(job.name))
+}
+
+pub spec fn hours_of(job: Job) -> Int { job.hours?.units else 0 }
+
+// The proportion to the nearest cent, with half a cent rounded up.
+pub spec fn nearest(cents: Int, part: Int, whole: Int) -> Int {
+  if whole <= 0 { 0 } else { (2 * cents * part + whole) / (2 * whole) }
+}
+
+pub spec fn repair_hours(jobs: [Job], catalog: Catalog) -> Int {
+  jobs.sum(job => if is_repair(job, catalog) { hours_of(job) } else { 0 })
+}
+
+pub spec fn by_hours(shared: SharedLabor, served: [Job], catalog: Catalog) -> Int {
+  nearest(shared.amount.units, repair_hours(served, catalog), served.sum(job => hours_of(job)))
+}
+
+pub spec fn are_on_both_sides(jobs: [Job], catalog: Catalog) -> Bool {
+  jobs.any(job => is_repair(job, catalog)) and jobs.any(job => not is_repair(job, catalog))
+}
+
+// The repairs' side of shared labor, in cents.
+pub spec fn due_for_shared(shared: SharedLabor, jobs: [Job], catalog: Catalog) -> Int {
+  served = served_by(shared, jobs)
+  if are_on_both_sides(served, catalog) { return by_hours(shared, served, catalog) }
+  if served.any(job => is_repair(job, catalog)) { shared.amount.units } else { 0 }
+}
+
+// The parts and labor that are reimbursed, in cents and before tax and discount.
+pub spec fn due_for_work(invoice: Invoice, catalog: Catalog) -> Int {
+  invoice.jobs.sum(job => due_for_job(job, catalog))
+    + invoice.shared_labor.sum(shared => due_for_shared(shared, invoice.jobs, catalog))
+}

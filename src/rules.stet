@@ -1,7 +1,10 @@
 // What's due on the entries as they were made, for claims to hold the library to. None of this
 // runs, and it mustn't call the code that it judges, or one slip would change both.
 import ./invoice { Invoice, Job, SharedLabor }
+import ./money { Money }
 import ./program { Catalog, Listing }
+
+pub spec fn charged(job: Job) -> Money { job.parts.sum(part => part.amount) + job.labor }
 
 pub spec fn has_part(job: Job, listing: Listing, catalog: Catalog) -> Bool {
   job.parts.any(part => catalog.listing(part.number) == listing)
@@ -49,6 +52,10 @@ pub spec fn nearest(cents: Int, part: Int, whole: Int) -> Int {
   if whole <= 0 { 0 } else { (2 * cents * part + whole) / (2 * whole) }
 }
 
+pub spec fn rounded_down(cents: Int, part: Int, whole: Int) -> Int {
+  if whole <= 0 { 0 } else { cents * part / whole }
+}
+
 pub spec fn repair_hours(jobs: [Job], catalog: Catalog) -> Int {
   jobs.sum(job => if is_repair(job, catalog) { hours_of(job) } else { 0 })
 }
@@ -72,4 +79,56 @@ pub spec fn due_for_shared(shared: SharedLabor, jobs: [Job], catalog: Catalog) -
 pub spec fn due_for_work(invoice: Invoice, catalog: Catalog) -> Int {
   invoice.jobs.sum(job => due_for_job(job, catalog))
     + invoice.shared_labor.sum(shared => due_for_shared(shared, invoice.jobs, catalog))
+}
+
+// Routine service has a routine part. Or it uses up supplies, as an oil change does, and neither a
+// covered part nor the dealer's finding ties it to the failure.
+spec fn is_routine(job: Job, catalog: Catalog) -> Bool {
+  is_tied = job.caused_by_failure == true or has_part(job, :covered, catalog)
+  has_part(job, :routine, catalog) or (has_part(job, :supplies, catalog) and not is_tied)
+}
+
+// The routine jobs' side of shared labor, rounded down to a cent.
+spec fn routine_side(shared: SharedLabor, jobs: [Job], catalog: Catalog) -> Int {
+  served = served_by(shared, jobs)
+  if served.all(job => is_routine(job, catalog)) { return shared.amount.units }
+
+  hours = served.sum(job => if is_routine(job, catalog) { hours_of(job) } else { 0 })
+  rounded_down(shared.amount.units, hours, served.sum(job => hours_of(job)))
+}
+
+// The cents that were charged for anything but routine service. A routine job is left out whole,
+// with its labor, its supplies and its side of shared labor.
+pub spec fn all_but_routine(invoice: Invoice, catalog: Catalog) -> Int {
+  invoice.jobs.sum(job => if is_routine(job, catalog) { 0 } else { charged(job).units })
+    + invoice.shared_labor.sum(shared => {
+      shared.amount.units - routine_side(shared, invoice.jobs, catalog)
+    })
+}
+
+// This holds the rules above to the harm that they must never do.
+pub proof fn routine_is_never_due(invoice: Invoice, catalog: Catalog) {
+  require every job in invoice.jobs { is_decided(job, catalog) }
+
+  claim due_for_work(invoice, catalog) <= all_but_routine(invoice, catalog)
+
+  prove every shared in invoice.shared_labor {
+    due_for_shared(shared, invoice.jobs, catalog) + routine_side(shared, invoice.jobs, catalog)
+      <= shared.amount.units
+  } by {
+    sides_are_apart(shared, invoice.jobs, catalog)
+  }
+}
+
+proof fn sides_are_apart(shared: SharedLabor, jobs: [Job], catalog: Catalog) {
+  require every job in jobs { is_decided(job, catalog) }
+
+  claim due_for_shared(shared, jobs, catalog) + routine_side(shared, jobs, catalog)
+    <= shared.amount.units
+
+  served = served_by(shared, jobs)
+  prove every job in served { not (is_routine(job, catalog) and is_repair(job, catalog)) }
+  routine = served.sum(job => if is_routine(job, catalog) { hours_of(job) } else { 0 })
+  prove 0 <= routine and 0 <= repair_hours(served, catalog)
+  prove routine + repair_hours(served, catalog) <= served.sum(job => hours_of(job))
 }

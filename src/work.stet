@@ -3,7 +3,7 @@ import ./evidence { Evidence }
 import ./invoice { HourHundredths, Invoice, Job, SharedLabor }
 import ./money { Amount, Money }
 import ./program { Catalog, Listing }
-import ./rules
+import ./rules { charged }
 
 pub table Category | is_reimbursed: Bool | label: Str {
   covered          | true                | "covered"
@@ -20,8 +20,6 @@ type JobStatus =
   | decided(Category)
   | no_finding  // Only the dealer can say whether the failure caused it.
   | mixed       // Part of its labor was for the failure, and part wasn't.
-
-spec fn charged(job: Job) -> Money { job.parts.sum(part => part.amount) + job.labor }
 
 spec fn total(lines: [Line]) -> Money { lines.sum(line => line.amount) }
 
@@ -67,6 +65,11 @@ pub fn separate(invoice: Invoice, catalog: Catalog) -> Separation {
   // labor.
   claim if result is :separated(lines) {
     reimbursed(lines).units == rules.due_for_work(invoice, catalog)
+  }
+
+  // A routine job's labor, supplies and side of shared labor are never reimbursed.
+  claim if result is :separated(lines) {
+    reimbursed(lines).units <= rules.all_but_routine(invoice, catalog)
   }
 
   // No job is sorted out on a guess.
@@ -126,7 +129,10 @@ pub fn separate(invoice: Invoice, catalog: Catalog) -> Separation {
   }
 
   for name in untimed { needed.push(:job_hours(invoice.number, name)) }
-  if needed.is_empty() { :separated(lines) } else { :needs(needed) }
+  if not needed.is_empty() { return :needs(needed) }
+
+  proof rules.routine_is_never_due(invoice, catalog)
+  :separated(lines)
 }
 
 // False if no further evidence about its jobs could make any of them a covered repair.

@@ -5,7 +5,9 @@ import ./filing { Claim }
 import ./invoice { Invoice }
 import ./meter { HoursAtFailure, MeterTenths, Standing, could_have_shown, hours_at_failure }
 import ./program { Catalog, Program }
-import ./settlement { Bill, Settlement, given_to, has_each_payer_once, paid_by, settle }
+import ./settlement {
+  Bill, Settlement, given_to, has_each_payer_once, is_bill_for, paid_by, settle,
+}
 import ./work { may_have_covered_work, separate }
 
 // The hours are none until the date of the failure is known.
@@ -33,6 +35,13 @@ pub fn assess(program: Program, filed: Claim) -> Assessment {
     has_each_payer_once(settlement.reimbursements) and every each in settlement.reimbursements {
       outlay = filed.invoices.sum(invoice => paid_by(each.payer, invoice.payments))
       0 <= each.owed <= max(outlay - given_to(each.payer, filed.goodwill), 0)
+    }
+  }
+
+  // Each invoice that was entered has its own bill, whose eligible amount is just what's due.
+  claim if succeeds and result.outcome is :approved(settlement) {
+    settlement.bills.size == filed.invoices.size and every i, invoice in filed.invoices {
+      is_bill_for(settlement.bills[i], invoice, Catalog(program.parts))
     }
   }
 
@@ -119,6 +128,10 @@ fn decide(program: Program, catalog: Catalog, filed: Claim, standing: Standing?)
     invariant if needed.is_empty() {
       bills.sum(bill => bill.goodwill_credit)
         == filed.invoices[..at].sum(each => each.goodwill_credit)
+    }
+
+    invariant if needed.is_empty() {
+      bills.size == at and every i in 0..at { is_bill_for(bills[i], filed.invoices[i], catalog) }
     }
 
     match separate(invoice, catalog) {

@@ -81,6 +81,19 @@ pub spec fn due_for_work(invoice: Invoice, catalog: Catalog) -> Int {
     + invoice.shared_labor.sum(shared => due_for_shared(shared, invoice.jobs, catalog))
 }
 
+// All the parts and labor, in cents.
+pub spec fn charges(invoice: Invoice) -> Int {
+  invoice.jobs.sum(job => charged(job)).units
+    + invoice.shared_labor.sum(shared => shared.amount).units
+}
+
+// The reimbursed work's part of the price, in cents. The price has the tax and the discount in it,
+// and is what the customer would have been asked for without a goodwill credit.
+pub spec fn eligible(invoice: Invoice, catalog: Catalog) -> Int {
+  price = invoice.total + invoice.goodwill_credit
+  nearest(price.units, due_for_work(invoice, catalog), charges(invoice))
+}
+
 // Routine service has a routine part. Or it uses up supplies, as an oil change does, and neither a
 // covered part nor the dealer's finding ties it to the failure.
 spec fn is_routine(job: Job, catalog: Catalog) -> Bool {

@@ -2,7 +2,8 @@
 import json { Json }
 import ./invoice { Invoice, Payment }
 import ./money { Amount, Money, share_out }
-import ./program { Name }
+import ./program { Catalog, Name }
+import ./rules
 import ./work { Line }
 
 // Money that the maker has already given a payer for this failure.
@@ -54,6 +55,17 @@ pub spec fn has_each_payer_once(list: [Reimbursement]) -> Bool {
   }
 }
 
+// Whether the bill has the invoice's payments and charges, and counts as eligible just what's due.
+pub spec fn is_bill_for(bill: Bill, invoice: Invoice, catalog: Catalog) -> Bool {
+  bill.payments == invoice.payments
+    and bill.unpaid == invoice.total - invoice.payments.sum(payment => payment.amount)
+    and bill.goodwill_credit == invoice.goodwill_credit
+    and work.total(bill.lines).units == rules.charges(invoice)
+    and work.reimbursed(bill.lines).units == rules.due_for_work(invoice, catalog)
+    and work.reimbursed(bill.lines).units <= rules.all_but_routine(invoice, catalog)
+    and bill.eligible.units == rules.eligible(invoice, catalog)
+}
+
 // What a payer is owed before any cut.
 spec fn due(each: Reimbursement, goodwill: [Goodwill]) -> Money {
   max(each.share - given_to(each.payer, goodwill), 0)
@@ -68,6 +80,12 @@ pub fn Bill.new(invoice: Invoice, take lines: List<Line>) -> Bill {
 
   claim result.unpaid + invoice.payments.sum(payment => payment.amount) == invoice.total
   claim result.goodwill_credit == invoice.goodwill_credit
+  claim result.payments == invoice.payments and result.lines == old lines
+  claim result.eligible.units == rules.nearest(
+    (invoice.total + invoice.goodwill_credit).units,
+    work.reimbursed(result.lines).units,
+    work.total(result.lines).units,
+  )
 
   charges = lines.sum(line => line.amount)
   reimbursed = lines.sum(line => if line.category.is_reimbursed { line.amount } else { 0 })
@@ -116,6 +134,7 @@ pub fn settle(take bills: List<Bill>, goodwill: [Goodwill], cap: Amount?) -> Set
   }
 
   claim has_each_payer_once(result.reimbursements)
+  claim result.bills == old bills
 
   spec all_owed = result.reimbursements.sum(each => each.owed)
   claim all_owed <= result.payable

@@ -27,6 +27,11 @@ test "the payer gets the covered work, with its part of the tax and the discount
   expect owed([invoice_for([job("GEARBOX", 0)])]) == "Ann 0.00"
 }
 
+test "half a cent of tax goes to the reimbursed side" {
+  halves = invoice_for([job("GEARBOX", 10), job("FILTER", 10)])
+  expect bill(Invoice { ..halves, tax: 0.01, total: 20.01 }).eligible == 10.01
+}
+
 test "payers share an invoice by what they paid, to the cent" {
   expect owed([paid_by([payment("Ann", 500), payment("Mutual", 4000), payment("Ann", 500)])])
     == "Ann 800.00, Mutual 3200.00"

@@ -21,9 +21,9 @@ type JobStatus =
   | no_finding  // Only the dealer can say whether the failure caused it.
   | mixed       // Part of its labor was for the failure, and part wasn't.
 
-spec fn total(lines: [Line]) -> Money { lines.sum(line => line.amount) }
+pub spec fn total(lines: [Line]) -> Money { lines.sum(line => line.amount) }
 
-spec fn reimbursed(lines: [Line]) -> Money {
+pub spec fn reimbursed(lines: [Line]) -> Money {
   lines.sum(line => if line.category.is_reimbursed { line.amount } else { 0 })
 }
 

@@ -5,8 +5,9 @@ import ./filing { Claim }
 import ./invoice { Invoice }
 import ./meter { HoursAtFailure, MeterTenths, Standing, could_have_shown, hours_at_failure }
 import ./program { Catalog, Program }
+import ./rules
 import ./settlement {
-  Bill, Settlement, given_to, has_each_payer_once, is_bill_for, paid_by, settle,
+  Bill, Settlement, given_to, has_each_payer_once, is_bill_for, paid_by, settle, up_to,
 }
 import ./work { may_have_covered_work, separate }
 
@@ -43,6 +44,22 @@ pub fn assess(program: Program, filed: Claim) -> Assessment {
     settlement.bills.size == filed.invoices.size and every i, invoice in filed.invoices {
       is_bill_for(settlement.bills[i], invoice, Catalog(program.parts))
     }
+  }
+
+  // What's payable is all that's due on those invoices, up to the cap, less the dealers' credits.
+  claim if succeeds and result.outcome is :approved(settlement) {
+    catalog = Catalog(program.parts)
+    credited = filed.invoices.sum(invoice => invoice.goodwill_credit)
+    settlement.eligible.units == filed.invoices.sum(invoice => rules.eligible(invoice, catalog))
+      and settlement.payable == max(up_to(program.cap, settlement.eligible) - credited, 0)
+  }
+
+  // The payers get no more than that. Only their goodwill and unpaid balances leave them with less.
+  claim if succeeds and result.outcome is :approved(settlement) {
+    owed = settlement.reimbursements.sum(each => each.owed)
+    given = filed.goodwill.sum(earlier => earlier.amount)
+    unpaid = filed.invoices.sum(invoice => rules.unpaid(invoice))
+    settlement.payable - given - unpaid <= owed <= settlement.payable
   }
 
   // No payment takes the maker over its cap, counting all that it has given for this failure.
@@ -127,7 +144,10 @@ fn decide(program: Program, catalog: Catalog, filed: Claim, standing: Standing?)
 
     invariant if needed.is_empty() {
       bills.sum(bill => bill.goodwill_credit)
-        == filed.invoices[..at].sum(each => each.goodwill_credit)
+          == filed.invoices[..at].sum(each => each.goodwill_credit)
+        and bills.sum(bill => bill.eligible).units
+          == filed.invoices[..at].sum(each => rules.eligible(each, catalog))
+        and bills.sum(bill => bill.unpaid) == filed.invoices[..at].sum(each => rules.unpaid(each))
     }
 
     invariant if needed.is_empty() {

@@ -94,6 +94,10 @@ pub spec fn eligible(invoice: Invoice, catalog: Catalog) -> Int {
   nearest(price.units, due_for_work(invoice, catalog), charges(invoice))
 }
 
+pub spec fn unpaid(invoice: Invoice) -> Money {
+  invoice.total - invoice.payments.sum(payment => payment.amount)
+}
+
 // Routine service has a routine part. Or it uses up supplies, as an oil change does, and neither a
 // covered part nor the dealer's finding ties it to the failure.
 spec fn is_routine(job: Job, catalog: Catalog) -> Bool {

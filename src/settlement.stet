@@ -58,7 +58,7 @@ pub spec fn has_each_payer_once(list: [Reimbursement]) -> Bool {
 // Whether the bill has the invoice's payments and charges, and counts as eligible just what's due.
 pub spec fn is_bill_for(bill: Bill, invoice: Invoice, catalog: Catalog) -> Bool {
   bill.payments == invoice.payments
-    and bill.unpaid == invoice.total - invoice.payments.sum(payment => payment.amount)
+    and bill.unpaid == rules.unpaid(invoice)
     and bill.goodwill_credit == invoice.goodwill_credit
     and work.total(bill.lines).units == rules.charges(invoice)
     and work.reimbursed(bill.lines).units == rules.due_for_work(invoice, catalog)
@@ -66,8 +66,12 @@ pub spec fn is_bill_for(bill: Bill, invoice: Invoice, catalog: Catalog) -> Bool 
     and bill.eligible.units == rules.eligible(invoice, catalog)
 }
 
+pub spec fn up_to(cap: Amount?, amount: Money) -> Money {
+  if cap is some(most) { min(amount, most) } else { amount }
+}
+
 // What a payer is owed before any cut.
-spec fn due(each: Reimbursement, goodwill: [Goodwill]) -> Money {
+pub spec fn due(each: Reimbursement, goodwill: [Goodwill]) -> Money {
   max(each.share - given_to(each.payer, goodwill), 0)
 }
 
@@ -141,6 +145,16 @@ pub fn settle(take bills: List<Bill>, goodwill: [Goodwill], cap: Amount?) -> Set
   claim result.payable <= (old bills).sum(bill => bill.eligible)
   claim if cap is some(most) { result.payable <= most }
 
+  // What's payable is all that's eligible, up to the cap, less the dealers' goodwill credits.
+  claim result.eligible == (old bills).sum(bill => bill.eligible)
+  claim result.goodwill_credit == (old bills).sum(bill => bill.goodwill_credit)
+  claim result.over_cap == result.eligible - up_to(cap, result.eligible)
+  claim result.payable == max(up_to(cap, result.eligible) - result.goodwill_credit, 0)
+
+  // Only goodwill and unpaid balances keep what's owed below that.
+  claim all_owed + goodwill.sum(earlier => earlier.amount) + (old bills).sum(bill => bill.unpaid)
+    >= result.payable
+
   // All that's payable reaches the payers, less their goodwill and the cut, unless a balance is
   // unpaid.
   claim result.payable - (old bills).sum(bill => bill.unpaid)
@@ -183,6 +197,7 @@ pub fn settle(take bills: List<Bill>, goodwill: [Goodwill], cap: Amount?) -> Set
   }
 
   uncut = by_payer(shares, goodwill)
+  proof goodwill_comes_off_once(uncut, goodwill)
   all_goodwill = goodwill_credit + goodwill.sum(earlier => earlier.amount)
   reimbursements = if cap is some(most) {
     cut_to_fit(uncut, max(most - all_goodwill, 0))
@@ -254,4 +269,25 @@ fn reimbursement(payer: Str, share: Money, shares: [Share], goodwill: [Goodwill]
   paid = shares.sum(each => if each.payer == payer { each.paid } else { 0 })
   received = goodwill.sum(each => if each.payer == payer { each.amount } else { 0 })
   Reimbursement { payer, paid, share, goodwill: received, owed: max(share - received, 0) }
+}
+
+proof fn goodwill_comes_off_once(list: [Reimbursement], goodwill: [Goodwill]) {
+  require has_each_payer_once(list)
+
+  claim list.sum(each => given_to(each.payer, goodwill)) <= goodwill.sum(earlier => earlier.amount)
+
+  if goodwill.last() is some(last) {
+    rest = goodwill[..goodwill.size - 1]
+    goodwill_comes_off_once(list, rest)
+    gift_has_one_payer(list, last)
+    prove list.sum(each => given_to(each.payer, goodwill))
+      == list.sum(each => given_to(each.payer, rest))
+        + list.sum(each => if last.payer == each.payer { last.amount } else { 0 })
+  }
+}
+
+proof fn gift_has_one_payer(list: [Reimbursement], gift: Goodwill) {
+  require has_each_payer_once(list)
+
+  claim list.sum(each => if gift.payer == each.payer { gift.amount } else { 0 }) <= gift.amount
 }

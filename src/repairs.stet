@@ -7,7 +7,8 @@ import ./meter { HoursAtFailure, MeterTenths, Standing, could_have_shown, hours_
 import ./program { Catalog, Program }
 import ./rules
 import ./settlement {
-  Bill, Settlement, given_to, has_each_payer_once, is_bill_for, paid_by, settle, up_to,
+  Bill, Settlement, given_to, has_each_payer_once, is_bill_for, is_fair_share, paid_by, settle,
+  up_to,
 }
 import ./work { may_have_covered_work, separate }
 
@@ -60,6 +61,13 @@ pub fn assess(program: Program, filed: Claim) -> Assessment {
     given = filed.goodwill.sum(earlier => earlier.amount)
     unpaid = filed.invoices.sum(invoice => rules.unpaid(invoice))
     settlement.payable - given - unpaid <= owed <= settlement.payable
+  }
+
+  // Each payer's share of it is in proportion to what they paid toward the eligible work.
+  claim if succeeds and result.outcome is :approved(settlement) {
+    every each in settlement.reimbursements {
+      is_fair_share(each, settlement.bills, settlement.payable)
+    }
   }
 
   // No payment takes the maker over its cap, counting all that it has given for this failure.

@@ -56,6 +56,10 @@ pub spec fn rounded_down(cents: Int, part: Int, whole: Int) -> Int {
   if whole <= 0 { 0 } else { cents * part / whole }
 }
 
+pub spec fn rounded_up(cents: Int, part: Int, whole: Int) -> Int {
+  if whole <= 0 { 0 } else { (cents * part + whole - 1) / whole }
+}
+
 pub spec fn repair_hours(jobs: [Job], catalog: Catalog) -> Int {
   jobs.sum(job => if is_repair(job, catalog) { hours_of(job) } else { 0 })
 }

@@ -1,9 +1,11 @@
 // Turns separated invoices into what's owed to each payer.
+part settlement_lemmas
+
 import json { Json }
 import ./invoice { Invoice, Payment }
 import ./money { Amount, Money, share_out }
 import ./program { Catalog, Name }
-import ./rules
+import ./rules { rounded_down, rounded_up }
 import ./work { Line }
 
 // Money that the maker has already given a payer for this failure.
@@ -70,6 +72,44 @@ pub spec fn up_to(cap: Amount?, amount: Money) -> Money {
   if cap is some(most) { min(amount, most) } else { amount }
 }
 
+// Whether a payer's share is in proportion, but for rounding. What's payable goes to the bills by
+// the eligible work that wasn't credited, and each bill's part goes to its payments by their
+// amounts.
+pub spec fn is_fair_share(each: Reimbursement, bills: [Bill], payable: Money) -> Bool {
+  whole = bills.sum(bill => borne(bill))
+  bills.sum(bill => least_from(bill, each.payer, payable, whole))
+    <= each.share.units
+    <= bills.sum(bill => most_from(bill, each.payer, payable, whole))
+}
+
+spec fn borne(bill: Bill) -> Int { max(bill.eligible - bill.goodwill_credit, 0).units }
+
+spec fn billed(bill: Bill) -> Int { (bill.payments.sum(each => each.amount) + bill.unpaid).units }
+
+spec fn least_from(bill: Bill, payer: Str, payable: Money, whole: Int) -> Int {
+  least_of(rounded_down(payable.units, borne(bill), whole), payer, bill.payments, billed(bill))
+}
+
+spec fn most_from(bill: Bill, payer: Str, payable: Money, whole: Int) -> Int {
+  most_of(rounded_up(payable.units, borne(bill), whole), payer, bill.payments, billed(bill))
+}
+
+spec fn least_of(cents: Int, payer: Str, payments: [Payment], total: Int) -> Int {
+  payments.sum(each => if each.payer == payer {
+    rounded_down(cents, each.amount.units, total)
+  } else {
+    0
+  })
+}
+
+spec fn most_of(cents: Int, payer: Str, payments: [Payment], total: Int) -> Int {
+  payments.sum(each => if each.payer == payer {
+    rounded_up(cents, each.amount.units, total)
+  } else {
+    0
+  })
+}
+
 // What a payer is owed before any cut.
 pub spec fn due(each: Reimbursement, goodwill: [Goodwill]) -> Money {
   max(each.share - given_to(each.payer, goodwill), 0)
@@ -119,12 +159,23 @@ fn Bill.shares(self, payable: Amount) -> List<Share> {
   claim payable - @unpaid <= result.sum(share => share.amount) <= payable
   claim every share in result { share.amount >= 0 }
   claim every payer: Text { earned_by(payer, result) <= paid_by(payer, @payments) }
+  claim every payer: Text {
+    least_of(payable.units, payer, @payments, billed(self))
+      <= earned_by(payer, result).units
+      <= most_of(payable.units, payer, @payments, billed(self))
+  }
 
   amounts = share_out(payable, @payments.map(payment => payment.amount) + [@unpaid])
   var shares = List<Share>()
   for i, payment in @payments {
     invariant every payer: Text { earned_by(payer, shares) <= paid_by(payer, @payments[..i]) }
+    invariant every payer: Text {
+      least_of(payable.units, payer, @payments[..i], billed(self))
+        <= earned_by(payer, shares).units
+        <= most_of(payable.units, payer, @payments[..i], billed(self))
+    }
 
+    proof rounds_either_way(amounts[i].units, payable.units, payment.amount.units, billed(self))
     shares.push(Share { payer: payment.payer, paid: payment.amount, amount: amounts[i] })
   }
 
@@ -139,6 +190,7 @@ pub fn settle(take bills: List<Bill>, goodwill: [Goodwill], cap: Amount?) -> Set
 
   claim has_each_payer_once(result.reimbursements)
   claim result.bills == old bills
+  claim every each in result.reimbursements { is_fair_share(each, result.bills, result.payable) }
 
   spec all_owed = result.reimbursements.sum(each => each.owed)
   claim all_owed <= result.payable
@@ -182,22 +234,7 @@ pub fn settle(take bills: List<Bill>, goodwill: [Goodwill], cap: Amount?) -> Set
   goodwill_credit = bills.sum(bill => bill.goodwill_credit)
   payable = max(allowed - goodwill_credit, 0)
 
-  payable_by_bill = share_out(payable, bills.map(bill => bill.uncredited()))
-  var shares = List<Share>()
-  for i, bill in bills {
-    invariant payable_by_bill[..i].sum() - bills[..i].sum(each => each.unpaid)
-      <= shares.sum(share => share.amount)
-      <= payable_by_bill[..i].sum()
-    invariant every share in shares { share.amount >= 0 }
-    invariant every payer: Text {
-      earned_by(payer, shares) <= bills[..i].sum(each => paid_by(payer, each.payments))
-    }
-
-    shares.append(bill.shares(payable_by_bill[i]))
-  }
-
-  uncut = by_payer(shares, goodwill)
-  proof goodwill_comes_off_once(uncut, goodwill)
+  uncut = by_payer(shares_of(bills, payable), goodwill)
   all_goodwill = goodwill_credit + goodwill.sum(earlier => earlier.amount)
   reimbursements = if cap is some(most) {
     cut_to_fit(uncut, max(most - all_goodwill, 0))
@@ -214,6 +251,48 @@ pub fn settle(take bills: List<Bill>, goodwill: [Goodwill], cap: Amount?) -> Set
     reimbursements,
     cut: uncut.sum(each => each.owed) - reimbursements.sum(each => each.owed),
   }
+}
+
+// Shares what's payable among the bills, and each bill's part among its payments.
+fn shares_of(bills: [Bill], payable: Amount) -> List<Share> {
+  spec whole = bills.sum(bill => borne(bill))
+
+  claim payable - bills.sum(bill => bill.unpaid) <= result.sum(share => share.amount) <= payable
+  claim every share in result { share.amount >= 0 }
+  claim every payer: Text {
+    earned_by(payer, result) <= bills.sum(bill => paid_by(payer, bill.payments))
+  }
+
+  claim every payer: Text {
+    bills.sum(bill => least_from(bill, payer, payable, whole))
+      <= earned_by(payer, result).units
+      <= bills.sum(bill => most_from(bill, payer, payable, whole))
+  }
+
+  payable_by_bill = share_out(payable, bills.map(bill => bill.uncredited()))
+  prove bills.map(bill => bill.uncredited()).sum().units == whole
+  var shares = List<Share>()
+  for i, bill in bills {
+    invariant payable_by_bill[..i].sum() - bills[..i].sum(each => each.unpaid)
+      <= shares.sum(share => share.amount)
+      <= payable_by_bill[..i].sum()
+    invariant every share in shares { share.amount >= 0 }
+    invariant every payer: Text {
+      earned_by(payer, shares) <= bills[..i].sum(each => paid_by(payer, each.payments))
+    }
+
+    invariant every payer: Text {
+      bills[..i].sum(each => least_from(each, payer, payable, whole))
+        <= earned_by(payer, shares).units
+        <= bills[..i].sum(each => most_from(each, payer, payable, whole))
+    }
+
+    proof rounds_either_way(payable_by_bill[i].units, payable.units, borne(bill), whole)
+    proof part_is_fair(bill, payable_by_bill[i].units, payable, whole)
+    shares.append(bill.shares(payable_by_bill[i]))
+  }
+
+  shares
 }
 
 // If the amounts owed come to more than the room, shares the room in proportion to them.
@@ -250,6 +329,11 @@ fn by_payer(shares: [Share], goodwill: [Goodwill]) -> List<Reimbursement> {
     result.sum(each => each.owed) <= shares.sum(share => share.amount)
   }
 
+  claim result.sum(each => each.owed) + goodwill.sum(earlier => earlier.amount)
+      >= shares.sum(share => share.amount) by {
+    goodwill_comes_off_once(result, goodwill)
+  }
+
   var earned = Map<Text, Money>()
   for at, share in shares {
     invariant every payer: Text { (earned.get(payer) else 0) == earned_by(payer, shares[..at]) }
@@ -269,25 +353,4 @@ fn reimbursement(payer: Str, share: Money, shares: [Share], goodwill: [Goodwill]
   paid = shares.sum(each => if each.payer == payer { each.paid } else { 0 })
   received = goodwill.sum(each => if each.payer == payer { each.amount } else { 0 })
   Reimbursement { payer, paid, share, goodwill: received, owed: max(share - received, 0) }
-}
-
-proof fn goodwill_comes_off_once(list: [Reimbursement], goodwill: [Goodwill]) {
-  require has_each_payer_once(list)
-
-  claim list.sum(each => given_to(each.payer, goodwill)) <= goodwill.sum(earlier => earlier.amount)
-
-  if goodwill.last() is some(last) {
-    rest = goodwill[..goodwill.size - 1]
-    goodwill_comes_off_once(list, rest)
-    gift_has_one_payer(list, last)
-    prove list.sum(each => given_to(each.payer, goodwill))
-      == list.sum(each => given_to(each.payer, rest))
-        + list.sum(each => if last.payer == each.payer { last.amount } else { 0 })
-  }
-}
-
-proof fn gift_has_one_payer(list: [Reimbursement], gift: Goodwill) {
-  require has_each_payer_once(list)
-
-  claim list.sum(each => if gift.payer == each.payer { gift.amount } else { 0 }) <= gift.amount
 }

@@ -1,0 +1,68 @@
+// Steps for the proofs in settlement.stet.
+part of settlement
+
+proof fn goodwill_comes_off_once(list: [Reimbursement], goodwill: [Goodwill]) {
+  require has_each_payer_once(list)
+
+  claim list.sum(each => given_to(each.payer, goodwill)) <= goodwill.sum(earlier => earlier.amount)
+
+  if goodwill.last() is some(last) {
+    rest = goodwill[..goodwill.size - 1]
+    goodwill_comes_off_once(list, rest)
+    gift_has_one_payer(list, last)
+    prove list.sum(each => given_to(each.payer, goodwill))
+      == list.sum(each => given_to(each.payer, rest))
+        + list.sum(each => if last.payer == each.payer { last.amount } else { 0 })
+  }
+}
+
+proof fn gift_has_one_payer(list: [Reimbursement], gift: Goodwill) {
+  require has_each_payer_once(list)
+
+  claim list.sum(each => if gift.payer == each.payer { gift.amount } else { 0 }) <= gift.amount
+}
+
+proof fn rounds_either_way(share: Int, cents: Int, part: Int, whole: Int) {
+  require cents >= 0, 0 <= share <= part <= whole
+  require whole == 0 or (share * whole - cents * part).abs() < whole
+
+  claim 0 <= rounded_down(cents, part, whole) <= share <= rounded_up(cents, part, whole)
+}
+
+proof fn more_earns_more(less: Int, more: Int, payer: Str, payments: [Payment], total: Int) {
+  require 0 <= less <= more
+
+  claim least_of(less, payer, payments, total) <= least_of(more, payer, payments, total)
+  claim most_of(less, payer, payments, total) <= most_of(more, payer, payments, total)
+
+  prove every each in payments {
+    rounded_down(less, each.amount.units, total) <= rounded_down(more, each.amount.units, total)
+      and rounded_up(less, each.amount.units, total) <= rounded_up(more, each.amount.units, total)
+  }
+}
+
+proof fn part_is_fair(bill: Bill, part: Int, payable: Money, whole: Int) {
+  require 0 <= rounded_down(payable.units, borne(bill), whole) <= part
+  require part <= rounded_up(payable.units, borne(bill), whole)
+
+  spec total = billed(bill)
+  claim every payer: Text {
+    least_from(bill, payer, payable, whole) <= least_of(part, payer, bill.payments, total)
+      and most_of(part, payer, bill.payments, total) <= most_from(bill, payer, payable, whole)
+  } by {
+    more_earns_more(
+      rounded_down(payable.units, borne(bill), whole),
+      part,
+      payer,
+      bill.payments,
+      total,
+    )
+    more_earns_more(
+      part,
+      rounded_up(payable.units, borne(bill), whole),
+      payer,
+      bill.payments,
+      total,
+    )
+  }
+}

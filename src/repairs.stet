@@ -7,8 +7,8 @@ import ./meter { HoursAtFailure, MeterTenths, Standing, could_have_shown, hours_
 import ./program { Catalog, Program }
 import ./rules
 import ./settlement {
-  Bill, Settlement, given_to, has_each_payer_once, is_bill_for, is_fair_share, paid_by, settle,
-  up_to,
+  Bill, Settlement, given_to, has_each_payer_once, due, is_bill_for, is_in_proportion, is_listed,
+  is_fair_share, paid_by, settle, up_to,
 }
 import ./work { may_have_covered_work, separate }
 
@@ -67,6 +67,25 @@ pub fn assess(program: Program, filed: Claim) -> Assessment {
   claim if succeeds and result.outcome is :approved(settlement) {
     every each in settlement.reimbursements {
       is_fair_share(each, settlement.bills, settlement.payable)
+    }
+  }
+
+  // Nobody who paid is left out.
+  claim if succeeds and result.outcome is :approved(settlement) {
+    every invoice in filed.invoices {
+      every payment in invoice.payments { is_listed(payment.payer, settlement.reimbursements) }
+    }
+  }
+
+  // Each is owed their share less their goodwill, or if there's a cut, their part of what it
+  // leaves.
+  claim if succeeds and result.outcome is :approved(settlement) {
+    owed = settlement.reimbursements.sum(each => each.owed)
+    uncut = settlement.reimbursements.sum(each => due(each, filed.goodwill))
+    owed + settlement.cut == uncut and every each in settlement.reimbursements {
+      each.owed <= due(each, filed.goodwill)
+        and (settlement.cut != 0 or each.owed == due(each, filed.goodwill))
+        and is_in_proportion(each.owed, due(each, filed.goodwill), owed, uncut)
     }
   }
 

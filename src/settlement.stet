@@ -57,6 +57,10 @@ pub spec fn has_each_payer_once(list: [Reimbursement]) -> Bool {
   }
 }
 
+pub spec fn is_listed(payer: Str, list: [Reimbursement]) -> Bool {
+  any each in list { each.payer == payer }
+}
+
 // Whether the bill has the invoice's payments and charges, and counts as eligible just what's due.
 pub spec fn is_bill_for(bill: Bill, invoice: Invoice, catalog: Catalog) -> Bool {
   bill.payments == invoice.payments
@@ -115,6 +119,17 @@ pub spec fn due(each: Reimbursement, goodwill: [Goodwill]) -> Money {
   max(each.share - given_to(each.payer, goodwill), 0)
 }
 
+// Whether what's owed is within a cent of being the same part of all that's owed as it was before
+// the cut.
+pub spec fn is_in_proportion(owed: Money, uncut: Money, all_owed: Money, all_uncut: Money) -> Bool {
+  all_uncut == 0
+    or (owed.units * all_uncut.units - all_owed.units * uncut.units).abs() < all_uncut.units
+}
+
+spec fn has_share(payer: Str, shares: [Share]) -> Bool {
+  any share in shares { share.payer == payer }
+}
+
 spec fn earned_by(payer: Str, shares: [Share]) -> Money {
   shares.sum(share => if share.payer == payer { share.amount } else { 0 })
 }
@@ -158,6 +173,7 @@ fn Bill.uncredited(self) -> Amount { max(@eligible - @goodwill_credit, 0) }
 fn Bill.shares(self, payable: Amount) -> List<Share> {
   claim payable - @unpaid <= result.sum(share => share.amount) <= payable
   claim every share in result { share.amount >= 0 }
+  claim every payment in @payments { has_share(payment.payer, result) }
   claim every payer: Text { earned_by(payer, result) <= paid_by(payer, @payments) }
   claim every payer: Text {
     least_of(payable.units, payer, @payments, billed(self))
@@ -168,6 +184,7 @@ fn Bill.shares(self, payable: Amount) -> List<Share> {
   amounts = share_out(payable, @payments.map(payment => payment.amount) + [@unpaid])
   var shares = List<Share>()
   for i, payment in @payments {
+    invariant shares.size == i and every j in 0..i { shares[j].payer == @payments[j].payer }
     invariant every payer: Text { earned_by(payer, shares) <= paid_by(payer, @payments[..i]) }
     invariant every payer: Text {
       least_of(payable.units, payer, @payments[..i], billed(self))
@@ -190,6 +207,10 @@ pub fn settle(take bills: List<Bill>, goodwill: [Goodwill], cap: Amount?) -> Set
 
   claim has_each_payer_once(result.reimbursements)
   claim result.bills == old bills
+  claim every bill in result.bills {
+    every payment in bill.payments { is_listed(payment.payer, result.reimbursements) }
+  }
+
   claim every each in result.reimbursements { is_fair_share(each, result.bills, result.payable) }
 
   spec all_owed = result.reimbursements.sum(each => each.owed)
@@ -219,6 +240,10 @@ pub fn settle(take bills: List<Bill>, goodwill: [Goodwill], cap: Amount?) -> Set
     } else {
       each.owed <= due(each, goodwill)
     }
+  }
+
+  claim every each in result.reimbursements {
+    is_in_proportion(each.owed, due(each, goodwill), all_owed, all_owed + result.cut)
   }
 
   // The cut is no more and no less than the cap calls for.
@@ -259,6 +284,10 @@ fn shares_of(bills: [Bill], payable: Amount) -> List<Share> {
 
   claim payable - bills.sum(bill => bill.unpaid) <= result.sum(share => share.amount) <= payable
   claim every share in result { share.amount >= 0 }
+  claim every bill in bills {
+    every payment in bill.payments { has_share(payment.payer, result) }
+  }
+
   claim every payer: Text {
     earned_by(payer, result) <= bills.sum(bill => paid_by(payer, bill.payments))
   }
@@ -277,6 +306,10 @@ fn shares_of(bills: [Bill], payable: Amount) -> List<Share> {
       <= shares.sum(share => share.amount)
       <= payable_by_bill[..i].sum()
     invariant every share in shares { share.amount >= 0 }
+    invariant every each in bills[..i] {
+      every payment in each.payments { has_share(payment.payer, shares) }
+    }
+
     invariant every payer: Text {
       earned_by(payer, shares) <= bills[..i].sum(each => paid_by(payer, each.payments))
     }
@@ -307,6 +340,15 @@ fn cut_to_fit(uncut: [Reimbursement], room: Amount) -> List<Reimbursement> {
       and 0 <= result[i].owed <= uncut[i].owed
   }
 
+  claim every i in 0..uncut.size {
+    is_in_proportion(
+      result[i].owed,
+      uncut[i].owed,
+      result.sum(each => each.owed),
+      uncut.sum(each => each.owed),
+    )
+  }
+
   var reimbursements = copy uncut
   if uncut.sum(each => each.owed) <= room { return reimbursements }
 
@@ -325,6 +367,7 @@ fn by_payer(shares: [Share], goodwill: [Goodwill]) -> List<Reimbursement> {
   claim result.sum(each => each.share) == shares.sum(share => share.amount)
 
   claim has_each_payer_once(result)
+  claim every share in shares { is_listed(share.payer, result) }
   claim if shares.all(share => share.amount >= 0) {
     result.sum(each => each.owed) <= shares.sum(share => share.amount)
   }
@@ -337,6 +380,7 @@ fn by_payer(shares: [Share], goodwill: [Goodwill]) -> List<Reimbursement> {
   var earned = Map<Text, Money>()
   for at, share in shares {
     invariant every payer: Text { (earned.get(payer) else 0) == earned_by(payer, shares[..at]) }
+    invariant every each in shares[..at] { earned.has(each.payer) }
     invariant earned.values().sum() == shares[..at].sum(each => each.amount)
     invariant if shares.all(each => each.amount >= 0) {
       every _, amount in earned { amount >= 0 }

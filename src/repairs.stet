@@ -30,6 +30,13 @@ spec fn may_have_run(filed: Claim, hours: MeterTenths) -> Bool {
     and could_have_shown(filed.readings, failed_on, hours)
 }
 
+spec fn is_too_old(program: Program, filed: Claim) -> Bool {
+  program.month_limit is some(limit)
+    and filed.delivered_on is some(delivered_on)
+    and filed.failed_on is some(failed_on)
+    and not rules.is_within_months(delivered_on, failed_on, limit)
+}
+
 // Fails if the program's lists, or the claim's entries, contradict each other.
 pub fn assess(program: Program, filed: Claim) -> Assessment {
   // Nobody recovers more than their own outlay, so someone who paid nothing gets nothing.
@@ -109,6 +116,19 @@ pub fn assess(program: Program, filed: Claim) -> Assessment {
     filed.serial is some(serial) and program.covers_serial(serial)
   }
 
+  // Under a month limit, nothing is approved without both dates, or for a failure after it ended.
+  claim if succeeds and result.outcome is :approved(_) and program.month_limit is not none {
+    filed.delivered_on is not none
+      and filed.failed_on is not none
+      and not is_too_old(program, filed)
+  }
+
+  // A claim is declined for its age if the failure came after the month limit, and only then.
+  claim if succeeds {
+    is_too_old(program, filed)
+      == (result.outcome is :declined(grounds) and grounds.any(ground => ground is :too_old(_)))
+  }
+
   // A claim is paid, or declined for its hours, only if the readings leave no doubt.
   claim if succeeds and result.outcome is :approved(_) {
     result.hours is some(:known(_, estimate)) and may_have_run(filed, estimate)
@@ -161,6 +181,10 @@ fn decide(program: Program, catalog: Catalog, filed: Claim, standing: Standing?)
   var needed = missing_facts(program, filed), bills = List<Bill>()
   for at, invoice in filed.invoices {
     invariant if filed.serial is none or filed.failed_on is none or filed.readings.is_empty() {
+      not needed.is_empty()
+    }
+
+    invariant if filed.delivered_on is none and program.month_limit is not none {
       not needed.is_empty()
     }
 

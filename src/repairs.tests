@@ -1,7 +1,7 @@
 import ./filing { Mistake }
 import ./invoice { Job, Payment }
 import ./meter { Hours, Reading }
-import ./program { PartOnTwoLists, PartsLists }
+import ./program { Months, PartOnTwoLists, PartsLists }
 import ./samples { complete_claim, date, gearbox_program, invoice_for, job, payment }
 import ./settlement { Goodwill }
 
@@ -74,6 +74,30 @@ test "the month limit includes its last day, and needs the date of delivery" {
   undated = Claim { ..complete_claim(), delivered_on: none }
   expect outcome(undated, limited) == :needs_evidence([:delivery_date])
   expect owed(undated) == "Ann 4000.00"
+}
+
+fn by_age(delivered_on: Str, month_limit: Months, failed_on: Str) -> Text {
+  filed = Claim {
+    ..with_invoices([Invoice { ..invoice_for([job("GEARBOX", 10)]), date: date(failed_on) }]),
+    delivered_on: date(delivered_on),
+    failed_on: date(failed_on),
+    readings: [Reading { date: date(failed_on), hours: 10 }],
+  }
+
+  program = Program { ..gearbox_program(), month_limit }
+  if outcome(filed, program) is :declined([:too_old(last_day)]) { return "ended {last_day}" }
+  owed(filed, program)
+}
+
+test by_age {
+  "2025-06-11", 0, "2025-06-11"  => "Ann 10.00"
+  "2025-06-11", 0, "2025-06-12"  => "ended 2025-06-11"
+  "2024-01-31", 1, "2024-02-29"  => "Ann 10.00"
+  "2024-01-31", 1, "2024-03-01"  => "ended 2024-02-29"
+  "2024-02-29", 1, "2024-03-30"  => "ended 2024-03-29"
+  "2024-02-29", 12, "2025-03-01" => "ended 2025-02-28"
+  "2024-12-31", 12, "2026-01-01" => "ended 2025-12-31"
+  "9999-01-01", 12, "9999-12-31" => "Ann 10.00"
 }
 
 test "every ground for declining is given" {

@@ -1,8 +1,16 @@
 // What's due on the entries as they were made, for claims to hold the library to. None of this
 // runs, and it mustn't call the code that it judges, or one slip would change both.
+import time { Date }
 import ./invoice { Invoice, Job, SharedLabor }
 import ./money { Money }
 import ./program { Catalog, Listing }
+
+// The day that ends the limit is within it. If the last month is too short to have that day, all of
+// the month is.
+pub spec fn is_within_months(delivered_on: Date, failed_on: Date, limit: Int) -> Bool {
+  months = (failed_on.year - delivered_on.year) * 12 + failed_on.month - delivered_on.month
+  months < limit or (months == limit and failed_on.day <= delivered_on.day)
+}
 
 pub spec fn charged(job: Job) -> Money { job.parts.sum(part => part.amount) + job.labor }
 

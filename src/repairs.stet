@@ -37,6 +37,11 @@ spec fn is_too_old(program: Program, filed: Claim) -> Bool {
     and not rules.is_within_months(delivered_on, failed_on, limit)
 }
 
+spec fn lacks_covered_work(filed: Claim, catalog: Catalog) -> Bool {
+  not filed.invoices.is_empty()
+    and every invoice in filed.invoices { not rules.may_have_covered_repair(invoice, catalog) }
+}
+
 // Fails if the program's lists, or the claim's entries, contradict each other.
 pub fn assess(program: Program, filed: Claim) -> Assessment {
   // Nobody recovers more than their own outlay, so someone who paid nothing gets nothing.
@@ -114,6 +119,18 @@ pub fn assess(program: Program, filed: Claim) -> Assessment {
   // Nothing is approved for a machine that isn't known to be in the program.
   claim if succeeds and result.outcome is :approved(_) {
     filed.serial is some(serial) and program.covers_serial(serial)
+  }
+
+  // Nothing is approved without a covered repair, not even resulting damage.
+  claim if succeeds and result.outcome is :approved(_) {
+    any invoice in filed.invoices { rules.has_covered_repair(invoice, Catalog(program.parts)) }
+  }
+
+  // A claim is declined for the lack of one just when no evidence about its invoices could show
+  // one.
+  claim if succeeds {
+    (result.outcome is :declined(grounds) and grounds.has(:no_covered_work))
+      == lacks_covered_work(filed, Catalog(program.parts))
   }
 
   // Under a month limit, nothing is approved without both dates, or for a failure after it ended.
@@ -203,6 +220,12 @@ fn decide(program: Program, catalog: Catalog, filed: Claim, standing: Standing?)
 
     invariant if needed.is_empty() {
       bills.size == at and every i in 0..at { is_bill_for(bills[i], filed.invoices[i], catalog) }
+    }
+
+    invariant if needed.is_empty() {
+      not filed.invoices.is_empty() and every each in filed.invoices[..at] {
+        not each.jobs.is_empty() and every job in each.jobs { rules.is_decided(job, catalog) }
+      }
     }
 
     match separate(invoice, catalog) {

@@ -40,6 +40,20 @@ pub spec fn is_decided(job: Job, catalog: Catalog) -> Bool {
   not needs_finding(job, catalog) and not needs_split(job, catalog)
 }
 
+pub spec fn has_covered_repair(invoice: Invoice, catalog: Catalog) -> Bool {
+  any job in invoice.jobs {
+    has_part(job, :covered, catalog) and job.caused_by_failure != false
+  }
+}
+
+// Whether it has a covered repair, or one could turn up when the dealer itemizes it or splits a
+// job.
+pub spec fn may_have_covered_repair(invoice: Invoice, catalog: Catalog) -> Bool {
+  invoice.jobs.is_empty() or has_covered_repair(invoice, catalog) or any job in invoice.jobs {
+    has_part(job, :covered, catalog) and needs_split(job, catalog)
+  }
+}
+
 // A repair's labor and listed parts, in cents.
 pub spec fn due_for_job(job: Job, catalog: Catalog) -> Int {
   listed = job.parts.sum(part => {

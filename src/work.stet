@@ -137,6 +137,8 @@ pub fn separate(invoice: Invoice, catalog: Catalog) -> Separation {
 
 // False if no further evidence about its jobs could make any of them a covered repair.
 pub fn may_have_covered_work(invoice: Invoice, catalog: Catalog) -> Bool {
+  claim result == rules.may_have_covered_repair(invoice, catalog)
+
   invoice.jobs.is_empty() or invoice.jobs.any(job => {
     job.parts.any(part => catalog.listing(part.number) == :covered)
       and job_status(job, catalog) is :decided(:covered) | :no_finding | :mixed

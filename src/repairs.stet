@@ -7,8 +7,8 @@ import ./meter { HoursAtFailure, MeterTenths, Standing, could_have_shown, hours_
 import ./program { Catalog, Program }
 import ./rules
 import ./settlement {
-  Bill, Settlement, given_to, has_each_payer_once, due, is_bill_for, is_in_proportion, is_listed,
-  is_fair_share, paid_by, settle, up_to,
+  Bill, Settlement, given_to, has_each_payer_once, due, are_bills_for, is_in_proportion, is_listed,
+  is_fair_share, paid_by, totals_agree, settle, up_to,
 }
 import ./work { may_have_covered_work, separate }
 
@@ -52,11 +52,24 @@ pub fn assess(program: Program, filed: Claim) -> Assessment {
     }
   }
 
+  // Each payment toward an invoice with anything eligible has proof.
+  claim if succeeds and result.outcome is :approved(_) {
+    every invoice in filed.invoices {
+      rules.eligible(invoice, Catalog(program.parts)) <= 0 or rules.has_proofs(invoice)
+    }
+  }
+
+  // Nobody gets a cent for a payment without proof, or for an invoice with nothing eligible.
+  claim if succeeds and result.outcome is :approved(settlement) {
+    catalog = Catalog(program.parts)
+    every each in settlement.reimbursements {
+      each.share <= filed.invoices.sum(invoice => rules.shown_outlay(each.payer, invoice, catalog))
+    }
+  }
+
   // Each invoice that was entered has its own bill, whose eligible amount is just what's due.
   claim if succeeds and result.outcome is :approved(settlement) {
-    settlement.bills.size == filed.invoices.size and every i, invoice in filed.invoices {
-      is_bill_for(settlement.bills[i], invoice, Catalog(program.parts))
-    }
+    are_bills_for(settlement.bills, filed.invoices, Catalog(program.parts))
   }
 
   // What's payable is all that's due on those invoices, up to the cap, less the dealers' credits.
@@ -195,37 +208,27 @@ fn decide(program: Program, catalog: Catalog, filed: Claim, standing: Standing?)
   grounds = grounds_to_decline(program, catalog, filed, standing)
   if not grounds.is_empty() { return :declined(grounds) }
 
-  var needed = missing_facts(program, filed), bills = List<Bill>()
-  for at, invoice in filed.invoices {
-    invariant if filed.serial is none or filed.failed_on is none or filed.readings.is_empty() {
-      not needed.is_empty()
-    }
+  (bills, for_invoices) = bill_each(filed.invoices, catalog)
+  needed = missing_facts(program, filed) + for_invoices
+  if standing == :unclear { return :referred(needed) }
+  if not needed.is_empty() { return :needs_evidence(needed) }
 
-    invariant if filed.delivered_on is none and program.month_limit is not none {
-      not needed.is_empty()
-    }
+  proof totals_agree(bills, filed.invoices, catalog)
+  :approved(settle(bills, filed.goodwill, program.cap))
+}
 
-    invariant every payer: Text {
-      bills.sum(bill => paid_by(payer, bill.payments))
-        <= filed.invoices[..at].sum(each => paid_by(payer, each.payments))
-    }
+// Returns the bills of the invoices that could be separated, and the evidence that any still needs.
+fn bill_each(invoices: [Invoice], catalog: Catalog) -> (List<Bill>, List<Evidence>) {
+  claim if result.1.is_empty() { are_bills_for(result.0, invoices, catalog) }
+  claim if result.1.is_empty() {
+    every invoice in invoices { rules.has_all_evidence(invoice, catalog) }
+  }
 
+  var bills = List<Bill>(), needed = List<Evidence>()
+  for at, invoice in invoices {
+    invariant if needed.is_empty() { are_bills_for(bills, invoices[..at], catalog) }
     invariant if needed.is_empty() {
-      bills.sum(bill => bill.goodwill_credit)
-          == filed.invoices[..at].sum(each => each.goodwill_credit)
-        and bills.sum(bill => bill.eligible).units
-          == filed.invoices[..at].sum(each => rules.eligible(each, catalog))
-        and bills.sum(bill => bill.unpaid) == filed.invoices[..at].sum(each => rules.unpaid(each))
-    }
-
-    invariant if needed.is_empty() {
-      bills.size == at and every i in 0..at { is_bill_for(bills[i], filed.invoices[i], catalog) }
-    }
-
-    invariant if needed.is_empty() {
-      not filed.invoices.is_empty() and every each in filed.invoices[..at] {
-        not each.jobs.is_empty() and every job in each.jobs { rules.is_decided(job, catalog) }
-      }
+      every each in invoices[..at] { rules.has_all_evidence(each, catalog) }
     }
 
     match separate(invoice, catalog) {
@@ -238,9 +241,7 @@ fn decide(program: Program, catalog: Catalog, filed: Claim, standing: Standing?)
     }
   }
 
-  if standing == :unclear { return :referred(needed) }
-  if not needed.is_empty() { return :needs_evidence(needed) }
-  :approved(settle(bills, filed.goodwill, program.cap))
+  (bills, needed)
 }
 
 fn grounds_to_decline(
@@ -285,6 +286,8 @@ fn missing_facts(program: Program, filed: Claim) -> List<Evidence> {
 }
 
 fn missing_proofs(invoice: Invoice) -> List<Evidence> {
+  claim result.is_empty() == rules.has_proofs(invoice)
+
   if invoice.payments.is_empty() and invoice.total > 0 { return [:who_paid(invoice.number)] }
 
   var needed = List<Evidence>()

@@ -101,6 +101,10 @@ pub spec fn due_for_shared(shared: SharedLabor, jobs: [Job], catalog: Catalog) -
   if served.any(job => is_repair(job, catalog)) { shared.amount.units } else { 0 }
 }
 
+pub spec fn can_be_separated(invoice: Invoice, catalog: Catalog) -> Bool {
+  not invoice.jobs.is_empty() and every job in invoice.jobs { is_decided(job, catalog) }
+}
+
 // The parts and labor that are reimbursed, in cents and before tax and discount.
 pub spec fn due_for_work(invoice: Invoice, catalog: Catalog) -> Int {
   invoice.jobs.sum(job => due_for_job(job, catalog))
@@ -122,6 +126,26 @@ pub spec fn eligible(invoice: Invoice, catalog: Catalog) -> Int {
 
 pub spec fn unpaid(invoice: Invoice) -> Money {
   invoice.total - invoice.payments.sum(payment => payment.amount)
+}
+
+// Whether it's known who paid, and each payment has proof.
+pub spec fn has_proofs(invoice: Invoice) -> Bool {
+  (invoice.total == 0 or not invoice.payments.is_empty())
+    and every payment in invoice.payments { payment.proof is not none }
+}
+
+pub spec fn has_all_evidence(invoice: Invoice, catalog: Catalog) -> Bool {
+  can_be_separated(invoice, catalog) and (eligible(invoice, catalog) <= 0 or has_proofs(invoice))
+}
+
+// What this payer has shown that they paid, if the invoice has anything eligible.
+pub spec fn shown_outlay(payer: Str, invoice: Invoice, catalog: Catalog) -> Money {
+  if eligible(invoice, catalog) <= 0 { return 0 }
+  invoice.payments.sum(each => if each.payer == payer and each.proof is not none {
+    each.amount
+  } else {
+    0
+  })
 }
 
 // Routine service has a routine part. Or it uses up supplies, as an oil change does, and neither a

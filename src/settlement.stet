@@ -47,6 +47,10 @@ pub spec fn paid_by(payer: Str, payments: [Payment]) -> Money {
   payments.sum(payment => if payment.payer == payer { payment.amount } else { 0 })
 }
 
+spec fn paid_toward_work(payer: Str, bill: Bill) -> Money {
+  if bill.eligible > 0 { paid_by(payer, bill.payments) } else { 0 }
+}
+
 pub spec fn given_to(payer: Str, goodwill: [Goodwill]) -> Money {
   goodwill.sum(earlier => if earlier.payer == payer { earlier.amount } else { 0 })
 }
@@ -62,7 +66,7 @@ pub spec fn is_listed(payer: Str, list: [Reimbursement]) -> Bool {
 }
 
 // Whether the bill has the invoice's payments and charges, and counts as eligible just what's due.
-pub spec fn is_bill_for(bill: Bill, invoice: Invoice, catalog: Catalog) -> Bool {
+spec fn is_bill_for(bill: Bill, invoice: Invoice, catalog: Catalog) -> Bool {
   bill.payments == invoice.payments
     and bill.unpaid == rules.unpaid(invoice)
     and bill.goodwill_credit == invoice.goodwill_credit
@@ -70,6 +74,11 @@ pub spec fn is_bill_for(bill: Bill, invoice: Invoice, catalog: Catalog) -> Bool 
     and work.reimbursed(bill.lines).units == rules.due_for_work(invoice, catalog)
     and work.reimbursed(bill.lines).units <= rules.all_but_routine(invoice, catalog)
     and bill.eligible.units == rules.eligible(invoice, catalog)
+}
+
+pub spec fn are_bills_for(bills: [Bill], invoices: [Invoice], catalog: Catalog) -> Bool {
+  bills.size == invoices.size
+    and every i in 0..bills.size { is_bill_for(bills[i], invoices[i], catalog) }
 }
 
 pub spec fn up_to(cap: Amount?, amount: Money) -> Money {
@@ -174,7 +183,10 @@ fn Bill.shares(self, payable: Amount) -> List<Share> {
   claim payable - @unpaid <= result.sum(share => share.amount) <= payable
   claim every share in result { share.amount >= 0 }
   claim every payment in @payments { has_share(payment.payer, result) }
-  claim every payer: Text { earned_by(payer, result) <= paid_by(payer, @payments) }
+  claim every payer: Text {
+    earned_by(payer, result) <= min(paid_by(payer, @payments), payable)
+  }
+
   claim every payer: Text {
     least_of(payable.units, payer, @payments, billed(self))
       <= earned_by(payer, result).units
@@ -203,6 +215,10 @@ pub fn settle(take bills: List<Bill>, goodwill: [Goodwill], cap: Amount?) -> Set
   claim every each in result.reimbursements {
     outlay = (old bills).sum(bill => paid_by(each.payer, bill.payments))
     0 <= each.owed <= max(outlay - given_to(each.payer, goodwill), 0)
+  }
+
+  claim every each in result.reimbursements {
+    each.share <= (old bills).sum(bill => paid_toward_work(each.payer, bill))
   }
 
   claim has_each_payer_once(result.reimbursements)
@@ -290,6 +306,7 @@ fn shares_of(bills: [Bill], payable: Amount) -> List<Share> {
 
   claim every payer: Text {
     earned_by(payer, result) <= bills.sum(bill => paid_by(payer, bill.payments))
+      and earned_by(payer, result) <= bills.sum(bill => paid_toward_work(payer, bill))
   }
 
   claim every payer: Text {
@@ -312,6 +329,7 @@ fn shares_of(bills: [Bill], payable: Amount) -> List<Share> {
 
     invariant every payer: Text {
       earned_by(payer, shares) <= bills[..i].sum(each => paid_by(payer, each.payments))
+        and earned_by(payer, shares) <= bills[..i].sum(each => paid_toward_work(payer, each))
     }
 
     invariant every payer: Text {

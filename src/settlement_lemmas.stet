@@ -66,3 +66,31 @@ proof fn part_is_fair(bill: Bill, part: Int, payable: Money, whole: Int) {
     )
   }
 }
+
+// Whatever `settle` claims of the bills' totals holds of the invoices too.
+pub proof fn totals_agree(bills: [Bill], invoices: [Invoice], catalog: Catalog) {
+  require are_bills_for(bills, invoices, catalog)
+  require every invoice in invoices { rules.has_all_evidence(invoice, catalog) }
+
+  claim bills.sum(bill => bill.eligible).units
+    == invoices.sum(each => rules.eligible(each, catalog))
+  claim bills.sum(bill => bill.goodwill_credit) == invoices.sum(each => each.goodwill_credit)
+  claim bills.sum(bill => bill.unpaid) == invoices.sum(each => rules.unpaid(each))
+  claim every payer: Text {
+    bills.sum(bill => paid_by(payer, bill.payments))
+      == invoices.sum(each => paid_by(payer, each.payments))
+  }
+
+  claim every payer: Text {
+    bills.sum(bill => paid_toward_work(payer, bill))
+      == invoices.sum(each => rules.shown_outlay(payer, each, catalog))
+  }
+
+  if bills.size > 0 {
+    last = bills.size - 1
+    totals_agree(bills[..last], invoices[..last], catalog)
+    prove every payer: Text {
+      paid_toward_work(payer, bills[last]) == rules.shown_outlay(payer, invoices[last], catalog)
+    }
+  }
+}

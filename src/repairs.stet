@@ -42,6 +42,26 @@ spec fn lacks_covered_work(filed: Claim, catalog: Catalog) -> Bool {
     and every invoice in filed.invoices { not rules.may_have_covered_repair(invoice, catalog) }
 }
 
+spec fn has_all_facts(program: Program, filed: Claim) -> Bool {
+  filed.serial is not none
+    and filed.failed_on is not none
+    and (filed.delivered_on is not none or program.month_limit is none)
+    and not filed.readings.is_empty()
+    and not filed.invoices.is_empty()
+    and every earlier in filed.goodwill { is_payer(earlier.payer, filed) }
+}
+
+spec fn is_payer(name: Str, filed: Claim) -> Bool {
+  any invoice in filed.invoices {
+    any payment in invoice.payments { payment.payer == name }
+  }
+}
+
+spec fn is_complete(program: Program, filed: Claim, catalog: Catalog) -> Bool {
+  has_all_facts(program, filed)
+    and every invoice in filed.invoices { rules.has_all_evidence(invoice, catalog) }
+}
+
 // Fails if the program's lists, or the claim's entries, contradict each other.
 pub fn assess(program: Program, filed: Claim) -> Assessment {
   // Nobody recovers more than their own outlay, so someone who paid nothing gets nothing.
@@ -187,6 +207,27 @@ pub fn assess(program: Program, filed: Claim) -> Assessment {
         and may_have_run(filed, span.at_most))
   }
 
+  // Nothing is paid while evidence is missing, and nobody is asked for more when none is.
+  claim if succeeds {
+    is_missing = not is_complete(program, filed, Catalog(program.parts))
+    match result.outcome {
+      :approved(_) => not is_missing
+      :needs_evidence(needed) => is_missing and not needed.is_empty()
+      :referred(needed) => is_missing == not needed.is_empty()
+      :declined(_) => true
+    }
+  }
+
+  // Nobody is turned away without a ground, or for a serial number that's in the program.
+  claim if succeeds and result.outcome is :declined(grounds) {
+    not grounds.is_empty()
+      and grounds.has(:serial_not_covered)
+        == (filed.serial is some(serial) and not program.covers_serial(serial))
+  }
+
+  // Every claim gets an answer, unless the checks on the lists or on the entries find a mistake.
+  claim succeeds == (Catalog(program.parts) succeeds and filed.mistake() is none)
+
   catalog = Catalog(program.parts)
   if filed.mistake() is some(mistake) { fail mistake }
 
@@ -220,16 +261,12 @@ fn decide(program: Program, catalog: Catalog, filed: Claim, standing: Standing?)
 // Returns the bills of the invoices that could be separated, and the evidence that any still needs.
 fn bill_each(invoices: [Invoice], catalog: Catalog) -> (List<Bill>, List<Evidence>) {
   claim if result.1.is_empty() { are_bills_for(result.0, invoices, catalog) }
-  claim if result.1.is_empty() {
-    every invoice in invoices { rules.has_all_evidence(invoice, catalog) }
-  }
+  claim result.1.is_empty() == invoices.all(invoice => rules.has_all_evidence(invoice, catalog))
 
   var bills = List<Bill>(), needed = List<Evidence>()
   for at, invoice in invoices {
     invariant if needed.is_empty() { are_bills_for(bills, invoices[..at], catalog) }
-    invariant if needed.is_empty() {
-      every each in invoices[..at] { rules.has_all_evidence(each, catalog) }
-    }
+    invariant needed.is_empty() == invoices[..at].all(each => rules.has_all_evidence(each, catalog))
 
     match separate(invoice, catalog) {
       :separated(lines) => {
@@ -269,6 +306,8 @@ fn grounds_to_decline(
 }
 
 fn missing_facts(program: Program, filed: Claim) -> List<Evidence> {
+  claim result.is_empty() == has_all_facts(program, filed)
+
   var needed = List<Evidence>()
   if filed.serial is none { needed.push(:serial_number) }
   if filed.failed_on is none { needed.push(:failure_date) }

@@ -101,8 +101,15 @@ pub spec fn due_for_shared(shared: SharedLabor, jobs: [Job], catalog: Catalog) -
   if served.any(job => is_repair(job, catalog)) { shared.amount.units } else { 0 }
 }
 
+pub spec fn needs_hours(shared: SharedLabor, jobs: [Job], catalog: Catalog) -> Bool {
+  served = served_by(shared, jobs)
+  are_on_both_sides(served, catalog) and served.any(job => job.hours is none)
+}
+
 pub spec fn can_be_separated(invoice: Invoice, catalog: Catalog) -> Bool {
-  not invoice.jobs.is_empty() and every job in invoice.jobs { is_decided(job, catalog) }
+  not invoice.jobs.is_empty()
+    and invoice.jobs.all(job => is_decided(job, catalog))
+    and invoice.shared_labor.all(shared => not needs_hours(shared, invoice.jobs, catalog))
 }
 
 // The parts and labor that are reimbursed, in cents and before tax and discount.

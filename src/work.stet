@@ -72,10 +72,8 @@ pub fn separate(invoice: Invoice, catalog: Catalog) -> Separation {
     reimbursed(lines).units <= rules.all_but_routine(invoice, catalog)
   }
 
-  // No job is sorted out on a guess.
-  claim if result is :separated(_) {
-    not invoice.jobs.is_empty() and every job in invoice.jobs { rules.is_decided(job, catalog) }
-  }
+  // Nothing is sorted out on a guess, and nothing is asked for unless some evidence is missing.
+  claim (result is :separated(_)) == rules.can_be_separated(invoice, catalog)
 
   if invoice.jobs.is_empty() { return :needs([:itemized_invoice(invoice.number)]) }
 
@@ -88,8 +86,9 @@ pub fn separate(invoice: Invoice, catalog: Catalog) -> Separation {
         and reimbursed(lines) >= invoice.jobs[..at].sum(each => caused_work(each, catalog))
         and reimbursed(lines).units
           == invoice.jobs[..at].sum(each => rules.due_for_job(each, catalog))
-        and every each in invoice.jobs[..at] { rules.is_decided(each, catalog) }
     }
+
+    invariant needed.is_empty() == invoice.jobs[..at].all(each => rules.is_decided(each, catalog))
 
     match job_status(job, catalog) {
       :decided(category) => lines.append(job_lines(job, category, catalog))
@@ -112,6 +111,12 @@ pub fn separate(invoice: Invoice, catalog: Catalog) -> Separation {
             + invoice.shared_labor[..at].sum(
               each => rules.due_for_shared(each, invoice.jobs, catalog)
             )
+    }
+
+    invariant if needed.is_empty() {
+      untimed.is_empty() == invoice.shared_labor[..at].all(
+        each => not rules.needs_hours(each, invoice.jobs, catalog)
+      )
     }
 
     served = invoice.jobs.filter(job => shared.jobs.is_empty() or shared.jobs.has(job.name))

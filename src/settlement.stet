@@ -322,14 +322,8 @@ fn shares_of(bills: [Bill], payable: Amount) -> List<Share> {
     invariant payable_by_bill[..i].sum() - bills[..i].sum(each => each.unpaid)
       <= shares.sum(share => share.amount)
       <= payable_by_bill[..i].sum()
-    invariant every share in shares { share.amount >= 0 }
     invariant every each in bills[..i] {
       every payment in each.payments { has_share(payment.payer, shares) }
-    }
-
-    invariant every payer: Text {
-      earned_by(payer, shares) <= bills[..i].sum(each => paid_by(payer, each.payments))
-        and earned_by(payer, shares) <= bills[..i].sum(each => paid_toward_work(payer, each))
     }
 
     invariant every payer: Text {

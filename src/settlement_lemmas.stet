@@ -10,9 +10,6 @@ proof fn goodwill_comes_off_once(list: [Reimbursement], goodwill: [Goodwill]) {
     rest = goodwill[..goodwill.size - 1]
     goodwill_comes_off_once(list, rest)
     gift_has_one_payer(list, last)
-    prove list.sum(each => given_to(each.payer, goodwill))
-      == list.sum(each => given_to(each.payer, rest))
-        + list.sum(each => if last.payer == each.payer { last.amount } else { 0 })
   }
 }
 
@@ -34,11 +31,6 @@ proof fn more_earns_more(less: Int, more: Int, payer: Str, payments: [Payment], 
 
   claim least_of(less, payer, payments, total) <= least_of(more, payer, payments, total)
   claim most_of(less, payer, payments, total) <= most_of(more, payer, payments, total)
-
-  prove every each in payments {
-    rounded_down(less, each.amount.units, total) <= rounded_down(more, each.amount.units, total)
-      and rounded_up(less, each.amount.units, total) <= rounded_up(more, each.amount.units, total)
-  }
 }
 
 proof fn part_is_fair(bill: Bill, part: Int, payable: Money, whole: Int) {

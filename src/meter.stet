@@ -70,6 +70,9 @@ pub fn hours_at_failure(readings: [Reading], failed_on: Date) -> HoursAtFailure 
   // Each step from one reading to the next can be possible, though all of them together aren't.
   if span.at_least > span.at_most { return :conflicting(ceiling, floor) }
 
+  // That can also happen too far from the failure to show in the span.
+  if first_overrun(in_order) is some((first, second)) { return :conflicting(first, second) }
+
   // Steady use can lead outside of what's possible, as to below zero before the first reading.
   :known(span, at_steady_use(in_order, failed_on).clamp(span.at_least, span.at_most))
 }
@@ -85,6 +88,21 @@ fn first_conflict(in_order: [Reading]) -> (Reading, Reading)? {
     second = in_order[i]
     gained = second.hours - first.hours
     if gained < 0 or gained > most_gained(first.date, second.date) { return (first, second) }
+  }
+
+  none
+}
+
+// Finds a reading that's too far above any earlier one, and not just the one before it.
+fn first_overrun(in_order: [Reading]) -> (Reading, Reading)? {
+  // Of the readings so far, this one allows the fewest hours from here on.
+  var strictest = try in_order.first()
+  for reading in in_order {
+    gained = reading.hours - strictest.hours
+    if gained > most_gained(strictest.date, reading.date) { return (strictest, reading) }
+    if gained < MeterTenths(24) * time.days_between(strictest.date, reading.date) {
+      strictest = reading
+    }
   }
 
   none

@@ -53,6 +53,18 @@ test "steps that are each possible can conflict together" {
   expect on_june_11(readings) == :conflicting(readings[0], readings[3])
 }
 
+test "a reading in between doesn't hide a meter that outran the clock, at any date" {
+  for day in ["2025-01-0", "2025-12-0"] {
+    (first, last) = (on("{day}1", 0), on("{day}3", 72.1))
+    expect on_june_11([first, last]) == :conflicting(first, last)
+    expect on_june_11([first, on("{day}2", 36), last]) == :conflicting(first, last)
+    expect on_june_11([first, on("{day}2", 36), on("{day}3", 72)]) is :known(_, _)
+  }
+
+  one_day = [on("2025-06-11", 0), on("2025-06-11", 20), on("2025-06-11", 40)]
+  expect on_june_11(one_day) == :conflicting(one_day[0], one_day[2])
+}
+
 test "the ends of the calendar don't overflow" {
   readings = [on("0000-01-01", 0), on("0000-01-02", 48)]
   expect hours_at_failure(readings, date("9999-12-31")) is :known(_, _)

@@ -44,9 +44,39 @@ pub spec fn could_have_shown(readings: [Reading], failed_on: Date, hours: MeterT
   }
 }
 
+// Whether a meter could have gone from the first reading to the second, if that isn't dated
+// earlier.
+spec fn could_follow(first: Reading, second: Reading) -> Bool {
+  days = time.days_between(first.date, second.date)
+  tenths = second.hours.units - first.hours.units
+  days < 0 or (tenths <= 240 * (days + 1) and (days == 0 or tenths >= 0))
+}
+
+pub spec fn all_agree(readings: [Reading]) -> Bool {
+  every first in readings {
+    every second in readings { could_follow(first, second) }
+  }
+}
+
+spec fn is_in_order(readings: [Reading]) -> Bool {
+  every j in 0..readings.size {
+    every i in 0..j {
+      days = time.days_between(readings[i].date, readings[j].date)
+      days > 0 or (days == 0 and readings[i].hours <= readings[j].hours)
+    }
+  }
+}
+
+spec fn never_falls(readings: [Reading]) -> Bool {
+  every j in 0..readings.size {
+    every i in 0..j { readings[i].hours <= readings[j].hours }
+  }
+}
+
 // The readings may be in any order.
 pub fn hours_at_failure(readings: [Reading], failed_on: Date) -> HoursAtFailure {
   claim (result is :no_readings) == readings.is_empty()
+  claim (result is :conflicting(_, _)) == not all_agree(readings)
   claim if result is :known(span, estimate) { span.at_least <= estimate <= span.at_most }
   claim if result is :known(span, _) {
     every hours: MeterTenths {
@@ -55,6 +85,8 @@ pub fn hours_at_failure(readings: [Reading], failed_on: Date) -> HoursAtFailure 
   }
 
   in_order = readings.sorted_by(reading => (reading.date.day_number(), reading.hours))
+  prove is_in_order(in_order)
+  prove all_agree(in_order) == all_agree(readings)
   if first_conflict(in_order) is some((first, second)) { return :conflicting(first, second) }
 
   that_day = span_read_on(readings, failed_on)
@@ -83,7 +115,12 @@ fn most_gained(a: Date, b: Date) -> MeterTenths {
 }
 
 fn first_conflict(in_order: [Reading]) -> (Reading, Reading)? {
+  claim if is_in_order(in_order) and result is not none { not all_agree(in_order) }
+  claim if result is none { never_falls(in_order) }
+
   for i in 1..in_order.size {
+    invariant never_falls(in_order[..min(i, in_order.size)])
+
     first = in_order[i - 1]
     second = in_order[i]
     gained = second.hours - first.hours
@@ -95,9 +132,20 @@ fn first_conflict(in_order: [Reading]) -> (Reading, Reading)? {
 
 // Finds a reading that's too far above any earlier one, and not just the one before it.
 fn first_overrun(in_order: [Reading]) -> (Reading, Reading)? {
+  claim if is_in_order(in_order) and never_falls(in_order) {
+    (result is none) == all_agree(in_order)
+  }
+
   // Of the readings so far, this one allows the fewest hours from here on.
   var strictest = try in_order.first()
-  for reading in in_order {
+  for at, reading in in_order {
+    invariant in_order[..max(at, 1)].has(strictest)
+    invariant every each in in_order[..at] {
+      (strictest.hours - each.hours).units <= 240 * time.days_between(each.date, strictest.date)
+    }
+
+    invariant if is_in_order(in_order) and never_falls(in_order) { all_agree(in_order[..at]) }
+
     gained = reading.hours - strictest.hours
     if gained > most_gained(strictest.date, reading.date) { return (strictest, reading) }
     if gained < MeterTenths(24) * time.days_between(strictest.date, reading.date) {

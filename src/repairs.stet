@@ -3,7 +3,9 @@ import time { Date }
 import ./evidence { Evidence }
 import ./filing { Claim }
 import ./invoice { Invoice }
-import ./meter { HoursAtFailure, MeterTenths, Standing, could_have_shown, hours_at_failure }
+import ./meter {
+  HoursAtFailure, MeterTenths, Standing, all_agree, could_have_shown, hours_at_failure,
+}
 import ./program { Catalog, Program }
 import ./rules
 import ./settlement {
@@ -196,6 +198,13 @@ pub fn assess(program: Program, filed: Claim) -> Assessment {
         :referred(_) => true
       }
     }
+  }
+
+  // The readings conflict just when no meter could have shown two of them. Then nothing is paid or
+  // declined by them.
+  claim if succeeds and filed.failed_on is not none {
+    (result.hours is some(:conflicting(_, _))) == not all_agree(filed.readings)
+      and (all_agree(filed.readings) or result.outcome is :referred(_) | :declined(_))
   }
 
   // It's referred only if the readings conflict, or allow hours on both sides of the limit.

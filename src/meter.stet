@@ -119,8 +119,6 @@ fn first_conflict(in_order: [Reading]) -> (Reading, Reading)? {
   claim if result is none { never_falls(in_order) }
 
   for i in 1..in_order.size {
-    invariant never_falls(in_order[..min(i, in_order.size)])
-
     first = in_order[i - 1]
     second = in_order[i]
     gained = second.hours - first.hours

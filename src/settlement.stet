@@ -322,9 +322,6 @@ fn shares_of(bills: [Bill], payable: Amount) -> List<Share> {
     invariant payable_by_bill[..i].sum() - bills[..i].sum(each => each.unpaid)
       <= shares.sum(share => share.amount)
       <= payable_by_bill[..i].sum()
-    invariant every each in bills[..i] {
-      every payment in each.payments { has_share(payment.payer, shares) }
-    }
 
     invariant every payer: Text {
       bills[..i].sum(each => least_from(each, payer, payable, whole))

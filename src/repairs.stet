@@ -9,8 +9,8 @@ import ./meter {
 import ./program { Catalog, Program }
 import ./rules
 import ./settlement {
-  Bill, Settlement, given_to, has_each_payer_once, due, are_bills_for, is_in_proportion, is_listed,
-  is_fair_share, paid_by, totals_agree, settle, up_to,
+  Bill, Settlement, are_bills_for, due, given_to, has_each_payer_once, is_fair_share,
+  is_in_proportion, is_listed, paid_by, settle, totals_agree, up_to,
 }
 import ./work { may_have_covered_work, separate }
 
@@ -108,6 +108,13 @@ pub fn assess(program: Program, filed: Claim) -> Assessment {
     given = filed.goodwill.sum(earlier => earlier.amount)
     unpaid = filed.invoices.sum(invoice => rules.unpaid(invoice))
     settlement.payable - given - unpaid <= owed <= settlement.payable
+  }
+
+  // No cent of it is lost or invented in the sharing, but an unpaid balance may take some.
+  claim if succeeds and result.outcome is :approved(settlement) {
+    shared = settlement.reimbursements.sum(each => each.share)
+    unpaid = filed.invoices.sum(invoice => rules.unpaid(invoice))
+    settlement.payable - unpaid <= shared <= settlement.payable
   }
 
   // Each payer's share of it is in proportion to what they paid toward the eligible work.

@@ -30,7 +30,8 @@ None.
 - A reviewer's decision has no way back in for now. A referred claim has no amount until its
   readings are corrected or added to, and it's assessed again.
 - Readings have no time of day, so the meter may gain 24 hours on both the first and the last day.
-- A meter that goes backward or gains more than that, at any date, gets the claim referred.
+- A meter that goes backward or gains more than that between any two readings, at any date, gets the
+  claim referred.
 - The estimate assumes steady use between the readings on each side of the failure, or the average
   use if they're all on one side. With readings from just one day, it's the nearest reading.
 - Serial, part and invoice numbers match whatever their case, spaces and hyphens. A serial's number

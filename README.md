@@ -88,29 +88,75 @@ fn main() {
 
 ## What's proved, and what's tested
 
-These are proved for every claim that gets an answer, going by what was entered:
+These are proved of `assess`, for every claim that gets an answer, going by what was entered. The
+claims are at the top of that function. src/rules.stet states the rules for jobs, invoices and
+months apart from the code.
 
-- Nobody is owed more than they paid less the goodwill that they've had, so someone who paid nothing
-  gets nothing. No payer is listed twice, or owed a negative amount. Payers are told apart by name,
-  and noticing two spellings of one is only tested.
-- If anything is owed, then all that's owed, plus all earlier goodwill of both kinds, is within the
-  program's cap. All that's owed is also within what was found eligible.
-- A claim is approved only if all the hours that the readings allow are within the limit, and is
-  declined for its hours only if they're all over it. It's referred only if they lie on both sides,
-  or the readings were found to conflict. Finding conflicts is only tested.
+**The outcome**
+
+- A claim is approved only if its serial number is in the program, it's within any month limit, it
+  has a covered repair, and no evidence is missing. So each payment has proof, unless its invoice
+  has nothing eligible.
+- It's approved only if all the hours that the readings allow are within the limit, and is declined
+  for its hours only if they're all over it. It's referred only if they lie on both sides, or the
+  readings conflict. They conflict just when no meter could have shown some two of them, and then
+  the claim is referred, unless there's another ground to decline it.
 - The estimate is among the hours that the readings allow.
-- An invoice's separated lines add up to its parts and labor, shared labor included. Those that
-  aren't reimbursed come to at least the price of its routine and unlisted parts.
-- Its reimbursed lines come to at least the labor and listed parts of the jobs that the dealer found
-  the failure caused. Adding an unlisted part to such a job doesn't change whether it's covered,
-  resulting damage or needs a split. That every other line then stays the same is only tested.
-- If the invoices are paid in full, the payers' shares add up to the payable amount exactly.
-- Each payer is owed their share less their goodwill, or else nothing, unless those amounts don't
-  fit in the room under the cap. Then nobody's goes up, they come to exactly the room, and the cut
-  is the difference.
+- A declined claim has a ground. The serial number, the age and the lack of a covered repair are
+  each given as one just when they apply.
+- Evidence is asked for just when some is missing, unless the claim is declined. So a complete claim
+  that's within the limits, with readings that agree and a covered repair, is approved.
 
-The rest is only tested: which list a part is on and which other jobs count, the proportions for
-shared labor and tax, the payable amount, each payer's part of it and of a cut, serial ranges, the
-month limit, which evidence is asked for, the checks on entries, and the command. Generated claims
-are compared with a plain model, and a script runs one with 2,000 invoices and 100,000 readings.
-That nothing panics is tested too, and not proved.
+**What's eligible**
+
+- Each invoice has its own bill, whose lines add up to its parts and labor, shared labor included.
+- The reimbursed lines come to exactly the labor and listed parts of the jobs that were for the
+  failure, plus their side of shared labor by hours, to the nearest cent. A part counts as being on
+  the list that the program has it on.
+- They leave over at least all that was charged for routine jobs: their parts, supplies and labor,
+  and their side of shared labor rounded down to a cent. A routine job has a routine part, or has
+  supplies with no covered part and no finding that the failure caused it.
+- Adding an unlisted part to a job that the dealer found the failure caused doesn't change whether
+  it's covered, resulting damage or needs a split.
+- The eligible amount is the reimbursed lines' part of the invoice's total and goodwill credit, to
+  the nearest cent.
+
+**What's owed**
+
+- The payable amount is exactly what's eligible, up to the cap, less the dealers' goodwill credits,
+  and never below zero. If the invoices are paid in full, the payers' shares add up to it exactly.
+- Each share is in proportion: among invoices by their eligible work less their credits, and within
+  one by what was paid. It lies between rounding each of those steps down, and rounding each up.
+- Each payer is owed their share less their goodwill, or else nothing, unless those amounts don't
+  fit in the room under the cap. Then nobody's goes up, they come to exactly the room, each is
+  within a cent of its proportion, and the cut is the difference.
+- All that's owed is at most the payable amount, and at least that less the payers' goodwill and the
+  unpaid balances. If anything is owed, it and all earlier goodwill of both kinds are within the
+  cap.
+- Nobody is owed more than they paid less the goodwill that they've had, or more than they have
+  proof of paying toward invoices with something eligible. So someone who paid nothing gets nothing.
+- Everyone who paid is listed once, and nobody is owed a negative amount.
+
+**Where the proofs stop**
+
+The proofs rely on these, which are only tested:
+
+- the checks on entries and on the parts lists. It's proved that nothing else refuses a claim.
+- matching a serial number to a range, and ignoring case, spaces and hyphens in numbers
+- noticing two spellings of one payer, since payers are told apart by name
+
+These are only tested too:
+
+- which pieces of evidence are named, which two readings are named in a conflict, and the last day
+  that's given with a decline for age
+- each single line's category and wording, as the proofs are about an invoice's sums. That includes
+  that no other line changes when an unlisted part is added.
+- who gets a spare cent, and where the estimate falls among the hours allowed
+- the Paid and Goodwill columns, reading the files, the statement and the command
+- that nothing panics. Overflow, and that no more is shared out than the parts allow, are checked as
+  the program runs.
+
+Generated claims are compared with a plain model, for the evidence that their invoices need and for
+each amount to the cent. Their jobs have up to four parts and may need a finding, a split or hours,
+and their shared labor may serve only some jobs. A script runs a claim with 2,000 invoices and
+100,000 readings.

@@ -22,6 +22,7 @@ test "an invoice can't be entered twice, but two dealers may use one number" {
   expect with_invoices([first, Invoice { ..first, dealer: "valley  AG", number: "7-1" }]).mistake()
     == :repeated_invoice("7-1")
   expect with_invoices([first, Invoice { ..first, dealer: "Hill Ag" }]).mistake() is none
+  expect "{Mistake.repeated_invoice("7-1")}" == "invoice 7-1 was entered twice"
 }
 
 test "a mistake in an invoice names the invoice" {

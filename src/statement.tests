@@ -79,3 +79,9 @@ test "a name can't add a line to the list of evidence" {
   expect lines.size == 5 and lines[3] == "EVIDENCE NEEDED"
   expect lines[4].starts_with("- an itemized copy of invoice 71")
 }
+
+test "an invoice with no payments asks who paid it" {
+  invoice = Invoice { ..complete_claim().invoices[0], payments: [] }
+  expect shown(Claim { ..complete_claim(), invoices: [invoice] })
+    .ends_with("EVIDENCE NEEDED\n- a record of who paid invoice 71")
+}

@@ -149,3 +149,30 @@ test "contradictions are refused" {
     number: "A",
   }
 }
+
+// Text that's pasted from a PDF or a spreadsheet has no-break spaces and hyphens, and tabs.
+test "a pasted serial or part number is the one that it looks like" {
+  expect owed(Claim { ..complete_claim(), serial: "GX\u{a0}1500\t" }) == "Ann 4000.00"
+  expect owed(with_invoices([invoice_for([job("GEAR\u{2011}BOX", 4000)])])) == "Ann 4000.00"
+}
+
+test "a routine part with a pasted number still calls for the dealer's split" {
+  var both = job("GEARBOX", 4000, labor: 600)
+  both.parts.append(job("FIL\u{2013}TER", 50).parts)
+  expect outcome(with_invoices([invoice_for([both])]))
+    == :needs_evidence([:itemized_job("71", "GEARBOX")])
+}
+
+test "an invoice isn't paid twice for having its number pasted" {
+  first = invoice_for([job("GEARBOX", 4000)])
+  expect outcome(with_invoices([
+    first,
+    Invoice { ..first, number: "7\u{2011}1" },
+  ])) fails Mistake.repeated_invoice("7\u{2011}1")
+}
+
+test "case means nothing in a serial number of any alphabet" {
+  var program = gearbox_program()
+  program.serials[0].prefix = "МТЗ"
+  expect owed(Claim { ..complete_claim(), serial: "мтз-1500" }, program) == "Ann 4000.00"
+}

@@ -1,0 +1,89 @@
+// Types one text in two ways, and checks that the library takes them for the same just when a
+// reader would.
+import ./filing { Claim }
+import ./invoice { Invoice }
+import ./program { Catalog, PartsLists }
+import ./samples { complete_claim, gearbox_program }
+
+table Glyph | small: Str | capital: Str {
+  e         | "e"        | "E"
+  e_acute   | "é"        | "E\u{301}"
+  o_umlaut  | "ö"        | "Ö"
+  zhe       | "ж"        | "Ж"
+  seven     | "7"        | "7"
+  dot       | "."        | "."
+  slash     | "/"        | "/"
+}
+
+// What a keyboard, a PDF, a spreadsheet or a web page can put between two characters.
+table Gap            | text: Str {
+  space              | " "
+  tab                | "\t"
+  line_end           | "\r\n"
+  no_break_space     | "\u{a0}"
+  thin_space         | "\u{2009}"
+  narrow_space       | "\u{202f}"
+  wide_space         | "\u{3000}"
+  hyphen             | "-"
+  typeset_hyphen     | "\u{2010}"
+  no_break_hyphen    | "\u{2011}"
+  en_dash            | "\u{2013}"
+  em_dash            | "\u{2014}"
+  minus              | "\u{2212}"
+  wide_hyphen        | "\u{ff0d}"
+  soft_hyphen        | "\u{ad}"
+  zero_width_space   | "\u{200b}"
+  left_to_right_mark | "\u{200e}"
+  byte_order_mark    | "\u{feff}"
+}
+
+data Style { before: Gap?, is_capital: Bool, after: Gap? }
+
+// One character, as each of the two typists entered it.
+data Keystroke { glyph: Glyph, first: Style, second: Style }
+
+// The second typist may have a different last character.
+data Typings { start: List<Keystroke>, last: Keystroke, other_last: Glyph? }
+
+fn typed(glyph: Glyph, style: Style) -> Text {
+  letter = if style.is_capital { glyph.capital } else { glyph.small }
+  "{style.before?.text else ""}{letter}{style.after?.text else ""}"
+}
+
+fn Typings.first(self) -> Text {
+  (@start + [@last]).map(each => typed(each.glyph, each.first)).join("")
+}
+
+fn Typings.second(self) -> Text {
+  @start.map(each => typed(each.glyph, each.second)).join("")
+    + typed(@other_last else @last.glyph, @last.second)
+}
+
+fn Typings.read_the_same(self) -> Bool { @other_last is none or @other_last == @last.glyph }
+
+test "a serial number is covered just when it reads as one in the range" (
+  prefix: Typings,
+  gap: Gap,
+) {
+  var program = gearbox_program()
+  program.serials[0].prefix = prefix.first()
+  expect program.covers_serial("{prefix.second()}15{gap.text}00") == prefix.read_the_same()
+}
+
+test "a part is on a list just when its number reads the same" (number: Typings) {
+  catalog = Catalog(PartsLists { covered: [number.first()] })
+  expect (catalog.listing(number.second()) == :covered) == number.read_the_same()
+}
+
+test "an invoice is a repeat just when its number reads the same" (number: Typings) {
+  invoice = complete_claim().invoices[0]
+  filed = Claim {
+    invoices: [
+      Invoice { ..invoice, number: number.first() },
+      Invoice { ..invoice, number: number.second() },
+    ],
+  }
+
+  expect filed.mistake()
+    == if number.read_the_same() { :repeated_invoice(number.second()) } else { none }
+}

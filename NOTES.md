@@ -34,8 +34,8 @@ None.
   claim referred.
 - The estimate assumes steady use between the readings on each side of the failure, or the average
   use if they're all on one side. With readings from just one day, it's the nearest reading.
-- Serial, part and invoice numbers match whatever their case, spaces and hyphens. A serial's number
-  may have leading zeros.
+- Serial, part and invoice numbers match whatever their case, spaces, hyphens and invisible marks,
+  in any alphabet. A serial's number may have leading zeros.
 - A job with a covered part is covered, unless the dealer found that the failure didn't cause it.
 - A job with a part on the damage list, or with no parts (such as towing), needs the dealer's finding.
   Any other job with no covered part is unpaid unless the dealer found that the failure caused it,

@@ -1,6 +1,7 @@
 // The maker's program: which machines and parts it covers, and its limits.
 import json { Json }
 import time { Date }
+import unicode
 import ./meter { Hours }
 import ./money { Amount }
 
@@ -34,9 +35,22 @@ pub type Catalog { listings: Map<Text, Listing> }
 
 pub data PartOnTwoLists { number: Text }
 
-// Serial, part and invoice numbers are read out over the phone, so their case, spaces and hyphens
-// mean nothing.
-pub fn number_key(number: Str) -> Text { number.upper_ascii().replace(" ", "").replace("-", "") }
+// Serial, part and invoice numbers are read out over the phone or pasted from documents, so their
+// case, spaces and hyphens mean nothing.
+pub fn number_key(number: Str) -> Text {
+  var kept = ""
+  for c in number.chars {
+    if not is_gap(c) { kept.push_char(c) }
+  }
+
+  unicode.name_key(kept)
+}
+
+// Whether it's any kind of space or hyphen, or can't be seen at all.
+fn is_gap(c: Char) -> Bool {
+  is_hyphen = unicode.category(c) == :dash_punctuation or c == '\u{2212}'  // The minus sign.
+  c.is_space() or is_hyphen or unicode.is_default_ignorable(c)
+}
 
 pub fn Program.covers_serial(self, serial: Str) -> Bool {
   key = number_key(serial)

@@ -96,6 +96,7 @@ pub spec fn are_on_both_sides(jobs: [Job], catalog: Catalog) -> Bool {
 
 // The repairs' side of shared labor, in cents.
 pub spec fn due_for_shared(shared: SharedLabor, jobs: [Job], catalog: Catalog) -> Int {
+  opaque
   served = served_by(shared, jobs)
   if are_on_both_sides(served, catalog) { return by_hours(shared, served, catalog) }
   if served.any(job => is_repair(job, catalog)) { shared.amount.units } else { 0 }
@@ -164,6 +165,7 @@ spec fn is_routine(job: Job, catalog: Catalog) -> Bool {
 
 // The routine jobs' side of shared labor, rounded down to a cent.
 spec fn routine_side(shared: SharedLabor, jobs: [Job], catalog: Catalog) -> Int {
+  opaque
   served = served_by(shared, jobs)
   if served.all(job => is_routine(job, catalog)) { return shared.amount.units }
 
@@ -200,9 +202,29 @@ proof fn sides_are_apart(shared: SharedLabor, jobs: [Job], catalog: Catalog) {
   claim due_for_shared(shared, jobs, catalog) + routine_side(shared, jobs, catalog)
     <= shared.amount.units
 
+  unfold due_for_shared(shared, jobs, catalog)
+  unfold routine_side(shared, jobs, catalog)
   served = served_by(shared, jobs)
   prove every job in served { not (is_routine(job, catalog) and is_repair(job, catalog)) }
   routine = served.sum(job => if is_routine(job, catalog) { hours_of(job) } else { 0 })
   prove 0 <= routine and 0 <= repair_hours(served, catalog)
   prove routine + repair_hours(served, catalog) <= served.sum(job => hours_of(job))
+  prove if served.all(job => is_routine(job, catalog)) {
+    due_for_shared(shared, jobs, catalog) == 0
+  }
+
+  prove if served.all(job => is_repair(job, catalog)) { routine == 0 }
+  shares_are_apart(
+    shared.amount.units,
+    repair_hours(served, catalog),
+    routine,
+    served.sum(job => hours_of(job)),
+  )
+}
+
+proof fn shares_are_apart(cents: Int, part: Int, other: Int, whole: Int) {
+  require cents >= 0, part >= 0, other >= 0, part + other <= whole
+
+  claim nearest(cents, part, whole) + rounded_down(cents, other, whole) <= cents
+  claim rounded_down(cents, other, whole) <= cents and rounded_down(cents, 0, whole) == 0
 }

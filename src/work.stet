@@ -125,11 +125,26 @@ pub fn separate(invoice: Invoice, catalog: Catalog) -> Separation {
     if not may_be_on_both_sides(served, catalog) {
       is_covered = served.any(job => is_reimbursed(job, catalog) == true)
       category: Category = if is_covered { :covered } else { :other }
+      prove if needed.is_empty() {
+        is_covered == served.any(job => rules.is_repair(job, catalog))
+      }
+
+      prove if needed.is_empty() {
+        rules.due_for_shared(shared, invoice.jobs, catalog)
+          == if is_covered { shared.amount.units } else { 0 }
+      }
+
       lines.push(Line { description: shared.name, category, amount: shared.amount })
     } else if apportion(shared, served, catalog) is some(shares) {
+      prove if needed.is_empty() {
+        rules.due_for_shared(shared, invoice.jobs, catalog) == reimbursed(shares).units
+      }
+
       lines.append(shares)
     } else {
       untimed.extend(served.filter(job => job.hours is none).map(job => job.name))
+      prove not untimed.is_empty()
+      prove if needed.is_empty() { rules.needs_hours(shared, invoice.jobs, catalog) }
     }
   }
 
@@ -186,6 +201,11 @@ pub proof fn unlisted_part_is_ignored(job: Job, with_part: Job, at: Int, catalog
   require catalog.listing(with_part.parts[at].number) == :unlisted
 
   claim job_status(with_part, catalog) == job_status(job, catalog)
+
+  listings = job.parts.map(part => catalog.listing(part.number))
+  with_listing = with_part.parts.map(part => catalog.listing(part.number))
+  prove with_listing.without(at) == listings
+  prove with_listing.has(:covered) == listings.has(:covered)
 }
 
 table part_category(listing: Listing, job: Category) -> Category {

@@ -176,3 +176,22 @@ test "case means nothing in a serial number of any alphabet" {
   program.serials[0].prefix = "МТЗ"
   expect owed(Claim { ..complete_claim(), serial: "мтз-1500" }, program) == "Ann 4000.00"
 }
+
+test "an invoice isn't paid twice for having its dealer spaced another way" {
+  first = invoice_for([job("GEARBOX", 4000)])
+  dealer = each("Valley\u{a0}Ag", "ValleyAg", "Valley Ag\u{200b}")
+  again = Invoice { ..first, dealer }
+  expect outcome(with_invoices([first, again])) fails Mistake.repeated_invoice("71")
+}
+
+// As two payers, the farm would get 3,900 on top of its 3,000 of goodwill, having paid 4,000.
+test "a payer's goodwill isn't missed for having their name spaced another way" {
+  other = each("J.\u{a0}D. Farms", "J.D. Farms", "J. D. Farms\u{200b}")
+  payments: List<Payment> = [payment("J. D. Farms", 3900), payment(other, 100)]
+  filed = Claim {
+    ..with_invoices([Invoice { ..invoice_for([job("GEARBOX", 4000)]), payments }]),
+    goodwill: [Goodwill { payer: other, amount: 3000 }],
+  }
+
+  expect outcome(filed) fails Mistake.two_spellings("J. D. Farms", other)
+}

@@ -3,7 +3,8 @@
 import ./filing { Claim }
 import ./invoice { Invoice }
 import ./program { Catalog, PartsLists }
-import ./samples { complete_claim, gearbox_program }
+import ./samples { complete_claim, gearbox_program, payment }
+import ./settlement { Goodwill }
 
 table Glyph | small: Str | capital: Str {
   e         | "e"        | "E"
@@ -86,4 +87,33 @@ test "an invoice is a repeat just when its number reads the same" (number: Typin
 
   expect filed.mistake()
     == if number.read_the_same() { :repeated_invoice(number.second()) } else { none }
+}
+
+test "an invoice is a repeat just when its dealer reads the same" (dealer: Typings) {
+  invoice = complete_claim().invoices[0]
+  filed = Claim {
+    invoices: [
+      Invoice { ..invoice, dealer: dealer.first() },
+      Invoice { ..invoice, dealer: dealer.second() },
+    ],
+  }
+
+  expect filed.mistake() == if dealer.read_the_same() { :repeated_invoice("71") } else { none }
+}
+
+test "a payer who reads the same as another is never counted apart from them" (
+  payer: Typings,
+  is_goodwill: Bool,
+) {
+  (first, second) = (payer.first(), payer.second())
+  var filed = complete_claim()
+  filed.invoices[0].payments = [payment(first, 1)]
+  if is_goodwill {
+    filed.goodwill.push(Goodwill { payer: second, amount: 1 })
+  } else {
+    filed.invoices[0].payments.push(payment(second, 1))
+  }
+
+  is_respelled = payer.read_the_same() and first != second
+  expect filed.mistake() == if is_respelled { :two_spellings(first, second) } else { none }
 }

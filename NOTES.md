@@ -34,8 +34,8 @@ None.
   claim referred.
 - The estimate assumes steady use between the readings on each side of the failure, or the average
   use if they're all on one side. With readings from just one day, it's the nearest reading.
-- Serial, part and invoice numbers match whatever their case, spaces, hyphens and invisible marks,
-  in any alphabet. A serial's number may have leading zeros.
+- Serial, part and invoice numbers, and dealers' names, match whatever their case, spaces, hyphens
+  and invisible marks, in any alphabet. A serial's number may have leading zeros.
 - A job with a covered part is covered, unless the dealer found that the failure didn't cause it.
 - A job with a part on the damage list, or with no parts (such as towing), needs the dealer's finding.
   Any other job with no covered part is unpaid unless the dealer found that the failure caused it,
@@ -63,4 +63,5 @@ None.
   earlier reimbursement has to be entered as goodwill.
 - These are refused as mistakes: an unknown field, a part on two lists, an invoice that doesn't add
   up, is overpaid, is repeated or is dated before the failure, a failure before delivery, two jobs of
-  one name, shared labor for an unknown job, and payers whose names differ only in case or spacing.
+  one name, shared labor for an unknown job, and payers whose names differ only in case, spaces,
+  hyphens or invisible marks.

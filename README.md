@@ -142,7 +142,7 @@ months apart from the code.
 The proofs rely on these, which are only tested:
 
 - the checks on entries and on the parts lists. It's proved that nothing else refuses a claim.
-- matching a serial number to a range, and ignoring case, spaces and hyphens in numbers
+- matching a serial number to a range, and ignoring case, spaces and hyphens in numbers and names
 - noticing two spellings of one payer, since payers are told apart by name
 
 These are only tested too:

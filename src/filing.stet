@@ -1,12 +1,12 @@
 // A claim as the hotline entered it, and the checks for entries that contradict each other.
 import json { Json }
 import time { Date }
-import unicode
 import ./invoice { Invoice, InvoiceMistake }
 import ./meter { Reading }
 import ./money { Amount }
-import ./program { Name, number_key }
+import ./program { Name }
 import ./settlement { Goodwill }
+import ./spelling { key_of }
 
 // One failure of one machine. It names no owner, since only who paid matters. Whatever the caller
 // doesn't have yet may be left out.
@@ -56,15 +56,13 @@ pub fn Claim.mistake(self) -> Mistake? {
       return :invoiced_before_failure(number)
     }
 
-    if not seen.add((name_key(invoice.dealer), number_key(number))) {
-      return :repeated_invoice(number)
-    }
+    if not seen.add((key_of(invoice.dealer), key_of(number))) { return :repeated_invoice(number) }
   }
 
   // If these counted as two payers, one's goodwill wouldn't come off the other's share.
   var spellings = Map<Text, Text>()
   for payer in @payers() + @goodwill.map(earlier => earlier.payer) {
-    first = spellings.get_or_insert(name_key(payer), payer)
+    first = spellings.get_or_insert(key_of(payer), payer)
     if first != payer { return :two_spellings(first, payer) }
   }
 
@@ -75,8 +73,6 @@ pub fn Claim.mistake(self) -> Mistake? {
 pub fn Claim.payers(self) -> List<Name> {
   @invoices.flat_map(invoice => invoice.payments.map(payment => payment.payer))
 }
-
-fn name_key(name: Str) -> Text { unicode.name_key(name.words().list().join(" ")) }
 
 fn Claim.all_cents(self) -> i128 {
   var amounts: List<Amount> = @goodwill.map(earlier => earlier.amount)

@@ -1,9 +1,9 @@
 // The maker's program: which machines and parts it covers, and its limits.
 import json { Json }
 import time { Date }
-import unicode
 import ./meter { Hours }
 import ./money { Amount }
+import ./spelling { key_of }
 
 pub type Name = Text where not it.is_blank(), "can't be blank"
 pub type Months = Int where it >= 0
@@ -35,27 +35,10 @@ pub type Catalog { listings: Map<Text, Listing> }
 
 pub data PartOnTwoLists { number: Text }
 
-// Serial, part and invoice numbers are read out over the phone or pasted from documents, so their
-// case, spaces and hyphens mean nothing.
-pub fn number_key(number: Str) -> Text {
-  var kept = ""
-  for c in number.chars {
-    if not is_gap(c) { kept.push_char(c) }
-  }
-
-  unicode.name_key(kept)
-}
-
-// Whether it's any kind of space or hyphen, or can't be seen at all.
-fn is_gap(c: Char) -> Bool {
-  is_hyphen = unicode.category(c) == :dash_punctuation or c == '\u{2212}'  // The minus sign.
-  c.is_space() or is_hyphen or unicode.is_default_ignorable(c)
-}
-
 pub fn Program.covers_serial(self, serial: Str) -> Bool {
-  key = number_key(serial)
+  key = key_of(serial)
   @serials.any(range => {
-    digits = key.strip_prefix(number_key(range.prefix)) else return false
+    digits = key.strip_prefix(key_of(range.prefix)) else return false
     digits.to_u64() is some(number) and range.first <= number <= range.last
   })
 }
@@ -66,14 +49,14 @@ pub fn Program.last_day(self, delivered_on: Date) -> Date? {
 }
 
 spec fn is_among(key: Str, numbers: [Name]) -> Bool {
-  any number in numbers { number_key(number) == key }
+  any number in numbers { key_of(number) == key }
 }
 
 pub fn Catalog.new(lists: PartsLists) -> Catalog {
   // A part is found on just the list that the program has it on, or else is unlisted.
   claim if succeeds {
     every number: Text {
-      key = number_key(number)
+      key = key_of(number)
       listing = result.listing(number)
       (listing == :covered) == is_among(key, lists.covered)
         and (listing == :resulting_damage) == is_among(key, lists.resulting_damage)
@@ -103,12 +86,12 @@ fn Catalog.add(edit self, numbers: [Name], listing: Listing) {
   }
 
   for number in numbers {
-    if @listings.get_or_insert(number_key(number), listing) != listing {
+    if @listings.get_or_insert(key_of(number), listing) != listing {
       fail PartOnTwoLists { number }
     }
   }
 }
 
 pub fn Catalog.listing(self, number: Str) -> Listing {
-  @listings.get(number_key(number)) else :unlisted
+  @listings.get(key_of(number)) else :unlisted
 }

@@ -101,9 +101,10 @@ months apart from the code.
   for its hours only if they're all over it. It's referred only if they lie on both sides, or the
   readings conflict. They conflict just when no meter could have shown some two of them, and then
   the claim is referred, unless there's another ground to decline it.
-- The estimate is among the hours that the readings allow.
-- A declined claim has a ground. The serial number, the age and the lack of a covered repair are
-  each given as one just when they apply.
+- Whatever the outcome, the range of hours is just what the readings allow, and the estimate is in
+  it.
+- A declined claim has a ground. A claim is declined for its serial number, its age, its hours or
+  the lack of a covered repair just when that ground applies.
 - Evidence is asked for just when some is missing, unless the claim is declined. So a complete claim
   that's within the limits, with readings that agree and a covered repair, is approved.
 

@@ -188,13 +188,28 @@ pub fn assess(program: Program, filed: Claim) -> Assessment {
       == (result.outcome is :declined(grounds) and grounds.any(ground => ground is :too_old(_)))
   }
 
+  // Whatever the outcome, the span is just the hours that the readings allow, with the estimate
+  // among them.
+  claim if succeeds {
+    (result.hours is none) == (filed.failed_on is none)
+      and (result.hours is some(:no_readings))
+        == (filed.failed_on is not none and filed.readings.is_empty())
+  }
+
+  claim if succeeds and result.hours is some(:known(span, estimate)) {
+    span.at_least <= estimate <= span.at_most and every hours: MeterTenths {
+      (span.at_least <= hours <= span.at_most) == may_have_run(filed, hours)
+    }
+  }
+
   // A claim is paid, or declined for its hours, only if the readings leave no doubt.
   claim if succeeds and result.outcome is :approved(_) {
     result.hours is some(:known(_, estimate)) and may_have_run(filed, estimate)
   }
 
-  claim if succeeds and result.outcome is :declined(grounds) and grounds.has(:over_hour_limit) {
-    result.hours is some(:known(_, estimate)) and may_have_run(filed, estimate)
+  claim if succeeds {
+    (result.outcome is :declined(grounds) and grounds.has(:over_hour_limit))
+      == (result.hours is some(:known(span, _)) and span.at_least > program.hour_limit)
   }
 
   claim every hours: MeterTenths {
@@ -234,11 +249,13 @@ pub fn assess(program: Program, filed: Claim) -> Assessment {
     }
   }
 
-  // Nobody is turned away without a ground, or for a serial number that's in the program.
-  claim if succeeds and result.outcome is :declined(grounds) {
-    not grounds.is_empty()
-      and grounds.has(:serial_not_covered)
-        == (filed.serial is some(serial) and not program.covers_serial(serial))
+  // Nobody is turned away without a ground.
+  claim if succeeds and result.outcome is :declined(grounds) { not grounds.is_empty() }
+
+  // A claim is declined for its serial number if that isn't in the program, and only then.
+  claim if succeeds {
+    (result.outcome is :declined(grounds) and grounds.has(:serial_not_covered))
+      == (filed.serial is some(serial) and not program.covers_serial(serial))
   }
 
   // Every claim gets an answer, unless the checks on the lists or on the entries find a mistake.

@@ -136,7 +136,8 @@ months apart from the code.
   cap.
 - Nobody is owed more than they paid less the goodwill that they've had, or more than they have
   proof of paying toward invoices with something eligible. So someone who paid nothing gets nothing.
-- Everyone who paid is listed once, and nobody is owed a negative amount.
+- Everyone who paid is listed once, with just the payments and goodwill that were entered for them.
+  Nobody is owed a negative amount.
 
 **Where the proofs stop**
 
@@ -153,7 +154,7 @@ These are only tested too:
 - each single line's category and wording, as the proofs are about an invoice's sums. That includes
   that no other line changes when an unlisted part is added.
 - who gets a spare cent, and where the estimate falls among the hours allowed
-- the Paid and Goodwill columns, reading the files, the statement and the command
+- reading the files, the statement and the command
 - that nothing panics. Overflow, and that no more is shared out than the parts allow, are checked as
   the program runs.
 

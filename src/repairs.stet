@@ -124,6 +124,15 @@ pub fn assess(program: Program, filed: Claim) -> Assessment {
     }
   }
 
+  // What's shown as paid and as earlier goodwill is what was entered.
+  claim if succeeds and result.outcome is :approved(settlement) {
+    settlement.goodwill_credit == filed.invoices.sum(invoice => invoice.goodwill_credit)
+      and every each in settlement.reimbursements {
+        each.paid == filed.invoices.sum(invoice => paid_by(each.payer, invoice.payments))
+          and each.goodwill == given_to(each.payer, filed.goodwill)
+      }
+  }
+
   // Nobody who paid is left out.
   claim if succeeds and result.outcome is :approved(settlement) {
     every invoice in filed.invoices {

@@ -143,6 +143,10 @@ spec fn earned_by(payer: Str, shares: [Share]) -> Money {
   shares.sum(share => if share.payer == payer { share.amount } else { 0 })
 }
 
+spec fn spent_by(payer: Str, shares: [Share]) -> Money {
+  shares.sum(share => if share.payer == payer { share.paid } else { 0 })
+}
+
 pub fn Bill.new(invoice: Invoice, take lines: List<Line>) -> Bill {
   require invoice.paid() <= invoice.total
 
@@ -183,6 +187,7 @@ fn Bill.shares(self, payable: Amount) -> List<Share> {
   claim payable - @unpaid <= result.sum(share => share.amount) <= payable
   claim every share in result { share.amount >= 0 }
   claim every payment in @payments { has_share(payment.payer, result) }
+  claim every payer: Text { spent_by(payer, result) == paid_by(payer, @payments) }
   claim every payer: Text {
     earned_by(payer, result) <= min(paid_by(payer, @payments), payable)
   }
@@ -197,6 +202,7 @@ fn Bill.shares(self, payable: Amount) -> List<Share> {
   var shares = List<Share>()
   for i, payment in @payments {
     invariant shares.size == i and every j in 0..i { shares[j].payer == @payments[j].payer }
+    invariant every payer: Text { spent_by(payer, shares) == paid_by(payer, @payments[..i]) }
     invariant every payer: Text { earned_by(payer, shares) <= paid_by(payer, @payments[..i]) }
     invariant every payer: Text {
       least_of(payable.units, payer, @payments[..i], billed(self))
@@ -219,6 +225,11 @@ pub fn settle(take bills: List<Bill>, goodwill: [Goodwill], cap: Amount?) -> Set
 
   claim every each in result.reimbursements {
     each.share <= (old bills).sum(bill => paid_toward_work(each.payer, bill))
+  }
+
+  claim every each in result.reimbursements {
+    each.paid == (old bills).sum(bill => paid_by(each.payer, bill.payments))
+      and each.goodwill == given_to(each.payer, goodwill)
   }
 
   claim has_each_payer_once(result.reimbursements)
@@ -305,7 +316,8 @@ fn shares_of(bills: [Bill], payable: Amount) -> List<Share> {
   }
 
   claim every payer: Text {
-    earned_by(payer, result) <= bills.sum(bill => paid_by(payer, bill.payments))
+    spent_by(payer, result) == bills.sum(bill => paid_by(payer, bill.payments))
+      and earned_by(payer, result) <= bills.sum(bill => paid_by(payer, bill.payments))
       and earned_by(payer, result) <= bills.sum(bill => paid_toward_work(payer, bill))
   }
 
@@ -344,8 +356,7 @@ fn cut_to_fit(uncut: [Reimbursement], room: Amount) -> List<Reimbursement> {
   claim result.size == uncut.size
   claim result.sum(each => each.owed) == min(uncut.sum(each => each.owed), room)
   claim every i in 0..uncut.size {
-    result[i].payer == uncut[i].payer
-      and result[i].share == uncut[i].share
+    result[i] == Reimbursement { ..uncut[i], owed: result[i].owed }
       and 0 <= result[i].owed <= uncut[i].owed
   }
 
@@ -370,6 +381,8 @@ fn cut_to_fit(uncut: [Reimbursement], room: Amount) -> List<Reimbursement> {
 fn by_payer(shares: [Share], goodwill: [Goodwill]) -> List<Reimbursement> {
   claim every each in result {
     each.share == earned_by(each.payer, shares)
+      and each.paid == spent_by(each.payer, shares)
+      and each.goodwill == given_to(each.payer, goodwill)
       and each.owed == max(each.share - given_to(each.payer, goodwill), 0)
   }
 

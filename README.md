@@ -99,8 +99,8 @@ months apart from the code.
   has nothing eligible.
 - It's approved only if all the hours that the readings allow are within the limit, and is declined
   for its hours only if they're all over it. It's referred only if they lie on both sides, or the
-  readings conflict. They conflict just when no meter could have shown some two of them, and then
-  the claim is referred, unless there's another ground to decline it.
+  readings conflict. They conflict just when no meter could have shown some two of them. Then two
+  such readings are named, and the claim is referred, unless there's another ground to decline it.
 - Whatever the outcome, the range of hours is just what the readings allow, and the estimate is in
   it.
 - A declined claim has a ground. A claim is declined for its serial number, its age, its hours or
@@ -149,8 +149,7 @@ The proofs rely on these, which are only tested:
 
 These are only tested too:
 
-- which pieces of evidence are named, which two readings are named in a conflict, and the last day
-  that's given with a decline for age
+- which pieces of evidence are named, and the last day that's given with a decline for age
 - each single line's category and wording, as the proofs are about an invoice's sums. That includes
   that no other line changes when an unlisted part is added.
 - who gets a spare cent, and where the estimate falls among the hours allowed

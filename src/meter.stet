@@ -58,6 +58,10 @@ pub spec fn all_agree(readings: [Reading]) -> Bool {
   }
 }
 
+pub spec fn is_conflict_in(readings: [Reading], first: Reading, second: Reading) -> Bool {
+  readings.has(first) and readings.has(second) and not could_follow(first, second)
+}
+
 spec fn is_in_order(readings: [Reading]) -> Bool {
   every j in 0..readings.size {
     every i in 0..j {
@@ -77,6 +81,7 @@ spec fn never_falls(readings: [Reading]) -> Bool {
 pub fn hours_at_failure(readings: [Reading], failed_on: Date) -> HoursAtFailure {
   claim (result is :no_readings) == readings.is_empty()
   claim (result is :conflicting(_, _)) == not all_agree(readings)
+  claim if result is :conflicting(first, second) { is_conflict_in(readings, first, second) }
   claim if result is :known(span, estimate) { span.at_least <= estimate <= span.at_most }
   claim if result is :known(span, _) {
     every hours: MeterTenths {
@@ -115,7 +120,10 @@ fn most_gained(a: Date, b: Date) -> MeterTenths {
 }
 
 fn first_conflict(in_order: [Reading]) -> (Reading, Reading)? {
-  claim if is_in_order(in_order) and result is not none { not all_agree(in_order) }
+  claim if is_in_order(in_order) and result is some((first, second)) {
+    is_conflict_in(in_order, first, second)
+  }
+
   claim if result is none { never_falls(in_order) }
 
   for i in 1..in_order.size {
@@ -131,7 +139,11 @@ fn first_conflict(in_order: [Reading]) -> (Reading, Reading)? {
 // Finds a reading that's too far above any earlier one, and not just the one before it.
 fn first_overrun(in_order: [Reading]) -> (Reading, Reading)? {
   claim if is_in_order(in_order) and never_falls(in_order) {
-    (result is none) == all_agree(in_order)
+    if result is some((first, second)) {
+      is_conflict_in(in_order, first, second)
+    } else {
+      all_agree(in_order)
+    }
   }
 
   // Of the readings so far, this one allows the fewest hours from here on.

@@ -5,6 +5,7 @@ import ./filing { Claim }
 import ./invoice { Invoice }
 import ./meter {
   HoursAtFailure, MeterTenths, Standing, all_agree, could_have_shown, hours_at_failure,
+  is_conflict_in,
 }
 import ./program { Catalog, Program }
 import ./rules
@@ -236,6 +237,11 @@ pub fn assess(program: Program, filed: Claim) -> Assessment {
   claim if succeeds and filed.failed_on is not none {
     (result.hours is some(:conflicting(_, _))) == not all_agree(filed.readings)
       and (all_agree(filed.readings) or result.outcome is :referred(_) | :declined(_))
+  }
+
+  // The two readings that the reviewer is pointed to were entered, and do conflict.
+  claim if succeeds and result.hours is some(:conflicting(first, second)) {
+    is_conflict_in(filed.readings, first, second)
   }
 
   // It's referred only if the readings conflict, or allow hours on both sides of the limit.

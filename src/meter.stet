@@ -98,7 +98,7 @@ pub fn hours_at_failure(readings: [Reading], failed_on: Date) -> HoursAtFailure 
   floor = readings.max_by(reading => allowed_by(reading, failed_on, that_day).at_least)
     else return :no_readings
   ceiling = readings.min_by(reading => allowed_by(reading, failed_on, that_day).at_most)
-    else return :no_readings
+    else panic("there's a reading, since one gave the floor")
   span = Span {
     at_least: allowed_by(floor, failed_on, that_day).at_least,
     at_most: allowed_by(ceiling, failed_on, that_day).at_most,

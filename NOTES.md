@@ -2,7 +2,29 @@
 
 ## Open questions
 
-None.
+1. **Should one payer's dealer credit cost another payer their reimbursement?** Ann's invoice has
+   4,000 of covered work and 1,000 of routine service, and the dealer credits all 5,000. Bo, the next
+   owner, pays 900 for resulting damage. Bo gets nothing, even with no cap, since credits come off
+   the whole claim. Had Ann been given the 5,000 directly, Bo would get 900. The alternative is that
+   a credit beyond its own invoice's eligible work only uses up room under the cap.
+2. **Can a program's serial prefix end in a digit?** Hyphens and leading zeros mean nothing, so a
+   program for `M7-` 1 to 5000 also covers `M70-1234`, which may be another model. The alternative
+   is to give each range a fixed number of digits.
+3. **Should a covered part on a much later invoice need the dealer's finding?** A second gearbox,
+   fitted ten years after the failure, is paid as part of it, and its own hours and age are never
+   checked. The alternative is to ask for a finding on each covered repair after the first.
+4. **Should a likely double entry hold a claim up?** One invoice is paid twice if it's entered as
+   both 7731 and 007731, or from both "Valley Ag" and "Valley Ag Inc.". So is a payment that's entered
+   twice with the same proof, if the invoice's total has room for it. The alternative is to refuse
+   two invoices with the same date and total, or two identical payments, until staff confirm them.
+5. **Should an answer name an invoice's dealer?** Two dealers may use one number, and then "proof that
+   Ann paid toward invoice 7731" doesn't say which is meant. Adding the dealer would change the
+   wording of every request, and the `Evidence` type that callers use.
+6. **Should shared labor be labeled by the work that it served?** Its reimbursed side is always
+   "covered", even if it served only resulting damage, and the rest is "not covered", even if it
+   served only routine service. No amount depends on this.
+7. **Will another project need to import the library?** Its callers have to be in src/ for now, and
+   `stet add` refuses the folder. Making it a package would move the command and its build.
 
 ## Rules that must always hold
 

@@ -171,3 +171,97 @@ test "excess goodwill costs the others nothing while there's room under the cap"
 
     """
 }
+
+// The cases from here on have several invoices, made of these jobs.
+fn gearbox_alone(finding: Bool? = none) -> Job {
+  Job { ..job("GB-4410", 4000), name: "Gearbox", caused_by_failure: finding }
+}
+
+fn service() -> Job { Job { ..job("EF-10", 1000), name: "Service" } }
+
+fn pump() -> Job {
+  Job { ..job("HP-220", 900), name: "Pump", caused_by_failure: true }
+}
+
+fn numbered(number: Str, take jobs: List<Job>, payments: [Payment], credit: Amount = 0) -> Invoice {
+  invoice = invoice_for(jobs)
+  Invoice {
+    ..invoice,
+    number,
+    date: date("2025-10-02"),
+    goodwill_credit: credit,
+    total: invoice.total - credit,
+    payments,
+  }
+}
+
+fn anns_invoice() -> Invoice { numbered("7731", [gearbox_alone()], [payment("Ann", 4000)]) }
+
+fn bos_invoice() -> Invoice { numbered("7802", [pump()], [payment("Bo", 900)]) }
+
+fn all_credited(payments: [Payment]) -> Invoice {
+  numbered("7731", [gearbox_alone(), service()], payments, credit: 5000)
+}
+
+fn claim_with(take invoices: List<Invoice>) -> Claim {
+  Claim { ..claim_for(anns_invoice()), invoices }
+}
+
+fn shown(filed: Claim, program: Program = example_program()) -> Text {
+  statement(program, assess(program, filed))
+}
+
+test "a credit for one owner's routine service costs the next owner nothing" {
+  filed = claim_with([all_credited([payment("Ann", 0)]), bos_invoice()])
+  expect owed(filed) == "Ann 0.00, Bo 900.00"
+  expect shown(filed).ends_with("""
+    Eligible in all                         4,900.00
+    Goodwill credited by the dealer        -4,000.00
+
+    Payer    Paid   Share  Goodwill    Owed
+    Ann      0.00    0.00  1,000.00    0.00
+    Bo     900.00  900.00      0.00  900.00
+
+    """)
+}
+
+test "the excess of a credit takes up room under the cap once" {
+  filed = claim_with([all_credited([payment("Ann", 0)]), bos_invoice()])
+  expect shown(filed, Program { ..example_program(), cap: 5500 }).ends_with("""
+    Ann      0.00    0.00  1,000.00    0.00
+    Bo     900.00  900.00      0.00  500.00
+
+    Cut by 400.00, as earlier goodwill counts toward the cap.
+
+    """)
+}
+
+test "who had the excess of a credit is asked for, if there's anyone to pay" {
+  expect shown(claim_with([all_credited([]), bos_invoice()]))
+    .ends_with("\nEVIDENCE NEEDED\n- who had the goodwill credit on invoice 7731\n")
+  expect settled(claim_with([all_credited([])])).reimbursements.is_empty()
+}
+
+fn after_credited_service(payments: [Payment]) -> Text {
+  ending(claim_with([anns_invoice(), numbered("7802", [service()], payments, credit: 800)]))
+}
+
+test "the excess of a credit is goodwill to those who paid its invoice" {
+  expect after_credited_service([payment("Bo", 200)]) == """
+    Payer      Paid     Share  Goodwill      Owed
+    Ann    4,000.00  4,000.00      0.00  4,000.00
+    Bo       200.00      0.00    800.00      0.00
+
+    """
+  expect after_credited_service([payment("Ann", 200)]) == """
+    Payer      Paid     Share  Goodwill      Owed
+    Ann    4,200.00  4,000.00    800.00  3,200.00
+
+    """
+  expect after_credited_service([payment("Ann", 50), payment("Bo", 150)]) == """
+    Payer      Paid     Share  Goodwill      Owed
+    Ann    4,050.00  4,000.00    200.00  3,800.00
+    Bo       150.00      0.00    600.00      0.00
+
+    """
+}

@@ -249,6 +249,33 @@ test "goodwill changes no share, and what's owed is the model's to the cent" (
   expect settlement.cut.units == due.sum() - owed.sum()
 }
 
+test "the excess of a credit costs those who aren't on its invoice only room under the cap" (
+  drafts: Drafts,
+  cap: u16?,
+) {
+  filed = answered_claim(drafts)
+  :approved(settlement) = assess(capped(cap), filed).outcome else return
+
+  // Had the dealer not credited the excess, it would be an unpaid balance.
+  var without = filed, favored = Set<Text>()
+  for i, draft in drafts {
+    edit invoice = without.invoices[i]
+    excess = invoice.goodwill_credit - Money.units(model_eligible(answered(draft)))
+    if excess <= 0 { continue }
+
+    invoice.goodwill_credit -= excess
+    invoice.total += excess
+    favored.extend(invoice.payments.map(each => each.payer))
+  }
+
+  before = reimbursements(capped(cap), without) else return
+  expect settlement.reimbursements.map(each => each.share) == before.map(each => each.share)
+  if settlement.cut == 0 {
+    expect settlement.reimbursements.filter(each => not favored.has(each.payer))
+      == before.filter(each => not favored.has(each.payer))
+  }
+}
+
 test "once what's owed is entered as goodwill, nothing more is owed" (drafts: Drafts, cap: u16?) {
   filed = answered_claim(drafts)
   first = reimbursements(capped(cap), filed) else return

@@ -10,7 +10,7 @@ import ./meter {
 import ./program { Catalog, Program }
 import ./rules
 import ./settlement {
-  Bill, Settlement, are_bills_for, due, given_to, has_each_payer_once, is_fair_share,
+  Bill, Settlement, are_bills_for, borne_by, due, given_to, has_each_payer_once, is_fair_share,
   is_in_proportion, is_listed, paid_by, settle, totals_agree, up_to,
 }
 import ./work { may_have_covered_work, separate }
@@ -122,6 +122,14 @@ pub fn assess(program: Program, filed: Claim) -> Assessment {
   claim if succeeds and result.outcome is :approved(settlement) {
     every each in settlement.reimbursements {
       is_fair_share(each, settlement.bills, settlement.payable)
+    }
+  }
+
+  // While the work is within the cap, nothing on other people's invoices takes from a payer's
+  // share.
+  claim if succeeds and result.outcome is :approved(settlement) and settlement.over_cap == 0 {
+    every each in settlement.reimbursements {
+      each.share.units >= settlement.bills.sum(bill => borne_by(each.payer, bill))
     }
   }
 

@@ -99,6 +99,11 @@ spec fn borne(bill: Bill) -> Int { max(bill.eligible - bill.goodwill_credit, 0).
 
 spec fn billed(bill: Bill) -> Int { (bill.payments.sum(each => each.amount) + bill.unpaid).units }
 
+// A payer's part of the eligible work that wasn't credited, with each payment's rounded down.
+pub spec fn borne_by(payer: Str, bill: Bill) -> Int {
+  least_of(borne(bill), payer, bill.payments, billed(bill))
+}
+
 spec fn least_from(bill: Bill, payer: Str, payable: Money, whole: Int) -> Int {
   least_of(rounded_down(payable.units, borne(bill), whole), payer, bill.payments, billed(bill))
 }

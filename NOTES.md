@@ -2,11 +2,6 @@
 
 ## Open questions
 
-1. **Should one payer's dealer credit cost another payer their reimbursement?** Ann's invoice has
-   4,000 of covered work and 1,000 of routine service, and the dealer credits all 5,000. Bo, the next
-   owner, pays 900 for resulting damage. Bo gets nothing, even with no cap, since credits come off
-   the whole claim. Had Ann been given the 5,000 directly, Bo would get 900. The alternative is that
-   a credit beyond its own invoice's eligible work only uses up room under the cap.
 2. **Can a program's serial prefix end in a digit?** Hyphens and leading zeros mean nothing, so a
    program for `M7-` 1 to 5000 also covers `M70-1234`, which may be another model. The alternative
    is to give each range a fixed number of digits.
@@ -28,7 +23,8 @@
 
 ## Rules that must always hold
 
-1. Nobody recovers more than their own outlay, counting the goodwill that they've already had.
+1. Nobody recovers more than their own outlay, counting the goodwill that they've already had and
+   their part of any credit's excess.
 2. The money goes to whoever paid, and to nobody else, whoever owns the tractor now.
 3. If the readings leave it unclear whether the machine was within the hour limit, the claim is
    referred. It's never paid or declined on an estimate.
@@ -39,6 +35,8 @@
 6. Nothing is paid on a guess. If evidence is missing, the answer names it.
 7. When the dealer found that the failure caused a job, adding an unlisted part to it never changes
    how its other charges are counted.
+8. The excess of a credit costs someone who isn't a payer on that invoice nothing, except by using
+   up room under the cap.
 
 ## Other rules that a user would notice
 
@@ -70,13 +68,15 @@
 - Shared labor is split by the jobs' hours, which are asked for only if it may have served both
   reimbursed work and other work. Half a cent goes to the reimbursed side.
 - The covered work's tax is reimbursed. Staff enter an invoice net of any tax that was reclaimed.
-- Tax and discount are spread over an invoice by price. A goodwill credit comes off the eligible
-  amount alone, after the cap.
+- Tax and discount are spread over an invoice by price. A goodwill credit, less its excess, comes
+  off the eligible amount alone, after the cap.
+- Who had a credit is asked for only once its invoice's jobs are sorted out, since until then it
+  isn't known to have an excess.
 - Those who paid one invoice share its reimbursement by what they paid, whatever each meant to pay
   for. An unpaid balance takes a share that nobody gets. A tied spare cent goes to the earlier entry.
 - Goodwill is deducted in full, even if the maker meant some of it for routine service or downtime.
-- A payer's goodwill comes off their own share. Any excess isn't asked back, and costs the others
-  something only by using up room under the cap.
+- A payer's goodwill comes off their own share. Any more than that isn't asked back, and costs the
+  others something only by using up room under the cap.
 - When the room under the cap is shared out, spare cents go to the largest remainders, and on a tie
   to the payer listed first. Payers are listed in the order of their first payments.
 - Each payment needs proof, unless its invoice has nothing eligible. Goodwill to someone who isn't

@@ -26,6 +26,22 @@ with the total that was cut, which is `settlement.cut` in the library:
 
     Cut by 1,000.00, as earlier goodwill counts toward the cap.
 
+### A credit above its invoice's eligible amount
+
+The part of a dealer's goodwill credit that's above its own invoice's eligible amount is the
+*excess*. Only the rest comes off what's payable, and shows as "Goodwill credited by the dealer".
+The excess counts as goodwill given directly to that invoice's payers, shows in their Goodwill
+column, and counts toward the cap once. It's shared among the payments by their amounts, with spare
+cents to the largest remainders and a tie to the earlier payment. If they're all 0.00, the first
+takes it all.
+
+If an invoice with an excess lists no payment, and another invoice lists one, the answer asks who
+had the credit, unless it already asks who paid. Answer by entering a payment, which may be 0.00.
+
+This can't catch a credit that was meant for someone other than its invoice's payers, or for work on
+another invoice. It goes by the payments as entered, and those need no proof on an invoice with
+nothing eligible.
+
 NOTES.md has the finer rules, and what the library leaves to its caller.
 
 ## The command
@@ -124,20 +140,26 @@ months apart from the code.
 
 **What's owed**
 
-- The payable amount is exactly what's eligible, up to the cap, less the dealers' goodwill credits,
-  and never below zero. If the invoices are paid in full, the payers' shares add up to it exactly.
+- The payable amount is exactly what's eligible, up to the cap, less the dealers' goodwill credits
+  without their excess, and never below zero. If the invoices are paid in full, the payers' shares
+  add up to it exactly.
+- All of a credit's excess goes to its own invoice's payments, each within a cent of its proportion,
+  or to the first if they're all 0.00. It goes to nobody only if the claim has no payment at all.
 - Each share is in proportion: among invoices by their eligible work less their credits, and within
   one by what was paid. It lies between rounding each of those steps down, and rounding each up.
+  While the work is within the cap, it's at least the payer's own part of that work, with each
+  payment's part rounded down, whatever was credited on other invoices.
 - Each payer is owed their share less their goodwill, or else nothing, unless those amounts don't
   fit in the room under the cap. Then nobody's goes up, they come to exactly the room, each is
   within a cent of its proportion, and the cut is the difference.
-- All that's owed is at most the payable amount, and at least that less the payers' goodwill and the
-  unpaid balances. If anything is owed, it and all earlier goodwill of both kinds are within the
-  cap.
-- Nobody is owed more than they paid less the goodwill that they've had, or more than they have
-  proof of paying toward invoices with something eligible. So someone who paid nothing gets nothing.
-- Everyone who paid is listed once, with just the payments and goodwill that were entered for them.
-  Nobody is owed a negative amount.
+- All that's owed is at most the payable amount, and at least that less the goodwill given directly,
+  the credits' excess and the unpaid balances. If anything is owed, it and all earlier goodwill of
+  both kinds are within the cap.
+- Nobody is owed more than they paid less their goodwill, or more than they have proof of paying
+  toward invoices with something eligible. So someone who paid nothing gets nothing.
+- Everyone who paid is listed once, with just the payments that were entered for them. Their
+  goodwill is what was entered for them and their part of any excess. Nobody is owed a negative
+  amount.
 
 **Where the proofs stop**
 

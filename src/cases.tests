@@ -242,6 +242,19 @@ test "who had the excess of a credit is asked for, if there's anyone to pay" {
   expect settled(claim_with([all_credited([])])).reimbursements.is_empty()
 }
 
+test "who had the excess isn't asked for beside who paid, or before it's known that there is one" {
+  part_credited = numbered("7731", [gearbox_alone(), service()], [], credit: 4500)
+  expect outcome(claim_with([part_credited, bos_invoice()])) == :needs_evidence([:who_paid("7731")])
+
+  only_service = numbered("7802", [service()], [], credit: 800)
+  expect outcome(claim_with([anns_invoice(), only_service]))
+    == :needs_evidence([:who_had_credit("7802")])
+
+  not_itemized = Invoice { ..all_credited([]), jobs: [] }
+  expect outcome(claim_with([not_itemized, bos_invoice()]))
+    == :needs_evidence([:itemized_invoice("7731")])
+}
+
 fn after_credited_service(payments: [Payment]) -> Text {
   ending(claim_with([anns_invoice(), numbered("7802", [service()], payments, credit: 800)]))
 }

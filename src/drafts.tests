@@ -36,7 +36,7 @@ pub data DraftInvoice {
   discount: Percent,
   credit: Percent,
   installments: List<Installment>,
-} where 1 <= jobs.size <= 5 and shared.size <= 3 and 1 <= installments.size <= 4
+} where 1 <= jobs.size <= 5 and shared.size <= 3 and installments.size <= 4
 
 pub type Drafts = List<DraftInvoice> where 1 <= it.size <= 3
 

@@ -11,6 +11,7 @@ pub type Evidence =
   | dealer_finding(invoice: Text, job: Text)
   | job_hours(invoice: Text, job: Text)
   | who_paid(invoice: Text)
+  | who_had_credit(invoice: Text)
   | proof_of_payment(invoice: Text, payer: Text)
   | goodwill_payer(payer: Text)
 
@@ -30,6 +31,7 @@ pub Evidence is Shown {
       :job_hours(invoice, job) =>
         "the hours for \"{job}\" on invoice {invoice}, to apportion shared labor"
       :who_paid(invoice) => "a record of who paid invoice {invoice}"
+      :who_had_credit(invoice) => "who had the goodwill credit on invoice {invoice}"
       :proof_of_payment(invoice, payer) => "proof that {payer} paid toward invoice {invoice}"
       :goodwill_payer(payer) => "a payment by {payer}, who had goodwill but isn't among the payers"
     }

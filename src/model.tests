@@ -1,5 +1,5 @@
 // Tries whole claims against a plain model in cents, which shares no code with the library.
-import ./drafts { DraftInvoice, DraftJob, DraftShared, Drafts, claim_for }
+import ./drafts { DraftInvoice, DraftJob, DraftShared, Drafts, Installment, claim_for }
 import ./evidence { Evidence }
 import ./filing { Claim }
 import ./invoice { Invoice }
@@ -58,24 +58,25 @@ fn model_part(cents: Int, part: Int, whole: Int) -> Int {
   cents * part / whole + if cents * part % whole * 2 >= whole { 1 } else { 0 }
 }
 
-// Rounds each part of the room down, and hands out the spare cents one at a time.
-fn model_split(due: [Int], room: Int) -> List<Int> {
-  whole = due.sum()
-  if whole <= room { return copy due }
-
-  var owed = due.map(each => each * room / whole)
-  while owed.sum() < room {
+// Rounds each part down, and hands out the spare cents one at a time.
+fn model_spread(weights: [Int], cents: Int) -> List<Int> {
+  whole = weights.sum()
+  var parts = weights.map(each => each * cents / whole)
+  while parts.sum() < cents {
+    lost = List.filled_by(parts.size, i => weights[i] * cents - parts[i] * whole)
     var neediest = 0
-    for i in 1..due.size {
-      if due[i] * room - owed[i] * whole > due[neediest] * room - owed[neediest] * whole {
-        neediest = i
-      }
+    for i in 1..parts.size {
+      if lost[i] > lost[neediest] { neediest = i }
     }
 
-    owed[neediest] += 1
+    parts[neediest] += 1
   }
 
-  owed
+  parts
+}
+
+fn model_split(due: [Int], room: Int) -> List<Int> {
+  if due.sum() <= room { copy due } else { model_spread(due, room) }
 }
 
 // The model knows every job's hours, even those that the invoice leaves out.
@@ -92,11 +93,39 @@ fn model_eligible(draft: DraftInvoice) -> Int {
     work += model_part(shared.cents, hours, served.sum(each => each.hours))
   }
 
-  charges = draft.charges()
-  model_part(charges + charges * draft.tax / 100 - charges * draft.discount / 100, work, charges)
+  model_part(model_price(draft), work, draft.charges())
 }
 
-fn model_needs(draft: DraftInvoice, number: Text) -> List<Evidence> {
+fn model_price(draft: DraftInvoice) -> Int {
+  charges = draft.charges()
+  charges + charges * draft.tax / 100 - charges * draft.discount / 100
+}
+
+fn model_credit(draft: DraftInvoice) -> Int { model_price(draft) * draft.credit / 100 }
+
+fn model_excess(draft: DraftInvoice) -> Int { max(model_credit(draft) - model_eligible(draft), 0) }
+
+// What a payer had of the credits' excess.
+fn model_excess_for(payer: Str, drafts: [DraftInvoice], invoices: [Invoice]) -> Int {
+  var cents = 0
+  for i, invoice in invoices {
+    first = invoice.payments.first() else continue
+    paid = invoice.payments.map(each => each.amount.units)
+    if paid.sum() == 0 {
+      if first.payer == payer { cents += model_excess(drafts[i]) }
+      continue
+    }
+
+    for j, part in model_spread(paid, model_excess(drafts[i])) {
+      if invoice.payments[j].payer == payer { cents += part }
+    }
+  }
+
+  cents
+}
+
+fn model_needs(drafts: [DraftInvoice], at: Int) -> List<Evidence> {
+  (draft, number) = (drafts[at], "{at}")
   var needed = List<Evidence>()
   for i, each in draft.jobs {
     if verdict(each) == :needs_finding { needed.push(:dealer_finding(number, "{i}")) }
@@ -104,7 +133,15 @@ fn model_needs(draft: DraftInvoice, number: Text) -> List<Evidence> {
     if not each.is_timed and needs_hours(i, draft) { needed.push(:job_hours(number, "{i}")) }
   }
 
-  if not needed.is_empty() or model_eligible(draft) > 0 {
+  is_separated = needed.is_empty()
+  needs_proofs = not is_separated or model_eligible(draft) > 0
+  if draft.installments.is_empty() {
+    if needs_proofs and model_price(draft) > model_credit(draft) {
+      needed.push(:who_paid(number))
+    } else if is_separated and model_excess(draft) > 0 {
+      if drafts.any(other => other.installments.size > 0) { needed.push(:who_had_credit(number)) }
+    }
+  } else if needs_proofs {
     for installment in draft.installments.filter(each => not each.has_proof) {
       needed.push_unique(:proof_of_payment(number, installment.payer.name))
     }
@@ -113,8 +150,8 @@ fn model_needs(draft: DraftInvoice, number: Text) -> List<Evidence> {
   needed
 }
 
-// The invoice once the evidence that it needs has come in, and no more than that. The dealer splits
-// a job by moving its other work to an invoice that isn't part of the claim.
+// The invoice once the evidence that it may need has come in, and no more than that. The dealer
+// splits a job by moving its other work to an invoice that isn't part of the claim.
 fn answered(take draft: DraftInvoice) -> DraftInvoice {
   for i in 0..draft.jobs.size {
     var each = draft.jobs[i]
@@ -133,6 +170,11 @@ fn answered(take draft: DraftInvoice) -> DraftInvoice {
 
   for i in 0..draft.jobs.size {
     if needs_hours(i, draft) { draft.jobs[i].is_timed = true }
+  }
+
+  is_wanted = model_eligible(draft) > 0 or model_excess(draft) > 0
+  if is_wanted and draft.installments.is_empty() {
+    draft.installments.push(Installment { payer: :bo, percent: 100, has_proof: false })
   }
 
   if model_eligible(draft) > 0 {
@@ -154,7 +196,7 @@ fn model_shares(drafts: [DraftInvoice], invoices: [Invoice], cap: u16?) -> List<
   }
 
   if cap is some(most) { left = min(left, most) }
-  left -= invoices.sum(invoice => invoice.goodwill_credit.units)
+  left -= drafts.sum(draft => model_credit(draft) - model_excess(draft))
 
   var shares = Map<Text, Int>()
   for i, for_invoice in model_split(borne, max(left, 0)) {
@@ -189,7 +231,7 @@ test "the evidence that's asked for is the model's, whether or not the claim is 
   }
 
   var expected = List<Evidence>()
-  for i, draft in drafts { expected.append(model_needs(draft, "{i}")) }
+  for i in 0..drafts.size { expected.append(model_needs(drafts, i)) }
   needed: List<Evidence> = if outcome is :needs_evidence(list) { list } else { [] }
   expect requests(needed) == requests(expected)
   expect (outcome is :approved(_)) == expected.is_empty()
@@ -216,6 +258,8 @@ data Gift { payment: u8, cents: u16 }
 
 fn with_gifts(filed: Claim, gifts: [Gift]) -> Claim {
   payers = filed.payers()
+  if payers.is_empty() { return filed }
+
   Claim {
     ..filed,
     goodwill: gifts.map(gift => Goodwill {
@@ -230,20 +274,24 @@ test "goodwill changes no share, and what's owed is the model's to the cent" (
   gifts: List<Gift>,
   cap_above_goodwill: i16,
 ) {
-  filed = with_gifts(answered_claim(drafts), gifts)
-  given =
-    filed.invoices.sum(each => each.goodwill_credit.units) + gifts.sum(gift => Int(gift.cents))
+  complete = drafts.map(draft => answered(draft))
+  filed = with_gifts(claim_for(complete), gifts)
+  given = filed.invoices.sum(each => each.goodwill_credit.units)
+    + filed.goodwill.sum(earlier => earlier.amount.units)
   cap = max(given + cap_above_goodwill, 0)
   program = Program { ..gearbox_program(), cap: Money.units(cap) }
   before = reimbursements(program, answered_claim(drafts)) else return
   :approved(settlement) = assess(program, filed).outcome else panic("only payers had goodwill")
 
-  due = before.map(each => {
-    received = filed.goodwill.filter(earlier => earlier.payer == each.payer)
-    max(each.share.units - received.sum(earlier => earlier.amount.units), 0)
+  received = before.map(each => {
+    direct = filed.goodwill.filter(earlier => earlier.payer == each.payer)
+    direct.sum(earlier => earlier.amount.units)
+      + model_excess_for(each.payer, complete, filed.invoices)
   })
 
+  due = List.filled_by(before.size, i => max(before[i].share.units - received[i], 0))
   owed = model_split(due, max(cap - given, 0))
+  expect settlement.reimbursements.map(each => each.goodwill.units) == received
   expect settlement.reimbursements.map(each => each.share) == before.map(each => each.share)
   expect settlement.reimbursements.map(each => each.owed.units) == owed
   expect settlement.cut.units == due.sum() - owed.sum()
@@ -260,15 +308,16 @@ test "the excess of a credit costs those who aren't on its invoice only room und
   var without = filed, favored = Set<Text>()
   for i, draft in drafts {
     edit invoice = without.invoices[i]
-    excess = invoice.goodwill_credit - Money.units(model_eligible(answered(draft)))
-    if excess <= 0 { continue }
+    excess = Money.units(model_excess(answered(draft)))
+    if excess == 0 { continue }
 
     invoice.goodwill_credit -= excess
     invoice.total += excess
     favored.extend(invoice.payments.map(each => each.payer))
   }
 
-  before = reimbursements(capped(cap), without) else return
+  before =
+    reimbursements(capped(cap), without) else panic("each invoice with an excess has a payer")
   expect settlement.reimbursements.map(each => each.share) == before.map(each => each.share)
   if settlement.cut == 0 {
     expect settlement.reimbursements.filter(each => not favored.has(each.payer))
@@ -281,7 +330,7 @@ test "once what's owed is entered as goodwill, nothing more is owed" (drafts: Dr
   first = reimbursements(capped(cap), filed) else return
   goodwill = first.map(each => Goodwill { payer: each.payer, amount: each.owed })
   expect reimbursements(capped(cap), Claim { ..filed, goodwill })
-    == first.map(each => Reimbursement { ..each, goodwill: each.owed, owed: 0 })
+    == first.map(each => Reimbursement { ..each, goodwill: each.goodwill + each.owed, owed: 0 })
 }
 
 test "any program and claim are refused or written out" (program: Program, filed: Claim) {

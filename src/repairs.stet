@@ -10,7 +10,7 @@ import ./meter {
 import ./program { Catalog, Program }
 import ./rules
 import ./settlement {
-  Bill, Settlement, are_bills_for, borne_by, due, given_to, has_each_payer_once, is_fair_share,
+  Bill, Settlement, are_bills_for, borne_by, due, goodwill_of, has_each_payer_once, is_fair_share,
   is_in_proportion, is_listed, paid_by, settle, totals_agree, up_to,
 }
 import ./work { may_have_covered_work, separate }
@@ -62,7 +62,23 @@ spec fn is_payer(name: Str, filed: Claim) -> Bool {
 
 spec fn is_complete(program: Program, filed: Claim, catalog: Catalog) -> Bool {
   has_all_facts(program, filed)
-    and every invoice in filed.invoices { rules.has_all_evidence(invoice, catalog) }
+    and every invoice in filed.invoices { rules.has_all_evidence(invoice, filed.invoices, catalog) }
+}
+
+spec fn asks_just_if_missing(
+  outcome: Outcome,
+  program: Program,
+  filed: Claim,
+  catalog: Catalog,
+) -> Bool {
+  opaque
+  is_missing = not is_complete(program, filed, catalog)
+  match outcome {
+    :approved(_) => not is_missing
+    :needs_evidence(needed) => is_missing and not needed.is_empty()
+    :referred(needed) => is_missing == not needed.is_empty()
+    :declined(_) => true
+  }
 }
 
 // Fails if the program's lists, or the claim's entries, contradict each other.
@@ -71,7 +87,7 @@ pub fn assess(program: Program, filed: Claim) -> Assessment {
   claim if succeeds and result.outcome is :approved(settlement) {
     has_each_payer_once(settlement.reimbursements) and every each in settlement.reimbursements {
       outlay = filed.invoices.sum(invoice => paid_by(each.payer, invoice.payments))
-      0 <= each.owed <= max(outlay - given_to(each.payer, filed.goodwill), 0)
+      0 <= each.owed <= max(outlay - goodwill_of(each.payer, settlement.bills, filed.goodwill), 0)
     }
   }
 
@@ -90,16 +106,20 @@ pub fn assess(program: Program, filed: Claim) -> Assessment {
     }
   }
 
-  // Each invoice that was entered has its own bill, whose eligible amount is just what's due.
+  // Each invoice that was entered has its own bill, whose eligible amount is just what's due. The
+  // excess of its credit goes to its own payments alone, by their amounts.
   claim if succeeds and result.outcome is :approved(settlement) {
     are_bills_for(settlement.bills, filed.invoices, Catalog(program.parts))
   }
 
-  // What's payable is all that's due on those invoices, up to the cap, less the dealers' credits.
+  // What's payable is all that's due on those invoices, up to the cap, less the dealers' credits
+  // without their excess.
   claim if succeeds and result.outcome is :approved(settlement) {
     catalog = Catalog(program.parts)
-    credited = filed.invoices.sum(invoice => invoice.goodwill_credit)
+    credited = settlement.goodwill_credit
     settlement.eligible.units == filed.invoices.sum(invoice => rules.eligible(invoice, catalog))
+      and credited.units
+        == filed.invoices.sum(each => each.goodwill_credit.units - rules.excess(each, catalog))
       and settlement.payable == max(up_to(program.cap, settlement.eligible) - credited, 0)
   }
 
@@ -108,7 +128,9 @@ pub fn assess(program: Program, filed: Claim) -> Assessment {
     owed = settlement.reimbursements.sum(each => each.owed)
     given = filed.goodwill.sum(earlier => earlier.amount)
     unpaid = filed.invoices.sum(invoice => rules.unpaid(invoice))
-    settlement.payable - given - unpaid <= owed <= settlement.payable
+    catalog = Catalog(program.parts)
+    excess = filed.invoices.sum(invoice => rules.excess(invoice, catalog))
+    (settlement.payable - given - unpaid).units - excess <= owed.units <= settlement.payable.units
   }
 
   // No cent of it is lost or invented in the sharing, but an unpaid balance may take some.
@@ -133,13 +155,13 @@ pub fn assess(program: Program, filed: Claim) -> Assessment {
     }
   }
 
-  // What's shown as paid and as earlier goodwill is what was entered.
+  // What's shown as paid and as earlier goodwill is what was entered, with their part of any
+  // excess.
   claim if succeeds and result.outcome is :approved(settlement) {
-    settlement.goodwill_credit == filed.invoices.sum(invoice => invoice.goodwill_credit)
-      and every each in settlement.reimbursements {
-        each.paid == filed.invoices.sum(invoice => paid_by(each.payer, invoice.payments))
-          and each.goodwill == given_to(each.payer, filed.goodwill)
-      }
+    every each in settlement.reimbursements {
+      each.paid == filed.invoices.sum(invoice => paid_by(each.payer, invoice.payments))
+        and each.goodwill == goodwill_of(each.payer, settlement.bills, filed.goodwill)
+    }
   }
 
   // Nobody who paid is left out.
@@ -153,11 +175,11 @@ pub fn assess(program: Program, filed: Claim) -> Assessment {
   // leaves.
   claim if succeeds and result.outcome is :approved(settlement) {
     owed = settlement.reimbursements.sum(each => each.owed)
-    uncut = settlement.reimbursements.sum(each => due(each, filed.goodwill))
+    uncut = settlement.reimbursements.sum(each => due(each))
     owed + settlement.cut == uncut and every each in settlement.reimbursements {
-      each.owed <= due(each, filed.goodwill)
-        and (settlement.cut != 0 or each.owed == due(each, filed.goodwill))
-        and is_in_proportion(each.owed, due(each, filed.goodwill), owed, uncut)
+      each.owed <= due(each)
+        and (settlement.cut != 0 or each.owed == due(each))
+        and is_in_proportion(each.owed, due(each), owed, uncut)
     }
   }
 
@@ -263,13 +285,7 @@ pub fn assess(program: Program, filed: Claim) -> Assessment {
 
   // Nothing is paid while evidence is missing, and nobody is asked for more when none is.
   claim if succeeds {
-    is_missing = not is_complete(program, filed, Catalog(program.parts))
-    match result.outcome {
-      :approved(_) => not is_missing
-      :needs_evidence(needed) => is_missing and not needed.is_empty()
-      :referred(needed) => is_missing == not needed.is_empty()
-      :declined(_) => true
-    }
+    asks_just_if_missing(result.outcome, program, filed, Catalog(program.parts))
   }
 
   // Nobody is turned away without a ground.
@@ -301,12 +317,18 @@ fn hours_standing(hours: HoursAtFailure?, program: Program) -> Standing? {
 }
 
 fn decide(program: Program, catalog: Catalog, filed: Claim, standing: Standing?) -> Outcome {
+  claim asks_just_if_missing(result, program, filed, catalog)
+  claim if result is :approved(_) {
+    any invoice in filed.invoices { rules.has_covered_repair(invoice, catalog) }
+  }
+
   // Nobody is sent looking for papers, or made to wait for a review, that can't help them.
   grounds = grounds_to_decline(program, catalog, filed, standing)
   if not grounds.is_empty() { return :declined(grounds) }
 
   (bills, for_invoices) = bill_each(filed.invoices, catalog)
   needed = missing_facts(program, filed) + for_invoices
+  prove needed.is_empty() == is_complete(program, filed, catalog)
   if standing == :unclear { return :referred(needed) }
   if not needed.is_empty() { return :needs_evidence(needed) }
 
@@ -317,17 +339,25 @@ fn decide(program: Program, catalog: Catalog, filed: Claim, standing: Standing?)
 // Returns the bills of the invoices that could be separated, and the evidence that any still needs.
 fn bill_each(invoices: [Invoice], catalog: Catalog) -> (List<Bill>, List<Evidence>) {
   claim if result.1.is_empty() { are_bills_for(result.0, invoices, catalog) }
-  claim result.1.is_empty() == invoices.all(invoice => rules.has_all_evidence(invoice, catalog))
+  claim result.1.is_empty()
+    == invoices.all(invoice => rules.has_all_evidence(invoice, invoices, catalog))
 
+  has_payers = invoices.any(invoice => not invoice.payments.is_empty())
   var bills = List<Bill>(), needed = List<Evidence>()
   for at, invoice in invoices {
     invariant if needed.is_empty() { are_bills_for(bills, invoices[..at], catalog) }
-    invariant needed.is_empty() == invoices[..at].all(each => rules.has_all_evidence(each, catalog))
+    invariant needed.is_empty()
+      == invoices[..at].all(each => rules.has_all_evidence(each, invoices, catalog))
 
     match separate(invoice, catalog) {
       :separated(lines) => {
         bill = Bill(invoice, lines)
-        if bill.eligible > 0 { needed.append(missing_proofs(invoice)) }
+        proofs: List<Evidence> = if bill.eligible > 0 { missing_proofs(invoice) } else { [] }
+
+        // Whoever had the excess may be a payer on another invoice, and it comes off their share.
+        is_unplaced = bill.excess() > 0 and invoice.payments.is_empty() and has_payers
+        if is_unplaced and proofs.is_empty() { needed.push(:who_had_credit(invoice.number)) }
+        needed.append(proofs)
         bills.push(bill)
       }
       :needs(evidence) => needed.append(evidence + missing_proofs(invoice))

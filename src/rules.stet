@@ -132,6 +132,18 @@ pub spec fn eligible(invoice: Invoice, catalog: Catalog) -> Int {
   nearest(price.units, due_for_work(invoice, catalog), charges(invoice))
 }
 
+// The cents of the goodwill credit that are above the invoice's own eligible amount.
+pub spec fn excess(invoice: Invoice, catalog: Catalog) -> Int {
+  max(invoice.goodwill_credit.units - eligible(invoice, catalog), 0)
+}
+
+// Whether it's known who had the credit's excess, or else there's nobody to pay.
+pub spec fn is_excess_placed(invoice: Invoice, invoices: [Invoice], catalog: Catalog) -> Bool {
+  excess(invoice, catalog) == 0
+    or not invoice.payments.is_empty()
+    or every other in invoices { other.payments.is_empty() }
+}
+
 pub spec fn unpaid(invoice: Invoice) -> Money {
   invoice.total - invoice.payments.sum(payment => payment.amount)
 }
@@ -142,8 +154,11 @@ pub spec fn has_proofs(invoice: Invoice) -> Bool {
     and every payment in invoice.payments { payment.proof is not none }
 }
 
-pub spec fn has_all_evidence(invoice: Invoice, catalog: Catalog) -> Bool {
-  can_be_separated(invoice, catalog) and (eligible(invoice, catalog) <= 0 or has_proofs(invoice))
+// Whether nothing more is needed for one of a claim's invoices.
+pub spec fn has_all_evidence(invoice: Invoice, invoices: [Invoice], catalog: Catalog) -> Bool {
+  can_be_separated(invoice, catalog)
+    and (eligible(invoice, catalog) <= 0 or has_proofs(invoice))
+    and is_excess_placed(invoice, invoices, catalog)
 }
 
 // What this payer has shown that they paid, if the invoice has anything eligible.

@@ -18,9 +18,11 @@ pub type Bill {
   pub readonly lines: List<Line>,
   pub readonly eligible: Amount,  // The reimbursed lines, with their part of the tax and discount.
   pub readonly goodwill_credit: Amount,
+  pub readonly excess_parts: List<Goodwill>,  // Each payment's part of the credit's excess, if any.
   pub readonly payments: List<Payment>,
   pub readonly unpaid: Amount,
 }
+  claim @excess_parts.sum(part => part.amount) <= max(@goodwill_credit - @eligible, 0)
 
 pub data Reimbursement {
   payer: Text,
@@ -34,8 +36,8 @@ pub data Settlement {
   bills: List<Bill>,
   eligible: Money,
   over_cap: Money,
-  goodwill_credit: Money,
-  payable: Money,  // What's left to share among those who paid, and any unpaid balance.
+  goodwill_credit: Money,  // Without each credit's excess, which is among the payers' goodwill.
+  payable: Money,          // What's left to share among those who paid, and any unpaid balance.
   reimbursements: List<Reimbursement>,
   cut: Money,  // What came off the amounts owed, as earlier goodwill counts toward the cap.
 }
@@ -55,6 +57,26 @@ pub spec fn given_to(payer: Str, goodwill: [Goodwill]) -> Money {
   goodwill.sum(earlier => if earlier.payer == payer { earlier.amount } else { 0 })
 }
 
+// What a payer was given directly, and their part of each credit's excess.
+pub spec fn goodwill_of(payer: Str, bills: [Bill], goodwill: [Goodwill]) -> Money {
+  given_to(payer, goodwill) + bills.sum(bill => given_to(payer, bill.excess_parts))
+}
+
+// Whether all of the excess went to the payments, in proportion to their amounts but for rounding.
+spec fn are_parts_of(parts: [Goodwill], excess: Money, payments: [Payment]) -> Bool {
+  opaque
+  if excess == 0 or payments.is_empty() { return parts.is_empty() }
+
+  paid = payments.sum(payment => payment.amount)
+  parts.size == payments.size
+    and parts.sum(part => part.amount) == excess
+    and (paid > 0 or parts[0].amount == excess)
+    and every i in 0..parts.size {
+      parts[i].payer == payments[i].payer
+        and is_in_proportion(parts[i].amount, payments[i].amount, excess, paid)
+    }
+}
+
 pub spec fn has_each_payer_once(list: [Reimbursement]) -> Bool {
   every i in 0..list.size {
     every j in 0..i { list[i].payer != list[j].payer }
@@ -70,6 +92,7 @@ spec fn is_bill_for(bill: Bill, invoice: Invoice, catalog: Catalog) -> Bool {
   bill.payments == invoice.payments
     and bill.unpaid == rules.unpaid(invoice)
     and bill.goodwill_credit == invoice.goodwill_credit
+    and are_parts_of(bill.excess_parts, excess_of(bill), bill.payments)
     and work.total(bill.lines).units == rules.charges(invoice)
     and work.reimbursed(bill.lines).units == rules.due_for_work(invoice, catalog)
     and work.reimbursed(bill.lines).units <= rules.all_but_routine(invoice, catalog)
@@ -96,6 +119,8 @@ pub spec fn is_fair_share(each: Reimbursement, bills: [Bill], payable: Money) ->
 }
 
 spec fn borne(bill: Bill) -> Int { max(bill.eligible - bill.goodwill_credit, 0).units }
+
+spec fn excess_of(bill: Bill) -> Money { max(bill.goodwill_credit - bill.eligible, 0) }
 
 spec fn billed(bill: Bill) -> Int { (bill.payments.sum(each => each.amount) + bill.unpaid).units }
 
@@ -129,15 +154,12 @@ spec fn most_of(cents: Int, payer: Str, payments: [Payment], total: Int) -> Int 
 }
 
 // What a payer is owed before any cut.
-pub spec fn due(each: Reimbursement, goodwill: [Goodwill]) -> Money {
-  max(each.share - given_to(each.payer, goodwill), 0)
-}
+pub spec fn due(each: Reimbursement) -> Money { max(each.share - each.goodwill, 0) }
 
-// Whether what's owed is within a cent of being the same part of all that's owed as it was before
-// the cut.
-pub spec fn is_in_proportion(owed: Money, uncut: Money, all_owed: Money, all_uncut: Money) -> Bool {
-  all_uncut == 0
-    or (owed.units * all_uncut.units - all_owed.units * uncut.units).abs() < all_uncut.units
+// Whether the share is within a cent of being the same part of what's shared as the weight is of
+// the whole.
+pub spec fn is_in_proportion(share: Money, weight: Money, shared: Money, whole: Money) -> Bool {
+  whole == 0 or (share.units * whole.units - shared.units * weight.units).abs() < whole.units
 }
 
 spec fn has_share(payer: Str, shares: [Share]) -> Bool {
@@ -157,6 +179,7 @@ pub fn Bill.new(invoice: Invoice, take lines: List<Line>) -> Bill {
 
   claim result.unpaid + invoice.payments.sum(payment => payment.amount) == invoice.total
   claim result.goodwill_credit == invoice.goodwill_credit
+  claim are_parts_of(result.excess_parts, excess_of(result), result.payments)
   claim result.payments == invoice.payments and result.lines == old lines
   claim result.eligible.units == rules.nearest(
     (invoice.total + invoice.goodwill_credit).units,
@@ -178,10 +201,27 @@ pub fn Bill.new(invoice: Invoice, take lines: List<Line>) -> Bill {
     lines,
     eligible,
     goodwill_credit: invoice.goodwill_credit,
+    excess_parts: share_excess(max(invoice.goodwill_credit - eligible, 0), invoice.payments),
     payments: invoice.payments,
     unpaid: invoice.total - invoice.paid(),
   }
 }
+
+// Spare cents go to the largest remainders, and on a tie to the earlier payment.
+fn share_excess(excess: Amount, payments: [Payment]) -> List<Goodwill> {
+  claim are_parts_of(result, excess, payments)
+  claim result.sum(part => part.amount) <= excess
+
+  if excess == 0 or payments.is_empty() { return [] }
+
+  var weights = payments.map(payment => payment.amount.units)
+  if weights.sum() == 0 { weights[0] = 1 }  // If nothing was paid, the first takes it all.
+  amounts = excess.split_by_weights(weights) else panic("some weight is above zero")
+  List.filled_by(payments.size, i => Goodwill { payer: payments[i].payer, amount: amounts[i] })
+}
+
+// The part of the goodwill credit that's above the eligible amount.
+pub fn Bill.excess(self) -> Amount { max(@goodwill_credit - @eligible, 0) }
 
 // What the customer was left to pay for eligible work.
 fn Bill.uncredited(self) -> Amount { max(@eligible - @goodwill_credit, 0) }
@@ -225,7 +265,7 @@ fn Bill.shares(self, payable: Amount) -> List<Share> {
 pub fn settle(take bills: List<Bill>, goodwill: [Goodwill], cap: Amount?) -> Settlement {
   claim every each in result.reimbursements {
     outlay = (old bills).sum(bill => paid_by(each.payer, bill.payments))
-    0 <= each.owed <= max(outlay - given_to(each.payer, goodwill), 0)
+    0 <= each.owed <= max(outlay - goodwill_of(each.payer, old bills, goodwill), 0)
   }
 
   claim every each in result.reimbursements {
@@ -234,7 +274,7 @@ pub fn settle(take bills: List<Bill>, goodwill: [Goodwill], cap: Amount?) -> Set
 
   claim every each in result.reimbursements {
     each.paid == (old bills).sum(bill => paid_by(each.payer, bill.payments))
-      and each.goodwill == given_to(each.payer, goodwill)
+      and each.goodwill == goodwill_of(each.payer, old bills, goodwill)
   }
 
   claim has_each_payer_once(result.reimbursements)
@@ -244,38 +284,42 @@ pub fn settle(take bills: List<Bill>, goodwill: [Goodwill], cap: Amount?) -> Set
   }
 
   claim every each in result.reimbursements { is_fair_share(each, result.bills, result.payable) }
+  claim if result.over_cap == 0 {
+    every each in result.reimbursements {
+      each.share.units >= result.bills.sum(bill => borne_by(each.payer, bill))
+    }
+  } by {
+    each_bill_gets_its_own(result.bills, result.payable)
+  }
 
   spec all_owed = result.reimbursements.sum(each => each.owed)
   claim all_owed <= result.payable
   claim result.payable <= (old bills).sum(bill => bill.eligible)
   claim if cap is some(most) { result.payable <= most }
 
-  // What's payable is all that's eligible, up to the cap, less the dealers' goodwill credits.
+  // What's payable is all that's eligible, up to the cap, less what was credited toward it.
   claim result.eligible == (old bills).sum(bill => bill.eligible)
-  claim result.goodwill_credit == (old bills).sum(bill => bill.goodwill_credit)
+  claim result.goodwill_credit == (old bills).sum(bill => min(bill.goodwill_credit, bill.eligible))
   claim result.over_cap == result.eligible - up_to(cap, result.eligible)
   claim result.payable == max(up_to(cap, result.eligible) - result.goodwill_credit, 0)
 
   // Only goodwill and unpaid balances keep what's owed below that.
-  claim all_owed + goodwill.sum(earlier => earlier.amount) + (old bills).sum(bill => bill.unpaid)
-    >= result.payable
+  spec all_given =
+    goodwill.sum(earlier => earlier.amount) + (old bills).sum(bill => excess_of(bill))
+  claim all_owed + all_given + (old bills).sum(bill => bill.unpaid) >= result.payable
 
   // All that's payable reaches the payers, less their goodwill and the cut, unless a balance is
   // unpaid.
   claim result.payable - (old bills).sum(bill => bill.unpaid)
     <= result.reimbursements.sum(each => each.share)
     <= result.payable
-  claim all_owed + result.cut == result.reimbursements.sum(each => due(each, goodwill))
+  claim all_owed + result.cut == result.reimbursements.sum(each => due(each))
   claim every each in result.reimbursements {
-    if result.cut == 0 {
-      each.owed == due(each, goodwill)
-    } else {
-      each.owed <= due(each, goodwill)
-    }
+    if result.cut == 0 { each.owed == due(each) } else { each.owed <= due(each) }
   }
 
   claim every each in result.reimbursements {
-    is_in_proportion(each.owed, due(each, goodwill), all_owed, all_owed + result.cut)
+    is_in_proportion(each.owed, due(each), all_owed, all_owed + result.cut)
   }
 
   // The cut is no more and no less than the cap calls for.
@@ -288,11 +332,11 @@ pub fn settle(take bills: List<Bill>, goodwill: [Goodwill], cap: Amount?) -> Set
 
   eligible = bills.sum(bill => bill.eligible)
   allowed = if cap is some(most) { min(eligible, most) } else { eligible }
-  goodwill_credit = bills.sum(bill => bill.goodwill_credit)
+  goodwill_credit = bills.sum(bill => bill.goodwill_credit - bill.excess())
   payable = max(allowed - goodwill_credit, 0)
 
-  uncut = by_payer(shares_of(bills, payable), goodwill)
-  all_goodwill = goodwill_credit + goodwill.sum(earlier => earlier.amount)
+  uncut = by_payer(shares_of(bills, payable), with_excess(goodwill, bills))
+  all_goodwill = bills.sum(bill => bill.goodwill_credit) + goodwill.sum(earlier => earlier.amount)
   reimbursements = if cap is some(most) {
     cut_to_fit(uncut, max(most - all_goodwill, 0))
   } else {
@@ -308,6 +352,20 @@ pub fn settle(take bills: List<Bill>, goodwill: [Goodwill], cap: Amount?) -> Set
     reimbursements,
     cut: uncut.sum(each => each.owed) - reimbursements.sum(each => each.owed),
   }
+}
+
+// The excess of a credit counts as goodwill that was given directly.
+fn with_excess(goodwill: [Goodwill], bills: [Bill]) -> List<Goodwill> {
+  claim every payer: Text {
+    given_to(payer, result) == goodwill_of(payer, bills, goodwill)
+  }
+
+  claim result.sum(each => each.amount)
+    <= goodwill.sum(each => each.amount) + bills.sum(bill => excess_of(bill))
+
+  var all = copy goodwill
+  for bill in bills { all.extend(bill.excess_parts) }
+  all
 }
 
 // Shares what's payable among the bills, and each bill's part among its payments.

@@ -95,3 +95,23 @@ test "the room is shared by what's owed after each payer's own goodwill" {
   goodwill = [Goodwill { payer: "Ann", amount: 1500 }, Goodwill { payer: "Bo", amount: 1000 }]
   expect owed([invoice], goodwill, cap: 4000) == "Ann 0.00, Bo 500.00, Cy 1000.00"
 }
+
+// The payers' goodwill, after a credit on an invoice with nothing eligible.
+fn excess_shared(credit: Amount, take payments: List<Payment>) -> Text {
+  service = invoice_for([job("FILTER", 1000)])
+  credited = Invoice { ..service, goodwill_credit: credit, total: 1000 - credit, payments }
+  settlement = settle([bill(credited)], [], none)
+  settlement.reimbursements.map(each => "{each.payer} {each.goodwill}").join(", ")
+}
+
+test "the payments take all of an excess, and an unpaid balance takes none" {
+  expect excess_shared(600, [payment("Ann", 10), payment("Bo", 20)]) == "Ann 200.00, Bo 400.00"
+  expect excess_shared(600, [payment("Ann", 0), payment("Bo", 0.01)]) == "Ann 0.00, Bo 600.00"
+  expect excess_shared(600, [payment("Bo", 0), payment("Ann", 0)]) == "Bo 600.00, Ann 0.00"
+}
+
+test "a spare cent of an excess goes to the largest remainder, or to the earlier payment" {
+  expect excess_shared(1, [payment("Ann", 10), payment("Bo", 20)]) == "Ann 0.33, Bo 0.67"
+  expect excess_shared(0.02, [payment("Bo", 1), payment("Ann", 1), payment("Cy", 1)])
+    == "Bo 0.01, Ann 0.01, Cy 0.00"
+}

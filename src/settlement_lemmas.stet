@@ -59,14 +59,33 @@ proof fn part_is_fair(bill: Bill, part: Int, payable: Money, whole: Int) {
   }
 }
 
+proof fn each_bill_gets_its_own(bills: [Bill], payable: Money) {
+  require payable.units == bills.sum(bill => borne(bill))
+
+  claim every payer: Text {
+    bills.sum(bill => least_from(bill, payer, payable, payable.units))
+      == bills.sum(bill => borne_by(payer, bill))
+  }
+
+  prove every bill in bills {
+    rounded_down(payable.units, borne(bill), payable.units) == borne(bill)
+  }
+}
+
 // Whatever `settle` claims of the bills' totals holds of the invoices too.
 pub proof fn totals_agree(bills: [Bill], invoices: [Invoice], catalog: Catalog) {
   require are_bills_for(bills, invoices, catalog)
-  require every invoice in invoices { rules.has_all_evidence(invoice, catalog) }
+  require every invoice in invoices {
+    rules.eligible(invoice, catalog) <= 0 or rules.has_proofs(invoice)
+  }
 
   claim bills.sum(bill => bill.eligible).units
     == invoices.sum(each => rules.eligible(each, catalog))
   claim bills.sum(bill => bill.goodwill_credit) == invoices.sum(each => each.goodwill_credit)
+  claim bills.sum(bill => min(bill.goodwill_credit, bill.eligible)).units
+    == invoices.sum(each => each.goodwill_credit.units - rules.excess(each, catalog))
+  claim bills.sum(bill => excess_of(bill)).units
+    == invoices.sum(each => rules.excess(each, catalog))
   claim bills.sum(bill => bill.unpaid) == invoices.sum(each => rules.unpaid(each))
   claim every payer: Text {
     bills.sum(bill => paid_by(payer, bill.payments))

@@ -278,3 +278,25 @@ test "the excess of a credit is goodwill to those who paid its invoice" {
 
     """
 }
+
+fn second_gearbox(finding: Bool?) -> Invoice {
+  invoice = numbered("9100", [gearbox_alone(finding)], [payment("Ann", 4000)])
+  Invoice { ..invoice, date: date("2026-12-01") }
+}
+
+test "a second gearbox on a later invoice needs the dealer's finding" {
+  expect outcome(claim_with([second_gearbox(none), anns_invoice()]))
+    == :needs_evidence([:dealer_finding("9100", "Gearbox")])
+  expect owed(claim_with([second_gearbox(true), anns_invoice()])) == "Ann 8000.00"
+  expect owed(claim_with([second_gearbox(false), anns_invoice()])) == "Ann 4000.00"
+}
+
+test "two gearboxes on one date need no finding" {
+  same_day = Invoice { ..second_gearbox(none), date: date("2025-10-02") }
+  expect owed(claim_with([same_day, anns_invoice()])) == "Ann 8000.00"
+}
+
+test "an earlier gearbox that the failure didn't cause doesn't count" {
+  unrelated = Invoice { ..anns_invoice(), jobs: [gearbox_alone(false)] }
+  expect owed(claim_with([second_gearbox(none), unrelated])) == "Ann 4000.00"
+}

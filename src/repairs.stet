@@ -208,8 +208,23 @@ pub fn assess(program: Program, filed: Claim) -> Assessment {
     any invoice in filed.invoices { rules.has_covered_repair(invoice, Catalog(program.parts)) }
   }
 
-  // A claim is declined for the lack of one just when no evidence about its invoices could show
-  // one.
+  // Repairs on different dates are never paid as one failure without the dealer's word on the
+  // later.
+  claim if succeeds and result.outcome is :approved(_) {
+    catalog = Catalog(program.parts)
+    every first in filed.invoices {
+      every later in filed.invoices {
+        if first.date < later.date and rules.has_covered_repair(first, catalog) {
+          every job in later.jobs {
+            job.caused_by_failure is not none or not rules.is_repair(job, catalog)
+          }
+        }
+      }
+    }
+  }
+
+  // A claim is declined for the lack of a covered repair just when no evidence about its invoices
+  // could show one.
   claim if succeeds {
     (result.outcome is :declined(grounds) and grounds.has(:no_covered_work))
       == lacks_covered_work(filed, Catalog(program.parts))

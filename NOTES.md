@@ -5,9 +5,6 @@
 2. **Can a program's serial prefix end in a digit?** Hyphens and leading zeros mean nothing, so a
    program for `M7-` 1 to 5000 also covers `M70-1234`, which may be another model. The alternative
    is to give each range a fixed number of digits.
-3. **Should a covered part on a much later invoice need the dealer's finding?** A second gearbox,
-   fitted ten years after the failure, is paid as part of it, and its own hours and age are never
-   checked. The alternative is to ask for a finding on each covered repair after the first.
 4. **Should a likely double entry hold a claim up?** One invoice is paid twice if it's entered as
    both 7731 and 007731, or from both "Valley Ag" and "Valley Ag Inc.". So is a payment that's entered
    twice with the same proof, if the invoice's total has room for it. The alternative is to refuse
@@ -56,7 +53,9 @@
   use if they're all on one side. With readings from just one day, it's the nearest reading.
 - Serial, part and invoice numbers, and dealers' names, match whatever their case, spaces, hyphens
   and invisible marks, in any alphabet. A serial's number may have leading zeros.
-- A job with a covered part is covered, unless the dealer found that the failure didn't cause it.
+- A job with a covered part is covered, unless the dealer found that the failure didn't cause it, or
+  it follows an earlier repair and has no finding yet. That finding is asked for like any other:
+  before a split of the job, and with any hours and proofs that its invoice may need.
 - A job with a part on the damage list, or with no parts (such as towing), needs the dealer's finding.
   Any other job with no covered part is unpaid unless the dealer found that the failure caused it,
   and that finding isn't asked for.

@@ -42,6 +42,16 @@ This can't catch a credit that was meant for someone other than its invoice's pa
 another invoice. It goes by the payments as entered, and those need no proof on an invoice with
 nothing eligible.
 
+### A second failure
+
+A job with a covered part needs the dealer's finding if an invoice with an earlier date already has
+such a job. An earlier job that the dealer found the failure didn't cause doesn't count, and the
+order of entry doesn't matter. With the finding, the job is treated like any other.
+
+This can't catch a second failure that's on the same invoice or the same date as the first, or one
+whose first repair was left out of the claim. The finding is taken on trust, and the machine's hours
+and age are checked only at the claim's one failure.
+
 NOTES.md has the finer rules, and what the library leaves to its caller.
 
 ## The command
@@ -113,6 +123,8 @@ months apart from the code.
 - A claim is approved only if its serial number is in the program, it's within any month limit, it
   has a covered repair, and no evidence is missing. So each payment has proof, unless its invoice
   has nothing eligible.
+- It's approved only if each job with a covered part has the dealer's finding, wherever an invoice
+  with an earlier date already has a covered repair.
 - It's approved only if all the hours that the readings allow are within the limit, and is declined
   for its hours only if they're all over it. It's referred only if they lie on both sides, or the
   readings conflict. They conflict just when no meter could have shown some two of them. Then two
@@ -180,6 +192,6 @@ These are only tested too:
   the program runs.
 
 Generated claims are compared with a plain model, for the evidence that their invoices need and for
-each amount to the cent. Their jobs have up to four parts and may need a finding, a split or hours,
-and their shared labor may serve only some jobs. A script runs a claim with 2,000 invoices and
-100,000 readings.
+each amount to the cent. Their invoices fall on up to three dates, and may have any credit and no
+payment. Their jobs have up to four parts and may need a finding, a split or hours, and their shared
+labor may serve only some jobs. A script runs a claim with 2,000 invoices and 100,000 readings.

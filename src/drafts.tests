@@ -2,13 +2,14 @@
 import ./filing { Claim }
 import ./invoice { HourHundredths, Invoice, Job, Part, Payment, SharedLabor }
 import ./money { Money }
-import ./samples { complete_claim, invoice_for }
+import ./samples { complete_claim, date, invoice_for }
 
 // Each is also a part number. The sample program has a list for each but the strap.
 pub type Kind = gearbox | pump | oil | filter | strap
 
 pub type Payer = ann | bo | insurer
 type Percent = Int where 0 <= it <= 100
+type Day = Int where 20 <= it <= 22
 type WholeHours = Int where 1 <= it <= 20
 
 // Amounts are in cents.
@@ -30,6 +31,7 @@ pub data DraftShared { cents: u16, named: List<u8> } where named.size <= 3
 pub data Installment { payer: Payer, percent: Percent, has_proof: Bool }
 
 pub data DraftInvoice {
+  day: Day,  // In June 2025.
   jobs: List<DraftJob>,
   shared: List<DraftShared>,
   tax: Percent,
@@ -80,6 +82,7 @@ fn entered(draft: DraftInvoice, number: Int) -> Invoice {
   var invoice = Invoice {
     ..invoice_for(jobs, shared_labor),
     number: "{number}",
+    date: date("2025-06-{draft.day}"),
     tax: Money.units(tax),
     discount: Money.units(discount),
     goodwill_credit: Money.units(credit),

@@ -24,9 +24,15 @@ table verdict_on(finding: Bool?, has_gearbox: Bool, has_pump: Bool, has_filter: 
   none        | _    | _    | _    => :not_paid_for
 }
 
-fn verdict(draft: DraftJob) -> Verdict {
+fn verdict(draft: DraftJob, is_later: Bool = false) -> Verdict {
   if draft.parts().is_empty() and draft.finding is none { return :needs_finding }
+  if is_later and draft.has(:gearbox) and draft.finding is none { return :needs_finding }
   verdict_on(draft.finding, draft.has(:gearbox), draft.has(:pump), draft.has(:filter))
+}
+
+fn has_earlier_gearbox(draft: DraftInvoice, drafts: [DraftInvoice]) -> Bool {
+  earlier = drafts.filter(other => other.day < draft.day)
+  earlier.any(other => other.jobs.any(each => each.has(:gearbox) and each.finding != false))
 }
 
 fn has_no_covered_work(drafts: [DraftInvoice]) -> Bool {
@@ -43,11 +49,13 @@ fn served_by(shared: DraftShared, draft: DraftInvoice) -> List<Int> {
 
 // Whether some shared labor served this job, and may have served one that's paid for and another
 // that isn't.
-fn needs_hours(at: Int, draft: DraftInvoice) -> Bool {
+fn needs_hours(at: Int, draft: DraftInvoice, is_later: Bool = false) -> Bool {
   draft.shared.any(shared => {
     served = served_by(shared, draft)
     served.has(at) and served.any(i => served.any(j => {
-      i != j and verdict(draft.jobs[i]) != :not_paid_for and verdict(draft.jobs[j]) != :paid_for
+      i != j
+        and verdict(draft.jobs[i], is_later) != :not_paid_for
+        and verdict(draft.jobs[j], is_later) != :paid_for
     }))
   })
 }
@@ -126,11 +134,14 @@ fn model_excess_for(payer: Str, drafts: [DraftInvoice], invoices: [Invoice]) -> 
 
 fn model_needs(drafts: [DraftInvoice], at: Int) -> List<Evidence> {
   (draft, number) = (drafts[at], "{at}")
+  is_later = has_earlier_gearbox(draft, drafts)
   var needed = List<Evidence>()
   for i, each in draft.jobs {
-    if verdict(each) == :needs_finding { needed.push(:dealer_finding(number, "{i}")) }
-    if verdict(each) == :needs_split { needed.push(:itemized_job(number, "{i}")) }
-    if not each.is_timed and needs_hours(i, draft) { needed.push(:job_hours(number, "{i}")) }
+    if verdict(each, is_later) == :needs_finding { needed.push(:dealer_finding(number, "{i}")) }
+    if verdict(each, is_later) == :needs_split { needed.push(:itemized_job(number, "{i}")) }
+    if not each.is_timed and needs_hours(i, draft, is_later) {
+      needed.push(:job_hours(number, "{i}"))
+    }
   }
 
   is_separated = needed.is_empty()
@@ -152,10 +163,10 @@ fn model_needs(drafts: [DraftInvoice], at: Int) -> List<Evidence> {
 
 // The invoice once the evidence that it may need has come in, and no more than that. The dealer
 // splits a job by moving its other work to an invoice that isn't part of the claim.
-fn answered(take draft: DraftInvoice) -> DraftInvoice {
+fn answered_invoice(take draft: DraftInvoice, is_later: Bool) -> DraftInvoice {
   for i in 0..draft.jobs.size {
     var each = draft.jobs[i]
-    if verdict(each) == :needs_finding { each.finding = each.finding_if_asked }
+    if verdict(each, is_later) == :needs_finding { each.finding = each.finding_if_asked }
     if verdict(each) == :needs_split {
       is_pump_unrelated = each.finding == false
       for edit slot in each.slots {
@@ -184,7 +195,17 @@ fn answered(take draft: DraftInvoice) -> DraftInvoice {
   draft
 }
 
-fn answered_claim(drafts: Drafts) -> Claim { claim_for(drafts.map(draft => answered(draft))) }
+// The earlier invoices are answered first, since that settles what the later ones need.
+fn answered(drafts: Drafts) -> List<DraftInvoice> {
+  var complete: List<DraftInvoice> = drafts
+  for i in List.filled_by(drafts.size, i => i).sorted_by(i => drafts[i].day) {
+    complete[i] = answered_invoice(drafts[i], has_earlier_gearbox(drafts[i], complete))
+  }
+
+  complete
+}
+
+fn answered_claim(drafts: Drafts) -> Claim { claim_for(answered(drafts)) }
 
 // Lists the payers in the order of their first payments.
 fn model_shares(drafts: [DraftInvoice], invoices: [Invoice], cap: u16?) -> List<(Text, Int)> {
@@ -241,7 +262,7 @@ test "the evidence that's asked for is the model's, whether or not the claim is 
 }
 
 test "each payer's share is the model's to the cent" (drafts: Drafts, cap: u16?) {
-  complete = drafts.map(draft => answered(draft))
+  complete = answered(drafts)
   filed = claim_for(complete)
   if has_no_covered_work(complete) {
     expect assess(capped(cap), filed).outcome == :declined([:no_covered_work])
@@ -274,7 +295,7 @@ test "goodwill changes no share, and what's owed is the model's to the cent" (
   gifts: List<Gift>,
   cap_above_goodwill: i16,
 ) {
-  complete = drafts.map(draft => answered(draft))
+  complete = answered(drafts)
   filed = with_gifts(claim_for(complete), gifts)
   given = filed.invoices.sum(each => each.goodwill_credit.units)
     + filed.goodwill.sum(earlier => earlier.amount.units)
@@ -306,9 +327,9 @@ test "the excess of a credit costs those who aren't on its invoice only room und
 
   // Had the dealer not credited the excess, it would be an unpaid balance.
   var without = filed, favored = Set<Text>()
-  for i, draft in drafts {
+  for i, draft in answered(drafts) {
     edit invoice = without.invoices[i]
-    excess = Money.units(model_excess(answered(draft)))
+    excess = Money.units(model_excess(draft))
     if excess == 0 { continue }
 
     invoice.goodwill_credit -= excess

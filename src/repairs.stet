@@ -13,7 +13,7 @@ import ./settlement {
   Bill, Settlement, are_bills_for, borne_by, due, goodwill_of, has_each_payer_once, is_fair_share,
   is_in_proportion, is_listed, paid_by, settle, totals_agree, up_to,
 }
-import ./work { may_have_covered_work, separate }
+import ./work { first_repaired_on, may_have_covered_work, separate }
 
 // The hours are none until the date of the failure is known.
 pub data Assessment { hours: HoursAtFailure?, outcome: Outcome }
@@ -211,16 +211,7 @@ pub fn assess(program: Program, filed: Claim) -> Assessment {
   // Repairs on different dates are never paid as one failure without the dealer's word on the
   // later.
   claim if succeeds and result.outcome is :approved(_) {
-    catalog = Catalog(program.parts)
-    every first in filed.invoices {
-      every later in filed.invoices {
-        if first.date < later.date and rules.has_covered_repair(first, catalog) {
-          every job in later.jobs {
-            job.caused_by_failure is not none or not rules.is_repair(job, catalog)
-          }
-        }
-      }
-    }
+    rules.has_later_findings(filed.invoices, Catalog(program.parts))
   }
 
   // A claim is declined for the lack of a covered repair just when no evidence about its invoices
@@ -337,6 +328,10 @@ fn decide(program: Program, catalog: Catalog, filed: Claim, standing: Standing?)
     any invoice in filed.invoices { rules.has_covered_repair(invoice, catalog) }
   }
 
+  claim if result is :approved(_) { rules.has_later_findings(filed.invoices, catalog) } by {
+    rules.second_failure_is_never_assumed(filed.invoices, catalog)
+  }
+
   // Nobody is sent looking for papers, or made to wait for a review, that can't help them.
   grounds = grounds_to_decline(program, catalog, filed, standing)
   if not grounds.is_empty() { return :declined(grounds) }
@@ -357,6 +352,7 @@ fn bill_each(invoices: [Invoice], catalog: Catalog) -> (List<Bill>, List<Evidenc
   claim result.1.is_empty()
     == invoices.all(invoice => rules.has_all_evidence(invoice, invoices, catalog))
 
+  repaired_on = first_repaired_on(invoices, catalog)
   has_payers = invoices.any(invoice => not invoice.payments.is_empty())
   var bills = List<Bill>(), needed = List<Evidence>()
   for at, invoice in invoices {
@@ -364,7 +360,8 @@ fn bill_each(invoices: [Invoice], catalog: Catalog) -> (List<Bill>, List<Evidenc
     invariant needed.is_empty()
       == invoices[..at].all(each => rules.has_all_evidence(each, invoices, catalog))
 
-    match separate(invoice, catalog) {
+    is_later = repaired_on is some(first) and first < invoice.date
+    match separate(invoice, catalog, is_later) {
       :separated(lines) => {
         bill = Bill(invoice, lines)
         proofs: List<Evidence> = if bill.eligible > 0 { missing_proofs(invoice) } else { [] }

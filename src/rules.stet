@@ -23,9 +23,10 @@ pub spec fn is_repair(job: Job, catalog: Catalog) -> Bool {
   job.caused_by_failure else has_part(job, :covered, catalog)
 }
 
-pub spec fn needs_finding(job: Job, catalog: Catalog) -> Bool {
+pub spec fn needs_finding(job: Job, catalog: Catalog, is_later: Bool) -> Bool {
+  may_be_second_failure = is_later and has_part(job, :covered, catalog)
   job.caused_by_failure is none
-    and (job.parts.is_empty() or has_part(job, :resulting_damage, catalog))
+    and (job.parts.is_empty() or has_part(job, :resulting_damage, catalog) or may_be_second_failure)
 }
 
 pub spec fn needs_split(job: Job, catalog: Catalog) -> Bool {
@@ -36,13 +37,20 @@ pub spec fn needs_split(job: Job, catalog: Catalog) -> Bool {
   }
 }
 
-pub spec fn is_decided(job: Job, catalog: Catalog) -> Bool {
-  not needs_finding(job, catalog) and not needs_split(job, catalog)
+pub spec fn is_decided(job: Job, catalog: Catalog, is_later: Bool) -> Bool {
+  not needs_finding(job, catalog, is_later) and not needs_split(job, catalog)
 }
 
 pub spec fn has_covered_repair(invoice: Invoice, catalog: Catalog) -> Bool {
   any job in invoice.jobs {
     has_part(job, :covered, catalog) and job.caused_by_failure != false
+  }
+}
+
+// Whether an invoice with an earlier date already has a covered repair.
+pub spec fn follows_repair(invoice: Invoice, invoices: [Invoice], catalog: Catalog) -> Bool {
+  any other in invoices {
+    other.date < invoice.date and has_covered_repair(other, catalog)
   }
 }
 
@@ -107,9 +115,9 @@ pub spec fn needs_hours(shared: SharedLabor, jobs: [Job], catalog: Catalog) -> B
   are_on_both_sides(served, catalog) and served.any(job => job.hours is none)
 }
 
-pub spec fn can_be_separated(invoice: Invoice, catalog: Catalog) -> Bool {
+pub spec fn can_be_separated(invoice: Invoice, catalog: Catalog, is_later: Bool) -> Bool {
   not invoice.jobs.is_empty()
-    and invoice.jobs.all(job => is_decided(job, catalog))
+    and invoice.jobs.all(job => is_decided(job, catalog, is_later))
     and invoice.shared_labor.all(shared => not needs_hours(shared, invoice.jobs, catalog))
 }
 
@@ -156,7 +164,7 @@ pub spec fn has_proofs(invoice: Invoice) -> Bool {
 
 // Whether nothing more is needed for one of a claim's invoices.
 pub spec fn has_all_evidence(invoice: Invoice, invoices: [Invoice], catalog: Catalog) -> Bool {
-  can_be_separated(invoice, catalog)
+  can_be_separated(invoice, catalog, follows_repair(invoice, invoices, catalog))
     and (eligible(invoice, catalog) <= 0 or has_proofs(invoice))
     and is_excess_placed(invoice, invoices, catalog)
 }
@@ -199,7 +207,7 @@ pub spec fn all_but_routine(invoice: Invoice, catalog: Catalog) -> Int {
 
 // This holds the rules above to the harm that they must never do.
 pub proof fn routine_is_never_due(invoice: Invoice, catalog: Catalog) {
-  require every job in invoice.jobs { is_decided(job, catalog) }
+  require every job in invoice.jobs { not needs_split(job, catalog) }
 
   claim due_for_work(invoice, catalog) <= all_but_routine(invoice, catalog)
 
@@ -212,7 +220,7 @@ pub proof fn routine_is_never_due(invoice: Invoice, catalog: Catalog) {
 }
 
 proof fn sides_are_apart(shared: SharedLabor, jobs: [Job], catalog: Catalog) {
-  require every job in jobs { is_decided(job, catalog) }
+  require every job in jobs { not needs_split(job, catalog) }
 
   claim due_for_shared(shared, jobs, catalog) + routine_side(shared, jobs, catalog)
     <= shared.amount.units
@@ -242,4 +250,25 @@ proof fn shares_are_apart(cents: Int, part: Int, other: Int, whole: Int) {
 
   claim nearest(cents, part, whole) + rounded_down(cents, other, whole) <= cents
   claim rounded_down(cents, other, whole) <= cents and rounded_down(cents, 0, whole) == 0
+}
+
+// Whether each job that counts as a repair, after the date of a covered one, has the dealer's
+// finding.
+pub spec fn has_later_findings(invoices: [Invoice], catalog: Catalog) -> Bool {
+  opaque
+  every first in invoices {
+    every later in invoices {
+      if first.date < later.date and has_covered_repair(first, catalog) {
+        every job in later.jobs {
+          job.caused_by_failure is not none or not is_repair(job, catalog)
+        }
+      }
+    }
+  }
+}
+
+pub proof fn second_failure_is_never_assumed(invoices: [Invoice], catalog: Catalog) {
+  require every invoice in invoices { has_all_evidence(invoice, invoices, catalog) }
+
+  claim has_later_findings(invoices, catalog)
 }

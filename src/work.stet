@@ -1,4 +1,5 @@
 // Separates an invoice's covered work and resulting damage from everything else on it.
+import time { Date }
 import ./evidence { Evidence }
 import ./invoice { HourHundredths, Invoice, Job, SharedLabor }
 import ./money { Amount, Money }
@@ -42,7 +43,8 @@ spec fn caused_work(job: Job, catalog: Catalog) -> Money {
   if job.caused_by_failure == true { listed + job.labor } else { 0 }
 }
 
-pub fn separate(invoice: Invoice, catalog: Catalog) -> Separation {
+// An invoice is later if one with an earlier date already has a covered repair.
+pub fn separate(invoice: Invoice, catalog: Catalog, is_later: Bool) -> Separation {
   claim if result is :separated(lines) {
     total(lines)
       == invoice.jobs.sum(job => charged(job)) + invoice.shared_labor.sum(shared => shared.amount)
@@ -73,7 +75,7 @@ pub fn separate(invoice: Invoice, catalog: Catalog) -> Separation {
   }
 
   // Nothing is sorted out on a guess, and nothing is asked for unless some evidence is missing.
-  claim (result is :separated(_)) == rules.can_be_separated(invoice, catalog)
+  claim (result is :separated(_)) == rules.can_be_separated(invoice, catalog, is_later)
 
   if invoice.jobs.is_empty() { return :needs([:itemized_invoice(invoice.number)]) }
 
@@ -88,9 +90,10 @@ pub fn separate(invoice: Invoice, catalog: Catalog) -> Separation {
           == invoice.jobs[..at].sum(each => rules.due_for_job(each, catalog))
     }
 
-    invariant needed.is_empty() == invoice.jobs[..at].all(each => rules.is_decided(each, catalog))
+    invariant needed.is_empty()
+      == invoice.jobs[..at].all(each => rules.is_decided(each, catalog, is_later))
 
-    match job_status(job, catalog) {
+    match job_status(job, catalog, is_later) {
       :decided(category) => lines.append(job_lines(job, category, catalog))
       :no_finding => needed.push(:dealer_finding(invoice.number, job.name))
       :mixed => needed.push(:itemized_job(invoice.number, job.name))
@@ -121,9 +124,9 @@ pub fn separate(invoice: Invoice, catalog: Catalog) -> Separation {
 
     served = invoice.jobs.filter(job => shared.jobs.is_empty() or shared.jobs.has(job.name))
     prove served == rules.served_by(shared, invoice.jobs)
-    prove if needed.is_empty() { served.all(job => rules.is_decided(job, catalog)) }
-    if not may_be_on_both_sides(served, catalog) {
-      is_covered = served.any(job => is_reimbursed(job, catalog) == true)
+    prove if needed.is_empty() { served.all(job => rules.is_decided(job, catalog, is_later)) }
+    if not may_be_on_both_sides(served, catalog, is_later) {
+      is_covered = served.any(job => is_reimbursed(job, catalog, is_later) == true)
       category: Category = if is_covered { :covered } else { :other }
       prove if needed.is_empty() {
         is_covered == served.any(job => rules.is_repair(job, catalog))
@@ -135,7 +138,7 @@ pub fn separate(invoice: Invoice, catalog: Catalog) -> Separation {
       }
 
       lines.push(Line { description: shared.name, category, amount: shared.amount })
-    } else if apportion(shared, served, catalog) is some(shares) {
+    } else if apportion(shared, served, catalog, is_later) is some(shares) {
       prove if needed.is_empty() {
         rules.due_for_shared(shared, invoice.jobs, catalog) == reimbursed(shares).units
       }
@@ -159,18 +162,49 @@ pub fn separate(invoice: Invoice, catalog: Catalog) -> Separation {
 pub fn may_have_covered_work(invoice: Invoice, catalog: Catalog) -> Bool {
   claim result == rules.may_have_covered_repair(invoice, catalog)
 
+  // Being later only ever calls for a finding, which leaves the same hope.
   invoice.jobs.is_empty() or invoice.jobs.any(job => {
-    job.parts.any(part => catalog.listing(part.number) == :covered)
-      and job_status(job, catalog) is :decided(:covered) | :no_finding | :mixed
+    has_covered_part(job, catalog)
+      and job_status(job, catalog, is_later: false) is :decided(:covered) | :no_finding | :mixed
   })
 }
 
-fn job_status(job: Job, catalog: Catalog) -> JobStatus {
+// The earliest date of an invoice with a covered part, in a job that the failure may have caused.
+pub fn first_repaired_on(invoices: [Invoice], catalog: Catalog) -> Date? {
+  claim every invoice in invoices {
+    (result is some(first) and first < invoice.date)
+      == rules.follows_repair(invoice, invoices, catalog)
+  }
+
+  var first: Date? = none
+  for at, invoice in invoices {
+    invariant every each in invoices[..at] {
+      not rules.has_covered_repair(each, catalog) or (first is some(date) and date <= each.date)
+    }
+
+    invariant first is none or any each in invoices[..at] {
+      first == each.date and rules.has_covered_repair(each, catalog)
+    }
+
+    if first is some(date) and date <= invoice.date { continue }
+    if invoice.jobs.any(job => job.caused_by_failure != false and has_covered_part(job, catalog)) {
+      first = invoice.date
+    }
+  }
+
+  first
+}
+
+fn has_covered_part(job: Job, catalog: Catalog) -> Bool {
+  job.parts.any(part => catalog.listing(part.number) == :covered)
+}
+
+fn job_status(job: Job, catalog: Catalog, is_later: Bool) -> JobStatus {
   claim match result {
-    :no_finding => rules.needs_finding(job, catalog)
-    :mixed => rules.needs_split(job, catalog) and not rules.needs_finding(job, catalog)
-    :decided(category) =>
-      rules.is_decided(job, catalog) and category.is_reimbursed == rules.is_repair(job, catalog)
+    :no_finding => rules.needs_finding(job, catalog, is_later)
+    :mixed => rules.needs_split(job, catalog) and not rules.needs_finding(job, catalog, is_later)
+    :decided(category) => rules.is_decided(job, catalog, is_later)
+      and category.is_reimbursed == rules.is_repair(job, catalog)
   }
 
   listings = job.parts.map(part => catalog.listing(part.number))
@@ -181,7 +215,10 @@ fn job_status(job: Job, catalog: Catalog) -> JobStatus {
   unrelated: JobStatus = :decided(if is_servicing { :routine } else { :other })
 
   match job.caused_by_failure {
-    none => if has_damage or listings.is_empty() { return :no_finding }
+    // A covered part on a later invoice may be for a second failure.
+    none => if has_damage or listings.is_empty() or (has_covered and is_later) {
+      return :no_finding
+    }
 
     // This "no" may be about the damaged part alone, so it mustn't cost the owner the repair.
     some(false) => return if has_covered and has_damage { :mixed } else { unrelated }
@@ -195,12 +232,18 @@ fn job_status(job: Job, catalog: Catalog) -> JobStatus {
 }
 
 // A job's labor, its other parts and its side of shared labor all follow from its status.
-pub proof fn unlisted_part_is_ignored(job: Job, with_part: Job, at: Int, catalog: Catalog) {
+pub proof fn unlisted_part_is_ignored(
+  job: Job,
+  with_part: Job,
+  at: Int,
+  catalog: Catalog,
+  is_later: Bool,
+) {
   require job.caused_by_failure == true, with_part.caused_by_failure == true
   require 0 <= at < with_part.parts.size, with_part.parts.without(at) == job.parts
   require catalog.listing(with_part.parts[at].number) == :unlisted
 
-  claim job_status(with_part, catalog) == job_status(job, catalog)
+  claim job_status(with_part, catalog, is_later) == job_status(job, catalog, is_later)
 
   listings = job.parts.map(part => catalog.listing(part.number))
   with_listing = with_part.parts.map(part => catalog.listing(part.number))
@@ -220,9 +263,11 @@ table part_category(listing: Listing, job: Category) -> Category {
 fn job_lines(job: Job, category: Category, catalog: Catalog) -> List<Line> {
   claim total(result) == charged(job)
   claim reimbursed(result) + excluded_parts(job, catalog) <= total(result)
-  claim if job_status(job, catalog) == :decided(category) {
-    reimbursed(result) >= caused_work(job, catalog)
-      and reimbursed(result).units == rules.due_for_job(job, catalog)
+  claim every is_later: Bool {
+    if job_status(job, catalog, is_later) == :decided(category) {
+      reimbursed(result) >= caused_work(job, catalog)
+        and reimbursed(result).units == rules.due_for_job(job, catalog)
+    }
   }
 
   var lines = job.parts.map(part => Line {
@@ -239,25 +284,29 @@ fn job_lines(job: Job, category: Category, catalog: Catalog) -> List<Line> {
 }
 
 // Returns none until the job is decided.
-fn is_reimbursed(job: Job, catalog: Catalog) -> Bool? {
-  if job_status(job, catalog) is :decided(category) { category.is_reimbursed } else { none }
+fn is_reimbursed(job: Job, catalog: Catalog, is_later: Bool) -> Bool? {
+  if job_status(job, catalog, is_later) is :decided(category) {
+    category.is_reimbursed
+  } else {
+    none
+  }
 }
 
 // An undecided job could fall on either side. Asking for hours now saves a second call to the
 // dealer.
-fn may_be_on_both_sides(jobs: [Job], catalog: Catalog) -> Bool {
-  claim if jobs.all(job => rules.is_decided(job, catalog)) {
+fn may_be_on_both_sides(jobs: [Job], catalog: Catalog, is_later: Bool) -> Bool {
+  claim if jobs.all(job => rules.is_decided(job, catalog, is_later)) {
     result == rules.are_on_both_sides(jobs, catalog)
   }
 
   jobs.size > 1
-    and jobs.any(job => is_reimbursed(job, catalog) != true)
-    and jobs.any(job => is_reimbursed(job, catalog) != false)
+    and jobs.any(job => is_reimbursed(job, catalog, is_later) != true)
+    and jobs.any(job => is_reimbursed(job, catalog, is_later) != false)
 }
 
 // Shares the labor between the reimbursed jobs and the rest, by the hours that the jobs take.
 // Returns none if a job's hours weren't given.
-fn apportion(shared: SharedLabor, served: [Job], catalog: Catalog) -> List<Line>? {
+fn apportion(shared: SharedLabor, served: [Job], catalog: Catalog, is_later: Bool) -> List<Line>? {
   require not served.is_empty()
 
   claim (result is none) == served.any(job => job.hours is none)
@@ -265,20 +314,20 @@ fn apportion(shared: SharedLabor, served: [Job], catalog: Catalog) -> List<Line>
     0 <= reimbursed(lines) <= total(lines) and total(lines) == shared.amount
   }
 
-  claim if result is some(lines) and served.all(job => rules.is_decided(job, catalog)) {
+  claim if result is some(lines) and served.all(job => rules.is_decided(job, catalog, is_later)) {
     reimbursed(lines).units == rules.by_hours(shared, served, catalog)
   }
 
   var covered_hours = HourHundredths(0), all_hours = HourHundredths(0)
   for at, job in served {
     invariant all_hours.units == served[..at].sum(each => rules.hours_of(each))
-    invariant if served.all(each => rules.is_decided(each, catalog)) {
+    invariant if served.all(each => rules.is_decided(each, catalog, is_later)) {
       covered_hours.units == rules.repair_hours(served[..at], catalog)
     }
 
     hours = try job.hours
     all_hours += hours
-    if is_reimbursed(job, catalog) == true { covered_hours += hours }
+    if is_reimbursed(job, catalog, is_later) == true { covered_hours += hours }
   }
 
   share = shared.amount.mul_div(covered_hours.units, all_hours.units, :half_up)

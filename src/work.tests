@@ -15,8 +15,8 @@ fn job_with(parts: Str, finding: Bool?) -> Job {
 }
 
 // Returns the category of each part of one job and then of its labor, or else what's needed.
-fn sorted_out(parts: Str, finding: Bool?) -> Text {
-  match separate(invoice_for([job_with(parts, finding)]), catalog()) {
+fn sorted_out(parts: Str, finding: Bool?, is_later: Bool = false) -> Text {
+  match separate(invoice_for([job_with(parts, finding)]), catalog(), is_later) {
     :separated(lines) => lines.map(line => line.category.name).join(" ")
     :needs([:dealer_finding("71", "Job")]) => "needs a finding"
     :needs([:itemized_job("71", "Job")]) => "needs a split"
@@ -52,8 +52,22 @@ test sorted_out {
   "", false              => "other"
 }
 
+test "on a later invoice a covered part needs a finding, and nothing else changes" {
+  others = each("", "OIL", "FILTER", "TIRE", "PUMP")
+  expect sorted_out("GEARBOX {others}", none, is_later: true) == "needs a finding"
+  expect sorted_out(others, none, is_later: true) == sorted_out(others, none)
+
+  finding = each(true, false)
+  expect sorted_out("GEARBOX {others}", finding, is_later: true)
+    == sorted_out("GEARBOX {others}", finding)
+}
+
 test "each charge becomes a line" {
-  expect separate(invoice_for([job("GEARBOX", 4000, labor: 600), job("FILTER", 50)]), catalog())
+  expect separate(
+    invoice_for([job("GEARBOX", 4000, labor: 600), job("FILTER", 50)]),
+    catalog(),
+    is_later: false,
+  )
     == :separated([
       Line { description: "GEARBOX: part GEARBOX", category: :covered, amount: 4000 },
       Line { description: "GEARBOX: labor", category: :covered, amount: 600 },
@@ -62,7 +76,7 @@ test "each charge becomes a line" {
 }
 
 test "an invoice with only a total has to be itemized" {
-  expect separate(invoice_for([]), catalog()) == :needs([:itemized_invoice("71")])
+  expect separate(invoice_for([]), catalog(), is_later: false) == :needs([:itemized_invoice("71")])
 }
 
 fn may_be_covered(parts: Str, finding: Bool?) -> Bool {
@@ -84,7 +98,7 @@ fn timed(part: Str, hours: JobHours?, finding: Bool? = none) -> Job {
 
 fn with_shared(jobs: [Job], amount: Amount, served: List<Text> = []) -> Separation {
   shared = SharedLabor { name: "Split tractor", amount, jobs: served.map(name => name) }
-  separate(invoice_for(copy jobs, [shared]), catalog())
+  separate(invoice_for(copy jobs, [shared]), catalog(), is_later: false)
 }
 
 // Returns the parts of the shared labor that are reimbursed, and that aren't.

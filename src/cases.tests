@@ -1,7 +1,7 @@
 // The owner's worked cases. Each has the example program, whose cap is 12,000, and the example
 // claim's serial number, dates and readings.
 import json
-import ./filing { Claim }
+import ./filing { Claim, Mistake }
 import ./invoice { Invoice, Job, Part, Payment, SharedLabor }
 import ./money { Amount }
 import ./program { Program }
@@ -299,4 +299,30 @@ test "two gearboxes on one date need no finding" {
 test "an earlier gearbox that the failure didn't cause doesn't count" {
   unrelated = Invoice { ..anns_invoice(), jobs: [gearbox_alone(false)] }
   expect owed(claim_with([second_gearbox(none), unrelated])) == "Ann 4000.00"
+}
+
+test "an invoice isn't paid twice for its leading zeros, or another form of its dealer's name" {
+  expect outcome(claim_with([
+    anns_invoice(),
+    Invoice { ..anns_invoice(), number: "007731" },
+  ])) fails Mistake.repeated_invoice("007731")
+  expect outcome(claim_with([
+    anns_invoice(),
+    Invoice { ..anns_invoice(), dealer: "Valley Ag Inc." },
+  ])) fails Mistake.repeated_invoice("7731")
+}
+
+test "another dealer may use the same number on the same date" {
+  other = Invoice { ..bos_invoice(), dealer: "Hill Farm Supply", number: "7731" }
+  expect owed(claim_with([anns_invoice(), other])) == "Ann 4000.00, Bo 900.00"
+}
+
+fn paid_in_halves(first_proof: Str, second_proof: Str) -> Claim {
+  payments = [first_proof, second_proof].map(proof => Payment { payer: "Ann", amount: 2000, proof })
+  claim_with([numbered("7731", [gearbox_alone()], payments)])
+}
+
+test "a check isn't paid twice for being entered twice" {
+  expect outcome(paid_in_halves("check 1042", "Check 1042")) fails Mistake.in_invoice("7731", _)
+  expect owed(paid_in_halves("check 1042", "check 1043")) == "Ann 4000.00"
 }

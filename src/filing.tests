@@ -1,3 +1,4 @@
+import ./invoice { Payment }
 import ./money { Money }
 import ./samples { complete_claim, date, invoice_for, job }
 
@@ -40,4 +41,64 @@ test "amounts that would overflow are refused" {
   most = Money.units(Int.max_value())
   huge = Invoice { ..invoice_for([]), jobs: [job("GEARBOX", most, labor: most)] }
   expect with_invoices([huge]).mistake() == :too_much_money
+}
+
+// Each field has few values, so that entries often agree in some of them.
+type Bit = Int where 0 <= it <= 1
+type Zeros = Int where 0 <= it <= 3
+
+table Number  | text: Str {
+  plain       | "771"
+  zero_inside | "7701"
+  zero_after  | "7710"
+  zero        | "0"
+}
+
+data InvoiceEntry { zeros: Zeros, number: Number, dealer: Bit, day: Bit, total: Bit }
+
+fn InvoiceEntry.invoice(self) -> Invoice {
+  Invoice {
+    ..invoice_for([job("GEARBOX", Money(10 + @total))]),
+    number: "0-".repeat(@zeros) + @number.text,
+    dealer: "Dealer {@dealer}",
+    date: date("2025-06-2{@day}"),
+  }
+}
+
+// These invoices all have the same payer and proof, which is no mistake.
+test "an invoice is refused just when it repeats an earlier one" (entries: List<InvoiceEntry>) {
+  var expected: Mistake? = none
+  for at, later in reverse entries {
+    is_repeat = entries[..at].any(first => {
+      first.number == later.number
+        and (first.dealer == later.dealer
+          or (first.day == later.day and first.total == later.total))
+    })
+
+    if is_repeat { expected = :repeated_invoice(later.invoice().number) }
+  }
+
+  expect with_invoices(entries.map(entry => entry.invoice())).mistake() == expected
+}
+
+data PaymentEntry { payer: Bit, cents: Bit, check: Bit? }
+
+test "a payment is refused just when it repeats an earlier one's payer, amount and proof" (
+  entries: List<PaymentEntry>,
+) {
+  var expected: Text? = none
+  for at, later in reverse entries {
+    if later.check is not none and entries[..at].has(later) {
+      expected = "invoice 71: a payment by Payer {later.payer} was entered twice"
+    }
+  }
+
+  var filed = complete_claim()
+  filed.invoices[0].payments = entries.map(entry => Payment {
+    payer: "Payer {entry.payer}",
+    amount: Money.units(entry.cents),
+    proof: if entry.check is some(check) { "check {check}" } else { none },
+  })
+
+  expect filed.mistake().map(mistake => "{mistake}") == expected
 }

@@ -1,7 +1,7 @@
 // Types one text in two ways, and checks that the library takes them for the same just when a
 // reader would.
 import ./filing { Claim }
-import ./invoice { Invoice }
+import ./invoice { Invoice, Payment }
 import ./program { Catalog, PartsLists }
 import ./samples { complete_claim, gearbox_program, payment }
 import ./settlement { Goodwill }
@@ -99,6 +99,16 @@ test "an invoice is a repeat just when its dealer reads the same" (dealer: Typin
   }
 
   expect filed.mistake() == if dealer.read_the_same() { :repeated_invoice("71") } else { none }
+}
+
+test "a payment is a repeat just when its proof reads the same" (proof: Typings) {
+  var filed = complete_claim()
+  filed.invoices[0].payments = [
+    Payment { payer: "Ann", amount: 1, proof: proof.first() },
+    Payment { payer: "Ann", amount: 1, proof: proof.second() },
+  ]
+
+  expect (filed.mistake() is some(:in_invoice(_, _))) == proof.read_the_same()
 }
 
 test "a payer who reads the same as another is never counted apart from them" (

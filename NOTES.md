@@ -5,10 +5,6 @@
 2. **Can a program's serial prefix end in a digit?** Hyphens and leading zeros mean nothing, so a
    program for `M7-` 1 to 5000 also covers `M70-1234`, which may be another model. The alternative
    is to give each range a fixed number of digits.
-4. **Should a likely double entry hold a claim up?** One invoice is paid twice if it's entered as
-   both 7731 and 007731, or from both "Valley Ag" and "Valley Ag Inc.". So is a payment that's entered
-   twice with the same proof, if the invoice's total has room for it. The alternative is to refuse
-   two invoices with the same date and total, or two identical payments, until staff confirm them.
 5. **Should an answer name an invoice's dealer?** Two dealers may use one number, and then "proof that
    Ann paid toward invoice 7731" doesn't say which is meant. Adding the dealer would change the
    wording of every request, and the `Evidence` type that callers use.
@@ -83,6 +79,7 @@
 - Catching one invoice in two claims is the caller's job, since the library keeps no records. An
   earlier reimbursement has to be entered as goodwill.
 - These are refused as mistakes: an unknown field, a part on two lists, an invoice that doesn't add
-  up, is overpaid, is repeated or is dated before the failure, a failure before delivery, two jobs of
-  one name, shared labor for an unknown job, and payers whose names differ only in case, spaces,
-  hyphens or invisible marks.
+  up, is overpaid, is repeated or is dated before the failure, a repeated payment, a failure before
+  delivery, two jobs of one name, shared labor for an unknown job, and payers whose names differ
+  only in case, spaces, hyphens or invisible marks.
+- A repeated payment that also overpays its invoice is reported as a repeat.

@@ -52,6 +52,20 @@ This can't catch a second failure that's on the same invoice or the same date as
 whose first repair was left out of the claim. The finding is taken on trust, and the machine's hours
 and age are checked only at the claim's one failure.
 
+### Double entries
+
+These are refused as mistakes. Names, numbers and proofs match whatever their case, spaces, hyphens
+and invisible marks, and invoice numbers also whatever zeros they begin with.
+
+- Two invoices with matching numbers, if their dealers match, or if they have the same date and the
+  same total.
+- Two payments on one invoice with the same payer and amount, and matching proofs. Payments without
+  proof aren't compared, and one proof may serve two invoices.
+
+This can't catch an invoice under another number, even INV-007731 beside INV-7731, or under another
+form of its dealer's name with a different date or total. Nor can it catch a payment whose proof is
+worded another way, as in "check 1042" and "check #1042", or one invoice in two claims.
+
 NOTES.md has the finer rules, and what the library leaves to its caller.
 
 ## The command

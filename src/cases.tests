@@ -323,6 +323,9 @@ fn paid_in_halves(first_proof: Str, second_proof: Str) -> Claim {
 }
 
 test "a check isn't paid twice for being entered twice" {
-  expect outcome(paid_in_halves("check 1042", "Check 1042")) fails Mistake.in_invoice("7731", _)
+  expect outcome(paid_in_halves("check 1042", "Check 1042")) fails Mistake.in_invoice(
+    "7731",
+    :repeated_payment("Ann"),
+  )
   expect owed(paid_in_halves("check 1042", "check 1043")) == "Ann 4000.00"
 }

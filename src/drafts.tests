@@ -90,12 +90,12 @@ fn entered(draft: DraftInvoice, number: Int) -> Invoice {
     payments: [],
   }
 
-  for installment in draft.installments {
+  for i, installment in draft.installments {
     cents = due * installment.percent / 100
     invoice.payments.push(Payment {
       payer: installment.payer.name,
       amount: Money.units(cents),
-      proof: if installment.has_proof { "receipt" } else { none },
+      proof: if installment.has_proof { "receipt {i}" } else { none },
     })
 
     due -= cents

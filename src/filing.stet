@@ -48,7 +48,8 @@ pub fn Claim.mistake(self) -> Mistake? {
     return :failed_before_delivery
   }
 
-  var seen = Set<(Text, Text)>()
+  // A dealer may go by two names, so an invoice is also known by its date and total.
+  var by_dealer = Set<(Text, Text)>(), by_date_and_total = Set<(Text, Date, Amount)>()
   for invoice in @invoices {
     number = invoice.number
     if invoice.mistake() is some(mistake) { return :in_invoice(number, mistake) }
@@ -56,7 +57,10 @@ pub fn Claim.mistake(self) -> Mistake? {
       return :invoiced_before_failure(number)
     }
 
-    if not seen.add((key_of(invoice.dealer), key_of(number))) { return :repeated_invoice(number) }
+    key: Text = key_of(number).trim_start_chars("0")
+    is_new = by_dealer.add((key, key_of(invoice.dealer)))
+      and by_date_and_total.add((key, invoice.date, invoice.total))
+    if not is_new { return :repeated_invoice(number) }
   }
 
   // If these counted as two payers, one's goodwill wouldn't come off the other's share.

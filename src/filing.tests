@@ -22,7 +22,9 @@ test "an invoice can't be entered twice, but two dealers may use one number" {
   first = invoice_for([job("GEARBOX", 10)])
   expect with_invoices([first, Invoice { ..first, dealer: "valley  AG", number: "7-1" }]).mistake()
     == :repeated_invoice("7-1")
-  expect with_invoices([first, Invoice { ..first, dealer: "Hill Ag" }]).mistake() is none
+  elsewhere = Invoice { ..first, dealer: "Hill Ag" }
+  expect with_invoices([first, elsewhere]).mistake() == :repeated_invoice("71")
+  expect with_invoices([first, Invoice { ..elsewhere, date: date("2025-06-21") }]).mistake() is none
   expect "{Mistake.repeated_invoice("7-1")}" == "invoice 7-1 was entered twice"
 }
 

@@ -3,6 +3,7 @@ import json { Json }
 import time { Date }
 import ./money { Amount, Money }
 import ./program { Name }
+import ./spelling { key_of }
 
 pub data Invoice is Json {
   dealer: Name,
@@ -44,6 +45,7 @@ pub type InvoiceMistake =
   | repeated_job(name: Text)
   | unknown_job(name: Text)
   | wrong_total(worked_out: Money)
+  | repeated_payment(payer: Text)
   | overpaid(paid: Money)
 
 InvoiceMistake is Shown {
@@ -52,6 +54,7 @@ InvoiceMistake is Shown {
       :repeated_job(name) => "it has two jobs named \"{name}\""
       :unknown_job(name) => "its shared labor names \"{name}\", which isn't one of its jobs"
       :wrong_total(worked_out) => "its lines add up to {worked_out}, which isn't its total"
+      :repeated_payment(payer) => "a payment by {payer} was entered twice"
       :overpaid(paid) => "its payments add up to {paid}, which is more than its total"
     }
   }
@@ -80,6 +83,16 @@ pub fn Invoice.mistake(self) -> InvoiceMistake? {
 
   worked_out = @charges() + @tax - @discount - @goodwill_credit
   if not @jobs.is_empty() and worked_out != @total { return :wrong_total(worked_out) }
+
+  // This comes before the payments are added up, since a repeat is often why they're too much.
+  var seen = Set<(Text, Amount, Text)>()
+  for payment in @payments {
+    if payment.proof is some(proof)
+        and not seen.add((payment.payer, payment.amount, key_of(proof))) {
+      return :repeated_payment(payment.payer)
+    }
+  }
+
   if @paid() > @total { return :overpaid(@paid()) }
   none
 }

@@ -25,6 +25,11 @@ test "payments may fall short of the total, but not exceed it" {
     == :overpaid(5000.01)
 }
 
+test "a repeated payment is named, even if it also overpays the invoice" {
+  expect Invoice { ..sample(), payments: sample().payments + sample().payments }.mistake()
+    == :repeated_payment("Ann")
+}
+
 test "each name in shared labor is one job's" {
   expect invoice_for([job("OIL", 1), job("OIL", 2)]).mistake() == :repeated_job("OIL")
   travel = SharedLabor { name: "Travel", amount: 1, jobs: ["OIL", "PUMP"] }

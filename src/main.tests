@@ -85,6 +85,19 @@ test "each contradiction is explained" with scenarios {
   })
 }
 
+test "a double entry exits with 1" with scenarios {
+  with_tool(() => {
+    again =
+      `{ "dealer": "Valley Ag Inc.", "number": "007731", "date": "2025-10-02", "total": 10500 }`
+    expect changed(`"invoices": [`, `"invoices": [` + again + ",")
+      == refusal("in the claim: invoice 7731 was entered twice")
+
+    check = `{ "payer": "Ann Okafor", "amount": 7875, "proof": "Check 1042" }`
+    expect changed(`"payments": [`, `"payments": [` + check + ",")
+      == refusal("in the claim: invoice 7731: a payment by Ann Okafor was entered twice")
+  })
+}
+
 test "missing evidence is named in words that a caller can act on" with scenarios {
   with_tool(() => {
     for (from, to, evidence) in [

@@ -3,7 +3,7 @@
 import ./filing { Claim }
 import ./invoice { Invoice, Payment }
 import ./program { Catalog, PartsLists }
-import ./samples { complete_claim, gearbox_program, payment }
+import ./samples { complete_claim, date, gearbox_program, payment }
 import ./settlement { Goodwill }
 
 table Glyph | small: Str | capital: Str {
@@ -94,7 +94,7 @@ test "an invoice is a repeat just when its dealer reads the same" (dealer: Typin
   filed = Claim {
     invoices: [
       Invoice { ..invoice, dealer: dealer.first() },
-      Invoice { ..invoice, dealer: dealer.second() },
+      Invoice { ..invoice, dealer: dealer.second(), date: date("2025-06-21") },
     ],
   }
 
@@ -108,7 +108,8 @@ test "a payment is a repeat just when its proof reads the same" (proof: Typings)
     Payment { payer: "Ann", amount: 1, proof: proof.second() },
   ]
 
-  expect (filed.mistake() is some(:in_invoice(_, _))) == proof.read_the_same()
+  expect filed.mistake()
+    == if proof.read_the_same() { :in_invoice("71", :repeated_payment("Ann")) } else { none }
 }
 
 test "a payer who reads the same as another is never counted apart from them" (
@@ -121,7 +122,7 @@ test "a payer who reads the same as another is never counted apart from them" (
   if is_goodwill {
     filed.goodwill.push(Goodwill { payer: second, amount: 1 })
   } else {
-    filed.invoices[0].payments.push(payment(second, 1))
+    filed.invoices[0].payments.push(payment(second, 2))
   }
 
   is_respelled = payer.read_the_same() and first != second

@@ -329,3 +329,26 @@ test "a check isn't paid twice for being entered twice" {
   )
   expect owed(paid_in_halves("check 1042", "check 1043")) == "Ann 4000.00"
 }
+
+// Each range is as it's written in a program's file.
+fn under_range(range: Str, serial: Str) -> Text {
+  text = program_json.replace(`{ "prefix": "GX", "first": 41000, "last": 47999 }`, range)
+  program = json.decode_strict<Program>(text) catch _ { return "refused" }
+  match assess(program, Claim { ..claim_with([anns_invoice()]), serial }).outcome {
+    :approved(_) => "approved"
+    :declined([:serial_not_covered]) => "declined"
+    else => "neither"
+  }
+}
+
+test "a range that can't tell its model from another is refused" {
+  expect under_range(`{ "prefix": "M7-", "first": 1, "last": 5000 }`, "M70-1234") == "refused"
+  expect under_range(`{ "prefix": "M7-", "first": 1, "last": 5000, "digits": 3 }`, "M7-123")
+    == "refused"
+}
+
+test "a range with digits covers its own model alone" {
+  range = `{ "prefix": "M7-", "first": 1, "last": 5000, "digits": 4 }`
+  expect ["M7-1234", "m7 0042", "M70-1234", "M7-42"].map(serial => under_range(range, serial))
+    == ["approved", "approved", "declined", "declined"]
+}

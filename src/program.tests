@@ -1,3 +1,4 @@
+import json
 import ./samples { date, gearbox_program }
 
 fn is_covered(serial: Str) -> Bool { gearbox_program().covers_serial(serial) }
@@ -15,6 +16,60 @@ test is_covered {
   "1500"                   => false
   "GX"                     => false
   "GX99999999999999999999" => false
+}
+
+table Prefix   | text: Str                  | ends_in_digit: Bool {
+  empty        | ""                         | false
+  letters      | "GX"                       | false
+  digit_inside | "M7A-"                     | false
+  only_digit   | "0"                        | true
+  digit        | "M7"                       | true
+  hyphen       | "M7-"                      | true
+  pasted       | "M9\u{a0}\u{2011}\u{200b}" | true
+}
+
+type Width = Int where 1 <= it <= 5
+type Number = Int where 0 <= it <= 1200
+
+data DraftRange { prefix: Prefix, last: Number, digits: Width? }
+
+// Returns none if a file with this range is refused.
+fn DraftRange.program(self) -> Program? {
+  digits = if @digits is some(count) { ", \"digits\": {count}" } else { "" }
+  text = "\{ \"prefix\": \"{@prefix.text}\", \"first\": 0, \"last\": {@last}{digits} }"
+  range = json.decode_strict<SerialRange>(text) catch _ { return none }
+  Program { ..gearbox_program(), serials: [range] }
+}
+
+test "a range never covers both a model and one whose name has another digit" (
+  draft: DraftRange,
+  number: Number,
+  width: Width,
+) {
+  program = draft.program() else return
+  (model, tail) = (draft.prefix.text, number.zero_pad(width))
+  if draft.prefix.ends_in_digit and program.covers_serial("{model}-{tail}") {
+    for digit in 0..=9 { expect not program.covers_serial("{model}{digit}-{tail}") }
+  }
+}
+
+test "a sound range is accepted, and covers just its numbers at its width" (
+  draft: DraftRange,
+  number: Number,
+  width: Width,
+) {
+  is_sound = if draft.digits is some(count) {
+    draft.last < 10.pow(count)
+  } else {
+    not draft.prefix.ends_in_digit
+  }
+
+  expect (draft.program() is not none) == is_sound
+
+  program = draft.program() else return
+  tail = number.zero_pad(width)
+  expect program.covers_serial("{draft.prefix.text} {tail}")
+    == (number <= draft.last and (draft.digits is none or draft.digits == tail.size))
 }
 
 test "coverage runs to the anniversary of delivery" {

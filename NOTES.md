@@ -2,16 +2,13 @@
 
 ## Open questions
 
-2. **Can a program's serial prefix end in a digit?** Hyphens and leading zeros mean nothing, so a
-   program for `M7-` 1 to 5000 also covers `M70-1234`, which may be another model. The alternative
-   is to give each range a fixed number of digits.
-5. **Should an answer name an invoice's dealer?** Two dealers may use one number, and then "proof that
+1. **Should an answer name an invoice's dealer?** Two dealers may use one number, and then "proof that
    Ann paid toward invoice 7731" doesn't say which is meant. Adding the dealer would change the
    wording of every request, and the `Evidence` type that callers use.
-6. **Should shared labor be labeled by the work that it served?** Its reimbursed side is always
+2. **Should shared labor be labeled by the work that it served?** Its reimbursed side is always
    "covered", even if it served only resulting damage, and the rest is "not covered", even if it
    served only routine service. No amount depends on this.
-7. **Will another project need to import the library?** Its callers have to be in src/ for now, and
+3. **Will another project need to import the library?** Its callers have to be in src/ for now, and
    `stet add` refuses the folder. Making it a package would move the command and its build.
 
 ## Rules that must always hold
@@ -48,7 +45,8 @@
 - The estimate assumes steady use between the readings on each side of the failure, or the average
   use if they're all on one side. With readings from just one day, it's the nearest reading.
 - Serial, part and invoice numbers, and dealers' names, match whatever their case, spaces, hyphens
-  and invisible marks, in any alphabet. A serial's number may have leading zeros.
+  and invisible marks, in any alphabet. A serial's number may have leading zeros, which count only
+  toward its range's `digits`. Only 0 to 9 are digits.
 - A job with a covered part is covered, unless the dealer found that the failure didn't cause it, or
   it follows an earlier repair and has no finding yet. That finding is asked for like any other:
   before a split of the job, and with any hours and proofs that its invoice may need.

@@ -66,6 +66,17 @@ This can't catch an invoice under another number, even INV-007731 beside INV-773
 form of its dealer's name with a different date or total. Nor can it catch a payment whose proof is
 worded another way, as in "check 1042" and "check #1042", or one invoice in two claims.
 
+### Another model's serial number
+
+A serial range may give `digits`, a whole number from 1 up. Then exactly that many digits must
+follow the prefix, leading zeros included. So prefix `M7-` with 4 digits covers M7-0042, but not
+M7-42 or M70-1234. A program is refused as a mistake if a range's last number has more digits than
+that, or if a range has no `digits` and its prefix ends in a digit, ignoring spaces, hyphens and
+invisible marks. Building such a `SerialRange` in code panics, as it does if first is above last.
+
+This can't catch another model's serial that has the same characters but for its hyphens. With 4
+digits, M70-123 still reads as M7-0123. A range with prefix `M` and no `digits` reads M7-12 as M712.
+
 NOTES.md has the finer rules, and what the library leaves to its caller.
 
 ## The command
@@ -84,7 +95,7 @@ wrong command line. The files are JSON, with these fields. Those marked ? may be
 
 | Record | Fields |
 |-|-|
-| program | `name`, `serials` (each `prefix`?, `first`, `last`), `hour_limit`, `month_limit`?, `cap`?, `parts` |
+| program | `name`, `serials` (each `prefix`?, `first`, `last`, `digits`?), `hour_limit`, `month_limit`?, `cap`?, `parts` |
 | parts | the lists `covered`, `resulting_damage`?, `supplies`? and `routine`? |
 | claim | `serial`?, `delivered_on`?, `failed_on`?, `readings`? (each `date`, `hours`), `invoices`?, `goodwill`? (each `payer`, `amount`) |
 | invoice | `dealer`, `number`, `date`, `jobs`?, `shared_labor`?, `tax`?, `discount`?, `goodwill_credit`?, `total`, `payments`? |

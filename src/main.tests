@@ -98,6 +98,21 @@ test "a double entry exits with 1" with scenarios {
   })
 }
 
+test "a range that needs digits, or has too few, exits with 1" with scenarios {
+  with_tool(() => {
+    for (prefix, message) in [
+      (
+        `"M7-"`,
+        "\"serials[0]\": its prefix ends in a digit, so give `digits`, the number of digits that follow it",
+      ),
+      (`"M7-", "digits": 4`, "\"serials[0]\": last has more digits than `digits` allows"),
+      (`"M7-", "digits": 0`, `"serials[0].digits": must be at least 1`),
+    ] {
+      expect changed(`"GX"`, prefix) == refusal("in the program: {message}")
+    }
+  })
+}
+
 test "missing evidence is named in words that a caller can act on" with scenarios {
   with_tool(() => {
     for (from, to, evidence) in [

@@ -17,9 +17,23 @@ pub data Program is Json {
   parts: PartsLists,
 }
 
+pub type DigitCount = Int where it >= 1
+
 // The serial numbers that are the prefix and then a number from first to last.
-pub data SerialRange is Json { prefix: Text = "", first: u64, last: u64 }
-  where first <= last, "first is above last"
+pub data SerialRange is Json {
+  prefix: Text = "",
+  first: u64,
+  last: u64,
+  digits: DigitCount? = none,  // Exactly how many follow the prefix, leading zeros included.
+}
+  where first <= last, "first is above last",
+    not (digits is some(count) and "{last}".size > count),
+    "last has more digits than `digits` allows",
+    // Hyphens and leading zeros mean nothing, so M70-1234 would pass for number 1234 of the M7.
+    digits is not none or not ends_in_digit(prefix),
+    "its prefix ends in a digit, so give `digits`, the number of digits that follow it"
+
+fn ends_in_digit(prefix: Str) -> Bool { key_of(prefix).bytes.last() is some('0'..='9') }
 
 pub data PartsLists is Json {
   covered: List<Name>,                // The parts whose failure the program is about.
@@ -39,7 +53,9 @@ pub fn Program.covers_serial(self, serial: Str) -> Bool {
   key = key_of(serial)
   @serials.any(range => {
     digits = key.strip_prefix(key_of(range.prefix)) else return false
-    digits.to_u64() is some(number) and range.first <= number <= range.last
+    (range.digits is none or range.digits == digits.size)
+      and digits.to_u64() is some(number)
+      and range.first <= number <= range.last
   })
 }
 

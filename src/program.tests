@@ -18,6 +18,13 @@ test is_covered {
   "GX99999999999999999999" => false
 }
 
+test "a range may have more digits than any number needs" {
+  range = SerialRange { prefix: "M7", first: 1, last: u64.max_value(), digits: 25 }
+  program = Program { ..gearbox_program(), serials: [range] }
+  expect program.covers_serial("M7-{42.zero_pad(25)}")
+  expect not program.covers_serial("M7-{42.zero_pad(24)}")
+}
+
 table Prefix   | text: Str                  | ends_in_digit: Bool {
   empty        | ""                         | false
   letters      | "GX"                       | false

@@ -67,6 +67,7 @@ test "a serial number is covered just when it reads as one in the range" (
   gap: Gap,
 ) {
   var program = gearbox_program()
+  if prefix.last.glyph == :seven { program.serials[0].digits = 4 }
   program.serials[0].prefix = prefix.first()
   expect program.covers_serial("{prefix.second()}15{gap.text}00") == prefix.read_the_same()
 }

@@ -2,14 +2,7 @@
 
 ## Open questions
 
-1. **Should an answer name an invoice's dealer?** Two dealers may use one number, and then "proof that
-   Ann paid toward invoice 7731" doesn't say which is meant. Adding the dealer would change the
-   wording of every request, and the `Evidence` type that callers use.
-2. **Should shared labor be labeled by the work that it served?** Its reimbursed side is always
-   "covered", even if it served only resulting damage, and the rest is "not covered", even if it
-   served only routine service. No amount depends on this.
-3. **Will another project need to import the library?** Its callers have to be in src/ for now, and
-   `stet add` refuses the folder. Making it a package would move the command and its build.
+None.
 
 ## Rules that must always hold
 

@@ -137,6 +137,14 @@ fn main() {
 }
 ```
 
+## Limits
+
+- An answer names an invoice by its number alone. If two dealers use one number, "proof that Ann
+  paid toward invoice 7731" doesn't say which is meant.
+- Shared labor is labeled only "covered" or "not covered", even if it served only resulting damage
+  or only routine service. No amount depends on this.
+- Another project can't import the library with `stet add`. Its callers have to be in src/.
+
 ## What's proved, and what's tested
 
 These are proved of `assess`, for every claim that gets an answer, going by what was entered. The
@@ -202,8 +210,10 @@ months apart from the code.
 
 The proofs rely on these, which are only tested:
 
-- the checks on entries and on the parts lists. It's proved that nothing else refuses a claim.
-- matching a serial number to a range, and ignoring case, spaces and hyphens in numbers and names
+- the checks on entries, double entries included, and on the parts lists. It's proved that nothing
+  else refuses a claim.
+- the checks on a program's serial ranges, matching a serial number to one, and ignoring case,
+  spaces and hyphens in numbers and names
 - noticing two spellings of one payer, since payers are told apart by name
 
 These are only tested too:
@@ -211,6 +221,8 @@ These are only tested too:
 - which pieces of evidence are named, and the last day that's given with a decline for age
 - each single line's category and wording, as the proofs are about an invoice's sums. That includes
   that no other line changes when an unlisted part is added.
+- that an excess changes nobody's share when the work is over the cap, as a comparison of a claim
+  with it and without it
 - who gets a spare cent, and where the estimate falls among the hours allowed
 - reading the files, the statement and the command
 - that nothing panics. Overflow, and that no more is shared out than the parts allow, are checked as

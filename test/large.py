@@ -68,3 +68,24 @@ first, *others = lines[-INVOICES - 2 : -2]
 assert first.split() == ["P0", "300.00", "150.00", "50,125.00", "0.00"], first
 for n, line in enumerate(others, 1):
     assert line.split() == [f"P{n}", "300.00", "150.00", "25.00", "100.00"], line
+
+# Each invoice but the first is later, so each of its covered jobs needs the dealer's finding.
+claim["goodwill"] = []
+for n, each in enumerate(claim["invoices"]):
+    each["date"] = str(datetime.date(2025, 7, 1) + datetime.timedelta(days=n))
+claim["invoices"].reverse()
+findings = [line for line in statement(program, claim) if line.startswith("- the dealer's finding")]
+assert len(findings) == (INVOICES - 1) * JOBS // 2, len(findings)
+assert not any(line.endswith("invoice 0") for line in findings)
+
+# With those, every other invoice gets a credit of 200, which is 50 above its eligible amount.
+claim["invoices"].reverse()
+for n, each in enumerate(claim["invoices"]):
+    for job in each["jobs"][::2]:
+        job["caused_by_failure"] = True
+    if n % 2:
+        payments = [{"payer": f"P{n}", "amount": 2, "proof": f"check {k}"} for k in range(50)]
+        each.update(goodwill_credit=200, total=100, payments=payments)
+for n, line in enumerate(statement(program, claim)[-INVOICES:]):
+    amounts = ["100.00", "0.00", "50.00", "0.00"] if n % 2 else ["300.00", "150.00", "0.00", "150.00"]
+    assert line.split() == [f"P{n}", *amounts], line

@@ -324,6 +324,7 @@ fn hours_standing(hours: HoursAtFailure?, program: Program) -> Standing? {
 
 fn decide(program: Program, catalog: Catalog, filed: Claim, standing: Standing?) -> Outcome {
   claim asks_just_if_missing(result, program, filed, catalog)
+  claim if result is :approved(settlement) { has_each_payer_once(settlement.reimbursements) }
   claim if result is :approved(_) {
     any invoice in filed.invoices { rules.has_covered_repair(invoice, catalog) }
   }

@@ -10,7 +10,8 @@ None.
    their part of any credit's excess.
 2. The money goes to whoever paid, and to nobody else, whoever owns the tractor now.
 3. If the readings leave it unclear whether the machine was within the hour limit, the claim is
-   referred. It's never paid or declined on an estimate.
+   paid, or declined for its hours, only by a review, and never against the readings that the review
+   keeps. It's never paid or declined on an estimate.
 4. The maker pays for covered work and the damage that resulted, never for routine service. If
    anything is owed, then all that's owed, plus all earlier goodwill of both kinds, is within the
    cap.
@@ -20,6 +21,9 @@ None.
    how its other charges are counted.
 8. The excess of a credit costs someone who isn't a payer on that invoice nothing, except by using
    up room under the cap.
+9. A review decides only the hours, and only of a claim that would be referred without it. It never
+   excuses missing evidence or alters an amount.
+10. The amounts at stake in a referral are exactly those owed if a review then approves it.
 
 ## Other rules that a user would notice
 
@@ -30,8 +34,13 @@ None.
 - A reading on the day of the failure is the reading at the failure.
 - Only use above 24 hours a day is ruled out. So a claim is referred even if its estimate is well
   inside the limit, as long as the readings allow more.
-- A reviewer's decision has no way back in for now. A referred claim has no amount until its
-  readings are corrected or added to, and it's assessed again.
+- The rules on readings go by the machine's hours, which count what earlier meters ran. A meter
+  change is a reading in each of them. So a claim with just a change isn't asked for a reading, and
+  a change on the day of the failure gives the hours at the failure.
+- Nothing is owed on a referral, though it shows the amounts at stake if no evidence is missing.
+- Hours found that the readings left don't allow keep a claim referred, even if those readings
+  would have settled it alone. The hours found never change the range or the estimate.
+- A reading that a review names twice is shown as set aside once.
 - Readings have no time of day, so the meter may gain 24 hours on both the first and the last day.
 - A meter that goes backward or gains more than that between any two readings, at any date, gets the
   claim referred.
@@ -73,4 +82,6 @@ None.
   up, is overpaid, is repeated or is dated before the failure, a repeated payment, a failure before
   delivery, two jobs of one name, shared labor for an unknown job, and payers whose names differ
   only in case, spaces, hyphens or invisible marks.
+- So are a reading or another change on a meter change's date, even a reading that's set aside, and
+  a review that leaves no reading or change, even of a claim that had none.
 - A repeated payment that also overpays its invoice is reported as a repeat.

@@ -2,7 +2,7 @@
 import json { Json }
 import time { Date }
 import ./invoice { Invoice, InvoiceMistake }
-import ./meter { Reading }
+import ./meter { MeterChange, Reading }
 import ./money { Amount }
 import ./program { Name }
 import ./settlement { Goodwill }
@@ -15,6 +15,7 @@ pub data Claim is Json {
   delivered_on: Date? = none,  // To the machine's first owner.
   failed_on: Date? = none,
   readings: List<Reading> = [],
+  meter_changes: List<MeterChange> = [],
   invoices: List<Invoice> = [],
   goodwill: List<Goodwill> = [],
 }
@@ -22,6 +23,8 @@ pub data Claim is Json {
 pub type Mistake =
   | too_much_money
   | failed_before_delivery
+  | two_changes_on(Date)
+  | read_on_change_date(Date)
   | invoiced_before_failure(invoice: Text)
   | repeated_invoice(invoice: Text)
   | in_invoice(invoice: Text, mistake: InvoiceMistake)
@@ -32,6 +35,8 @@ pub Mistake is Shown {
     match self {
       :too_much_money => "the amounts are too large to add up"
       :failed_before_delivery => "the failure is dated before the delivery"
+      :two_changes_on(date) => "two meter changes are dated {date}"
+      :read_on_change_date(date) => "a reading and a meter change are both dated {date}"
       :invoiced_before_failure(invoice) => "invoice {invoice} is dated before the failure"
       :repeated_invoice(invoice) => "invoice {invoice} was entered twice"
       :in_invoice(invoice, mistake) => "invoice {invoice}: {mistake}"
@@ -46,6 +51,16 @@ pub fn Claim.mistake(self) -> Mistake? {
 
   if @failed_on is some(failed) and @delivered_on is some(delivered) and failed < delivered {
     return :failed_before_delivery
+  }
+
+  // Entries have no time of day, so nothing would say which meter was meant.
+  var changed_on = Set<Date>()
+  for change in @meter_changes {
+    if not changed_on.add(change.date) { return :two_changes_on(change.date) }
+  }
+
+  for reading in @readings {
+    if changed_on.has(reading.date) { return :read_on_change_date(reading.date) }
   }
 
   // A dealer may go by two names, so an invoice is also known by its date and total.

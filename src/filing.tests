@@ -18,6 +18,16 @@ test "delivery, failure and invoices come in that order" {
     == :invoiced_before_failure("71")
 }
 
+test "a meter change has its date to itself" {
+  change = MeterChange { date: date("2025-01-10"), old_hours: 100 }
+  expect Claim { ..complete_claim(), meter_changes: [change] }.mistake() is none
+  expect Claim { ..complete_claim(), meter_changes: [change, change] }.mistake()
+    == :two_changes_on(change.date)
+  when_read = MeterChange { date: date("2025-06-11"), old_hours: 2000 }
+  expect Claim { ..complete_claim(), meter_changes: [change, when_read] }.mistake()
+    == :read_on_change_date(when_read.date)
+}
+
 test "an invoice can't be entered twice, but two dealers may use one number" {
   first = invoice_for([job("GEARBOX", 10)])
   expect with_invoices([first, Invoice { ..first, dealer: "valley  AG", number: "7-1" }]).mistake()

@@ -98,6 +98,16 @@ test "a double entry exits with 1" with scenarios {
   })
 }
 
+test "a meter change on the date of a reading or another change exits with 1" with scenarios {
+  with_tool(() => {
+    change = `{ "date": "2025-10-02", "old_hours": 2620 }`
+    expect changed(`"invoices"`, `"meter_changes": [` + change + `], "invoices"`)
+      == refusal("in the claim: a reading and a meter change are both dated 2025-10-02")
+    expect changed(`"invoices"`, `"meter_changes": [` + change + "," + change + `], "invoices"`)
+      == refusal("in the claim: two meter changes are dated 2025-10-02")
+  })
+}
+
 test "a range that needs digits, or has too few, exits with 1" with scenarios {
   with_tool(() => {
     for (prefix, message) in [

@@ -9,6 +9,13 @@ pub type Hours = MeterTenths where 0 <= it <= 100_000_000
 
 pub data Reading is Json { date: Date, hours: Hours }
 
+// The old meter's last reading, and the new meter's first.
+pub data MeterChange is Json { date: Date, old_hours: Hours, new_hours: Hours = 0 }
+
+// The machine's own hours at a reading, beside what the meter of the time showed. They're below
+// zero if a new meter went back by more than the machine had run, which is a conflict.
+pub data MachineReading { date: Date, hours: MeterTenths, shown: Hours }
+
 // The hours that the readings allow, with both ends included.
 pub data Span { at_least: MeterTenths, at_most: MeterTenths }
 
@@ -27,7 +34,11 @@ pub fn Span.standing(self, limit: Hours) -> Standing {
 // Whether the meter could have shown these hours at the failure. It never runs backward, and gains
 // at most 24 hours on each day. If it was read on the day itself, the hours are among what was
 // read.
-pub spec fn could_have_shown(readings: [Reading], failed_on: Date, hours: MeterTenths) -> Bool {
+pub spec fn could_have_shown(
+  readings: [MachineReading],
+  failed_on: Date,
+  hours: MeterTenths,
+) -> Bool {
   that_day = readings.filter(reading => reading.date == failed_on)
   is_as_read = that_day.any(low => low.hours <= hours) and that_day.any(high => high.hours >= hours)
 
@@ -46,23 +57,36 @@ pub spec fn could_have_shown(readings: [Reading], failed_on: Date, hours: MeterT
 
 // Whether a meter could have gone from the first reading to the second, if that isn't dated
 // earlier.
-spec fn could_follow(first: Reading, second: Reading) -> Bool {
+spec fn could_follow(first: MachineReading, second: MachineReading) -> Bool {
   days = time.days_between(first.date, second.date)
   tenths = second.hours.units - first.hours.units
   days < 0 or (tenths <= 240 * (days + 1) and (days == 0 or tenths >= 0))
 }
 
-pub spec fn all_agree(readings: [Reading]) -> Bool {
+pub spec fn all_agree(readings: [MachineReading]) -> Bool {
   every first in readings {
     every second in readings { could_follow(first, second) }
   }
 }
 
-pub spec fn is_conflict_in(readings: [Reading], first: Reading, second: Reading) -> Bool {
-  readings.has(first) and readings.has(second) and not could_follow(first, second)
+pub spec fn is_conflict_in(readings: [MachineReading], first: Reading, second: Reading) -> Bool {
+  any a in readings {
+    any b in readings {
+      is_entered_as(a, first) and is_entered_as(b, second) and not could_follow(a, b)
+    }
+  }
 }
 
-spec fn is_in_order(readings: [Reading]) -> Bool {
+spec fn is_entered_as(reading: MachineReading, entered: Reading) -> Bool {
+  reading.date == entered.date and reading.shown == entered.hours
+}
+
+// What the machine had run by this date that its meter didn't show.
+spec fn carried_over(changes: [MeterChange], date: Date) -> MeterTenths {
+  changes.sum(change => if change.date < date { change.old_hours - change.new_hours } else { 0 })
+}
+
+spec fn is_in_order(readings: [MachineReading]) -> Bool {
   every j in 0..readings.size {
     every i in 0..j {
       days = time.days_between(readings[i].date, readings[j].date)
@@ -71,14 +95,46 @@ spec fn is_in_order(readings: [Reading]) -> Bool {
   }
 }
 
-spec fn never_falls(readings: [Reading]) -> Bool {
+spec fn never_falls(readings: [MachineReading]) -> Bool {
   every j in 0..readings.size {
     every i in 0..j { readings[i].hours <= readings[j].hours }
   }
 }
 
-// The readings may be in any order.
-pub fn hours_at_failure(readings: [Reading], failed_on: Date) -> HoursAtFailure {
+// Each change counts as a reading of the old meter. Both lists may be in any order.
+pub fn machine_readings(readings: [Reading], changes: [MeterChange]) -> List<MachineReading> {
+  claim result.size == readings.size + changes.size
+  claim every i, reading in readings { is_entered_as(result[i], reading) }
+  claim every i, change in changes {
+    is_entered_as(result[readings.size + i], Reading { date: change.date, hours: change.old_hours })
+  }
+
+  claim every reading in result {
+    reading.hours == reading.shown + carried_over(changes, reading.date)
+  }
+
+  // What's carried over by none of the changes, by the first, by the first two, and so on.
+  in_order = changes.sorted_by(change => change.date.day_number())
+  var carried: List<MeterTenths> = [0]
+  for at, change in in_order {
+    carried.push(carried[at] + change.old_hours - change.new_hours)
+  }
+
+  last_readings = changes.map(change => Reading { date: change.date, hours: change.old_hours })
+  (readings + last_readings).map(reading => {
+    earlier = in_order.partition_point(change => change.date < reading.date)
+    MachineReading {
+      date: reading.date,
+      hours: reading.hours + carried[earlier],
+      shown: reading.hours,
+    }
+  })
+}
+
+fn MachineReading.as_entered(self) -> Reading { Reading { date: @date, hours: @shown } }
+
+// The readings may be in any order. A conflict names two of them as they were entered.
+pub fn hours_at_failure(readings: [MachineReading], failed_on: Date) -> HoursAtFailure {
   claim (result is :no_readings) == readings.is_empty()
   claim (result is :conflicting(_, _)) == not all_agree(readings)
   claim if result is :conflicting(first, second) { is_conflict_in(readings, first, second) }
@@ -105,7 +161,9 @@ pub fn hours_at_failure(readings: [Reading], failed_on: Date) -> HoursAtFailure 
   }
 
   // Each step from one reading to the next can be possible, though all of them together aren't.
-  if span.at_least > span.at_most { return :conflicting(ceiling, floor) }
+  if span.at_least > span.at_most {
+    return :conflicting(ceiling.as_entered(), floor.as_entered())
+  }
 
   // That can also happen too far from the failure to show in the span.
   if first_overrun(in_order) is some((first, second)) { return :conflicting(first, second) }
@@ -119,7 +177,7 @@ fn most_gained(a: Date, b: Date) -> MeterTenths {
   MeterTenths(24) * (time.days_between(a, b).abs() + 1)
 }
 
-fn first_conflict(in_order: [Reading]) -> (Reading, Reading)? {
+fn first_conflict(in_order: [MachineReading]) -> (Reading, Reading)? {
   claim if is_in_order(in_order) and result is some((first, second)) {
     is_conflict_in(in_order, first, second)
   }
@@ -130,14 +188,16 @@ fn first_conflict(in_order: [Reading]) -> (Reading, Reading)? {
     first = in_order[i - 1]
     second = in_order[i]
     gained = second.hours - first.hours
-    if gained < 0 or gained > most_gained(first.date, second.date) { return (first, second) }
+    if gained < 0 or gained > most_gained(first.date, second.date) {
+      return (first.as_entered(), second.as_entered())
+    }
   }
 
   none
 }
 
 // Finds a reading that's too far above any earlier one, and not just the one before it.
-fn first_overrun(in_order: [Reading]) -> (Reading, Reading)? {
+fn first_overrun(in_order: [MachineReading]) -> (Reading, Reading)? {
   claim if is_in_order(in_order) and never_falls(in_order) {
     if result is some((first, second)) {
       is_conflict_in(in_order, first, second)
@@ -157,7 +217,10 @@ fn first_overrun(in_order: [Reading]) -> (Reading, Reading)? {
     invariant if is_in_order(in_order) and never_falls(in_order) { all_agree(in_order[..at]) }
 
     gained = reading.hours - strictest.hours
-    if gained > most_gained(strictest.date, reading.date) { return (strictest, reading) }
+    if gained > most_gained(strictest.date, reading.date) {
+      return (strictest.as_entered(), reading.as_entered())
+    }
+
     if gained < MeterTenths(24) * time.days_between(strictest.date, reading.date) {
       strictest = reading
     }
@@ -166,7 +229,7 @@ fn first_overrun(in_order: [Reading]) -> (Reading, Reading)? {
   none
 }
 
-fn span_read_on(readings: [Reading], date: Date) -> Span? {
+fn span_read_on(readings: [MachineReading], date: Date) -> Span? {
   that_day = readings.filter(reading => reading.date == date)
   lowest = try that_day.min_by(reading => reading.hours)
   highest = try that_day.max_by(reading => reading.hours)
@@ -175,7 +238,7 @@ fn span_read_on(readings: [Reading], date: Date) -> Span? {
 
 // What one reading says about the hours at the failure. Those from the day itself speak together,
 // since any of them could be the one that was taken at the failure.
-fn allowed_by(reading: Reading, failed_on: Date, that_day: Span?) -> Span {
+fn allowed_by(reading: MachineReading, failed_on: Date, that_day: Span?) -> Span {
   if reading.date == failed_on and that_day is some(span) { return span }
 
   gain = most_gained(reading.date, failed_on)
@@ -188,7 +251,7 @@ fn allowed_by(reading: Reading, failed_on: Date, that_day: Span?) -> Span {
 
 // Follows the line through the readings on each side of the date. If they're all on one side, it
 // follows the line through the first and the last, which evens out the seasons.
-fn at_steady_use(in_order: [Reading], date: Date) -> MeterTenths {
+fn at_steady_use(in_order: [MachineReading], date: Date) -> MeterTenths {
   require not in_order.is_empty()
 
   later = in_order.count(reading => reading.date <= date)

@@ -2,8 +2,12 @@ import ./samples { date }
 
 fn on(day: Str, hours: Hours) -> Reading { Reading { date: date(day), hours } }
 
-fn on_june_11(readings: [Reading]) -> HoursAtFailure {
-  hours_at_failure(readings, date("2025-06-11"))
+fn change(day: Str, old_hours: Hours, new_hours: Hours = 0) -> MeterChange {
+  MeterChange { date: date(day), old_hours, new_hours }
+}
+
+fn on_june_11(readings: [Reading], changes: [MeterChange] = []) -> HoursAtFailure {
+  hours_at_failure(machine_readings(readings, changes), date("2025-06-11"))
 }
 
 fn between(at_least: Hours, at_most: Hours) -> Span { Span { at_least, at_most } }
@@ -67,13 +71,35 @@ test "a reading in between doesn't hide a meter that outran the clock, at any da
 
 test "the ends of the calendar don't overflow" {
   readings = [on("0000-01-01", 0), on("0000-01-02", 48)]
-  expect hours_at_failure(readings, date("9999-12-31")) is :known(_, _)
+  expect hours_at_failure(machine_readings(readings, []), date("9999-12-31")) is :known(_, _)
 }
 
 test "the limit itself is within the limit" {
   expect between(2900, 3000).standing(3000) == :within
   expect between(3000, 3000.1).standing(3000) == :unclear
   expect between(3000.1, 3200).standing(3000) == :over
+}
+
+test "a change on the day of the failure gives the hours at the failure" {
+  changes = [change("2025-06-11", 400, 9000), change("2024-01-01", 1000)]
+  expect on_june_11([on("2025-07-01", 9010)], changes) == :known(between(1400, 1400), 1400)
+}
+
+test "a conflict with a change names the old meter's last reading" {
+  changes = [change("2024-01-01", 1000), change("2025-01-10", 700)]
+  expect on_june_11([on("2024-12-01", 710)], changes)
+    == :conflicting(on("2024-12-01", 710), on("2025-01-10", 700))
+}
+
+test "a new meter that goes back is a conflict, even to below the machine's first hour" {
+  shown: Hours = each(4999.9, 0)
+  expect on_june_11([on("2025-02-01", shown)], [change("2025-01-10", 100, 5000)])
+    == :conflicting(on("2025-01-10", 100), on("2025-02-01", shown))
+}
+
+test "the machine's hours may be more than one meter can show" {
+  expect on_june_11([on("2025-06-11", 5)], [change("2025-06-10", 100_000_000)])
+    == :known(Span { at_least: 100_000_005, at_most: 100_000_005 }, 100_000_005)
 }
 
 type HoursInDay = Int where 0 <= it <= 24
@@ -101,11 +127,45 @@ test "a working meter never conflicts, and the span has the true hours" (
   }
 
   failed_on = start.plus_days(before.size) else panic("that's in the calendar")
-  found = hours_at_failure(readings.reversed(), failed_on)
+  found = hours_at_failure(machine_readings(readings.reversed(), []), failed_on)
   if found is :known(span, estimate) {
     expect span.at_least <= true_hours <= span.at_most
     expect span.at_least <= estimate <= span.at_most
   } else {
     expect found == :no_readings and readings.is_empty()
   }
+}
+
+// If the day has a new meter's first reading, the meter is replaced when it would have been read.
+data ShopDay { work: Workday, new_meter: u16? }
+
+test "replacing a working meter tells just what reading it would have" (
+  days: List<ShopDay>,
+  failure_day: u8,
+) {
+  start = date("2025-01-01")
+  var readings = List<Reading>(), changes = List<MeterChange>(), on_one_meter = List<Reading>()
+  var run = MeterTenths(0), shown = MeterTenths(0)
+  for index, day in days {
+    today = start.plus_days(index) else panic("that's in the calendar")
+    run += MeterTenths(day.work.morning)
+    shown += MeterTenths(day.work.morning)
+    if day.new_meter is some(first) {
+      changes.push(MeterChange { date: today, old_hours: shown, new_hours: MeterTenths(first) })
+      shown = MeterTenths(first)
+    } else if day.work.is_read {
+      readings.push(Reading { date: today, hours: shown })
+    } else {
+      continue
+    }
+
+    on_one_meter.push(Reading { date: today, hours: run })
+    run += MeterTenths(day.work.afternoon)
+    shown += MeterTenths(day.work.afternoon)
+  }
+
+  failed_on =
+    start.plus_days(Int(failure_day) % (days.size + 1)) else panic("that's in the calendar")
+  expect hours_at_failure(machine_readings(readings, changes.reversed()), failed_on)
+    == hours_at_failure(machine_readings(on_one_meter, []), failed_on)
 }

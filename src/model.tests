@@ -354,9 +354,23 @@ test "once what's owed is entered as goodwill, nothing more is owed" (drafts: Dr
     == first.map(each => Reimbursement { ..each, goodwill: each.goodwill + each.owed, owed: 0 })
 }
 
+fn is_refused_or_written(program: Program, filed: Claim) -> Bool {
+  assessment = assess(program, filed) catch _ { return true }
+  statement(program, assessment).ends_with("\n")
+}
+
 test "any program and claim are refused or written out" (program: Program, filed: Claim) {
-  assessment = assess(program, filed) catch _ { return }
-  expect statement(program, assessment).ends_with("\n")
+  expect is_refused_or_written(program, filed)
+
+  // Nearly every drawn claim has a mistake, so its entries about hours are also tried by
+  // themselves.
+  about_hours = Claim {
+    ..complete_claim(),
+    readings: filed.readings,
+    meter_changes: filed.meter_changes,
+  }
+
+  expect is_refused_or_written(gearbox_program(), about_hours)
 }
 
 test "the largest amounts are paid exactly" {

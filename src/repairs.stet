@@ -4,8 +4,8 @@ import ./evidence { Evidence }
 import ./filing { Claim }
 import ./invoice { Invoice }
 import ./meter {
-  HoursAtFailure, MeterTenths, Standing, all_agree, could_have_shown, hours_at_failure,
-  is_conflict_in,
+  HoursAtFailure, MachineReading, MeterTenths, Standing, all_agree, could_have_shown,
+  hours_at_failure, is_conflict_in, machine_readings,
 }
 import ./program { Catalog, Program }
 import ./rules
@@ -27,10 +27,10 @@ pub type Outcome =
 pub type Ground = serial_not_covered | too_old(last_day: Date) | over_hour_limit | no_covered_work
 
 // Whether the claim has readings, and they allow these hours at the failure.
-spec fn may_have_run(filed: Claim, hours: MeterTenths) -> Bool {
+spec fn may_have_run(filed: Claim, readings: [MachineReading], hours: MeterTenths) -> Bool {
   filed.failed_on is some(failed_on)
-    and not filed.readings.is_empty()
-    and could_have_shown(filed.readings, failed_on, hours)
+    and not readings.is_empty()
+    and could_have_shown(readings, failed_on, hours)
 }
 
 spec fn is_too_old(program: Program, filed: Claim) -> Bool {
@@ -49,7 +49,7 @@ spec fn has_all_facts(program: Program, filed: Claim) -> Bool {
   filed.serial is not none
     and filed.failed_on is not none
     and (filed.delivered_on is not none or program.month_limit is none)
-    and not filed.readings.is_empty()
+    and filed.readings.size + filed.meter_changes.size > 0
     and not filed.invoices.is_empty()
     and every earlier in filed.goodwill { is_payer(earlier.payer, filed) }
 }
@@ -234,23 +234,25 @@ pub fn assess(program: Program, filed: Claim) -> Assessment {
       == (result.outcome is :declined(grounds) and grounds.any(ground => ground is :too_old(_)))
   }
 
+  spec readings = machine_readings(filed.readings, filed.meter_changes)
+
   // Whatever the outcome, the span is just the hours that the readings allow, with the estimate
   // among them.
   claim if succeeds {
     (result.hours is none) == (filed.failed_on is none)
       and (result.hours is some(:no_readings))
-        == (filed.failed_on is not none and filed.readings.is_empty())
+        == (filed.failed_on is not none and readings.is_empty())
   }
 
   claim if succeeds and result.hours is some(:known(span, estimate)) {
     span.at_least <= estimate <= span.at_most and every hours: MeterTenths {
-      (span.at_least <= hours <= span.at_most) == may_have_run(filed, hours)
+      (span.at_least <= hours <= span.at_most) == may_have_run(filed, readings, hours)
     }
   }
 
   // A claim is paid, or declined for its hours, only if the readings leave no doubt.
   claim if succeeds and result.outcome is :approved(_) {
-    result.hours is some(:known(_, estimate)) and may_have_run(filed, estimate)
+    result.hours is some(:known(_, estimate)) and may_have_run(filed, readings, estimate)
   }
 
   claim if succeeds {
@@ -259,7 +261,7 @@ pub fn assess(program: Program, filed: Claim) -> Assessment {
   }
 
   claim every hours: MeterTenths {
-    if succeeds and may_have_run(filed, hours) {
+    if succeeds and may_have_run(filed, readings, hours) {
       match result.outcome {
         :approved(_) | :needs_evidence(_) => hours <= program.hour_limit
         :declined(grounds) => hours > program.hour_limit or not grounds.has(:over_hour_limit)
@@ -271,13 +273,13 @@ pub fn assess(program: Program, filed: Claim) -> Assessment {
   // The readings conflict just when no meter could have shown two of them. Then nothing is paid or
   // declined by them.
   claim if succeeds and filed.failed_on is not none {
-    (result.hours is some(:conflicting(_, _))) == not all_agree(filed.readings)
-      and (all_agree(filed.readings) or result.outcome is :referred(_) | :declined(_))
+    (result.hours is some(:conflicting(_, _))) == not all_agree(readings)
+      and (all_agree(readings) or result.outcome is :referred(_) | :declined(_))
   }
 
   // The two readings that the reviewer is pointed to were entered, and do conflict.
   claim if succeeds and result.hours is some(:conflicting(first, second)) {
-    is_conflict_in(filed.readings, first, second)
+    is_conflict_in(readings, first, second)
   }
 
   // It's referred only if the readings conflict, or allow hours on both sides of the limit.
@@ -285,8 +287,8 @@ pub fn assess(program: Program, filed: Claim) -> Assessment {
     result.hours is some(:conflicting(_, _))
       or (result.hours is some(:known(span, _))
         and span.at_least <= program.hour_limit < span.at_most
-        and may_have_run(filed, span.at_least)
-        and may_have_run(filed, span.at_most))
+        and may_have_run(filed, readings, span.at_least)
+        and may_have_run(filed, readings, span.at_most))
   }
 
   // Nothing is paid while evidence is missing, and nobody is asked for more when none is.
@@ -309,7 +311,8 @@ pub fn assess(program: Program, filed: Claim) -> Assessment {
   catalog = Catalog(program.parts)
   if filed.mistake() is some(mistake) { fail mistake }
 
-  hours = filed.failed_on.map(failed_on => hours_at_failure(filed.readings, failed_on))
+  entered = machine_readings(filed.readings, filed.meter_changes)
+  hours = filed.failed_on.map(failed_on => hours_at_failure(entered, failed_on))
   Assessment { hours, outcome: decide(program, catalog, filed, hours_standing(hours, program)) }
 }
 
@@ -411,7 +414,7 @@ fn missing_facts(program: Program, filed: Claim) -> List<Evidence> {
   if filed.serial is none { needed.push(:serial_number) }
   if filed.failed_on is none { needed.push(:failure_date) }
   if filed.delivered_on is none and program.month_limit is not none { needed.push(:delivery_date) }
-  if filed.readings.is_empty() { needed.push(:meter_reading) }
+  if filed.readings.is_empty() and filed.meter_changes.is_empty() { needed.push(:meter_reading) }
   if filed.invoices.is_empty() { needed.push(:repair_invoice) }
 
   // This is often a payer under another name, who'd be paid twice if the goodwill were ignored.

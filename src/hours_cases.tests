@@ -1,0 +1,93 @@
+// The owner's worked cases about hours. Each is the example claim under the example program, with
+// some changes. It failed on 2025-09-18, and the limit is 3,000 hours.
+import json
+import ./filing { Claim, Mistake }
+import ./meter { Hours, MeterChange, Reading }
+import ./program { Program }
+import ./repairs { Assessment, assess }
+import ./samples { date }
+import ./settlement { Settlement }
+import ./statement { statement }
+
+const program_json: Str = embed "../examples/program.json"
+const claim_json: Str = embed "../examples/claim.json"
+
+fn example() -> Claim { json.decode_strict<Claim>(claim_json) }
+
+fn on(day: Str, hours: Hours) -> Reading { Reading { date: date(day), hours } }
+
+fn change(day: Str, old_hours: Hours, new_hours: Hours = 0) -> MeterChange {
+  MeterChange { date: date(day), old_hours, new_hours }
+}
+
+fn read_as(take readings: List<Reading>, take meter_changes: List<MeterChange> = []) -> Claim {
+  Claim { ..example(), readings, meter_changes }
+}
+
+fn assessed(filed: Claim) -> Assessment { assess(json.decode_strict<Program>(program_json), filed) }
+
+fn shown(filed: Claim) -> Text {
+  statement(json.decode_strict<Program>(program_json), assessed(filed))
+}
+
+fn range(filed: Claim) -> Text {
+  some(:known(span, _)) = assessed(filed).hours else return "unknown"
+  "{span.at_least} to {span.at_most}"
+}
+
+fn has_usual_amounts(settlement: Settlement) -> Bool {
+  settlement.reimbursements.map(each => "{each.payer} {each.owed}")
+    == ["Ann Okafor 4800.00", "Prairie Mutual 2100.00"]
+}
+
+fn is_paid(filed: Claim) -> Bool {
+  assessed(filed).outcome is :approved(settlement) and has_usual_amounts(settlement)
+}
+
+fn is_referred(filed: Claim) -> Bool { assessed(filed).outcome is :referred(_) }
+
+fn is_over_limit(filed: Claim) -> Bool { assessed(filed).outcome == :declined([:over_hour_limit]) }
+
+fn with_new_meter(old_hours: Hours, new_hours: Hours = 0) -> Claim {
+  readings: List<Reading> = [on("2024-04-01", 900), on("2025-08-01", 300), on("2025-10-02", 520)]
+  read_as(readings, [change("2025-01-10", old_hours, new_hours)])
+}
+
+test "the old meter's hours count toward the limit" {
+  expect is_paid(with_new_meter(1500))
+  expect shown(with_new_meter(1500)).contains("about 1970.3 (from 1800.0 to 2020.0)\n")
+  expect is_over_limit(with_new_meter(2800)) and range(with_new_meter(2800)) == "3100.0 to 3320.0"
+}
+
+test "the hours that a new meter came with don't count" {
+  filed = with_new_meter(2800, 200)
+  expect is_referred(filed) and range(filed) == "2900.0 to 3120.0"
+}
+
+test "two changes add up, in whatever order they're entered" {
+  filed = read_as(
+    [on("2025-08-01", 300), on("2025-10-02", 520)],
+    [change("2025-01-10", 700, 50), change("2024-06-01", 1000)],
+  )
+
+  expect is_paid(filed) and range(filed) == "1950.0 to 2170.0"
+}
+
+test "a change counts as a reading, and no other may have its date" {
+  var filed = read_as([on("2025-08-01", 2310)], [change("2025-10-02", 2620)])
+  expect is_paid(filed) and range(filed) == "2310.0 to 2620.0"
+  expect is_paid(Claim { ..filed, readings: [] })
+
+  filed.readings.push(on("2025-10-02", each(0, 2620)))
+  expect assessed(filed) fails Mistake.read_on_change_date(date("2025-10-02"))
+}
+
+fn with_falling_meter(old_hours: Hours) -> Claim {
+  read_as([on("2025-08-01", 300), on("2025-10-02", 250)], [change("2025-01-10", old_hours)])
+}
+
+test "a conflict names its readings as they were entered" {
+  expect is_referred(with_falling_meter(1500))
+  expect shown(with_falling_meter(1500))
+    .contains("as no meter could show 300.0 on 2025-08-01 and 250.0 on 2025-10-02\n")
+}

@@ -91,3 +91,38 @@ test "a conflict names its readings as they were entered" {
   expect shown(with_falling_meter(1500))
     .contains("as no meter could show 300.0 on 2025-08-01 and 250.0 on 2025-10-02\n")
 }
+
+const later_reading = "\nA reading from 2025-09-18 or later may settle it.\n"
+
+fn is_at_stake(filed: Claim) -> Bool {
+  assessed(filed).outcome is :referred(referral)
+    and referral.if_within is :at_stake(settlement)
+    and has_usual_amounts(settlement)
+}
+
+fn without_anns_proof(take filed: Claim) -> Claim {
+  filed.invoices[0].payments[0].proof = none
+  filed
+}
+
+test "a referral suggests a later reading, and shows the amounts unless evidence is missing" {
+  filed = read_as([on("2025-04-01", 900)])
+  expect is_at_stake(filed) and range(filed) == "900.0 to 5004.0"
+  expect shown(filed).contains(later_reading)
+  expect shown(without_anns_proof(filed))
+    .ends_with(later_reading + "\nAlso needed:\n- proof that Ann Okafor paid toward invoice 7731\n")
+}
+
+fn near_limit() -> Claim { read_as([on("2025-08-01", 2800), on("2025-10-02", 3010)]) }
+
+test "with a reading on each side, a referral suggests no other" {
+  expect is_at_stake(near_limit()) and not shown(near_limit()).contains("A reading from")
+}
+
+fn with_typo() -> Claim {
+  read_as(example().readings + [on("2024-04-01", 9000), on("2024-04-01", 9000)])
+}
+
+test "a referral for a conflict shows the amounts too" {
+  expect is_at_stake(with_typo()) and assessed(with_typo()).hours is some(:conflicting(_, _))
+}

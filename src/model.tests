@@ -6,7 +6,7 @@ import ./invoice { Invoice }
 import ./meter { Reading }
 import ./money { Money }
 import ./program { Program }
-import ./repairs { assess }
+import ./repairs { IfWithin, Referral, assess }
 import ./samples { complete_claim, date, gearbox_program, invoice_for, job, payment }
 import ./settlement { Goodwill, Reimbursement }
 import ./statement { statement }
@@ -258,7 +258,14 @@ test "the evidence that's asked for is the model's, whether or not the claim is 
   expect (outcome is :approved(_)) == expected.is_empty()
 
   unclear = Claim { ..filed, readings: [Reading { date: date("2025-06-10"), hours: 2990 }] }
-  expect assess(gearbox_program(), unclear).outcome == :referred(needed)
+  if_within: IfWithin = if outcome is :approved(settlement) {
+    :at_stake(settlement)
+  } else {
+    :also_needed(needed)
+  }
+
+  expect assess(gearbox_program(), unclear).outcome
+    == :referred(Referral { if_within, reading_from: filed.failed_on })
 }
 
 test "each payer's share is the model's to the cent" (drafts: Drafts, cap: u16?) {

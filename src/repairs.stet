@@ -21,8 +21,17 @@ pub data Assessment { hours: HoursAtFailure?, outcome: Outcome }
 pub type Outcome =
   | approved(Settlement)
   | needs_evidence(List<Evidence>)
-  | referred(also_needed: List<Evidence>)  // The machine may or may not have been within its hours.
+  | referred(Referral)  // The machine may or may not have been within its hours.
   | declined(List<Ground>)
+
+pub data Referral {
+  if_within: IfWithin,
+  reading_from: Date?,  // A reading from this date or later may settle it.
+}
+
+// What a claim comes to if the machine was within the hour limit. Nothing is owed until that's
+// known.
+pub type IfWithin = at_stake(Settlement) | also_needed(List<Evidence>)
 
 pub type Ground = serial_not_covered | too_old(last_day: Date) | over_hour_limit | no_covered_work
 
@@ -76,7 +85,10 @@ spec fn asks_just_if_missing(
   match outcome {
     :approved(_) => not is_missing
     :needs_evidence(needed) => is_missing and not needed.is_empty()
-    :referred(needed) => is_missing == not needed.is_empty()
+    :referred(referral) => match referral.if_within {
+      :at_stake(_) => not is_missing
+      :also_needed(needed) => is_missing and not needed.is_empty()
+    }
     :declined(_) => true
   }
 }
@@ -291,7 +303,17 @@ pub fn assess(program: Program, filed: Claim) -> Assessment {
         and may_have_run(filed, readings, span.at_most))
   }
 
-  // Nothing is paid while evidence is missing, and nobody is asked for more when none is.
+  // A referral suggests a later reading just when the readings agree and are all before the
+  // failure.
+  claim if succeeds and result.outcome is :referred(referral) {
+    is_wanted = all_agree(readings)
+      and filed.failed_on is some(failed_on)
+      and every reading in readings { reading.date < failed_on }
+    referral.reading_from == if is_wanted { filed.failed_on } else { none }
+  }
+
+  // Nothing is paid or at stake while evidence is missing, and nobody is asked for more when none
+  // is.
   claim if succeeds {
     asks_just_if_missing(result.outcome, program, filed, Catalog(program.parts))
   }
@@ -313,7 +335,23 @@ pub fn assess(program: Program, filed: Claim) -> Assessment {
 
   entered = machine_readings(filed.readings, filed.meter_changes)
   hours = filed.failed_on.map(failed_on => hours_at_failure(entered, failed_on))
-  Assessment { hours, outcome: decide(program, catalog, filed, hours_standing(hours, program)) }
+  standing = hours_standing(hours, program)
+  reading_from = reading_wanted_from(filed.failed_on, entered, hours)
+  Assessment { hours, outcome: decide(program, catalog, filed, standing, reading_from) }
+}
+
+// Without a reading from the failure or after it, only 24 hours a day bounds the hours from above.
+fn reading_wanted_from(
+  failed_on: Date?,
+  readings: [MachineReading],
+  hours: HoursAtFailure?,
+) -> Date? {
+  date = try failed_on
+  if hours is some(:known(_, _)) and readings.all(reading => reading.date < date) {
+    date
+  } else {
+    none
+  }
 }
 
 // Returns none if there's nothing to judge by yet.
@@ -325,7 +363,13 @@ fn hours_standing(hours: HoursAtFailure?, program: Program) -> Standing? {
   }
 }
 
-fn decide(program: Program, catalog: Catalog, filed: Claim, standing: Standing?) -> Outcome {
+fn decide(
+  program: Program,
+  catalog: Catalog,
+  filed: Claim,
+  standing: Standing?,
+  reading_from: Date?,
+) -> Outcome {
   claim asks_just_if_missing(result, program, filed, catalog)
   claim if result is :approved(settlement) { has_each_payer_once(settlement.reimbursements) }
   claim if result is :approved(_) {
@@ -343,11 +387,22 @@ fn decide(program: Program, catalog: Catalog, filed: Claim, standing: Standing?)
   (bills, for_invoices) = bill_each(filed.invoices, catalog)
   needed = missing_facts(program, filed) + for_invoices
   prove needed.is_empty() == is_complete(program, filed, catalog)
-  if standing == :unclear { return :referred(needed) }
-  if not needed.is_empty() { return :needs_evidence(needed) }
+  if_within: IfWithin = if needed.is_empty() {
+    proof totals_agree(bills, filed.invoices, catalog)
+    :at_stake(settle(bills, filed.goodwill, program.cap))
+  } else {
+    :also_needed(needed)
+  }
 
-  proof totals_agree(bills, filed.invoices, catalog)
-  :approved(settle(bills, filed.goodwill, program.cap))
+  if standing == :unclear { return :referred(Referral { if_within, reading_from }) }
+  if_within.outcome()
+}
+
+fn IfWithin.outcome(take self) -> Outcome {
+  match take self {
+    :at_stake(settlement) => :approved(settlement)
+    :also_needed(needed) => :needs_evidence(needed)
+  }
 }
 
 // Returns the bills of the invoices that could be separated, and the evidence that any still needs.

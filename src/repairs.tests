@@ -1,6 +1,6 @@
 import ./filing { Mistake }
 import ./invoice { Job, Payment }
-import ./meter { Hours, Reading }
+import ./meter { Hours, MeterChange, Reading }
 import ./program { Months, PartOnTwoLists, PartsLists }
 import ./samples { complete_claim, date, gearbox_program, invoice_for, job, payment }
 import ./settlement { Goodwill }
@@ -12,6 +12,12 @@ fn outcome(filed: Claim, program: Program = gearbox_program()) -> Outcome {
 fn owed(filed: Claim, program: Program = gearbox_program()) -> Text {
   :approved(settlement) = outcome(filed, program) else return "not approved"
   settlement.reimbursements.map(each => "{each.payer} {each.owed}").join(", ")
+}
+
+// Returns none unless the claim is referred.
+fn also_needed(filed: Claim) -> List<Evidence>? {
+  :referred(referral) = outcome(filed) else return none
+  if referral.if_within is :also_needed(needed) { needed } else { List<Evidence>() }
 }
 
 fn with_invoices(take invoices: List<Invoice>) -> Claim { Claim { ..complete_claim(), invoices } }
@@ -48,20 +54,39 @@ test "a seller gets the repair, and the buyer the damage that showed up later" {
 test "the hour limit is judged by what the readings allow, and not by the estimate" {
   expect owed(read_in_june(2900, 3000)) == "Ann 4000.00"
   expect owed(read_in_june(2952, 3100)) == "Ann 4000.00"  // Two days can't add more than 48 hours.
-  expect outcome(read_in_june(2952.1, 3100)) == :referred([])
-  expect outcome(read_in_june(3000, 3400)) == :referred([])
+  expect also_needed(read_in_june(2952.1, 3100)) == []
+  expect also_needed(read_in_june(3000, 3400)) == []
   expect outcome(read_in_june(3000.1, 3100)) == :declined([:over_hour_limit])
 }
 
 test "conflicting readings are referred, on whichever side of the limit they are" {
-  expect outcome(read_in_june(1200, 30)) == :referred([])
-  expect outcome(read_in_june(9000, 4000)) == :referred([])
+  expect also_needed(read_in_june(1200, 30)) == []
+  expect also_needed(read_in_june(9000, 4000)) == []
 }
 
 test "a referral lists the other evidence too, and gives way to a sure refusal" {
   unclear = read_in_june(2990, 3010)
-  expect outcome(Claim { ..unclear, serial: none }) == :referred([:serial_number])
+  expect also_needed(Claim { ..unclear, serial: none }) == [:serial_number]
   expect outcome(Claim { ..unclear, serial: "GX2000" }) == :declined([:serial_not_covered])
+}
+
+fn reading_from(take readings: List<Reading>, take meter_changes: List<MeterChange> = []) -> Date? {
+  :referred(referral) = outcome(Claim { ..complete_claim(), readings, meter_changes })
+    else panic("the readings leave the hours unclear")
+  referral.reading_from
+}
+
+test "a later reading is suggested only if the readings agree and are all before the failure" {
+  before = Reading { date: date("2025-06-10"), hours: 2990 }
+  expect reading_from([before]) == date("2025-06-11")
+  expect reading_from([before, Reading { date: date("2025-06-01"), hours: 2995 }]) is none
+  expect reading_from(read_in_june(2990, 3010).readings) is none
+
+  that_day = Reading { date: date("2025-06-11"), hours: 2995 }
+  expect reading_from([before, that_day, Reading { ..that_day, hours: 3005 }]) is none
+  expect reading_from([], [MeterChange { date: before.date, old_hours: 2990 }])
+    == date("2025-06-11")
+  expect reading_from([before], [MeterChange { date: date("2025-06-30"), old_hours: 3010 }]) is none
 }
 
 test "the month limit includes its last day, and needs the date of delivery" {

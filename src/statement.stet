@@ -5,7 +5,7 @@ import ./evidence { Evidence }
 import ./meter { HoursAtFailure, Reading }
 import ./money { Money }
 import ./program { Program }
-import ./repairs { Assessment, Ground }
+import ./repairs { Assessment, Ground, Referral }
 import ./settlement { Bill, Settlement }
 
 pub fn statement(program: Program, assessment: Assessment) -> Text {
@@ -14,13 +14,11 @@ pub fn statement(program: Program, assessment: Assessment) -> Text {
     + line("Hour limit: {program.hour_limit}")
 
   body = match assessment.outcome {
-    :approved(settlement) => "APPROVED\n\n" + settlement_text(settlement)
+    :approved(settlement) => "APPROVED\n\n" + settlement_text(settlement, "Owed")
     :needs_evidence(needed) => "EVIDENCE NEEDED\n" + evidence_text(needed)
     :declined(grounds) =>
       "DECLINED\n" + grounds.map(ground => line("- {ground_text(ground)}")).join("")
-    :referred(needed) => "REFERRED FOR REVIEW\n"
-      + "The readings don't show whether the machine was within the hour limit.\n"
-      + if needed.is_empty() { "" } else { "\nAlso needed:\n" + evidence_text(needed) }
+    :referred(referral) => "REFERRED FOR REVIEW\n" + referral_text(referral)
   }
 
   "{heading}\n{body}"
@@ -41,6 +39,19 @@ fn hours_text(hours: HoursAtFailure?) -> Text {
 
 fn reading_text(reading: Reading) -> Text { "{reading.hours} on {reading.date}" }
 
+fn referral_text(referral: Referral) -> Text {
+  var text = "The readings don't show whether the machine was within the hour limit.\n"
+  if referral.reading_from is some(date) {
+    text.add("A reading from {date} or later may settle it.\n")
+  }
+
+  text + match referral.if_within {
+    :at_stake(settlement) =>
+      "\nIf it was within the limit:\n\n" + settlement_text(settlement, "At stake")
+    :also_needed(needed) => "\nAlso needed:\n" + evidence_text(needed)
+  }
+}
+
 fn ground_text(ground: Ground) -> Text {
   match ground {
     :serial_not_covered => "the serial number isn't in the program"
@@ -54,7 +65,7 @@ fn evidence_text(needed: [Evidence]) -> Text {
   needed.map(evidence => line("- {evidence}")).join("")
 }
 
-fn settlement_text(settlement: Settlement) -> Text {
+fn settlement_text(settlement: Settlement, last_heading: Str) -> Text {
   var rows = settlement.bills.flat_map(bill => bill_rows(bill))
   rows.push(row("Eligible in all", settlement.eligible))
   if settlement.over_cap > 0 {
@@ -65,7 +76,7 @@ fn settlement_text(settlement: Settlement) -> Text {
     rows.push(row("Goodwill credited by the dealer", -settlement.goodwill_credit))
   }
 
-  var payers: List<List<Text>> = [["Payer", "Paid", "Share", "Goodwill", "Owed"]]
+  var payers: List<List<Text>> = [["Payer", "Paid", "Share", "Goodwill", last_heading]]
   for each in settlement.reimbursements {
     amounts = [each.paid, each.share, each.goodwill, each.owed]
     payers.push([each.payer] + amounts.map(amount => money_text(amount)))

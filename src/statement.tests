@@ -52,6 +52,36 @@ test "a referral names the readings that conflict, and what else is needed" {
     """
 }
 
+test "a referral with nothing missing ends with all the working, and what's at stake" {
+  filed = Claim {
+    ..complete_claim(),
+    readings: [Reading { date: date("2025-06-10"), hours: 2990 }],
+  }
+
+  expect shown(filed, Program { ..gearbox_program(), cap: 3000 }) == """
+    Hours at failure: about 2990.0 (from 2990.0 to 3038.0)
+    Hour limit: 3000.0
+
+    REFERRED FOR REVIEW
+    The readings don't show whether the machine was within the hour limit.
+    A reading from 2025-06-11 or later may settle it.
+
+    If it was within the limit:
+
+    Invoice 71
+      GEARBOX: part GEARBOX                 3,400.00  covered
+      GEARBOX: labor                          600.00  covered
+      FILTER: part FILTER                   1,000.00  routine service
+      Eligible, with its tax and discount   4,000.00
+
+    Eligible in all                         4,000.00
+    Over the program's cap                 -1,000.00
+
+    Payer      Paid     Share  Goodwill  At stake
+    Ann    5,000.00  3,000.00      0.00  3,000.00
+    """
+}
+
 test "a refusal gives its grounds" {
   readings = [Reading { date: date("2025-06-10"), hours: 3500 }]
   hopeless = Claim {

@@ -5,6 +5,7 @@ import ./invoice { Invoice, InvoiceMistake }
 import ./meter { MeterChange, Reading }
 import ./money { Amount }
 import ./program { Name }
+import ./review { Review, ReviewMistake }
 import ./settlement { Goodwill }
 import ./spelling { key_of }
 
@@ -18,6 +19,7 @@ pub data Claim is Json {
   meter_changes: List<MeterChange> = [],
   invoices: List<Invoice> = [],
   goodwill: List<Goodwill> = [],
+  review: Review? = none,
 }
 
 pub type Mistake =
@@ -25,6 +27,7 @@ pub type Mistake =
   | failed_before_delivery
   | two_changes_on(Date)
   | read_on_change_date(Date)
+  | in_review(ReviewMistake)
   | invoiced_before_failure(invoice: Text)
   | repeated_invoice(invoice: Text)
   | in_invoice(invoice: Text, mistake: InvoiceMistake)
@@ -37,6 +40,7 @@ pub Mistake is Shown {
       :failed_before_delivery => "the failure is dated before the delivery"
       :two_changes_on(date) => "two meter changes are dated {date}"
       :read_on_change_date(date) => "a reading and a meter change are both dated {date}"
+      :in_review(mistake) => "the review: {mistake}"
       :invoiced_before_failure(invoice) => "invoice {invoice} is dated before the failure"
       :repeated_invoice(invoice) => "invoice {invoice} was entered twice"
       :in_invoice(invoice, mistake) => "invoice {invoice}: {mistake}"
@@ -61,6 +65,10 @@ pub fn Claim.mistake(self) -> Mistake? {
 
   for reading in @readings {
     if changed_on.has(reading.date) { return :read_on_change_date(reading.date) }
+  }
+
+  if @review is some(review) and review.mistake(@readings, @meter_changes) is some(mistake) {
+    return :in_review(mistake)
   }
 
   // A dealer may go by two names, so an invoice is also known by its date and total.

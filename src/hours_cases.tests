@@ -5,6 +5,7 @@ import ./filing { Claim, Mistake }
 import ./meter { Hours, MeterChange, Reading }
 import ./program { Program }
 import ./repairs { Assessment, assess }
+import ./review { Review }
 import ./samples { date }
 import ./settlement { Settlement }
 import ./statement { statement }
@@ -125,4 +126,40 @@ fn with_typo() -> Claim {
 
 test "a referral for a conflict shows the amounts too" {
   expect is_at_stake(with_typo()) and assessed(with_typo()).hours is some(:conflicting(_, _))
+}
+
+fn setting_aside(take set_aside: List<Reading>, take filed: Claim) -> Claim {
+  Claim { ..filed, review: Review { reviewer: "Desk 4", reason: "fuel log", set_aside } }
+}
+
+test "setting a typo aside leaves out every copy of it" {
+  filed = setting_aside([on("2024-04-01", 9000)], with_typo())
+  expect is_paid(filed) and range(filed) == "2310.0 to 2620.0"
+  expect assessed(filed).review is some(:used(_))
+  expect shown(filed).contains("\nSet aside: 9000.0 on 2024-04-01\n")
+}
+
+test "a review can't set aside a reading that wasn't entered, or all that were" {
+  other = on("2024-04-01", 9001)
+  expect assessed(setting_aside([other], with_typo())) fails Mistake.in_review(:not_entered(other))
+  all = setting_aside(example().readings + [on("2024-04-01", 9000)], with_typo())
+  expect assessed(all) fails Mistake.in_review(:leaves_no_reading)
+}
+
+test "the readings that are left decide, so a claim may stay referred" {
+  paid = setting_aside([on("2025-10-02", 250)], with_falling_meter(1500))
+  expect is_paid(paid) and range(paid) == "1800.0 to 2976.0"
+
+  unclear = setting_aside([on("2025-10-02", 250)], with_falling_meter(1600))
+  expect is_at_stake(unclear) and range(unclear) == "1900.0 to 3076.0"
+  expect shown(unclear).contains(later_reading)
+
+  expect is_over_limit(setting_aside([on("2025-10-02", 250)], with_falling_meter(2800)))
+}
+
+test "a review can't set aside the readings that decline a claim" {
+  readings: List<Reading> = [on("2025-08-01", 3005), on("2025-10-02", 3010)]
+  filed = setting_aside([readings[0]], read_as(readings))
+  expect is_over_limit(filed) and range(filed) == "3005.0 to 3010.0"
+  expect assessed(filed).review is some(:not_used(_))
 }

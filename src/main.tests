@@ -108,6 +108,30 @@ test "a meter change on the date of a reading or another change exits with 1" wi
   })
 }
 
+test "a mistake in a review exits with 1, even if the review wouldn't be used" with scenarios {
+  with_tool(() => {
+    first = `{ "date": "2025-08-01", "hours": 2310 }`
+    second = `{ "date": "2025-10-02", "hours": 2620 }`
+    signed = `"reviewer": "Desk 4", "reason": "fuel log"`
+    for (fields, message) in [
+      (`"reviewer": " ", "reason": "fuel log"`, `"review.reviewer": can't be blank`),
+      (`"reviewer": "Desk 4", "reason": ""`, `"review.reason": can't be blank`),
+      (signed, "the review: it sets nothing aside"),
+      (
+        signed + `, "set_aside": [{ "date": "2024-04-01", "hours": 9001 }]`,
+        "the review: it sets aside 9001.0 on 2024-04-01, which isn't one of the readings",
+      ),
+      (
+        signed + `, "set_aside": [` + first + "," + second + "]",
+        "the review: it leaves no reading or meter change",
+      ),
+    ] {
+      expect changed(`"invoices"`, `"review": {` + fields + `}, "invoices"`)
+        == refusal("in the claim: {message}")
+    }
+  })
+}
+
 test "a range that needs digits, or has too few, exits with 1" with scenarios {
   with_tool(() => {
     for (prefix, message) in [

@@ -9,6 +9,10 @@ pub type Hours = MeterTenths where 0 <= it <= 100_000_000
 
 pub data Reading is Json { date: Date, hours: Hours }
 
+pub Reading is Shown {
+  fn text(self) -> Text { "{@hours} on {@date}" }
+}
+
 // The old meter's last reading, and the new meter's first.
 pub data MeterChange is Json { date: Date, old_hours: Hours, new_hours: Hours = 0 }
 

@@ -8,6 +8,7 @@ import ./meter {
   hours_at_failure, is_conflict_in, machine_readings,
 }
 import ./program { Catalog, Program }
+import ./review { Review }
 import ./rules
 import ./settlement {
   Bill, Settlement, are_bills_for, borne_by, due, goodwill_of, has_each_payer_once, is_fair_share,
@@ -15,8 +16,14 @@ import ./settlement {
 }
 import ./work { first_repaired_on, may_have_covered_work, separate }
 
-// The hours are none until the date of the failure is known.
-pub data Assessment { hours: HoursAtFailure?, outcome: Outcome }
+pub data Assessment {
+  hours: HoursAtFailure?,  // By the readings that count. It's none until the failure has a date.
+  review: ReviewUse? = none,
+  outcome: Outcome,
+}
+
+// A review is used only if the claim would be referred without it.
+pub type ReviewUse = used(Review) | not_used(Review)
 
 pub type Outcome =
   | approved(Settlement)
@@ -246,7 +253,11 @@ pub fn assess(program: Program, filed: Claim) -> Assessment {
       == (result.outcome is :declined(grounds) and grounds.any(ground => ground is :too_old(_)))
   }
 
-  spec readings = machine_readings(filed.readings, filed.meter_changes)
+  // The claims on hours go by the readings that count, which are those kept if a review was used.
+  spec readings = machine_readings(
+    if result.review is some(:used(review)) { review.kept(filed.readings) } else { filed.readings },
+    filed.meter_changes,
+  )
 
   // Whatever the outcome, the span is just the hours that the readings allow, with the estimate
   // among them.
@@ -337,7 +348,35 @@ pub fn assess(program: Program, filed: Claim) -> Assessment {
   hours = filed.failed_on.map(failed_on => hours_at_failure(entered, failed_on))
   standing = hours_standing(hours, program)
   reading_from = reading_wanted_from(filed.failed_on, entered, hours)
-  Assessment { hours, outcome: decide(program, catalog, filed, standing, reading_from) }
+  outcome = decide(program, catalog, filed, standing, reading_from)
+
+  review = filed.review else return Assessment { hours, outcome }
+  match take outcome {
+    :referred(referral) => reconsider(program, filed, review, referral.if_within)
+    other => Assessment { hours, review: :not_used(review), outcome: other }
+  }
+}
+
+// Judges the hours of a referred claim again. All else about it has been decided already.
+fn reconsider(
+  program: Program,
+  filed: Claim,
+  review: Review,
+  take if_within: IfWithin,
+) -> Assessment {
+  kept = machine_readings(review.kept(filed.readings), filed.meter_changes)
+  hours = filed.failed_on.map(failed_on => hours_at_failure(kept, failed_on))
+  standing = hours_standing(hours, program) else panic("it was referred, and a reading is left")
+  outcome: Outcome = match standing {
+    :within => if_within.outcome()
+    :over => :declined([:over_hour_limit])
+    :unclear => :referred(Referral {
+      if_within,
+      reading_from: reading_wanted_from(filed.failed_on, kept, hours),
+    })
+  }
+
+  Assessment { hours, review: :used(review), outcome }
 }
 
 // Without a reading from the failure or after it, only 24 hours a day bounds the hours from above.

@@ -2,16 +2,17 @@
 import printf
 import unicode
 import ./evidence { Evidence }
-import ./meter { HoursAtFailure, Reading }
+import ./meter { HoursAtFailure }
 import ./money { Money }
 import ./program { Program }
-import ./repairs { Assessment, Ground, Referral }
+import ./repairs { Assessment, Ground, Referral, ReviewUse }
 import ./settlement { Bill, Settlement }
 
 pub fn statement(program: Program, assessment: Assessment) -> Text {
   heading = line(program.name)
     + line("Hours at failure: {hours_text(assessment.hours)}")
     + line("Hour limit: {program.hour_limit}")
+    + review_text(assessment.review)
 
   body = match assessment.outcome {
     :approved(settlement) => "APPROVED\n\n" + settlement_text(settlement, "Owed")
@@ -30,14 +31,23 @@ fn line(text: Str) -> Text { printf.replace_control_chars(text) + "\n" }
 fn hours_text(hours: HoursAtFailure?) -> Text {
   match hours else return "unknown" {
     :no_readings => "unknown"
-    :conflicting(first, second) =>
-      "unknown, as no meter could show {reading_text(first)} and {reading_text(second)}"
+    :conflicting(first, second) => "unknown, as no meter could show {first} and {second}"
     :known(span, estimate) if span.at_least == span.at_most => "{estimate}"
     :known(span, estimate) => "about {estimate} (from {span.at_least} to {span.at_most})"
   }
 }
 
-fn reading_text(reading: Reading) -> Text { "{reading.hours} on {reading.date}" }
+fn review_text(review_use: ReviewUse?) -> Text {
+  match review_use else return "" {
+    :not_used(review) =>
+      line("Review by {review.reviewer} not used, as the claim wouldn't be referred.")
+    :used(review) => {
+      var text = line("Reviewed by {review.reviewer}: {review.reason}")
+      for reading in Set.of(review.set_aside) { text.add("Set aside: {reading}\n") }
+      text
+    }
+  }
+}
 
 fn referral_text(referral: Referral) -> Text {
   var text = "The readings don't show whether the machine was within the hour limit.\n"

@@ -1,5 +1,7 @@
 import ./filing { Claim }
 import ./invoice { Invoice }
+import ./meter { Reading }
+import ./review { Review }
 import ./repairs { assess }
 import ./samples { complete_claim, date, gearbox_program, invoice_for, job, payment }
 
@@ -101,6 +103,35 @@ test "a refusal gives its grounds" {
     - the machine was over the hour limit
     - the invoices have no covered repair
     """
+}
+
+fn with_review(take review: Review) -> Claim {
+  Claim { ..complete_claim(), readings: complete_claim().readings + review.set_aside, review }
+}
+
+test "a review is shown under the hour limit, with each reading that it sets aside once" {
+  (high, low) = (
+    Reading { date: date("2025-01-01"), hours: 9000 },
+    Reading { date: date("2025-07-01"), hours: 12 },
+  )
+
+  review = Review { reviewer: "Di", reason: "typos", set_aside: [low, high, low] }
+  expect shown(with_review(review)).starts_with("""
+    Hours at failure: 2000.0
+    Hour limit: 3000.0
+    Reviewed by Di: typos
+    Set aside: 12.0 on 2025-07-01
+    Set aside: 9000.0 on 2025-01-01
+
+    APPROVED
+    """)
+}
+
+test "a reviewer or a reason can't add a line, whether or not the review is used" {
+  set_aside: List<Reading> = [Reading { date: date("2025-07-01"), hours: 12 }]
+  filed = with_review(Review { reviewer: "Di\nDECLINED", reason: "a\nDECLINED", set_aside })
+  expect shown(filed).lines()[3] == "Set aside: 12.0 on 2025-07-01"
+  expect shown(Claim { ..filed, serial: "X" }).lines()[3..5] == ["", "DECLINED"]
 }
 
 test "a name can't add a line to the list of evidence" {

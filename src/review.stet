@@ -1,0 +1,44 @@
+// A reviewer's decision about the machine's hours, and the checks on how it was entered.
+import json { Json }
+import ./meter { MeterChange, Reading }
+import ./program { Name }
+
+pub data Review is Json {
+  reviewer: Name,
+  reason: Name,
+  set_aside: List<Reading> = [],  // The readings to ignore, as they were entered.
+}
+
+pub type ReviewMistake = decides_nothing | not_entered(Reading) | leaves_no_reading
+
+pub ReviewMistake is Shown {
+  fn text(self) -> Text {
+    match self {
+      :decides_nothing => "it sets nothing aside"
+      :not_entered(reading) => "it sets aside {reading}, which isn't one of the readings"
+      :leaves_no_reading => "it leaves no reading or meter change"
+    }
+  }
+}
+
+pub fn Review.mistake(self, readings: [Reading], changes: [MeterChange]) -> ReviewMistake? {
+  if @set_aside.is_empty() { return :decides_nothing }
+
+  entered = Set.of(readings)
+  for reading in @set_aside {
+    if not entered.has(reading) { return :not_entered(reading) }
+  }
+
+  if changes.is_empty() and @kept(readings).is_empty() { return :leaves_no_reading }
+  none
+}
+
+// Leaves out every copy of each reading that's set aside.
+pub fn Review.kept(self, readings: [Reading]) -> List<Reading> {
+  claim every reading: Reading {
+    result.has(reading) == (readings.has(reading) and not @set_aside.has(reading))
+  }
+
+  set_aside = Set.of(@set_aside)
+  readings.filter(reading => not set_aside.has(reading))
+}

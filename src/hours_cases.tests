@@ -163,3 +163,61 @@ test "a review can't set aside the readings that decline a claim" {
   expect is_over_limit(filed) and range(filed) == "3005.0 to 3010.0"
   expect assessed(filed).review is some(:not_used(_))
 }
+
+fn finding(hours: Hours, take filed: Claim, take set_aside: List<Reading> = []) -> Claim {
+  Claim { ..filed, review: Review { reviewer: "Desk 4", reason: "fuel log", set_aside, hours } }
+}
+
+fn is_ruled_out(filed: Claim) -> Bool {
+  is_at_stake(filed) and shown(filed).contains("\nThe readings don't allow the hours found.\n")
+}
+
+fn is_not_used(filed: Claim) -> Bool {
+  assessed(filed).review is some(:not_used(_))
+    and shown(filed).lines()[2..5]
+      == ["Hour limit: 3000.0", "Review by Desk 4 not used, as the claim wouldn't be referred.", ""]
+}
+
+test "hours found within the range decide, ends included" {
+  filed = finding(3000, near_limit())
+  expect is_paid(filed) and range(filed) == "2800.0 to 3010.0"
+  expect shown(filed).contains("\nReviewed by Desk 4: fuel log\nHours found: 3000.0\n")
+  expect is_paid(finding(2800, near_limit()))
+  expect is_over_limit(finding(3000.1, near_limit())) and is_over_limit(finding(3010, near_limit()))
+}
+
+test "hours found outside the range leave a claim referred" {
+  expect is_ruled_out(finding(2799.9, near_limit())) and is_ruled_out(finding(3010.1, near_limit()))
+  expect is_ruled_out(finding(2960, read_as(near_limit().readings + [on("2025-09-10", 2990)])))
+}
+
+test "a review doesn't excuse missing evidence" {
+  expect assessed(finding(2960, without_anns_proof(near_limit()))).outcome
+    == :needs_evidence([:proof_of_payment("7731", "Ann Okafor")])
+}
+
+test "a review isn't used if the readings decide, either way" {
+  over = finding(2960, read_as(near_limit().readings + [on("2025-09-18", 3005)]))
+  expect is_over_limit(over) and is_not_used(over)
+  expect is_paid(finding(3100, example())) and is_not_used(finding(3100, example()))
+}
+
+test "a review isn't used on a claim that's declined on another ground, or has no date" {
+  outside = finding(3005, Claim { ..near_limit(), serial: "GX-50000" })
+  expect assessed(outside).outcome == :declined([:serial_not_covered]) and is_not_used(outside)
+  undated = finding(2960, Claim { ..near_limit(), failed_on: none })
+  expect assessed(undated).outcome == :needs_evidence([:failure_date]) and is_not_used(undated)
+}
+
+test "hours found don't settle a conflict, and must fit the readings that are left" {
+  expect is_ruled_out(finding(2550, with_typo()))
+  expect is_paid(finding(2550, with_typo(), [on("2024-04-01", 9000)]))
+
+  // The readings that are left would have had it paid.
+  expect is_ruled_out(finding(2700, with_typo(), [on("2024-04-01", 9000)]))
+}
+
+test "the hours found are the machine's, and not the new meter's" {
+  expect is_paid(finding(2990, with_new_meter(2800, 200)))
+  expect is_ruled_out(finding(390, with_new_meter(2800, 200)))
+}

@@ -116,7 +116,7 @@ test "a mistake in a review exits with 1, even if the review wouldn't be used" w
     for (fields, message) in [
       (`"reviewer": " ", "reason": "fuel log"`, `"review.reviewer": can't be blank`),
       (`"reviewer": "Desk 4", "reason": ""`, `"review.reason": can't be blank`),
-      (signed, "the review: it sets nothing aside"),
+      (signed, "the review: it has no hours and sets nothing aside"),
       (
         signed + `, "set_aside": [{ "date": "2024-04-01", "hours": 9001 }]`,
         "the review: it sets aside 9001.0 on 2024-04-01, which isn't one of the readings",

@@ -4,7 +4,7 @@ import ./evidence { Evidence }
 import ./filing { Claim }
 import ./invoice { Invoice }
 import ./meter {
-  HoursAtFailure, MachineReading, MeterTenths, Standing, all_agree, could_have_shown,
+  HoursAtFailure, MachineReading, MeterTenths, Span, Standing, all_agree, could_have_shown,
   hours_at_failure, is_conflict_in, machine_readings,
 }
 import ./program { Catalog, Program }
@@ -34,6 +34,8 @@ pub type Outcome =
 pub data Referral {
   if_within: IfWithin,
   reading_from: Date?,  // A reading from this date or later may settle it.
+  // Whether the readings don't allow the hours that a review found.
+  are_hours_ruled_out: Bool = false,
 }
 
 // What a claim comes to if the machine was within the hour limit. Nothing is owed until that's
@@ -47,6 +49,15 @@ spec fn may_have_run(filed: Claim, readings: [MachineReading], hours: MeterTenth
   filed.failed_on is some(failed_on)
     and not readings.is_empty()
     and could_have_shown(readings, failed_on, hours)
+}
+
+// The hours that a review found, if it was used.
+spec fn hours_found(assessment: Assessment) -> MeterTenths? {
+  if assessment.review is some(:used(review)) and review.hours is some(found) {
+    found
+  } else {
+    none
+  }
 }
 
 spec fn is_too_old(program: Program, filed: Claim) -> Bool {
@@ -273,24 +284,41 @@ pub fn assess(program: Program, filed: Claim) -> Assessment {
     }
   }
 
-  // A claim is paid, or declined for its hours, only if the readings leave no doubt.
+  // With no hours found, a claim is paid, or declined for its hours, only if the readings leave no
+  // doubt.
   claim if succeeds and result.outcome is :approved(_) {
     result.hours is some(:known(_, estimate)) and may_have_run(filed, readings, estimate)
   }
 
-  claim if succeeds {
+  claim if succeeds and hours_found(result) is none {
     (result.outcome is :declined(grounds) and grounds.has(:over_hour_limit))
       == (result.hours is some(:known(span, _)) and span.at_least > program.hour_limit)
   }
 
   claim every hours: MeterTenths {
-    if succeeds and may_have_run(filed, readings, hours) {
+    if succeeds and hours_found(result) is none and may_have_run(filed, readings, hours) {
       match result.outcome {
         :approved(_) | :needs_evidence(_) => hours <= program.hour_limit
         :declined(grounds) => hours > program.hour_limit or not grounds.has(:over_hour_limit)
         :referred(_) => true
       }
     }
+  }
+
+  // Hours that a review found decide if the readings allow them. Otherwise the claim stays
+  // referred.
+  claim if succeeds and hours_found(result) is some(found) {
+    is_allowed = all_agree(readings) and may_have_run(filed, readings, found)
+    match result.outcome {
+      :approved(_) | :needs_evidence(_) => is_allowed and found <= program.hour_limit
+      :declined(grounds) =>
+        is_allowed and found > program.hour_limit and grounds == [:over_hour_limit]
+      :referred(_) => not is_allowed
+    }
+  }
+
+  claim if succeeds and result.outcome is :referred(referral) {
+    referral.are_hours_ruled_out == (hours_found(result) is not none)
   }
 
   // The readings conflict just when no meter could have shown two of them. Then nothing is paid or
@@ -305,8 +333,9 @@ pub fn assess(program: Program, filed: Claim) -> Assessment {
     is_conflict_in(readings, first, second)
   }
 
-  // It's referred only if the readings conflict, or allow hours on both sides of the limit.
-  claim if succeeds and result.outcome is :referred(_) {
+  // With no hours found, it's referred only if the readings conflict, or allow hours on both sides
+  // of the limit.
+  claim if succeeds and hours_found(result) is none and result.outcome is :referred(_) {
     result.hours is some(:conflicting(_, _))
       or (result.hours is some(:known(span, _))
         and span.at_least <= program.hour_limit < span.at_most
@@ -366,13 +395,22 @@ fn reconsider(
 ) -> Assessment {
   kept = machine_readings(review.kept(filed.readings), filed.meter_changes)
   hours = filed.failed_on.map(failed_on => hours_at_failure(kept, failed_on))
-  standing = hours_standing(hours, program) else panic("it was referred, and a reading is left")
+  are_hours_ruled_out = review.is_ruled_out_by(hours)
+  standing: Standing = if are_hours_ruled_out {
+    :unclear
+  } else if review.hours is some(found) {
+    Span { at_least: found, at_most: found }.standing(program.hour_limit)
+  } else {
+    hours_standing(hours, program) else panic("it was referred, and a reading is left")
+  }
+
   outcome: Outcome = match standing {
     :within => if_within.outcome()
     :over => :declined([:over_hour_limit])
     :unclear => :referred(Referral {
       if_within,
       reading_from: reading_wanted_from(filed.failed_on, kept, hours),
+      are_hours_ruled_out,
     })
   }
 

@@ -1,12 +1,13 @@
 // A reviewer's decision about the machine's hours, and the checks on how it was entered.
 import json { Json }
-import ./meter { MeterChange, Reading }
+import ./meter { Hours, HoursAtFailure, MeterChange, Reading }
 import ./program { Name }
 
 pub data Review is Json {
   reviewer: Name,
   reason: Name,
   set_aside: List<Reading> = [],  // The readings to ignore, as they were entered.
+  hours: Hours? = none,           // The machine's hours at the failure, as the reviewer found them.
 }
 
 pub type ReviewMistake = decides_nothing | not_entered(Reading) | leaves_no_reading
@@ -14,7 +15,7 @@ pub type ReviewMistake = decides_nothing | not_entered(Reading) | leaves_no_read
 pub ReviewMistake is Shown {
   fn text(self) -> Text {
     match self {
-      :decides_nothing => "it sets nothing aside"
+      :decides_nothing => "it has no hours and sets nothing aside"
       :not_entered(reading) => "it sets aside {reading}, which isn't one of the readings"
       :leaves_no_reading => "it leaves no reading or meter change"
     }
@@ -22,7 +23,7 @@ pub ReviewMistake is Shown {
 }
 
 pub fn Review.mistake(self, readings: [Reading], changes: [MeterChange]) -> ReviewMistake? {
-  if @set_aside.is_empty() { return :decides_nothing }
+  if @hours is none and @set_aside.is_empty() { return :decides_nothing }
 
   entered = Set.of(readings)
   for reading in @set_aside {
@@ -41,4 +42,10 @@ pub fn Review.kept(self, readings: [Reading]) -> List<Reading> {
 
   set_aside = Set.of(@set_aside)
   readings.filter(reading => not set_aside.has(reading))
+}
+
+// Whether it gives hours that the readings it keeps don't allow. Readings that conflict allow none.
+pub fn Review.is_ruled_out_by(self, by_readings: HoursAtFailure?) -> Bool {
+  found = @hours else return false
+  not (by_readings is some(:known(span, _)) and span.at_least <= found <= span.at_most)
 }

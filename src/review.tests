@@ -23,3 +23,8 @@ test "a meter change can't be set aside, but may be all that's left" {
   last = Reading { date: change.date, hours: change.old_hours }
   expect setting_aside([last]).mistake([reading], [change]) == :not_entered(last)
 }
+
+test "hours found are no substitute for a reading" {
+  review = Review { reviewer: "Di", reason: "fuel log", hours: 10 }
+  expect review.mistake([], []) == :leaves_no_reading
+}

@@ -44,6 +44,7 @@ fn review_text(review_use: ReviewUse?) -> Text {
     :used(review) => {
       var text = line("Reviewed by {review.reviewer}: {review.reason}")
       for reading in Set.of(review.set_aside) { text.add("Set aside: {reading}\n") }
+      if review.hours is some(found) { text.add("Hours found: {found}\n") }
       text
     }
   }
@@ -51,6 +52,7 @@ fn review_text(review_use: ReviewUse?) -> Text {
 
 fn referral_text(referral: Referral) -> Text {
   var text = "The readings don't show whether the machine was within the hour limit.\n"
+  if referral.are_hours_ruled_out { text.add("The readings don't allow the hours found.\n") }
   if referral.reading_from is some(date) {
     text.add("A reading from {date} or later may settle it.\n")
   }

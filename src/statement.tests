@@ -115,13 +115,14 @@ test "a review is shown under the hour limit, with each reading that it sets asi
     Reading { date: date("2025-07-01"), hours: 12 },
   )
 
-  review = Review { reviewer: "Di", reason: "typos", set_aside: [low, high, low] }
+  review = Review { reviewer: "Di", reason: "typos", set_aside: [low, high, low], hours: 2000 }
   expect shown(with_review(review)).starts_with("""
     Hours at failure: 2000.0
     Hour limit: 3000.0
     Reviewed by Di: typos
     Set aside: 12.0 on 2025-07-01
     Set aside: 9000.0 on 2025-01-01
+    Hours found: 2000.0
 
     APPROVED
     """)

@@ -7,6 +7,7 @@ import ./meter { Reading }
 import ./money { Money }
 import ./program { Program }
 import ./repairs { IfWithin, Referral, assess }
+import ./review { Review }
 import ./samples { complete_claim, date, gearbox_program, invoice_for, job, payment }
 import ./settlement { Goodwill, Reimbursement }
 import ./statement { statement }
@@ -378,6 +379,12 @@ test "any program and claim are refused or written out" (program: Program, filed
   }
 
   expect is_refused_or_written(gearbox_program(), about_hours)
+  review = filed.review else return
+  set_aside = copy filed.readings.first_items(review.set_aside.size)
+  expect is_refused_or_written(gearbox_program(), Claim {
+    ..about_hours,
+    review: Review { ..review, set_aside },
+  })
 }
 
 test "the largest amounts are paid exactly" {

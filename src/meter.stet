@@ -90,6 +90,14 @@ spec fn carried_over(changes: [MeterChange], date: Date) -> MeterTenths {
   changes.sum(change => if change.date < date { change.old_hours - change.new_hours } else { 0 })
 }
 
+// Whether any hours below zero come after some that aren't, so that they show up as a conflict.
+spec fn starts_from_zero(readings: [MachineReading]) -> Bool {
+  every reading in readings {
+    reading.hours >= 0
+      or any earlier in readings { earlier.date < reading.date and earlier.hours >= 0 }
+  }
+}
+
 spec fn is_in_order(readings: [MachineReading]) -> Bool {
   every j in 0..readings.size {
     every i in 0..j {
@@ -117,16 +125,27 @@ pub fn machine_readings(readings: [Reading], changes: [MeterChange]) -> List<Mac
     reading.hours == reading.shown + carried_over(changes, reading.date)
   }
 
+  claim starts_from_zero(result) by { first_change_is_from_zero(result, changes) }
+
   // What's carried over by none of the changes, by the first, by the first two, and so on.
   in_order = changes.sorted_by(change => change.date.day_number())
   var carried: List<MeterTenths> = [0]
   for at, change in in_order {
+    invariant carried.size == at + 1
+    invariant every i in 0..=at {
+      carried[i] == in_order[..i].sum(each => each.old_hours - each.new_hours)
+    }
+
     carried.push(carried[at] + change.old_hours - change.new_hours)
   }
+
+  prove every date: Date { carried_over(in_order, date) == carried_over(changes, date) }
+  prove every date: Date { in_order.is_partitioned(change => change.date < date) }
 
   last_readings = changes.map(change => Reading { date: change.date, hours: change.old_hours })
   (readings + last_readings).map(reading => {
     earlier = in_order.partition_point(change => change.date < reading.date)
+    proof only_earlier_changes_count(in_order, earlier, reading.date)
     MachineReading {
       date: reading.date,
       hours: reading.hours + carried[earlier],
@@ -135,10 +154,47 @@ pub fn machine_readings(readings: [Reading], changes: [MeterChange]) -> List<Mac
   })
 }
 
+proof fn only_earlier_changes_count(changes: [MeterChange], earlier: Int, date: Date) {
+  require 0 <= earlier <= changes.size
+  require every change in changes[..earlier] { change.date < date }
+  require every change in changes[earlier..] { not (change.date < date) }
+
+  claim carried_over(changes, date)
+    == changes[..earlier].sum(each => each.old_hours - each.new_hours)
+
+  prove changes == changes[..earlier] + changes[earlier..]
+  prove carried_over(changes[earlier..], date) == 0
+  prove carried_over(changes[..earlier], date)
+    == changes[..earlier].sum(each => each.old_hours - each.new_hours)
+}
+
+// Nothing is carried over until the first change, which is itself one of the readings.
+proof fn first_change_is_from_zero(readings: [MachineReading], changes: [MeterChange]) {
+  require every reading in readings {
+    reading.hours == reading.shown + carried_over(changes, reading.date)
+  }
+
+  require every change in changes {
+    any reading in readings { reading.date == change.date }
+  }
+
+  claim starts_from_zero(readings)
+
+  if changes.min_by(change => change.date.day_number()) is some(first) {
+    prove every reading in readings {
+      first.date < reading.date or carried_over(changes, reading.date) == 0
+    }
+
+    prove any reading in readings { reading.date == first.date and reading.hours >= 0 }
+  }
+}
+
 fn MachineReading.as_entered(self) -> Reading { Reading { date: @date, hours: @shown } }
 
 // The readings may be in any order. A conflict names two of them as they were entered.
 pub fn hours_at_failure(readings: [MachineReading], failed_on: Date) -> HoursAtFailure {
+  proved require starts_from_zero(readings)
+
   claim (result is :no_readings) == readings.is_empty()
   claim (result is :conflicting(_, _)) == not all_agree(readings)
   claim if result is :conflicting(first, second) { is_conflict_in(readings, first, second) }
@@ -154,6 +210,8 @@ pub fn hours_at_failure(readings: [MachineReading], failed_on: Date) -> HoursAtF
   prove all_agree(in_order) == all_agree(readings)
   if first_conflict(in_order) is some((first, second)) { return :conflicting(first, second) }
 
+  prove every reading in in_order { reading.hours >= 0 }
+  prove every reading in readings { reading.hours >= 0 }
   that_day = span_read_on(readings, failed_on)
   floor = readings.max_by(reading => allowed_by(reading, failed_on, that_day).at_least)
     else return :no_readings
@@ -166,6 +224,7 @@ pub fn hours_at_failure(readings: [MachineReading], failed_on: Date) -> HoursAtF
 
   // Each step from one reading to the next can be possible, though all of them together aren't.
   if span.at_least > span.at_most {
+    prove not could_follow(ceiling, floor)
     return :conflicting(ceiling.as_entered(), floor.as_entered())
   }
 

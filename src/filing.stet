@@ -5,7 +5,7 @@ import ./invoice { Invoice, InvoiceMistake }
 import ./meter { MeterChange, Reading }
 import ./money { Amount }
 import ./program { Name }
-import ./review { Review, ReviewMistake }
+import ./review { Review, ReviewMistake, leaves_a_reading }
 import ./settlement { Goodwill }
 import ./spelling { key_of }
 
@@ -50,6 +50,10 @@ pub Mistake is Shown {
 }
 
 pub fn Claim.mistake(self) -> Mistake? {
+  claim if result is none and @review is some(review) {
+    leaves_a_reading(review, @readings, @meter_changes)
+  }
+
   // This comes first, since it's what keeps every later sum from overflowing.
   if @all_cents() > Int.max_value() { return :too_much_money }
 

@@ -4,11 +4,11 @@ import ./evidence { Evidence }
 import ./filing { Claim }
 import ./invoice { Invoice }
 import ./meter {
-  HoursAtFailure, MachineReading, MeterTenths, Span, Standing, all_agree, could_have_shown,
+  HoursAtFailure, MachineReading, MeterTenths, Reading, Span, Standing, all_agree, could_have_shown,
   hours_at_failure, is_conflict_in, machine_readings,
 }
 import ./program { Catalog, Program }
-import ./review { Review }
+import ./review { Review, leaves_a_reading }
 import ./rules
 import ./settlement {
   Bill, Settlement, are_bills_for, borne_by, due, goodwill_of, has_each_payer_once, is_fair_share,
@@ -60,6 +60,19 @@ spec fn hours_found(assessment: Assessment) -> MeterTenths? {
   }
 }
 
+// The amounts that are owed, or at stake.
+spec fn amounts(outcome: Outcome) -> Settlement? {
+  match outcome {
+    :approved(settlement) => settlement
+    :referred(referral) => if referral.if_within is :at_stake(settlement) {
+      settlement
+    } else {
+      none
+    }
+    :needs_evidence(_) | :declined(_) => none
+  }
+}
+
 spec fn is_too_old(program: Program, filed: Claim) -> Bool {
   program.month_limit is some(limit)
     and filed.delivered_on is some(delivered_on)
@@ -70,6 +83,15 @@ spec fn is_too_old(program: Program, filed: Claim) -> Bool {
 spec fn lacks_covered_work(filed: Claim, catalog: Catalog) -> Bool {
   not filed.invoices.is_empty()
     and every invoice in filed.invoices { not rules.may_have_covered_repair(invoice, catalog) }
+}
+
+spec fn is_outside(program: Program, filed: Claim) -> Bool {
+  filed.serial is some(serial) and not program.covers_serial(serial)
+}
+
+// Whether it's to be declined whatever its hours.
+spec fn has_other_ground(program: Program, filed: Claim, catalog: Catalog) -> Bool {
+  is_outside(program, filed) or is_too_old(program, filed) or lacks_covered_work(filed, catalog)
 }
 
 spec fn has_all_facts(program: Program, filed: Claim) -> Bool {
@@ -305,6 +327,41 @@ pub fn assess(program: Program, filed: Claim) -> Assessment {
     }
   }
 
+  // Even with a review, nothing is paid, or declined for its hours, against the readings it keeps.
+  claim if succeeds and result.outcome is :approved(_) {
+    all_agree(readings)
+      and result.hours is some(:known(span, _))
+      and span.at_least <= program.hour_limit
+  }
+
+  claim if succeeds and result.outcome is :declined(grounds) and grounds.has(:over_hour_limit) {
+    all_agree(readings)
+      and result.hours is some(:known(span, _))
+      and span.at_most > program.hour_limit
+  }
+
+  // A review is used just when the readings as entered are unclear, and nothing else declines the
+  // claim.
+  claim if succeeds {
+    as_entered = machine_readings(filed.readings, filed.meter_changes)
+    needs_review = filed.failed_on is some(failed_on)
+      and hours_standing(hours_at_failure(as_entered, failed_on), program) == :unclear
+      and not has_other_ground(program, filed, Catalog(program.parts))
+    is_referred = result.outcome is :referred(_)
+    match result.review {
+      none => filed.review is none and is_referred == needs_review
+      some(:used(review)) => filed.review == review and needs_review
+      some(:not_used(review)) => filed.review == review and not needs_review and not is_referred
+    }
+  }
+
+  // The amounts, whether owed or at stake, come from the invoices, the goodwill and the program
+  // alone.
+  claim if succeeds and amounts(result.outcome) is some(settlement) {
+    bills = bill_each(filed.invoices, Catalog(program.parts)).0
+    identical(settlement, settle(bills, filed.goodwill, program.cap))
+  }
+
   // Hours that a review found decide if the readings allow them. Otherwise the claim stays
   // referred.
   claim if succeeds and hours_found(result) is some(found) {
@@ -364,7 +421,7 @@ pub fn assess(program: Program, filed: Claim) -> Assessment {
   // A claim is declined for its serial number if that isn't in the program, and only then.
   claim if succeeds {
     (result.outcome is :declined(grounds) and grounds.has(:serial_not_covered))
-      == (filed.serial is some(serial) and not program.covers_serial(serial))
+      == is_outside(program, filed)
   }
 
   // Every claim gets an answer, unless the checks on the lists or on the entries find a mistake.
@@ -373,61 +430,110 @@ pub fn assess(program: Program, filed: Claim) -> Assessment {
   catalog = Catalog(program.parts)
   if filed.mistake() is some(mistake) { fail mistake }
 
-  entered = machine_readings(filed.readings, filed.meter_changes)
-  hours = filed.failed_on.map(failed_on => hours_at_failure(entered, failed_on))
-  standing = hours_standing(hours, program)
-  reading_from = reading_wanted_from(filed.failed_on, entered, hours)
-  outcome = decide(program, catalog, filed, standing, reading_from)
-
-  review = filed.review else return Assessment { hours, outcome }
+  entered = judge(filed.readings, filed)
+  outcome =
+    decide(program, catalog, filed, hours_standing(entered.hours, program), entered.reading_from)
+  review = filed.review else return Assessment { hours: entered.hours, outcome }
   match take outcome {
-    :referred(referral) => reconsider(program, filed, review, referral.if_within)
-    other => Assessment { hours, review: :not_used(review), outcome: other }
+    :referred(referral) => {
+      prove filed.failed_on is not none
+      prove not lacks_covered_work(filed, catalog)
+      prove not has_other_ground(program, filed, catalog)
+      prove leaves_a_reading(review, filed.readings, filed.meter_changes)
+      kept = judge(review.kept(filed.readings), filed)
+      prove kept.hours is some(:known(_, _) | :conflicting(_, _))
+      Assessment {
+        hours: kept.hours,
+        review: :used(review),
+        outcome: reconsider(program, review, kept, referral.if_within),
+      }
+    }
+    other => Assessment { hours: entered.hours, review: :not_used(review), outcome: other }
   }
 }
 
-// Judges the hours of a referred claim again. All else about it has been decided already.
+// Compares a claim that has a review with the same claim without it.
+pub proof fn review_decides_only_the_hours(program: Program, filed: Claim) {
+  claim if assess(program, filed) returns after
+      and assess(program, Claim { ..filed, review: none }) returns before {
+    is_used = after.review is some(:used(_))
+    is_used == (filed.review is not none and before.outcome is :referred(_))
+  }
+
+  // It never excuses missing evidence, and what it approves is just what was at stake.
+  claim if assess(program, filed) returns after
+      and assess(program, Claim { ..filed, review: none }) returns before {
+    if amounts(after.outcome) is some(settlement) {
+      amounts(before.outcome) is some(at_stake) and identical(settlement, at_stake)
+    }
+  }
+}
+
+// Whatever its readings, changes or review, a claim has the same amounts if it has any.
+pub proof fn hours_never_alter_an_amount(program: Program, one: Claim, other: Claim) {
+  require identical(one.invoices, other.invoices), identical(one.goodwill, other.goodwill)
+
+  claim if assess(program, one) returns first and assess(program, other) returns second {
+    if amounts(first.outcome) is some(a) and amounts(second.outcome) is some(b) { identical(a, b) }
+  }
+}
+
+// What some of a claim's readings say, together with its meter changes.
+data Judgment { hours: HoursAtFailure?, reading_from: Date? }
+
+fn judge(readings: [Reading], filed: Claim) -> Judgment {
+  on_machine = machine_readings(readings, filed.meter_changes)
+  failed_on = filed.failed_on else return Judgment { hours: none, reading_from: none }
+  hours = hours_at_failure(on_machine, failed_on)
+
+  // Until there's a reading from the failure or after it, only 24 hours a day bounds the range.
+  is_open = hours is :known(_, _) and on_machine.all(reading => reading.date < failed_on)
+  Judgment { hours, reading_from: if is_open { failed_on } else { none } }
+}
+
+// Decides the hours of a referred claim by its review. All else about it has been decided already.
 fn reconsider(
   program: Program,
-  filed: Claim,
   review: Review,
+  kept: Judgment,
   take if_within: IfWithin,
-) -> Assessment {
-  kept = machine_readings(review.kept(filed.readings), filed.meter_changes)
-  hours = filed.failed_on.map(failed_on => hours_at_failure(kept, failed_on))
-  are_hours_ruled_out = review.is_ruled_out_by(hours)
+) -> Outcome {
+  claim match result {
+    :approved(settlement) =>
+      old if_within is :at_stake(at_stake) and identical(settlement, at_stake)
+    :needs_evidence(needed) => old if_within is :also_needed(also) and needed == also
+    :referred(referral) => identical(referral.if_within, old if_within)
+    :declined(grounds) => grounds == [:over_hour_limit]
+  }
+
+  claim if review.hours is none {
+    by_readings = hours_standing(kept.hours, program)
+    (result is :declined(_)) == (by_readings == :over)
+      and (result is :referred(_)) == (by_readings == :unclear)
+  }
+
+  claim if review.hours is some(found) {
+    is_allowed = kept.hours is some(:known(span, _)) and span.at_least <= found <= span.at_most
+    (result is :referred(_)) == not is_allowed
+      and (result is :declined(_)) == (is_allowed and found > program.hour_limit)
+  }
+
+  claim if result is :referred(referral) { referral.reading_from == kept.reading_from }
+
+  are_hours_ruled_out = review.is_ruled_out_by(kept.hours)
   standing: Standing = if are_hours_ruled_out {
     :unclear
   } else if review.hours is some(found) {
     Span { at_least: found, at_most: found }.standing(program.hour_limit)
   } else {
-    hours_standing(hours, program) else panic("it was referred, and a reading is left")
+    hours_standing(kept.hours, program) else panic("it was referred, and a reading is left")
   }
 
-  outcome: Outcome = match standing {
+  match standing {
     :within => if_within.outcome()
     :over => :declined([:over_hour_limit])
-    :unclear => :referred(Referral {
-      if_within,
-      reading_from: reading_wanted_from(filed.failed_on, kept, hours),
-      are_hours_ruled_out,
-    })
-  }
-
-  Assessment { hours, review: :used(review), outcome }
-}
-
-// Without a reading from the failure or after it, only 24 hours a day bounds the hours from above.
-fn reading_wanted_from(
-  failed_on: Date?,
-  readings: [MachineReading],
-  hours: HoursAtFailure?,
-) -> Date? {
-  date = try failed_on
-  if hours is some(:known(_, _)) and readings.all(reading => reading.date < date) {
-    date
-  } else {
-    none
+    :unclear =>
+      :referred(Referral { if_within, reading_from: kept.reading_from, are_hours_ruled_out })
   }
 }
 
@@ -448,12 +554,22 @@ fn decide(
   reading_from: Date?,
 ) -> Outcome {
   claim asks_just_if_missing(result, program, filed, catalog)
-  claim if result is :approved(settlement) { has_each_payer_once(settlement.reimbursements) }
-  claim if result is :approved(_) {
+  claim (result is :referred(_))
+    == (standing == :unclear and not has_other_ground(program, filed, catalog))
+  claim if result is :referred(referral) {
+    referral.reading_from == reading_from and not referral.are_hours_ruled_out
+  }
+
+  claim if amounts(result) is some(settlement) {
+    identical(settlement, settle(bill_each(filed.invoices, catalog).0, filed.goodwill, program.cap))
+  }
+
+  claim if amounts(result) is some(settlement) { has_each_payer_once(settlement.reimbursements) }
+  claim if amounts(result) is not none {
     any invoice in filed.invoices { rules.has_covered_repair(invoice, catalog) }
   }
 
-  claim if result is :approved(_) { rules.has_later_findings(filed.invoices, catalog) } by {
+  claim if amounts(result) is not none { rules.has_later_findings(filed.invoices, catalog) } by {
     rules.second_failure_is_never_assumed(filed.invoices, catalog)
   }
 
@@ -521,6 +637,12 @@ fn grounds_to_decline(
   filed: Claim,
   standing: Standing?,
 ) -> List<Ground> {
+  claim result.has(:serial_not_covered) == is_outside(program, filed)
+  claim result.any(ground => ground is :too_old(_)) == is_too_old(program, filed)
+  claim result.has(:over_hour_limit) == (standing == :over)
+  claim result.has(:no_covered_work) == lacks_covered_work(filed, catalog)
+  claim result.is_empty() == (standing != :over and not has_other_ground(program, filed, catalog))
+
   var grounds = List<Ground>()
   if filed.serial is some(serial) and not program.covers_serial(serial) {
     grounds.push(:serial_not_covered)

@@ -22,7 +22,16 @@ pub ReviewMistake is Shown {
   }
 }
 
+pub spec fn leaves_a_reading(review: Review, readings: [Reading], changes: [MeterChange]) -> Bool {
+  not changes.is_empty() or any reading in readings { not review.set_aside.has(reading) }
+}
+
 pub fn Review.mistake(self, readings: [Reading], changes: [MeterChange]) -> ReviewMistake? {
+  claim (result is none)
+    == ((@hours is not none or not @set_aside.is_empty())
+      and @set_aside.all(reading => readings.has(reading))
+      and leaves_a_reading(self, readings, changes))
+
   if @hours is none and @set_aside.is_empty() { return :decides_nothing }
 
   entered = Set.of(readings)
@@ -39,6 +48,8 @@ pub fn Review.kept(self, readings: [Reading]) -> List<Reading> {
   claim every reading: Reading {
     result.has(reading) == (readings.has(reading) and not @set_aside.has(reading))
   }
+
+  claim result.is_empty() == readings.all(reading => @set_aside.has(reading))
 
   set_aside = Set.of(@set_aside)
   readings.filter(reading => not set_aside.has(reading))

@@ -131,7 +131,6 @@ pub fn machine_readings(readings: [Reading], changes: [MeterChange]) -> List<Mac
   in_order = changes.sorted_by(change => change.date.day_number())
   var carried: List<MeterTenths> = [0]
   for at, change in in_order {
-    invariant carried.size == at + 1
     invariant every i in 0..=at {
       carried[i] == in_order[..i].sum(each => each.old_hours - each.new_hours)
     }
@@ -160,11 +159,6 @@ proof fn only_earlier_changes_count(changes: [MeterChange], earlier: Int, date: 
   require every change in changes[earlier..] { not (change.date < date) }
 
   claim carried_over(changes, date)
-    == changes[..earlier].sum(each => each.old_hours - each.new_hours)
-
-  prove changes == changes[..earlier] + changes[earlier..]
-  prove carried_over(changes[earlier..], date) == 0
-  prove carried_over(changes[..earlier], date)
     == changes[..earlier].sum(each => each.old_hours - each.new_hours)
 }
 

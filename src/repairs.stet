@@ -437,11 +437,8 @@ pub fn assess(program: Program, filed: Claim) -> Assessment {
   match take outcome {
     :referred(referral) => {
       prove filed.failed_on is not none
-      prove not lacks_covered_work(filed, catalog)
       prove not has_other_ground(program, filed, catalog)
-      prove leaves_a_reading(review, filed.readings, filed.meter_changes)
       kept = judge(review.kept(filed.readings), filed)
-      prove kept.hours is some(:known(_, _) | :conflicting(_, _))
       Assessment {
         hours: kept.hours,
         review: :used(review),

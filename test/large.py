@@ -89,3 +89,22 @@ for n, each in enumerate(claim["invoices"]):
 for n, line in enumerate(statement(program, claim)[-INVOICES:]):
     amounts = ["100.00", "0.00", "50.00", "0.00"] if n % 2 else ["300.00", "150.00", "0.00", "150.00"]
     assert line.split() == [f"P{n}", *amounts], line
+
+# A new meter goes in every other day, and the machine runs 2 hours on each. Every meter is read
+# once, and once more with a typo.
+first_day = datetime.date(2025, 6, 11) - datetime.timedelta(days=2 * READINGS)
+days = [str(first_day + datetime.timedelta(days=n)) for n in reversed(range(2 * READINGS))]
+typos = [{"date": day, "hours": 9000} for day in days[::2]]
+claim["meter_changes"] = [{"date": day, "old_hours": 7, "new_hours": 5} for day in days[1::2]]
+claim["readings"] = [{"date": day, "hours": 6} for day in days[::2]] + typos
+last_reading = 2 * READINGS + 6
+program["hour_limit"] = last_reading + 10
+referral = statement(program, claim)
+assert referral[4] == "REFERRED FOR REVIEW" and referral[-INVOICES - 1].endswith("At stake")
+
+# A review sets the typos aside, and approves just what was at stake.
+claim["review"] = {"reviewer": "R", "reason": "log", "set_aside": typos, "hours": last_reading + 10}
+lines = statement(program, claim)
+assert lines[1].endswith(f"(from {last_reading}.0 to {last_reading + 48}.0)"), lines[1]
+assert lines[READINGS + 4 : READINGS + 7] == [f"Hours found: {last_reading + 10}.0", "", "APPROVED"]
+assert [line.split() for line in lines[-INVOICES:]] == [line.split() for line in referral[-INVOICES:]]

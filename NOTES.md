@@ -52,9 +52,9 @@ None.
 - A job with a covered part is covered, unless the dealer found that the failure didn't cause it, or
   it follows an earlier repair and has no finding yet. That finding is asked for like any other:
   before a split of the job, and with any hours and proofs that its invoice may need.
-- A job with a part on the damage list, or with no parts (such as towing), needs the dealer's finding.
-  Any other job with no covered part is unpaid unless the dealer found that the failure caused it,
-  and that finding isn't asked for.
+- A job with a part on the damage list, or with no parts (such as towing), needs the dealer's
+  finding. Any other job with no covered part is unpaid unless the dealer found that the failure
+  caused it, and that finding isn't asked for.
 - Resulting damage may be on a later invoice, but is paid only if the claim has a covered repair.
 - Supplies are paid only in a reimbursed job. An unlisted part is never paid, but takes nothing off
   a reimbursed job's labor.
@@ -68,7 +68,8 @@ None.
 - Who had a credit is asked for only once its invoice's jobs are sorted out, since until then it
   isn't known to have an excess.
 - Those who paid one invoice share its reimbursement by what they paid, whatever each meant to pay
-  for. An unpaid balance takes a share that nobody gets. A tied spare cent goes to the earlier entry.
+  for. An unpaid balance takes a share that nobody gets. A tied spare cent goes to the earlier
+  entry.
 - Goodwill is deducted in full, even if the maker meant some of it for routine service or downtime.
 - A payer's goodwill comes off their own share. Any more than that isn't asked back, and costs the
   others something only by using up room under the cap.

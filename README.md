@@ -10,7 +10,7 @@ A claim is for one failure of one machine, and has one of four outcomes:
 |-|-|
 | approved | what's owed to each payer, and how each charge was counted |
 | needs evidence | the evidence to ask for |
-| referred | the range of hours or the conflicting readings that need review, and any evidence to ask for |
+| referred | the range of hours or the conflicting readings that need review, and either the amounts at stake or the evidence to ask for |
 | declined | each ground: serial number, age, hours, or no covered repair |
 
 When the dealer found that the failure caused a job with no covered part:
@@ -25,6 +25,73 @@ the room is shared out in proportion to them. The shares stay as they are, and t
 with the total that was cut, which is `settlement.cut` in the library:
 
     Cut by 1,000.00, as earlier goodwill counts toward the cap.
+
+### A replaced meter
+
+A claim may list `meter_changes`, in any order. The machine's hours at a reading are that reading,
+plus `old_hours` less `new_hours` for every change with an earlier date. Each change also counts as
+a reading of `old_hours` on its date. The range and the estimate are the machine's hours, but a
+conflict names its two readings as they were entered. A reading or another change on a change's date
+is refused as a mistake.
+
+This can't catch a meter that stopped before it was replaced, since the hours that it missed are in
+no reading. Nor can it catch a change that was left out, or a wrong `old_hours` or `new_hours`,
+unless the readings then conflict.
+
+### From a referral to payment
+
+Change the readings in examples/claim.json to 2,800 on 2025-08-01 and 3,010 on 2025-10-02. Now the
+machine may have been on either side of the limit. Nothing is owed, but since no evidence is
+missing, the statement has all the working of an approved claim:
+
+    Hours at failure: about 2962.6 (from 2800.0 to 3010.0)
+    Hour limit: 3000.0
+
+    REFERRED FOR REVIEW
+    The readings don't show whether the machine was within the hour limit.
+
+    If it was within the limit:
+    ...
+    Payer               Paid     Share  Goodwill  At stake
+    Ann Okafor      7,875.00  6,300.00  1,500.00  4,800.00
+    Prairie Mutual  2,625.00  2,100.00      0.00  2,100.00
+
+If the readings agreed and were all from before the failure, it would add `A reading from 2025-09-18
+or later may settle it.` Here it takes a reviewer, who finds from the farm's fuel log that the
+machine had run 2,960 hours. Add that to the claim, and run it again:
+
+    "review": { "reviewer": "Desk 4", "reason": "fuel log", "hours": 2960 }
+
+The amounts that were at stake are now owed:
+
+    Hours at failure: about 2962.6 (from 2800.0 to 3010.0)
+    Hour limit: 3000.0
+    Reviewed by Desk 4: fuel log
+    Hours found: 2960.0
+
+    APPROVED
+    ...
+    Payer               Paid     Share  Goodwill      Owed
+    Ann Okafor      7,875.00  6,300.00  1,500.00  4,800.00
+    Prairie Mutual  2,625.00  2,100.00      0.00  2,100.00
+
+A review is used only if the claim would be referred without it, and otherwise the statement says
+that it wasn't used. It decides only the hours, so missing evidence is still asked for. It has one
+or both of these:
+
+- `set_aside` lists readings to ignore, as they were entered. Every copy of each is left out, and
+  the range, the estimate and any conflict go by the readings left. Without `hours`, those readings
+  decide, so the claim may stay referred.
+- `hours` is the machine's hours at the failure, earlier meters included. It decides if the readings
+  left agree and it's in their range, ends included. Otherwise the claim stays referred, and says
+  `The readings don't allow the hours found.`
+
+A review is refused as a mistake, used or not, if its reviewer or reason is blank, if it has neither
+of those, if it sets aside a reading that isn't in `readings`, or if it leaves no reading or change.
+
+This can't catch a reviewer who sets aside a true reading, or finds wrong hours that the readings
+allow. It doesn't check who entered the review. A meter change can't be set aside, so a typo in one
+has to be corrected in the claim.
 
 ### A credit above its invoice's eligible amount
 
@@ -97,7 +164,9 @@ wrong command line. The files are JSON, with these fields. Those marked ? may be
 |-|-|
 | program | `name`, `serials` (each `prefix`?, `first`, `last`, `digits`?), `hour_limit`, `month_limit`?, `cap`?, `parts` |
 | parts | the lists `covered`, `resulting_damage`?, `supplies`? and `routine`? |
-| claim | `serial`?, `delivered_on`?, `failed_on`?, `readings`? (each `date`, `hours`), `invoices`?, `goodwill`? (each `payer`, `amount`) |
+| claim | `serial`?, `delivered_on`?, `failed_on`?, `readings`? (each `date`, `hours`), `meter_changes`?, `invoices`?, `goodwill`? (each `payer`, `amount`), `review`? |
+| meter change | `date`, `old_hours` (the old meter's last reading), `new_hours`? (the new one's first, or 0) |
+| review | `reviewer`, `reason`, `set_aside`? (each `date`, `hours`), `hours`? |
 | invoice | `dealer`, `number`, `date`, `jobs`?, `shared_labor`?, `tax`?, `discount`?, `goodwill_credit`?, `total`, `payments`? |
 | job | `name`, `parts`? (each `number`, `amount`), `labor`?, `hours`?, `caused_by_failure`? |
 | shared labor | `name`, `amount`, `jobs`? (the names of those that it served, or all if left out) |
@@ -137,6 +206,10 @@ fn main() {
 }
 ```
 
+A referral's `if_within` is `:at_stake(settlement)`, which mustn't be paid, or
+`:also_needed(evidence)`. An assessment's `review` is `:used(review)` or `:not_used(review)`, or
+none if the claim has none.
+
 ## Limits
 
 - An answer names an invoice by its number alone. If two dealers use one number, "proof that Ann
@@ -148,8 +221,11 @@ fn main() {
 ## What's proved, and what's tested
 
 These are proved of `assess`, for every claim that gets an answer, going by what was entered. The
-claims are at the top of that function. src/rules.stet states the rules for jobs, invoices and
-months apart from the code.
+claims are at the top of that function, and those that compare two claims follow it. src/rules.stet
+states the rules for jobs, invoices and months apart from the code.
+
+Below, "the readings" are in the machine's hours. They include each meter change, and leave out what
+a review set aside if it was used.
 
 **The outcome**
 
@@ -158,16 +234,32 @@ months apart from the code.
   has nothing eligible.
 - It's approved only if each job with a covered part has the dealer's finding, wherever an invoice
   with an earlier date already has a covered repair.
-- It's approved only if all the hours that the readings allow are within the limit, and is declined
-  for its hours only if they're all over it. It's referred only if they lie on both sides, or the
-  readings conflict. They conflict just when no meter could have shown some two of them. Then two
-  such readings are named, and the claim is referred, unless there's another ground to decline it.
+- The machine's hours at each reading and change are what the meter showed, plus `old_hours` less
+  `new_hours` for every earlier change.
+- Unless a review that gives hours was used, a claim is approved only if all the hours that the
+  readings allow are within the limit, and is declined for its hours only if they're all over it.
+  It's referred only if they lie on both sides, or the readings conflict.
+- The readings conflict just when no meter could have shown some two of them. Then two such readings
+  are named as they were entered, and the claim is referred, unless there's another ground to
+  decline it.
 - Whatever the outcome, the range of hours is just what the readings allow, and the estimate is in
   it.
 - A declined claim has a ground. A claim is declined for its serial number, its age, its hours or
   the lack of a covered repair just when that ground applies.
 - Evidence is asked for just when some is missing, unless the claim is declined. So a complete claim
   that's within the limits, with readings that agree and a covered repair, is approved.
+
+**Referrals and reviews**
+
+- A referral has amounts at stake just when no evidence is missing. It suggests a later reading just
+  when the readings agree and are all from before the failure.
+- A review is used just when the claim is referred without it.
+- If a review that gives hours is used, they decide just when the readings agree and allow them.
+  Otherwise the claim stays referred, and the answer says that they aren't allowed.
+- Even with a review, a claim is approved only if the readings agree and allow some hours within the
+  limit, and is declined for its hours only if they agree and allow some over it.
+- A claim that's approved with a review has exactly the amounts that were at stake, or owed, without
+  it. No reading, meter change or review alters an amount.
 
 **What's eligible**
 
@@ -210,15 +302,16 @@ months apart from the code.
 
 The proofs rely on these, which are only tested:
 
-- the checks on entries, double entries included, and on the parts lists. It's proved that nothing
-  else refuses a claim.
+- the checks on entries, double entries and the dates of meter changes included, and on the parts
+  lists. It's proved that nothing else refuses a claim.
 - the checks on a program's serial ranges, matching a serial number to one, and ignoring case,
   spaces and hyphens in numbers and names
 - noticing two spellings of one payer, since payers are told apart by name
 
 These are only tested too:
 
-- which pieces of evidence are named, and the last day that's given with a decline for age
+- which pieces of evidence are named, with or without a review, and the last day that's given with a
+  decline for age
 - each single line's category and wording, as the proofs are about an invoice's sums. That includes
   that no other line changes when an unlisted part is added.
 - that an excess changes nobody's share when the work is over the cap, as a comparison of a claim
@@ -231,4 +324,6 @@ These are only tested too:
 Generated claims are compared with a plain model, for the evidence that their invoices need and for
 each amount to the cent. Their invoices fall on up to three dates, and may have any credit and no
 payment. Their jobs have up to four parts and may need a finding, a split or hours, and their shared
-labor may serve only some jobs. A script runs a claim with 2,000 invoices and 100,000 readings.
+labor may serve only some jobs. Generated readings, meter changes and reviews are compared with
+another model, for the range and the verdict on hours. A script runs a claim with 2,000 invoices and
+100,000 readings, and one with 100,000 meter changes and a review that sets as many readings aside.

@@ -26,6 +26,31 @@ test "the example" with scenarios {
   })
 }
 
+test "the README's referral, through to payment" with scenarios {
+  with_tool(() => {
+    heading = """
+      GX gearbox coverage extension
+      Hours at failure: about 2962.6 (from 2800.0 to 3010.0)
+      Hour limit: 3000.0
+
+      """
+    working = expected.cut_text("APPROVED\n").1 else panic("the example is approved")
+    unclear = claim_json.replace("2310", "2800").replace("2620", "3010")
+    write_file("c", unclear)
+    expect run_command("p c").stdout
+      == heading
+        + "\nREFERRED FOR REVIEW\n"
+        + "The readings don't show whether the machine was within the hour limit.\n"
+        + "\nIf it was within the limit:\n"
+        + working.replace("    Owed", "At stake")
+
+    review = `"review": { "reviewer": "Desk 4", "reason": "fuel log", "hours": 2960 }`
+    write_file("c", unclear.replace(`"invoices"`, review + `, "invoices"`))
+    expect run_command("p c").stdout
+      == heading + "Reviewed by Desk 4: fuel log\nHours found: 2960.0\n\nAPPROVED\n" + working
+  })
+}
+
 test "a claim that isn't approved still exits with 0" with scenarios {
   with_tool(() => {
     referred = changed("2620", "3100")

@@ -2,7 +2,11 @@
 
 ## Open questions
 
-None.
+- **May `whole_dollars` go past a payer's outlay, or past the cap?** Its ticket rounds every amount
+  up, and doesn't mention rules 1 and 4 below. But someone who paid 4,000.30 for wholly covered work
+  would get 4,001.00, and shares of 6,000.50 and 5,999.50 would take 12,001.00 from a cap of 12,000.
+  Until the owner says otherwise, those rules win, and such an amount keeps its cents. So staff
+  can't promise a round figure every time, least of all when a repair is reimbursed in full.
 
 ## Rules that must always hold
 
@@ -24,6 +28,8 @@ None.
 9. A review decides only the hours, and only of a claim that would be referred without it. It never
    excuses missing evidence or alters an amount.
 10. The amounts at stake in a referral are exactly those owed if a review then approves it.
+11. Rounding never lowers what anyone is owed, and adds less than a dollar to it.
+12. Rounding never changes a claim's outcome, and a program without `whole_dollars` rounds nothing.
 
 ## Other rules that a user would notice
 
@@ -75,6 +81,12 @@ None.
   others something only by using up room under the cap.
 - When the room under the cap is shared out, spare cents go to the largest remainders, and on a tie
   to the payer listed first. Payers are listed in the order of their first payments.
+- With `whole_dollars`, an amount is rounded all the way up or not at all. It keeps its cents if the
+  whole dollar is more than the payer has proof of paying, on any invoice, less their goodwill. A
+  payment without proof makes no room for rounding, since that would be paying on a guess.
+- The cents that rounding adds count toward the cap. Payers are rounded in the order listed, each if
+  their cents fit in the room that's left. So nothing is rounded after a cut.
+- The statement doesn't say why an amount kept its cents.
 - Each payment needs proof, unless its invoice has nothing eligible. Goodwill to someone who isn't
   a payer holds the claim up.
 - Catching one invoice in two claims is the caller's job, since the library keeps no records. An

@@ -172,6 +172,23 @@ test "a range that needs digits, or has too few, exits with 1" with scenarios {
   })
 }
 
+test "whole_dollars is true or false, and any other value exits with 1" with scenarios {
+  with_tool(() => {
+    for value in ["true", "false"] {
+      expect changed(`"cap"`, `"whole_dollars": ` + value + `, "cap"`)
+        == CommandResult { stdout: expected }
+    }
+
+    for value in [`"yes"`, `"true"`, "1", "0", "[]"] {
+      expect changed(`"cap"`, `"whole_dollars": ` + value + `, "cap"`)
+        == refusal(`in the program: "whole_dollars": must be true or false`)
+    }
+
+    expect changed(`"cap"`, `"whole_dollars": null, "cap"`)
+      == refusal(`in the program: "whole_dollars": is null`)
+  })
+}
+
 test "missing evidence is named in words that a caller can act on" with scenarios {
   with_tool(() => {
     for (from, to, evidence) in [

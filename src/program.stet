@@ -14,6 +14,7 @@ pub data Program is Json {
   hour_limit: Hours,
   month_limit: Months? = none,  // Counted from the machine's first delivery.
   cap: Amount? = none,          // The most that the maker pays for one failure, goodwill included.
+  whole_dollars: Bool = false,  // Whether what's owed is rounded up.
   parts: PartsLists,
 }
 

@@ -9,10 +9,11 @@ import ./meter {
 }
 import ./program { Catalog, Program }
 import ./review { Review, leaves_a_reading }
+import ./rounding { round_up }
 import ./rules
 import ./settlement {
-  Bill, Settlement, are_bills_for, borne_by, due, goodwill_of, has_each_payer_once, is_fair_share,
-  is_in_proportion, is_listed, paid_by, settle, totals_agree, up_to,
+  Bill, Goodwill, Settlement, are_bills_for, borne_by, due, goodwill_of, has_each_payer_once,
+  is_fair_share, is_in_proportion, is_listed, paid_by, settle, totals_agree, up_to,
 }
 import ./work { first_repaired_on, may_have_covered_work, separate }
 
@@ -359,7 +360,7 @@ pub fn assess(program: Program, filed: Claim) -> Assessment {
   // alone.
   claim if succeeds and amounts(result.outcome) is some(settlement) {
     bills = bill_each(filed.invoices, Catalog(program.parts)).0
-    identical(settlement, settle(bills, filed.goodwill, program.cap))
+    identical(settlement, settle_under(program, bills, filed.goodwill))
   }
 
   // Hours that a review found decide if the readings allow them. Otherwise the claim stays
@@ -558,7 +559,10 @@ fn decide(
   }
 
   claim if amounts(result) is some(settlement) {
-    identical(settlement, settle(bill_each(filed.invoices, catalog).0, filed.goodwill, program.cap))
+    identical(
+      settlement,
+      settle_under(program, bill_each(filed.invoices, catalog).0, filed.goodwill),
+    )
   }
 
   claim if amounts(result) is some(settlement) { has_each_payer_once(settlement.reimbursements) }
@@ -579,13 +583,18 @@ fn decide(
   prove needed.is_empty() == is_complete(program, filed, catalog)
   if_within: IfWithin = if needed.is_empty() {
     proof totals_agree(bills, filed.invoices, catalog)
-    :at_stake(settle(bills, filed.goodwill, program.cap))
+    :at_stake(settle_under(program, bills, filed.goodwill))
   } else {
     :also_needed(needed)
   }
 
   if standing == :unclear { return :referred(Referral { if_within, reading_from }) }
   if_within.outcome()
+}
+
+fn settle_under(program: Program, take bills: List<Bill>, goodwill: [Goodwill]) -> Settlement {
+  exact = settle(bills, goodwill, program.cap)
+  if program.whole_dollars { round_up(exact, goodwill, program.cap) } else { exact }
 }
 
 fn IfWithin.outcome(take self) -> Outcome {

@@ -40,6 +40,7 @@ pub data Settlement {
   payable: Money,          // What's left to share among those who paid, and any unpaid balance.
   reimbursements: List<Reimbursement>,
   cut: Money,  // What came off the amounts owed, as earlier goodwill counts toward the cap.
+  rounded_up: Money = 0,  // What rounding to whole dollars then added to them.
 }
 
 // What one payment earns its payer.
@@ -336,9 +337,8 @@ pub fn settle(take bills: List<Bill>, goodwill: [Goodwill], cap: Amount?) -> Set
   payable = max(allowed - goodwill_credit, 0)
 
   uncut = by_payer(shares_of(bills, payable), with_excess(goodwill, bills))
-  all_goodwill = bills.sum(bill => bill.goodwill_credit) + goodwill.sum(earlier => earlier.amount)
   reimbursements = if cap is some(most) {
-    cut_to_fit(uncut, max(most - all_goodwill, 0))
+    cut_to_fit(uncut, room_under(most, bills, goodwill))
   } else {
     uncut
   }
@@ -352,6 +352,12 @@ pub fn settle(take bills: List<Bill>, goodwill: [Goodwill], cap: Amount?) -> Set
     reimbursements,
     cut: uncut.sum(each => each.owed) - reimbursements.sum(each => each.owed),
   }
+}
+
+// What earlier goodwill of both kinds leaves of the cap.
+pub fn room_under(cap: Amount, bills: [Bill], goodwill: [Goodwill]) -> Amount {
+  all_goodwill = bills.sum(bill => bill.goodwill_credit) + goodwill.sum(earlier => earlier.amount)
+  max(cap - all_goodwill, 0)
 }
 
 // The excess of a credit counts as goodwill that was given directly.

@@ -101,6 +101,10 @@ fn settlement_text(settlement: Settlement, last_heading: Str) -> Text {
     text.add("\nCut by {money_text(settlement.cut)}, as earlier goodwill counts toward the cap.\n")
   }
 
+  if settlement.rounded_up > 0 {
+    text.add("\nRounded up by {money_text(settlement.rounded_up)} in all.\n")
+  }
+
   text
 }
 

@@ -326,6 +326,46 @@ test "goodwill changes no share, and what's owed is the model's to the cent" (
   expect settlement.cut.units == due.sum() - owed.sum()
 }
 
+// Raises each amount a cent at a time, and puts it back if that breaks a rule.
+fn model_rounded(exact: [Reimbursement], filed: Claim, room: Int?) -> List<Int> {
+  shown = filed.invoices.flat_map(invoice => invoice.payments.filter(each => each.proof != none))
+  var owed = exact.map(each => each.owed.units)
+  for i, each in exact {
+    while owed[i] % 100 != 0 { owed[i] += 1 }
+    outlay = shown.filter(paid => paid.payer == each.payer).sum(paid => paid.amount.units)
+    if owed[i] + each.goodwill.units > outlay or (room is some(most) and owed.sum() > most) {
+      owed[i] = each.owed.units
+    }
+  }
+
+  owed
+}
+
+// The cap is drawn close to what's paid without one, where it decides who is rounded.
+type CentsToSpare = Int where -50 <= it <= 250
+
+test "whole dollars are the model's to the cent, and nothing else changes" (
+  drafts: Drafts,
+  gift: Gift?,
+  spare: CentsToSpare?,
+) {
+  filed = with_gifts(answered_claim(drafts), if gift is some(one) { [one] } else { [] })
+  uncapped = reimbursements(gearbox_program(), filed) else return
+  given = filed.invoices.sum(each => each.goodwill_credit.units)
+    + filed.goodwill.sum(earlier => earlier.amount.units)
+  room = spare.map(cents => max(uncapped.sum(each => each.owed.units) + cents, 0))
+  program = Program { ..gearbox_program(), cap: room.map(cents => Money.units(given + cents)) }
+  :approved(exact) = assess(program, filed).outcome else panic("a cap changes no outcome")
+
+  var expected = exact
+  for i, cents in model_rounded(exact.reimbursements, filed, room) {
+    expected.rounded_up += Money.units(cents) - exact.reimbursements[i].owed
+    expected.reimbursements[i].owed = Money.units(cents)
+  }
+
+  expect assess(Program { ..program, whole_dollars: true }, filed).outcome == :approved(expected)
+}
+
 test "the excess of a credit costs those who aren't on its invoice only room under the cap" (
   drafts: Drafts,
   cap: u16?,
@@ -393,6 +433,16 @@ test "the largest amounts are paid exactly" {
   filed = Claim { ..complete_claim(), invoices: [invoice_for([job("GEARBOX", most)])] }
   expect reimbursements(gearbox_program(), filed)
     == [Reimbursement { payer: "Ann", paid: most, share: most, goodwill: 0, owed: most }]
+}
+
+test "the largest amounts are rounded exactly" {
+  // The invoice's total is entered three times, and all but a dollar of it is covered.
+  most = Money.units(Int.max_value() / 3)
+  invoice = invoice_for([job("GEARBOX", most - 1), job("FILTER", 1)])
+  program = Program { ..gearbox_program(), whole_dollars: true, cap: Money.units(Int.max_value()) }
+  found = reimbursements(program, Claim { ..complete_claim(), invoices: [invoice] })
+    else panic("nothing is missing from the claim")
+  expect found.map(each => each.owed.units) == [3_074_457_345_618_258_600]
 }
 
 test "the largest amounts are cut exactly" {

@@ -69,6 +69,14 @@ assert first.split() == ["P0", "300.00", "150.00", "50,125.00", "0.00"], first
 for n, line in enumerate(others, 1):
     assert line.split() == [f"P{n}", "300.00", "150.00", "25.00", "100.00"], line
 
+# Rounding adds 0.25 for each payer, and the cap leaves room for just the first half of them.
+claim["goodwill"] = [{"payer": f"P{n}", "amount": 25.25} for n in range(INVOICES)]
+lines = statement({**program, "whole_dollars": True, "cap": 150 * INVOICES + 250.24}, claim)
+assert lines[-2:] == ["", "Rounded up by 250.00 in all."], lines[-2:]
+for n, line in enumerate(lines[-INVOICES - 2 : -2]):
+    owed = "125.00" if n < INVOICES // 2 else "124.75"
+    assert line.split() == [f"P{n}", "300.00", "150.00", "25.25", owed], line
+
 # Each invoice but the first is later, so each of its covered jobs needs the dealer's finding.
 claim["goodwill"] = []
 for n, each in enumerate(claim["invoices"]):

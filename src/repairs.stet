@@ -9,11 +9,12 @@ import ./meter {
 }
 import ./program { Catalog, Program }
 import ./review { Review, leaves_a_reading }
-import ./rounding { round_up }
+import ./rounding { cents_short, is_rounded_from, round_up, shown_by }
 import ./rules
 import ./settlement {
   Bill, Goodwill, Settlement, are_bills_for, borne_by, due, goodwill_of, has_each_payer_once,
-  is_fair_share, is_in_proportion, is_listed, paid_by, settle, totals_agree, up_to,
+  is_fair_share, is_in_proportion, is_listed, paid_by, paid_toward_work, settle, totals_agree,
+  up_to,
 }
 import ./work { first_repaired_on, may_have_covered_work, separate }
 
@@ -61,6 +62,16 @@ spec fn hours_found(assessment: Assessment) -> MeterTenths? {
   }
 }
 
+// Where the machine stands against the hour limit, by the readings and any hours found.
+spec fn final_standing(assessment: Assessment, program: Program) -> Standing? {
+  found = hours_found(assessment) else return hours_standing(assessment.hours, program)
+  if assessment.hours is some(:known(span, _)) and span.at_least <= found <= span.at_most {
+    if found <= program.hour_limit { :within } else { :over }
+  } else {
+    :unclear
+  }
+}
+
 // The amounts that are owed, or at stake.
 spec fn amounts(outcome: Outcome) -> Settlement? {
   match outcome {
@@ -71,6 +82,16 @@ spec fn amounts(outcome: Outcome) -> Settlement? {
       none
     }
     :needs_evidence(_) | :declined(_) => none
+  }
+}
+
+// Whether they're the same one of the four outcomes.
+spec fn is_alike(one: Outcome, other: Outcome) -> Bool {
+  match one {
+    :approved(_) => other is :approved(_)
+    :needs_evidence(_) => other is :needs_evidence(_)
+    :referred(_) => other is :referred(_)
+    :declined(_) => other is :declined(_)
   }
 }
 
@@ -151,11 +172,19 @@ pub fn assess(program: Program, filed: Claim) -> Assessment {
     }
   }
 
-  // Nobody gets a cent for a payment without proof, or for an invoice with nothing eligible.
+  // Nobody's share has a cent for a payment without proof, or for an invoice with nothing eligible.
   claim if succeeds and result.outcome is :approved(settlement) {
     catalog = Catalog(program.parts)
     every each in settlement.reimbursements {
       each.share <= filed.invoices.sum(invoice => rules.shown_outlay(each.payer, invoice, catalog))
+    }
+  }
+
+  // Even with rounding, nobody recovers more than they have proof of paying.
+  claim if succeeds and result.outcome is :approved(settlement) {
+    every each in settlement.reimbursements {
+      outlay = filed.invoices.sum(invoice => shown_by(each.payer, invoice.payments))
+      each.owed <= max(outlay - each.goodwill, 0)
     }
   }
 
@@ -176,9 +205,10 @@ pub fn assess(program: Program, filed: Claim) -> Assessment {
       and settlement.payable == max(up_to(program.cap, settlement.eligible) - credited, 0)
   }
 
-  // The payers get no more than that. Only their goodwill and unpaid balances leave them with less.
+  // Before rounding, the payers get no more than that. Only their goodwill and unpaid balances
+  // leave them with less.
   claim if succeeds and result.outcome is :approved(settlement) {
-    owed = settlement.reimbursements.sum(each => each.owed)
+    owed = settlement.reimbursements.sum(each => each.owed) - settlement.rounded_up
     given = filed.goodwill.sum(earlier => earlier.amount)
     unpaid = filed.invoices.sum(invoice => rules.unpaid(invoice))
     catalog = Catalog(program.parts)
@@ -224,15 +254,40 @@ pub fn assess(program: Program, filed: Claim) -> Assessment {
     }
   }
 
-  // Each is owed their share less their goodwill, or if there's a cut, their part of what it
-  // leaves.
-  claim if succeeds and result.outcome is :approved(settlement) {
+  // Unless something was rounded, each is owed their share less their goodwill, or if there's a
+  // cut, their part of what it leaves.
+  claim if succeeds and result.outcome is :approved(settlement) and settlement.rounded_up == 0 {
     owed = settlement.reimbursements.sum(each => each.owed)
     uncut = settlement.reimbursements.sum(each => due(each))
     owed + settlement.cut == uncut and every each in settlement.reimbursements {
       each.owed <= due(each)
         and (settlement.cut != 0 or each.owed == due(each))
         and is_in_proportion(each.owed, due(each), owed, uncut)
+    }
+  }
+
+  // If something was, the program asked for it and there's no cut. Each gains less than a dollar,
+  // and the total is what they gained.
+  claim if succeeds and result.outcome is :approved(settlement) and settlement.rounded_up != 0 {
+    owed = settlement.reimbursements.sum(each => each.owed)
+    program.whole_dollars
+      and settlement.cut == 0
+      and owed == settlement.reimbursements.sum(each => due(each)) + settlement.rounded_up
+      and every each in settlement.reimbursements { due(each) <= each.owed < due(each) + 1 }
+  }
+
+  // In whole dollars, an amount has cents only if the next dollar would take its payer past the
+  // outlay that they've shown, or the maker past its cap.
+  claim if succeeds and result.outcome is :approved(settlement) and program.whole_dollars {
+    spent = settlement.reimbursements.sum(each => each.owed)
+      + filed.invoices.sum(invoice => invoice.goodwill_credit)
+      + filed.goodwill.sum(earlier => earlier.amount)
+    every each in settlement.reimbursements {
+      short = cents_short(each.owed)
+      outlay = filed.invoices.sum(invoice => shown_by(each.payer, invoice.payments))
+      short == 0
+        or (each.owed + each.goodwill).units + short > outlay.units
+        or (program.cap is some(cap) and spent.units + short > cap.units)
     }
   }
 
@@ -363,6 +418,12 @@ pub fn assess(program: Program, filed: Claim) -> Assessment {
     identical(settlement, settle_under(program, bills, filed.goodwill))
   }
 
+  // Rounding is the last step, and is left out unless the program asks for it.
+  claim if succeeds and amounts(result.outcome) is some(settlement) {
+    exact = settle(bill_each(filed.invoices, Catalog(program.parts)).0, filed.goodwill, program.cap)
+    is_rounded_from(settlement, exact) and (program.whole_dollars or identical(settlement, exact))
+  }
+
   // Hours that a review found decide if the readings allow them. Otherwise the claim stays
   // referred.
   claim if succeeds and hours_found(result) is some(found) {
@@ -414,6 +475,14 @@ pub fn assess(program: Program, filed: Claim) -> Assessment {
   // is.
   claim if succeeds {
     asks_just_if_missing(result.outcome, program, filed, Catalog(program.parts))
+  }
+
+  // No amount has a say in whether a claim is declined or referred.
+  claim if succeeds {
+    standing = final_standing(result, program)
+    is_declined = standing == :over or has_other_ground(program, filed, Catalog(program.parts))
+    (result.outcome is :declined(_)) == is_declined
+      and (result.outcome is :referred(_)) == (standing == :unclear and not is_declined)
   }
 
   // Nobody is turned away without a ground.
@@ -473,6 +542,58 @@ pub proof fn hours_never_alter_an_amount(program: Program, one: Claim, other: Cl
 
   claim if assess(program, one) returns first and assess(program, other) returns second {
     if amounts(first.outcome) is some(a) and amounts(second.outcome) is some(b) { identical(a, b) }
+  }
+}
+
+// Compares a program with the same one without `whole_dollars`.
+pub proof fn rounding_only_raises_amounts(program: Program, filed: Claim) {
+  claim if assess(program, filed) returns after
+      and assess(Program { ..program, whole_dollars: false }, filed) returns before {
+    is_alike(after.outcome, before.outcome)
+  }
+
+  claim if assess(program, filed) returns after
+      and assess(Program { ..program, whole_dollars: false }, filed) returns before {
+    if amounts(after.outcome) is some(rounded) {
+      amounts(before.outcome) is some(exact) and is_rounded_from(rounded, exact)
+    }
+  }
+
+  plain = Program { ..program, whole_dollars: false }
+  prove is_outside(program, filed) == is_outside(plain, filed)
+  prove is_too_old(program, filed) == is_too_old(plain, filed)
+  prove has_all_facts(program, filed) == has_all_facts(plain, filed)
+  prove if assess(program, filed) returns after and assess(plain, filed) returns before {
+    (after.review is some(:used(_))) == (before.review is some(:used(_)))
+  }
+
+  prove if assess(program, filed) returns after and assess(plain, filed) returns before {
+    after.review == before.review
+  }
+
+  prove if assess(program, filed) returns after and assess(plain, filed) returns before {
+    after.hours == before.hours
+  }
+
+  prove if assess(program, filed) returns after and assess(plain, filed) returns before {
+    final_standing(after, program) == final_standing(before, plain)
+  }
+
+  prove if Catalog(program.parts) returns catalog {
+    has_other_ground(program, filed, catalog) == has_other_ground(plain, filed, catalog)
+      and is_complete(program, filed, catalog) == is_complete(plain, filed, catalog)
+  }
+
+  prove if assess(program, filed) returns after and assess(plain, filed) returns before {
+    (after.outcome is :referred(_)) == (before.outcome is :referred(_))
+  }
+
+  prove if assess(program, filed) returns after and assess(plain, filed) returns before {
+    (after.outcome is :declined(_)) == (before.outcome is :declined(_))
+  }
+
+  prove if assess(program, filed) returns after and assess(plain, filed) returns before {
+    (amounts(after.outcome) is none) == (amounts(before.outcome) is none)
   }
 }
 
@@ -554,6 +675,7 @@ fn decide(
   claim asks_just_if_missing(result, program, filed, catalog)
   claim (result is :referred(_))
     == (standing == :unclear and not has_other_ground(program, filed, catalog))
+  claim (result is :declined(_)) == (standing == :over or has_other_ground(program, filed, catalog))
   claim if result is :referred(referral) {
     referral.reading_from == reading_from and not referral.are_hours_ruled_out
   }
@@ -583,6 +705,16 @@ fn decide(
   prove needed.is_empty() == is_complete(program, filed, catalog)
   if_within: IfWithin = if needed.is_empty() {
     proof totals_agree(bills, filed.invoices, catalog)
+    prove every payer: Text {
+      bills.sum(bill => shown_by(payer, bill.payments))
+        == filed.invoices.sum(invoice => shown_by(payer, invoice.payments))
+    }
+
+    prove every payer: Text {
+      filed.invoices.sum(invoice => rules.shown_outlay(payer, invoice, catalog))
+        <= filed.invoices.sum(invoice => shown_by(payer, invoice.payments))
+    }
+
     :at_stake(settle_under(program, bills, filed.goodwill))
   } else {
     :also_needed(needed)
@@ -593,6 +725,67 @@ fn decide(
 }
 
 fn settle_under(program: Program, take bills: List<Bill>, goodwill: [Goodwill]) -> Settlement {
+  spec list = result.reimbursements
+  spec all_owed = list.sum(each => each.owed)
+  spec all_due = list.sum(each => due(each))
+  spec before = settle(old bills, goodwill, program.cap)
+
+  claim is_rounded_from(result, before)
+  claim all_owed - result.rounded_up == before.reimbursements.sum(each => each.owed)
+  claim result.payable == before.payable
+  claim if result.rounded_up == 0 { identical(result, before) }
+  claim result.bills == old bills and has_each_payer_once(list)
+
+  // Rounding keeps what `settle` claims of each payer.
+  claim every each in list {
+    outlay = (old bills).sum(bill => paid_by(each.payer, bill.payments))
+    0 <= each.owed <= max(outlay - each.goodwill, 0)
+      and each.paid == outlay
+      and each.goodwill == goodwill_of(each.payer, old bills, goodwill)
+  }
+
+  claim every each in list {
+    each.share <= (old bills).sum(bill => paid_toward_work(each.payer, bill))
+  }
+
+  claim every each in list {
+    each.owed <= due(each)
+      or each.owed + each.goodwill <= (old bills).sum(bill => shown_by(each.payer, bill.payments))
+  }
+
+  claim every each in list { is_fair_share(each, result.bills, result.payable) }
+  claim if result.over_cap == 0 {
+    every each in list {
+      each.share.units >= result.bills.sum(bill => borne_by(each.payer, bill))
+    }
+  }
+
+  claim every bill in result.bills {
+    every payment in bill.payments { is_listed(payment.payer, list) }
+  }
+
+  claim list.sum(each => each.share) == before.reimbursements.sum(each => each.share)
+  claim if result.rounded_up != 0 {
+    program.whole_dollars
+      and result.cut == 0
+      and all_owed == all_due + result.rounded_up
+      and every each in list { due(each) <= each.owed < due(each) + 1 }
+  }
+
+  spec spent = all_owed
+    + (old bills).sum(bill => bill.goodwill_credit)
+    + goodwill.sum(earlier => earlier.amount)
+  claim if program.cap is some(cap) { all_owed == 0 or spent <= cap }
+  claim if program.whole_dollars {
+    every each in list {
+      short = cents_short(each.owed)
+      outlay = (old bills).sum(bill => shown_by(each.payer, bill.payments))
+      short == 0
+        or (each.owed + each.goodwill).units + short > outlay.units
+        or (program.cap is some(cap) and spent.units + short > cap.units)
+    }
+  }
+
   exact = settle(bills, goodwill, program.cap)
   if program.whole_dollars { round_up(exact, goodwill, program.cap) } else { exact }
 }

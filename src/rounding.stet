@@ -1,10 +1,61 @@
 // Rounds what's owed up to whole dollars, as the last step of a settlement.
+import ./invoice { Payment }
 import ./money { Amount, Money }
-import ./settlement { Bill, Goodwill, Settlement, room_under }
+import ./settlement { Bill, Goodwill, Reimbursement, Settlement, due, room_under }
+
+// What a payer has proof of paying.
+pub spec fn shown_by(payer: Str, payments: [Payment]) -> Money {
+  payments.sum(each => if each.payer == payer and each.proof is not none { each.amount } else { 0 })
+}
+
+// The cents that an amount lacks of a whole number of dollars.
+pub spec fn cents_short(amount: Money) -> Int { amount.units.ceil_div(100) * 100 - amount.units }
+
+// Whether all that differs is what's owed, which is the same or else the next whole dollar.
+spec fn is_raised_from(each: Reimbursement, exact: Reimbursement) -> Bool {
+  each == Reimbursement { ..exact, owed: each.owed }
+    and exact.owed <= each.owed < exact.owed + 1
+    and (each.owed == exact.owed or cents_short(each.owed) == 0)
+}
+
+// Whether all that differs is that some amounts owed were rounded up, by the total that's given.
+pub spec fn is_rounded_from(rounded: Settlement, exact: Settlement) -> Bool {
+  opaque
+  (list, rounded_up) = (rounded.reimbursements, rounded.rounded_up)
+  identical(rounded, Settlement { ..exact, reimbursements: list, rounded_up })
+    and list.sum(each => each.owed) == exact.reimbursements.sum(each => each.owed) + rounded_up
+    and list.size == exact.reimbursements.size
+    and every i in 0..list.size { is_raised_from(list[i], exact.reimbursements[i]) }
+}
 
 // An amount keeps its cents if rounding it would take its payer past their outlay, or the maker
 // past its cap. Those listed first have the first call on the room under the cap.
 pub fn round_up(exact: Settlement, goodwill: [Goodwill], cap: Amount?) -> Settlement {
+  claim is_rounded_from(result, exact) and result.rounded_up >= 0
+  claim result.reimbursements.sum(each => due(each)) == exact.reimbursements.sum(each => due(each))
+  claim if result.rounded_up == 0 { result.reimbursements == exact.reimbursements }
+
+  // Nothing is added past a payer's outlay, or past the cap.
+  claim every i, each in result.reimbursements {
+    each.owed == exact.reimbursements[i].owed
+      or each.owed + each.goodwill <= exact.bills.sum(bill => shown_by(each.payer, bill.payments))
+  }
+
+  spec all_owed = result.reimbursements.sum(each => each.owed)
+  claim if cap is some(most) and result.rounded_up > 0 {
+    all_owed <= room_under(most, exact.bills, goodwill)
+  }
+
+  // Nothing else keeps an amount from being rounded.
+  claim every each in result.reimbursements {
+    short = cents_short(each.owed)
+    outlay = exact.bills.sum(bill => shown_by(each.payer, bill.payments))
+    short == 0
+      or (each.owed + each.goodwill).units + short > outlay.units
+      or (cap is some(most)
+        and all_owed.units + short > room_under(most, exact.bills, goodwill).units)
+  }
+
   outlays = shown_outlays(exact.bills)
   owed = exact.reimbursements.sum(each => each.owed)
   spare = cap.map(most => room_under(most, exact.bills, goodwill) - owed)
@@ -22,10 +73,17 @@ pub fn round_up(exact: Settlement, goodwill: [Goodwill], cap: Amount?) -> Settle
   Settlement { ..exact, reimbursements, rounded_up }
 }
 
-fn to_next_dollar(amount: Money) -> Money { Money.units((-amount.units).floor_mod(100)) }
+fn to_next_dollar(amount: Money) -> Money {
+  claim result.units == cents_short(amount)
 
-// What each payer has proof of paying.
+  Money.units((-amount.units).floor_mod(100))
+}
+
 fn shown_outlays(bills: [Bill]) -> Map<Text, Money> {
+  claim every payer: Text {
+    (result.get(payer) else 0) == bills.sum(bill => shown_by(payer, bill.payments))
+  }
+
   var outlays = Map<Text, Money>()
   for bill in bills {
     for payment in bill.payments {

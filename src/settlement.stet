@@ -50,7 +50,7 @@ pub spec fn paid_by(payer: Str, payments: [Payment]) -> Money {
   payments.sum(payment => if payment.payer == payer { payment.amount } else { 0 })
 }
 
-spec fn paid_toward_work(payer: Str, bill: Bill) -> Money {
+pub spec fn paid_toward_work(payer: Str, bill: Bill) -> Money {
   if bill.eligible > 0 { paid_by(payer, bill.payments) } else { 0 }
 }
 
@@ -279,7 +279,7 @@ pub fn settle(take bills: List<Bill>, goodwill: [Goodwill], cap: Amount?) -> Set
   }
 
   claim has_each_payer_once(result.reimbursements)
-  claim result.bills == old bills
+  claim result.bills == old bills and result.rounded_up == 0
   claim every bill in result.bills {
     every payment in bill.payments { is_listed(payment.payer, result.reimbursements) }
   }

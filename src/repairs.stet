@@ -559,41 +559,15 @@ pub proof fn rounding_only_raises_amounts(program: Program, filed: Claim) {
     }
   }
 
+  // Both go by the same hours, and have the same grounds and the same evidence.
   plain = Program { ..program, whole_dollars: false }
-  prove is_outside(program, filed) == is_outside(plain, filed)
-  prove is_too_old(program, filed) == is_too_old(plain, filed)
-  prove has_all_facts(program, filed) == has_all_facts(plain, filed)
   prove if assess(program, filed) returns after and assess(plain, filed) returns before {
-    (after.review is some(:used(_))) == (before.review is some(:used(_)))
-  }
-
-  prove if assess(program, filed) returns after and assess(plain, filed) returns before {
-    after.review == before.review
-  }
-
-  prove if assess(program, filed) returns after and assess(plain, filed) returns before {
-    after.hours == before.hours
-  }
-
-  prove if assess(program, filed) returns after and assess(plain, filed) returns before {
-    final_standing(after, program) == final_standing(before, plain)
+    after.review == before.review and after.hours == before.hours
   }
 
   prove if Catalog(program.parts) returns catalog {
     has_other_ground(program, filed, catalog) == has_other_ground(plain, filed, catalog)
       and is_complete(program, filed, catalog) == is_complete(plain, filed, catalog)
-  }
-
-  prove if assess(program, filed) returns after and assess(plain, filed) returns before {
-    (after.outcome is :referred(_)) == (before.outcome is :referred(_))
-  }
-
-  prove if assess(program, filed) returns after and assess(plain, filed) returns before {
-    (after.outcome is :declined(_)) == (before.outcome is :declined(_))
-  }
-
-  prove if assess(program, filed) returns after and assess(plain, filed) returns before {
-    (amounts(after.outcome) is none) == (amounts(before.outcome) is none)
   }
 }
 

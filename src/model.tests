@@ -366,6 +366,13 @@ test "whole dollars are the model's to the cent, and nothing else changes" (
   expect assess(Program { ..program, whole_dollars: true }, filed).outcome == :approved(expected)
 }
 
+test "whole dollars change no request for evidence, and no ground to decline" (drafts: Drafts) {
+  filed = claim_for(drafts)
+  before = assess(gearbox_program(), filed)
+  after = assess(Program { ..gearbox_program(), whole_dollars: true }, filed)
+  expect after == before or (before.outcome is :approved(_) and after.outcome is :approved(_))
+}
+
 test "the excess of a credit costs those who aren't on its invoice only room under the cap" (
   drafts: Drafts,
   cap: u16?,

@@ -26,6 +26,24 @@ with the total that was cut, which is `settlement.cut` in the library:
 
     Cut by 1,000.00, as earlier goodwill counts toward the cap.
 
+### Whole dollars
+
+If a program has `"whole_dollars": true`, the last step rounds what each payer is owed up to the
+next whole dollar, once for all of their payments. The maker bears the extra cents, so the invoices'
+lines, the eligible amounts and the columns Paid, Share and Goodwill stay as they are. A referral's
+amounts at stake are rounded in the same way. In the library, each `owed` is the rounded amount, and
+`settlement.rounded_up` is the total added. If that's above zero, the statement ends with it:
+
+    Rounded up by 1.10 in all.
+
+**An amount keeps its cents in two cases,** so read it from the statement before promising a round
+figure:
+
+- The whole dollar is more than the payer has proof of paying, less their goodwill. Someone who paid
+  4,000.30, all of it for covered work, is owed 4,000.30.
+- The extra cents don't fit in the room under the cap. Payers are rounded in the order listed, each
+  if their cents fit in what's left. So nothing is rounded after a cut.
+
 ### A replaced meter
 
 A claim may list `meter_changes`, in any order. The machine's hours at a reading are that reading,
@@ -162,7 +180,7 @@ wrong command line. The files are JSON, with these fields. Those marked ? may be
 
 | Record | Fields |
 |-|-|
-| program | `name`, `serials` (each `prefix`?, `first`, `last`, `digits`?), `hour_limit`, `month_limit`?, `cap`?, `parts` |
+| program | `name`, `serials` (each `prefix`?, `first`, `last`, `digits`?), `hour_limit`, `month_limit`?, `cap`?, `whole_dollars`? (true or false, and false if left out), `parts` |
 | parts | the lists `covered`, `resulting_damage`?, `supplies`? and `routine`? |
 | claim | `serial`?, `delivered_on`?, `failed_on`?, `readings`? (each `date`, `hours`), `meter_changes`?, `invoices`?, `goodwill`? (each `payer`, `amount`), `review`? |
 | meter change | `date`, `old_hours` (the old meter's last reading), `new_hours`? (the new one's first, or 0) |
@@ -286,17 +304,29 @@ a review set aside if it was used.
   one by what was paid. It lies between rounding each of those steps down, and rounding each up.
   While the work is within the cap, it's at least the payer's own part of that work, with each
   payment's part rounded down, whatever was credited on other invoices.
-- Each payer is owed their share less their goodwill, or else nothing, unless those amounts don't
-  fit in the room under the cap. Then nobody's goes up, they come to exactly the room, each is
-  within a cent of its proportion, and the cut is the difference.
-- All that's owed is at most the payable amount, and at least that less the goodwill given directly,
-  the credits' excess and the unpaid balances. If anything is owed, it and all earlier goodwill of
-  both kinds are within the cap.
-- Nobody is owed more than they paid less their goodwill, or more than they have proof of paying
-  toward invoices with something eligible. So someone who paid nothing gets nothing.
+- Before any rounding, each payer is owed their share less their goodwill, or else nothing, unless
+  those amounts don't fit in the room under the cap. Then nobody's goes up, they come to exactly the
+  room, each is within a cent of its proportion, and the cut is the difference.
+- Before any rounding, all that's owed is at most the payable amount, and at least that less the
+  goodwill given directly, the credits' excess and the unpaid balances.
+- If anything is owed, it and all earlier goodwill of both kinds are within the cap, even after
+  rounding.
+- Even after rounding, nobody is owed more than they have proof of paying, less their goodwill. So
+  someone who paid nothing gets nothing. Nobody's share is more than they have proof of paying
+  toward invoices with something eligible.
 - Everyone who paid is listed once, with just the payments that were entered for them. Their
   goodwill is what was entered for them and their part of any excess. Nobody is owed a negative
   amount.
+
+**Whole dollars**
+
+- A claim has the same one of the four outcomes with `whole_dollars` as without it, and without it
+  nothing is rounded.
+- Each amount that's owed or at stake is the same as without it, or else the next whole dollar. So
+  it's never lower, and gains less than a dollar. The total given is just what was added, and
+  nothing else in the settlement changes.
+- An amount that's owed keeps its cents only if the next dollar would be more than its payer has
+  proof of paying, less their goodwill, or wouldn't fit under the cap beside all else that's owed.
 
 **Where the proofs stop**
 
@@ -310,20 +340,22 @@ The proofs rely on these, which are only tested:
 
 These are only tested too:
 
-- which pieces of evidence are named, with or without a review, and the last day that's given with a
-  decline for age
+- which pieces of evidence are named, with or without a review or rounding, and the last day that's
+  given with a decline for age
 - each single line's category and wording, as the proofs are about an invoice's sums. That includes
   that no other line changes when an unlisted part is added.
 - that an excess changes nobody's share when the work is over the cap, as a comparison of a claim
   with it and without it
-- who gets a spare cent, and where the estimate falls among the hours allowed
+- who gets a spare cent, who is rounded when the cap has room for only some, and where the estimate
+  falls among the hours allowed
 - reading the files, the statement and the command
 - that nothing panics. Overflow, and that no more is shared out than the parts allow, are checked as
   the program runs.
 
 Generated claims are compared with a plain model, for the evidence that their invoices need and for
-each amount to the cent. Their invoices fall on up to three dates, and may have any credit and no
-payment. Their jobs have up to four parts and may need a finding, a split or hours, and their shared
-labor may serve only some jobs. Generated readings, meter changes and reviews are compared with
-another model, for the range and the verdict on hours. A script runs a claim with 2,000 invoices and
-100,000 readings, and one with 100,000 meter changes and a review that sets as many readings aside.
+each amount to the cent, with and without rounding. Their invoices fall on up to three dates, and
+may have any credit and no payment. Their jobs have up to four parts and may need a finding, a split
+or hours, and their shared labor may serve only some jobs. Generated readings, meter changes and
+reviews are compared with another model, for the range and the verdict on hours. A script runs a
+claim with 2,000 invoices and 100,000 readings, and one with 100,000 meter changes and a review that
+sets as many readings aside.

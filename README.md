@@ -242,24 +242,35 @@ These are proved of `assess`, for every claim that gets an answer, going by what
 claims are at the top of that function, and those that compare two claims follow it. src/rules.stet
 states the rules for jobs, invoices and months apart from the code.
 
-Below, "the readings" are in the machine's hours. They include each meter change, and leave out what
-a review set aside if it was used.
+Nothing is proved about whether the entries are true. In particular, any text that isn't blank
+counts as proof of a payment, and each spelling of a name counts as its own payer. **So someone
+who's entered under two names can recover more than they paid,** as goodwill to one name doesn't
+come off the other's share.
+
+Below:
+
+- A *covered repair* is a job with a covered part, unless the dealer found that the failure didn't
+  cause it.
+- *The readings* are in the machine's hours. They include each meter change, and leave out what a
+  review set aside if it was used.
+- The readings *allow* any hours that a meter could have shown at the failure, if it never runs
+  backward and gains at most 24 hours a day. A reading from that day counts as taken at the failure.
 
 **The outcome**
 
 - A claim is approved only if its serial number is in the program, it's within any month limit, it
   has a covered repair, and no evidence is missing. So each payment has proof, unless its invoice
   has nothing eligible.
-- It's approved only if each job with a covered part has the dealer's finding, wherever an invoice
-  with an earlier date already has a covered repair.
+- If covered repairs are on invoices of different dates, it's approved only if the later ones have
+  the dealer's finding.
 - The machine's hours at each reading and change are what the meter showed, plus `old_hours` less
   `new_hours` for every earlier change.
-- Unless a review that gives hours was used, a claim is approved only if all the hours that the
-  readings allow are within the limit, and is declined for its hours only if they're all over it.
-  It's referred only if they lie on both sides, or the readings conflict.
-- The readings conflict just when no meter could have shown some two of them. Then two such readings
-  are named as they were entered, and the claim is referred, unless there's another ground to
-  decline it.
+- A claim is approved only if all the hours that the readings allow are within the limit, and is
+  declined for its hours only if they're all over it. It's referred only if they lie on both sides,
+  or the readings conflict. The exception is a review that gives hours, below.
+- Once the failure has a date, the readings conflict just when there are two that no meter could
+  have shown. Then two such readings are named as they were entered, and the claim is referred,
+  unless there's another ground to decline it.
 - Whatever the outcome, the range of hours is just what the readings allow, and the estimate is in
   it.
 - A declined claim has a ground. A claim is declined for its serial number, its age, its hours or
@@ -281,17 +292,18 @@ a review set aside if it was used.
 
 **What's eligible**
 
-- Each invoice has its own bill, whose lines add up to its parts and labor, shared labor included.
-- The reimbursed lines come to exactly the labor and listed parts of the jobs that were for the
-  failure, plus their side of shared labor by hours, to the nearest cent. A part counts as being on
-  the list that the program has it on.
-- They leave over at least all that was charged for routine jobs: their parts, supplies and labor,
-  and their side of shared labor rounded down to a cent. A routine job has a routine part, or has
-  supplies with no covered part and no finding that the failure caused it.
+- The lines given for each invoice add up to its parts and labor, shared labor included.
+- The reimbursed jobs are the covered repairs, and those that the dealer found the failure caused.
+  The reimbursed lines come to exactly their labor and listed parts, plus their side of shared labor
+  by hours, to the nearest cent. That's all of such a job's labor, even if some of it went on an
+  unlisted part.
+- What isn't reimbursed is at least all that was charged for routine jobs: their parts, supplies and
+  labor, and their side of shared labor rounded down to a cent. A routine job has a routine part, or
+  has supplies with no covered part and no finding that the failure caused it.
 - Adding an unlisted part to a job that the dealer found the failure caused doesn't change whether
   it's covered, resulting damage or needs a split.
-- The eligible amount is the reimbursed lines' part of the invoice's total and goodwill credit, to
-  the nearest cent.
+- An invoice's eligible amount is its reimbursed lines, with their part of its tax and discount, to
+  the nearest cent. A goodwill credit doesn't lower it.
 
 **What's owed**
 
@@ -300,18 +312,19 @@ a review set aside if it was used.
   add up to it exactly.
 - All of a credit's excess goes to its own invoice's payments, each within a cent of its proportion,
   or to the first if they're all 0.00. It goes to nobody only if the claim has no payment at all.
-- Each share is in proportion: among invoices by their eligible work less their credits, and within
-  one by what was paid. It lies between rounding each of those steps down, and rounding each up.
-  While the work is within the cap, it's at least the payer's own part of that work, with each
-  payment's part rounded down, whatever was credited on other invoices.
-- Before any rounding, each payer is owed their share less their goodwill, or else nothing, unless
-  those amounts don't fit in the room under the cap. Then nobody's goes up, they come to exactly the
-  room, each is within a cent of its proportion, and the cut is the difference.
-- Before any rounding, all that's owed is at most the payable amount, and at least that less the
-  goodwill given directly, the credits' excess and the unpaid balances.
-- If anything is owed, it and all earlier goodwill of both kinds are within the cap, even after
-  rounding.
-- Even after rounding, nobody is owed more than they have proof of paying, less their goodwill. So
+- The payable amount is shared among the invoices, by their eligible amounts less their credits.
+  Each invoice's part is then shared among its payments and any unpaid balance, by their amounts.
+  Each step is in proportion, to within a cent.
+- While what's eligible is within the cap, credits on other invoices take nothing from a payer's
+  share, apart from a spare cent for each payment.
+- Before rounding to whole dollars, each payer is owed their share less their goodwill, or nothing
+  if the goodwill is more. If those amounts don't fit in the room under the cap, they're cut to
+  exactly that room, each in proportion to within a cent. The cut that's shown is what came off.
+- Before rounding to whole dollars, all that's owed is at most the payable amount. It falls short by
+  no more than the goodwill given directly, the credits' excess and the unpaid balances.
+- If anything is owed, it and all earlier goodwill of both kinds are within the cap, even in whole
+  dollars.
+- Even in whole dollars, nobody is owed more than they have proof of paying, less their goodwill. So
   someone who paid nothing gets nothing. Nobody's share is more than they have proof of paying
   toward invoices with something eligible.
 - Everyone who paid is listed once, with just the payments that were entered for them. Their
@@ -334,9 +347,11 @@ The proofs rely on these, which are only tested:
 
 - the checks on entries, double entries and the dates of meter changes included, and on the parts
   lists. It's proved that nothing else refuses a claim.
-- the checks on a program's serial ranges, matching a serial number to one, and ignoring case,
-  spaces and hyphens in numbers and names
-- noticing two spellings of one payer, since payers are told apart by name
+- the checks on a program's serial ranges, and matching a serial number to one
+- ignoring case, spaces, hyphens and invisible marks in numbers and names. This has a known bug:
+  Turkish İ doesn't match i, nor I ı (see REVIEWS.md).
+- refusing two spellings of one payer that differ only in those ways. No other difference is
+  noticed, not even an accent or a curly apostrophe.
 
 These are only tested too:
 

@@ -92,3 +92,69 @@ was run, and could hurt someone.
 17. If two dealers use one invoice number, "proof that Ann paid toward invoice 7731" can be asked
     for twice, in the same words.
 18. SPEC.md asks for a library, but another project can't import it, as `stet add` fails.
+
+## 2027-01-09, second review, at 7f3438e
+
+No new bug was found. The Turkish bug above is still there. This review looked where that one didn't.
+
+**Tried:**
+
+- 20,000 drawn claims, answering each request for evidence until none was left. The evidence named,
+  and each printed line's amount and category, agreed with a separate model. None took over four
+  rounds.
+- The 16,952 of those that were approved, run again with one change. With the payout entered as
+  goodwill, nothing more was owed. A higher cap cost nobody more than a rounding. Shuffled entries
+  moved no more than that either, except as in 29.
+- 10,000 machines with known hours and up to three meter changes. The range always held the true
+  hours, no verdict went against them, and the estimate was exact under steady use.
+- The library, from tests that aren't committed: records built in code, saved as JSON and read back,
+  and up to 199 tied payers.
+- Nulls, wrong types, exponents, a byte-order mark, UTF-16, deep nesting, a link, and odd serials.
+  A full disk under the statement is reported, though with exit 101, which README.md doesn't list.
+- 3,000 shared labor charges over 3,000 jobs, 20,000 missing proofs, and 200,000 serial ranges and
+  listed parts, each in under a second.
+
+### For the owner to decide
+
+Each was run, with the same defaults as above, and the numbers go on from there. 19 and 20 matter
+most, since they take only an ordinary invoice.
+
+**A payer can lose out**
+
+19. An invoice whose one job is "Replace gearbox", for 6,000 with no parts, is declined for no
+    covered repair, even with the dealer's finding that the failure caused it. Entered as just a
+    total, it gets a request for an itemized copy. A claim with only its towing invoice so far is
+    declined too, and isn't asked for the repair's.
+20. GB-4410 is in one job, and "Fit gearbox" in another, with 2,000 of labor and a GK-44 gasket at
+    20. That job is shown as routine service, and Ann is owed 4,000.00 of 6,020.00, with nothing
+    asked. It's also unpaid with an unlisted bolt. With no part, the dealer's finding is asked for.
+21. A coupon for all 1,000 of a routine service on the gearbox's invoice, entered as `discount`,
+    leaves Ann owed 3,200.00, though she paid 4,000 for the gearbox.
+22. A dealer's credit of 1,000 that's also entered under `goodwill` comes off twice. Ann paid 3,000,
+    and is owed 2,000.00.
+
+**The maker can overpay**
+
+23. A reading of 2,310 on the day of the failure is a typo, and a review finds 3,210 hours. The
+    claim is approved, with a line that the review wasn't used. This is the other side of 10.
+24. A meter stops at 2,900 on 2024-01-01, and is replaced on 2025-10-02. The statement gives exactly
+    2,900 hours at a failure 20 months after it stopped, and approves. Without the change, the claim
+    is referred.
+25. Numbers written with a point for thousands are misread if they end in enough zeros. A reading of
+    `3.100` is 3.1 hours, and approves the claim. Goodwill of `1.500` is 1.50, so Ann is owed
+    3,998.50. But `2.310` hours is refused.
+26. Ann paid 500 and an insurer 3,500, and Ann has had 4,000 of goodwill. The insurer is owed
+    3,500.00, so the maker spends 7,500 on a repair of 4,000, with no warning.
+27. Greek capitals normally drop their accents, so `Νίκος` and `ΝΙΚΟΣ` are two payers, and overpay
+    as in 1.
+
+**Staff can be stuck, or get two answers**
+
+28. A claim with no reading, as when the meter is dead, is refused with exit 1 if a review gives its
+    hours. Without the review, it's asked for a reading.
+29. In 8, if that invoice lists payments of 0.00 by both Ann and Bo, she's owed 3,000.00 if hers is
+    entered first, and 4,000.00 if his is.
+30. Two real installments of 2,000, each with the proof `bank statement`, are refused as a repeat.
+    So are one dealer's invoices `773-11` and `7731-1`, with different dates and totals.
+31. A pasted name with a no-break space, an invisible mark or a two-character accent is refused as a
+    second spelling, but the message shows two names that look the same.

@@ -3,6 +3,7 @@
 import json
 import ./filing { Claim, Mistake }
 import ./invoice { Invoice, Job, Part, Payment, SharedLabor }
+import ./meter { Reading }
 import ./money { Amount }
 import ./program { Program }
 import ./repairs { Outcome, assess }
@@ -351,4 +352,78 @@ test "a range with digits covers its own model alone" {
   range = `{ "prefix": "M7-", "first": 1, "last": 5000, "digits": 4 }`
   expect ["M7-1234", "m7 0042", "M70-1234", "M7-42"].map(serial => under_range(range, serial))
     == ["approved", "approved", "declined", "declined"]
+}
+
+fn paid_by_ann(take jobs: List<Job>, number: Str = "7731") -> Invoice {
+  numbered(number, jobs, [payment("Ann", jobs.sum(each => each.charges()))])
+}
+
+fn with_jobs(take jobs: List<Job>) -> Claim { claim_with([paid_by_ann(jobs)]) }
+
+// Returns the statement without its heading.
+fn answer(filed: Claim) -> Text {
+  (_, some(rest)) = shown(filed).cut_text("\n\n") else panic("a blank line follows the heading")
+  rest
+}
+
+fn lump_sum(finding: Bool?) -> Job {
+  Job { name: "Replace gearbox", labor: 6000, caused_by_failure: finding }
+}
+
+test "a lump-sum repair is asked for its parts, and paid once it has them" {
+  expect answer(with_jobs([lump_sum(true)])) == """
+    EVIDENCE NEEDED
+    - the parts used in "Replace gearbox" on invoice 7731, or the invoice for the covered repair
+
+    """
+  itemized = Job { ..lump_sum(true), parts: gearbox_alone().parts, labor: 2000 }
+  expect owed(with_jobs([itemized])) == "Ann 6000.00"
+}
+
+test "a lump-sum repair with no finding is asked for that too" {
+  expect answer(with_jobs([lump_sum(none)])) == """
+    EVIDENCE NEEDED
+    - the parts used in "Replace gearbox" on invoice 7731, or the invoice for the covered repair
+    - the dealer's finding on whether the failure caused "Replace gearbox" on invoice 7731
+
+    """
+}
+
+test "a lump-sum repair is still declined on another ground, or if the failure didn't cause it" {
+  expect outcome(Claim { ..with_jobs([lump_sum(true)]), serial: "GX-50000" })
+    == :declined([:serial_not_covered])
+  expect outcome(with_jobs([lump_sum(false)])) == :declined([:no_covered_work])
+}
+
+fn towing() -> Job { Job { name: "Tow", labor: 600, caused_by_failure: true } }
+
+test "a tow by itself waits for the repair's invoice" {
+  expect answer(with_jobs([towing()])) == """
+    EVIDENCE NEEDED
+    - the parts used in "Tow" on invoice 7731, or the invoice for the covered repair
+
+    """
+  expect owed(claim_with([paid_by_ann([towing()]), paid_by_ann([gearbox_alone()], "7802")]))
+    == "Ann 4600.00"
+}
+
+test "a tow by itself has nothing at stake in a referral" {
+  readings: List<Reading> = [
+    Reading { date: date("2025-08-01"), hours: 2800 },
+    Reading { date: date("2025-10-02"), hours: 3010 },
+  ]
+
+  expect answer(Claim { ..with_jobs([towing()]), readings }) == """
+    REFERRED FOR REVIEW
+    The readings don't show whether the machine was within the hour limit.
+
+    Also needed:
+    - the parts used in "Tow" on invoice 7731, or the invoice for the covered repair
+
+    """
+}
+
+test "a tow by itself is declined once it's entered as having used no parts" {
+  no_parts = Job { ..towing(), parts: [Part { number: "NONE", amount: 0 }] }
+  expect outcome(with_jobs([no_parts])) == :declined([:no_covered_work])
 }

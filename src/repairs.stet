@@ -329,6 +329,18 @@ pub fn assess(program: Program, filed: Claim) -> Assessment {
       == lacks_covered_work(filed, Catalog(program.parts))
   }
 
+  // Nobody is told that they had no covered repair on a guess. Each job's own parts, or the dealer,
+  // say that it wasn't one.
+  claim if succeeds and result.outcome is :declined(grounds) and grounds.has(:no_covered_work) {
+    catalog = Catalog(program.parts)
+    every invoice in filed.invoices {
+      not invoice.jobs.is_empty() and every job in invoice.jobs {
+        job.caused_by_failure == false
+          or (not job.parts.is_empty() and not rules.has_part(job, :covered, catalog))
+      }
+    }
+  }
+
   // Under a month limit, nothing is approved without both dates, or for a failure after it ended.
   claim if succeeds and result.outcome is :approved(_) and program.month_limit is not none {
     filed.delivered_on is not none

@@ -30,6 +30,8 @@
 10. The amounts at stake in a referral are exactly those owed if a review then approves it.
 11. Rounding never lowers what anyone is owed, and adds less than a dollar to it.
 12. Rounding never changes a claim's outcome, and a program without `whole_dollars` rounds nothing.
+13. A claim isn't declined for having no covered repair while a job with no parts could be that
+    repair, and it's never approved without one.
 
 ## Other rules that a user would notice
 
@@ -61,6 +63,8 @@
 - A job with a part on the damage list, or with no parts (such as towing), needs the dealer's
   finding. Any other job with no covered part is unpaid unless the dealer found that the failure
   caused it, and that finding isn't asked for.
+- The parts of a job that has none aren't asked for while an invoice isn't itemized, or a split may
+  yet show a covered repair. Otherwise they're asked for beside all that its invoice needs.
 - Resulting damage may be on a later invoice, but is paid only if the claim has a covered repair.
 - Supplies are paid only in a reimbursed job. An unlisted part is never paid, but takes nothing off
   a reimbursed job's labor.

@@ -26,6 +26,22 @@ with the total that was cut, which is `settlement.cut` in the library:
 
     Cut by 1,000.00, as earlier goodwill counts toward the cap.
 
+### A job with no parts
+
+A job with no parts may be the covered repair, billed as a lump sum, or a tow whose repair is on an
+invoice that's still to come. So if a claim would be declined for no covered repair, but has such a
+job whose finding is yes or isn't given, that ground doesn't apply. Each such job is missing
+evidence, and no other claim gets this request:
+
+    - the parts used in "Tow" on invoice 7731, or the invoice for the covered repair
+
+If the dealer says that the job used no parts and there was no covered repair, enter a part like
+NONE at 0.00 in that job. Then the claim is declined.
+
+This can't catch a lump sum that lists some other part, even a gasket, or whose covered part is
+mistyped. That claim is still declined. Nor does it look into a lump sum beside a covered repair,
+which is paid in full if the dealer found that the failure caused it.
+
 ### Whole dollars
 
 If a program has `"whole_dollars": true`, the last step rounds what each payer is owed up to the
@@ -275,6 +291,9 @@ Below:
   it.
 - A declined claim has a ground. A claim is declined for its serial number, its age, its hours or
   the lack of a covered repair just when that ground applies.
+- A claim is declined for the lack of a covered repair only if each invoice is itemized, and each job
+  either lists parts of which none is covered, or has the dealer's finding that the failure didn't
+  cause it. So a job with no parts that could be the repair always prevents it.
 - Evidence is asked for just when some is missing, unless the claim is declined. So a complete claim
   that's within the limits, with readings that agree and a covered repair, is approved.
 

@@ -8,6 +8,7 @@ pub type Evidence =
   | repair_invoice
   | itemized_invoice(invoice: Text)
   | itemized_job(invoice: Text, job: Text)
+  | parts_used(invoice: Text, job: Text)
   | dealer_finding(invoice: Text, job: Text)
   | job_hours(invoice: Text, job: Text)
   | who_paid(invoice: Text)
@@ -26,6 +27,8 @@ pub Evidence is Shown {
       :itemized_invoice(invoice) => "an itemized copy of invoice {invoice}"
       :itemized_job(invoice, job) =>
         "the dealer's split of \"{job}\" on invoice {invoice} into the repair and other work"
+      :parts_used(invoice, job) =>
+        "the parts used in \"{job}\" on invoice {invoice}, or the invoice for the covered repair"
       :dealer_finding(invoice, job) =>
         "the dealer's finding on whether the failure caused \"{job}\" on invoice {invoice}"
       :job_hours(invoice, job) =>

@@ -42,6 +42,22 @@ fn has_no_covered_work(drafts: [DraftInvoice]) -> Bool {
   }))
 }
 
+// What's asked for in place of declining the claim for no covered work.
+fn model_parts_needed(drafts: [DraftInvoice]) -> List<Evidence> {
+  var needed = List<Evidence>()
+  if not has_no_covered_work(drafts) { return needed }
+
+  for at, draft in drafts {
+    for i, each in draft.jobs {
+      if each.parts().is_empty() and each.finding is none | some(true) {
+        needed.push(:parts_used("{at}", "{i}"))
+      }
+    }
+  }
+
+  needed
+}
+
 fn served_by(shared: DraftShared, draft: DraftInvoice) -> List<Int> {
   List
     .filled_by(draft.jobs.size, i => i)
@@ -247,12 +263,12 @@ test "the evidence that's asked for is the model's, whether or not the claim is 
 ) {
   filed = claim_for(drafts)
   outcome = assess(gearbox_program(), filed).outcome
-  if has_no_covered_work(drafts) {
+  var expected = model_parts_needed(drafts)
+  if has_no_covered_work(drafts) and expected.is_empty() {
     expect outcome == :declined([:no_covered_work])
     return
   }
 
-  var expected = List<Evidence>()
   for i in 0..drafts.size { expected.append(model_needs(drafts, i)) }
   needed: List<Evidence> = if outcome is :needs_evidence(list) { list } else { [] }
   expect requests(needed) == requests(expected)
@@ -273,7 +289,9 @@ test "each payer's share is the model's to the cent" (drafts: Drafts, cap: u16?)
   complete = answered(drafts)
   filed = claim_for(complete)
   if has_no_covered_work(complete) {
-    expect assess(capped(cap), filed).outcome == :declined([:no_covered_work])
+    parts = model_parts_needed(complete)
+    expect assess(capped(cap), filed).outcome
+      == if parts.is_empty() { :declined([:no_covered_work]) } else { :needs_evidence(parts) }
     return
   }
 

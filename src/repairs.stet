@@ -16,7 +16,7 @@ import ./settlement {
   is_fair_share, is_in_proportion, is_listed, paid_by, paid_toward_work, settle, totals_agree,
   up_to,
 }
-import ./work { first_repaired_on, may_have_covered_work, separate }
+import ./work { first_repaired_on, may_be_lump_sum, may_have_covered_work, separate }
 
 pub data Assessment {
   hours: HoursAtFailure?,  // By the readings that count. It's none until the failure has a date.
@@ -102,9 +102,20 @@ spec fn is_too_old(program: Program, filed: Claim) -> Bool {
     and not rules.is_within_months(delivered_on, failed_on, limit)
 }
 
+spec fn may_list_a_repair(invoices: [Invoice], catalog: Catalog) -> Bool {
+  opaque
+  any invoice in invoices { rules.may_have_covered_repair(invoice, catalog) }
+}
+
 spec fn lacks_covered_work(filed: Claim, catalog: Catalog) -> Bool {
   not filed.invoices.is_empty()
-    and every invoice in filed.invoices { not rules.may_have_covered_repair(invoice, catalog) }
+    and not may_list_a_repair(filed.invoices, catalog)
+    and not rules.has_lump_sum(filed.invoices)
+}
+
+// Whether only a job with no parts could be the covered repair.
+spec fn needs_parts(invoices: [Invoice], catalog: Catalog) -> Bool {
+  not may_list_a_repair(invoices, catalog) and rules.has_lump_sum(invoices)
 }
 
 spec fn is_outside(program: Program, filed: Claim) -> Bool {
@@ -116,12 +127,13 @@ spec fn has_other_ground(program: Program, filed: Claim, catalog: Catalog) -> Bo
   is_outside(program, filed) or is_too_old(program, filed) or lacks_covered_work(filed, catalog)
 }
 
-spec fn has_all_facts(program: Program, filed: Claim) -> Bool {
+spec fn has_all_facts(program: Program, filed: Claim, catalog: Catalog) -> Bool {
   filed.serial is not none
     and filed.failed_on is not none
     and (filed.delivered_on is not none or program.month_limit is none)
     and filed.readings.size + filed.meter_changes.size > 0
     and not filed.invoices.is_empty()
+    and not needs_parts(filed.invoices, catalog)
     and every earlier in filed.goodwill { is_payer(earlier.payer, filed) }
 }
 
@@ -132,7 +144,8 @@ spec fn is_payer(name: Str, filed: Claim) -> Bool {
 }
 
 spec fn is_complete(program: Program, filed: Claim, catalog: Catalog) -> Bool {
-  has_all_facts(program, filed)
+  opaque
+  has_all_facts(program, filed, catalog)
     and every invoice in filed.invoices { rules.has_all_evidence(invoice, filed.invoices, catalog) }
 }
 
@@ -687,27 +700,32 @@ fn decide(
   if not grounds.is_empty() { return :declined(grounds) }
 
   (bills, for_invoices) = bill_each(filed.invoices, catalog)
-  needed = missing_facts(program, filed) + for_invoices
-  prove needed.is_empty() == is_complete(program, filed, catalog)
+  needed = missing_facts(program, catalog, filed) + for_invoices
   if_within: IfWithin = if needed.is_empty() {
     proof totals_agree(bills, filed.invoices, catalog)
-    prove every payer: Text {
-      bills.sum(bill => shown_by(payer, bill.payments))
-        == filed.invoices.sum(invoice => shown_by(payer, invoice.payments))
-    }
-
-    prove every payer: Text {
-      filed.invoices.sum(invoice => rules.shown_outlay(payer, invoice, catalog))
-        <= filed.invoices.sum(invoice => shown_by(payer, invoice.payments))
-    }
-
+    proof shown_outlays_agree(bills, filed.invoices, catalog)
     :at_stake(settle_under(program, bills, filed.goodwill))
   } else {
+    prove not is_complete(program, filed, catalog)
     :also_needed(needed)
   }
 
   if standing == :unclear { return :referred(Referral { if_within, reading_from }) }
   if_within.outcome()
+}
+
+proof fn shown_outlays_agree(bills: [Bill], invoices: [Invoice], catalog: Catalog) {
+  require are_bills_for(bills, invoices, catalog)
+
+  claim every payer: Text {
+    bills.sum(bill => shown_by(payer, bill.payments))
+      == invoices.sum(invoice => shown_by(payer, invoice.payments))
+  }
+
+  claim every payer: Text {
+    invoices.sum(invoice => rules.shown_outlay(payer, invoice, catalog))
+      <= invoices.sum(invoice => shown_by(payer, invoice.payments))
+  }
 }
 
 fn settle_under(program: Program, take bills: List<Bill>, goodwill: [Goodwill]) -> Settlement {
@@ -841,13 +859,16 @@ fn grounds_to_decline(
 
   if standing == :over { grounds.push(:over_hour_limit) }
 
-  has_hope = filed.invoices.any(invoice => may_have_covered_work(invoice, catalog))
+  has_hope = filed.invoices.any(invoice => {
+    may_have_covered_work(invoice, catalog) or invoice.jobs.any(job => may_be_lump_sum(job))
+  })
+
   if not filed.invoices.is_empty() and not has_hope { grounds.push(:no_covered_work) }
   grounds
 }
 
-fn missing_facts(program: Program, filed: Claim) -> List<Evidence> {
-  claim result.is_empty() == has_all_facts(program, filed)
+fn missing_facts(program: Program, catalog: Catalog, filed: Claim) -> List<Evidence> {
+  claim result.is_empty() == has_all_facts(program, filed, catalog)
 
   var needed = List<Evidence>()
   if filed.serial is none { needed.push(:serial_number) }
@@ -855,6 +876,7 @@ fn missing_facts(program: Program, filed: Claim) -> List<Evidence> {
   if filed.delivered_on is none and program.month_limit is not none { needed.push(:delivery_date) }
   if filed.readings.is_empty() and filed.meter_changes.is_empty() { needed.push(:meter_reading) }
   if filed.invoices.is_empty() { needed.push(:repair_invoice) }
+  needed.append(missing_parts(filed.invoices, catalog))
 
   // This is often a payer under another name, who'd be paid twice if the goodwill were ignored.
   payers = Set.of(filed.payers())
@@ -863,6 +885,18 @@ fn missing_facts(program: Program, filed: Claim) -> List<Evidence> {
   }
 
   needed
+}
+
+// Beside a covered repair, a job with no parts is only a tow or the like, so nothing is asked.
+fn missing_parts(invoices: [Invoice], catalog: Catalog) -> List<Evidence> {
+  claim result.is_empty() == not needs_parts(invoices, catalog)
+
+  if invoices.any(invoice => may_have_covered_work(invoice, catalog)) { return [] }
+
+  invoices.flat_map(invoice => {
+    lump_sums = invoice.jobs.filter(job => may_be_lump_sum(job))
+    lump_sums.map(job => Evidence.parts_used(invoice.number, job.name))
+  })
 }
 
 fn missing_proofs(invoice: Invoice) -> List<Evidence> {

@@ -62,6 +62,13 @@ pub spec fn may_have_covered_repair(invoice: Invoice, catalog: Catalog) -> Bool 
   }
 }
 
+// Whether some job that the failure may have caused lists no parts.
+pub spec fn has_lump_sum(invoices: [Invoice]) -> Bool {
+  any invoice in invoices {
+    any job in invoice.jobs { job.parts.is_empty() and job.caused_by_failure != false }
+  }
+}
+
 // A repair's labor and listed parts, in cents.
 pub spec fn due_for_job(job: Job, catalog: Catalog) -> Int {
   listed = job.parts.sum(part => {

@@ -158,7 +158,7 @@ pub fn separate(invoice: Invoice, catalog: Catalog, is_later: Bool) -> Separatio
   :separated(lines)
 }
 
-// False if no further evidence about its jobs could make any of them a covered repair.
+// False if no finding or split could make any of its jobs a covered repair, with the parts listed.
 pub fn may_have_covered_work(invoice: Invoice, catalog: Catalog) -> Bool {
   claim result == rules.may_have_covered_repair(invoice, catalog)
 
@@ -168,6 +168,9 @@ pub fn may_have_covered_work(invoice: Invoice, catalog: Catalog) -> Bool {
       and job_status(job, catalog, is_later: false) is :decided(:covered) | :no_finding | :mixed
   })
 }
+
+// Whether it could be the covered repair, billed without its parts.
+pub fn may_be_lump_sum(job: Job) -> Bool { job.parts.is_empty() and job.caused_by_failure != false }
 
 // The earliest date of an invoice with a covered part, in a job that the failure may have caused.
 pub fn first_repaired_on(invoices: [Invoice], catalog: Catalog) -> Date? {

@@ -427,3 +427,33 @@ test "a tow by itself is declined once it's entered as having used no parts" {
   no_parts = Job { ..towing(), parts: [Part { number: "NONE", amount: 0 }] }
   expect outcome(with_jobs([no_parts])) == :declined([:no_covered_work])
 }
+
+fn fitting(parts: [(Str, Amount)], finding: Bool? = none) -> Job {
+  Job {
+    name: "Fit gearbox",
+    parts: parts.map(((number, amount)) => Part { number, amount }),
+    labor: 2000,
+    caused_by_failure: finding,
+  }
+}
+
+test "fitting the gearbox with a gasket needs the dealer's finding, with a bolt or without" {
+  needed: Outcome = :needs_evidence([:dealer_finding("7731", "Fit gearbox")])
+  expect outcome(with_jobs([gearbox_alone(), fitting([("GK-44", 20)])])) == needed
+  expect outcome(with_jobs([gearbox_alone(), fitting([("GK-44", 20), ("BOLT-8", 5)])])) == needed
+}
+
+test "fitting the gearbox with a gasket is paid just if the failure caused it" {
+  expect owed(with_jobs([gearbox_alone(), fitting([("GK-44", 20)], true)])) == "Ann 6020.00"
+  expect owed(with_jobs([gearbox_alone(), fitting([("GK-44", 20)], false)])) == "Ann 4000.00"
+}
+
+test "a job with a routine part, or only unlisted ones, is unpaid with nothing asked" {
+  expect owed(with_jobs([gearbox_alone(), fitting([("GK-44", 20), ("EF-10", 40)])]))
+    == "Ann 4000.00"
+  expect owed(with_jobs([gearbox_alone(), fitting([("BOLT-8", 5)])])) == "Ann 4000.00"
+}
+
+test "fitting with a gasket is declined without the gearbox" {
+  expect outcome(with_jobs([fitting([("GK-44", 20)])])) == :declined([:no_covered_work])
+}

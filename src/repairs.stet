@@ -335,6 +335,11 @@ pub fn assess(program: Program, filed: Claim) -> Assessment {
     rules.has_later_findings(filed.invoices, Catalog(program.parts))
   }
 
+  // No job that may have been for the failure goes unpaid without the dealer's word.
+  claim if succeeds and result.outcome is :approved(_) {
+    rules.writes_nothing_off(filed.invoices, Catalog(program.parts))
+  }
+
   // A claim is declined for the lack of a covered repair just when no evidence about its invoices
   // could show one.
   claim if succeeds {
@@ -693,6 +698,10 @@ fn decide(
 
   claim if amounts(result) is not none { rules.has_later_findings(filed.invoices, catalog) } by {
     rules.second_failure_is_never_assumed(filed.invoices, catalog)
+  }
+
+  claim if amounts(result) is not none { rules.writes_nothing_off(filed.invoices, catalog) } by {
+    rules.work_is_never_written_off(filed.invoices, catalog)
   }
 
   // Nobody is sent looking for papers, or made to wait for a review, that can't help them.

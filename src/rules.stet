@@ -279,3 +279,25 @@ pub proof fn second_failure_is_never_assumed(invoices: [Invoice], catalog: Catal
 
   claim has_later_findings(invoices, catalog)
 }
+
+// Whether each job that isn't paid has something against it: the dealer's finding, a routine part,
+// or parts that the program knows nothing of.
+pub spec fn writes_nothing_off(invoices: [Invoice], catalog: Catalog) -> Bool {
+  opaque
+  every invoice in invoices {
+    every job in invoice.jobs {
+      is_unknown = not job.parts.is_empty()
+        and every part in job.parts { catalog.listing(part.number) == :unlisted }
+      is_repair(job, catalog)
+        or job.caused_by_failure == false
+        or has_part(job, :routine, catalog)
+        or is_unknown
+    }
+  }
+}
+
+pub proof fn work_is_never_written_off(invoices: [Invoice], catalog: Catalog) {
+  require every invoice in invoices { has_all_evidence(invoice, invoices, catalog) }
+
+  claim writes_nothing_off(invoices, catalog)
+}

@@ -60,9 +60,9 @@
 - A job with a covered part is covered, unless the dealer found that the failure didn't cause it, or
   it follows an earlier repair and has no finding yet. That finding is asked for like any other:
   before a split of the job, and with any hours and proofs that its invoice may need.
-- A job with a part on the damage list, or with no parts (such as towing), needs the dealer's
-  finding. Any other job with no covered part is unpaid unless the dealer found that the failure
-  caused it, and that finding isn't asked for.
+- A job with a part on the damage list, with no parts (such as towing), or with supplies and no
+  covered or routine part, needs the dealer's finding. Any other job with no covered part is unpaid
+  unless the dealer found that the failure caused it, and that finding isn't asked for.
 - The parts of a job that has none aren't asked for while an invoice isn't itemized, or a split may
   yet show a covered repair. Otherwise they're asked for beside all that its invoice needs.
 - Resulting damage may be on a later invoice, but is paid only if the claim has a covered repair.

@@ -42,6 +42,16 @@ This can't catch a lump sum that lists some other part, even a gasket, or whose 
 mistyped. That claim is still declined. Nor does it look into a lump sum beside a covered repair,
 which is paid in full if the dealer found that the failure caused it.
 
+### Fitting that's billed as its own job
+
+"Fit gearbox" with a gasket looks the same as an oil change. So a job with a part on the supplies
+list, and no covered or routine part, needs the dealer's finding, just as a job with no parts does.
+If the failure caused it, it's resulting damage, and if not, routine service. It's no covered repair
+either way, so a claim that has nothing else is declined.
+
+This can't catch fitting whose only parts are unlisted, such as a bolt, or that shares its job with a
+routine part. Such a job is unpaid with nothing asked, unless it's entered with the dealer's finding.
+
 ### Whole dollars
 
 If a program has `"whole_dollars": true`, the last step rounds what each payer is owed up to the
@@ -316,6 +326,8 @@ Below:
   The reimbursed lines come to exactly their labor and listed parts, plus their side of shared labor
   by hours, to the nearest cent. That's all of such a job's labor, even if some of it went on an
   unlisted part.
+- In an approved claim, a job goes unpaid only if the dealer found that the failure didn't cause it,
+  it has a routine part, or it has parts and all of them are unlisted.
 - What isn't reimbursed is at least all that was charged for routine jobs: their parts, supplies and
   labor, and their side of shared labor rounded down to a cent. A routine job has a routine part, or
   has supplies with no covered part and no finding that the failure caused it.

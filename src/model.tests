@@ -28,6 +28,10 @@ table verdict_on(finding: Bool?, has_gearbox: Bool, has_pump: Bool, has_filter: 
 fn verdict(draft: DraftJob, is_later: Bool = false) -> Verdict {
   if draft.parts().is_empty() and draft.finding is none { return :needs_finding }
   if is_later and draft.has(:gearbox) and draft.finding is none { return :needs_finding }
+  if draft.has(:oil) and not draft.has(:gearbox) and not draft.has(:filter) {
+    if draft.finding is none { return :needs_finding }
+  }
+
   verdict_on(draft.finding, draft.has(:gearbox), draft.has(:pump), draft.has(:filter))
 }
 

@@ -25,8 +25,14 @@ pub spec fn is_repair(job: Job, catalog: Catalog) -> Bool {
 
 pub spec fn needs_finding(job: Job, catalog: Catalog, is_later: Bool) -> Bool {
   may_be_second_failure = is_later and has_part(job, :covered, catalog)
+  is_supplies_job = has_part(job, :supplies, catalog)
+    and not has_part(job, :covered, catalog)
+    and not has_part(job, :routine, catalog)
   job.caused_by_failure is none
-    and (job.parts.is_empty() or has_part(job, :resulting_damage, catalog) or may_be_second_failure)
+    and (job.parts.is_empty()
+      or is_supplies_job
+      or has_part(job, :resulting_damage, catalog)
+      or may_be_second_failure)
 }
 
 pub spec fn needs_split(job: Job, catalog: Catalog) -> Bool {

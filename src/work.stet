@@ -214,14 +214,15 @@ fn job_status(job: Job, catalog: Catalog, is_later: Bool) -> JobStatus {
   has_covered = listings.has(:covered)
   has_damage = listings.has(:resulting_damage)
   has_routine = listings.has(:routine)
-  is_servicing = has_routine or listings.has(:supplies)
-  unrelated: JobStatus = :decided(if is_servicing { :routine } else { :other })
+  has_supplies = listings.has(:supplies)
+  unrelated: JobStatus = :decided(if has_routine or has_supplies { :routine } else { :other })
+
+  // Supplies alone can't tell an oil change from fitting a part that's billed in another job.
+  may_be_fitting = listings.is_empty() or (has_supplies and not has_covered and not has_routine)
 
   match job.caused_by_failure {
     // A covered part on a later invoice may be for a second failure.
-    none => if has_damage or listings.is_empty() or (has_covered and is_later) {
-      return :no_finding
-    }
+    none => if has_damage or may_be_fitting or (has_covered and is_later) { return :no_finding }
 
     // This "no" may be about the damaged part alone, so it mustn't cost the owner the repair.
     some(false) => return if has_covered and has_damage { :mixed } else { unrelated }

@@ -25,31 +25,34 @@ fn sorted_out(parts: Str, finding: Bool?, is_later: Bool = false) -> Text {
 }
 
 test sorted_out {
-  "GEARBOX OIL", none    => "covered covered covered"
-  "GEARBOX", true        => "covered covered"
-  "GEARBOX TIRE", none   => "covered other covered"
-  "GEARBOX", false       => "other other"
-  "GEARBOX FILTER", none => "needs a split"
-  "GEARBOX PUMP", none   => "needs a finding"
-  "GEARBOX PUMP", true   => "covered resulting_damage covered"
-  "GEARBOX PUMP", false  => "needs a split"
-  "PUMP OIL", true       => "resulting_damage resulting_damage resulting_damage"
-  "PUMP", none           => "needs a finding"
-  "PUMP", false          => "other other"
-  "PUMP FILTER", true    => "needs a split"
-  "FILTER OIL", none     => "routine routine routine"
-  "FILTER OIL", true     => "needs a split"
-  "FILTER", true         => "needs a split"
-  "OIL", none            => "routine routine"
-  "OIL", true            => "resulting_damage resulting_damage"
-  "TIRE", none           => "other other"
-  "TIRE", true           => "other resulting_damage"
-  "TIRE", false          => "other other"
-  "OIL TIRE", none       => "routine other routine"
-  "OIL TIRE", true       => "resulting_damage other resulting_damage"
-  "", none               => "needs a finding"
-  "", true               => "resulting_damage"
-  "", false              => "other"
+  "GEARBOX OIL", none     => "covered covered covered"
+  "GEARBOX", true         => "covered covered"
+  "GEARBOX TIRE", none    => "covered other covered"
+  "GEARBOX", false        => "other other"
+  "GEARBOX FILTER", none  => "needs a split"
+  "GEARBOX PUMP", none    => "needs a finding"
+  "GEARBOX PUMP", true    => "covered resulting_damage covered"
+  "GEARBOX PUMP", false   => "needs a split"
+  "PUMP OIL", true        => "resulting_damage resulting_damage resulting_damage"
+  "PUMP", none            => "needs a finding"
+  "PUMP", false           => "other other"
+  "PUMP FILTER", true     => "needs a split"
+  "FILTER OIL", none      => "routine routine routine"
+  "FILTER OIL", true      => "needs a split"
+  "FILTER", true          => "needs a split"
+  "FILTER OIL TIRE", none => "routine routine other routine"
+  "OIL", none             => "needs a finding"
+  "OIL", false            => "routine routine"
+  "OIL", true             => "resulting_damage resulting_damage"
+  "TIRE", none            => "other other"
+  "TIRE", true            => "other resulting_damage"
+  "TIRE", false           => "other other"
+  "OIL TIRE", none        => "needs a finding"
+  "OIL TIRE", false       => "routine other routine"
+  "OIL TIRE", true        => "resulting_damage other resulting_damage"
+  "", none                => "needs a finding"
+  "", true                => "resulting_damage"
+  "", false               => "other"
 }
 
 test "on a later invoice a covered part needs a finding, and nothing else changes" {
@@ -119,7 +122,12 @@ test "shared labor is apportioned by the hours of the jobs that it served" {
 }
 
 test "hours are needed only if the labor served both kinds of work" {
-  jobs = [timed("GEARBOX", 9), timed("PUMP", none, true), timed("CLUTCH", none), timed("OIL", 1)]
+  jobs = [
+    timed("GEARBOX", 9),
+    timed("PUMP", none, true),
+    timed("CLUTCH", none),
+    timed("OIL", 1, false),
+  ]
   expect shares(with_shared(jobs, 500, ["GEARBOX", "PUMP"])) == (500, 0)
   expect shares(with_shared(jobs, 500, ["CLUTCH", "OIL"])) == (0, 500)
   expect with_shared(jobs, 500) == :needs([:job_hours("71", "PUMP"), :job_hours("71", "CLUTCH")])
@@ -135,6 +143,8 @@ test "the hours that an undecided job may need are asked for with its finding" {
   finding: Evidence = :dealer_finding("71", "PUMP")
   expect with_shared(jobs, 500) == :needs([finding, :job_hours("71", "PUMP")])
   expect with_shared(jobs, 500, ["PUMP"]) == :needs([finding])
+  expect with_shared([timed("GEARBOX", 9), timed("OIL", none)], 500)
+    == :needs([:dealer_finding("71", "OIL"), :job_hours("71", "OIL")])
 }
 
 type Kind = gearbox | pump | oil | filter | tire

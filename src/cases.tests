@@ -457,3 +457,41 @@ test "a job with a routine part, or only unlisted ones, is unpaid with nothing a
 test "fitting with a gasket is declined without the gearbox" {
   expect outcome(with_jobs([fitting([("GK-44", 20)])])) == :declined([:no_covered_work])
 }
+
+// Together they paid 4,000, and the second has already had 4,000 of goodwill.
+fn under_two_names(first: Str, second: Str) -> Claim {
+  invoice = numbered("7731", [gearbox_alone()], [payment(first, 3000), payment(second, 1000)])
+  Claim { ..claim_with([invoice]), goodwill: [Goodwill { payer: second, amount: 4000 }] }
+}
+
+test "Turkish capitals don't make one payer two" {
+  (first, second) = each(("Aydın Yılmaz", "AYDIN YILMAZ"), ("İpek Demir", "İPEK DEMİR"))
+  expect outcome(under_two_names(first, second)) fails Mistake.two_spellings(first, second)
+}
+
+test "Turkish capitals don't hide a repeated payment" {
+  expect outcome(paid_in_halves("fiş 1042", "FİŞ 1042")) fails Mistake.in_invoice(
+    "7731",
+    :repeated_payment("Ann"),
+  )
+}
+
+test "Turkish capitals don't hide a repeated invoice" {
+  first = Invoice { ..anns_invoice(), dealer: "Işık Tarım" }
+  again = Invoice {
+    ..first,
+    dealer: "IŞIK TARIM",
+    tax: 200,
+    total: 4200,
+    payments: [payment("Ann", 4200)],
+  }
+
+  expect outcome(claim_with([first, again])) fails Mistake.repeated_invoice("7731")
+}
+
+test "Turkish capitals don't hide a covered part" {
+  var program = example_program()
+  program.parts.covered = ["DİŞLİ-44"]
+  expect shown(with_jobs([job("dişli-44", 4000)]), program)
+    .ends_with("\nAnn    4,000.00  4,000.00      0.00  4,000.00\n")
+}

@@ -1,19 +1,27 @@
 // Types one text in two ways, and checks that the library takes them for the same just when a
 // reader would.
+import unicode
 import ./filing { Claim }
 import ./invoice { Invoice, Payment }
 import ./program { Catalog, PartsLists }
 import ./samples { complete_claim, date, gearbox_program, payment }
 import ./settlement { Goodwill }
 
-table Glyph | small: Str | capital: Str {
-  e         | "e"        | "E"
-  e_acute   | "é"        | "E\u{301}"
-  o_umlaut  | "ö"        | "Ö"
-  zhe       | "ж"        | "Ж"
-  seven     | "7"        | "7"
-  dot       | "."        | "."
-  slash     | "/"        | "/"
+// Glyphs that read as the same letter are alike.
+table Glyph | small: Str | capital: Str | reads_as: Str {
+  e         | "e"        | "E"          | "e"
+  e_acute   | "é"        | "E\u{301}"   | "é"
+  o_umlaut  | "ö"        | "Ö"          | "ö"
+  zhe       | "ж"        | "Ж"          | "ж"
+  dotted_i  | "i"        | "İ"          | "i"
+  dotless_i | "ı"        | "I"          | "i"
+  i_and_dot | "i\u{307}" | "I\u{307}"   | "i"
+  i_acute   | "í"        | "I\u{301}"   | "í"
+  z         | "z"        | "Z"          | "z"
+  z_dot     | "ż"        | "Z\u{307}"   | "ż"
+  seven     | "7"        | "7"          | "7"
+  dot       | "."        | "."          | "."
+  slash     | "/"        | "/"          | "/"
 }
 
 // What a keyboard, a PDF, a spreadsheet or a web page can put between two characters.
@@ -60,7 +68,9 @@ fn Typings.second(self) -> Text {
     + typed(@other_last else @last.glyph, @last.second)
 }
 
-fn Typings.read_the_same(self) -> Bool { @other_last is none or @other_last == @last.glyph }
+fn Typings.read_the_same(self) -> Bool {
+  (@other_last else @last.glyph).reads_as == @last.glyph.reads_as
+}
 
 test "a serial number is covered just when it reads as one in the range" (
   prefix: Typings,
@@ -128,4 +138,23 @@ test "a payer who reads the same as another is never counted apart from them" (
 
   is_respelled = payer.read_the_same() and first != second
   expect filed.mistake() == if is_respelled { :two_spellings(first, second) } else { none }
+}
+
+test "every letter of every alphabet is the same in either case" {
+  for code in 0..=0x10ffff {
+    c = Char.of(u32(code)) else continue
+    if not unicode.is_lower(c) and not unicode.is_upper(c) { continue }
+
+    letter = "{c}"
+    for other in [unicode.upper(letter), unicode.lower(letter), unicode.lower_simple(letter)] {
+      expect key_of(other) == key_of(letter)
+    }
+  }
+}
+
+test "the four i's are one letter under any accent, and the accent still counts" {
+  i = each("I", "ı", "İ", "I\u{307}", "i\u{307}")
+  accent = each("\u{301}", "\u{308}", "\u{323}", "\u{328}")
+  expect key_of("{i}{accent}") == key_of("i{accent}")
+  expect key_of("{i}{accent}") != key_of("i")
 }

@@ -177,6 +177,14 @@ This can't catch an invoice under another number, even INV-007731 beside INV-773
 form of its dealer's name with a different date or total. Nor can it catch a payment whose proof is
 worded another way, as in "check 1042" and "check #1042", or one invoice in two claims.
 
+### Turkish capitals
+
+Wherever case is ignored, i, I, ı and İ count as one letter. That's in serial, part and invoice
+numbers, proofs, and the names of dealers and payers. So `dişli-44` is part `DİŞLİ-44`.
+
+This can't tell apart two words that differ only in those letters, such as `kır` and `kir`. Nor can
+it catch a Turkish letter that's typed without its accent, as in `disli-44`.
+
 ### Another model's serial number
 
 A serial range may give `digits`, a whole number from 1 up. Then exactly that many digits must
@@ -379,8 +387,8 @@ The proofs rely on these, which are only tested:
 - the checks on entries, double entries and the dates of meter changes included, and on the parts
   lists. It's proved that nothing else refuses a claim.
 - the checks on a program's serial ranges, and matching a serial number to one
-- ignoring case, spaces, hyphens and invisible marks in numbers and names. This has a known bug:
-  Turkish İ doesn't match i, nor I ı (see REVIEWS.md).
+- ignoring case, spaces, hyphens and invisible marks in numbers and names, and taking i, I, ı and İ
+  for one letter
 - refusing two spellings of one payer that differ only in those ways. No other difference is
   noticed, not even an accent or a curly apostrophe.
 

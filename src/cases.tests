@@ -495,3 +495,23 @@ test "Turkish capitals don't hide a covered part" {
   expect shown(with_jobs([job("dişli-44", 4000)]), program)
     .ends_with("\nAnn    4,000.00  4,000.00      0.00  4,000.00\n")
 }
+
+test "an apostrophe or an accent doesn't make one payer two" {
+  (first, second) = each(
+    ("Pat O'Brien", "Pat O’Brien"),
+    ("José", "Jose"),
+    ("Νίκος", "ΝΙΚΟΣ"),
+    ("Prairie Mutual Inc.", "Prairie Mutual, Inc"),
+  )
+
+  expect outcome(under_two_names(first, second)) fails Mistake.two_spellings(first, second)
+}
+
+test "an initial or a vowel sign makes two payers" {
+  (first, second) = each(("Ann Okafor", "Ann B. Okafor"), ("राम", "रीमा"))
+  expect owed(under_two_names(first, second)) == "{first} 3000.00, {second} 0.00"
+}
+
+test "punctuation still counts in a part number" {
+  expect outcome(with_jobs([job("GB.4410", 4000)])) == :declined([:no_covered_work])
+}

@@ -7,21 +7,31 @@ import ./program { Catalog, PartsLists }
 import ./samples { complete_claim, date, gearbox_program, payment }
 import ./settlement { Goodwill }
 
-// Glyphs that read as the same letter are alike.
-table Glyph | small: Str | capital: Str | reads_as: Str {
-  e         | "e"        | "E"          | "e"
-  e_acute   | "é"        | "E\u{301}"   | "é"
-  o_umlaut  | "ö"        | "Ö"          | "ö"
-  zhe       | "ж"        | "Ж"          | "ж"
-  dotted_i  | "i"        | "İ"          | "i"
-  dotless_i | "ı"        | "I"          | "i"
-  i_and_dot | "i\u{307}" | "I\u{307}"   | "i"
-  i_acute   | "í"        | "I\u{301}"   | "í"
-  z         | "z"        | "Z"          | "z"
-  z_dot     | "ż"        | "Z\u{307}"   | "ż"
-  seven     | "7"        | "7"          | "7"
-  dot       | "."        | "."          | "."
-  slash     | "/"        | "/"          | "/"
+// Glyphs that read as the same letter are alike. In a payer's name, so are those that are the same
+// when bare of accents and punctuation.
+table Glyph     | small: Str | capital: Str | reads_as: Str | bare: Str {
+  e             | "e"        | "E"          | "e"           | "e"
+  e_acute       | "é"        | "E\u{301}"   | "é"           | "e"
+  e_two_accents | "ệ"        | "Ê\u{323}"   | "ệ"           | "e"
+  o_umlaut      | "ö"        | "Ö"          | "ö"           | "o"
+  o_stroke      | "ø"        | "Ø"          | "ø"           | "o"
+  o_and_e       | "oe"       | "OE"         | "oe"          | "oe"
+  oe            | "œ"        | "Œ"          | "œ"           | "œ"
+  zhe           | "ж"        | "Ж"          | "ж"           | "ж"
+  omega         | "ω"        | "Ω"          | "ω"           | "ω"
+  omega_tonos   | "ώ"        | "Ώ"          | "ώ"           | "ω"
+  dotted_i      | "i"        | "İ"          | "i"           | "i"
+  dotless_i     | "ı"        | "I"          | "i"           | "i"
+  i_and_dot     | "i\u{307}" | "I\u{307}"   | "i"           | "i"
+  i_acute       | "í"        | "I\u{301}"   | "í"           | "i"
+  z             | "z"        | "Z"          | "z"           | "z"
+  z_dot         | "ż"        | "Z\u{307}"   | "ż"           | "z"
+  seven         | "7"        | "7"          | "7"           | "7"
+  plus          | "+"        | "+"          | "+"           | "+"
+  dot           | "."        | "."          | "."           | ""
+  slash         | "/"        | "/"          | "/"           | ""
+  apostrophe    | "'"        | "'"          | "'"           | ""
+  curly_quote   | "’"        | "’"          | "’"           | ""
 }
 
 // What a keyboard, a PDF, a spreadsheet or a web page can put between two characters.
@@ -71,6 +81,8 @@ fn Typings.second(self) -> Text {
 fn Typings.read_the_same(self) -> Bool {
   (@other_last else @last.glyph).reads_as == @last.glyph.reads_as
 }
+
+fn Typings.name_one_payer(self) -> Bool { (@other_last else @last.glyph).bare == @last.glyph.bare }
 
 test "a serial number is covered just when it reads as one in the range" (
   prefix: Typings,
@@ -136,8 +148,53 @@ test "a payer who reads the same as another is never counted apart from them" (
     filed.invoices[0].payments.push(payment(second, 2))
   }
 
-  is_respelled = payer.read_the_same() and first != second
+  is_respelled = payer.name_one_payer() and first != second
   expect filed.mistake() == if is_respelled { :two_spellings(first, second) } else { none }
+}
+
+fn are_one_payer(first: Str, second: Str) -> Bool {
+  var filed = complete_claim()
+  filed.invoices[0].payments = [payment(first, 1), payment(second, 2)]
+  filed.mistake() == :two_spellings(first, second)
+}
+
+test "any two glyphs are alike in a payer's name just if bare, and elsewhere just if as read" {
+  for one in Glyph.all {
+    for other in Glyph.all {
+      (first, second) = ("a{one.small}b", "A{other.capital}B")
+      expect are_one_payer(first, second) == (one.bare == other.bare)
+      expect (key_of(first) == key_of(second)) == (one.reads_as == other.reads_as)
+    }
+  }
+}
+
+test "no punctuation makes a second payer, nor does what's typed for an apostrophe" {
+  for c in `.,;:!?'"()[]{}/\&#*@_‘’‚“”„«»‹›′·…¿¡、。・،।´ʼʻʹʾ`.chars {
+    expect are_one_payer("OBrien", "O{c}Brien")
+  }
+
+  expect are_one_payer("O'Brien", "O`Brien")
+}
+
+// Marks that writers often leave off are accents. Those that spell another sound aren't.
+test are_one_payer {
+  "Nguyễn Đặng", "NGUYEN DANG"     => true
+  "Łukasz Wałęsa", "Lukasz Walesa" => true
+  "Søren", "Soren"                 => true
+  "Ħabib", "Habib"                 => true
+  "Ruoŧŧa", "Ruotta"               => true
+  "Şükrü Çağ", "Sukru Cag"         => true
+  "Ἀθηνᾶ", "ΑΘΗΝΑ"                 => true
+  "Пётр", "Петр"                   => true
+  "שָׂרָה", "שרה"                     => true
+  "أَحْمَد", "احمد"                   => true
+  "Müller", "Mueller"              => false
+  "A & B", "A and B"               => false
+  "Farm 1", "Farm 2"               => false
+  "कुमार", "कमार"                   => false
+  "สุดา", "สีดา"                     => false
+  "かとう", "がとう"               => false
+  "김민수", "기민수"               => false
 }
 
 test "every letter of every alphabet is the same in either case" {

@@ -32,6 +32,8 @@
 12. Rounding never changes a claim's outcome, and a program without `whole_dollars` rounds nothing.
 13. A claim isn't declined for having no covered repair while a job with no parts could be that
     repair, and it's never approved without one.
+14. Nobody recovers more than their own outlay under names that differ only in case, spaces,
+    punctuation or accents.
 
 ## Other rules that a user would notice
 
@@ -98,7 +100,11 @@
 - These are refused as mistakes: an unknown field, a part on two lists, an invoice that doesn't add
   up, is overpaid, is repeated or is dated before the failure, a repeated payment, a failure before
   delivery, two jobs of one name, shared labor for an unknown job, and payers whose names differ
-  only in case, spaces, hyphens or invisible marks.
+  only in case, spaces, hyphens, invisible marks, punctuation or accents.
 - So are a reading or another change on a meter change's date, even a reading that's set aside, and
   a review that leaves no reading or change, even of a claim that had none.
+- In a payer's name, accents are the marks on Latin, Greek and Cyrillic letters, the strokes of ø,
+  ł, đ, ħ and ŧ, and the points of Hebrew and Arabic. Other alphabets' marks, such as vowel signs
+  in Hindi and Thai, aren't. Punctuation includes & and whatever is typed for an apostrophe, such as
+  ´, but not a symbol such as +.
 - A repeated payment that also overpays its invoice is reported as a repeat.

@@ -183,7 +183,18 @@ Wherever case is ignored, i, I, ı and İ count as one letter. That's in serial,
 numbers, proofs, and the names of dealers and payers. So `dişli-44` is part `DİŞLİ-44`.
 
 This can't tell apart two words that differ only in those letters, such as `kır` and `kir`. Nor can
-it catch a Turkish letter that's typed without its accent, as in `disli-44`.
+it catch a Turkish letter that's typed without its accent, as in `disli-44`, except in a payer's name.
+
+### One payer spelled two ways
+
+Goodwill to one name doesn't come off the share of another. So names in payments and goodwill are
+refused as two spellings of one payer if they differ only in case, spaces, hyphens, invisible marks,
+punctuation or accents, as `José O'Brien` and `JOSE O’BRIEN` do. Enter the payer one way throughout.
+If they really are two payers, add something that tells them apart. Punctuation and accents still
+count in dealers' names, proofs and numbers.
+
+Any other difference makes two payers, so this can't catch `Ann B. Okafor` beside `Ann Okafor`,
+`Müller` beside `Mueller`, `&` beside `and`, a typo, or a name in another alphabet.
 
 ### Another model's serial number
 
@@ -389,8 +400,8 @@ The proofs rely on these, which are only tested:
 - the checks on a program's serial ranges, and matching a serial number to one
 - ignoring case, spaces, hyphens and invisible marks in numbers and names, and taking i, I, ı and İ
   for one letter
-- refusing two spellings of one payer that differ only in those ways. No other difference is
-  noticed, not even an accent or a curly apostrophe.
+- refusing two spellings of one payer that differ only in those ways, or in punctuation and accents.
+  No other difference is noticed.
 
 These are only tested too:
 

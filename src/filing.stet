@@ -7,7 +7,7 @@ import ./money { Amount }
 import ./program { Name }
 import ./review { Review, ReviewMistake, leaves_a_reading }
 import ./settlement { Goodwill }
-import ./spelling { key_of }
+import ./spelling { key_of, payer_key_of }
 
 // One failure of one machine. It names no owner, since only who paid matters. Whatever the caller
 // doesn't have yet may be left out.
@@ -93,7 +93,7 @@ pub fn Claim.mistake(self) -> Mistake? {
   // If these counted as two payers, one's goodwill wouldn't come off the other's share.
   var spellings = Map<Text, Text>()
   for payer in @payers() + @goodwill.map(earlier => earlier.payer) {
-    first = spellings.get_or_insert(key_of(payer), payer)
+    first = spellings.get_or_insert(payer_key_of(payer), payer)
     if first != payer { return :two_spellings(first, payer) }
   }
 

@@ -31,3 +31,43 @@ fn is_gap(c: Char) -> Bool {
   is_hyphen = unicode.category(c) == :dash_punctuation or c == '\u{2212}'  // The minus sign.
   c.is_space() or is_hyphen or unicode.is_default_ignorable(c)
 }
+
+// People also write one name with its accents and punctuation, and without them. In a number, those
+// may tell two things apart.
+pub fn payer_key_of(name: Str) -> Text {
+  var kept = ""
+  for c in unicode.nfd(key_of(name)).chars {
+    if not is_accent(c) and not is_punctuation(c) { kept.push_char(without_stroke(c)) }
+  }
+
+  kept
+}
+
+// Not every mark is one. A vowel sign in Hindi or Thai is never left off, and spells another name.
+table is_accent(c: Char) -> Bool {
+  '\u{300}'..='\u{36f}'              => true  // Those of Latin, Greek and Cyrillic.
+  '\u{1ab0}'..='\u{1aff}'            => true  // Three blocks of rarer ones.
+  '\u{1dc0}'..='\u{1dff}'            => true
+  '\u{fe20}'..='\u{fe2f}'            => true
+  '\u{591}'..='\u{5c7}'              => true  // Hebrew's points.
+  '\u{64b}'..='\u{65f}' or '\u{670}' => true  // Arabic's.
+  else                               => false
+}
+
+fn is_punctuation(c: Char) -> Bool {
+  category = unicode.category(c)
+
+  // Unicode counts these as symbols or letters, such as ´ and ʼ, but they're typed for apostrophes.
+  is_apostrophe = category == :modifier_symbol or c is '\u{2b9}'..='\u{2bf}'
+  category.label.starts_with("P") or is_apostrophe
+}
+
+// Unicode doesn't take these letters apart.
+table without_stroke(c: Char) -> Char {
+  'đ'  => 'd'
+  'ħ'  => 'h'
+  'ł'  => 'l'
+  'ø'  => 'o'
+  'ŧ'  => 't'
+  else => c
+}

@@ -288,9 +288,9 @@ claims are at the top of that function, and those that compare two claims follow
 states the rules for jobs, invoices and months apart from the code.
 
 Nothing is proved about whether the entries are true. In particular, any text that isn't blank
-counts as proof of a payment, and each spelling of a name counts as its own payer. **So someone
-who's entered under two names can recover more than they paid,** as goodwill to one name doesn't
-come off the other's share.
+counts as proof of a payment, and names that differ by more than case, spaces, punctuation and
+accents count as two payers. **So someone who's entered under two such names can recover more than
+they paid,** as goodwill to one name doesn't come off the other's share.
 
 Below:
 
@@ -377,6 +377,9 @@ Below:
 - Even in whole dollars, nobody is owed more than they have proof of paying, less their goodwill. So
   someone who paid nothing gets nothing. Nobody's share is more than they have proof of paying
   toward invoices with something eligible.
+- A claim gets no answer if two names in its payments and goodwill are spellings of one payer. So
+  those limits hold for all that's entered under any spelling of a name. Which names are spellings
+  of one payer is only tested.
 - Everyone who paid is listed once, with just the payments that were entered for them. Their
   goodwill is what was entered for them and their part of any excess. Nobody is owed a negative
   amount.
@@ -400,8 +403,7 @@ The proofs rely on these, which are only tested:
 - the checks on a program's serial ranges, and matching a serial number to one
 - ignoring case, spaces, hyphens and invisible marks in numbers and names, and taking i, I, ı and İ
   for one letter
-- refusing two spellings of one payer that differ only in those ways, or in punctuation and accents.
-  No other difference is noticed.
+- ignoring punctuation and accents too in payers' names. No other difference is ignored.
 
 These are only tested too:
 

@@ -49,7 +49,24 @@ pub Mistake is Shown {
   }
 }
 
+// Whether it's on a payment or on some goodwill.
+spec fn is_named(name: Str, filed: Claim) -> Bool {
+  filed.invoices.any(invoice => invoice.payments.any(payment => payment.payer == name))
+    or filed.goodwill.any(earlier => earlier.payer == name)
+}
+
+// Whether all that's entered for a payer, under any spelling of their name, is under just one.
+pub spec fn spells_each_payer_one_way(filed: Claim) -> Bool {
+  opaque
+  every first: Name, second: Name {
+    if is_named(first, filed) and is_named(second, filed) {
+      first == second or payer_key_of(first) != payer_key_of(second)
+    }
+  }
+}
+
 pub fn Claim.mistake(self) -> Mistake? {
+  claim if result is none { spells_each_payer_one_way(self) }
   claim if result is none and @review is some(review) {
     leaves_a_reading(review, @readings, @meter_changes)
   }
@@ -90,9 +107,20 @@ pub fn Claim.mistake(self) -> Mistake? {
     if not is_new { return :repeated_invoice(number) }
   }
 
-  // If these counted as two payers, one's goodwill wouldn't come off the other's share.
+  @misspelling()
+}
+
+// If two spellings counted as two payers, one's goodwill wouldn't come off the other's share.
+fn Claim.misspelling(self) -> Mistake? {
+  claim (result is none) == spells_each_payer_one_way(self)
+
+  names = @payers() + @goodwill.map(earlier => earlier.payer)
+  prove every name: Name { is_named(name, self) == names.has(name) }
   var spellings = Map<Text, Text>()
-  for payer in @payers() + @goodwill.map(earlier => earlier.payer) {
+  for at, payer in names {
+    invariant every name in names[..at] { spellings.get(payer_key_of(name)) == name }
+    invariant every key, name in spellings { names.has(name) and payer_key_of(name) == key }
+
     first = spellings.get_or_insert(payer_key_of(payer), payer)
     if first != payer { return :two_spellings(first, payer) }
   }

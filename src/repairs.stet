@@ -1,7 +1,7 @@
 // The library's way in: `assess` decides one claim under one program.
 import time { Date }
 import ./evidence { Evidence }
-import ./filing { Claim }
+import ./filing { Claim, spells_each_payer_one_way }
 import ./invoice { Invoice }
 import ./meter {
   HoursAtFailure, MachineReading, MeterTenths, Reading, Span, Standing, all_agree, could_have_shown,
@@ -177,6 +177,9 @@ pub fn assess(program: Program, filed: Claim) -> Assessment {
       0 <= each.owed <= max(outlay - goodwill_of(each.payer, settlement.bills, filed.goodwill), 0)
     }
   }
+
+  // Nor can they by having their payments and goodwill under two spellings of their name.
+  claim if succeeds { spells_each_payer_one_way(filed) }
 
   // Each payment toward an invoice with anything eligible has proof.
   claim if succeeds and result.outcome is :approved(_) {

@@ -207,6 +207,18 @@ invisible marks. Building such a `SerialRange` in code panics, as it does if fir
 This can't catch another model's serial that has the same characters but for its hyphens. With 4
 digits, M70-123 still reads as M7-0123. A range with prefix `M` and no `digits` reads M7-12 as M712.
 
+### A point for thousands
+
+In either file, the command refuses money or hours written with three or more digits after the point,
+even if they're zeros, in quotes or not. So `1.500` is never taken as 1.50, and `2310.00` is still
+2,310 hours. Text, such as invoice number "7.731", isn't affected. The message names the field:
+
+    repairs: in the claim: "goodwill[0].amount": has three or more digits after the point. Write thousands without one
+
+This can't catch a number whose zeros were dropped before it reached the file, as when a spreadsheet
+turns 1.500 into 1.5. A caller of the library that reads JSON itself gets the check only by calling
+`check_points` in src/points.stet.
+
 NOTES.md has the finer rules, and what the library leaves to its caller.
 
 ## The command
@@ -235,7 +247,7 @@ wrong command line. The files are JSON, with these fields. Those marked ? may be
 | shared labor | `name`, `amount`, `jobs`? (the names of those that it served, or all if left out) |
 | payment | `payer`, `amount`, `proof`? |
 
-Money has up to two decimal places, and meter readings one. Enter a part net of any core credit,
+Money and a job's hours have up to two decimal places, and meter readings one. Enter a part net of any core credit,
 and an invoice net of any tax that was reclaimed. `goodwill_credit` is goodwill that the dealer took
 off the invoice, and `goodwill` is what a payer got directly. If an insurer paid the owner back,
 enter both as payers, each for what they bore.

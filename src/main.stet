@@ -7,6 +7,7 @@ import io
 import json { Json }
 import system
 import ./filing { Claim }
+import ./points { check_points }
 import ./program { Program }
 import ./repairs { assess }
 import ./statement { statement }
@@ -24,9 +25,15 @@ data Failure { exit_code: u8, message: Text }
 // Unknown names are refused, since a misspelled "goodwill" would otherwise be paid again.
 fn read_json<T: Json + Owned>(file: cli.File, what: Str) -> T {
   contents = io.read(file.path()) catch e { fail Failure { exit_code: 2, message: "{e}" } }
-  json.decode_strict<T>(contents) catch e {
+  value = json.decode_strict<T>(contents) catch e {
     fail Failure { exit_code: 1, message: "in the {what}: {e}" }
   }
+
+  check_points(json.parse(contents).root()) catch e {
+    fail Failure { exit_code: 1, message: "in the {what}: {e.public_message()}" }
+  }
+
+  value
 }
 
 fn run(options: Options) -> Text {

@@ -1,6 +1,6 @@
 // Writes drawn programs and claims out, and retypes one value at a time with more digits after its
 // point. The fields are found from the types, so any that's added later is tried too.
-import json { Node }
+import json
 import server/scenarios { CommandResult, run_command, write_file }
 import ./filing { Claim }
 import ./main

@@ -2,11 +2,7 @@
 
 ## Open questions
 
-- **May `whole_dollars` go past a payer's outlay, or past the cap?** Its ticket rounds every amount
-  up, and doesn't mention rules 1 and 4 below. But someone who paid 4,000.30 for wholly covered work
-  would get 4,001.00, and shares of 6,000.50 and 5,999.50 would take 12,001.00 from a cap of 12,000.
-  Until the owner says otherwise, those rules win, and such an amount keeps its cents. So staff
-  can't promise a round figure every time, least of all when a repair is reimbursed in full.
+None.
 
 ## Rules that must always hold
 
@@ -87,9 +83,10 @@
   others something only by using up room under the cap.
 - When the room under the cap is shared out, spare cents go to the largest remainders, and on a tie
   to the payer listed first. Payers are listed in the order of their first payments.
-- With `whole_dollars`, an amount is rounded all the way up or not at all. It keeps its cents if the
-  whole dollar is more than the payer has proof of paying, on any invoice, less their goodwill. A
-  payment without proof makes no room for rounding, since that would be paying on a guess.
+- With `whole_dollars`, the outlay and the cap win over rounding, and an amount is rounded all the
+  way up or not at all. It keeps its cents if the whole dollar is more than the payer has proof of
+  paying, on any invoice, less their goodwill. A payment without proof makes no room for rounding,
+  since that would be paying on a guess.
 - The cents that rounding adds count toward the cap. Payers are rounded in the order listed, each if
   their cents fit in the room that's left. So nothing is rounded after a cut.
 - The statement doesn't say why an amount kept its cents.

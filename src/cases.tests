@@ -515,3 +515,9 @@ test "an initial or a vowel sign makes two payers" {
 test "punctuation still counts in a part number" {
   expect outcome(with_jobs([job("GB.4410", 4000)])) == :declined([:no_covered_work])
 }
+
+test "the outlay wins over whole dollars" {
+  program = Program { ..example_program(), whole_dollars: true }
+  expect shown(with_jobs([job("GB-4410", 4000.30)]), program)
+    .ends_with("\nAnn    4,000.30  4,000.30      0.00  4,000.30\n")
+}

@@ -427,7 +427,7 @@ These are only tested too:
   with it and without it
 - who gets a spare cent, who is rounded when the cap has room for only some, and where the estimate
   falls among the hours allowed
-- reading the files, the statement and the command
+- reading the files, the check on a point for thousands, the statement and the command
 - that nothing panics. Overflow, and that no more is shared out than the parts allow, are checked as
   the program runs.
 
@@ -437,4 +437,5 @@ may have any credit and no payment. Their jobs have up to four parts and may nee
 or hours, and their shared labor may serve only some jobs. Generated readings, meter changes and
 reviews are compared with another model, for the range and the verdict on hours. A script runs a
 claim with 2,000 invoices and 100,000 readings, and one with 100,000 meter changes and a review that
-sets as many readings aside.
+sets as many readings aside. It also runs one with 20,000 jobs that have no parts, and 100,000
+payers' names.

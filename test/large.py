@@ -46,13 +46,25 @@ claim = {
 }
 
 
-def statement(program, claim):
+def run(program, claim):
     for name, value in [("program.json", program), ("claim.json", claim)]:
         with open(name, "w") as file:
             json.dump(value, file)
 
     command = [os.environ["PROGRAM"], "program.json", "claim.json"]
-    return subprocess.run(command, check=True, capture_output=True, text=True).stdout.splitlines()
+    return subprocess.run(command, capture_output=True, encoding="utf-8")
+
+
+def statement(program, claim):
+    result = run(program, claim)
+    assert result.returncode == 0, result.stderr
+    return result.stdout.splitlines()
+
+
+def refusal(program, claim):
+    result = run(program, claim)
+    assert result.returncode == 1 and not result.stdout, result.returncode
+    return result.stderr
 
 
 lines = statement(program, claim)
@@ -116,3 +128,23 @@ lines = statement(program, claim)
 assert lines[1].endswith(f"(from {last_reading}.0 to {last_reading + 48}.0)"), lines[1]
 assert lines[READINGS + 4 : READINGS + 7] == [f"Hours found: {last_reading + 10}.0", "", "APPROVED"]
 assert [line.split() for line in lines[-INVOICES:]] == [line.split() for line in referral[-INVOICES:]]
+
+# The very last number in the file has a point for thousands.
+claim["review"]["hours"] = "200.000"
+assert '"review.hours": has three or more digits' in refusal(program, claim)
+
+# No job has a covered part. Half have no parts, and the others have supplies in Turkish capitals.
+program["parts"]["supplies"] = ["dişli yağı"]
+claim = {"invoices": [invoice(n) for n in range(INVOICES)]}
+for each in claim["invoices"]:
+    for j, job in enumerate(each["jobs"]):
+        parts = [] if j % 2 else [{"number": "DİŞLİ YAĞI", "amount": 0}]
+        job.update(parts=parts, labor=10)
+lines = statement(program, claim)
+assert sum(line.startswith("- the parts used in") for line in lines) == INVOICES * JOBS // 2
+assert sum(line.startswith("- the dealer's finding") for line in lines) == INVOICES * JOBS
+
+# Of 100,000 payers with accents, only the last is another spelling of the first.
+claim["goodwill"] = [{"payer": f"José O’Işık {n}", "amount": 1} for n in range(100_000)]
+claim["goodwill"].append({"payer": "JOSE O'ISIK 0", "amount": 1})
+assert 'one payer is spelled both "José O’Işık 0" and "JOSE' in refusal(program, claim)

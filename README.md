@@ -49,8 +49,9 @@ list, and no covered or routine part, needs the dealer's finding, just as a job 
 If the failure caused it, it's resulting damage, and if not, routine service. It's no covered repair
 either way, so a claim that has nothing else is declined.
 
-This can't catch fitting whose only parts are unlisted, such as a bolt, or that shares its job with a
-routine part. Such a job is unpaid with nothing asked, unless it's entered with the dealer's finding.
+This can't catch fitting whose only parts are unlisted, such as a bolt, or that shares its job with
+a routine part. Such a job is unpaid with nothing asked, unless it's entered with the dealer's
+finding.
 
 ### Whole dollars
 
@@ -183,7 +184,8 @@ Wherever case is ignored, i, I, ı and İ count as one letter. That's in serial,
 numbers, proofs, and the names of dealers and payers. So `dişli-44` is part `DİŞLİ-44`.
 
 This can't tell apart two words that differ only in those letters, such as `kır` and `kir`. Nor can
-it catch a Turkish letter that's typed without its accent, as in `disli-44`, except in a payer's name.
+it catch a Turkish letter that's typed without its accent, as in `disli-44`, except in a payer's
+name.
 
 ### One payer spelled two ways
 
@@ -209,9 +211,10 @@ digits, M70-123 still reads as M7-0123. A range with prefix `M` and no `digits` 
 
 ### A point for thousands
 
-In either file, the command refuses money or hours written with three or more digits after the point,
-even if they're zeros, in quotes or not. So `1.500` is never taken as 1.50, and `2310.00` is still
-2,310 hours. Text, such as invoice number "7.731", isn't affected. The message names the field:
+In either file, the command refuses money or hours written with three or more digits after the
+point, even if they're zeros, in quotes or not. So `1.500` is never taken as 1.50, and `2310.00` is
+still 2,310 hours. Text, such as invoice number "7.731", isn't affected. The message names the
+field:
 
     repairs: in the claim: "goodwill[0].amount": has three or more digits after the point. Write thousands without one
 
@@ -247,10 +250,10 @@ wrong command line. The files are JSON, with these fields. Those marked ? may be
 | shared labor | `name`, `amount`, `jobs`? (the names of those that it served, or all if left out) |
 | payment | `payer`, `amount`, `proof`? |
 
-Money and a job's hours have up to two decimal places, and meter readings one. Enter a part net of any core credit,
-and an invoice net of any tax that was reclaimed. `goodwill_credit` is goodwill that the dealer took
-off the invoice, and `goodwill` is what a payer got directly. If an insurer paid the owner back,
-enter both as payers, each for what they bore.
+Money and a job's hours have up to two decimal places, and meter readings one. Enter a part net of
+any core credit, and an invoice net of any tax that was reclaimed. `goodwill_credit` is goodwill
+that the dealer took off the invoice, and `goodwill` is what a payer got directly. If an insurer
+paid the owner back, enter both as payers, each for what they bore.
 
 ## The library
 
@@ -332,9 +335,9 @@ Below:
   it.
 - A declined claim has a ground. A claim is declined for its serial number, its age, its hours or
   the lack of a covered repair just when that ground applies.
-- A claim is declined for the lack of a covered repair only if each invoice is itemized, and each job
-  either lists parts of which none is covered, or has the dealer's finding that the failure didn't
-  cause it. So a job with no parts that could be the repair always prevents it.
+- A claim is declined for the lack of a covered repair only if each invoice is itemized, and each
+  job either lists parts of which none is covered, or has the dealer's finding that the failure
+  didn't cause it. So a job with no parts that could be the repair always prevents it.
 - Evidence is asked for just when some is missing, unless the claim is declined. So a complete claim
   that's within the limits, with readings that agree and a covered repair, is approved.
 

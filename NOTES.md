@@ -62,7 +62,7 @@ None.
   covered or routine part, needs the dealer's finding. Any other job with no covered part is unpaid
   unless the dealer found that the failure caused it, and that finding isn't asked for.
 - The parts of a job that has none aren't asked for while an invoice isn't itemized, or a split may
-  yet show a covered repair. Otherwise they're asked for beside all that its invoice needs.
+  yet show a covered repair. When they are, so is all else that the claim's invoices need.
 - Resulting damage may be on a later invoice, but is paid only if the claim has a covered repair.
 - Supplies are paid only in a reimbursed job. An unlisted part is never paid, but takes nothing off
   a reimbursed job's labor.

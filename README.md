@@ -192,8 +192,8 @@ name.
 Goodwill to one name doesn't come off the share of another. So names in payments and goodwill are
 refused as two spellings of one payer if they differ only in case, spaces, hyphens, invisible marks,
 punctuation or accents, as `José O'Brien` and `JOSE O’BRIEN` do. Enter the payer one way throughout.
-If they really are two payers, add something that tells them apart. Punctuation and accents still
-count in dealers' names, proofs and numbers.
+If they really are two payers, add something that tells them apart. In dealers' names, proofs and
+numbers, accents still count, and so does any punctuation but a hyphen.
 
 Any other difference makes two payers, so this can't catch `Ann B. Okafor` beside `Ann Okafor`,
 `Müller` beside `Mueller`, `&` beside `and`, a typo, or a name in another alphabet.

@@ -138,6 +138,7 @@ pub fn machine_readings(readings: [Reading], changes: [MeterChange]) -> List<Mac
     carried.push(carried[at] + change.old_hours - change.new_hours)
   }
 
+  // Sorting the changes doesn't alter what's carried over to any date.
   prove every date: Date { carried_over(in_order, date) == carried_over(changes, date) }
   prove every date: Date { in_order.is_partitioned(change => change.date < date) }
 

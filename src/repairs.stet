@@ -338,7 +338,7 @@ pub fn assess(program: Program, filed: Claim) -> Assessment {
     rules.has_later_findings(filed.invoices, Catalog(program.parts))
   }
 
-  // No job that may have been for the failure goes unpaid without the dealer's word.
+  // A job goes unpaid only on the dealer's word, for a routine part, or if no part of it is listed.
   claim if succeeds and result.outcome is :approved(_) {
     rules.writes_nothing_off(filed.invoices, Catalog(program.parts))
   }
@@ -726,6 +726,7 @@ fn decide(
   if_within.outcome()
 }
 
+// What `settle_under` claims of the bills' proved payments holds of the invoices too.
 proof fn shown_outlays_agree(bills: [Bill], invoices: [Invoice], catalog: Catalog) {
   require are_bills_for(bills, invoices, catalog)
 

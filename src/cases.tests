@@ -1,6 +1,7 @@
 // The owner's worked cases. Each has the example program, whose cap is 12,000, and the example
 // claim's serial number, dates and readings.
 import json
+import ./examples { example_claim, example_program, outcome, owed, printed, program_json, settled }
 import ./filing { Claim, Mistake }
 import ./invoice { Invoice, Job, Part, Payment, SharedLabor }
 import ./meter { Reading }
@@ -8,31 +9,14 @@ import ./money { Amount }
 import ./program { Program }
 import ./repairs { Outcome, assess }
 import ./samples { date, invoice_for, job, payment }
-import ./settlement { Goodwill, Settlement }
-import ./statement { statement }
-
-const program_json: Str = embed "../examples/program.json"
-const claim_json: Str = embed "../examples/claim.json"
-
-fn example_program() -> Program { json.decode_strict<Program>(program_json) }
+import ./settlement { Goodwill }
 
 fn claim_for(invoice: Invoice) -> Claim {
   Claim {
-    ..json.decode_strict<Claim>(claim_json),
+    ..example_claim(),
     invoices: [Invoice { ..invoice, date: date("2025-10-02") }],
     goodwill: [],
   }
-}
-
-fn outcome(filed: Claim) -> Outcome { assess(example_program(), filed).outcome }
-
-fn settled(filed: Claim) -> Settlement {
-  :approved(settlement) = outcome(filed) else panic("nothing is missing from the claim")
-  settlement
-}
-
-fn owed(filed: Claim) -> Text {
-  settled(filed).reimbursements.map(each => "{each.payer} {each.owed}").join(", ")
 }
 
 fn counted(filed: Claim) -> List<Text> {
@@ -107,8 +91,7 @@ fn after_goodwill_to_ann(amount: Amount, invoice: Invoice) -> Claim {
 
 // Returns the statement from its table of payers on.
 fn ending(filed: Claim) -> Text {
-  text = statement(example_program(), assess(example_program(), filed))
-  (_, some(rest)) = text.cut_text("\nPayer") else panic("it lists the payers")
+  (_, some(rest)) = printed(filed).cut_text("\nPayer") else panic("it lists the payers")
   "Payer{rest}"
 }
 
@@ -208,14 +191,10 @@ fn claim_with(take invoices: List<Invoice>) -> Claim {
   Claim { ..claim_for(anns_invoice()), invoices }
 }
 
-fn shown(filed: Claim, program: Program = example_program()) -> Text {
-  statement(program, assess(program, filed))
-}
-
 test "a credit for one owner's routine service costs the next owner nothing" {
   filed = claim_with([all_credited([payment("Ann", 0)]), bos_invoice()])
   expect owed(filed) == "Ann 0.00, Bo 900.00"
-  expect shown(filed).ends_with("""
+  expect printed(filed).ends_with("""
     Eligible in all                         4,900.00
     Goodwill credited by the dealer        -4,000.00
 
@@ -228,7 +207,7 @@ test "a credit for one owner's routine service costs the next owner nothing" {
 
 test "the excess of a credit takes up room under the cap once" {
   filed = claim_with([all_credited([payment("Ann", 0)]), bos_invoice()])
-  expect shown(filed, Program { ..example_program(), cap: 5500 }).ends_with("""
+  expect printed(filed, Program { ..example_program(), cap: 5500 }).ends_with("""
     Ann      0.00    0.00  1,000.00    0.00
     Bo     900.00  900.00      0.00  500.00
 
@@ -238,7 +217,7 @@ test "the excess of a credit takes up room under the cap once" {
 }
 
 test "who had the excess of a credit is asked for, if there's anyone to pay" {
-  expect shown(claim_with([all_credited([]), bos_invoice()]))
+  expect printed(claim_with([all_credited([]), bos_invoice()]))
     .ends_with("\nEVIDENCE NEEDED\n- who had the goodwill credit on invoice 7731\n")
   expect settled(claim_with([all_credited([])])).reimbursements.is_empty()
 }
@@ -362,7 +341,7 @@ fn with_jobs(take jobs: List<Job>) -> Claim { claim_with([paid_by_ann(jobs)]) }
 
 // Returns the statement without its heading.
 fn answer(filed: Claim) -> Text {
-  (_, some(rest)) = shown(filed).cut_text("\n\n") else panic("a blank line follows the heading")
+  (_, some(rest)) = printed(filed).cut_text("\n\n") else panic("a blank line follows the heading")
   rest
 }
 
@@ -492,7 +471,7 @@ test "Turkish capitals don't hide a repeated invoice" {
 test "Turkish capitals don't hide a covered part" {
   var program = example_program()
   program.parts.covered = ["DİŞLİ-44"]
-  expect shown(with_jobs([job("dişli-44", 4000)]), program)
+  expect printed(with_jobs([job("dişli-44", 4000)]), program)
     .ends_with("\nAnn    4,000.00  4,000.00      0.00  4,000.00\n")
 }
 
@@ -518,6 +497,6 @@ test "punctuation still counts in a part number" {
 
 test "the outlay wins over whole dollars" {
   program = Program { ..example_program(), whole_dollars: true }
-  expect shown(with_jobs([job("GB-4410", 4000.30)]), program)
+  expect printed(with_jobs([job("GB-4410", 4000.30)]), program)
     .ends_with("\nAnn    4,000.30  4,000.30      0.00  4,000.30\n")
 }

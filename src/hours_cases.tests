@@ -1,34 +1,14 @@
 // The owner's worked cases about hours. Each is the example claim under the example program, with
 // some changes. It failed on 2025-09-18, and the limit is 3,000 hours.
-import json
+import ./examples { assessed, example_claim, owed_in, printed }
 import ./filing { Claim, Mistake }
 import ./meter { Hours, MeterChange, Reading }
-import ./program { Program }
-import ./repairs { Assessment, assess }
 import ./review { Review }
-import ./samples { date }
+import ./samples { change, date, on }
 import ./settlement { Settlement }
-import ./statement { statement }
-
-const program_json: Str = embed "../examples/program.json"
-const claim_json: Str = embed "../examples/claim.json"
-
-fn example() -> Claim { json.decode_strict<Claim>(claim_json) }
-
-fn on(day: Str, hours: Hours) -> Reading { Reading { date: date(day), hours } }
-
-fn change(day: Str, old_hours: Hours, new_hours: Hours = 0) -> MeterChange {
-  MeterChange { date: date(day), old_hours, new_hours }
-}
 
 fn read_as(take readings: List<Reading>, take meter_changes: List<MeterChange> = []) -> Claim {
-  Claim { ..example(), readings, meter_changes }
-}
-
-fn assessed(filed: Claim) -> Assessment { assess(json.decode_strict<Program>(program_json), filed) }
-
-fn shown(filed: Claim) -> Text {
-  statement(json.decode_strict<Program>(program_json), assessed(filed))
+  Claim { ..example_claim(), readings, meter_changes }
 }
 
 fn range(filed: Claim) -> Text {
@@ -37,8 +17,7 @@ fn range(filed: Claim) -> Text {
 }
 
 fn has_usual_amounts(settlement: Settlement) -> Bool {
-  settlement.reimbursements.map(each => "{each.payer} {each.owed}")
-    == ["Ann Okafor 4800.00", "Prairie Mutual 2100.00"]
+  owed_in(settlement) == "Ann Okafor 4800.00, Prairie Mutual 2100.00"
 }
 
 fn is_paid(filed: Claim) -> Bool {
@@ -56,7 +35,7 @@ fn with_new_meter(old_hours: Hours, new_hours: Hours = 0) -> Claim {
 
 test "the old meter's hours count toward the limit" {
   expect is_paid(with_new_meter(1500))
-  expect shown(with_new_meter(1500)).contains("about 1970.3 (from 1800.0 to 2020.0)\n")
+  expect printed(with_new_meter(1500)).contains("about 1970.3 (from 1800.0 to 2020.0)\n")
   expect is_over_limit(with_new_meter(2800)) and range(with_new_meter(2800)) == "3100.0 to 3320.0"
 }
 
@@ -89,7 +68,7 @@ fn with_falling_meter(old_hours: Hours) -> Claim {
 
 test "a conflict names its readings as they were entered" {
   expect is_referred(with_falling_meter(1500))
-  expect shown(with_falling_meter(1500))
+  expect printed(with_falling_meter(1500))
     .contains("as no meter could show 300.0 on 2025-08-01 and 250.0 on 2025-10-02\n")
 }
 
@@ -109,19 +88,19 @@ fn without_anns_proof(take filed: Claim) -> Claim {
 test "a referral suggests a later reading, and shows the amounts unless evidence is missing" {
   filed = read_as([on("2025-04-01", 900)])
   expect is_at_stake(filed) and range(filed) == "900.0 to 5004.0"
-  expect shown(filed).contains(later_reading)
-  expect shown(without_anns_proof(filed))
+  expect printed(filed).contains(later_reading)
+  expect printed(without_anns_proof(filed))
     .ends_with(later_reading + "\nAlso needed:\n- proof that Ann Okafor paid toward invoice 7731\n")
 }
 
 fn near_limit() -> Claim { read_as([on("2025-08-01", 2800), on("2025-10-02", 3010)]) }
 
 test "with a reading on each side, a referral suggests no other" {
-  expect is_at_stake(near_limit()) and not shown(near_limit()).contains("A reading from")
+  expect is_at_stake(near_limit()) and not printed(near_limit()).contains("A reading from")
 }
 
 fn with_typo() -> Claim {
-  read_as(example().readings + [on("2024-04-01", 9000), on("2024-04-01", 9000)])
+  read_as(example_claim().readings + [on("2024-04-01", 9000), on("2024-04-01", 9000)])
 }
 
 test "a referral for a conflict shows the amounts too" {
@@ -136,13 +115,13 @@ test "setting a typo aside leaves out every copy of it" {
   filed = setting_aside([on("2024-04-01", 9000)], with_typo())
   expect is_paid(filed) and range(filed) == "2310.0 to 2620.0"
   expect assessed(filed).review is some(:used(_))
-  expect shown(filed).contains("\nSet aside: 9000.0 on 2024-04-01\n")
+  expect printed(filed).contains("\nSet aside: 9000.0 on 2024-04-01\n")
 }
 
 test "a review can't set aside a reading that wasn't entered, or all that were" {
   other = on("2024-04-01", 9001)
   expect assessed(setting_aside([other], with_typo())) fails Mistake.in_review(:not_entered(other))
-  all = setting_aside(example().readings + [on("2024-04-01", 9000)], with_typo())
+  all = setting_aside(example_claim().readings + [on("2024-04-01", 9000)], with_typo())
   expect assessed(all) fails Mistake.in_review(:leaves_no_reading)
 }
 
@@ -152,7 +131,7 @@ test "the readings that are left decide, so a claim may stay referred" {
 
   unclear = setting_aside([on("2025-10-02", 250)], with_falling_meter(1600))
   expect is_at_stake(unclear) and range(unclear) == "1900.0 to 3076.0"
-  expect shown(unclear).contains(later_reading)
+  expect printed(unclear).contains(later_reading)
 
   expect is_over_limit(setting_aside([on("2025-10-02", 250)], with_falling_meter(2800)))
 }
@@ -169,19 +148,19 @@ fn finding(hours: Hours, take filed: Claim, take set_aside: List<Reading> = []) 
 }
 
 fn is_ruled_out(filed: Claim) -> Bool {
-  is_at_stake(filed) and shown(filed).contains("\nThe readings don't allow the hours found.\n")
+  is_at_stake(filed) and printed(filed).contains("\nThe readings don't allow the hours found.\n")
 }
 
 fn is_not_used(filed: Claim) -> Bool {
   assessed(filed).review is some(:not_used(_))
-    and shown(filed).lines()[2..5]
+    and printed(filed).lines()[2..5]
       == ["Hour limit: 3000.0", "Review by Desk 4 not used, as the claim wouldn't be referred.", ""]
 }
 
 test "hours found within the range decide, ends included" {
   filed = finding(3000, near_limit())
   expect is_paid(filed) and range(filed) == "2800.0 to 3010.0"
-  expect shown(filed).contains("\nReviewed by Desk 4: fuel log\nHours found: 3000.0\n")
+  expect printed(filed).contains("\nReviewed by Desk 4: fuel log\nHours found: 3000.0\n")
   expect is_paid(finding(2800, near_limit()))
   expect is_over_limit(finding(3000.1, near_limit())) and is_over_limit(finding(3010, near_limit()))
 }
@@ -199,7 +178,7 @@ test "a review doesn't excuse missing evidence" {
 test "a review isn't used if the readings decide, either way" {
   over = finding(2960, read_as(near_limit().readings + [on("2025-09-18", 3005)]))
   expect is_over_limit(over) and is_not_used(over)
-  expect is_paid(finding(3100, example())) and is_not_used(finding(3100, example()))
+  expect is_paid(finding(3100, example_claim())) and is_not_used(finding(3100, example_claim()))
 }
 
 test "a review isn't used on a claim that's declined on another ground, or has no date" {

@@ -20,7 +20,7 @@ data Entry { day: Day, nudge: Nudge, new_meter: u8?, is_set_aside: Bool }
 data History { entries: List<Entry>, found: (Nudge, Nudge)?, has_serial: Bool }
   where 1 <= entries.size <= 5
 
-fn on(day: Int) -> Date {
+fn date_of(day: Int) -> Date {
   date("2025-06-11").plus_days(day) else panic("that's in the calendar")
 }
 
@@ -31,7 +31,7 @@ fn History.filed(self) -> Claim {
   var filed = Claim { ..complete_claim(), readings: [] }, set_aside = List<Reading>(), unseen = 0
   for entry in @entries.sorted_by(entry => entry.day) {
     shown = max(limit + 100 * entry.day + 60 * entry.nudge - unseen, 0)
-    reading = Reading { date: on(entry.day), hours: tenths(shown) }
+    reading = Reading { date: date_of(entry.day), hours: tenths(shown) }
     if entry.new_meter is some(first) and @entries.count(other => other.day == entry.day) == 1 {
       change = MeterChange {
         date: reading.date,
@@ -66,7 +66,7 @@ fn model_points(filed: Claim, set_aside: [Reading]) -> List<(Int, Int)> {
   shown.map(each => {
     earlier = filed.meter_changes.filter(change => change.date < each.date)
     carried = earlier.sum(change => change.old_hours.units - change.new_hours.units)
-    (time.days_between(on(0), each.date), each.hours.units + carried)
+    (time.days_between(date_of(0), each.date), each.hours.units + carried)
   })
 }
 
@@ -147,7 +147,8 @@ fn answer(filed: Claim) -> Answer? {
       :referred(referral) => if referral.are_hours_ruled_out { :ruled_out } else { :unclear }
     },
     is_review_used: assessment.review is some(:used(_)),
-    wants_reading: assessment.outcome is :referred(referral) and referral.reading_from == on(0),
+    wants_reading: assessment.outcome is :referred(referral)
+      and referral.reading_from == date_of(0),
   }
 }
 

@@ -1,9 +1,6 @@
 // These tests run the real main on a simulated machine.
 import server/scenarios { CommandResult, run_command, write_file }
-
-const program_json: Str = embed "../examples/program.json"
-const claim_json: Str = embed "../examples/claim.json"
-const expected: Str = embed "../examples/statement.txt"
+import ./examples { claim_json, example_statement, program_json }
 
 fn with_tool(scene: fn()) {
   scenarios.run(main, autostart: false, files: [("p", program_json), ("c", claim_json)], scene)
@@ -22,7 +19,7 @@ fn refusal(message: Str) -> CommandResult {
 
 test "the example" with scenarios {
   with_tool(() => {
-    expect run_command("p c") == CommandResult { stdout: expected }
+    expect run_command("p c") == CommandResult { stdout: example_statement }
   })
 }
 
@@ -34,7 +31,7 @@ test "the README's referral, through to payment" with scenarios {
       Hour limit: 3000.0
 
       """
-    working = expected.cut_text("APPROVED\n").1 else panic("the example is approved")
+    working = example_statement.cut_text("APPROVED\n").1 else panic("the example is approved")
     unclear = claim_json.replace("2310", "2800").replace("2620", "3010")
     write_file("c", unclear)
     expect run_command("p c").stdout
@@ -176,7 +173,7 @@ test "whole_dollars is true or false, and any other value exits with 1" with sce
   with_tool(() => {
     for value in ["true", "false"] {
       expect changed(`"cap"`, `"whole_dollars": ` + value + `, "cap"`)
-        == CommandResult { stdout: expected }
+        == CommandResult { stdout: example_statement }
     }
 
     for value in [`"yes"`, `"true"`, "1", "0", "[]"] {

@@ -1,10 +1,4 @@
-import ./samples { date }
-
-fn on(day: Str, hours: Hours) -> Reading { Reading { date: date(day), hours } }
-
-fn change(day: Str, old_hours: Hours, new_hours: Hours = 0) -> MeterChange {
-  MeterChange { date: date(day), old_hours, new_hours }
-}
+import ./samples { change, date, on }
 
 fn on_june_11(readings: [Reading], changes: [MeterChange] = []) -> HoursAtFailure {
   hours_at_failure(machine_readings(readings, changes), date("2025-06-11"))

@@ -1,62 +1,43 @@
 // Each case is the example claim under the example program, with `whole_dollars` and some changes.
-import json
+import ./examples { example_claim, example_program, outcome, printed, settled }
 import ./filing { Claim }
 import ./invoice { Invoice, Payment }
 import ./meter { Reading }
 import ./program { Program }
-import ./repairs { assess }
 import ./review { Review }
 import ./samples { date, invoice_for, job, payment }
-import ./statement { statement }
-
-const program_json: Str = embed "../examples/program.json"
-const claim_json: Str = embed "../examples/claim.json"
-
-fn example_program() -> Program { json.decode_strict<Program>(program_json) }
 
 fn rounding(cap: Amount? = 12_000) -> Program {
   Program { ..example_program(), whole_dollars: true, cap }
 }
 
-fn example(anns_goodwill: Amount = 1500) -> Claim {
-  Claim {
-    ..json.decode_strict<Claim>(claim_json),
-    goodwill: [Goodwill { payer: "Ann Okafor", amount: anns_goodwill }],
-  }
-}
-
-fn settled(filed: Claim, program: Program = rounding()) -> Settlement {
-  :approved(settlement) = assess(program, filed).outcome else panic("nothing is missing")
-  settlement
+fn with_goodwill(to_ann: Amount = 1500) -> Claim {
+  Claim { ..example_claim(), goodwill: [Goodwill { payer: "Ann Okafor", amount: to_ann }] }
 }
 
 // What each payer is owed, and then what rounding added.
-fn owed(filed: Claim, program: Program = rounding()) -> Text {
+fn owed_and_added(filed: Claim, program: Program = rounding()) -> Text {
   settlement = settled(filed, program)
   settlement.reimbursements.map(each => "{each.owed}").join(", ") + " (+{settlement.rounded_up})"
 }
 
-fn shown(filed: Claim, program: Program = rounding()) -> Text {
-  statement(program, assess(program, filed))
-}
-
 test "amounts that are whole stay as they are" {
-  expect owed(example()) == "4800.00, 2100.00 (+0.00)"
-  expect shown(example()) == shown(example(), example_program())
+  expect owed_and_added(with_goodwill()) == "4800.00, 2100.00 (+0.00)"
+  expect printed(with_goodwill(), rounding()) == printed(with_goodwill(), example_program())
 }
 
 test "odd cents are rounded up, but only if the program says so" {
-  filed = example(1499.75)
-  expect owed(filed) == "4801.00, 2100.00 (+0.75)"
-  expect shown(filed).ends_with("  2,100.00\n\nRounded up by 0.75 in all.\n")
+  filed = with_goodwill(1499.75)
+  expect owed_and_added(filed) == "4801.00, 2100.00 (+0.75)"
+  expect printed(filed, rounding()).ends_with("  2,100.00\n\nRounded up by 0.75 in all.\n")
   for program in [example_program(), Program { ..rounding(), whole_dollars: false }] {
-    expect owed(filed, program) == "4800.25, 2100.00 (+0.00)"
-    expect not shown(filed, program).contains("Rounded")
+    expect owed_and_added(filed, program) == "4800.25, 2100.00 (+0.00)"
+    expect not printed(filed, program).contains("Rounded")
   }
 }
 
 fn both_with_cents() -> Claim {
-  var filed = example(1500.10)
+  var filed = with_goodwill(1500.10)
   filed.invoices[0].payments[0].amount = 7874.30
   filed.invoices[0].payments[1].amount = 2625.70
   filed
@@ -72,26 +53,26 @@ const both_rounded = """
   """
 
 test "each payer is rounded, and nothing else on the statement changes" {
-  expect owed(both_with_cents()) == "4800.00, 2101.00 (+1.10)"
-  working = shown(both_with_cents(), example_program()).cut_text("Payer ").0
-  expect shown(both_with_cents()) == working + both_rounded
+  expect owed_and_added(both_with_cents()) == "4800.00, 2101.00 (+1.10)"
+  working = printed(both_with_cents(), example_program()).cut_text("Payer ").0
+  expect printed(both_with_cents(), rounding()) == working + both_rounded
 }
 
 test "a cent becomes a dollar, and nothing stays nothing" {
-  expect owed(example(6299.99)) == "1.00, 2100.00 (+0.99)"
-  expect shown(example(6299.99)).ends_with("\n\nRounded up by 0.99 in all.\n")
-  expect owed(example(6300.50)) == "0.00, 2100.00 (+0.00)"
-  expect not shown(example(6300.50)).contains("Rounded")
+  expect owed_and_added(with_goodwill(6299.99)) == "1.00, 2100.00 (+0.99)"
+  expect printed(with_goodwill(6299.99), rounding()).ends_with("\n\nRounded up by 0.99 in all.\n")
+  expect owed_and_added(with_goodwill(6300.50)) == "0.00, 2100.00 (+0.00)"
+  expect not printed(with_goodwill(6300.50), rounding()).contains("Rounded")
 }
 
 test "a payer with two payments is rounded once" {
-  var filed = example()
+  var filed = with_goodwill()
   edit payments = filed.invoices[0].payments
   payments[0].amount = 4000.30
   payments.insert(1, Payment { payer: "Ann Okafor", amount: 3874.70, proof: "check 1043" })
-  expect settled(filed).reimbursements[0].share == 6300
-  expect owed(filed) == "4800.00, 2100.00 (+0.00)"
-  expect not shown(filed).contains("Rounded")
+  expect settled(filed, rounding()).reimbursements[0].share == 6300
+  expect owed_and_added(filed) == "4800.00, 2100.00 (+0.00)"
+  expect not printed(filed, rounding()).contains("Rounded")
 }
 
 test "the amounts at stake are rounded, and a review approves the same" {
@@ -101,12 +82,12 @@ test "the amounts at stake are rounded, and a review approves the same" {
     Reading { date: date("2025-10-02"), hours: 3010 },
   ]
 
-  :referred(referral) = assess(rounding(), filed).outcome else panic("the hours are unclear")
-  expect shown(filed).ends_with(both_rounded.replace("    Owed", "At stake"))
+  :referred(referral) = outcome(filed, rounding()) else panic("the hours are unclear")
+  expect printed(filed, rounding()).ends_with(both_rounded.replace("    Owed", "At stake"))
 
   filed.review = Review { reviewer: "Desk 4", reason: "fuel log", hours: 2960 }
-  expect referral.if_within == :at_stake(settled(filed))
-  expect shown(filed).ends_with(both_rounded)
+  expect referral.if_within == :at_stake(settled(filed, rounding()))
+  expect printed(filed, rounding()).ends_with(both_rounded)
 }
 
 // An invoice for one part, which these payments cover.
@@ -120,55 +101,55 @@ fn paid_for(part: Str, take payments: List<Payment>) -> Invoice {
 }
 
 fn claim_for(take invoices: List<Invoice>, take goodwill: List<Goodwill> = []) -> Claim {
-  Claim { ..example(), invoices, goodwill }
+  Claim { ..with_goodwill(), invoices, goodwill }
 }
 
 fn anns_gearbox() -> Invoice { paid_for("GB-4410", [payment("Ann", 4000.30)]) }
 
 test "an amount keeps its cents if a whole dollar is more than its payer's outlay" {
-  expect owed(claim_for([anns_gearbox()])) == "4000.30 (+0.00)"
-  expect not shown(claim_for([anns_gearbox()])).contains("Rounded")
-  expect owed(claim_for([anns_gearbox(), paid_for("EF-10", [payment("Ann", 0.69)])]))
+  expect owed_and_added(claim_for([anns_gearbox()])) == "4000.30 (+0.00)"
+  expect not printed(claim_for([anns_gearbox()]), rounding()).contains("Rounded")
+  expect owed_and_added(claim_for([anns_gearbox(), paid_for("EF-10", [payment("Ann", 0.69)])]))
     == "4000.30 (+0.00)"
-  expect owed(claim_for([anns_gearbox(), paid_for("EF-10", [payment("Ann", 0.70)])]))
+  expect owed_and_added(claim_for([anns_gearbox(), paid_for("EF-10", [payment("Ann", 0.70)])]))
     == "4001.00 (+0.70)"
 }
 
 test "goodwill counts toward the outlay that rounding can't pass" {
   goodwill = [Goodwill { payer: "Ann", amount: 1000 }]
-  expect owed(claim_for([anns_gearbox()], goodwill)) == "3000.30 (+0.00)"
+  expect owed_and_added(claim_for([anns_gearbox()], goodwill)) == "3000.30 (+0.00)"
 
   // All of this credit is excess.
   var credited = paid_for("EF-10", [payment("Ann", 0.50)])
   credited.jobs[0].labor = 100
   credited.goodwill_credit = 100
-  expect owed(claim_for([anns_gearbox(), credited])) == "3900.30 (+0.00)"
+  expect owed_and_added(claim_for([anns_gearbox(), credited])) == "3900.30 (+0.00)"
 }
 
 test "a payment without proof makes no room for rounding" {
   service = paid_for("EF-10", [Payment { payer: "Ann", amount: 150 }])
-  expect owed(claim_for([anns_gearbox(), service])) == "4000.30 (+0.00)"
+  expect owed_and_added(claim_for([anns_gearbox(), service])) == "4000.30 (+0.00)"
 }
 
 test "one payer's outlay doesn't keep another from being rounded" {
   gearbox = paid_for("GB-4410", [payment("Ann", 4000.30), payment("Bo", 1000.30)])
-  expect owed(claim_for([gearbox, paid_for("EF-10", [payment("Bo", 150)])]))
+  expect owed_and_added(claim_for([gearbox, paid_for("EF-10", [payment("Bo", 150)])]))
     == "4000.30, 1001.00 (+0.70)"
 }
 
 test "payers are rounded in the order listed, each if there's room under the cap" {
   // The shares come to 8,400.00, and rounding adds 0.66 for Ann and 0.44 for her insurer.
   filed = both_with_cents()
-  expect owed(filed, rounding(none)) == "4800.00, 2101.00 (+1.10)"
-  expect owed(filed, rounding(8401.10)) == "4800.00, 2101.00 (+1.10)"
-  expect owed(filed, rounding(8401.09)) == "4800.00, 2100.56 (+0.66)"
-  expect owed(filed, rounding(8400.65)) == "4799.34, 2101.00 (+0.44)"
-  expect owed(filed, rounding(8400.43)) == "4799.34, 2100.56 (+0.00)"
+  expect owed_and_added(filed, rounding(none)) == "4800.00, 2101.00 (+1.10)"
+  expect owed_and_added(filed, rounding(8401.10)) == "4800.00, 2101.00 (+1.10)"
+  expect owed_and_added(filed, rounding(8401.09)) == "4800.00, 2100.56 (+0.66)"
+  expect owed_and_added(filed, rounding(8400.65)) == "4799.34, 2101.00 (+0.44)"
+  expect owed_and_added(filed, rounding(8400.43)) == "4799.34, 2100.56 (+0.00)"
 }
 
 test "nothing is rounded after a cut" {
-  filed = example(6400.25)
-  expect owed(filed, rounding(8400)) == "0.00, 1999.75 (+0.00)"
-  expect shown(filed, rounding(8400))
+  filed = with_goodwill(6400.25)
+  expect owed_and_added(filed, rounding(8400)) == "0.00, 1999.75 (+0.00)"
+  expect printed(filed, rounding(8400))
     .ends_with("\n\nCut by 100.25, as earlier goodwill counts toward the cap.\n")
 }

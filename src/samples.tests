@@ -2,11 +2,17 @@
 import time { Date }
 import ./filing { Claim }
 import ./invoice { Invoice, Job, Part, Payment, SharedLabor }
-import ./meter { Reading }
+import ./meter { Hours, MeterChange, Reading }
 import ./money { Amount }
 import ./program { PartsLists, Program, SerialRange }
 
 pub fn date(text: Str) -> Date { Date.parse(text) else panic("{text} isn't a date") }
+
+pub fn on(day: Str, hours: Hours) -> Reading { Reading { date: date(day), hours } }
+
+pub fn change(day: Str, old_hours: Hours, new_hours: Hours = 0) -> MeterChange {
+  MeterChange { date: date(day), old_hours, new_hours }
+}
 
 pub fn gearbox_program() -> Program {
   Program {

@@ -1,3 +1,4 @@
+import ./examples { owed_in }
 import ./samples { invoice_for, job, payment }
 
 // An invoice for 4,000 of covered work and 1,000 of routine service.
@@ -13,18 +14,17 @@ fn bill(invoice: Invoice) -> Bill {
 
 fn paid_by(take payments: List<Payment>) -> Invoice { Invoice { ..mixed(), payments } }
 
-fn owed(invoices: [Invoice], goodwill: [Goodwill] = [], cap: Amount? = none) -> Text {
-  settlement = settle(invoices.map(invoice => bill(invoice)), goodwill, cap)
-  settlement.reimbursements.map(each => "{each.payer} {each.owed}").join(", ")
+fn owed_for(invoices: [Invoice], goodwill: [Goodwill] = [], cap: Amount? = none) -> Text {
+  owed_in(settle(invoices.map(invoice => bill(invoice)), goodwill, cap))
 }
 
 test "the payer gets the covered work, with its part of the tax and the discount" {
-  expect owed([mixed()]) == "Ann 4000.00"
+  expect owed_for([mixed()]) == "Ann 4000.00"
   taxed = Invoice { ..paid_by([payment("Ann", 5400)]), tax: 400, total: 5400 }
-  expect owed([taxed]) == "Ann 4320.00"
+  expect owed_for([taxed]) == "Ann 4320.00"
   discounted = Invoice { ..paid_by([payment("Ann", 4500)]), discount: 500, total: 4500 }
-  expect owed([discounted]) == "Ann 3600.00"
-  expect owed([invoice_for([job("GEARBOX", 0)])]) == "Ann 0.00"
+  expect owed_for([discounted]) == "Ann 3600.00"
+  expect owed_for([invoice_for([job("GEARBOX", 0)])]) == "Ann 0.00"
 }
 
 test "half a cent of tax goes to the reimbursed side" {
@@ -33,43 +33,43 @@ test "half a cent of tax goes to the reimbursed side" {
 }
 
 test "payers share an invoice by what they paid, to the cent" {
-  expect owed([paid_by([payment("Ann", 500), payment("Mutual", 4000), payment("Ann", 500)])])
+  expect owed_for([paid_by([payment("Ann", 500), payment("Mutual", 4000), payment("Ann", 500)])])
     == "Ann 800.00, Mutual 3200.00"
   thirds = paid_by([payment("Ann", 1000), payment("Bo", 1000), payment("Cy", 1000)])
-  expect owed([Invoice { ..thirds, discount: 2000, total: 3000 }], cap: 100)
+  expect owed_for([Invoice { ..thirds, discount: 2000, total: 3000 }], cap: 100)
     == "Ann 33.34, Bo 33.33, Cy 33.33"
 }
 
 test "an unpaid balance isn't reimbursed, and takes its part of the cap" {
-  expect owed([paid_by([payment("Ann", 2500)])]) == "Ann 2000.00"
-  expect owed([paid_by([payment("Ann", 2500)])], cap: 1000) == "Ann 500.00"
+  expect owed_for([paid_by([payment("Ann", 2500)])]) == "Ann 2000.00"
+  expect owed_for([paid_by([payment("Ann", 2500)])], cap: 1000) == "Ann 500.00"
 }
 
 test "paying for routine service earns nothing from another's repair" {
   service = Invoice { ..invoice_for([job("FILTER", 900)]), payments: [payment("Bo", 900)] }
-  expect owed([mixed(), service]) == "Ann 4000.00, Bo 0.00"
+  expect owed_for([mixed(), service]) == "Ann 4000.00, Bo 0.00"
 }
 
 test "goodwill comes off its own payer's share, and isn't asked back" {
   halves = paid_by([payment("Ann", 2500), payment("Bo", 2500)])
   first = Goodwill { payer: "Ann", amount: 1500 }
-  expect owed([halves], [first]) == "Ann 500.00, Bo 2000.00"
-  expect owed([halves], [first, first]) == "Ann 0.00, Bo 2000.00"
-  expect owed([mixed()], [first], cap: 3000) == "Ann 1500.00"
+  expect owed_for([halves], [first]) == "Ann 500.00, Bo 2000.00"
+  expect owed_for([halves], [first, first]) == "Ann 0.00, Bo 2000.00"
+  expect owed_for([mixed()], [first], cap: 3000) == "Ann 1500.00"
 }
 
 test "a goodwill credit comes off the covered work alone, and counts toward the cap" {
   credited = Invoice { ..paid_by([payment("Ann", 2000)]), goodwill_credit: 3000, total: 2000 }
-  expect owed([credited]) == "Ann 1000.00"
-  expect owed([credited], cap: 3500) == "Ann 500.00"
-  expect owed([credited, paid_by([payment("Bo", 5000)])], cap: 3500) == "Ann 100.00, Bo 400.00"
-  expect owed([credited, paid_by([payment("Bo", 5000)])], cap: 2000) == "Ann 0.00, Bo 0.00"
+  expect owed_for([credited]) == "Ann 1000.00"
+  expect owed_for([credited], cap: 3500) == "Ann 500.00"
+  expect owed_for([credited, paid_by([payment("Bo", 5000)])], cap: 3500) == "Ann 100.00, Bo 400.00"
+  expect owed_for([credited, paid_by([payment("Bo", 5000)])], cap: 2000) == "Ann 0.00, Bo 0.00"
 }
 
 // Ann pays nothing, so all of her goodwill is beyond her share.
 fn owed_after(given: Amount, take payments: List<Payment>) -> Text {
   invoice = paid_by(payments + [payment("Ann", 0)])
-  owed([invoice], [Goodwill { payer: "Ann", amount: given }], cap: 4100)
+  owed_for([invoice], [Goodwill { payer: "Ann", amount: given }], cap: 4100)
 }
 
 test "nothing is cut until the room under the cap runs out" {
@@ -93,7 +93,7 @@ test "a spare cent of the room goes to the largest remainder, or to the payer li
 test "the room is shared by what's owed after each payer's own goodwill" {
   invoice = paid_by([payment("Ann", 0), payment("Bo", 2500), payment("Cy", 2500)])
   goodwill = [Goodwill { payer: "Ann", amount: 1500 }, Goodwill { payer: "Bo", amount: 1000 }]
-  expect owed([invoice], goodwill, cap: 4000) == "Ann 0.00, Bo 500.00, Cy 1000.00"
+  expect owed_for([invoice], goodwill, cap: 4000) == "Ann 0.00, Bo 500.00, Cy 1000.00"
 }
 
 // The payers' goodwill, after a credit on an invoice with nothing eligible.

@@ -1,14 +1,9 @@
+import ./examples { printed }
 import ./filing { Claim }
 import ./invoice { Invoice }
 import ./meter { Reading }
 import ./review { Review }
-import ./repairs { assess }
 import ./samples { complete_claim, date, gearbox_program, invoice_for, job, payment }
-
-// Leaves out the program's name, which is the first line.
-fn shown(filed: Claim, program: Program = gearbox_program()) -> Text {
-  statement(program, assess(program, filed)).lines()[1..].join("\n")
-}
 
 test "an approval shows each step from the invoice to what's owed" {
   invoice = Invoice {
@@ -19,7 +14,8 @@ test "an approval shows each step from the invoice to what's owed" {
   }
 
   capped = Program { ..gearbox_program(), cap: 3000 }
-  expect shown(Claim { ..complete_claim(), invoices: [invoice] }, capped) == """
+  expect printed(Claim { ..complete_claim(), invoices: [invoice] }, capped) == """
+    Gearbox extension
     Hours at failure: 2000.0
     Hour limit: 3000.0
 
@@ -37,12 +33,14 @@ test "an approval shows each step from the invoice to what's owed" {
 
     Payer      Paid     Share  Goodwill      Owed
     Ann    3,000.00  1,500.00      0.00  1,500.00
+
     """
 }
 
 test "a referral names the readings that conflict, and what else is needed" {
   readings = complete_claim().readings + [Reading { date: date("2025-07-01"), hours: 12 }]
-  expect shown(Claim { ..complete_claim(), readings, serial: none }) == """
+  expect printed(Claim { ..complete_claim(), readings, serial: none }, gearbox_program()) == """
+    Gearbox extension
     Hours at failure: unknown, as no meter could show 2000.0 on 2025-06-11 and 12.0 on 2025-07-01
     Hour limit: 3000.0
 
@@ -51,6 +49,7 @@ test "a referral names the readings that conflict, and what else is needed" {
 
     Also needed:
     - the machine's serial number
+
     """
 }
 
@@ -60,7 +59,8 @@ test "a referral with nothing missing ends with all the working, and what's at s
     readings: [Reading { date: date("2025-06-10"), hours: 2990 }],
   }
 
-  expect shown(filed, Program { ..gearbox_program(), cap: 3000 }) == """
+  expect printed(filed, Program { ..gearbox_program(), cap: 3000 }) == """
+    Gearbox extension
     Hours at failure: about 2990.0 (from 2990.0 to 3038.0)
     Hour limit: 3000.0
 
@@ -81,6 +81,7 @@ test "a referral with nothing missing ends with all the working, and what's at s
 
     Payer      Paid     Share  Goodwill  At stake
     Ann    5,000.00  3,000.00      0.00  3,000.00
+
     """
 }
 
@@ -93,7 +94,8 @@ test "a refusal gives its grounds" {
     invoices: [invoice_for([job("OIL", 9)])],
   }
 
-  expect shown(hopeless, Program { ..gearbox_program(), month_limit: 12 }) == """
+  expect printed(hopeless, Program { ..gearbox_program(), month_limit: 12 }) == """
+    Gearbox extension
     Hours at failure: about 3500.0 (from 3500.0 to 3548.0)
     Hour limit: 3000.0
 
@@ -102,6 +104,7 @@ test "a refusal gives its grounds" {
     - the failure came after coverage ended on 2022-04-01
     - the machine was over the hour limit
     - the invoices have no covered repair
+
     """
 }
 
@@ -116,7 +119,8 @@ test "a review is shown under the hour limit, with each reading that it sets asi
   )
 
   review = Review { reviewer: "Di", reason: "typos", set_aside: [low, high, low], hours: 2000 }
-  expect shown(with_review(review)).starts_with("""
+  expect printed(with_review(review), gearbox_program()).starts_with("""
+    Gearbox extension
     Hours at failure: 2000.0
     Hour limit: 3000.0
     Reviewed by Di: typos
@@ -131,19 +135,20 @@ test "a review is shown under the hour limit, with each reading that it sets asi
 test "a reviewer or a reason can't add a line, whether or not the review is used" {
   set_aside: List<Reading> = [Reading { date: date("2025-07-01"), hours: 12 }]
   filed = with_review(Review { reviewer: "Di\nDECLINED", reason: "a\nDECLINED", set_aside })
-  expect shown(filed).lines()[3] == "Set aside: 12.0 on 2025-07-01"
-  expect shown(Claim { ..filed, serial: "X" }).lines()[3..5] == ["", "DECLINED"]
+  expect printed(filed, gearbox_program()).lines()[4] == "Set aside: 12.0 on 2025-07-01"
+  expect printed(Claim { ..filed, serial: "X" }, gearbox_program()).lines()[4..6]
+    == ["", "DECLINED"]
 }
 
 test "a name can't add a line to the list of evidence" {
   invoice = Invoice { ..invoice_for([]), number: "71\nAPPROVED" }
-  lines = shown(Claim { ..complete_claim(), invoices: [invoice] }).lines()
-  expect lines.size == 5 and lines[3] == "EVIDENCE NEEDED"
-  expect lines[4].starts_with("- an itemized copy of invoice 71")
+  lines = printed(Claim { ..complete_claim(), invoices: [invoice] }, gearbox_program()).lines()
+  expect lines.size == 6 and lines[4] == "EVIDENCE NEEDED"
+  expect lines[5].starts_with("- an itemized copy of invoice 71")
 }
 
 test "an invoice with no payments asks who paid it" {
   invoice = Invoice { ..complete_claim().invoices[0], payments: [] }
-  expect shown(Claim { ..complete_claim(), invoices: [invoice] })
-    .ends_with("EVIDENCE NEEDED\n- a record of who paid invoice 71")
+  expect printed(Claim { ..complete_claim(), invoices: [invoice] }, gearbox_program())
+    .ends_with("EVIDENCE NEEDED\n- a record of who paid invoice 71\n")
 }

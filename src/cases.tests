@@ -1,30 +1,24 @@
 // The owner's worked cases. Each has the example program, whose cap is 12,000, and the example
 // claim's serial number, dates and readings.
 import json
-import ./examples { example_claim, example_program, outcome, owed, printed, program_json, settled }
+import ./examples {
+  claim_with, claim_with_jobs, example_program, gearbox, outcome, owed, printed, program_json, pump,
+  service, settled,
+}
 import ./filing { Claim, Mistake }
 import ./invoice { Invoice, Job, Part, Payment, SharedLabor }
 import ./meter { Reading }
 import ./money { Amount }
 import ./program { Program }
 import ./repairs { Outcome, assess }
-import ./samples { date, invoice_for, job, payment }
-import ./settlement { Goodwill }
-
-fn claim_for(invoice: Invoice) -> Claim {
-  Claim {
-    ..example_claim(),
-    invoices: [Invoice { ..invoice, date: date("2025-10-02") }],
-    goodwill: [],
-  }
-}
+import ./samples { date, goodwill_to, invoice_for, job, payment }
 
 fn counted(filed: Claim) -> List<Text> {
   settled(filed).bills[0].lines
     .map(line => "{line.description}, {line.amount}, {line.category.label}")
 }
 
-fn gearbox() -> Job { Job { ..job("GB-4410", 5200, labor: 900), name: "Gearbox" } }
+fn fitted_gearbox() -> Job { Job { ..job("GB-4410", 5200, labor: 900), name: "Gearbox" } }
 
 fn flush_with(number: Str, amount: Amount, finding: Bool?) -> Job {
   Job {
@@ -36,7 +30,7 @@ fn flush_with(number: Str, amount: Amount, finding: Bool?) -> Job {
 }
 
 test "a flush that the failure caused is paid, but for its clamp" {
-  filed = claim_for(invoice_for([gearbox(), flush_with("CLAMP-2", 4, true)]))
+  filed = claim_with_jobs([fitted_gearbox(), flush_with("CLAMP-2", 4, true)])
   expect owed(filed) == "Ann 6800.00"
   expect counted(filed)[2..] == [
     "Flush: part TO-20L, 300.00, resulting damage",
@@ -47,46 +41,33 @@ test "a flush that the failure caused is paid, but for its clamp" {
 
 test "a tow with a strap is paid if the failure caused it" {
   tow = Job { ..job("STRAP", 5, labor: 600), name: "Tow" }
-  expect owed(claim_for(invoice_for([gearbox(), Job { ..tow, caused_by_failure: true }])))
+  expect owed(claim_with_jobs([fitted_gearbox(), Job { ..tow, caused_by_failure: true }]))
     == "Ann 6700.00"
-  expect owed(claim_for(invoice_for([gearbox(), tow]))) == "Ann 6100.00"
+  expect owed(claim_with_jobs([fitted_gearbox(), tow])) == "Ann 6100.00"
 }
 
 test "a flush with a filter needs the dealer's split if the failure caused it" {
-  expect outcome(claim_for(invoice_for([gearbox(), flush_with("EF-10", 40, true)])))
-    == :needs_evidence([:itemized_job("71", "Flush")])
-  expect owed(claim_for(invoice_for([gearbox(), flush_with("EF-10", 40, none)]))) == "Ann 6100.00"
+  expect outcome(claim_with_jobs([fitted_gearbox(), flush_with("EF-10", 40, true)]))
+    == :needs_evidence([:itemized_job("7731", "Flush")])
+  expect owed(claim_with_jobs([fitted_gearbox(), flush_with("EF-10", 40, none)])) == "Ann 6100.00"
 }
 
 test "a flush with a clamp takes its part of the shared labor" {
   jobs: List<Job> = [
-    Job { ..gearbox(), hours: 9 },
+    Job { ..fitted_gearbox(), hours: 9 },
     Job { ..flush_with("CLAMP-2", 4, true), hours: 1 },
     Job { ..job("CL-90", 800, labor: 500), name: "Clutch", hours: 5 },
   ]
 
-  filed = claim_for(invoice_for(jobs, [SharedLabor { name: "Split tractor", amount: 1200 }]))
+  filed = claim_with([invoice_for(jobs, [SharedLabor { name: "Split tractor", amount: 1200 }])])
   expect counted(filed).has("Split tractor: 10.00 of 15.00 h, 800.00, covered")
   expect owed(filed) == "Ann 7600.00"
 }
 
 test "a flush that the failure caused isn't paid without a covered repair" {
   for flush in [flush_with("CLAMP-2", 4, true), flush_with("EF-10", 40, true)] {
-    expect outcome(claim_for(invoice_for([flush]))) == :declined([:no_covered_work])
+    expect outcome(claim_with_jobs([flush])) == :declined([:no_covered_work])
   }
-}
-
-fn repair(price: Amount, take payments: List<Payment>, goodwill_credit: Amount = 0) -> Invoice {
-  Invoice {
-    ..invoice_for([job("GB-4410", price)]),
-    payments,
-    goodwill_credit,
-    total: price - goodwill_credit,
-  }
-}
-
-fn after_goodwill_to_ann(amount: Amount, invoice: Invoice) -> Claim {
-  Claim { ..claim_for(invoice), goodwill: [Goodwill { payer: "Ann", amount }] }
 }
 
 // Returns the statement from its table of payers on.
@@ -96,8 +77,9 @@ fn ending(filed: Claim) -> Text {
 }
 
 test "a deductible that was given back leaves less of the cap for the insurer" {
-  invoice = repair(20_000, [payment("Ann", 2500), payment("Mutual", 17_500)])
-  filed = after_goodwill_to_ann(2500, invoice)
+  payments: List<Payment> = [payment("Ann", 2500), payment("Mutual", 17_500)]
+  invoice = invoice_for([job("GB-4410", 20_000)], payments: payments)
+  filed = claim_with([invoice], [goodwill_to("Ann", 2500)])
   expect settled(filed).cut == 1000
   expect ending(filed) == """
     Payer        Paid      Share  Goodwill      Owed
@@ -110,8 +92,9 @@ test "a deductible that was given back leaves less of the cap for the insurer" {
 }
 
 test "goodwill above the cap leaves nothing owed, and isn't asked back" {
-  invoice = repair(20_000, [payment("Ann", 2500), payment("Mutual", 17_500)])
-  expect ending(after_goodwill_to_ann(13_000, invoice)) == """
+  payments: List<Payment> = [payment("Ann", 2500), payment("Mutual", 17_500)]
+  invoice = invoice_for([job("GB-4410", 20_000)], payments: payments)
+  expect ending(claim_with([invoice], [goodwill_to("Ann", 13_000)])) == """
     Payer        Paid      Share   Goodwill  Owed
     Ann      2,500.00   1,500.00  13,000.00  0.00
     Mutual  17,500.00  10,500.00       0.00  0.00
@@ -122,8 +105,9 @@ test "goodwill above the cap leaves nothing owed, and isn't asked back" {
 }
 
 test "the room under the cap is shared in proportion to what was owed" {
-  invoice = repair(20_000, [payment("Ann", 2000), payment("Bo", 6000), payment("Mutual", 12_000)])
-  expect ending(after_goodwill_to_ann(2200, invoice)) == """
+  payments: List<Payment> = [payment("Ann", 2000), payment("Bo", 6000), payment("Mutual", 12_000)]
+  invoice = invoice_for([job("GB-4410", 20_000)], payments: payments)
+  expect ending(claim_with([invoice], [goodwill_to("Ann", 2200)])) == """
     Payer        Paid     Share  Goodwill      Owed
     Ann      2,000.00  1,200.00  2,200.00      0.00
     Bo       6,000.00  3,600.00      0.00  3,266.67
@@ -135,8 +119,9 @@ test "the room under the cap is shared in proportion to what was owed" {
 }
 
 test "both kinds of goodwill take up room under the cap" {
-  invoice = repair(20_000, [payment("Ann", 1800), payment("Mutual", 16_200)], goodwill_credit: 2000)
-  expect ending(after_goodwill_to_ann(1800, invoice)) == """
+  payments: List<Payment> = [payment("Ann", 1800), payment("Mutual", 16_200)]
+  invoice = invoice_for([job("GB-4410", 20_000)], payments: payments, credit: 2000)
+  expect ending(claim_with([invoice], [goodwill_to("Ann", 1800)])) == """
     Payer        Paid     Share  Goodwill      Owed
     Ann      1,800.00  1,000.00  1,800.00      0.00
     Mutual  16,200.00  9,000.00      0.00  8,200.00
@@ -147,8 +132,9 @@ test "both kinds of goodwill take up room under the cap" {
 }
 
 test "excess goodwill costs the others nothing while there's room under the cap" {
-  invoice = repair(5000, [payment("Ann", 500), payment("Mutual", 4500)])
-  expect ending(after_goodwill_to_ann(1000, invoice)) == """
+  payments: List<Payment> = [payment("Ann", 500), payment("Mutual", 4500)]
+  invoice = invoice_for([job("GB-4410", 5000)], payments: payments)
+  expect ending(claim_with([invoice], [goodwill_to("Ann", 1000)])) == """
     Payer       Paid     Share  Goodwill      Owed
     Ann       500.00    500.00  1,000.00      0.00
     Mutual  4,500.00  4,500.00      0.00  4,500.00
@@ -156,39 +142,14 @@ test "excess goodwill costs the others nothing while there's room under the cap"
     """
 }
 
-// The cases from here on have several invoices, made of these jobs.
-fn gearbox_alone(finding: Bool? = none) -> Job {
-  Job { ..job("GB-4410", 4000), name: "Gearbox", caused_by_failure: finding }
+fn anns_invoice() -> Invoice { invoice_for([gearbox()]) }
+
+fn bos_invoice() -> Invoice {
+  invoice_for([pump(900, true)], payments: [payment("Bo", 900)], number: "7802")
 }
 
-fn service() -> Job { Job { ..job("EF-10", 1000), name: "Service" } }
-
-fn pump() -> Job {
-  Job { ..job("HP-220", 900), name: "Pump", caused_by_failure: true }
-}
-
-fn numbered(number: Str, take jobs: List<Job>, payments: [Payment], credit: Amount = 0) -> Invoice {
-  invoice = invoice_for(jobs)
-  Invoice {
-    ..invoice,
-    number,
-    date: date("2025-10-02"),
-    goodwill_credit: credit,
-    total: invoice.total - credit,
-    payments,
-  }
-}
-
-fn anns_invoice() -> Invoice { numbered("7731", [gearbox_alone()], [payment("Ann", 4000)]) }
-
-fn bos_invoice() -> Invoice { numbered("7802", [pump()], [payment("Bo", 900)]) }
-
-fn all_credited(payments: [Payment]) -> Invoice {
-  numbered("7731", [gearbox_alone(), service()], payments, credit: 5000)
-}
-
-fn claim_with(take invoices: List<Invoice>) -> Claim {
-  Claim { ..claim_for(anns_invoice()), invoices }
+fn all_credited(take payments: List<Payment>) -> Invoice {
+  invoice_for([gearbox(), service(1000)], payments: payments, credit: 5000)
 }
 
 test "a credit for one owner's routine service costs the next owner nothing" {
@@ -223,10 +184,10 @@ test "who had the excess of a credit is asked for, if there's anyone to pay" {
 }
 
 test "who had the excess isn't asked for beside who paid, or before it's known that there is one" {
-  part_credited = numbered("7731", [gearbox_alone(), service()], [], credit: 4500)
+  part_credited = invoice_for([gearbox(), service(1000)], payments: [], credit: 4500)
   expect outcome(claim_with([part_credited, bos_invoice()])) == :needs_evidence([:who_paid("7731")])
 
-  only_service = numbered("7802", [service()], [], credit: 800)
+  only_service = invoice_for([service(1000)], payments: [], number: "7802", credit: 800)
   expect outcome(claim_with([anns_invoice(), only_service]))
     == :needs_evidence([:who_had_credit("7802")])
 
@@ -235,8 +196,11 @@ test "who had the excess isn't asked for beside who paid, or before it's known t
     == :needs_evidence([:itemized_invoice("7731")])
 }
 
-fn after_credited_service(payments: [Payment]) -> Text {
-  ending(claim_with([anns_invoice(), numbered("7802", [service()], payments, credit: 800)]))
+fn after_credited_service(take payments: List<Payment>) -> Text {
+  ending(claim_with([
+    anns_invoice(),
+    invoice_for([service(1000)], payments: payments, number: "7802", credit: 800),
+  ]))
 }
 
 test "the excess of a credit is goodwill to those who paid its invoice" {
@@ -260,7 +224,7 @@ test "the excess of a credit is goodwill to those who paid its invoice" {
 }
 
 fn second_gearbox(finding: Bool?) -> Invoice {
-  invoice = numbered("9100", [gearbox_alone(finding)], [payment("Ann", 4000)])
+  invoice = invoice_for([gearbox(finding)], number: "9100")
   Invoice { ..invoice, date: date("2026-12-01") }
 }
 
@@ -277,7 +241,7 @@ test "two gearboxes on one date need no finding" {
 }
 
 test "an earlier gearbox that the failure didn't cause doesn't count" {
-  unrelated = Invoice { ..anns_invoice(), jobs: [gearbox_alone(false)] }
+  unrelated = Invoice { ..anns_invoice(), jobs: [gearbox(false)] }
   expect owed(claim_with([second_gearbox(none), unrelated])) == "Ann 4000.00"
 }
 
@@ -299,7 +263,7 @@ test "another dealer may use the same number on the same date" {
 
 fn paid_in_halves(first_proof: Str, second_proof: Str) -> Claim {
   payments = [first_proof, second_proof].map(proof => Payment { payer: "Ann", amount: 2000, proof })
-  claim_with([numbered("7731", [gearbox_alone()], payments)])
+  claim_with([invoice_for([gearbox()], payments: payments)])
 }
 
 test "a check isn't paid twice for being entered twice" {
@@ -333,12 +297,6 @@ test "a range with digits covers its own model alone" {
     == ["approved", "approved", "declined", "declined"]
 }
 
-fn paid_by_ann(take jobs: List<Job>, number: Str = "7731") -> Invoice {
-  numbered(number, jobs, [payment("Ann", jobs.sum(each => each.charges()))])
-}
-
-fn with_jobs(take jobs: List<Job>) -> Claim { claim_with([paid_by_ann(jobs)]) }
-
 // Returns the statement without its heading.
 fn answer(filed: Claim) -> Text {
   (_, some(rest)) = printed(filed).cut_text("\n\n") else panic("a blank line follows the heading")
@@ -350,17 +308,17 @@ fn lump_sum(finding: Bool?) -> Job {
 }
 
 test "a lump-sum repair is asked for its parts, and paid once it has them" {
-  expect answer(with_jobs([lump_sum(true)])) == """
+  expect answer(claim_with_jobs([lump_sum(true)])) == """
     EVIDENCE NEEDED
     - the parts used in "Replace gearbox" on invoice 7731, or the invoice for the covered repair
 
     """
-  itemized = Job { ..lump_sum(true), parts: gearbox_alone().parts, labor: 2000 }
-  expect owed(with_jobs([itemized])) == "Ann 6000.00"
+  itemized = Job { ..lump_sum(true), parts: gearbox().parts, labor: 2000 }
+  expect owed(claim_with_jobs([itemized])) == "Ann 6000.00"
 }
 
 test "a lump-sum repair with no finding is asked for that too" {
-  expect answer(with_jobs([lump_sum(none)])) == """
+  expect answer(claim_with_jobs([lump_sum(none)])) == """
     EVIDENCE NEEDED
     - the parts used in "Replace gearbox" on invoice 7731, or the invoice for the covered repair
     - the dealer's finding on whether the failure caused "Replace gearbox" on invoice 7731
@@ -369,20 +327,20 @@ test "a lump-sum repair with no finding is asked for that too" {
 }
 
 test "a lump-sum repair is still declined on another ground, or if the failure didn't cause it" {
-  expect outcome(Claim { ..with_jobs([lump_sum(true)]), serial: "GX-50000" })
+  expect outcome(Claim { ..claim_with_jobs([lump_sum(true)]), serial: "GX-50000" })
     == :declined([:serial_not_covered])
-  expect outcome(with_jobs([lump_sum(false)])) == :declined([:no_covered_work])
+  expect outcome(claim_with_jobs([lump_sum(false)])) == :declined([:no_covered_work])
 }
 
 fn towing() -> Job { Job { name: "Tow", labor: 600, caused_by_failure: true } }
 
 test "a tow by itself waits for the repair's invoice" {
-  expect answer(with_jobs([towing()])) == """
+  expect answer(claim_with_jobs([towing()])) == """
     EVIDENCE NEEDED
     - the parts used in "Tow" on invoice 7731, or the invoice for the covered repair
 
     """
-  expect owed(claim_with([paid_by_ann([towing()]), paid_by_ann([gearbox_alone()], "7802")]))
+  expect owed(claim_with([invoice_for([towing()]), invoice_for([gearbox()], number: "7802")]))
     == "Ann 4600.00"
 }
 
@@ -392,7 +350,7 @@ test "a tow by itself has nothing at stake in a referral" {
     Reading { date: date("2025-10-02"), hours: 3010 },
   ]
 
-  expect answer(Claim { ..with_jobs([towing()]), readings }) == """
+  expect answer(Claim { ..claim_with_jobs([towing()]), readings }) == """
     REFERRED FOR REVIEW
     The readings don't show whether the machine was within the hour limit.
 
@@ -404,7 +362,7 @@ test "a tow by itself has nothing at stake in a referral" {
 
 test "a tow by itself is declined once it's entered as having used no parts" {
   no_parts = Job { ..towing(), parts: [Part { number: "NONE", amount: 0 }] }
-  expect outcome(with_jobs([no_parts])) == :declined([:no_covered_work])
+  expect outcome(claim_with_jobs([no_parts])) == :declined([:no_covered_work])
 }
 
 fn fitting(parts: [(Str, Amount)], finding: Bool? = none) -> Job {
@@ -418,29 +376,29 @@ fn fitting(parts: [(Str, Amount)], finding: Bool? = none) -> Job {
 
 test "fitting the gearbox with a gasket needs the dealer's finding, with a bolt or without" {
   needed: Outcome = :needs_evidence([:dealer_finding("7731", "Fit gearbox")])
-  expect outcome(with_jobs([gearbox_alone(), fitting([("GK-44", 20)])])) == needed
-  expect outcome(with_jobs([gearbox_alone(), fitting([("GK-44", 20), ("BOLT-8", 5)])])) == needed
+  expect outcome(claim_with_jobs([gearbox(), fitting([("GK-44", 20)])])) == needed
+  expect outcome(claim_with_jobs([gearbox(), fitting([("GK-44", 20), ("BOLT-8", 5)])])) == needed
 }
 
 test "fitting the gearbox with a gasket is paid just if the failure caused it" {
-  expect owed(with_jobs([gearbox_alone(), fitting([("GK-44", 20)], true)])) == "Ann 6020.00"
-  expect owed(with_jobs([gearbox_alone(), fitting([("GK-44", 20)], false)])) == "Ann 4000.00"
+  expect owed(claim_with_jobs([gearbox(), fitting([("GK-44", 20)], true)])) == "Ann 6020.00"
+  expect owed(claim_with_jobs([gearbox(), fitting([("GK-44", 20)], false)])) == "Ann 4000.00"
 }
 
 test "a job with a routine part, or only unlisted ones, is unpaid with nothing asked" {
-  expect owed(with_jobs([gearbox_alone(), fitting([("GK-44", 20), ("EF-10", 40)])]))
+  expect owed(claim_with_jobs([gearbox(), fitting([("GK-44", 20), ("EF-10", 40)])]))
     == "Ann 4000.00"
-  expect owed(with_jobs([gearbox_alone(), fitting([("BOLT-8", 5)])])) == "Ann 4000.00"
+  expect owed(claim_with_jobs([gearbox(), fitting([("BOLT-8", 5)])])) == "Ann 4000.00"
 }
 
 test "fitting with a gasket is declined without the gearbox" {
-  expect outcome(with_jobs([fitting([("GK-44", 20)])])) == :declined([:no_covered_work])
+  expect outcome(claim_with_jobs([fitting([("GK-44", 20)])])) == :declined([:no_covered_work])
 }
 
 // Together they paid 4,000, and the second has already had 4,000 of goodwill.
 fn under_two_names(first: Str, second: Str) -> Claim {
-  invoice = numbered("7731", [gearbox_alone()], [payment(first, 3000), payment(second, 1000)])
-  Claim { ..claim_with([invoice]), goodwill: [Goodwill { payer: second, amount: 4000 }] }
+  invoice = invoice_for([gearbox()], payments: [payment(first, 3000), payment(second, 1000)])
+  claim_with([invoice], [goodwill_to(second, 4000)])
 }
 
 test "Turkish capitals don't make one payer two" {
@@ -471,7 +429,7 @@ test "Turkish capitals don't hide a repeated invoice" {
 test "Turkish capitals don't hide a covered part" {
   var program = example_program()
   program.parts.covered = ["DİŞLİ-44"]
-  expect printed(with_jobs([job("dişli-44", 4000)]), program)
+  expect printed(claim_with_jobs([job("dişli-44", 4000)]), program)
     .ends_with("\nAnn    4,000.00  4,000.00      0.00  4,000.00\n")
 }
 
@@ -492,11 +450,11 @@ test "an initial or a vowel sign makes two payers" {
 }
 
 test "punctuation still counts in a part number" {
-  expect outcome(with_jobs([job("GB.4410", 4000)])) == :declined([:no_covered_work])
+  expect outcome(claim_with_jobs([job("GB.4410", 4000)])) == :declined([:no_covered_work])
 }
 
 test "the outlay wins over whole dollars" {
   program = Program { ..example_program(), whole_dollars: true }
-  expect printed(with_jobs([job("GB-4410", 4000.30)]), program)
+  expect printed(claim_with_jobs([job("GB-4410", 4000.30)]), program)
     .ends_with("\nAnn    4,000.30  4,000.30      0.00  4,000.30\n")
 }

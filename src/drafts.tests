@@ -104,7 +104,7 @@ fn entered(draft: DraftInvoice, number: Int) -> Invoice {
   invoice
 }
 
-pub fn claim_for(drafts: [DraftInvoice]) -> Claim {
+pub fn drafted_claim(drafts: [DraftInvoice]) -> Claim {
   var invoices = List<Invoice>()
   for i, draft in drafts { invoices.push(entered(draft, i)) }
   Claim { ..complete_claim(), invoices }

@@ -1,10 +1,14 @@
-// The files in examples/, and the helpers that read an answer. They go by the example program
-// unless they're given another. Its cap is 12,000, and its limits are 3,000 hours and 60 months.
+// The files in examples/, claims that are built on them, and the helpers that read an answer. Those
+// go by the example program unless they're given another. Its cap is 12,000, and its limits are
+// 3,000 hours and 60 months.
 import json
 import ./filing { Claim }
+import ./invoice { Invoice, Job }
+import ./money { Amount }
 import ./program { Program }
 import ./repairs { Assessment, Outcome, assess }
-import ./settlement { Settlement }
+import ./samples { invoice_for, job }
+import ./settlement { Goodwill, Settlement }
 import ./statement { statement }
 
 pub const program_json: Str = embed "../examples/program.json"
@@ -15,6 +19,25 @@ pub fn example_program() -> Program { json.decode_strict<Program>(program_json) 
 
 // The machine failed on 2025-09-18. Ann Okafor is owed 4,800, and Prairie Mutual 2,100.
 pub fn example_claim() -> Claim { json.decode_strict<Claim>(claim_json) }
+
+// The example claim's serial number, dates and readings, with other invoices and goodwill.
+pub fn claim_with(take invoices: List<Invoice>, take goodwill: List<Goodwill> = []) -> Claim {
+  Claim { ..example_claim(), invoices, goodwill }
+}
+
+// The same with one invoice, which Ann has paid.
+pub fn claim_with_jobs(take jobs: List<Job>) -> Claim { claim_with([invoice_for(jobs)]) }
+
+// The example program covers the gearbox, and lists the pump as damage and the service as routine.
+pub fn gearbox(finding: Bool? = none) -> Job {
+  Job { ..job("GB-4410", 4000), name: "Gearbox", caused_by_failure: finding }
+}
+
+pub fn pump(price: Amount, finding: Bool?) -> Job {
+  Job { ..job("HP-220", price), name: "Pump", caused_by_failure: finding }
+}
+
+pub fn service(price: Amount) -> Job { Job { ..job("EF-10", price), name: "Service" } }
 
 pub fn assessed(filed: Claim, program: Program = example_program()) -> Assessment {
   assess(program, filed)

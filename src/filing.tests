@@ -1,8 +1,7 @@
+import ./examples { claim_with }
 import ./invoice { Payment }
 import ./money { Money }
 import ./samples { complete_claim, date, invoice_for, job }
-
-fn with_invoices(take invoices: List<Invoice>) -> Claim { Claim { ..complete_claim(), invoices } }
 
 test "missing evidence isn't a mistake" {
   expect complete_claim().mistake() is none
@@ -13,9 +12,9 @@ test "delivery, failure and invoices come in that order" {
   expect Claim { ..complete_claim(), failed_on: date("2021-03-31") }.mistake()
     == :failed_before_delivery
   expect Claim { ..complete_claim(), failed_on: date("2021-04-01") }.mistake() is none
-  expect Claim { ..complete_claim(), failed_on: date("2025-06-20") }.mistake() is none
-  expect Claim { ..complete_claim(), failed_on: date("2025-06-21") }.mistake()
-    == :invoiced_before_failure("71")
+  expect Claim { ..complete_claim(), failed_on: date("2025-10-02") }.mistake() is none
+  expect Claim { ..complete_claim(), failed_on: date("2025-10-03") }.mistake()
+    == :invoiced_before_failure("7731")
 }
 
 test "a meter change has its date to itself" {
@@ -30,17 +29,17 @@ test "a meter change has its date to itself" {
 
 test "an invoice can't be entered twice, but two dealers may use one number" {
   first = invoice_for([job("GEARBOX", 10)])
-  expect with_invoices([first, Invoice { ..first, dealer: "valley  AG", number: "7-1" }]).mistake()
-    == :repeated_invoice("7-1")
+  expect claim_with([first, Invoice { ..first, dealer: "valley  AG", number: "77-31" }]).mistake()
+    == :repeated_invoice("77-31")
   elsewhere = Invoice { ..first, dealer: "Hill Ag" }
-  expect with_invoices([first, elsewhere]).mistake() == :repeated_invoice("71")
-  expect with_invoices([first, Invoice { ..elsewhere, date: date("2025-06-21") }]).mistake() is none
-  expect "{Mistake.repeated_invoice("7-1")}" == "invoice 7-1 was entered twice"
+  expect claim_with([first, elsewhere]).mistake() == :repeated_invoice("7731")
+  expect claim_with([first, Invoice { ..elsewhere, date: date("2025-10-03") }]).mistake() is none
+  expect "{Mistake.repeated_invoice("77-31")}" == "invoice 77-31 was entered twice"
 }
 
 test "a mistake in an invoice names the invoice" {
   wrong = Invoice { ..invoice_for([job("GEARBOX", 10)]), total: 11 }
-  expect with_invoices([wrong]).mistake() == :in_invoice("71", :wrong_total(10))
+  expect claim_with([wrong]).mistake() == :in_invoice("7731", :wrong_total(10))
 }
 
 test "a payer has one spelling" {
@@ -52,7 +51,7 @@ test "a payer has one spelling" {
 test "amounts that would overflow are refused" {
   most = Money.units(Int.max_value())
   huge = Invoice { ..invoice_for([]), jobs: [job("GEARBOX", most, labor: most)] }
-  expect with_invoices([huge]).mistake() == :too_much_money
+  expect claim_with([huge]).mistake() == :too_much_money
 }
 
 // Each field has few values, so that entries often agree in some of them.
@@ -73,7 +72,7 @@ fn InvoiceEntry.invoice(self) -> Invoice {
     ..invoice_for([job("GEARBOX", Money(10 + @total))]),
     number: "0-".repeat(@zeros) + @number.text,
     dealer: "Dealer {@dealer}",
-    date: date("2025-06-2{@day}"),
+    date: date("2025-10-0{2 + @day}"),
   }
 }
 
@@ -90,7 +89,7 @@ test "an invoice is refused just when it repeats an earlier one" (entries: List<
     if is_repeat { expected = :repeated_invoice(later.invoice().number) }
   }
 
-  expect with_invoices(entries.map(entry => entry.invoice())).mistake() == expected
+  expect claim_with(entries.map(entry => entry.invoice())).mistake() == expected
 }
 
 data PaymentEntry { payer: Bit, cents: Bit, check: Bit? }
@@ -101,7 +100,7 @@ test "a payment is refused just when it repeats an earlier one's payer, amount a
   var expected: Text? = none
   for at, later in reverse entries {
     if later.check is not none and entries[..at].has(later) {
-      expected = "invoice 71: a payment by Payer {later.payer} was entered twice"
+      expected = "invoice 7731: a payment by Payer {later.payer} was entered twice"
     }
   }
 

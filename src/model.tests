@@ -1,5 +1,5 @@
 // Tries whole claims against a plain model in cents, which shares no code with the library.
-import ./drafts { DraftInvoice, DraftJob, DraftShared, Drafts, Installment, claim_for }
+import ./drafts { DraftInvoice, DraftJob, DraftShared, Drafts, Installment, drafted_claim }
 import ./evidence { Evidence }
 import ./filing { Claim }
 import ./invoice { Invoice }
@@ -226,7 +226,7 @@ fn answered(drafts: Drafts) -> List<DraftInvoice> {
   complete
 }
 
-fn answered_claim(drafts: Drafts) -> Claim { claim_for(answered(drafts)) }
+fn answered_claim(drafts: Drafts) -> Claim { drafted_claim(answered(drafts)) }
 
 // Lists the payers in the order of their first payments.
 fn model_shares(drafts: [DraftInvoice], invoices: [Invoice], cap: u16?) -> List<(Text, Int)> {
@@ -265,7 +265,7 @@ fn requests(needed: [Evidence]) -> List<Text> { needed.map(evidence => "{evidenc
 test "the evidence that's asked for is the model's, whether or not the claim is referred" (
   drafts: Drafts,
 ) {
-  filed = claim_for(drafts)
+  filed = drafted_claim(drafts)
   outcome = assess(gearbox_program(), filed).outcome
   var expected = model_parts_needed(drafts)
   if has_no_covered_work(drafts) and expected.is_empty() {
@@ -291,7 +291,7 @@ test "the evidence that's asked for is the model's, whether or not the claim is 
 
 test "each payer's share is the model's to the cent" (drafts: Drafts, cap: u16?) {
   complete = answered(drafts)
-  filed = claim_for(complete)
+  filed = drafted_claim(complete)
   if has_no_covered_work(complete) {
     parts = model_parts_needed(complete)
     expect assess(capped(cap), filed).outcome
@@ -326,7 +326,7 @@ test "goodwill changes no share, and what's owed is the model's to the cent" (
   cap_above_goodwill: i16,
 ) {
   complete = answered(drafts)
-  filed = with_gifts(claim_for(complete), gifts)
+  filed = with_gifts(drafted_claim(complete), gifts)
   given = filed.invoices.sum(each => each.goodwill_credit.units)
     + filed.goodwill.sum(earlier => earlier.amount.units)
   cap = max(given + cap_above_goodwill, 0)
@@ -389,7 +389,7 @@ test "whole dollars are the model's to the cent, and nothing else changes" (
 }
 
 test "whole dollars change no request for evidence, and no ground to decline" (drafts: Drafts) {
-  filed = claim_for(drafts)
+  filed = drafted_claim(drafts)
   before = assess(gearbox_program(), filed)
   after = assess(Program { ..gearbox_program(), whole_dollars: true }, filed)
   expect after == before or (before.outcome is :approved(_) and after.outcome is :approved(_))

@@ -1,7 +1,7 @@
-// Each case is the example claim under the example program, with `whole_dollars` and some changes.
-import ./examples { example_claim, example_program, outcome, printed, settled }
+// Whole dollars. Each case is under the example program, with `whole_dollars` added.
+import ./examples { claim_with, example_claim, example_program, outcome, printed, service, settled }
 import ./filing { Claim }
-import ./invoice { Invoice, Payment }
+import ./invoice { Invoice }
 import ./meter { Reading }
 import ./program { Program }
 import ./review { Review }
@@ -90,50 +90,41 @@ test "the amounts at stake are rounded, and a review approves the same" {
   expect printed(filed, rounding()).ends_with(both_rounded)
 }
 
-// An invoice for one part, which these payments cover.
-fn paid_for(part: Str, take payments: List<Payment>) -> Invoice {
-  Invoice {
-    ..invoice_for([job(part, payments.sum(each => each.amount))]),
-    number: part,
-    date: date("2025-10-02"),
-    payments,
-  }
-}
+fn anns_gearbox() -> Invoice { invoice_for([job("GB-4410", 4000.30)]) }
 
-fn claim_for(take invoices: List<Invoice>, take goodwill: List<Goodwill> = []) -> Claim {
-  Claim { ..with_goodwill(), invoices, goodwill }
+fn service_paid_by(take paid: Payment) -> Invoice {
+  invoice_for([service(paid.amount)], payments: [paid], number: "7802")
 }
-
-fn anns_gearbox() -> Invoice { paid_for("GB-4410", [payment("Ann", 4000.30)]) }
 
 test "an amount keeps its cents if a whole dollar is more than its payer's outlay" {
-  expect owed_and_added(claim_for([anns_gearbox()])) == "4000.30 (+0.00)"
-  expect not printed(claim_for([anns_gearbox()]), rounding()).contains("Rounded")
-  expect owed_and_added(claim_for([anns_gearbox(), paid_for("EF-10", [payment("Ann", 0.69)])]))
+  expect owed_and_added(claim_with([anns_gearbox()])) == "4000.30 (+0.00)"
+  expect not printed(claim_with([anns_gearbox()]), rounding()).contains("Rounded")
+  expect owed_and_added(claim_with([anns_gearbox(), service_paid_by(payment("Ann", 0.69))]))
     == "4000.30 (+0.00)"
-  expect owed_and_added(claim_for([anns_gearbox(), paid_for("EF-10", [payment("Ann", 0.70)])]))
+  expect owed_and_added(claim_with([anns_gearbox(), service_paid_by(payment("Ann", 0.70))]))
     == "4001.00 (+0.70)"
 }
 
 test "goodwill counts toward the outlay that rounding can't pass" {
   goodwill = [Goodwill { payer: "Ann", amount: 1000 }]
-  expect owed_and_added(claim_for([anns_gearbox()], goodwill)) == "3000.30 (+0.00)"
+  expect owed_and_added(claim_with([anns_gearbox()], goodwill)) == "3000.30 (+0.00)"
 
   // All of this credit is excess.
-  var credited = paid_for("EF-10", [payment("Ann", 0.50)])
+  var credited = service_paid_by(payment("Ann", 0.50))
   credited.jobs[0].labor = 100
   credited.goodwill_credit = 100
-  expect owed_and_added(claim_for([anns_gearbox(), credited])) == "3900.30 (+0.00)"
+  expect owed_and_added(claim_with([anns_gearbox(), credited])) == "3900.30 (+0.00)"
 }
 
 test "a payment without proof makes no room for rounding" {
-  service = paid_for("EF-10", [Payment { payer: "Ann", amount: 150 }])
-  expect owed_and_added(claim_for([anns_gearbox(), service])) == "4000.30 (+0.00)"
+  unproved = service_paid_by(Payment { payer: "Ann", amount: 150 })
+  expect owed_and_added(claim_with([anns_gearbox(), unproved])) == "4000.30 (+0.00)"
 }
 
 test "one payer's outlay doesn't keep another from being rounded" {
-  gearbox = paid_for("GB-4410", [payment("Ann", 4000.30), payment("Bo", 1000.30)])
-  expect owed_and_added(claim_for([gearbox, paid_for("EF-10", [payment("Bo", 150)])]))
+  payments: List<Payment> = [payment("Ann", 4000.30), payment("Bo", 1000.30)]
+  gearbox = invoice_for([job("GB-4410", 5000.60)], payments: payments)
+  expect owed_and_added(claim_with([gearbox, service_paid_by(payment("Bo", 150))]))
     == "4000.30, 1001.00 (+0.70)"
 }
 

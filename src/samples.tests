@@ -1,10 +1,12 @@
-// Helpers and sample data that the tests share.
+// Builders for the entries on a claim. There's also a plain program, whose part numbers are words
+// and which has no cap or month limit, and a claim under it.
 import time { Date }
 import ./filing { Claim }
 import ./invoice { Invoice, Job, Part, Payment, SharedLabor }
 import ./meter { Hours, MeterChange, Reading }
 import ./money { Amount }
 import ./program { PartsLists, Program, SerialRange }
+import ./settlement { Goodwill }
 
 pub fn date(text: Str) -> Date { Date.parse(text) else panic("{text} isn't a date") }
 
@@ -37,19 +39,28 @@ pub fn payment(payer: Str, amount: Amount) -> Payment {
   Payment { payer, amount, proof: "receipt" }
 }
 
-// An invoice that adds up, and that Ann has paid.
-pub fn invoice_for(take jobs: List<Job>, take shared_labor: List<SharedLabor> = []) -> Invoice {
+pub fn goodwill_to(payer: Str, amount: Amount) -> Goodwill { Goodwill { payer, amount } }
+
+// An invoice that adds up. Unless it's given payments, Ann has paid all of it.
+pub fn invoice_for(
+  take jobs: List<Job>,
+  take shared_labor: List<SharedLabor> = [],
+  take payments: List<Payment>? = none,
+  number: Str = "7731",
+  credit: Amount = 0,
+) -> Invoice {
   var invoice = Invoice {
     dealer: "Valley Ag",
-    number: "71",
-    date: date("2025-06-20"),
+    number,
+    date: date("2025-10-02"),
     jobs,
     shared_labor,
+    goodwill_credit: credit,
     total: 0,
   }
 
-  invoice.total = invoice.charges()
-  invoice.payments = [payment("Ann", invoice.total)]
+  invoice.total = invoice.charges() - credit
+  invoice.payments = payments else [payment("Ann", invoice.total)]
   invoice
 }
 

@@ -117,11 +117,11 @@ test "an invoice is a repeat just when its dealer reads the same" (dealer: Typin
   filed = Claim {
     invoices: [
       Invoice { ..invoice, dealer: dealer.first() },
-      Invoice { ..invoice, dealer: dealer.second(), date: date("2025-06-21") },
+      Invoice { ..invoice, dealer: dealer.second(), date: date("2025-10-03") },
     ],
   }
 
-  expect filed.mistake() == if dealer.read_the_same() { :repeated_invoice("71") } else { none }
+  expect filed.mistake() == if dealer.read_the_same() { :repeated_invoice("7731") } else { none }
 }
 
 test "a payment is a repeat just when its proof reads the same" (proof: Typings) {
@@ -132,7 +132,7 @@ test "a payment is a repeat just when its proof reads the same" (proof: Typings)
   ]
 
   expect filed.mistake()
-    == if proof.read_the_same() { :in_invoice("71", :repeated_payment("Ann")) } else { none }
+    == if proof.read_the_same() { :in_invoice("7731", :repeated_payment("Ann")) } else { none }
 }
 
 test "a payer who reads the same as another is never counted apart from them" (

@@ -21,7 +21,7 @@ test "an approval shows each step from the invoice to what's owed" {
 
     APPROVED
 
-    Invoice 71
+    Invoice 7731
       GEARBOX: part GEARBOX                 4,000.00  covered
       FILTER: part FILTER                   1,000.00  routine service
       Eligible, with its tax and discount   4,000.00
@@ -70,7 +70,7 @@ test "a referral with nothing missing ends with all the working, and what's at s
 
     If it was within the limit:
 
-    Invoice 71
+    Invoice 7731
       GEARBOX: part GEARBOX                 3,400.00  covered
       GEARBOX: labor                          600.00  covered
       FILTER: part FILTER                   1,000.00  routine service
@@ -141,14 +141,14 @@ test "a reviewer or a reason can't add a line, whether or not the review is used
 }
 
 test "a name can't add a line to the list of evidence" {
-  invoice = Invoice { ..invoice_for([]), number: "71\nAPPROVED" }
+  invoice = Invoice { ..invoice_for([]), number: "7731\nAPPROVED" }
   lines = printed(Claim { ..complete_claim(), invoices: [invoice] }, gearbox_program()).lines()
   expect lines.size == 6 and lines[4] == "EVIDENCE NEEDED"
-  expect lines[5].starts_with("- an itemized copy of invoice 71")
+  expect lines[5].starts_with("- an itemized copy of invoice 7731")
 }
 
 test "an invoice with no payments asks who paid it" {
   invoice = Invoice { ..complete_claim().invoices[0], payments: [] }
   expect printed(Claim { ..complete_claim(), invoices: [invoice] }, gearbox_program())
-    .ends_with("EVIDENCE NEEDED\n- a record of who paid invoice 71\n")
+    .ends_with("EVIDENCE NEEDED\n- a record of who paid invoice 7731\n")
 }

@@ -18,8 +18,8 @@ fn job_with(parts: Str, finding: Bool?) -> Job {
 fn sorted_out(parts: Str, finding: Bool?, is_later: Bool = false) -> Text {
   match separate(invoice_for([job_with(parts, finding)]), catalog(), is_later) {
     :separated(lines) => lines.map(line => line.category.name).join(" ")
-    :needs([:dealer_finding("71", "Job")]) => "needs a finding"
-    :needs([:itemized_job("71", "Job")]) => "needs a split"
+    :needs([:dealer_finding("7731", "Job")]) => "needs a finding"
+    :needs([:itemized_job("7731", "Job")]) => "needs a split"
     :needs(needed) => "{needed}"
   }
 }
@@ -79,7 +79,8 @@ test "each charge becomes a line" {
 }
 
 test "an invoice with only a total has to be itemized" {
-  expect separate(invoice_for([]), catalog(), is_later: false) == :needs([:itemized_invoice("71")])
+  expect separate(invoice_for([]), catalog(), is_later: false)
+    == :needs([:itemized_invoice("7731")])
 }
 
 fn may_be_covered(parts: Str, finding: Bool?) -> Bool {
@@ -130,7 +131,8 @@ test "hours are needed only if the labor served both kinds of work" {
   ]
   expect shares(with_shared(jobs, 500, ["GEARBOX", "PUMP"])) == (500, 0)
   expect shares(with_shared(jobs, 500, ["CLUTCH", "OIL"])) == (0, 500)
-  expect with_shared(jobs, 500) == :needs([:job_hours("71", "PUMP"), :job_hours("71", "CLUTCH")])
+  expect with_shared(jobs, 500)
+    == :needs([:job_hours("7731", "PUMP"), :job_hours("7731", "CLUTCH")])
 }
 
 // `assess` refuses such an invoice, but `separate` can be called by itself.
@@ -140,11 +142,11 @@ test "shared labor that served none of the jobs isn't reimbursed" {
 
 test "the hours that an undecided job may need are asked for with its finding" {
   jobs = [timed("GEARBOX", 9), timed("PUMP", none)]
-  finding: Evidence = :dealer_finding("71", "PUMP")
-  expect with_shared(jobs, 500) == :needs([finding, :job_hours("71", "PUMP")])
+  finding: Evidence = :dealer_finding("7731", "PUMP")
+  expect with_shared(jobs, 500) == :needs([finding, :job_hours("7731", "PUMP")])
   expect with_shared(jobs, 500, ["PUMP"]) == :needs([finding])
   expect with_shared([timed("GEARBOX", 9), timed("OIL", none)], 500)
-    == :needs([:dealer_finding("71", "OIL"), :job_hours("71", "OIL")])
+    == :needs([:dealer_finding("7731", "OIL"), :job_hours("7731", "OIL")])
 }
 
 type Kind = gearbox | pump | oil | filter | tire

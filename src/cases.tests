@@ -5,7 +5,7 @@ import ./examples {
   claim_with, claim_with_jobs, example_program, gearbox, outcome, owed, printed, program_json, pump,
   service, settled,
 }
-import ./filing { Claim, Mistake }
+import ./filing { Claim }
 import ./invoice { Invoice, Job, Part, Payment, SharedLabor }
 import ./meter { Reading }
 import ./money { Amount }
@@ -245,35 +245,6 @@ test "an earlier gearbox that the failure didn't cause doesn't count" {
   expect owed(claim_with([second_gearbox(none), unrelated])) == "Ann 4000.00"
 }
 
-test "an invoice isn't paid twice for its leading zeros, or another form of its dealer's name" {
-  expect outcome(claim_with([
-    anns_invoice(),
-    Invoice { ..anns_invoice(), number: "007731" },
-  ])) fails Mistake.repeated_invoice("007731")
-  expect outcome(claim_with([
-    anns_invoice(),
-    Invoice { ..anns_invoice(), dealer: "Valley Ag Inc." },
-  ])) fails Mistake.repeated_invoice("7731")
-}
-
-test "another dealer may use the same number on the same date" {
-  other = Invoice { ..bos_invoice(), dealer: "Hill Farm Supply", number: "7731" }
-  expect owed(claim_with([anns_invoice(), other])) == "Ann 4000.00, Bo 900.00"
-}
-
-fn paid_in_halves(first_proof: Str, second_proof: Str) -> Claim {
-  payments = [first_proof, second_proof].map(proof => Payment { payer: "Ann", amount: 2000, proof })
-  claim_with([invoice_for([gearbox()], payments: payments)])
-}
-
-test "a check isn't paid twice for being entered twice" {
-  expect outcome(paid_in_halves("check 1042", "Check 1042")) fails Mistake.in_invoice(
-    "7731",
-    :repeated_payment("Ann"),
-  )
-  expect owed(paid_in_halves("check 1042", "check 1043")) == "Ann 4000.00"
-}
-
 // Each range is as it's written in a program's file.
 fn under_range(range: Str, serial: Str) -> Text {
   text = program_json.replace(`{ "prefix": "GX", "first": 41000, "last": 47999 }`, range)
@@ -393,64 +364,6 @@ test "a job with a routine part, or only unlisted ones, is unpaid with nothing a
 
 test "fitting with a gasket is declined without the gearbox" {
   expect outcome(claim_with_jobs([fitting([("GK-44", 20)])])) == :declined([:no_covered_work])
-}
-
-// Together they paid 4,000, and the second has already had 4,000 of goodwill.
-fn under_two_names(first: Str, second: Str) -> Claim {
-  invoice = invoice_for([gearbox()], payments: [payment(first, 3000), payment(second, 1000)])
-  claim_with([invoice], [goodwill_to(second, 4000)])
-}
-
-test "Turkish capitals don't make one payer two" {
-  (first, second) = each(("Aydın Yılmaz", "AYDIN YILMAZ"), ("İpek Demir", "İPEK DEMİR"))
-  expect outcome(under_two_names(first, second)) fails Mistake.two_spellings(first, second)
-}
-
-test "Turkish capitals don't hide a repeated payment" {
-  expect outcome(paid_in_halves("fiş 1042", "FİŞ 1042")) fails Mistake.in_invoice(
-    "7731",
-    :repeated_payment("Ann"),
-  )
-}
-
-test "Turkish capitals don't hide a repeated invoice" {
-  first = Invoice { ..anns_invoice(), dealer: "Işık Tarım" }
-  again = Invoice {
-    ..first,
-    dealer: "IŞIK TARIM",
-    tax: 200,
-    total: 4200,
-    payments: [payment("Ann", 4200)],
-  }
-
-  expect outcome(claim_with([first, again])) fails Mistake.repeated_invoice("7731")
-}
-
-test "Turkish capitals don't hide a covered part" {
-  var program = example_program()
-  program.parts.covered = ["DİŞLİ-44"]
-  expect printed(claim_with_jobs([job("dişli-44", 4000)]), program)
-    .ends_with("\nAnn    4,000.00  4,000.00      0.00  4,000.00\n")
-}
-
-test "an apostrophe or an accent doesn't make one payer two" {
-  (first, second) = each(
-    ("Pat O'Brien", "Pat O’Brien"),
-    ("José", "Jose"),
-    ("Νίκος", "ΝΙΚΟΣ"),
-    ("Prairie Mutual Inc.", "Prairie Mutual, Inc"),
-  )
-
-  expect outcome(under_two_names(first, second)) fails Mistake.two_spellings(first, second)
-}
-
-test "an initial or a vowel sign makes two payers" {
-  (first, second) = each(("Ann Okafor", "Ann B. Okafor"), ("राम", "रीमा"))
-  expect owed(under_two_names(first, second)) == "{first} 3000.00, {second} 0.00"
-}
-
-test "punctuation still counts in a part number" {
-  expect outcome(claim_with_jobs([job("GB.4410", 4000)])) == :declined([:no_covered_work])
 }
 
 test "the outlay wins over whole dollars" {

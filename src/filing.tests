@@ -1,7 +1,7 @@
-import ./examples { claim_with }
+import ./examples { claim_with, gearbox, outcome, owed, pump }
 import ./invoice { Payment }
 import ./money { Money }
-import ./samples { complete_claim, date, invoice_for, job }
+import ./samples { complete_claim, date, invoice_for, job, payment }
 
 test "missing evidence isn't a mistake" {
   expect complete_claim().mistake() is none
@@ -27,6 +27,19 @@ test "a meter change has its date to itself" {
     == :read_on_change_date(when_read.date)
 }
 
+test "a mistake in an invoice names the invoice" {
+  wrong = Invoice { ..invoice_for([job("GEARBOX", 10)]), total: 11 }
+  expect claim_with([wrong]).mistake() == :in_invoice("7731", :wrong_total(10))
+}
+
+test "amounts that would overflow are refused" {
+  most = Money.units(Int.max_value())
+  huge = Invoice { ..invoice_for([]), jobs: [job("GEARBOX", most, labor: most)] }
+  expect claim_with([huge]).mistake() == :too_much_money
+}
+
+// Double entries. Those that turn on spelling are in src/spelling.tests.
+
 test "an invoice can't be entered twice, but two dealers may use one number" {
   first = invoice_for([job("GEARBOX", 10)])
   expect claim_with([first, Invoice { ..first, dealer: "valley  AG", number: "77-31" }]).mistake()
@@ -37,21 +50,31 @@ test "an invoice can't be entered twice, but two dealers may use one number" {
   expect "{Mistake.repeated_invoice("77-31")}" == "invoice 77-31 was entered twice"
 }
 
-test "a mistake in an invoice names the invoice" {
-  wrong = Invoice { ..invoice_for([job("GEARBOX", 10)]), total: 11 }
-  expect claim_with([wrong]).mistake() == :in_invoice("7731", :wrong_total(10))
+test "an invoice isn't paid twice for its leading zeros, or another form of its dealer's name" {
+  first = invoice_for([gearbox()])
+  padded = Invoice { ..first, number: "007731" }
+  expect outcome(claim_with([first, padded])) fails Mistake.repeated_invoice("007731")
+  renamed = Invoice { ..first, dealer: "Valley Ag Inc." }
+  expect outcome(claim_with([first, renamed])) fails Mistake.repeated_invoice("7731")
 }
 
-test "a payer has one spelling" {
-  goodwill = Goodwill { payer: " ANN", amount: 1 }
-  expect Claim { ..complete_claim(), goodwill: [goodwill] }.mistake()
-    == :two_spellings("Ann", " ANN")
+test "another dealer may use the same number on the same date" {
+  var other = invoice_for([pump(900, true)], payments: [payment("Bo", 900)])
+  other.dealer = "Hill Farm Supply"
+  expect owed(claim_with([invoice_for([gearbox()]), other])) == "Ann 4000.00, Bo 900.00"
 }
 
-test "amounts that would overflow are refused" {
-  most = Money.units(Int.max_value())
-  huge = Invoice { ..invoice_for([]), jobs: [job("GEARBOX", most, labor: most)] }
-  expect claim_with([huge]).mistake() == :too_much_money
+fn paid_in_halves(first_proof: Str, second_proof: Str) -> Claim {
+  payments = [first_proof, second_proof].map(proof => Payment { payer: "Ann", amount: 2000, proof })
+  claim_with([invoice_for([gearbox()], payments: payments)])
+}
+
+test "a check isn't paid twice for being entered twice" {
+  expect outcome(paid_in_halves("check 1042", "Check 1042")) fails Mistake.in_invoice(
+    "7731",
+    :repeated_payment("Ann"),
+  )
+  expect owed(paid_in_halves("check 1042", "check 1043")) == "Ann 4000.00"
 }
 
 // Each field has few values, so that entries often agree in some of them.

@@ -88,12 +88,6 @@ test "coverage runs to the anniversary of delivery" {
   expect gearbox_program().last_day(date("2020-03-01")) is none
 }
 
-test "a part is found however its number is typed" {
-  catalog = Catalog(gearbox_program().parts)
-  expect ["gear-box", "PUMP ", "oil", "Filter", "TIRE"].map(number => catalog.listing(number))
-    == [Listing.covered, :resulting_damage, :supplies, :routine, :unlisted]
-}
-
 test "a part may be repeated on one list, but can't be on two" {
   expect Catalog(PartsLists { covered: ["A-1", "A1"] }).listing("a1") == :covered
   expect Catalog(PartsLists { covered: ["A-1"], routine: ["a1"] }) fails PartOnTwoLists {

@@ -159,48 +159,3 @@ test "contradictions are refused" {
     number: "A",
   }
 }
-
-// Text that's pasted from a PDF or a spreadsheet has no-break spaces and hyphens, and tabs.
-test "a pasted serial or part number is the one that it looks like" {
-  expect owed(Claim { ..ordinary(), serial: "GX\u{a0}43127\t" }) == "Ann 4000.00"
-  expect owed(claim_with_jobs([job("GB\u{2011}4410", 4000)])) == "Ann 4000.00"
-}
-
-test "a routine part with a pasted number still calls for the dealer's split" {
-  var both = job("GB-4410", 4000, labor: 600)
-  both.parts.append(job("EF\u{2013}10", 50).parts)
-  expect outcome(claim_with_jobs([both])) == :needs_evidence([:itemized_job("7731", "GB-4410")])
-}
-
-test "an invoice isn't paid twice for having its number pasted" {
-  first = invoice_for([job("GB-4410", 4000)])
-  expect outcome(claim_with([
-    first,
-    Invoice { ..first, number: "77\u{2011}31" },
-  ])) fails Mistake.repeated_invoice("77\u{2011}31")
-}
-
-test "case means nothing in a serial number of any alphabet" {
-  var program = example_program()
-  program.serials[0].prefix = "МТЗ"
-  expect owed(Claim { ..ordinary(), serial: "мтз-43127" }, program) == "Ann 4000.00"
-}
-
-test "an invoice isn't paid twice for having its dealer spaced another way" {
-  first = invoice_for([job("GB-4410", 4000)])
-  dealer = each("Valley\u{a0}Ag", "ValleyAg", "Valley Ag\u{200b}")
-  again = Invoice { ..first, dealer }
-  expect outcome(claim_with([first, again])) fails Mistake.repeated_invoice("7731")
-}
-
-// As two payers, the farm would get 3,900 on top of its 3,000 of goodwill, having paid 4,000.
-test "a payer's goodwill isn't missed for having their name spaced another way" {
-  other = each("J.\u{a0}D. Farms", "J.D. Farms", "J. D. Farms\u{200b}")
-  payments: List<Payment> = [payment("J. D. Farms", 3900), payment(other, 100)]
-  filed = Claim {
-    ..claim_with([Invoice { ..invoice_for([job("GB-4410", 4000)]), payments }]),
-    goodwill: [goodwill_to(other, 3000)],
-  }
-
-  expect outcome(filed) fails Mistake.two_spellings("J. D. Farms", other)
-}

@@ -1,10 +1,11 @@
 // Types one text in two ways, and checks that the library takes them for the same just when a
-// reader would.
+// reader would. Each subject has its drawn tests, and then its worked cases.
 import unicode
-import ./filing { Claim }
+import ./examples { claim_with, claim_with_jobs, example_program, gearbox, outcome, owed, printed }
+import ./filing { Claim, Mistake }
 import ./invoice { Invoice, Payment }
-import ./program { Catalog, PartsLists }
-import ./samples { complete_claim, date, gearbox_program, payment }
+import ./program { Catalog, Listing, PartsLists }
+import ./samples { complete_claim, date, gearbox_program, goodwill_to, invoice_for, job, payment }
 import ./settlement { Goodwill }
 
 // Glyphs that read as the same letter are alike. In a payer's name, so are those that are the same
@@ -84,6 +85,8 @@ fn Typings.read_the_same(self) -> Bool {
 
 fn Typings.name_one_payer(self) -> Bool { (@other_last else @last.glyph).bare == @last.glyph.bare }
 
+// Serial and part numbers
+
 test "a serial number is covered just when it reads as one in the range" (
   prefix: Typings,
   gap: Gap,
@@ -98,6 +101,44 @@ test "a part is on a list just when its number reads the same" (number: Typings)
   catalog = Catalog(PartsLists { covered: [number.first()] })
   expect (catalog.listing(number.second()) == :covered) == number.read_the_same()
 }
+
+// Text that's pasted from a PDF or a spreadsheet has no-break spaces and hyphens, and tabs.
+test "a pasted serial or part number is the one that it looks like" {
+  expect owed(Claim { ..claim_with_jobs([gearbox()]), serial: "GX\u{a0}43127\t" }) == "Ann 4000.00"
+  expect owed(claim_with_jobs([job("GB\u{2011}4410", 4000)])) == "Ann 4000.00"
+}
+
+test "case means nothing in a serial number of any alphabet" {
+  var program = example_program()
+  program.serials[0].prefix = "МТЗ"
+  expect owed(Claim { ..claim_with_jobs([gearbox()]), serial: "мтз-43127" }, program)
+    == "Ann 4000.00"
+}
+
+test "a routine part with a pasted number still calls for the dealer's split" {
+  var both = job("GB-4410", 4000, labor: 600)
+  both.parts.append(job("EF\u{2013}10", 50).parts)
+  expect outcome(claim_with_jobs([both])) == :needs_evidence([:itemized_job("7731", "GB-4410")])
+}
+
+test "Turkish capitals don't hide a covered part" {
+  var program = example_program()
+  program.parts.covered = ["DİŞLİ-44"]
+  expect printed(claim_with_jobs([job("dişli-44", 4000)]), program)
+    .ends_with("\nAnn    4,000.00  4,000.00      0.00  4,000.00\n")
+}
+
+test "punctuation still counts in a part number" {
+  expect outcome(claim_with_jobs([job("GB.4410", 4000)])) == :declined([:no_covered_work])
+}
+
+test "a part is found however its number is typed" {
+  catalog = Catalog(gearbox_program().parts)
+  expect ["gear-box", "PUMP ", "oil", "Filter", "TIRE"].map(number => catalog.listing(number))
+    == [Listing.covered, :resulting_damage, :supplies, :routine, :unlisted]
+}
+
+// Invoices and payments that are entered twice
 
 test "an invoice is a repeat just when its number reads the same" (number: Typings) {
   invoice = complete_claim().invoices[0]
@@ -134,6 +175,42 @@ test "a payment is a repeat just when its proof reads the same" (proof: Typings)
   expect filed.mistake()
     == if proof.read_the_same() { :in_invoice("7731", :repeated_payment("Ann")) } else { none }
 }
+
+test "an invoice isn't paid twice for having its number pasted" {
+  first = invoice_for([job("GB-4410", 4000)])
+  expect outcome(claim_with([
+    first,
+    Invoice { ..first, number: "77\u{2011}31" },
+  ])) fails Mistake.repeated_invoice("77\u{2011}31")
+}
+
+test "an invoice isn't paid twice for having its dealer spaced another way" {
+  first = invoice_for([job("GB-4410", 4000)])
+  dealer = each("Valley\u{a0}Ag", "ValleyAg", "Valley Ag\u{200b}")
+  again = Invoice { ..first, dealer }
+  expect outcome(claim_with([first, again])) fails Mistake.repeated_invoice("7731")
+}
+
+test "Turkish capitals don't hide a repeated invoice" {
+  first = Invoice { ..invoice_for([gearbox()]), dealer: "Işık Tarım" }
+  again = Invoice {
+    ..first,
+    dealer: "IŞIK TARIM",
+    tax: 200,
+    total: 4200,
+    payments: [payment("Ann", 4200)],
+  }
+
+  expect outcome(claim_with([first, again])) fails Mistake.repeated_invoice("7731")
+}
+
+test "Turkish capitals don't hide a repeated payment" {
+  payments = ["fiş 1042", "FİŞ 1042"].map(proof => Payment { payer: "Ann", amount: 2000, proof })
+  filed = claim_with([invoice_for([gearbox()], payments: payments)])
+  expect outcome(filed) fails Mistake.in_invoice("7731", :repeated_payment("Ann"))
+}
+
+// Payers' names
 
 test "a payer who reads the same as another is never counted apart from them" (
   payer: Typings,
@@ -196,6 +273,53 @@ test are_one_payer {
   "かとう", "がとう"               => false
   "김민수", "기민수"               => false
 }
+
+test "a payer has one spelling" {
+  goodwill = Goodwill { payer: " ANN", amount: 1 }
+  expect Claim { ..complete_claim(), goodwill: [goodwill] }.mistake()
+    == :two_spellings("Ann", " ANN")
+}
+
+// Together they paid 4,000, and the second has already had 4,000 of goodwill.
+fn under_two_names(first: Str, second: Str) -> Claim {
+  invoice = invoice_for([gearbox()], payments: [payment(first, 3000), payment(second, 1000)])
+  claim_with([invoice], [goodwill_to(second, 4000)])
+}
+
+test "Turkish capitals don't make one payer two" {
+  (first, second) = each(("Aydın Yılmaz", "AYDIN YILMAZ"), ("İpek Demir", "İPEK DEMİR"))
+  expect outcome(under_two_names(first, second)) fails Mistake.two_spellings(first, second)
+}
+
+test "an apostrophe or an accent doesn't make one payer two" {
+  (first, second) = each(
+    ("Pat O'Brien", "Pat O’Brien"),
+    ("José", "Jose"),
+    ("Νίκος", "ΝΙΚΟΣ"),
+    ("Prairie Mutual Inc.", "Prairie Mutual, Inc"),
+  )
+
+  expect outcome(under_two_names(first, second)) fails Mistake.two_spellings(first, second)
+}
+
+test "an initial or a vowel sign makes two payers" {
+  (first, second) = each(("Ann Okafor", "Ann B. Okafor"), ("राम", "रीमा"))
+  expect owed(under_two_names(first, second)) == "{first} 3000.00, {second} 0.00"
+}
+
+// As two payers, the farm would get 3,900 on top of its 3,000 of goodwill, having paid 4,000.
+test "a payer's goodwill isn't missed for having their name spaced another way" {
+  other = each("J.\u{a0}D. Farms", "J.D. Farms", "J. D. Farms\u{200b}")
+  payments: List<Payment> = [payment("J. D. Farms", 3900), payment(other, 100)]
+  filed = Claim {
+    ..claim_with([Invoice { ..invoice_for([job("GB-4410", 4000)]), payments }]),
+    goodwill: [goodwill_to(other, 3000)],
+  }
+
+  expect outcome(filed) fails Mistake.two_spellings("J. D. Farms", other)
+}
+
+// Case in every alphabet
 
 test "every letter of every alphabet is the same in either case" {
   for code in 0..=0x10ffff {

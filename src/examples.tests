@@ -7,7 +7,7 @@ import ./invoice { Invoice, Job }
 import ./money { Amount }
 import ./program { Program }
 import ./repairs { Assessment, Outcome, assess }
-import ./samples { invoice_for, job }
+import ./samples { invoice_for, job, payment }
 import ./settlement { Goodwill, Settlement }
 import ./statement { statement }
 
@@ -39,6 +39,11 @@ pub fn pump(price: Amount, finding: Bool?) -> Job {
 
 pub fn service(price: Amount) -> Job { Job { ..job("EF-10", price), name: "Service" } }
 
+// Damage that showed up after Bo had bought the machine.
+pub fn bos_pump() -> Invoice {
+  invoice_for([pump(900, true)], payments: [payment("Bo", 900)], number: "7802")
+}
+
 pub fn assessed(filed: Claim, program: Program = example_program()) -> Assessment {
   assess(program, filed)
 }
@@ -63,4 +68,10 @@ pub fn owed(filed: Claim, program: Program = example_program()) -> Text {
 
 pub fn printed(filed: Claim, program: Program = example_program()) -> Text {
   statement(program, assess(program, filed))
+}
+
+// The statement without its heading.
+pub fn printed_outcome(filed: Claim) -> Text {
+  (_, some(rest)) = printed(filed).cut_text("\n\n") else panic("a blank line follows the heading")
+  rest
 }

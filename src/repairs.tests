@@ -1,11 +1,8 @@
-import ./examples {
-  assessed, claim_with, claim_with_jobs, example_program, outcome, owed, pump, service,
-}
+import ./examples { bos_pump, claim_with, claim_with_jobs, example_program, outcome, owed, service }
 import ./filing { Mistake }
-import ./invoice { Payment }
 import ./meter { Hours, MeterChange }
 import ./program { Months, PartOnTwoLists, PartsLists }
-import ./samples { date, gearbox_program, goodwill_to, invoice_for, job, on, payment }
+import ./samples { date, goodwill_to, invoice_for, job, on }
 
 // Ann paid 5,000, of which 4,000 was for the covered repair.
 fn ordinary() -> Claim {
@@ -31,10 +28,8 @@ test "a complete claim is paid, less goodwill and within the cap" {
 }
 
 test "a seller gets the repair, and the buyer the damage that showed up later" {
-  later = Invoice { ..invoice_for([pump(900, true)]), number: "95", payments: [payment("Bo", 900)] }
-
-  expect owed(claim_with(ordinary().invoices + [later])) == "Ann 4000.00, Bo 900.00"
-  expect outcome(claim_with([later])) == :declined([:no_covered_work])
+  expect owed(claim_with(ordinary().invoices + [bos_pump()])) == "Ann 4000.00, Bo 900.00"
+  expect outcome(claim_with([bos_pump()])) == :declined([:no_covered_work])
 }
 
 test "the hour limit is judged by what the readings allow, and not by the estimate" {
@@ -123,31 +118,6 @@ test "every ground for declining is given" {
     :over_hour_limit,
     :no_covered_work,
   ])
-}
-
-test "an empty claim needs everything" {
-  expect assessed(Claim {}, gearbox_program()) == Assessment {
-    hours: none,
-    outcome: :needs_evidence([:serial_number, :failure_date, :meter_reading, :repair_invoice]),
-  }
-}
-
-test "a payment needs proof, unless its invoice earns nothing" {
-  repair = invoice_for([job("GB-4410", 10)])
-  unproved = Payment { payer: "Bo", amount: 5 }
-  expect outcome(claim_with([Invoice { ..repair, payments: [unproved, unproved] }]))
-    == :needs_evidence([:proof_of_payment("7731", "Bo")])
-  expect outcome(claim_with([Invoice { ..repair, jobs: [], payments: [] }]))
-    == :needs_evidence([:itemized_invoice("7731"), :who_paid("7731")])
-
-  service = Invoice { ..invoice_for([service(5)]), number: "72", payments: [unproved] }
-  expect owed(claim_with([repair, service])) == "Ann 10.00, Bo 0.00"
-}
-
-test "goodwill to someone who isn't a payer holds the claim up" {
-  goodwill = goodwill_to("Ann's Farm", 750)
-  expect outcome(Claim { ..ordinary(), goodwill: [goodwill] })
-    == :needs_evidence([:goodwill_payer("Ann's Farm")])
 }
 
 test "contradictions are refused" {

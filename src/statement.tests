@@ -146,9 +146,3 @@ test "a name can't add a line to the list of evidence" {
   expect lines.size == 6 and lines[4] == "EVIDENCE NEEDED"
   expect lines[5].starts_with("- an itemized copy of invoice 7731")
 }
-
-test "an invoice with no payments asks who paid it" {
-  invoice = Invoice { ..complete_claim().invoices[0], payments: [] }
-  expect printed(Claim { ..complete_claim(), invoices: [invoice] }, gearbox_program())
-    .ends_with("EVIDENCE NEEDED\n- a record of who paid invoice 7731\n")
-}

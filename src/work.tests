@@ -1,4 +1,7 @@
+import ./examples { claim_with, claim_with_jobs, gearbox, outcome, owed, settled }
+import ./filing { Claim }
 import ./invoice { JobHours, Part }
+import ./repairs { Outcome }
 import ./samples { gearbox_program, invoice_for, job }
 
 fn catalog() -> Catalog {
@@ -96,6 +99,8 @@ test may_be_covered {
   "PUMP", none           => false
 }
 
+// Shared labor
+
 fn timed(part: Str, hours: JobHours?, finding: Bool? = none) -> Job {
   Job { ..job(part, 0), hours, caused_by_failure: finding }
 }
@@ -178,4 +183,93 @@ test "an unlisted part in a job that the failure caused changes no other line or
   }
 
   expect with_shared([clamped, drafted("Other", other)], 1000) == expected
+}
+
+// Whole claims, under the example program
+
+fn counted(filed: Claim) -> List<Text> {
+  settled(filed).bills[0].lines
+    .map(line => "{line.description}, {line.amount}, {line.category.label}")
+}
+
+fn fitted_gearbox() -> Job { Job { ..job("GB-4410", 5200, labor: 900), name: "Gearbox" } }
+
+fn flush_with(number: Str, amount: Amount, finding: Bool?) -> Job {
+  Job {
+    name: "Flush",
+    parts: [Part { number: "TO-20L", amount: 300 }, Part { number, amount }],
+    labor: 400,
+    caused_by_failure: finding,
+  }
+}
+
+test "a flush that the failure caused is paid, but for its clamp" {
+  filed = claim_with_jobs([fitted_gearbox(), flush_with("CLAMP-2", 4, true)])
+  expect owed(filed) == "Ann 6800.00"
+  expect counted(filed)[2..] == [
+    "Flush: part TO-20L, 300.00, resulting damage",
+    "Flush: part CLAMP-2, 4.00, not covered",
+    "Flush: labor, 400.00, resulting damage",
+  ]
+}
+
+test "a tow with a strap is paid if the failure caused it" {
+  tow = Job { ..job("STRAP", 5, labor: 600), name: "Tow" }
+  expect owed(claim_with_jobs([fitted_gearbox(), Job { ..tow, caused_by_failure: true }]))
+    == "Ann 6700.00"
+  expect owed(claim_with_jobs([fitted_gearbox(), tow])) == "Ann 6100.00"
+}
+
+test "a flush with a filter needs the dealer's split if the failure caused it" {
+  expect outcome(claim_with_jobs([fitted_gearbox(), flush_with("EF-10", 40, true)]))
+    == :needs_evidence([:itemized_job("7731", "Flush")])
+  expect owed(claim_with_jobs([fitted_gearbox(), flush_with("EF-10", 40, none)])) == "Ann 6100.00"
+}
+
+test "a flush with a clamp takes its part of the shared labor" {
+  jobs: List<Job> = [
+    Job { ..fitted_gearbox(), hours: 9 },
+    Job { ..flush_with("CLAMP-2", 4, true), hours: 1 },
+    Job { ..job("CL-90", 800, labor: 500), name: "Clutch", hours: 5 },
+  ]
+
+  filed = claim_with([invoice_for(jobs, [SharedLabor { name: "Split tractor", amount: 1200 }])])
+  expect counted(filed).has("Split tractor: 10.00 of 15.00 h, 800.00, covered")
+  expect owed(filed) == "Ann 7600.00"
+}
+
+fn fitting(parts: [(Str, Amount)], finding: Bool? = none) -> Job {
+  Job {
+    name: "Fit gearbox",
+    parts: parts.map(((number, amount)) => Part { number, amount }),
+    labor: 2000,
+    caused_by_failure: finding,
+  }
+}
+
+test "fitting the gearbox with a gasket needs the dealer's finding, with a bolt or without" {
+  needed: Outcome = :needs_evidence([:dealer_finding("7731", "Fit gearbox")])
+  expect outcome(claim_with_jobs([gearbox(), fitting([("GK-44", 20)])])) == needed
+  expect outcome(claim_with_jobs([gearbox(), fitting([("GK-44", 20), ("BOLT-8", 5)])])) == needed
+}
+
+test "fitting the gearbox with a gasket is paid just if the failure caused it" {
+  expect owed(claim_with_jobs([gearbox(), fitting([("GK-44", 20)], true)])) == "Ann 6020.00"
+  expect owed(claim_with_jobs([gearbox(), fitting([("GK-44", 20)], false)])) == "Ann 4000.00"
+}
+
+test "a job with a routine part, or only unlisted ones, is unpaid with nothing asked" {
+  expect owed(claim_with_jobs([gearbox(), fitting([("GK-44", 20), ("EF-10", 40)])]))
+    == "Ann 4000.00"
+  expect owed(claim_with_jobs([gearbox(), fitting([("BOLT-8", 5)])])) == "Ann 4000.00"
+}
+
+test "a flush that the failure caused isn't paid without a covered repair" {
+  for flush in [flush_with("CLAMP-2", 4, true), flush_with("EF-10", 40, true)] {
+    expect outcome(claim_with_jobs([flush])) == :declined([:no_covered_work])
+  }
+}
+
+test "fitting with a gasket is declined without the gearbox" {
+  expect outcome(claim_with_jobs([fitting([("GK-44", 20)])])) == :declined([:no_covered_work])
 }

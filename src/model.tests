@@ -7,10 +7,8 @@ import ./meter { Reading }
 import ./money { Money }
 import ./program { Program }
 import ./repairs { IfWithin, Referral, assess }
-import ./review { Review }
-import ./samples { complete_claim, date, gearbox_program, invoice_for, job, payment }
+import ./samples { date, gearbox_program }
 import ./settlement { Goodwill, Reimbursement }
-import ./statement { statement }
 
 type Verdict = paid_for | not_paid_for | needs_finding | needs_split
 
@@ -429,68 +427,4 @@ test "once what's owed is entered as goodwill, nothing more is owed" (drafts: Dr
   goodwill = first.map(each => Goodwill { payer: each.payer, amount: each.owed })
   expect reimbursements(capped(cap), Claim { ..filed, goodwill })
     == first.map(each => Reimbursement { ..each, goodwill: each.goodwill + each.owed, owed: 0 })
-}
-
-fn is_refused_or_written(program: Program, filed: Claim) -> Bool {
-  assessment = assess(program, filed) catch _ { return true }
-  statement(program, assessment).ends_with("\n")
-}
-
-test "any program and claim are refused or written out" (program: Program, filed: Claim) {
-  expect is_refused_or_written(program, filed)
-
-  // Nearly every drawn claim has a mistake, so its entries about hours are also tried by
-  // themselves.
-  about_hours = Claim {
-    ..complete_claim(),
-    readings: filed.readings,
-    meter_changes: filed.meter_changes,
-  }
-
-  expect is_refused_or_written(gearbox_program(), about_hours)
-  review = filed.review else return
-  set_aside = copy filed.readings.first_items(review.set_aside.size)
-  expect is_refused_or_written(gearbox_program(), Claim {
-    ..about_hours,
-    review: Review { ..review, set_aside },
-  })
-}
-
-test "the largest amounts are paid exactly" {
-  // The amount is entered three times: as the part, the total and the payment.
-  most = Money.units(Int.max_value() / 3)
-  filed = Claim { ..complete_claim(), invoices: [invoice_for([job("GEARBOX", most)])] }
-  expect reimbursements(gearbox_program(), filed)
-    == [Reimbursement { payer: "Ann", paid: most, share: most, goodwill: 0, owed: most }]
-}
-
-test "the largest amounts are rounded exactly" {
-  // The invoice's total is entered three times, and all but a dollar of it is covered.
-  most = Money.units(Int.max_value() / 3)
-  invoice = invoice_for([job("GEARBOX", most - 1), job("FILTER", 1)])
-  program = Program { ..gearbox_program(), whole_dollars: true, cap: Money.units(Int.max_value()) }
-  found = reimbursements(program, Claim { ..complete_claim(), invoices: [invoice] })
-    else panic("nothing is missing from the claim")
-  expect found.map(each => each.owed.units) == [3_074_457_345_618_258_600]
-}
-
-test "the largest amounts are cut exactly" {
-  // Three of these are entered as the part, three as the total, three as payments and one as
-  // goodwill.
-  tenth = Money.units(Int.max_value() / 10)
-  invoice = Invoice {
-    ..invoice_for([job("GEARBOX", tenth * 3)]),
-    payments: [payment("Ann", 0), payment("Bo", tenth), payment("Cy", tenth * 2)],
-  }
-
-  filed = Claim {
-    ..complete_claim(),
-    invoices: [invoice],
-    goodwill: [Goodwill { payer: "Ann", amount: tenth }],
-  }
-
-  found = reimbursements(Program { ..gearbox_program(), cap: tenth * 3 }, filed)
-    else panic("nothing is missing from the claim")
-  expect found.map(each => each.owed.units)
-    == [0, 614_891_469_123_651_720, 1_229_782_938_247_303_440]
 }

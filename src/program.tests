@@ -1,5 +1,13 @@
 import json
-import ./samples { date, gearbox_program }
+import ./examples {
+  claim_with, claim_with_jobs, example_program, gearbox, outcome, owed, program_json,
+}
+import ./filing { Claim }
+import ./invoice { Invoice }
+import ./meter { Reading }
+import ./samples { date, gearbox_program, invoice_for, job }
+
+// Serial numbers
 
 fn is_covered(serial: Str) -> Bool { gearbox_program().covers_serial(serial) }
 
@@ -79,6 +87,31 @@ test "a sound range is accepted, and covers just its numbers at its width" (
     == (number <= draft.last and (draft.digits is none or draft.digits == tail.size))
 }
 
+// Each range is as it's written in a program's file.
+fn under_range(range: Str, serial: Str) -> Text {
+  text = program_json.replace(`{ "prefix": "GX", "first": 41000, "last": 47999 }`, range)
+  program = json.decode_strict<Program>(text) catch _ { return "refused" }
+  match outcome(Claim { ..claim_with_jobs([gearbox()]), serial }, program) {
+    :approved(_) => "approved"
+    :declined([:serial_not_covered]) => "declined"
+    else => "neither"
+  }
+}
+
+test "a range that can't tell its model from another is refused" {
+  expect under_range(`{ "prefix": "M7-", "first": 1, "last": 5000 }`, "M70-1234") == "refused"
+  expect under_range(`{ "prefix": "M7-", "first": 1, "last": 5000, "digits": 3 }`, "M7-123")
+    == "refused"
+}
+
+test "a range with digits covers its own model alone" {
+  range = `{ "prefix": "M7-", "first": 1, "last": 5000, "digits": 4 }`
+  expect ["M7-1234", "m7 0042", "M70-1234", "M7-42"].map(serial => under_range(range, serial))
+    == ["approved", "approved", "declined", "declined"]
+}
+
+// The month limit
+
 test "coverage runs to the anniversary of delivery" {
   limited = Program { ..gearbox_program(), month_limit: 60 }
   expect limited.last_day(date("2020-03-01")) == date("2025-03-01")
@@ -87,6 +120,46 @@ test "coverage runs to the anniversary of delivery" {
   expect Program { ..limited, month_limit: Int.max_value() }.last_day(date("2020-03-01")) is none
   expect gearbox_program().last_day(date("2020-03-01")) is none
 }
+
+test "the month limit includes its last day, and needs the date of delivery" {
+  limited = Program { ..example_program(), month_limit: 48 }
+  expect owed(Claim { ..claim_with_jobs([gearbox()]), delivered_on: date("2021-09-18") }, limited)
+    == "Ann 4000.00"
+  expect outcome(
+    Claim { ..claim_with_jobs([gearbox()]), delivered_on: date("2021-09-17") },
+    limited,
+  ) == :declined([:too_old(date("2025-09-17"))])
+
+  undated = Claim { ..claim_with_jobs([gearbox()]), delivered_on: none }
+  expect outcome(undated, limited) == :needs_evidence([:delivery_date])
+  expect owed(undated, Program { ..limited, month_limit: none }) == "Ann 4000.00"
+}
+
+fn by_age(delivered_on: Str, month_limit: Months, failed_on: Str) -> Text {
+  filed = Claim {
+    ..claim_with([Invoice { ..invoice_for([job("GB-4410", 10)]), date: date(failed_on) }]),
+    delivered_on: date(delivered_on),
+    failed_on: date(failed_on),
+    readings: [Reading { date: date(failed_on), hours: 10 }],
+  }
+
+  program = Program { ..example_program(), month_limit }
+  if outcome(filed, program) is :declined([:too_old(last_day)]) { return "ended {last_day}" }
+  owed(filed, program)
+}
+
+test by_age {
+  "2025-06-11", 0, "2025-06-11"  => "Ann 10.00"
+  "2025-06-11", 0, "2025-06-12"  => "ended 2025-06-11"
+  "2024-01-31", 1, "2024-02-29"  => "Ann 10.00"
+  "2024-01-31", 1, "2024-03-01"  => "ended 2024-02-29"
+  "2024-02-29", 1, "2024-03-30"  => "ended 2024-03-29"
+  "2024-02-29", 12, "2025-03-01" => "ended 2025-02-28"
+  "2024-12-31", 12, "2026-01-01" => "ended 2025-12-31"
+  "9999-01-01", 12, "9999-12-31" => "Ann 10.00"
+}
+
+// The parts lists
 
 test "a part may be repeated on one list, but can't be on two" {
   expect Catalog(PartsLists { covered: ["A-1", "A1"] }).listing("a1") == :covered

@@ -1,8 +1,9 @@
 import ./examples { bos_pump, claim_with, claim_with_jobs, example_program, outcome, owed, service }
 import ./filing { Mistake }
 import ./meter { Hours, MeterChange }
-import ./program { Months, PartOnTwoLists, PartsLists }
-import ./samples { date, goodwill_to, invoice_for, job, on }
+import ./program { PartOnTwoLists, PartsLists }
+import ./samples { complete_claim, date, gearbox_program, goodwill_to, invoice_for, job, on }
+import ./statement { statement }
 
 // Ann paid 5,000, of which 4,000 was for the covered repair.
 fn ordinary() -> Claim {
@@ -70,41 +71,6 @@ test "a later reading is suggested only if the readings agree and are all before
   expect reading_from([before], [MeterChange { date: date("2025-10-07"), old_hours: 3010 }]) is none
 }
 
-test "the month limit includes its last day, and needs the date of delivery" {
-  limited = Program { ..example_program(), month_limit: 48 }
-  expect owed(Claim { ..ordinary(), delivered_on: date("2021-09-18") }, limited) == "Ann 4000.00"
-  expect outcome(Claim { ..ordinary(), delivered_on: date("2021-09-17") }, limited)
-    == :declined([:too_old(date("2025-09-17"))])
-
-  undated = Claim { ..ordinary(), delivered_on: none }
-  expect outcome(undated, limited) == :needs_evidence([:delivery_date])
-  expect owed(undated, Program { ..limited, month_limit: none }) == "Ann 4000.00"
-}
-
-fn by_age(delivered_on: Str, month_limit: Months, failed_on: Str) -> Text {
-  filed = Claim {
-    ..claim_with([Invoice { ..invoice_for([job("GB-4410", 10)]), date: date(failed_on) }]),
-    delivered_on: date(delivered_on),
-    failed_on: date(failed_on),
-    readings: [Reading { date: date(failed_on), hours: 10 }],
-  }
-
-  program = Program { ..example_program(), month_limit }
-  if outcome(filed, program) is :declined([:too_old(last_day)]) { return "ended {last_day}" }
-  owed(filed, program)
-}
-
-test by_age {
-  "2025-06-11", 0, "2025-06-11"  => "Ann 10.00"
-  "2025-06-11", 0, "2025-06-12"  => "ended 2025-06-11"
-  "2024-01-31", 1, "2024-02-29"  => "Ann 10.00"
-  "2024-01-31", 1, "2024-03-01"  => "ended 2024-02-29"
-  "2024-02-29", 1, "2024-03-30"  => "ended 2024-03-29"
-  "2024-02-29", 12, "2025-03-01" => "ended 2025-02-28"
-  "2024-12-31", 12, "2026-01-01" => "ended 2025-12-31"
-  "9999-01-01", 12, "9999-12-31" => "Ann 10.00"
-}
-
 test "every ground for declining is given" {
   hopeless = Claim {
     ..read_around(4000, 4001),
@@ -128,4 +94,29 @@ test "contradictions are refused" {
   expect outcome(ordinary(), Program { ..example_program(), parts }) fails PartOnTwoLists {
     number: "A",
   }
+}
+
+fn is_refused_or_written(program: Program, filed: Claim) -> Bool {
+  assessment = assess(program, filed) catch _ { return true }
+  statement(program, assessment).ends_with("\n")
+}
+
+test "any program and claim are refused or written out" (program: Program, filed: Claim) {
+  expect is_refused_or_written(program, filed)
+
+  // Nearly every drawn claim has a mistake, so its entries about hours are also tried by
+  // themselves.
+  about_hours = Claim {
+    ..complete_claim(),
+    readings: filed.readings,
+    meter_changes: filed.meter_changes,
+  }
+
+  expect is_refused_or_written(gearbox_program(), about_hours)
+  review = filed.review else return
+  set_aside = copy filed.readings.first_items(review.set_aside.size)
+  expect is_refused_or_written(gearbox_program(), Claim {
+    ..about_hours,
+    review: Review { ..review, set_aside },
+  })
 }

@@ -2,10 +2,9 @@
 import ./examples { claim_with, example_claim, example_program, outcome, printed, service, settled }
 import ./filing { Claim }
 import ./invoice { Invoice }
-import ./meter { Reading }
 import ./program { Program }
 import ./review { Review }
-import ./samples { date, invoice_for, job, payment }
+import ./samples { complete_claim, gearbox_program, invoice_for, job, on, payment }
 
 fn rounding(cap: Amount? = 12_000) -> Program {
   Program { ..example_program(), whole_dollars: true, cap }
@@ -77,11 +76,7 @@ test "a payer with two payments is rounded once" {
 
 test "the amounts at stake are rounded, and a review approves the same" {
   var filed = both_with_cents()
-  filed.readings = [
-    Reading { date: date("2025-08-01"), hours: 2800 },
-    Reading { date: date("2025-10-02"), hours: 3010 },
-  ]
-
+  filed.readings = [on("2025-08-01", 2800), on("2025-10-02", 3010)]
   :referred(referral) = outcome(filed, rounding()) else panic("the hours are unclear")
   expect printed(filed, rounding()).ends_with(both_rounded.replace("    Owed", "At stake"))
 
@@ -103,6 +98,11 @@ test "an amount keeps its cents if a whole dollar is more than its payer's outla
     == "4000.30 (+0.00)"
   expect owed_and_added(claim_with([anns_gearbox(), service_paid_by(payment("Ann", 0.70))]))
     == "4001.00 (+0.70)"
+}
+
+test "the outlay wins over whole dollars" {
+  expect printed(claim_with([anns_gearbox()]), rounding())
+    .ends_with("\nAnn    4,000.30  4,000.30      0.00  4,000.30\n")
 }
 
 test "goodwill counts toward the outlay that rounding can't pass" {
@@ -143,4 +143,13 @@ test "nothing is rounded after a cut" {
   expect owed_and_added(filed, rounding(8400)) == "0.00, 1999.75 (+0.00)"
   expect printed(filed, rounding(8400))
     .ends_with("\n\nCut by 100.25, as earlier goodwill counts toward the cap.\n")
+}
+
+test "the largest amounts are rounded exactly" {
+  // The invoice's total is entered three times, and all but a dollar of it is covered.
+  most = Money.units(Int.max_value() / 3)
+  invoice = invoice_for([job("GEARBOX", most - 1), job("FILTER", 1)])
+  program = Program { ..gearbox_program(), whole_dollars: true, cap: Money.units(Int.max_value()) }
+  found = settled(Claim { ..complete_claim(), invoices: [invoice] }, program).reimbursements
+  expect found.map(each => each.owed.units) == [3_074_457_345_618_258_600]
 }

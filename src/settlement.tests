@@ -1,5 +1,9 @@
-import ./examples { owed_in }
-import ./samples { invoice_for, job, payment }
+import ./examples {
+  bos_pump, claim_with, example_program, gearbox, owed, owed_in, printed, service, settled,
+}
+import ./filing { Claim }
+import ./program { Program }
+import ./samples { complete_claim, gearbox_program, goodwill_to, invoice_for, job, payment }
 
 // An invoice for 4,000 of covered work and 1,000 of routine service.
 fn mixed() -> Invoice { invoice_for([job("GEARBOX", 4000), job("FILTER", 1000)]) }
@@ -46,13 +50,13 @@ test "an unpaid balance isn't reimbursed, and takes its part of the cap" {
 }
 
 test "paying for routine service earns nothing from another's repair" {
-  service = Invoice { ..invoice_for([job("FILTER", 900)]), payments: [payment("Bo", 900)] }
+  service = invoice_for([job("FILTER", 900)], payments: [payment("Bo", 900)])
   expect owed_for([mixed(), service]) == "Ann 4000.00, Bo 0.00"
 }
 
 test "goodwill comes off its own payer's share, and isn't asked back" {
   halves = paid_by([payment("Ann", 2500), payment("Bo", 2500)])
-  first = Goodwill { payer: "Ann", amount: 1500 }
+  first = goodwill_to("Ann", 1500)
   expect owed_for([halves], [first]) == "Ann 500.00, Bo 2000.00"
   expect owed_for([halves], [first, first]) == "Ann 0.00, Bo 2000.00"
   expect owed_for([mixed()], [first], cap: 3000) == "Ann 1500.00"
@@ -66,10 +70,12 @@ test "a goodwill credit comes off the covered work alone, and counts toward the 
   expect owed_for([credited, paid_by([payment("Bo", 5000)])], cap: 2000) == "Ann 0.00, Bo 0.00"
 }
 
+// Earlier goodwill and the cap
+
 // Ann pays nothing, so all of her goodwill is beyond her share.
 fn owed_after(given: Amount, take payments: List<Payment>) -> Text {
   invoice = paid_by(payments + [payment("Ann", 0)])
-  owed_for([invoice], [Goodwill { payer: "Ann", amount: given }], cap: 4100)
+  owed_for([invoice], [goodwill_to("Ann", given)], cap: 4100)
 }
 
 test "nothing is cut until the room under the cap runs out" {
@@ -92,14 +98,87 @@ test "a spare cent of the room goes to the largest remainder, or to the payer li
 
 test "the room is shared by what's owed after each payer's own goodwill" {
   invoice = paid_by([payment("Ann", 0), payment("Bo", 2500), payment("Cy", 2500)])
-  goodwill = [Goodwill { payer: "Ann", amount: 1500 }, Goodwill { payer: "Bo", amount: 1000 }]
+  goodwill = [goodwill_to("Ann", 1500), goodwill_to("Bo", 1000)]
   expect owed_for([invoice], goodwill, cap: 4000) == "Ann 0.00, Bo 500.00, Cy 1000.00"
 }
 
+// Returns the statement from its table of payers on.
+fn ending(filed: Claim) -> Text {
+  (_, some(rest)) = printed(filed).cut_text("\nPayer") else panic("it lists the payers")
+  "Payer{rest}"
+}
+
+test "a deductible that was given back leaves less of the cap for the insurer" {
+  payments: List<Payment> = [payment("Ann", 2500), payment("Mutual", 17_500)]
+  invoice = invoice_for([job("GB-4410", 20_000)], payments: payments)
+  filed = claim_with([invoice], [goodwill_to("Ann", 2500)])
+  expect settled(filed).cut == 1000
+  expect ending(filed) == """
+    Payer        Paid      Share  Goodwill      Owed
+    Ann      2,500.00   1,500.00  2,500.00      0.00
+    Mutual  17,500.00  10,500.00      0.00  9,500.00
+
+    Cut by 1,000.00, as earlier goodwill counts toward the cap.
+
+    """
+}
+
+test "goodwill above the cap leaves nothing owed, and isn't asked back" {
+  payments: List<Payment> = [payment("Ann", 2500), payment("Mutual", 17_500)]
+  invoice = invoice_for([job("GB-4410", 20_000)], payments: payments)
+  expect ending(claim_with([invoice], [goodwill_to("Ann", 13_000)])) == """
+    Payer        Paid      Share   Goodwill  Owed
+    Ann      2,500.00   1,500.00  13,000.00  0.00
+    Mutual  17,500.00  10,500.00       0.00  0.00
+
+    Cut by 10,500.00, as earlier goodwill counts toward the cap.
+
+    """
+}
+
+test "the room under the cap is shared in proportion to what was owed" {
+  payments: List<Payment> = [payment("Ann", 2000), payment("Bo", 6000), payment("Mutual", 12_000)]
+  invoice = invoice_for([job("GB-4410", 20_000)], payments: payments)
+  expect ending(claim_with([invoice], [goodwill_to("Ann", 2200)])) == """
+    Payer        Paid     Share  Goodwill      Owed
+    Ann      2,000.00  1,200.00  2,200.00      0.00
+    Bo       6,000.00  3,600.00      0.00  3,266.67
+    Mutual  12,000.00  7,200.00      0.00  6,533.33
+
+    Cut by 1,000.00, as earlier goodwill counts toward the cap.
+
+    """
+}
+
+test "both kinds of goodwill take up room under the cap" {
+  payments: List<Payment> = [payment("Ann", 1800), payment("Mutual", 16_200)]
+  invoice = invoice_for([job("GB-4410", 20_000)], payments: payments, credit: 2000)
+  expect ending(claim_with([invoice], [goodwill_to("Ann", 1800)])) == """
+    Payer        Paid     Share  Goodwill      Owed
+    Ann      1,800.00  1,000.00  1,800.00      0.00
+    Mutual  16,200.00  9,000.00      0.00  8,200.00
+
+    Cut by 800.00, as earlier goodwill counts toward the cap.
+
+    """
+}
+
+test "excess goodwill costs the others nothing while there's room under the cap" {
+  payments: List<Payment> = [payment("Ann", 500), payment("Mutual", 4500)]
+  invoice = invoice_for([job("GB-4410", 5000)], payments: payments)
+  expect ending(claim_with([invoice], [goodwill_to("Ann", 1000)])) == """
+    Payer       Paid     Share  Goodwill      Owed
+    Ann       500.00    500.00  1,000.00      0.00
+    Mutual  4,500.00  4,500.00      0.00  4,500.00
+
+    """
+}
+
+// A credit above its invoice's eligible amount
+
 // The payers' goodwill, after a credit on an invoice with nothing eligible.
 fn excess_shared(credit: Amount, take payments: List<Payment>) -> Text {
-  service = invoice_for([job("FILTER", 1000)])
-  credited = Invoice { ..service, goodwill_credit: credit, total: 1000 - credit, payments }
+  credited = invoice_for([job("FILTER", 1000)], payments: payments, credit: credit)
   settlement = settle([bill(credited)], [], none)
   settlement.reimbursements.map(each => "{each.payer} {each.goodwill}").join(", ")
 }
@@ -114,4 +193,90 @@ test "a spare cent of an excess goes to the largest remainder, or to the earlier
   expect excess_shared(1, [payment("Ann", 10), payment("Bo", 20)]) == "Ann 0.33, Bo 0.67"
   expect excess_shared(0.02, [payment("Bo", 1), payment("Ann", 1), payment("Cy", 1)])
     == "Bo 0.01, Ann 0.01, Cy 0.00"
+}
+
+fn all_credited() -> Invoice {
+  invoice_for([gearbox(), service(1000)], payments: [payment("Ann", 0)], credit: 5000)
+}
+
+test "a credit for one owner's routine service costs the next owner nothing" {
+  filed = claim_with([all_credited(), bos_pump()])
+  expect owed(filed) == "Ann 0.00, Bo 900.00"
+  expect printed(filed).ends_with("""
+    Eligible in all                         4,900.00
+    Goodwill credited by the dealer        -4,000.00
+
+    Payer    Paid   Share  Goodwill    Owed
+    Ann      0.00    0.00  1,000.00    0.00
+    Bo     900.00  900.00      0.00  900.00
+
+    """)
+}
+
+test "the excess of a credit takes up room under the cap once" {
+  filed = claim_with([all_credited(), bos_pump()])
+  expect printed(filed, Program { ..example_program(), cap: 5500 }).ends_with("""
+    Ann      0.00    0.00  1,000.00    0.00
+    Bo     900.00  900.00      0.00  500.00
+
+    Cut by 400.00, as earlier goodwill counts toward the cap.
+
+    """)
+}
+
+fn after_credited_service(take payments: List<Payment>) -> Text {
+  ending(claim_with([
+    invoice_for([gearbox()]),
+    invoice_for([service(1000)], payments: payments, number: "7802", credit: 800),
+  ]))
+}
+
+test "the excess of a credit is goodwill to those who paid its invoice" {
+  expect after_credited_service([payment("Bo", 200)]) == """
+    Payer      Paid     Share  Goodwill      Owed
+    Ann    4,000.00  4,000.00      0.00  4,000.00
+    Bo       200.00      0.00    800.00      0.00
+
+    """
+  expect after_credited_service([payment("Ann", 200)]) == """
+    Payer      Paid     Share  Goodwill      Owed
+    Ann    4,200.00  4,000.00    800.00  3,200.00
+
+    """
+  expect after_credited_service([payment("Ann", 50), payment("Bo", 150)]) == """
+    Payer      Paid     Share  Goodwill      Owed
+    Ann    4,050.00  4,000.00    200.00  3,800.00
+    Bo       150.00      0.00    600.00      0.00
+
+    """
+}
+
+// The largest amounts
+
+test "the largest amounts are paid exactly" {
+  // The amount is entered three times: as the part, the total and the payment.
+  most = Money.units(Int.max_value() / 3)
+  filed = Claim { ..complete_claim(), invoices: [invoice_for([job("GEARBOX", most)])] }
+  expect settled(filed, gearbox_program()).reimbursements
+    == [Reimbursement { payer: "Ann", paid: most, share: most, goodwill: 0, owed: most }]
+}
+
+test "the largest amounts are cut exactly" {
+  // Three of these are entered as the part, three as the total, three as payments and one as
+  // goodwill.
+  tenth = Money.units(Int.max_value() / 10)
+  invoice = Invoice {
+    ..invoice_for([job("GEARBOX", tenth * 3)]),
+    payments: [payment("Ann", 0), payment("Bo", tenth), payment("Cy", tenth * 2)],
+  }
+
+  filed = Claim {
+    ..complete_claim(),
+    invoices: [invoice],
+    goodwill: [Goodwill { payer: "Ann", amount: tenth }],
+  }
+
+  found = settled(filed, Program { ..gearbox_program(), cap: tenth * 3 }).reimbursements
+  expect found.map(each => each.owed.units)
+    == [0, 614_891_469_123_651_720, 1_229_782_938_247_303_440]
 }

@@ -1,25 +1,16 @@
 // These tests run the real main on a simulated machine.
-import server/scenarios { CommandResult, run_command, write_file }
+import server/scenarios { CommandResult, run_command }
+import ./command { refusal, run_on, with_tool }
 import ./examples { claim_json, example_statement, program_json }
-
-fn with_tool(scene: fn()) {
-  scenarios.run(main, autostart: false, files: [("p", program_json), ("c", claim_json)], scene)
-}
 
 // Runs the example with one piece of text changed, in whichever file has it.
 fn changed(from: Str, to: Str) -> CommandResult {
-  write_file("p", program_json.replace(from, to))
-  write_file("c", claim_json.replace(from, to))
-  run_command("p c")
-}
-
-fn refusal(message: Str) -> CommandResult {
-  CommandResult { exit_code: 1, stderr: "repairs: {message}\n" }
+  run_on(claim_json.replace(from, to), program_json.replace(from, to))
 }
 
 test "the example" with scenarios {
   with_tool(() => {
-    expect run_command("p c") == CommandResult { stdout: example_statement }
+    expect run_command("program claim") == CommandResult { stdout: example_statement }
   })
 }
 
@@ -33,8 +24,7 @@ test "the README's referral, through to payment" with scenarios {
       """
     working = example_statement.cut_text("APPROVED\n").1 else panic("the example is approved")
     unclear = claim_json.replace("2310", "2800").replace("2620", "3010")
-    write_file("c", unclear)
-    expect run_command("p c").stdout
+    expect run_on(unclear).stdout
       == heading
         + "\nREFERRED FOR REVIEW\n"
         + "The readings don't show whether the machine was within the hour limit.\n"
@@ -42,8 +32,7 @@ test "the README's referral, through to payment" with scenarios {
         + working.replace("    Owed", "At stake")
 
     review = `"review": { "reviewer": "Desk 4", "reason": "fuel log", "hours": 2960 }`
-    write_file("c", unclear.replace(`"invoices"`, review + `, "invoices"`))
-    expect run_command("p c").stdout
+    expect run_on(unclear.replace(`"invoices"`, review + `, "invoices"`)).stdout
       == heading + "Reviewed by Desk 4: fuel log\nHours found: 2960.0\n\nAPPROVED\n" + working
   })
 }
@@ -77,9 +66,9 @@ test "a mistake in a file exits with 1, and says where it is" with scenarios {
 
 test "a missing file or argument exits with 2" with scenarios {
   with_tool(() => {
-    expect run_command("p x")
+    expect run_command("program x")
       == CommandResult { exit_code: 2, stderr: "repairs: \"x\": no such file or folder\n" }
-    expect run_command("p").exit_code == 2
+    expect run_command("program").exit_code == 2
   })
 }
 
@@ -203,48 +192,5 @@ test "missing evidence is named in words that a caller can act on" with scenario
     ] {
       expect changed(from, to).stdout.ends_with("\nEVIDENCE NEEDED\n- {evidence}\n")
     }
-  })
-}
-
-// One gearbox at 4,000 that Ann paid for. Each field is as it's written in the file.
-fn gearbox_claim(hours: Str = "2310", goodwill: Str = "0", number: Str = "7731") -> Text {
-  `{ "serial": "GX-43127", "delivered_on": "2022-03-15", "failed_on": "2025-09-18",`
-    + `"readings": [{ "date": "2025-09-18", "hours": HOURS }],`.replace("HOURS", hours)
-    + `"goodwill": [{ "payer": "Ann", "amount": GOODWILL }],`.replace("GOODWILL", goodwill)
-    + `"invoices": [{ "dealer": "Valley Ag", "number": "NUMBER",`.replace("NUMBER", number)
-    + `"date": "2025-10-02", "total": 4000,`
-    + `"jobs": [{ "name": "Gearbox", "parts": [{ "number": "GB-4410", "amount": 4000 }] }],`
-    + `"payments": [{ "payer": "Ann", "amount": 4000, "proof": "check 1042" }] }] }`
-}
-
-fn run_on(filed: Str, terms: Str = program_json) -> CommandResult {
-  write_file("p", terms)
-  write_file("c", filed)
-  run_command("p c")
-}
-
-fn too_many_places(file: Str, path: Str) -> CommandResult {
-  reason = "has three or more digits after the point. Write thousands without one"
-  refusal("in the {file}: \"{path}\": {reason}")
-}
-
-test "a point for thousands exits with 1, in quotes or not" with scenarios {
-  with_tool(() => {
-    for quote in ["", "\""] {
-      expect run_on(gearbox_claim(goodwill: "{quote}1.500{quote}"))
-        == too_many_places("claim", "goodwill[0].amount")
-      expect run_on(gearbox_claim(hours: "{quote}3.100{quote}"))
-        == too_many_places("claim", "readings[0].hours")
-      expect run_on(gearbox_claim(), program_json.replace("12000", "{quote}12.000{quote}"))
-        == too_many_places("program", "cap")
-    }
-  })
-}
-
-test "two zeros after the point are fine, and so are any in a text" with scenarios {
-  with_tool(() => {
-    expect run_on(gearbox_claim(goodwill: "1500.00")).stdout.ends_with("  2,500.00\n")
-    expect run_on(gearbox_claim(hours: "2310.00")).stdout.ends_with("  0.00  4,000.00\n")
-    expect run_on(gearbox_claim(number: "7.731")).stdout.ends_with("  0.00  4,000.00\n")
   })
 }

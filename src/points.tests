@@ -1,11 +1,49 @@
-// Writes drawn programs and claims out, and retypes one value at a time with more digits after its
-// point. The fields are found from the types, so any that's added later is tried too.
 import json
 import server/scenarios { CommandResult, run_command, write_file }
+import ./command { refusal, run_on, with_tool }
+import ./examples { program_json }
 import ./filing { Claim }
-import ./main
 import ./program { Program }
-import ./samples { complete_claim, gearbox_program }
+
+// One gearbox at 4,000 that Ann paid for. Each field is as it's written in the file.
+fn gearbox_claim(hours: Str = "2310", goodwill: Str = "0", number: Str = "7731") -> Text {
+  `{ "serial": "GX-43127", "delivered_on": "2022-03-15", "failed_on": "2025-09-18",`
+    + `"readings": [{ "date": "2025-09-18", "hours": HOURS }],`.replace("HOURS", hours)
+    + `"goodwill": [{ "payer": "Ann", "amount": GOODWILL }],`.replace("GOODWILL", goodwill)
+    + `"invoices": [{ "dealer": "Valley Ag", "number": "NUMBER",`.replace("NUMBER", number)
+    + `"date": "2025-10-02", "total": 4000,`
+    + `"jobs": [{ "name": "Gearbox", "parts": [{ "number": "GB-4410", "amount": 4000 }] }],`
+    + `"payments": [{ "payer": "Ann", "amount": 4000, "proof": "check 1042" }] }] }`
+}
+
+fn too_many_places(file: Str, path: Str) -> CommandResult {
+  reason = "has three or more digits after the point. Write thousands without one"
+  refusal("in the {file}: \"{path}\": {reason}")
+}
+
+test "a point for thousands exits with 1, in quotes or not" with scenarios {
+  with_tool(() => {
+    for quote in ["", "\""] {
+      expect run_on(gearbox_claim(goodwill: "{quote}1.500{quote}"))
+        == too_many_places("claim", "goodwill[0].amount")
+      expect run_on(gearbox_claim(hours: "{quote}3.100{quote}"))
+        == too_many_places("claim", "readings[0].hours")
+      expect run_on(gearbox_claim(), program_json.replace("12000", "{quote}12.000{quote}"))
+        == too_many_places("program", "cap")
+    }
+  })
+}
+
+test "two zeros after the point are fine, and so are any in a text" with scenarios {
+  with_tool(() => {
+    expect run_on(gearbox_claim(goodwill: "1500.00")).stdout.ends_with("  2,500.00\n")
+    expect run_on(gearbox_claim(hours: "2310.00")).stdout.ends_with("  0.00  4,000.00\n")
+    expect run_on(gearbox_claim(number: "7.731")).stdout.ends_with("  0.00  4,000.00\n")
+  })
+}
+
+// The rest write drawn programs and claims out, and retype one value at a time with more digits
+// after its point. The fields are found from the types, so any that's added later is tried too.
 
 data Value { path: Text, written: Text }
 
@@ -74,17 +112,12 @@ fn check_each_field(file: Str, contents: Str, places: Places, is_quoted: Bool) {
   }
 }
 
-fn with_files(scene: fn()) {
-  (terms, filed) = (json.encode(gearbox_program()), json.encode(complete_claim()))
-  scenarios.run(main.main, autostart: false, files: [("program", terms), ("claim", filed)], scene)
-}
-
 test "a program's money and hours are refused just with three or more places" (
   terms: Program,
   places: Places,
   is_quoted: Bool,
 ) with scenarios {
-  with_files(() => check_each_field("program", json.encode(terms), places, is_quoted))
+  with_tool(() => check_each_field("program", json.encode(terms), places, is_quoted))
 }
 
 test "a claim's money and hours are refused just with three or more places" (
@@ -92,5 +125,5 @@ test "a claim's money and hours are refused just with three or more places" (
   places: Places,
   is_quoted: Bool,
 ) with scenarios {
-  with_files(() => check_each_field("claim", json.encode(filed), places, is_quoted))
+  with_tool(() => check_each_field("claim", json.encode(filed), places, is_quoted))
 }

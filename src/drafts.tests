@@ -46,6 +46,16 @@ pub fn DraftJob.parts(self) -> List<DraftPart> { @slots.filter_map(slot => slot)
 
 pub fn DraftJob.has(self, kind: Kind) -> Bool { @parts().any(part => part.kind == kind) }
 
+pub fn DraftJob.entered(self, name: Str) -> Job {
+  Job {
+    name,
+    parts: @parts().map(part => Part { number: part.kind.name, amount: Money.units(part.cents) }),
+    labor: Money.units(@labor),
+    hours: if @is_timed { HourHundredths(@hours) } else { none },
+    caused_by_failure: @finding,
+  }
+}
+
 pub fn DraftInvoice.charges(self) -> Int {
   parts = @jobs.sum(job => job.parts().sum(part => Int(part.cents)))
   parts + @jobs.sum(job => Int(job.labor)) + @shared.sum(shared => Int(shared.cents))
@@ -57,18 +67,7 @@ pub fn DraftInvoice.named_by(self, shared: DraftShared) -> List<Int> {
 
 // Jobs are named, and invoices numbered, by their positions.
 fn entered(draft: DraftInvoice, number: Int) -> Invoice {
-  var jobs = List<Job>()
-  for i, job in draft.jobs {
-    jobs.push(Job {
-      name: "{i}",
-      parts: job.parts()
-        .map(part => Part { number: part.kind.name, amount: Money.units(part.cents) }),
-      labor: Money.units(job.labor),
-      hours: if job.is_timed { HourHundredths(job.hours) } else { none },
-      caused_by_failure: job.finding,
-    })
-  }
-
+  jobs = List.filled_by(draft.jobs.size, i => draft.jobs[i].entered("{i}"))
   shared_labor = draft.shared.map(shared => SharedLabor {
     name: "Travel",
     amount: Money.units(shared.cents),

@@ -1,3 +1,4 @@
+import ./drafts { DraftJob }
 import ./examples { claim_with, claim_with_jobs, gearbox, outcome, owed, settled }
 import ./filing { Claim }
 import ./invoice { JobHours, Part }
@@ -154,35 +155,22 @@ test "the hours that an undecided job may need are asked for with its finding" {
     == :needs([:dealer_finding("7731", "OIL"), :job_hours("7731", "OIL")])
 }
 
-type Kind = gearbox | pump | oil | filter | tire
-type FewHours = Int where 1 <= it <= 9
-
-data DraftJob { parts: List<Kind>, finding: Bool?, hours: FewHours? } where parts.size <= 3
-
-fn drafted(name: Str, draft: DraftJob) -> Job {
-  Job {
-    ..job_with(draft.parts.map(kind => kind.name).join(" "), draft.finding),
-    name,
-    hours: draft.hours.map(hours => HourHundredths(hours)),
-  }
-}
-
 test "an unlisted part in a job that the failure caused changes no other line or request" (
   draft: DraftJob,
   other: DraftJob,
   position: u8,
 ) {
-  caused = Job { ..drafted("Job", draft), caused_by_failure: true }
+  caused = Job { ..draft.entered("Job"), caused_by_failure: true }
   var clamped = caused
   at = Int(position) % (caused.parts.size + 1)
   clamped.parts.insert(at, Part { number: "CLAMP", amount: 4 })
 
-  var expected = with_shared([caused, drafted("Other", other)], 1000)
+  var expected = with_shared([caused, other.entered("Other")], 1000)
   if edit expected is :separated(lines) {
     lines.insert(at, Line { description: "Job: part CLAMP", category: :other, amount: 4 })
   }
 
-  expect with_shared([clamped, drafted("Other", other)], 1000) == expected
+  expect with_shared([clamped, other.entered("Other")], 1000) == expected
 }
 
 // Whole claims, under the example program

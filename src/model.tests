@@ -12,25 +12,38 @@ import ./settlement { Goodwill, Reimbursement }
 
 type Verdict = paid_for | not_paid_for | needs_finding | needs_split
 
-table verdict_on(finding: Bool?, has_gearbox: Bool, has_pump: Bool, has_filter: Bool) -> Verdict {
-  some(true)  | _    | _    | true => :needs_split
-  some(true)  | _    | _    | _    => :paid_for
-  some(false) | true | true | _    => :needs_split
-  some(false) | _    | _    | _    => :not_paid_for
-  none        | _    | true | _    => :needs_finding
-  none        | true | _    | true => :needs_split
-  none        | true | _    | _    => :paid_for
-  none        | _    | _    | _    => :not_paid_for
+table verdict_on(
+  finding: Bool?,
+  is_later: Bool,
+  has_parts: Bool,
+  has_gearbox: Bool,
+  has_pump: Bool,
+  has_filter: Bool,
+  has_oil: Bool,
+) -> Verdict {
+  some(true)  | _    | _     | _     | _    | true  | _    => :needs_split
+  some(true)  | _    | _     | _     | _    | _     | _    => :paid_for
+  some(false) | _    | _     | true  | true | _     | _    => :needs_split
+  some(false) | _    | _     | _     | _    | _     | _    => :not_paid_for
+  none        | _    | false | _     | _    | _     | _    => :needs_finding
+  none        | _    | _     | _     | true | _     | _    => :needs_finding
+  none        | _    | _     | false | _    | false | true => :needs_finding
+  none        | true | _     | true  | _    | _     | _    => :needs_finding
+  none        | _    | _     | true  | _    | true  | _    => :needs_split
+  none        | _    | _     | true  | _    | _     | _    => :paid_for
+  none        | _    | _     | _     | _    | _     | _    => :not_paid_for
 }
 
 fn verdict(draft: DraftJob, is_later: Bool = false) -> Verdict {
-  if draft.parts().is_empty() and draft.finding is none { return :needs_finding }
-  if is_later and draft.has(:gearbox) and draft.finding is none { return :needs_finding }
-  if draft.has(:oil) and not draft.has(:gearbox) and not draft.has(:filter) {
-    if draft.finding is none { return :needs_finding }
-  }
-
-  verdict_on(draft.finding, draft.has(:gearbox), draft.has(:pump), draft.has(:filter))
+  verdict_on(
+    draft.finding,
+    is_later,
+    has_parts: not draft.parts().is_empty(),
+    has_gearbox: draft.has(:gearbox),
+    has_pump: draft.has(:pump),
+    has_filter: draft.has(:filter),
+    has_oil: draft.has(:oil),
+  )
 }
 
 fn has_earlier_gearbox(draft: DraftInvoice, drafts: [DraftInvoice]) -> Bool {

@@ -1,9 +1,10 @@
 // What's asked for when a claim isn't complete. The requests about a job are in src/work.tests.
 import ./examples {
-  assessed, bos_pump, claim_with, gearbox, outcome, owed, printed, service, settled,
+  assessed, bos_pump, claim_with, gearbox, outcome, owed, printed, printed_outcome, pump, service,
+  settled,
 }
 import ./filing { Claim }
-import ./invoice { Invoice, Payment }
+import ./invoice { Invoice, Payment, SharedLabor }
 import ./repairs { Assessment }
 import ./samples { complete_claim, gearbox_program, goodwill_to, invoice_for, job }
 
@@ -12,6 +13,38 @@ test "an empty claim needs everything" {
     hours: none,
     outcome: :needs_evidence([:serial_number, :failure_date, :meter_reading, :repair_invoice]),
   }
+}
+
+test "the facts about the machine are asked for in order, and then the invoice" {
+  expect printed(Claim {}).lines()[1] == "Hours at failure: unknown"
+  expect printed_outcome(Claim {}) == """
+    EVIDENCE NEEDED
+    - the machine's serial number
+    - the date of the failure
+    - the date when the machine was first delivered
+    - a dated hour meter reading, as near to the failure as possible
+    - the dealer's invoice for the repair
+
+    """
+}
+
+test "who had goodwill is asked about once, and then an invoice's findings, hours and proofs" {
+  invoice = invoice_for(
+    [gearbox(), pump(700, none)],
+    [SharedLabor { name: "Split tractor", amount: 300 }],
+    payments: [Payment { payer: "Ann", amount: 5000 }],
+  )
+
+  filed = claim_with([invoice], [goodwill_to("Bo", 100), goodwill_to("Bo", 50)])
+  expect printed_outcome(filed) == """
+    EVIDENCE NEEDED
+    - a payment by Bo, who had goodwill but isn't among the payers
+    - the dealer's finding on whether the failure caused "Pump" on invoice 7731
+    - the hours for "Gearbox" on invoice 7731, to apportion shared labor
+    - the hours for "Pump" on invoice 7731, to apportion shared labor
+    - proof that Ann paid toward invoice 7731
+
+    """
 }
 
 test "a payment needs proof, unless its invoice earns nothing" {

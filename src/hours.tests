@@ -1,7 +1,9 @@
 // The hour limit, replaced meters and referrals. Each case is the example claim under the example
 // program, with some changes. It failed on 2025-09-18, and the limit is 3,000 hours.
 import time { Date }
-import ./examples { assessed, example_claim, outcome, owed_in, printed }
+import ./examples {
+  assessed, claim_with_jobs, example_claim, gearbox, outcome, owed, owed_in, printed,
+}
 import ./filing { Claim, Mistake }
 import ./meter { Hours, MeterChange, Reading }
 import ./samples { change, date, on }
@@ -52,6 +54,17 @@ test "the hour limit is judged by what the readings allow, and not by the estima
 test "conflicting readings are referred, on whichever side of the limit they are" {
   expect is_at_stake(read_around(1200, 30))
   expect is_at_stake(read_around(9000, 4000))
+}
+
+test "with readings from just one day, the estimate is the one nearest to the failure" {
+  (readings, hours) = each(
+    ([on("2025-09-10", 2300), on("2025-09-10", 2310)], "about 2310.0 (from 2310.0 to 2516.0)"),
+    ([on("2025-10-02", 2600), on("2025-10-02", 2620)], "about 2600.0 (from 2260.0 to 2600.0)"),
+  )
+
+  filed = Claim { ..claim_with_jobs([gearbox()]), readings }
+  expect printed(filed).lines()[1] == "Hours at failure: {hours}"
+  expect owed(filed) == "Ann 4000.00"
 }
 
 // A replaced meter

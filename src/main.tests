@@ -1,7 +1,11 @@
 // These tests run the real main on a simulated machine.
 import server/scenarios { CommandResult, run_command }
 import ./command { refusal, run_on, with_tool }
-import ./examples { claim_json, example_statement, program_json }
+import ./examples {
+  claim_json, claim_with, example_program, example_statement, gearbox, program_json,
+}
+import ./invoice { Invoice }
+import ./samples { date, invoice_for }
 
 // Runs the example with one piece of text changed, in whichever file has it.
 fn changed(from: Str, to: Str) -> CommandResult {
@@ -93,6 +97,22 @@ test "each contradiction is explained" with scenarios {
     ] {
       expect changed(from, to) == refusal("in the claim: {message}")
     }
+  })
+}
+
+test "only the first mistake is named: the program's, then a date's, then an invoice's"
+    with scenarios {
+  with_tool(() => {
+    var terms = example_program()
+    terms.parts.routine.push("GK-44")
+    wrong_total = claim_with([Invoice { ..invoice_for([gearbox()]), total: 4100 }])
+    wrong_date = Claim { ..wrong_total, delivered_on: date("2026-01-01") }
+    expect run_on(json.encode(wrong_date), json.encode(terms))
+      == refusal("in the program: part GK-44 is on two lists")
+    expect run_on(json.encode(wrong_date))
+      == refusal("in the claim: the failure is dated before the delivery")
+    expect run_on(json.encode(wrong_total))
+      == refusal("in the claim: invoice 7731: its lines add up to 4000.00, which isn't its total")
   })
 }
 

@@ -110,6 +110,15 @@ test "a range with digits covers its own model alone" {
     == ["approved", "approved", "declined", "declined"]
 }
 
+test "each of a program's ranges has its own prefix and numbers" {
+  var program = example_program()
+  program.serials.push(SerialRange { prefix: "HX", first: 100, last: 199 })
+  filed = claim_with_jobs([gearbox()])
+  expect owed(Claim { ..filed, serial: each("GX-43127", "HX-150") }, program) == "Ann 4000.00"
+  expect outcome(Claim { ..filed, serial: each("GX-150", "HX-43127") }, program)
+    == :declined([:serial_not_covered])
+}
+
 // The month limit
 
 test "coverage runs to the anniversary of delivery" {

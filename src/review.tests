@@ -1,4 +1,4 @@
-import ./examples { assessed, example_claim, printed }
+import ./examples { assessed, claim_with_jobs, example_claim, gearbox, printed, printed_outcome }
 import ./filing { Claim, Mistake }
 import ./hours {
   is_at_stake, is_over_limit, is_paid, later_reading, near_limit, range, read_as,
@@ -98,6 +98,20 @@ test "hours found within the range decide, ends included" {
 test "hours found outside the range leave a claim referred" {
   expect is_ruled_out(finding(2799.9, near_limit())) and is_ruled_out(finding(3010.1, near_limit()))
   expect is_ruled_out(finding(2960, read_as(near_limit().readings + [on("2025-09-10", 2990)])))
+}
+
+test "hours that the readings don't allow are reported, and then the reading that may settle it" {
+  filed =
+    finding(3200, Claim { ..claim_with_jobs([gearbox()]), readings: [on("2025-09-10", 2900)] })
+  expect printed(filed).lines()[1] == "Hours at failure: about 2900.0 (from 2900.0 to 3116.0)"
+  expect printed_outcome(filed).starts_with("""
+    REFERRED FOR REVIEW
+    The readings don't show whether the machine was within the hour limit.
+    The readings don't allow the hours found.
+    A reading from 2025-09-18 or later may settle it.
+
+    """)
+  expect printed(filed).ends_with("At stake\nAnn    4,000.00  4,000.00      0.00  4,000.00\n")
 }
 
 test "a review doesn't excuse missing evidence" {

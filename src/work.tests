@@ -1,5 +1,7 @@
 import ./drafts { DraftJob }
-import ./examples { claim_with, claim_with_jobs, gearbox, outcome, owed, settled }
+import ./examples {
+  claim_with, claim_with_jobs, gearbox, outcome, owed, printed, pump, service, settled,
+}
 import ./filing { Claim }
 import ./invoice { JobHours, Part }
 import ./repairs { Outcome }
@@ -224,6 +226,17 @@ test "a flush with a clamp takes its part of the shared labor" {
   filed = claim_with([invoice_for(jobs, [SharedLabor { name: "Split tractor", amount: 1200 }])])
   expect counted(filed).has("Split tractor: 10.00 of 15.00 h, 800.00, covered")
   expect owed(filed) == "Ann 7600.00"
+}
+
+test "shared labor for one side alone is just covered or not covered, and needs no hours" {
+  shared_labor: List<SharedLabor> = [
+    SharedLabor { name: "Drain", amount: 200, jobs: ["Pump"] },
+    SharedLabor { name: "Wash", amount: 50, jobs: ["Service"] },
+  ]
+
+  filed = claim_with([invoice_for([gearbox(), pump(700, true), service(150)], shared_labor)])
+  expect counted(filed)[3..] == ["Drain, 200.00, covered", "Wash, 50.00, not covered"]
+  expect printed(filed).ends_with("\nAnn    5,100.00  4,900.00      0.00  4,900.00\n")
 }
 
 fn fitting(parts: [(Str, Amount)], finding: Bool? = none) -> Job {

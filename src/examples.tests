@@ -2,13 +2,13 @@
 // go by the example program unless they're given another. Its cap is 12,000, and its limits are
 // 3,000 hours and 60 months.
 import json
-import ./filing { Claim }
+import ./filing { Claim, Goodwill }
 import ./invoice { Invoice, Job }
 import ./money { Amount }
 import ./program { Program }
 import ./repairs { Assessment, Outcome, assess }
 import ./samples { invoice_for, job, payment }
-import ./settlement { Goodwill, Settlement }
+import ./settlement { Settlement }
 import ./statement { statement }
 
 pub const program_json: Str = embed "../examples/program.json"

@@ -6,7 +6,6 @@ import ./meter { MeterChange, Reading }
 import ./money { Amount }
 import ./program { Name }
 import ./review { Review, ReviewMistake, leaves_a_reading }
-import ./settlement { Goodwill }
 import ./spelling { key_of, payer_key_of }
 
 // One failure of one machine. It names no owner, since only who paid matters. Whatever the caller
@@ -21,6 +20,9 @@ pub data Claim is Json {
   goodwill: List<Goodwill> = [],
   review: Review? = none,
 }
+
+// Money that the maker has already given a payer for this failure.
+pub data Goodwill is Json { payer: Name, amount: Amount }
 
 pub type Mistake =
   | too_much_money

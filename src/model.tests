@@ -1,14 +1,14 @@
 // Tries whole claims against a plain model in cents, which shares no code with the library.
 import ./drafts { DraftInvoice, DraftJob, DraftShared, Drafts, Installment, drafted_claim }
 import ./evidence { Evidence }
-import ./filing { Claim }
+import ./filing { Claim, Goodwill }
 import ./invoice { Invoice }
 import ./meter { Reading }
 import ./money { Money }
 import ./program { Program }
 import ./repairs { IfWithin, Referral, assess }
 import ./samples { date, gearbox_program }
-import ./settlement { Goodwill, Reimbursement }
+import ./settlement { Reimbursement }
 
 type Verdict = paid_for | not_paid_for | needs_finding | needs_split
 

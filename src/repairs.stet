@@ -1,7 +1,7 @@
 // The library's way in: `assess` decides one claim under one program.
 import time { Date }
 import ./evidence { Evidence }
-import ./filing { Claim, spells_each_payer_one_way }
+import ./filing { Claim, Goodwill, spells_each_payer_one_way }
 import ./invoice { Invoice }
 import ./meter {
   HoursAtFailure, MachineReading, MeterTenths, Reading, Span, Standing, all_agree, could_have_shown,
@@ -12,9 +12,8 @@ import ./review { Review, leaves_a_reading }
 import ./rounding { cents_short, is_rounded_from, round_up, shown_by }
 import ./rules
 import ./settlement {
-  Bill, Goodwill, Settlement, are_bills_for, borne_by, due, goodwill_of, has_each_payer_once,
-  is_fair_share, is_in_proportion, is_listed, paid_by, paid_toward_work, settle, totals_agree,
-  up_to,
+  Bill, Settlement, are_bills_for, borne_by, due, goodwill_of, has_each_payer_once, is_fair_share,
+  is_in_proportion, is_listed, paid_by, paid_toward_work, settle, totals_agree, up_to,
 }
 import ./work { first_repaired_on, may_be_lump_sum, may_have_covered_work, separate }
 

@@ -1,7 +1,8 @@
 // Rounds what's owed up to whole dollars, as the last step of a settlement.
+import ./filing { Goodwill }
 import ./invoice { Payment }
 import ./money { Amount, Money }
-import ./settlement { Bill, Goodwill, Reimbursement, Settlement, due, room_under }
+import ./settlement { Bill, Reimbursement, Settlement, due, room_under }
 
 // What a payer has proof of paying.
 pub spec fn shown_by(payer: Str, payments: [Payment]) -> Money {

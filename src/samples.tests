@@ -1,12 +1,11 @@
 // Builders for the entries on a claim. There's also a plain program, whose part numbers are words
 // and which has no cap or month limit, and a claim under it.
 import time { Date }
-import ./filing { Claim }
+import ./filing { Claim, Goodwill }
 import ./invoice { Invoice, Job, Part, Payment, SharedLabor }
 import ./meter { Hours, MeterChange, Reading }
 import ./money { Amount }
 import ./program { PartsLists, Program, SerialRange }
-import ./settlement { Goodwill }
 
 pub fn date(text: Str) -> Date { Date.parse(text) else panic("{text} isn't a date") }
 

@@ -1,15 +1,12 @@
 // Turns separated invoices into what's owed to each payer.
 part settlement_lemmas
 
-import json { Json }
+import ./filing { Goodwill }
 import ./invoice { Invoice, Payment }
 import ./money { Amount, Money, share_out }
-import ./program { Catalog, Name }
+import ./program { Catalog }
 import ./rules { rounded_down, rounded_up }
 import ./work { Line }
-
-// Money that the maker has already given a payer for this failure.
-pub data Goodwill is Json { payer: Name, amount: Amount }
 
 // One invoice, with its work separated and priced. Only `Bill.new` makes one, since `settle` relies
 // on its amounts agreeing with each other.

@@ -2,11 +2,10 @@
 // reader would. Each subject has its drawn tests, and then its worked cases.
 import unicode
 import ./examples { claim_with, claim_with_jobs, example_program, gearbox, outcome, owed, printed }
-import ./filing { Claim, Mistake }
+import ./filing { Claim, Goodwill, Mistake }
 import ./invoice { Invoice, Payment }
 import ./program { Catalog, Listing, PartsLists }
 import ./samples { complete_claim, date, gearbox_program, goodwill_to, invoice_for, job, payment }
-import ./settlement { Goodwill }
 
 // Glyphs that read as the same letter are alike. In a payer's name, so are those that are the same
 // when bare of accents and punctuation.

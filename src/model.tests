@@ -361,11 +361,11 @@ test "goodwill changes no share, and what's owed is the model's to the cent" (
 
 // Raises each amount a cent at a time, and puts it back if that breaks a rule.
 fn model_rounded(exact: [Reimbursement], filed: Claim, room: Int?) -> List<Int> {
-  shown = filed.invoices.flat_map(invoice => invoice.payments.filter(each => each.proof != none))
+  proven = filed.invoices.flat_map(invoice => invoice.payments.filter(each => each.proof != none))
   var owed = exact.map(each => each.owed.units)
   for i, each in exact {
     while owed[i] % 100 != 0 { owed[i] += 1 }
-    outlay = shown.filter(paid => paid.payer == each.payer).sum(paid => paid.amount.units)
+    outlay = proven.filter(paid => paid.payer == each.payer).sum(paid => paid.amount.units)
     if owed[i] + each.goodwill.units > outlay or (room is some(most) and owed.sum() > most) {
       owed[i] = each.owed.units
     }

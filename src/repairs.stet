@@ -9,7 +9,7 @@ import ./meter {
 }
 import ./program { Catalog, Program }
 import ./review { Review, leaves_a_reading }
-import ./rounding { cents_short, is_rounded_from, round_up, shown_by }
+import ./rounding { cents_short, is_rounded_from, round_up, paid_with_proof }
 import ./rules
 import ./settlement {
   Bill, Settlement, are_bills_for, borne_by, due, goodwill_of, has_each_payer_once, is_fair_share,
@@ -191,14 +191,14 @@ pub fn assess(program: Program, filed: Claim) -> Assessment {
   claim if succeeds and result.outcome is :approved(settlement) {
     catalog = Catalog(program.parts)
     every each in settlement.reimbursements {
-      each.share <= filed.invoices.sum(invoice => rules.shown_outlay(each.payer, invoice, catalog))
+      each.share <= filed.invoices.sum(invoice => rules.proven_outlay(each.payer, invoice, catalog))
     }
   }
 
   // Even with rounding, nobody recovers more than they have proof of paying.
   claim if succeeds and result.outcome is :approved(settlement) {
     every each in settlement.reimbursements {
-      outlay = filed.invoices.sum(invoice => shown_by(each.payer, invoice.payments))
+      outlay = filed.invoices.sum(invoice => paid_with_proof(each.payer, invoice.payments))
       each.owed <= max(outlay - each.goodwill, 0)
     }
   }
@@ -292,14 +292,14 @@ pub fn assess(program: Program, filed: Claim) -> Assessment {
   }
 
   // In whole dollars, an amount has cents only if the next dollar would take its payer past the
-  // outlay that they've shown, or the maker past its cap.
+  // outlay that they have proof of, or the maker past its cap.
   claim if succeeds and result.outcome is :approved(settlement) and program.whole_dollars {
     spent = settlement.reimbursements.sum(each => each.owed)
       + filed.invoices.sum(invoice => invoice.goodwill_credit)
       + filed.goodwill.sum(earlier => earlier.amount)
     every each in settlement.reimbursements {
       short = cents_short(each.owed)
-      outlay = filed.invoices.sum(invoice => shown_by(each.payer, invoice.payments))
+      outlay = filed.invoices.sum(invoice => paid_with_proof(each.payer, invoice.payments))
       short == 0
         or (each.owed + each.goodwill).units + short > outlay.units
         or (program.cap is some(cap) and spent.units + short > cap.units)
@@ -714,7 +714,7 @@ fn decide(
   needed = missing_facts(program, catalog, filed) + for_invoices
   if_within: IfWithin = if needed.is_empty() {
     proof totals_agree(bills, filed.invoices, catalog)
-    proof shown_outlays_agree(bills, filed.invoices, catalog)
+    proof proven_outlays_agree(bills, filed.invoices, catalog)
     :at_stake(settle_under(program, bills, filed.goodwill))
   } else {
     prove not is_complete(program, filed, catalog)
@@ -726,17 +726,17 @@ fn decide(
 }
 
 // What `settle_under` claims of the bills' proved payments holds of the invoices too.
-proof fn shown_outlays_agree(bills: [Bill], invoices: [Invoice], catalog: Catalog) {
+proof fn proven_outlays_agree(bills: [Bill], invoices: [Invoice], catalog: Catalog) {
   require are_bills_for(bills, invoices, catalog)
 
   claim every payer: Text {
-    bills.sum(bill => shown_by(payer, bill.payments))
-      == invoices.sum(invoice => shown_by(payer, invoice.payments))
+    bills.sum(bill => paid_with_proof(payer, bill.payments))
+      == invoices.sum(invoice => paid_with_proof(payer, invoice.payments))
   }
 
   claim every payer: Text {
-    invoices.sum(invoice => rules.shown_outlay(payer, invoice, catalog))
-      <= invoices.sum(invoice => shown_by(payer, invoice.payments))
+    invoices.sum(invoice => rules.proven_outlay(payer, invoice, catalog))
+      <= invoices.sum(invoice => paid_with_proof(payer, invoice.payments))
   }
 }
 
@@ -766,7 +766,8 @@ fn settle_under(program: Program, take bills: List<Bill>, goodwill: [Goodwill]) 
 
   claim every each in list {
     each.owed <= due(each)
-      or each.owed + each.goodwill <= (old bills).sum(bill => shown_by(each.payer, bill.payments))
+      or each.owed + each.goodwill
+        <= (old bills).sum(bill => paid_with_proof(each.payer, bill.payments))
   }
 
   claim every each in list { is_fair_share(each, result.bills, result.payable) }
@@ -795,7 +796,7 @@ fn settle_under(program: Program, take bills: List<Bill>, goodwill: [Goodwill]) 
   claim if program.whole_dollars {
     every each in list {
       short = cents_short(each.owed)
-      outlay = (old bills).sum(bill => shown_by(each.payer, bill.payments))
+      outlay = (old bills).sum(bill => paid_with_proof(each.payer, bill.payments))
       short == 0
         or (each.owed + each.goodwill).units + short > outlay.units
         or (program.cap is some(cap) and spent.units + short > cap.units)

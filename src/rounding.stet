@@ -5,7 +5,7 @@ import ./money { Amount, Money }
 import ./settlement { Bill, Reimbursement, Settlement, due, room_under }
 
 // What a payer has proof of paying.
-pub spec fn shown_by(payer: Str, payments: [Payment]) -> Money {
+pub spec fn paid_with_proof(payer: Str, payments: [Payment]) -> Money {
   payments.sum(each => if each.payer == payer and each.proof is not none { each.amount } else { 0 })
 }
 
@@ -39,7 +39,8 @@ pub fn round_up(exact: Settlement, goodwill: [Goodwill], cap: Amount?) -> Settle
   // Nothing is added past a payer's outlay, or past the cap.
   claim every i, each in result.reimbursements {
     each.owed == exact.reimbursements[i].owed
-      or each.owed + each.goodwill <= exact.bills.sum(bill => shown_by(each.payer, bill.payments))
+      or each.owed + each.goodwill
+        <= exact.bills.sum(bill => paid_with_proof(each.payer, bill.payments))
   }
 
   spec all_owed = result.reimbursements.sum(each => each.owed)
@@ -50,14 +51,14 @@ pub fn round_up(exact: Settlement, goodwill: [Goodwill], cap: Amount?) -> Settle
   // Nothing else keeps an amount from being rounded.
   claim every each in result.reimbursements {
     short = cents_short(each.owed)
-    outlay = exact.bills.sum(bill => shown_by(each.payer, bill.payments))
+    outlay = exact.bills.sum(bill => paid_with_proof(each.payer, bill.payments))
     short == 0
       or (each.owed + each.goodwill).units + short > outlay.units
       or (cap is some(most)
         and all_owed.units + short > room_under(most, exact.bills, goodwill).units)
   }
 
-  outlays = shown_outlays(exact.bills)
+  outlays = proven_outlays(exact.bills)
   owed = exact.reimbursements.sum(each => each.owed)
   spare = cap.map(most => room_under(most, exact.bills, goodwill) - owed)
 
@@ -80,9 +81,9 @@ fn to_next_dollar(amount: Money) -> Money {
   Money.units((-amount.units).floor_mod(100))
 }
 
-fn shown_outlays(bills: [Bill]) -> Map<Text, Money> {
+fn proven_outlays(bills: [Bill]) -> Map<Text, Money> {
   claim every payer: Text {
-    (result.get(payer) else 0) == bills.sum(bill => shown_by(payer, bill.payments))
+    (result.get(payer) else 0) == bills.sum(bill => paid_with_proof(payer, bill.payments))
   }
 
   var outlays = Map<Text, Money>()

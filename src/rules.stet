@@ -182,8 +182,8 @@ pub spec fn has_all_evidence(invoice: Invoice, invoices: [Invoice], catalog: Cat
     and is_excess_placed(invoice, invoices, catalog)
 }
 
-// What this payer has shown that they paid, if the invoice has anything eligible.
-pub spec fn shown_outlay(payer: Str, invoice: Invoice, catalog: Catalog) -> Money {
+// What this payer has proof of paying, if the invoice has anything eligible.
+pub spec fn proven_outlay(payer: Str, invoice: Invoice, catalog: Catalog) -> Money {
   if eligible(invoice, catalog) <= 0 { return 0 }
   invoice.payments.sum(each => if each.payer == payer and each.proof is not none {
     each.amount

@@ -94,14 +94,14 @@ pub proof fn totals_agree(bills: [Bill], invoices: [Invoice], catalog: Catalog) 
 
   claim every payer: Text {
     bills.sum(bill => paid_toward_work(payer, bill))
-      == invoices.sum(each => rules.shown_outlay(payer, each, catalog))
+      == invoices.sum(each => rules.proven_outlay(payer, each, catalog))
   }
 
   if bills.size > 0 {
     last = bills.size - 1
     totals_agree(bills[..last], invoices[..last], catalog)
     prove every payer: Text {
-      paid_toward_work(payer, bills[last]) == rules.shown_outlay(payer, invoices[last], catalog)
+      paid_toward_work(payer, bills[last]) == rules.proven_outlay(payer, invoices[last], catalog)
     }
   }
 }

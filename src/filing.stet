@@ -6,7 +6,7 @@ import ./meter { MeterChange, Reading }
 import ./money { Amount }
 import ./program { Name }
 import ./review { Review, ReviewMistake, leaves_a_reading }
-import ./spelling { key_of, payer_key_of }
+import ./spelling { invoice_key_of, key_of, payer_key_of }
 
 // One failure of one machine. It names no owner, since only who paid matters. Whatever the caller
 // doesn't have yet may be left out.
@@ -67,6 +67,7 @@ pub spec fn spells_each_payer_one_way(filed: Claim) -> Bool {
   }
 }
 
+// Returns the first mistake that these checks find, so their order decides which one staff see.
 pub fn Claim.mistake(self) -> Mistake? {
   claim if result is none { spells_each_payer_one_way(self) }
   claim if result is none and @review is some(review) {
@@ -80,7 +81,17 @@ pub fn Claim.mistake(self) -> Mistake? {
     return :failed_before_delivery
   }
 
-  // Entries have no time of day, so nothing would say which meter was meant.
+  if @meter_date_mistake() is some(mistake) { return mistake }
+  if @review is some(review) and review.mistake(@readings, @meter_changes) is some(mistake) {
+    return :in_review(mistake)
+  }
+
+  @invoice_mistake() else @misspelling()
+}
+
+// A meter change has its date to itself. Entries have no time of day, so otherwise nothing would
+// say which meter was meant.
+fn Claim.meter_date_mistake(self) -> Mistake? {
   var changed_on = Set<Date>()
   for change in @meter_changes {
     if not changed_on.add(change.date) { return :two_changes_on(change.date) }
@@ -90,12 +101,12 @@ pub fn Claim.mistake(self) -> Mistake? {
     if changed_on.has(reading.date) { return :read_on_change_date(reading.date) }
   }
 
-  if @review is some(review) and review.mistake(@readings, @meter_changes) is some(mistake) {
-    return :in_review(mistake)
-  }
+  none
+}
 
-  // A dealer may go by two names, so an invoice is also known by its date and total.
-  var by_dealer = Set<(Text, Text)>(), by_date_and_total = Set<(Text, Date, Amount)>()
+// Names the first invoice that has a mistake of any kind.
+fn Claim.invoice_mistake(self) -> Mistake? {
+  var seen = SeenInvoices {}
   for invoice in @invoices {
     number = invoice.number
     if invoice.mistake() is some(mistake) { return :in_invoice(number, mistake) }
@@ -103,13 +114,24 @@ pub fn Claim.mistake(self) -> Mistake? {
       return :invoiced_before_failure(number)
     }
 
-    key: Text = key_of(number).trim_start_chars("0")
-    is_new = by_dealer.add((key, key_of(invoice.dealer)))
-      and by_date_and_total.add((key, invoice.date, invoice.total))
-    if not is_new { return :repeated_invoice(number) }
+    if not seen.add(invoice) { return :repeated_invoice(number) }
   }
 
-  @misspelling()
+  none
+}
+
+// An invoice is known by its number and dealer. A dealer may go by two names, so it's also known by
+// its number, date and total.
+type SeenInvoices {
+  by_dealer: Set<(Text, Text)> = Set(),
+  by_date_and_total: Set<(Text, Date, Amount)> = Set(),
+}
+
+// Returns false if the invoice repeats an earlier one.
+fn SeenInvoices.add(edit self, invoice: Invoice) -> Bool {
+  number = invoice_key_of(invoice.number)
+  @by_dealer.add((number, key_of(invoice.dealer)))
+    and @by_date_and_total.add((number, invoice.date, invoice.total))
 }
 
 // If two spellings counted as two payers, one's goodwill wouldn't come off the other's share.

@@ -32,6 +32,10 @@ fn is_gap(c: Char) -> Bool {
   c.is_space() or is_hyphen or unicode.is_default_ignorable(c)
 }
 
+// A dealer's system may pad an invoice's number with zeros, which people leave off. So 007731 is
+// invoice 7731.
+pub fn invoice_key_of(number: Str) -> Text { key_of(number).trim_start_chars("0") }
+
 // People also write one name with its accents and punctuation, and without them. In a number, those
 // may tell two things apart.
 pub fn payer_key_of(name: Str) -> Text {

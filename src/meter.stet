@@ -187,6 +187,10 @@ proof fn first_change_is_from_zero(readings: [MachineReading], changes: [MeterCh
 fn MachineReading.as_entered(self) -> Reading { Reading { date: @date, hours: @shown } }
 
 // The readings may be in any order. A conflict names two of them as they were entered.
+//
+// `first_overrun` alone would find any meter that outran the clock. The two looks before it decide
+// which pair is named when several conflict: first two neighbors, which point most closely to a
+// typo, and then the two that leave no possible hours at the failure.
 pub fn hours_at_failure(readings: [MachineReading], failed_on: Date) -> HoursAtFailure {
   proved require starts_from_zero(readings)
 
@@ -203,7 +207,10 @@ pub fn hours_at_failure(readings: [MachineReading], failed_on: Date) -> HoursAtF
   in_order = readings.sorted_by(reading => (reading.date.day_number(), reading.hours))
   prove is_in_order(in_order)
   prove all_agree(in_order) == all_agree(readings)
-  if first_conflict(in_order) is some((first, second)) { return :conflicting(first, second) }
+
+  // Only this look finds a meter that went backward, and all that follows relies on there being
+  // none.
+  if first_bad_step(in_order) is some((first, second)) { return :conflicting(first, second) }
 
   prove every reading in in_order { reading.hours >= 0 }
   prove every reading in readings { reading.hours >= 0 }
@@ -218,12 +225,13 @@ pub fn hours_at_failure(readings: [MachineReading], failed_on: Date) -> HoursAtF
   }
 
   // Each step from one reading to the next can be possible, though all of them together aren't.
+  // If that empties the span, the two readings that set its ends are the ones to review.
   if span.at_least > span.at_most {
     prove not could_follow(ceiling, floor)
     return :conflicting(ceiling.as_entered(), floor.as_entered())
   }
 
-  // That can also happen too far from the failure to show in the span.
+  // It can also happen too far from the failure to show in the span.
   if first_overrun(in_order) is some((first, second)) { return :conflicting(first, second) }
 
   // Steady use can lead outside of what's possible, as to below zero before the first reading.
@@ -235,7 +243,8 @@ fn most_gained(a: Date, b: Date) -> MeterTenths {
   MeterTenths(24) * (time.days_between(a, b).abs() + 1)
 }
 
-fn first_conflict(in_order: [MachineReading]) -> (Reading, Reading)? {
+// Finds two neighbors between which the meter went backward or outran the clock.
+fn first_bad_step(in_order: [MachineReading]) -> (Reading, Reading)? {
   claim if is_in_order(in_order) and result is some((first, second)) {
     is_conflict_in(in_order, first, second)
   }

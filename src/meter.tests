@@ -51,6 +51,13 @@ test "steps that are each possible can conflict together" {
   expect on_june_11(readings) == :conflicting(readings[0], readings[3])
 }
 
+test "two neighbors that conflict are named before any wider pair" {
+  too_fast = [on("2025-01-01", 0), on("2025-01-02", 48), on("2025-01-03", 96)]
+  (last_good, typo) = (on("2025-03-01", 100), on("2025-03-02", 1010))
+  expect on_june_11(too_fast) == :conflicting(too_fast[0], too_fast[2])
+  expect on_june_11(too_fast + [last_good, typo]) == :conflicting(last_good, typo)
+}
+
 test "a reading in between doesn't hide a meter that outran the clock, at any date" {
   for day in ["2025-01-0", "2025-12-0"] {
     (first, last) = (on("{day}1", 0), on("{day}3", 72.1))

@@ -211,28 +211,48 @@ fn job_status(job: Job, catalog: Catalog, is_later: Bool) -> JobStatus {
   }
 
   listings = job.parts.map(part => catalog.listing(part.number))
-  has_covered = listings.has(:covered)
-  has_damage = listings.has(:resulting_damage)
-  has_routine = listings.has(:routine)
-  has_supplies = listings.has(:supplies)
-  unrelated: JobStatus = :decided(if has_routine or has_supplies { :routine } else { :other })
+  status_by(
+    job.caused_by_failure,
+    is_later,
+    has_covered: listings.has(:covered),
+    has_damage: listings.has(:resulting_damage),
+    has_routine: listings.has(:routine),
+    has_supplies: listings.has(:supplies),
+    has_parts: not listings.is_empty(),
+  )
+}
 
-  // Supplies alone can't tell an oil change from fitting a part that's billed in another job.
-  may_be_fitting = listings.is_empty() or (has_supplies and not has_covered and not has_routine)
+// The first row that matches decides.
+table status_by(
+  finding: Bool?,
+  is_later: Bool,
+  has_covered: Bool,
+  has_damage: Bool,
+  has_routine: Bool,
+  has_supplies: Bool,
+  has_parts: Bool,
+) -> JobStatus {
+  // Only the dealer can tell resulting damage from wear, a later repair from a second failure,
+  // fitting with a gasket from an oil change, or what a job with no parts was for.
+  none               | _    | _     | true | _     | _    | _     => :no_finding
+  none               | true | true  | _    | _     | _    | _     => :no_finding
+  none               | _    | false | _    | false | true | _     => :no_finding
+  none               | _    | _     | _    | _     | _    | false => :no_finding
 
-  match job.caused_by_failure {
-    // A covered part on a later invoice may be for a second failure.
-    none => if has_damage or may_be_fitting or (has_covered and is_later) { return :no_finding }
-
-    // This "no" may be about the damaged part alone, so it mustn't cost the owner the repair.
-    some(false) => return if has_covered and has_damage { :mixed } else { unrelated }
-    some(true) => {}
-  }
+  // A covered part ties a job to the failure, unless the dealer says no. That "no" may be about a
+  // damaged part alone, so it mustn't cost the owner the repair.
+  none or some(true) | _    | true  | _    | true  | _    | _     => :mixed
+  none or some(true) | _    | true  | _    | _     | _    | _     => :decided(:covered)
+  some(false)        | _    | true  | true | _     | _    | _     => :mixed
 
   // Parts lists can't tell a clamp from a clutch, so without a covered part the finding decides.
-  if not has_covered and job.caused_by_failure != true { return unrelated }
-  if has_routine { return :mixed }
-  :decided(if has_covered { :covered } else { :resulting_damage })
+  some(true)         | _    | _     | _    | true  | _    | _     => :mixed
+  some(true)         | _    | _     | _    | _     | _    | _     => :decided(:resulting_damage)
+
+  // Nothing ties the rest to the failure.
+  _                  | _    | _     | _    | true  | _    | _     => :decided(:routine)
+  _                  | _    | _     | _    | _     | true | _     => :decided(:routine)
+  _                  | _    | _     | _    | _     | _    | _     => :decided(:other)
 }
 
 // A job's labor, its other parts and its side of shared labor all follow from its status.

@@ -265,6 +265,54 @@ proof fn shares_are_apart(cents: Int, part: Int, other: Int, whole: Int) {
   claim rounded_down(cents, other, whole) <= cents and rounded_down(cents, 0, whole) == 0
 }
 
+spec fn excluded_parts(job: Job, catalog: Catalog) -> Money {
+  job.parts.sum(part => if catalog.listing(part.number) is :routine | :unlisted {
+    part.amount
+  } else {
+    0
+  })
+}
+
+// What the failure cost the owner in this job, by the dealer's finding.
+spec fn caused_work(job: Job, catalog: Catalog) -> Money {
+  listed =
+    job.parts.sum(part => if catalog.listing(part.number) != :unlisted { part.amount } else { 0 })
+  if job.caused_by_failure == true { listed + job.labor } else { 0 }
+}
+
+// However the jobs are arranged, the price of the routine and unlisted parts is left over.
+pub proof fn excluded_parts_are_never_due(invoice: Invoice, catalog: Catalog) {
+  require every job in invoice.jobs { not needs_split(job, catalog) }
+
+  claim due_for_work(invoice, catalog) + invoice.jobs.sum(job => excluded_parts(job, catalog)).units
+    <= charges(invoice)
+
+  prove every shared in invoice.shared_labor {
+    due_for_shared(shared, invoice.jobs, catalog) <= shared.amount.units
+  } by {
+    due_is_within_charge(shared, invoice.jobs, catalog)
+  }
+}
+
+// Work that the dealer found the failure caused is never written off.
+pub proof fn caused_work_is_always_due(invoice: Invoice, catalog: Catalog) {
+  claim due_for_work(invoice, catalog) >= invoice.jobs.sum(job => caused_work(job, catalog)).units
+
+  prove every shared in invoice.shared_labor {
+    due_for_shared(shared, invoice.jobs, catalog) >= 0
+  } by {
+    due_is_within_charge(shared, invoice.jobs, catalog)
+  }
+}
+
+proof fn due_is_within_charge(shared: SharedLabor, jobs: [Job], catalog: Catalog) {
+  claim 0 <= due_for_shared(shared, jobs, catalog) <= shared.amount.units
+
+  unfold due_for_shared(shared, jobs, catalog)
+  served = served_by(shared, jobs)
+  prove 0 <= repair_hours(served, catalog) <= served.sum(job => hours_of(job))
+}
+
 // Whether each job that counts as a repair, after the date of a covered one, has the dealer's
 // finding.
 pub spec fn has_later_findings(invoices: [Invoice], catalog: Catalog) -> Bool {

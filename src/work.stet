@@ -28,21 +28,6 @@ pub spec fn reimbursed(lines: [Line]) -> Money {
   lines.sum(line => if line.category.is_reimbursed { line.amount } else { 0 })
 }
 
-spec fn excluded_parts(job: Job, catalog: Catalog) -> Money {
-  job.parts.sum(part => if catalog.listing(part.number) is :routine | :unlisted {
-    part.amount
-  } else {
-    0
-  })
-}
-
-// What the failure cost the owner in this job, by the dealer's finding.
-spec fn caused_work(job: Job, catalog: Catalog) -> Money {
-  listed =
-    job.parts.sum(part => if catalog.listing(part.number) != :unlisted { part.amount } else { 0 })
-  if job.caused_by_failure == true { listed + job.labor } else { 0 }
-}
-
 // An invoice is later if one with an earlier date already has a covered repair.
 pub fn separate(invoice: Invoice, catalog: Catalog, is_later: Bool) -> Separation {
   claim if result is :separated(lines) {
@@ -52,16 +37,6 @@ pub fn separate(invoice: Invoice, catalog: Catalog, is_later: Bool) -> Separatio
 
   // An invoice is never set aside without something to ask for.
   claim if result is :needs(needed) { not needed.is_empty() }
-
-  // However the jobs are arranged, the price of the routine and unlisted parts is left over.
-  claim if result is :separated(lines) {
-    reimbursed(lines) + invoice.jobs.sum(job => excluded_parts(job, catalog)) <= total(lines)
-  }
-
-  // Work that the failure caused is never written off. It's reimbursed, or the dealer is asked.
-  claim if result is :separated(lines) {
-    reimbursed(lines) >= invoice.jobs.sum(job => caused_work(job, catalog))
-  }
 
   // Just the repairs are reimbursed: their labor, their listed parts and their side of shared
   // labor.
@@ -83,9 +58,6 @@ pub fn separate(invoice: Invoice, catalog: Catalog, is_later: Bool) -> Separatio
   for at, job in invoice.jobs {
     invariant if needed.is_empty() {
       total(lines) == invoice.jobs[..at].sum(each => charged(each))
-        and reimbursed(lines) + invoice.jobs[..at].sum(each => excluded_parts(each, catalog))
-          <= total(lines)
-        and reimbursed(lines) >= invoice.jobs[..at].sum(each => caused_work(each, catalog))
         and reimbursed(lines).units
           == invoice.jobs[..at].sum(each => rules.due_for_job(each, catalog))
     }
@@ -106,9 +78,6 @@ pub fn separate(invoice: Invoice, catalog: Catalog, is_later: Bool) -> Separatio
       total(lines)
           == invoice.jobs.sum(job => charged(job))
             + invoice.shared_labor[..at].sum(each => each.amount)
-        and reimbursed(lines) + invoice.jobs.sum(job => excluded_parts(job, catalog))
-          <= total(lines)
-        and reimbursed(lines) >= invoice.jobs.sum(job => caused_work(job, catalog))
         and reimbursed(lines).units
           == invoice.jobs.sum(job => rules.due_for_job(job, catalog))
             + invoice.shared_labor[..at].sum(
@@ -286,11 +255,9 @@ table part_category(listing: Listing, job: Category) -> Category {
 
 fn job_lines(job: Job, category: Category, catalog: Catalog) -> List<Line> {
   claim total(result) == charged(job)
-  claim reimbursed(result) + excluded_parts(job, catalog) <= total(result)
   claim every is_later: Bool {
     if job_status(job, catalog, is_later) == :decided(category) {
-      reimbursed(result) >= caused_work(job, catalog)
-        and reimbursed(result).units == rules.due_for_job(job, catalog)
+      reimbursed(result).units == rules.due_for_job(job, catalog)
     }
   }
 

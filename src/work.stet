@@ -3,7 +3,7 @@ import time { Date }
 import ./evidence { Evidence }
 import ./invoice { HourHundredths, Invoice, Job, SharedLabor }
 import ./money { Amount, Money }
-import ./program { Catalog, Listing }
+import ./program { Catalog, Listing, Name }
 import ./rules { charged }
 
 pub table Category | is_reimbursed: Bool | label: Str {
@@ -22,10 +22,25 @@ type JobStatus =
   | no_finding  // Only the dealer can say whether the failure caused it.
   | mixed       // Part of its labor was for the failure, and part wasn't.
 
+data SortedJob { job: read Job, status: JobStatus }
+
+// The lines for one charge of shared labor, or else the jobs whose hours it needs.
+type Sharing = shared(List<Line>) | untimed(List<Name>)
+
 pub spec fn total(lines: [Line]) -> Money { lines.sum(line => line.amount) }
 
 pub spec fn reimbursed(lines: [Line]) -> Money {
   lines.sum(line => if line.category.is_reimbursed { line.amount } else { 0 })
+}
+
+spec fn jobs_of(sorted: [SortedJob]) -> [Job] { sorted.map(each => each.job) }
+
+// Whether each job has been put on the side where the rules have it.
+spec fn are_decided(sorted: [SortedJob], catalog: Catalog) -> Bool {
+  every each in sorted {
+    each.is_reimbursed() == rules.is_repair(each.job, catalog)
+      and not rules.needs_split(each.job, catalog)
+  }
 }
 
 // An invoice is later if one with an earlier date already has a covered repair.
@@ -54,77 +69,95 @@ pub fn separate(invoice: Invoice, catalog: Catalog, is_later: Bool) -> Separatio
 
   if invoice.jobs.is_empty() { return :needs([:itemized_invoice(invoice.number)]) }
 
+  sorted = invoice.jobs.map(job => SortedJob { job, status: job_status(job, catalog, is_later) })
+  prove jobs_of(sorted) == invoice.jobs
+  for_jobs = separate_jobs(invoice.number, sorted, catalog)
+  prove (for_jobs is :separated(_))
+    == invoice.jobs.all(job => rules.is_decided(job, catalog, is_later))
+  prove if for_jobs is :separated(_) { are_decided(sorted, catalog) }
+  for_shared = separate_shared_labor(invoice, sorted, proof_only(catalog))
+  match take (for_jobs, for_shared) {
+    (:separated(own), :separated(shared)) => {
+      proof rules.routine_is_never_due(invoice, catalog)
+      :separated(own + shared)
+    }
+    (:needs(findings), :needs(hours)) => :needs(findings + hours)
+    (:needs(needed), _) | (_, :needs(needed)) => :needs(needed)
+  }
+}
+
+// Each job's own parts and labor.
+fn separate_jobs(number: Str, sorted: [SortedJob], catalog: Catalog) -> Separation {
+  claim (result is :separated(_)) == sorted.all(each => each.status is :decided(_))
+  claim if result is :needs(needed) { not needed.is_empty() }
+  claim if result is :separated(lines) { total(lines) == jobs_of(sorted).sum(job => charged(job)) }
+  claim if result is :separated(lines) and are_decided(sorted, catalog) {
+    reimbursed(lines).units == jobs_of(sorted).sum(job => rules.due_for_job(job, catalog))
+  }
+
   var lines = List<Line>(), needed = List<Evidence>()
-  for at, job in invoice.jobs {
-    invariant if needed.is_empty() {
-      total(lines) == invoice.jobs[..at].sum(each => charged(each))
-        and reimbursed(lines).units
-          == invoice.jobs[..at].sum(each => rules.due_for_job(each, catalog))
-    }
-
-    invariant needed.is_empty()
-      == invoice.jobs[..at].all(each => rules.is_decided(each, catalog, is_later))
-
-    match job_status(job, catalog, is_later) {
-      :decided(category) => lines.append(job_lines(job, category, catalog))
-      :no_finding => needed.push(:dealer_finding(invoice.number, job.name))
-      :mixed => needed.push(:itemized_job(invoice.number, job.name))
+  for each in sorted {
+    match each.status {
+      :decided(category) => lines.append(job_lines(each.job, category, catalog))
+      :no_finding => needed.push(:dealer_finding(number, each.job.name))
+      :mixed => needed.push(:itemized_job(number, each.job.name))
     }
   }
 
-  var untimed = Set<Text>()
+  if needed.is_empty() { :separated(lines) } else { :needs(needed) }
+}
+
+// A job's hours are asked for once, however many charges need them.
+fn separate_shared_labor(
+  invoice: Invoice,
+  sorted: [SortedJob],
+  catalog: ProofOnly<Catalog>,
+) -> Separation {
+  spec jobs = jobs_of(sorted)
+  spec is_decided = are_decided(sorted, catalog)
+
+  claim if result is :needs(needed) { not needed.is_empty() }
+  claim if result is :separated(lines) {
+    total(lines) == invoice.shared_labor.sum(shared => shared.amount)
+  }
+
+  claim if is_decided {
+    (result is :separated(_))
+      == invoice.shared_labor.all(shared => not rules.needs_hours(shared, jobs, catalog))
+  }
+
+  claim if is_decided and result is :separated(lines) {
+    reimbursed(lines).units
+      == invoice.shared_labor.sum(shared => rules.due_for_shared(shared, jobs, catalog))
+  }
+
+  var lines = List<Line>(), untimed = Set<Text>()
   for at, shared in invoice.shared_labor {
-    invariant if needed.is_empty() and untimed.is_empty() {
-      total(lines)
-          == invoice.jobs.sum(job => charged(job))
-            + invoice.shared_labor[..at].sum(each => each.amount)
-        and reimbursed(lines).units
-          == invoice.jobs.sum(job => rules.due_for_job(job, catalog))
-            + invoice.shared_labor[..at].sum(
-              each => rules.due_for_shared(each, invoice.jobs, catalog)
-            )
+    invariant if untimed.is_empty() {
+      total(lines) == invoice.shared_labor[..at].sum(each => each.amount)
     }
 
-    invariant if needed.is_empty() {
-      untimed.is_empty() == invoice.shared_labor[..at].all(
-        each => not rules.needs_hours(each, invoice.jobs, catalog)
-      )
+    invariant if is_decided {
+      untimed.is_empty()
+        == invoice.shared_labor[..at].all(each => not rules.needs_hours(each, jobs, catalog))
     }
 
-    served = invoice.jobs.filter(job => shared.jobs.is_empty() or shared.jobs.has(job.name))
-    prove served == rules.served_by(shared, invoice.jobs)
-    prove if needed.is_empty() { served.all(job => rules.is_decided(job, catalog, is_later)) }
-    if not may_be_on_both_sides(served, catalog, is_later) {
-      is_covered = served.any(job => is_reimbursed(job, catalog, is_later) == true)
-      category: Category = if is_covered { :covered } else { :other }
-      prove if needed.is_empty() {
-        is_covered == served.any(job => rules.is_repair(job, catalog))
-      }
+    invariant if is_decided and untimed.is_empty() {
+      reimbursed(lines).units
+        == invoice.shared_labor[..at].sum(each => rules.due_for_shared(each, jobs, catalog))
+    }
 
-      prove if needed.is_empty() {
-        rules.due_for_shared(shared, invoice.jobs, catalog)
-          == if is_covered { shared.amount.units } else { 0 }
+    match share_labor(shared, sorted, catalog) {
+      :shared(shares) => lines.append(shares)
+      :untimed(names) => {
+        untimed.extend(names)
+        prove not untimed.is_empty()
       }
-
-      lines.push(Line { description: shared.name, category, amount: shared.amount })
-    } else if apportion(shared, served, catalog, is_later) is some(shares) {
-      prove if needed.is_empty() {
-        rules.due_for_shared(shared, invoice.jobs, catalog) == reimbursed(shares).units
-      }
-
-      lines.append(shares)
-    } else {
-      untimed.extend(served.filter(job => job.hours is none).map(job => job.name))
-      prove not untimed.is_empty()
-      prove if needed.is_empty() { rules.needs_hours(shared, invoice.jobs, catalog) }
     }
   }
 
-  for name in untimed { needed.push(:job_hours(invoice.number, name)) }
-  if not needed.is_empty() { return :needs(needed) }
-
-  proof rules.routine_is_never_due(invoice, catalog)
-  :separated(lines)
+  if untimed.is_empty() { return :separated(lines) }
+  :needs(untimed.map(name => Evidence.job_hours(invoice.number, name)))
 }
 
 // False if no finding or split could make any of its jobs a covered repair, with the parts listed.
@@ -201,6 +234,8 @@ table status_by(
   has_supplies: Bool,
   has_parts: Bool,
 ) -> JobStatus {
+  // The columns are: finding, later, covered, damage, routine, supplies, any part.
+
   // Only the dealer can tell resulting damage from wear, a later repair from a second failure,
   // fitting with a gasket from an oil change, or what a job with no parts was for.
   none               | _    | _     | true | _     | _    | _     => :no_finding
@@ -255,10 +290,9 @@ table part_category(listing: Listing, job: Category) -> Category {
 
 fn job_lines(job: Job, category: Category, catalog: Catalog) -> List<Line> {
   claim total(result) == charged(job)
-  claim every is_later: Bool {
-    if job_status(job, catalog, is_later) == :decided(category) {
-      reimbursed(result).units == rules.due_for_job(job, catalog)
-    }
+  claim if category.is_reimbursed == rules.is_repair(job, catalog)
+      and not rules.needs_split(job, catalog) {
+    reimbursed(result).units == rules.due_for_job(job, catalog)
   }
 
   var lines = job.parts.map(part => Line {
@@ -275,62 +309,115 @@ fn job_lines(job: Job, category: Category, catalog: Catalog) -> List<Line> {
 }
 
 // Returns none until the job is decided.
-fn is_reimbursed(job: Job, catalog: Catalog, is_later: Bool) -> Bool? {
-  if job_status(job, catalog, is_later) is :decided(category) {
-    category.is_reimbursed
-  } else {
-    none
+fn SortedJob.is_reimbursed(self) -> Bool? {
+  if @status is :decided(category) { category.is_reimbursed } else { none }
+}
+
+fn share_labor(shared: SharedLabor, sorted: [SortedJob], catalog: ProofOnly<Catalog>) -> Sharing {
+  spec jobs = jobs_of(sorted)
+  spec is_decided = are_decided(sorted, catalog)
+
+  claim if result is :shared(lines) { total(lines) == shared.amount }
+  claim if result is :untimed(names) { not names.is_empty() }
+  claim if is_decided {
+    (result is :untimed(_)) == rules.needs_hours(shared, jobs, catalog)
   }
+
+  claim if is_decided and result is :shared(lines) {
+    reimbursed(lines).units == rules.due_for_shared(shared, jobs, catalog)
+  } by {
+    unfold rules.due_for_shared(shared, jobs, catalog)
+  }
+
+  served = jobs_served(shared, sorted)
+  prove if is_decided { are_decided(served, catalog) }
+  prove if is_decided {
+    may_be_on_both_sides(served) == rules.are_on_both_sides(rules.served_by(shared, jobs), catalog)
+  }
+
+  if not may_be_on_both_sides(served) {
+    is_reimbursed = served.any(each => each.is_reimbursed() == true)
+    prove if is_decided {
+      is_reimbursed == jobs_of(served).any(job => rules.is_repair(job, catalog))
+    }
+
+    category: Category = if is_reimbursed { :covered } else { :other }
+    return :shared([Line { description: shared.name, category, amount: shared.amount }])
+  }
+
+  if apportion(shared, served, catalog) is some(lines) {
+    prove if is_decided {
+      reimbursed(lines).units == rules.by_hours(shared, jobs_of(served), catalog)
+    }
+
+    prove if is_decided {
+      reimbursed(lines).units == rules.by_hours(shared, rules.served_by(shared, jobs), catalog)
+    }
+
+    return :shared(lines)
+  }
+
+  :untimed(served.filter(each => each.job.hours is none).map(each => each.job.name))
+}
+
+fn jobs_served(shared: SharedLabor, sorted: [SortedJob]) -> List<SortedJob> {
+  claim identical(jobs_of(result), rules.served_by(shared, jobs_of(sorted)))
+
+  proof filter_keeps_jobs(shared, sorted)
+  sorted.filter(each => shared.jobs.is_empty() or shared.jobs.has(each.job.name))
+}
+
+proof fn filter_keeps_jobs(shared: SharedLabor, sorted: [SortedJob]) {
+  claim jobs_of(sorted.filter(each => shared.jobs.is_empty() or shared.jobs.has(each.job.name)))
+    == rules.served_by(shared, jobs_of(sorted))
+
+  if sorted.size > 0 { filter_keeps_jobs(shared, sorted[..sorted.size - 1]) }
 }
 
 // An undecided job could fall on either side. Asking for hours now saves a second call to the
 // dealer.
-fn may_be_on_both_sides(jobs: [Job], catalog: Catalog, is_later: Bool) -> Bool {
-  claim if jobs.all(job => rules.is_decided(job, catalog, is_later)) {
-    result == rules.are_on_both_sides(jobs, catalog)
-  }
-
-  jobs.size > 1
-    and jobs.any(job => is_reimbursed(job, catalog, is_later) != true)
-    and jobs.any(job => is_reimbursed(job, catalog, is_later) != false)
+fn may_be_on_both_sides(served: [SortedJob]) -> Bool {
+  served.size > 1
+    and served.any(each => each.is_reimbursed() != true)
+    and served.any(each => each.is_reimbursed() != false)
 }
 
 // Shares the labor between the reimbursed jobs and the rest, by the hours that the jobs take.
 // Returns none if a job's hours weren't given.
-fn apportion(shared: SharedLabor, served: [Job], catalog: Catalog, is_later: Bool) -> List<Line>? {
+fn apportion(shared: SharedLabor, served: [SortedJob], catalog: ProofOnly<Catalog>) -> List<Line>? {
   require not served.is_empty()
 
-  claim (result is none) == served.any(job => job.hours is none)
+  claim (result is none) == served.any(each => each.job.hours is none)
   claim if result is some(lines) {
     0 <= reimbursed(lines) <= total(lines) and total(lines) == shared.amount
   }
 
-  claim if result is some(lines) and served.all(job => rules.is_decided(job, catalog, is_later)) {
-    reimbursed(lines).units == rules.by_hours(shared, served, catalog)
+  claim if result is some(lines) and are_decided(served, catalog) {
+    reimbursed(lines).units == rules.by_hours(shared, jobs_of(served), catalog)
   }
 
-  var covered_hours = HourHundredths(0), all_hours = HourHundredths(0)
-  for at, job in served {
-    invariant all_hours.units == served[..at].sum(each => rules.hours_of(each))
-    invariant if served.all(each => rules.is_decided(each, catalog, is_later)) {
-      covered_hours.units == rules.repair_hours(served[..at], catalog)
+  var reimbursed_hours = HourHundredths(0), all_hours = HourHundredths(0)
+  for at, each in served {
+    invariant all_hours.units == jobs_of(served)[..at].sum(job => rules.hours_of(job))
+    invariant if are_decided(served, catalog) {
+      reimbursed_hours.units == rules.repair_hours(jobs_of(served)[..at], catalog)
     }
 
-    hours = try job.hours
+    hours = try each.job.hours
     all_hours += hours
-    if is_reimbursed(job, catalog, is_later) == true { covered_hours += hours }
+    if each.is_reimbursed() == true { reimbursed_hours += hours }
   }
 
-  share = shared.amount.mul_div(covered_hours.units, all_hours.units, :half_up)
+  share = shared.amount.mul_div(reimbursed_hours.units, all_hours.units, :half_up)
     else panic("every job takes some time")
   [
     Line {
-      description: "{shared.name}: {covered_hours} of {all_hours} h",
+      description: "{shared.name}: {reimbursed_hours} of {all_hours} h",
       category: :covered,
       amount: share,
     },
     Line {
-      description: "{shared.name}: {all_hours - covered_hours} of {all_hours} h",
+      description: "{shared.name}: {all_hours - reimbursed_hours} of {all_hours} h",
       category: :other,
       amount: shared.amount - share,
     },

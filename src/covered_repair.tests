@@ -1,9 +1,24 @@
 // A claim needs a covered repair. These are the cases where it may have none, or more than one.
 import ./examples { claim_with, claim_with_jobs, gearbox, outcome, owed, printed_outcome }
 import ./filing { Claim }
-import ./invoice { Invoice, Job, Part }
+import ./invoice { Part }
 import ./meter { Reading }
-import ./samples { date, invoice_for, on }
+import ./samples { date, gearbox_catalog, invoice_for, job_with, on }
+
+fn may_be_covered(parts: Str, finding: Bool?) -> Bool {
+  prospect_of([invoice_for([job_with(parts, finding)])], gearbox_catalog()) != :ruled_out
+}
+
+test may_be_covered {
+  "GEARBOX", none        => true
+  "GEARBOX PUMP", none   => true
+  "GEARBOX FILTER", none => true
+  "GEARBOX", false       => false
+  "PUMP", true           => false
+  "PUMP", none           => false
+}
+
+// Jobs with no parts
 
 fn lump_sum(finding: Bool?) -> Job {
   Job { name: "Replace gearbox", labor: 6000, caused_by_failure: finding }
@@ -62,6 +77,8 @@ test "a tow by itself is declined once it's entered as having used no parts" {
   no_parts = Job { ..towing(), parts: [Part { number: "NONE", amount: 0 }] }
   expect outcome(claim_with_jobs([no_parts])) == :declined([:no_covered_work])
 }
+
+// A second failure
 
 fn second_gearbox(finding: Bool?) -> Invoice {
   invoice = invoice_for([gearbox(finding)], number: "9100")

@@ -51,16 +51,16 @@ fn has_earlier_gearbox(draft: DraftInvoice, drafts: [DraftInvoice]) -> Bool {
   earlier.any(other => other.jobs.any(each => each.has(:gearbox) and each.finding != false))
 }
 
-fn has_no_covered_work(drafts: [DraftInvoice]) -> Bool {
+fn has_no_covered_repair(drafts: [DraftInvoice]) -> Bool {
   drafts.all(draft => draft.jobs.all(each => {
     not each.has(:gearbox) or verdict(each) == :not_paid_for
   }))
 }
 
-// What's asked for in place of declining the claim for no covered work.
+// What's asked for in place of declining the claim for no covered repair.
 fn model_parts_needed(drafts: [DraftInvoice]) -> List<Evidence> {
   var needed = List<Evidence>()
-  if not has_no_covered_work(drafts) { return needed }
+  if not has_no_covered_repair(drafts) { return needed }
 
   for at, draft in drafts {
     for i, each in draft.jobs {
@@ -279,7 +279,7 @@ test "the evidence that's asked for is the model's, whether or not the claim is 
   filed = drafted_claim(drafts)
   outcome = assess(gearbox_program(), filed).outcome
   var expected = model_parts_needed(drafts)
-  if has_no_covered_work(drafts) and expected.is_empty() {
+  if has_no_covered_repair(drafts) and expected.is_empty() {
     expect outcome == :declined([:no_covered_work])
     return
   }
@@ -303,7 +303,7 @@ test "the evidence that's asked for is the model's, whether or not the claim is 
 test "each payer's share is the model's to the cent" (drafts: Drafts, cap: u16?) {
   complete = answered(drafts)
   filed = drafted_claim(complete)
-  if has_no_covered_work(complete) {
+  if has_no_covered_repair(complete) {
     parts = model_parts_needed(complete)
     expect assess(capped(cap), filed).outcome
       == if parts.is_empty() { :declined([:no_covered_work]) } else { :needs_evidence(parts) }

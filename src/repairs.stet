@@ -1,5 +1,6 @@
 // The library's way in: `assess` decides one claim under one program.
 import time { Date }
+import ./covered_repair { Prospect, first_repaired_on, prospect_of }
 import ./evidence { Evidence }
 import ./filing { Claim, Goodwill, spells_each_payer_one_way }
 import ./invoice { Invoice }
@@ -8,14 +9,14 @@ import ./meter {
   hours_at_failure, is_conflict_in, machine_readings,
 }
 import ./program { Catalog, Program }
-import ./review { Review, leaves_a_reading }
-import ./rounding { cents_short, is_rounded_from, round_up, paid_with_proof }
+import ./review { Review }
+import ./rounding { cents_short, is_rounded_from, paid_with_proof, round_up }
 import ./rules
 import ./settlement {
   Bill, Settlement, are_bills_for, borne_by, due, goodwill_of, has_each_payer_once, is_fair_share,
   is_in_proportion, is_listed, paid_by, paid_toward_work, settle, totals_agree, up_to,
 }
-import ./work { first_repaired_on, may_be_lump_sum, may_have_covered_work, separate }
+import ./work { separate }
 
 pub data Assessment {
   hours: HoursAtFailure?,  // By the readings that count. It's none until the failure has a date.
@@ -43,7 +44,11 @@ pub data Referral {
 // known.
 pub type IfWithin = at_stake(Settlement) | also_needed(List<Evidence>)
 
-pub type Ground = serial_not_covered | too_old(last_day: Date) | over_hour_limit | no_covered_work
+pub type Ground =
+  | serial_not_covered
+  | too_old(last_day: Date)
+  | over_hour_limit
+  | no_covered_work  // The invoices have no covered repair.
 
 // Whether the claim has readings, and they allow these hours at the failure.
 spec fn may_have_run(filed: Claim, readings: [MachineReading], hours: MeterTenths) -> Bool {
@@ -101,38 +106,23 @@ spec fn is_too_old(program: Program, filed: Claim) -> Bool {
     and not rules.is_within_months(delivered_on, failed_on, limit)
 }
 
-spec fn may_list_a_repair(invoices: [Invoice], catalog: Catalog) -> Bool {
-  opaque
-  any invoice in invoices { rules.may_have_covered_repair(invoice, catalog) }
-}
-
-spec fn lacks_covered_work(filed: Claim, catalog: Catalog) -> Bool {
-  not filed.invoices.is_empty()
-    and not may_list_a_repair(filed.invoices, catalog)
-    and not rules.has_lump_sum(filed.invoices)
-}
-
-// Whether only a job with no parts could be the covered repair.
-spec fn needs_parts(invoices: [Invoice], catalog: Catalog) -> Bool {
-  not may_list_a_repair(invoices, catalog) and rules.has_lump_sum(invoices)
-}
-
 spec fn is_outside(program: Program, filed: Claim) -> Bool {
   filed.serial is some(serial) and not program.covers_serial(serial)
 }
 
 // Whether it's to be declined whatever its hours.
 spec fn has_other_ground(program: Program, filed: Claim, catalog: Catalog) -> Bool {
-  is_outside(program, filed) or is_too_old(program, filed) or lacks_covered_work(filed, catalog)
+  is_outside(program, filed)
+    or is_too_old(program, filed)
+    or rules.lacks_covered_repair(filed.invoices, catalog)
 }
 
-spec fn has_all_facts(program: Program, filed: Claim, catalog: Catalog) -> Bool {
+spec fn has_all_facts(program: Program, filed: Claim) -> Bool {
   filed.serial is not none
     and filed.failed_on is not none
     and (filed.delivered_on is not none or program.month_limit is none)
     and filed.readings.size + filed.meter_changes.size > 0
     and not filed.invoices.is_empty()
-    and not needs_parts(filed.invoices, catalog)
     and every earlier in filed.goodwill { is_payer(earlier.payer, filed) }
 }
 
@@ -144,7 +134,8 @@ spec fn is_payer(name: Str, filed: Claim) -> Bool {
 
 spec fn is_complete(program: Program, filed: Claim, catalog: Catalog) -> Bool {
   opaque
-  has_all_facts(program, filed, catalog)
+  has_all_facts(program, filed)
+    and not rules.needs_parts(filed.invoices, catalog)
     and every invoice in filed.invoices { rules.has_all_evidence(invoice, filed.invoices, catalog) }
 }
 
@@ -346,7 +337,7 @@ pub fn assess(program: Program, filed: Claim) -> Assessment {
   // could show one.
   claim if succeeds {
     (result.outcome is :declined(grounds) and grounds.has(:no_covered_work))
-      == lacks_covered_work(filed, Catalog(program.parts))
+      == rules.lacks_covered_repair(filed.invoices, Catalog(program.parts))
   }
 
   // Nobody is told that they had no covered repair on a guess. Each job's own parts, or the dealer,
@@ -707,11 +698,12 @@ fn decide(
   }
 
   // Nobody is sent looking for papers, or made to wait for a review, that can't help them.
-  grounds = grounds_to_decline(program, catalog, filed, standing)
+  prospect = prospect_of(filed.invoices, catalog)
+  grounds = grounds_to_decline(program, filed, standing, prospect)
   if not grounds.is_empty() { return :declined(grounds) }
 
   (bills, for_invoices) = bill_each(filed.invoices, catalog)
-  needed = missing_facts(program, catalog, filed) + for_invoices
+  needed = missing_facts(program, filed, prospect) + for_invoices
   if_within: IfWithin = if needed.is_empty() {
     proof totals_agree(bills, filed.invoices, catalog)
     proof proven_outlays_agree(bills, filed.invoices, catalog)
@@ -849,15 +841,19 @@ fn bill_each(invoices: [Invoice], catalog: Catalog) -> (List<Bill>, List<Evidenc
 
 fn grounds_to_decline(
   program: Program,
-  catalog: Catalog,
   filed: Claim,
   standing: Standing?,
+  prospect: Prospect,
 ) -> List<Ground> {
   claim result.has(:serial_not_covered) == is_outside(program, filed)
   claim result.any(ground => ground is :too_old(_)) == is_too_old(program, filed)
   claim result.has(:over_hour_limit) == (standing == :over)
-  claim result.has(:no_covered_work) == lacks_covered_work(filed, catalog)
-  claim result.is_empty() == (standing != :over and not has_other_ground(program, filed, catalog))
+  claim result.has(:no_covered_work) == (prospect is :ruled_out)
+  claim result.is_empty()
+    == not (is_outside(program, filed)
+      or is_too_old(program, filed)
+      or standing == :over
+      or prospect is :ruled_out)
 
   var grounds = List<Ground>()
   if filed.serial is some(serial) and not program.covers_serial(serial) {
@@ -871,17 +867,14 @@ fn grounds_to_decline(
   }
 
   if standing == :over { grounds.push(:over_hour_limit) }
-
-  has_hope = filed.invoices.any(invoice => {
-    may_have_covered_work(invoice, catalog) or invoice.jobs.any(job => may_be_lump_sum(job))
-  })
-
-  if not filed.invoices.is_empty() and not has_hope { grounds.push(:no_covered_work) }
+  if prospect is :ruled_out { grounds.push(:no_covered_work) }
   grounds
 }
 
-fn missing_facts(program: Program, catalog: Catalog, filed: Claim) -> List<Evidence> {
-  claim result.is_empty() == has_all_facts(program, filed, catalog)
+fn missing_facts(program: Program, filed: Claim, prospect: Prospect) -> List<Evidence> {
+  claim result.is_empty()
+    == (has_all_facts(program, filed)
+      and not (prospect is :lump_sums(parts) and not parts.is_empty()))
 
   var needed = List<Evidence>()
   if filed.serial is none { needed.push(:serial_number) }
@@ -889,7 +882,7 @@ fn missing_facts(program: Program, catalog: Catalog, filed: Claim) -> List<Evide
   if filed.delivered_on is none and program.month_limit is not none { needed.push(:delivery_date) }
   if filed.readings.is_empty() and filed.meter_changes.is_empty() { needed.push(:meter_reading) }
   if filed.invoices.is_empty() { needed.push(:repair_invoice) }
-  needed.append(missing_parts(filed.invoices, catalog))
+  if prospect is :lump_sums(parts) { needed.extend(parts) }
 
   // This is often a payer under another name, who'd be paid twice if the goodwill were ignored.
   payers = Set.of(filed.payers())
@@ -898,18 +891,6 @@ fn missing_facts(program: Program, catalog: Catalog, filed: Claim) -> List<Evide
   }
 
   needed
-}
-
-// Beside a covered repair, a job with no parts is only a tow or the like, so nothing is asked.
-fn missing_parts(invoices: [Invoice], catalog: Catalog) -> List<Evidence> {
-  claim result.is_empty() == not needs_parts(invoices, catalog)
-
-  if invoices.any(invoice => may_have_covered_work(invoice, catalog)) { return [] }
-
-  invoices.flat_map(invoice => {
-    lump_sums = invoice.jobs.filter(job => may_be_lump_sum(job))
-    lump_sums.map(job => Evidence.parts_used(invoice.number, job.name))
-  })
 }
 
 fn missing_proofs(invoice: Invoice) -> List<Evidence> {

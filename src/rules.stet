@@ -62,17 +62,34 @@ pub spec fn follows_repair(invoice: Invoice, invoices: [Invoice], catalog: Catal
 
 // Whether it has a covered repair, or one could turn up when the dealer itemizes it or splits a
 // job.
-pub spec fn may_have_covered_repair(invoice: Invoice, catalog: Catalog) -> Bool {
+pub spec fn may_list_covered_repair(invoice: Invoice, catalog: Catalog) -> Bool {
   invoice.jobs.is_empty() or has_covered_repair(invoice, catalog) or any job in invoice.jobs {
     has_part(job, :covered, catalog) and needs_split(job, catalog)
   }
 }
 
 // Whether some job that the failure may have caused lists no parts.
-pub spec fn has_lump_sum(invoices: [Invoice]) -> Bool {
+spec fn has_lump_sum(invoices: [Invoice]) -> Bool {
   any invoice in invoices {
     any job in invoice.jobs { job.parts.is_empty() and job.caused_by_failure != false }
   }
+}
+
+spec fn any_may_list_covered_repair(invoices: [Invoice], catalog: Catalog) -> Bool {
+  opaque
+  any invoice in invoices { may_list_covered_repair(invoice, catalog) }
+}
+
+// Whether only a job with no parts could be the covered repair.
+pub spec fn needs_parts(invoices: [Invoice], catalog: Catalog) -> Bool {
+  not any_may_list_covered_repair(invoices, catalog) and has_lump_sum(invoices)
+}
+
+// Whether no evidence about these invoices could show a covered repair.
+pub spec fn lacks_covered_repair(invoices: [Invoice], catalog: Catalog) -> Bool {
+  not invoices.is_empty()
+    and not any_may_list_covered_repair(invoices, catalog)
+    and not has_lump_sum(invoices)
 }
 
 // A repair's labor and listed parts, in cents.

@@ -5,7 +5,7 @@ import ./filing { Claim, Goodwill }
 import ./invoice { Invoice, Job, Part, Payment, SharedLabor }
 import ./meter { Hours, MeterChange, Reading }
 import ./money { Amount }
-import ./program { PartsLists, Program, SerialRange }
+import ./program { Catalog, PartsLists, Program, SerialRange }
 
 pub fn date(text: Str) -> Date { Date.parse(text) else panic("{text} isn't a date") }
 
@@ -29,9 +29,23 @@ pub fn gearbox_program() -> Program {
   }
 }
 
+pub fn gearbox_catalog() -> Catalog {
+  Catalog(gearbox_program().parts) catch _ { panic("the lists are apart") }
+}
+
 // A job with one part, which it's named for.
 pub fn job(part: Str, amount: Amount, labor: Amount = 0) -> Job {
   Job { name: part, parts: [Part { number: part, amount }], labor }
+}
+
+// A job with these parts, such as "GEARBOX OIL".
+pub fn job_with(parts: Str, finding: Bool?) -> Job {
+  Job {
+    name: "Job",
+    parts: parts.words().map(number => Part { number, amount: 10 }),
+    labor: 100,
+    caused_by_failure: finding,
+  }
 }
 
 pub fn payment(payer: Str, amount: Amount) -> Payment {

@@ -1,5 +1,4 @@
-// Separates an invoice's covered work and resulting damage from everything else on it.
-import time { Date }
+// Separates an invoice's covered repairs and resulting damage from everything else on it.
 import ./evidence { Evidence }
 import ./invoice { HourHundredths, Invoice, Job, SharedLabor }
 import ./money { Amount, Money }
@@ -17,7 +16,7 @@ pub data Line { description: Text, category: Category, amount: Amount }
 
 pub type Separation = separated(List<Line>) | needs(List<Evidence>)
 
-type JobStatus =
+pub type JobStatus =
   | decided(Category)
   | no_finding  // Only the dealer can say whether the failure caused it.
   | mixed       // Part of its labor was for the failure, and part wasn't.
@@ -160,51 +159,7 @@ fn separate_shared_labor(
   :needs(untimed.map(name => Evidence.job_hours(invoice.number, name)))
 }
 
-// False if no finding or split could make any of its jobs a covered repair, with the parts listed.
-pub fn may_have_covered_work(invoice: Invoice, catalog: Catalog) -> Bool {
-  claim result == rules.may_have_covered_repair(invoice, catalog)
-
-  // Being later only ever calls for a finding, which leaves the same hope.
-  invoice.jobs.is_empty() or invoice.jobs.any(job => {
-    has_covered_part(job, catalog)
-      and job_status(job, catalog, is_later: false) is :decided(:covered) | :no_finding | :mixed
-  })
-}
-
-// Whether it could be the covered repair, billed without its parts.
-pub fn may_be_lump_sum(job: Job) -> Bool { job.parts.is_empty() and job.caused_by_failure != false }
-
-// The earliest date of an invoice with a covered part, in a job that the failure may have caused.
-pub fn first_repaired_on(invoices: [Invoice], catalog: Catalog) -> Date? {
-  claim every invoice in invoices {
-    (result is some(first) and first < invoice.date)
-      == rules.follows_repair(invoice, invoices, catalog)
-  }
-
-  var first: Date? = none
-  for at, invoice in invoices {
-    invariant every each in invoices[..at] {
-      not rules.has_covered_repair(each, catalog) or (first is some(date) and date <= each.date)
-    }
-
-    invariant first is none or any each in invoices[..at] {
-      first == each.date and rules.has_covered_repair(each, catalog)
-    }
-
-    if first is some(date) and date <= invoice.date { continue }
-    if invoice.jobs.any(job => job.caused_by_failure != false and has_covered_part(job, catalog)) {
-      first = invoice.date
-    }
-  }
-
-  first
-}
-
-fn has_covered_part(job: Job, catalog: Catalog) -> Bool {
-  job.parts.any(part => catalog.listing(part.number) == :covered)
-}
-
-fn job_status(job: Job, catalog: Catalog, is_later: Bool) -> JobStatus {
+pub fn job_status(job: Job, catalog: Catalog, is_later: Bool) -> JobStatus {
   claim match result {
     :no_finding => rules.needs_finding(job, catalog, is_later)
     :mixed => rules.needs_split(job, catalog) and not rules.needs_finding(job, catalog, is_later)

@@ -5,24 +5,11 @@ import ./examples {
 import ./filing { Claim }
 import ./invoice { JobHours, Part }
 import ./repairs { Outcome }
-import ./samples { gearbox_program, invoice_for, job }
-
-fn catalog() -> Catalog {
-  Catalog(gearbox_program().parts) catch _ { panic("the lists are apart") }
-}
-
-fn job_with(parts: Str, finding: Bool?) -> Job {
-  Job {
-    name: "Job",
-    parts: parts.words().map(number => Part { number, amount: 10 }),
-    labor: 100,
-    caused_by_failure: finding,
-  }
-}
+import ./samples { gearbox_catalog, invoice_for, job, job_with }
 
 // Returns the category of each part of one job and then of its labor, or else what's needed.
 fn sorted_out(parts: Str, finding: Bool?, is_later: Bool = false) -> Text {
-  match separate(invoice_for([job_with(parts, finding)]), catalog(), is_later) {
+  match separate(invoice_for([job_with(parts, finding)]), gearbox_catalog(), is_later) {
     :separated(lines) => lines.map(line => line.category.name).join(" ")
     :needs([:dealer_finding("7731", "Job")]) => "needs a finding"
     :needs([:itemized_job("7731", "Job")]) => "needs a split"
@@ -74,7 +61,7 @@ test "on a later invoice a covered part needs a finding, and nothing else change
 test "each charge becomes a line" {
   expect separate(
     invoice_for([job("GEARBOX", 4000, labor: 600), job("FILTER", 50)]),
-    catalog(),
+    gearbox_catalog(),
     is_later: false,
   )
     == :separated([
@@ -85,21 +72,8 @@ test "each charge becomes a line" {
 }
 
 test "an invoice with only a total has to be itemized" {
-  expect separate(invoice_for([]), catalog(), is_later: false)
+  expect separate(invoice_for([]), gearbox_catalog(), is_later: false)
     == :needs([:itemized_invoice("7731")])
-}
-
-fn may_be_covered(parts: Str, finding: Bool?) -> Bool {
-  may_have_covered_work(invoice_for([job_with(parts, finding)]), catalog())
-}
-
-test may_be_covered {
-  "GEARBOX", none        => true
-  "GEARBOX PUMP", none   => true
-  "GEARBOX FILTER", none => true
-  "GEARBOX", false       => false
-  "PUMP", true           => false
-  "PUMP", none           => false
 }
 
 // Shared labor
@@ -110,7 +84,7 @@ fn timed(part: Str, hours: JobHours?, finding: Bool? = none) -> Job {
 
 fn with_shared(jobs: [Job], amount: Amount, served: List<Text> = []) -> Separation {
   shared = SharedLabor { name: "Split tractor", amount, jobs: served.map(name => name) }
-  separate(invoice_for(copy jobs, [shared]), catalog(), is_later: false)
+  separate(invoice_for(copy jobs, [shared]), gearbox_catalog(), is_later: false)
 }
 
 // Returns the parts of the shared labor that are reimbursed, and that aren't.

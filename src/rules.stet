@@ -18,8 +18,9 @@ pub spec fn has_part(job: Job, listing: Listing, catalog: Catalog) -> Bool {
   job.parts.any(part => catalog.listing(part.number) == listing)
 }
 
-// Whether the job was for the failure. Without the dealer's finding, that takes a covered part.
-pub spec fn is_repair(job: Job, catalog: Catalog) -> Bool {
+// Whether the job was for the failure, as a covered repair or as resulting damage. Without the
+// dealer's finding, that takes a covered part.
+pub spec fn is_reimbursed(job: Job, catalog: Catalog) -> Bool {
   job.caused_by_failure else has_part(job, :covered, catalog)
 }
 
@@ -36,7 +37,7 @@ pub spec fn needs_finding(job: Job, catalog: Catalog, is_later: Bool) -> Bool {
 }
 
 pub spec fn needs_split(job: Job, catalog: Catalog) -> Bool {
-  if is_repair(job, catalog) {
+  if is_reimbursed(job, catalog) {
     has_part(job, :routine, catalog)
   } else {
     has_part(job, :covered, catalog) and has_part(job, :resulting_damage, catalog)
@@ -92,13 +93,13 @@ pub spec fn lacks_covered_repair(invoices: [Invoice], catalog: Catalog) -> Bool 
     and not has_lump_sum(invoices)
 }
 
-// A repair's labor and listed parts, in cents.
+// A reimbursed job's labor and listed parts, in cents.
 pub spec fn due_for_job(job: Job, catalog: Catalog) -> Int {
   listed = job.parts.sum(part => {
     if catalog.listing(part.number) != :unlisted { part.amount.units } else { 0 }
   })
 
-  if is_repair(job, catalog) { listed + job.labor.units } else { 0 }
+  if is_reimbursed(job, catalog) { listed + job.labor.units } else { 0 }
 }
 
 pub spec fn served_by(shared: SharedLabor, jobs: [Job]) -> [Job] {
@@ -120,24 +121,24 @@ pub spec fn rounded_up(cents: Int, part: Int, whole: Int) -> Int {
   if whole <= 0 { 0 } else { (cents * part + whole - 1) / whole }
 }
 
-pub spec fn repair_hours(jobs: [Job], catalog: Catalog) -> Int {
-  jobs.sum(job => if is_repair(job, catalog) { hours_of(job) } else { 0 })
+pub spec fn reimbursed_hours(jobs: [Job], catalog: Catalog) -> Int {
+  jobs.sum(job => if is_reimbursed(job, catalog) { hours_of(job) } else { 0 })
 }
 
 pub spec fn by_hours(shared: SharedLabor, served: [Job], catalog: Catalog) -> Int {
-  nearest(shared.amount.units, repair_hours(served, catalog), served.sum(job => hours_of(job)))
+  nearest(shared.amount.units, reimbursed_hours(served, catalog), served.sum(job => hours_of(job)))
 }
 
 pub spec fn are_on_both_sides(jobs: [Job], catalog: Catalog) -> Bool {
-  jobs.any(job => is_repair(job, catalog)) and jobs.any(job => not is_repair(job, catalog))
+  jobs.any(job => is_reimbursed(job, catalog)) and jobs.any(job => not is_reimbursed(job, catalog))
 }
 
-// The repairs' side of shared labor, in cents.
+// The reimbursed jobs' side of shared labor, in cents.
 pub spec fn due_for_shared(shared: SharedLabor, jobs: [Job], catalog: Catalog) -> Int {
   opaque
   served = served_by(shared, jobs)
   if are_on_both_sides(served, catalog) { return by_hours(shared, served, catalog) }
-  if served.any(job => is_repair(job, catalog)) { shared.amount.units } else { 0 }
+  if served.any(job => is_reimbursed(job, catalog)) { shared.amount.units } else { 0 }
 }
 
 pub spec fn needs_hours(shared: SharedLabor, jobs: [Job], catalog: Catalog) -> Bool {
@@ -258,18 +259,21 @@ proof fn sides_are_apart(shared: SharedLabor, jobs: [Job], catalog: Catalog) {
   unfold due_for_shared(shared, jobs, catalog)
   unfold routine_side(shared, jobs, catalog)
   served = served_by(shared, jobs)
-  prove every job in served { not (is_routine(job, catalog) and is_repair(job, catalog)) }
+  prove every job in served {
+    not (is_routine(job, catalog) and is_reimbursed(job, catalog))
+  }
+
   routine = served.sum(job => if is_routine(job, catalog) { hours_of(job) } else { 0 })
-  prove 0 <= routine and 0 <= repair_hours(served, catalog)
-  prove routine + repair_hours(served, catalog) <= served.sum(job => hours_of(job))
+  prove 0 <= routine and 0 <= reimbursed_hours(served, catalog)
+  prove routine + reimbursed_hours(served, catalog) <= served.sum(job => hours_of(job))
   prove if served.all(job => is_routine(job, catalog)) {
     due_for_shared(shared, jobs, catalog) == 0
   }
 
-  prove if served.all(job => is_repair(job, catalog)) { routine == 0 }
+  prove if served.all(job => is_reimbursed(job, catalog)) { routine == 0 }
   shares_are_apart(
     shared.amount.units,
-    repair_hours(served, catalog),
+    reimbursed_hours(served, catalog),
     routine,
     served.sum(job => hours_of(job)),
   )
@@ -327,18 +331,17 @@ proof fn due_is_within_charge(shared: SharedLabor, jobs: [Job], catalog: Catalog
 
   unfold due_for_shared(shared, jobs, catalog)
   served = served_by(shared, jobs)
-  prove 0 <= repair_hours(served, catalog) <= served.sum(job => hours_of(job))
+  prove 0 <= reimbursed_hours(served, catalog) <= served.sum(job => hours_of(job))
 }
 
-// Whether each job that counts as a repair, after the date of a covered one, has the dealer's
-// finding.
+// Whether each reimbursed job, after the date of a covered repair, has the dealer's finding.
 pub spec fn has_later_findings(invoices: [Invoice], catalog: Catalog) -> Bool {
   opaque
   every first in invoices {
     every later in invoices {
       if first.date < later.date and has_covered_repair(first, catalog) {
         every job in later.jobs {
-          job.caused_by_failure is not none or not is_repair(job, catalog)
+          job.caused_by_failure is not none or not is_reimbursed(job, catalog)
         }
       }
     }
@@ -359,7 +362,7 @@ pub spec fn writes_nothing_off(invoices: [Invoice], catalog: Catalog) -> Bool {
     every job in invoice.jobs {
       is_unknown = not job.parts.is_empty()
         and every part in job.parts { catalog.listing(part.number) == :unlisted }
-      is_repair(job, catalog)
+      is_reimbursed(job, catalog)
         or job.caused_by_failure == false
         or has_part(job, :routine, catalog)
         or is_unknown

@@ -37,7 +37,7 @@ spec fn jobs_of(sorted: [SortedJob]) -> [Job] { sorted.map(each => each.job) }
 // Whether each job has been put on the side where the rules have it.
 spec fn are_decided(sorted: [SortedJob], catalog: Catalog) -> Bool {
   every each in sorted {
-    each.is_reimbursed() == rules.is_repair(each.job, catalog)
+    each.is_reimbursed() == rules.is_reimbursed(each.job, catalog)
       and not rules.needs_split(each.job, catalog)
   }
 }
@@ -52,8 +52,8 @@ pub fn separate(invoice: Invoice, catalog: Catalog, is_later: Bool) -> Separatio
   // An invoice is never set aside without something to ask for.
   claim if result is :needs(needed) { not needed.is_empty() }
 
-  // Just the repairs are reimbursed: their labor, their listed parts and their side of shared
-  // labor.
+  // Just the jobs that were for the failure are reimbursed: their labor, their listed parts and
+  // their side of shared labor.
   claim if result is :separated(lines) {
     reimbursed(lines).units == rules.due_for_work(invoice, catalog)
   }
@@ -164,7 +164,7 @@ pub fn job_status(job: Job, catalog: Catalog, is_later: Bool) -> JobStatus {
     :no_finding => rules.needs_finding(job, catalog, is_later)
     :mixed => rules.needs_split(job, catalog) and not rules.needs_finding(job, catalog, is_later)
     :decided(category) => rules.is_decided(job, catalog, is_later)
-      and category.is_reimbursed == rules.is_repair(job, catalog)
+      and category.is_reimbursed == rules.is_reimbursed(job, catalog)
   }
 
   listings = job.parts.map(part => catalog.listing(part.number))
@@ -245,7 +245,7 @@ table part_category(listing: Listing, job: Category) -> Category {
 
 fn job_lines(job: Job, category: Category, catalog: Catalog) -> List<Line> {
   claim total(result) == charged(job)
-  claim if category.is_reimbursed == rules.is_repair(job, catalog)
+  claim if category.is_reimbursed == rules.is_reimbursed(job, catalog)
       and not rules.needs_split(job, catalog) {
     reimbursed(result).units == rules.due_for_job(job, catalog)
   }
@@ -293,7 +293,7 @@ fn share_labor(shared: SharedLabor, sorted: [SortedJob], catalog: ProofOnly<Cata
   if not may_be_on_both_sides(served) {
     is_reimbursed = served.any(each => each.is_reimbursed() == true)
     prove if is_decided {
-      is_reimbursed == jobs_of(served).any(job => rules.is_repair(job, catalog))
+      is_reimbursed == jobs_of(served).any(job => rules.is_reimbursed(job, catalog))
     }
 
     category: Category = if is_reimbursed { :covered } else { :other }
@@ -355,7 +355,7 @@ fn apportion(shared: SharedLabor, served: [SortedJob], catalog: ProofOnly<Catalo
   for at, each in served {
     invariant all_hours.units == jobs_of(served)[..at].sum(job => rules.hours_of(job))
     invariant if are_decided(served, catalog) {
-      reimbursed_hours.units == rules.repair_hours(jobs_of(served)[..at], catalog)
+      reimbursed_hours.units == rules.reimbursed_hours(jobs_of(served)[..at], catalog)
     }
 
     hours = try each.job.hours

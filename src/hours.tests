@@ -4,8 +4,8 @@ import time { Date }
 import ./examples {
   assessed, claim_with_jobs, example_claim, gearbox, outcome, owed, owed_in, printed,
 }
-import ./filing { Claim, Mistake }
-import ./meter { Hours, MeterChange, Reading }
+import ./filing { Mistake }
+import ./meter { Hours, MeterChange }
 import ./samples { change, date, on }
 import ./settlement { Settlement }
 

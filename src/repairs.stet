@@ -1,12 +1,15 @@
 // The library's way in: `assess` decides one claim under one program.
+part grounds, outcome
+
 import time { Date }
-import ./covered_repair { Prospect, first_repaired_on, prospect_of }
-import ./evidence { Evidence }
+import ./covered_repair { prospect_of }
 import ./filing { Claim, Goodwill, spells_each_payer_one_way }
+import ./gathering { bill_each, missing_facts }
+import ./hours { Judgment, hours_standing, judge, standing_by_review }
 import ./invoice { Invoice }
 import ./meter {
-  HoursAtFailure, MachineReading, MeterTenths, Reading, Span, Standing, all_agree, could_have_shown,
-  hours_at_failure, is_conflict_in, machine_readings,
+  MachineReading, MeterTenths, Standing, all_agree, could_have_shown, hours_at_failure,
+  is_conflict_in, machine_readings,
 }
 import ./program { Catalog, Program }
 import ./review { Review }
@@ -16,39 +19,6 @@ import ./settlement {
   Bill, Settlement, are_bills_for, borne_by, due, goodwill_of, has_each_payer_once, is_fair_share,
   is_in_proportion, is_listed, paid_by, paid_toward_work, settle, totals_agree, up_to,
 }
-import ./work { separate }
-
-pub data Assessment {
-  hours: HoursAtFailure?,  // By the readings that count. It's none until the failure has a date.
-  review: ReviewUse? = none,
-  outcome: Outcome,
-}
-
-// A review is used only if the claim would be referred without it.
-pub type ReviewUse = used(Review) | not_used(Review)
-
-pub type Outcome =
-  | approved(Settlement)
-  | needs_evidence(List<Evidence>)
-  | referred(Referral)  // The machine may or may not have been within its hours.
-  | declined(List<Ground>)
-
-pub data Referral {
-  if_within: IfWithin,
-  reading_from: Date?,  // A reading from this date or later may settle it.
-  // Whether the readings don't allow the hours that a review found.
-  are_hours_ruled_out: Bool = false,
-}
-
-// What a claim comes to if the machine was within the hour limit. Nothing is owed until that's
-// known.
-pub type IfWithin = at_stake(Settlement) | also_needed(List<Evidence>)
-
-pub type Ground =
-  | serial_not_covered
-  | too_old(last_day: Date)
-  | over_hour_limit
-  | no_covered_work  // The invoices have no covered repair.
 
 // Whether the claim has readings, and they allow these hours at the failure.
 spec fn may_have_run(filed: Claim, readings: [MachineReading], hours: MeterTenths) -> Bool {
@@ -99,46 +69,6 @@ spec fn is_alike(one: Outcome, other: Outcome) -> Bool {
   }
 }
 
-spec fn is_too_old(program: Program, filed: Claim) -> Bool {
-  program.month_limit is some(limit)
-    and filed.delivered_on is some(delivered_on)
-    and filed.failed_on is some(failed_on)
-    and not rules.is_within_months(delivered_on, failed_on, limit)
-}
-
-spec fn is_outside(program: Program, filed: Claim) -> Bool {
-  filed.serial is some(serial) and not program.covers_serial(serial)
-}
-
-// Whether it's to be declined whatever its hours.
-spec fn has_other_ground(program: Program, filed: Claim, catalog: Catalog) -> Bool {
-  is_outside(program, filed)
-    or is_too_old(program, filed)
-    or rules.lacks_covered_repair(filed.invoices, catalog)
-}
-
-spec fn has_all_facts(program: Program, filed: Claim) -> Bool {
-  filed.serial is not none
-    and filed.failed_on is not none
-    and (filed.delivered_on is not none or program.month_limit is none)
-    and filed.readings.size + filed.meter_changes.size > 0
-    and not filed.invoices.is_empty()
-    and every earlier in filed.goodwill { is_payer(earlier.payer, filed) }
-}
-
-spec fn is_payer(name: Str, filed: Claim) -> Bool {
-  any invoice in filed.invoices {
-    any payment in invoice.payments { payment.payer == name }
-  }
-}
-
-spec fn is_complete(program: Program, filed: Claim, catalog: Catalog) -> Bool {
-  opaque
-  has_all_facts(program, filed)
-    and not rules.needs_parts(filed.invoices, catalog)
-    and every invoice in filed.invoices { rules.has_all_evidence(invoice, filed.invoices, catalog) }
-}
-
 spec fn asks_just_if_missing(
   outcome: Outcome,
   program: Program,
@@ -146,7 +76,7 @@ spec fn asks_just_if_missing(
   catalog: Catalog,
 ) -> Bool {
   opaque
-  is_missing = not is_complete(program, filed, catalog)
+  is_missing = not rules.is_complete(program, filed, catalog)
   match outcome {
     :approved(_) => not is_missing
     :needs_evidence(needed) => is_missing and not needed.is_empty()
@@ -356,12 +286,12 @@ pub fn assess(program: Program, filed: Claim) -> Assessment {
   claim if succeeds and result.outcome is :approved(_) and program.month_limit is not none {
     filed.delivered_on is not none
       and filed.failed_on is not none
-      and not is_too_old(program, filed)
+      and not rules.is_too_old(program, filed)
   }
 
   // A claim is declined for its age if the failure came after the month limit, and only then.
   claim if succeeds {
-    is_too_old(program, filed)
+    rules.is_too_old(program, filed)
       == (result.outcome is :declined(grounds) and grounds.any(ground => ground is :too_old(_)))
   }
 
@@ -425,7 +355,7 @@ pub fn assess(program: Program, filed: Claim) -> Assessment {
     as_entered = machine_readings(filed.readings, filed.meter_changes)
     needs_review = filed.failed_on is some(failed_on)
       and hours_standing(hours_at_failure(as_entered, failed_on), program) == :unclear
-      and not has_other_ground(program, filed, Catalog(program.parts))
+      and not rules.has_other_ground(program, filed, Catalog(program.parts))
     is_referred = result.outcome is :referred(_)
     match result.review {
       none => filed.review is none and is_referred == needs_review
@@ -503,7 +433,8 @@ pub fn assess(program: Program, filed: Claim) -> Assessment {
   // No amount has a say in whether a claim is declined or referred.
   claim if succeeds {
     standing = final_standing(result, program)
-    is_declined = standing == :over or has_other_ground(program, filed, Catalog(program.parts))
+    is_declined =
+      standing == :over or rules.has_other_ground(program, filed, Catalog(program.parts))
     (result.outcome is :declined(_)) == is_declined
       and (result.outcome is :referred(_)) == (standing == :unclear and not is_declined)
   }
@@ -514,7 +445,7 @@ pub fn assess(program: Program, filed: Claim) -> Assessment {
   // A claim is declined for its serial number if that isn't in the program, and only then.
   claim if succeeds {
     (result.outcome is :declined(grounds) and grounds.has(:serial_not_covered))
-      == is_outside(program, filed)
+      == rules.is_outside(program, filed)
   }
 
   // Every claim gets an answer, unless the checks on the lists or on the entries find a mistake.
@@ -530,7 +461,7 @@ pub fn assess(program: Program, filed: Claim) -> Assessment {
   match take outcome {
     :referred(referral) => {
       prove filed.failed_on is not none
-      prove not has_other_ground(program, filed, catalog)
+      prove not rules.has_other_ground(program, filed, catalog)
       kept = judge(review.kept(filed.readings), filed)
       Assessment {
         hours: kept.hours,
@@ -589,76 +520,8 @@ pub proof fn rounding_only_raises_amounts(program: Program, filed: Claim) {
   }
 
   prove if Catalog(program.parts) returns catalog {
-    has_other_ground(program, filed, catalog) == has_other_ground(plain, filed, catalog)
-      and is_complete(program, filed, catalog) == is_complete(plain, filed, catalog)
-  }
-}
-
-// What some of a claim's readings say, together with its meter changes.
-data Judgment { hours: HoursAtFailure?, reading_from: Date? }
-
-fn judge(readings: [Reading], filed: Claim) -> Judgment {
-  on_machine = machine_readings(readings, filed.meter_changes)
-  failed_on = filed.failed_on else return Judgment { hours: none, reading_from: none }
-  hours = hours_at_failure(on_machine, failed_on)
-
-  // Until there's a reading from the failure or after it, only 24 hours a day bounds the range.
-  is_open = hours is :known(_, _) and on_machine.all(reading => reading.date < failed_on)
-  Judgment { hours, reading_from: if is_open { failed_on } else { none } }
-}
-
-// Decides the hours of a referred claim by its review. All else about it has been decided already.
-fn reconsider(
-  program: Program,
-  review: Review,
-  kept: Judgment,
-  take if_within: IfWithin,
-) -> Outcome {
-  claim match result {
-    :approved(settlement) =>
-      old if_within is :at_stake(at_stake) and identical(settlement, at_stake)
-    :needs_evidence(needed) => old if_within is :also_needed(also) and needed == also
-    :referred(referral) => identical(referral.if_within, old if_within)
-    :declined(grounds) => grounds == [:over_hour_limit]
-  }
-
-  claim if review.hours is none {
-    by_readings = hours_standing(kept.hours, program)
-    (result is :declined(_)) == (by_readings == :over)
-      and (result is :referred(_)) == (by_readings == :unclear)
-  }
-
-  claim if review.hours is some(found) {
-    is_allowed = kept.hours is some(:known(span, _)) and span.at_least <= found <= span.at_most
-    (result is :referred(_)) == not is_allowed
-      and (result is :declined(_)) == (is_allowed and found > program.hour_limit)
-  }
-
-  claim if result is :referred(referral) { referral.reading_from == kept.reading_from }
-
-  are_hours_ruled_out = review.is_ruled_out_by(kept.hours)
-  standing: Standing = if are_hours_ruled_out {
-    :unclear
-  } else if review.hours is some(found) {
-    Span { at_least: found, at_most: found }.standing(program.hour_limit)
-  } else {
-    hours_standing(kept.hours, program) else panic("it was referred, and a reading is left")
-  }
-
-  match standing {
-    :within => if_within.outcome()
-    :over => :declined([:over_hour_limit])
-    :unclear =>
-      :referred(Referral { if_within, reading_from: kept.reading_from, are_hours_ruled_out })
-  }
-}
-
-// Returns none if there's nothing to judge by yet.
-fn hours_standing(hours: HoursAtFailure?, program: Program) -> Standing? {
-  match try hours {
-    :no_readings => none
-    :conflicting(_, _) => :unclear
-    :known(span, _) => span.standing(program.hour_limit)
+    rules.has_other_ground(program, filed, catalog) == rules.has_other_ground(plain, filed, catalog)
+      and rules.is_complete(program, filed, catalog) == rules.is_complete(plain, filed, catalog)
   }
 }
 
@@ -671,8 +534,9 @@ fn decide(
 ) -> Outcome {
   claim asks_just_if_missing(result, program, filed, catalog)
   claim (result is :referred(_))
-    == (standing == :unclear and not has_other_ground(program, filed, catalog))
-  claim (result is :declined(_)) == (standing == :over or has_other_ground(program, filed, catalog))
+    == (standing == :unclear and not rules.has_other_ground(program, filed, catalog))
+  claim (result is :declined(_))
+    == (standing == :over or rules.has_other_ground(program, filed, catalog))
   claim if result is :referred(referral) {
     referral.reading_from == reading_from and not referral.are_hours_ruled_out
   }
@@ -709,12 +573,52 @@ fn decide(
     proof proven_outlays_agree(bills, filed.invoices, catalog)
     :at_stake(settle_under(program, bills, filed.goodwill))
   } else {
-    prove not is_complete(program, filed, catalog)
+    prove not rules.is_complete(program, filed, catalog)
     :also_needed(needed)
   }
 
   if standing == :unclear { return :referred(Referral { if_within, reading_from }) }
   if_within.outcome()
+}
+
+// Decides the hours of a referred claim by its review. All else about it has been decided already.
+fn reconsider(
+  program: Program,
+  review: Review,
+  kept: Judgment,
+  take if_within: IfWithin,
+) -> Outcome {
+  claim match result {
+    :approved(settlement) =>
+      old if_within is :at_stake(at_stake) and identical(settlement, at_stake)
+    :needs_evidence(needed) => old if_within is :also_needed(also) and needed == also
+    :referred(referral) => identical(referral.if_within, old if_within)
+    :declined(grounds) => grounds == [:over_hour_limit]
+  }
+
+  claim if review.hours is none {
+    by_readings = hours_standing(kept.hours, program)
+    (result is :declined(_)) == (by_readings == :over)
+      and (result is :referred(_)) == (by_readings == :unclear)
+  }
+
+  claim if review.hours is some(found) {
+    is_allowed = kept.hours is some(:known(span, _)) and span.at_least <= found <= span.at_most
+    (result is :referred(_)) == not is_allowed
+      and (result is :declined(_)) == (is_allowed and found > program.hour_limit)
+  }
+
+  claim if result is :referred(referral) { referral.reading_from == kept.reading_from }
+
+  match standing_by_review(review, kept, program) {
+    :within => if_within.outcome()
+    :over => :declined([:over_hour_limit])
+    :unclear => :referred(Referral {
+      if_within,
+      reading_from: kept.reading_from,
+      are_hours_ruled_out: review.is_ruled_out_by(kept.hours),
+    })
+  }
 }
 
 // What `settle_under` claims of the bills' proved payments holds of the invoices too.
@@ -797,113 +701,4 @@ fn settle_under(program: Program, take bills: List<Bill>, goodwill: [Goodwill]) 
 
   exact = settle(bills, goodwill, program.cap)
   if program.whole_dollars { round_up(exact, goodwill, program.cap) } else { exact }
-}
-
-fn IfWithin.outcome(take self) -> Outcome {
-  match take self {
-    :at_stake(settlement) => :approved(settlement)
-    :also_needed(needed) => :needs_evidence(needed)
-  }
-}
-
-// Returns the bills of the invoices that could be separated, and the evidence that any still needs.
-fn bill_each(invoices: [Invoice], catalog: Catalog) -> (List<Bill>, List<Evidence>) {
-  claim if result.1.is_empty() { are_bills_for(result.0, invoices, catalog) }
-  claim result.1.is_empty()
-    == invoices.all(invoice => rules.has_all_evidence(invoice, invoices, catalog))
-
-  repaired_on = first_repaired_on(invoices, catalog)
-  has_payers = invoices.any(invoice => not invoice.payments.is_empty())
-  var bills = List<Bill>(), needed = List<Evidence>()
-  for at, invoice in invoices {
-    invariant if needed.is_empty() { are_bills_for(bills, invoices[..at], catalog) }
-    invariant needed.is_empty()
-      == invoices[..at].all(each => rules.has_all_evidence(each, invoices, catalog))
-
-    is_later = repaired_on is some(first) and first < invoice.date
-    match separate(invoice, catalog, is_later) {
-      :separated(lines) => {
-        bill = Bill(invoice, lines)
-        proofs: List<Evidence> = if bill.eligible > 0 { missing_proofs(invoice) } else { [] }
-
-        // Whoever had the excess may be a payer on another invoice, and it comes off their share.
-        is_unplaced = bill.excess() > 0 and invoice.payments.is_empty() and has_payers
-        if is_unplaced and proofs.is_empty() { needed.push(:who_had_credit(invoice.number)) }
-        needed.append(proofs)
-        bills.push(bill)
-      }
-      :needs(evidence) => needed.append(evidence + missing_proofs(invoice))
-    }
-  }
-
-  (bills, needed)
-}
-
-fn grounds_to_decline(
-  program: Program,
-  filed: Claim,
-  standing: Standing?,
-  prospect: Prospect,
-) -> List<Ground> {
-  claim result.has(:serial_not_covered) == is_outside(program, filed)
-  claim result.any(ground => ground is :too_old(_)) == is_too_old(program, filed)
-  claim result.has(:over_hour_limit) == (standing == :over)
-  claim result.has(:no_covered_work) == (prospect is :ruled_out)
-  claim result.is_empty()
-    == not (is_outside(program, filed)
-      or is_too_old(program, filed)
-      or standing == :over
-      or prospect is :ruled_out)
-
-  var grounds = List<Ground>()
-  if filed.serial is some(serial) and not program.covers_serial(serial) {
-    grounds.push(:serial_not_covered)
-  }
-
-  if filed.delivered_on is some(delivered_on) and program.last_day(delivered_on) is some(last_day) {
-    if filed.failed_on is some(failed_on) and failed_on > last_day {
-      grounds.push(:too_old(last_day))
-    }
-  }
-
-  if standing == :over { grounds.push(:over_hour_limit) }
-  if prospect is :ruled_out { grounds.push(:no_covered_work) }
-  grounds
-}
-
-fn missing_facts(program: Program, filed: Claim, prospect: Prospect) -> List<Evidence> {
-  claim result.is_empty()
-    == (has_all_facts(program, filed)
-      and not (prospect is :lump_sums(parts) and not parts.is_empty()))
-
-  var needed = List<Evidence>()
-  if filed.serial is none { needed.push(:serial_number) }
-  if filed.failed_on is none { needed.push(:failure_date) }
-  if filed.delivered_on is none and program.month_limit is not none { needed.push(:delivery_date) }
-  if filed.readings.is_empty() and filed.meter_changes.is_empty() { needed.push(:meter_reading) }
-  if filed.invoices.is_empty() { needed.push(:repair_invoice) }
-  if prospect is :lump_sums(parts) { needed.extend(parts) }
-
-  // This is often a payer under another name, who'd be paid twice if the goodwill were ignored.
-  payers = Set.of(filed.payers())
-  for earlier in filed.goodwill {
-    if not payers.has(earlier.payer) { needed.push_unique(:goodwill_payer(earlier.payer)) }
-  }
-
-  needed
-}
-
-fn missing_proofs(invoice: Invoice) -> List<Evidence> {
-  claim result.is_empty() == rules.has_proofs(invoice)
-
-  if invoice.payments.is_empty() and invoice.total > 0 { return [:who_paid(invoice.number)] }
-
-  var needed = List<Evidence>()
-  for payment in invoice.payments {
-    if payment.proof is none {
-      needed.push_unique(:proof_of_payment(invoice.number, payment.payer))
-    }
-  }
-
-  needed
 }

@@ -1,16 +1,10 @@
 // What's due on the entries as they were made, for claims to hold the library to. None of this
 // runs, and it mustn't call the code that it judges, or one slip would change both.
 import time { Date }
+import ./filing { Claim }
 import ./invoice { Invoice, Job, SharedLabor }
 import ./money { Money }
-import ./program { Catalog, Listing }
-
-// The day that ends the limit is within it. If the last month is too short to have that day, all of
-// the month is.
-pub spec fn is_within_months(delivered_on: Date, failed_on: Date, limit: Int) -> Bool {
-  months = (failed_on.year - delivered_on.year) * 12 + failed_on.month - delivered_on.month
-  months < limit or (months == limit and failed_on.day <= delivered_on.day)
-}
+import ./program { Catalog, Listing, Program }
 
 pub spec fn charged(job: Job) -> Money { job.parts.sum(part => part.amount) + job.labor }
 
@@ -208,6 +202,53 @@ pub spec fn proven_outlay(payer: Str, invoice: Invoice, catalog: Catalog) -> Mon
   } else {
     0
   })
+}
+
+pub spec fn is_outside(program: Program, filed: Claim) -> Bool {
+  filed.serial is some(serial) and not program.covers_serial(serial)
+}
+
+// The day that ends the limit is within it. If the last month is too short to have that day, all of
+// the month is.
+spec fn is_within_months(delivered_on: Date, failed_on: Date, limit: Int) -> Bool {
+  months = (failed_on.year - delivered_on.year) * 12 + failed_on.month - delivered_on.month
+  months < limit or (months == limit and failed_on.day <= delivered_on.day)
+}
+
+pub spec fn is_too_old(program: Program, filed: Claim) -> Bool {
+  program.month_limit is some(limit)
+    and filed.delivered_on is some(delivered_on)
+    and filed.failed_on is some(failed_on)
+    and not is_within_months(delivered_on, failed_on, limit)
+}
+
+// Whether it's to be declined whatever its hours.
+pub spec fn has_other_ground(program: Program, filed: Claim, catalog: Catalog) -> Bool {
+  is_outside(program, filed)
+    or is_too_old(program, filed)
+    or lacks_covered_repair(filed.invoices, catalog)
+}
+
+pub spec fn has_all_facts(program: Program, filed: Claim) -> Bool {
+  filed.serial is not none
+    and filed.failed_on is not none
+    and (filed.delivered_on is not none or program.month_limit is none)
+    and filed.readings.size + filed.meter_changes.size > 0
+    and not filed.invoices.is_empty()
+    and every earlier in filed.goodwill { is_payer(earlier.payer, filed) }
+}
+
+spec fn is_payer(name: Str, filed: Claim) -> Bool {
+  any invoice in filed.invoices {
+    any payment in invoice.payments { payment.payer == name }
+  }
+}
+
+pub spec fn is_complete(program: Program, filed: Claim, catalog: Catalog) -> Bool {
+  opaque
+  has_all_facts(program, filed)
+    and not needs_parts(filed.invoices, catalog)
+    and every invoice in filed.invoices { has_all_evidence(invoice, filed.invoices, catalog) }
 }
 
 // Routine service has a routine part. Or it uses up supplies, as an oil change does, and neither a

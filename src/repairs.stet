@@ -4,19 +4,15 @@ part promises/hours, promises/money, promises/outcome
 
 import time { Date }
 import ./covered_repair { prospect_of }
-import ./filing { Claim, Goodwill, spells_each_payer_one_way }
+import ./filing { Claim, spells_each_payer_one_way }
 import ./gathering { bill_each, missing_facts }
 import ./hours { Judgment, hours_standing, judge, standing_by_review }
-import ./invoice { Invoice }
 import ./meter { Standing, hours_at_failure, machine_readings }
 import ./program { Catalog, Program }
 import ./review { Review }
-import ./rounding { cents_short, is_rounded_from, paid_with_proof, round_up }
+import ./rounding { is_rounded_from, proven_outlays_agree, settle_under }
 import ./rules
-import ./settlement {
-  Bill, Settlement, are_bills_for, borne_by, due, goodwill_of, has_each_payer_once, is_fair_share,
-  is_listed, paid_by, paid_toward_work, settle, totals_agree,
-}
+import ./settlement { has_each_payer_once, settle, totals_agree }
 
 // Fails if the program's lists, or the claim's entries, contradict each other.
 pub fn assess(program: Program, filed: Claim) -> Assessment {
@@ -236,86 +232,4 @@ fn reconsider(
       are_hours_ruled_out: review.is_ruled_out_by(kept.hours),
     })
   }
-}
-
-// What `settle_under` claims of the bills' proved payments holds of the invoices too.
-proof fn proven_outlays_agree(bills: [Bill], invoices: [Invoice], catalog: Catalog) {
-  require are_bills_for(bills, invoices, catalog)
-
-  claim every payer: Text {
-    bills.sum(bill => paid_with_proof(payer, bill.payments))
-      == invoices.sum(invoice => paid_with_proof(payer, invoice.payments))
-  }
-
-  claim every payer: Text {
-    invoices.sum(invoice => rules.proven_outlay(payer, invoice, catalog))
-      <= invoices.sum(invoice => paid_with_proof(payer, invoice.payments))
-  }
-}
-
-fn settle_under(program: Program, take bills: List<Bill>, goodwill: [Goodwill]) -> Settlement {
-  spec list = result.reimbursements
-  spec all_owed = list.sum(each => each.owed)
-  spec all_due = list.sum(each => due(each))
-  spec before = settle(old bills, goodwill, program.cap)
-
-  claim is_rounded_from(result, before)
-  claim all_owed - result.rounded_up == before.reimbursements.sum(each => each.owed)
-  claim result.payable == before.payable
-  claim if result.rounded_up == 0 { identical(result, before) }
-  claim result.bills == old bills and has_each_payer_once(list)
-
-  // Rounding keeps what `settle` claims of each payer.
-  claim every each in list {
-    outlay = (old bills).sum(bill => paid_by(each.payer, bill.payments))
-    0 <= each.owed <= max(outlay - each.goodwill, 0)
-      and each.paid == outlay
-      and each.goodwill == goodwill_of(each.payer, old bills, goodwill)
-  }
-
-  claim every each in list {
-    each.share <= (old bills).sum(bill => paid_toward_work(each.payer, bill))
-  }
-
-  claim every each in list {
-    each.owed <= due(each)
-      or each.owed + each.goodwill
-        <= (old bills).sum(bill => paid_with_proof(each.payer, bill.payments))
-  }
-
-  claim every each in list { is_fair_share(each, result.bills, result.payable) }
-  claim if result.over_cap == 0 {
-    every each in list {
-      each.share.units >= result.bills.sum(bill => borne_by(each.payer, bill))
-    }
-  }
-
-  claim every bill in result.bills {
-    every payment in bill.payments { is_listed(payment.payer, list) }
-  }
-
-  claim list.sum(each => each.share) == before.reimbursements.sum(each => each.share)
-  claim if result.rounded_up != 0 {
-    program.whole_dollars
-      and result.cut == 0
-      and all_owed == all_due + result.rounded_up
-      and every each in list { due(each) <= each.owed < due(each) + 1 }
-  }
-
-  spec spent = all_owed
-    + (old bills).sum(bill => bill.goodwill_credit)
-    + goodwill.sum(earlier => earlier.amount)
-  claim if program.cap is some(cap) { all_owed == 0 or spent <= cap }
-  claim if program.whole_dollars {
-    every each in list {
-      short = cents_short(each.owed)
-      outlay = (old bills).sum(bill => paid_with_proof(each.payer, bill.payments))
-      short == 0
-        or (each.owed + each.goodwill).units + short > outlay.units
-        or (program.cap is some(cap) and spent.units + short > cap.units)
-    }
-  }
-
-  exact = settle(bills, goodwill, program.cap)
-  if program.whole_dollars { round_up(exact, goodwill, program.cap) } else { exact }
 }

@@ -1,8 +1,6 @@
 // Whole dollars. Each case is under the example program, with `whole_dollars` added.
 import ./examples { claim_with, example_claim, example_program, outcome, printed, service, settled }
 import ./filing { Claim }
-import ./invoice { Invoice }
-import ./program { Program }
 import ./review { Review }
 import ./samples { complete_claim, gearbox_program, invoice_for, job, on, payment }
 

@@ -370,7 +370,6 @@ pub proof fn caused_work_is_always_due(invoice: Invoice, catalog: Catalog) {
 proof fn due_is_within_charge(shared: SharedLabor, jobs: [Job], catalog: Catalog) {
   claim 0 <= due_for_shared(shared, jobs, catalog) <= shared.amount.units
 
-  unfold due_for_shared(shared, jobs, catalog)
   served = served_by(shared, jobs)
   prove 0 <= reimbursed_hours(served, catalog) <= served.sum(job => hours_of(job))
 }

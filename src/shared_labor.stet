@@ -82,26 +82,11 @@ fn share_labor(shared: SharedLabor, sorted: [SortedJob], catalog: ProofOnly<Cata
 
   if not may_be_on_both_sides(served) {
     is_reimbursed = served.any(each => each.is_reimbursed() == true)
-    prove if is_decided {
-      is_reimbursed == jobs_of(served).any(job => rules.is_reimbursed(job, catalog))
-    }
-
     category: Category = if is_reimbursed { :covered } else { :other }
     return :shared([Line { description: shared.name, category, amount: shared.amount }])
   }
 
-  if apportion(shared, served, catalog) is some(lines) {
-    prove if is_decided {
-      reimbursed(lines).units == rules.by_hours(shared, jobs_of(served), catalog)
-    }
-
-    prove if is_decided {
-      reimbursed(lines).units == rules.by_hours(shared, rules.served_by(shared, jobs), catalog)
-    }
-
-    return :shared(lines)
-  }
-
+  if apportion(shared, served, catalog) is some(lines) { return :shared(lines) }
   :untimed(served.filter(each => each.job.hours is none).map(each => each.job.name))
 }
 

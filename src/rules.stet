@@ -6,6 +6,8 @@ import ./invoice { Invoice, Job, SharedLabor }
 import ./money { Money }
 import ./program { Catalog, Listing, Program }
 
+// One job
+
 pub spec fn charged(job: Job) -> Money { job.parts.sum(part => part.amount) + job.labor }
 
 pub spec fn has_part(job: Job, listing: Listing, catalog: Catalog) -> Bool {
@@ -41,6 +43,8 @@ pub spec fn needs_split(job: Job, catalog: Catalog) -> Bool {
 pub spec fn is_decided(job: Job, catalog: Catalog, is_later: Bool) -> Bool {
   not needs_finding(job, catalog, is_later) and not needs_split(job, catalog)
 }
+
+// Covered repairs
 
 pub spec fn has_covered_repair(invoice: Invoice, catalog: Catalog) -> Bool {
   any job in invoice.jobs {
@@ -86,6 +90,8 @@ pub spec fn lacks_covered_repair(invoices: [Invoice], catalog: Catalog) -> Bool 
     and not any_may_list_covered_repair(invoices, catalog)
     and not has_lump_sum(invoices)
 }
+
+// What's due for parts and labor
 
 // A reimbursed job's labor and listed parts, in cents.
 pub spec fn due_for_job(job: Job, catalog: Catalog) -> Int {
@@ -158,6 +164,8 @@ pub spec fn charges(invoice: Invoice) -> Int {
     + invoice.shared_labor.sum(shared => shared.amount).units
 }
 
+// An invoice's price, credit and payments
+
 // The reimbursed work's part of the price, in cents. The price has the tax and the discount in it,
 // and is what the customer would have been asked for without a goodwill credit.
 pub spec fn eligible(invoice: Invoice, catalog: Catalog) -> Int {
@@ -203,6 +211,8 @@ pub spec fn proven_outlay(payer: Str, invoice: Invoice, catalog: Catalog) -> Mon
     0
   })
 }
+
+// The claim as a whole
 
 pub spec fn is_outside(program: Program, filed: Claim) -> Bool {
   filed.serial is some(serial) and not program.covers_serial(serial)
@@ -251,6 +261,8 @@ pub spec fn is_complete(program: Program, filed: Claim, catalog: Catalog) -> Boo
     and every invoice in filed.invoices { has_all_evidence(invoice, filed.invoices, catalog) }
 }
 
+// The harm that the rules above must never do
+
 // Routine service has a routine part. Or it uses up supplies, as an oil change does, and neither a
 // covered part nor the dealer's finding ties it to the failure.
 spec fn is_routine(job: Job, catalog: Catalog) -> Bool {
@@ -277,7 +289,6 @@ pub spec fn all_but_routine(invoice: Invoice, catalog: Catalog) -> Int {
     })
 }
 
-// This holds the rules above to the harm that they must never do.
 pub proof fn routine_is_never_due(invoice: Invoice, catalog: Catalog) {
   require every job in invoice.jobs { not needs_split(job, catalog) }
 

@@ -7,39 +7,42 @@ import ./program { Catalog }
 import ./rules
 import ./work { job_status }
 
-// Whether a claim could have a covered repair, once all its evidence is in.
-pub type Prospect =
-  | open  // One is listed, or the dealer's invoice, copy or split may list one.
-  | lump_sums(List<Evidence>)  // Only a job with no parts could be one, so each is asked about.
-  | ruled_out
+// Whether an invoice could have a covered repair, once all its evidence is in. A claim goes by the
+// best prospect among its invoices.
+type Prospect =
+  | listed     // It lists one, or may once it's itemized or split. The claim goes on.
+  | lump_sum   // Only a job with no parts could be one. See `missing_parts`.
+  | ruled_out  // No evidence could show one. See `is_repair_ruled_out`.
 
-pub fn prospect_of(invoices: [Invoice], catalog: Catalog) -> Prospect {
-  claim (result is :ruled_out) == rules.lacks_covered_repair(invoices, catalog)
-  claim (result is :lump_sums(_)) == rules.needs_parts(invoices, catalog)
-  claim if result is :lump_sums(needed) { not needed.is_empty() }
-
-  // Beside a covered repair, a job with no parts is only a tow or the like, so nothing is asked.
-  if invoices.is_empty() or invoices.any(invoice => may_list_covered_repair(invoice, catalog)) {
-    return :open
-  }
-
-  needed = invoices.flat_map(invoice => {
-    lump_sums = invoice.jobs.filter(job => may_be_lump_sum(job))
-    lump_sums.map(job => Evidence.parts_used(invoice.number, job.name))
-  })
-
-  if needed.is_empty() { :ruled_out } else { :lump_sums(needed) }
-}
-
-// Whether it has a covered repair, or one could turn up when the dealer itemizes it or splits a
-// job.
-fn may_list_covered_repair(invoice: Invoice, catalog: Catalog) -> Bool {
-  claim result == rules.may_list_covered_repair(invoice, catalog)
+fn prospect_of(invoice: Invoice, catalog: Catalog) -> Prospect {
+  claim (result == :listed) == rules.may_list_covered_repair(invoice, catalog)
 
   // A split may undo the dealer's "no". Being later doesn't matter to a job that has its finding.
-  invoice.jobs.is_empty() or invoice.jobs.any(job => {
+  is_listed = invoice.jobs.is_empty() or invoice.jobs.any(job => {
     has_covered_part(job, catalog)
       and (job.caused_by_failure != false or job_status(job, catalog, is_later: false) == :mixed)
+  })
+
+  if is_listed { return :listed }
+  if invoice.jobs.any(job => may_be_lump_sum(job)) { :lump_sum } else { :ruled_out }
+}
+
+// Whether the claim is to be declined. One with no invoice yet is asked for it instead.
+pub fn is_repair_ruled_out(invoices: [Invoice], catalog: Catalog) -> Bool {
+  claim result == rules.lacks_covered_repair(invoices, catalog)
+
+  not invoices.is_empty() and invoices.all(invoice => prospect_of(invoice, catalog) == :ruled_out)
+}
+
+// Beside a covered repair, a job with no parts is only a tow or the like, so nothing is asked.
+pub fn missing_parts(invoices: [Invoice], catalog: Catalog) -> List<Evidence> {
+  claim result.is_empty() == not rules.needs_parts(invoices, catalog)
+
+  if invoices.any(invoice => prospect_of(invoice, catalog) == :listed) { return [] }
+
+  invoices.flat_map(invoice => {
+    lump_sums = invoice.jobs.filter(job => may_be_lump_sum(job))
+    lump_sums.map(job => Evidence.parts_used(invoice.number, job.name))
   })
 }
 

@@ -6,7 +6,7 @@ import ./meter { Reading }
 import ./samples { date, gearbox_catalog, invoice_for, job_with, on }
 
 fn may_be_covered(parts: Str, finding: Bool?) -> Bool {
-  prospect_of([invoice_for([job_with(parts, finding)])], gearbox_catalog()) != :ruled_out
+  prospect_of(invoice_for([job_with(parts, finding)]), gearbox_catalog()) == :listed
 }
 
 test may_be_covered {

@@ -1,5 +1,5 @@
 // Gathers a claim's bills, and lists the evidence that it still lacks.
-import ./covered_repair { Prospect, first_repaired_on }
+import ./covered_repair { first_repaired_on, missing_parts }
 import ./evidence { Evidence }
 import ./filing { Claim }
 import ./invoice { Invoice }
@@ -8,10 +8,8 @@ import ./rules
 import ./settlement { Bill, are_bills_for }
 import ./work { separate }
 
-pub fn missing_facts(program: Program, filed: Claim, prospect: Prospect) -> List<Evidence> {
-  claim result.is_empty()
-    == (rules.has_all_facts(program, filed)
-      and not (prospect is :lump_sums(parts) and not parts.is_empty()))
+pub fn missing_facts(program: Program, catalog: Catalog, filed: Claim) -> List<Evidence> {
+  claim result.is_empty() == rules.has_all_facts(program, filed, catalog)
 
   var needed = List<Evidence>()
   if filed.serial is none { needed.push(:serial_number) }
@@ -19,7 +17,7 @@ pub fn missing_facts(program: Program, filed: Claim, prospect: Prospect) -> List
   if filed.delivered_on is none and program.month_limit is not none { needed.push(:delivery_date) }
   if filed.readings.is_empty() and filed.meter_changes.is_empty() { needed.push(:meter_reading) }
   if filed.invoices.is_empty() { needed.push(:repair_invoice) }
-  if prospect is :lump_sums(parts) { needed.extend(parts) }
+  needed.append(missing_parts(filed.invoices, catalog))
 
   // This is often a payer under another name, who'd be paid twice if the goodwill were ignored.
   payers = Set.of(filed.payers())

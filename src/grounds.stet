@@ -1,27 +1,24 @@
 // The sure grounds to decline a claim, in the order that they're given.
 part of repairs
 
-import ./covered_repair { Prospect }
+import ./covered_repair { is_repair_ruled_out }
 import ./filing { Claim }
 import ./meter { Standing }
-import ./program { Program }
+import ./program { Catalog, Program }
 import ./rules
 
 fn grounds_to_decline(
   program: Program,
+  catalog: Catalog,
   filed: Claim,
   standing: Standing?,
-  prospect: Prospect,
 ) -> List<Ground> {
   claim result.has(:serial_not_covered) == rules.is_outside(program, filed)
   claim result.any(ground => ground is :too_old(_)) == rules.is_too_old(program, filed)
   claim result.has(:over_hour_limit) == (standing == :over)
-  claim result.has(:no_covered_work) == (prospect is :ruled_out)
+  claim result.has(:no_covered_work) == rules.lacks_covered_repair(filed.invoices, catalog)
   claim result.is_empty()
-    == not (rules.is_outside(program, filed)
-      or rules.is_too_old(program, filed)
-      or standing == :over
-      or prospect is :ruled_out)
+    == (standing != :over and not rules.has_other_ground(program, filed, catalog))
 
   var grounds = List<Ground>()
   if filed.serial is some(serial) and not program.covers_serial(serial) {
@@ -35,6 +32,6 @@ fn grounds_to_decline(
   }
 
   if standing == :over { grounds.push(:over_hour_limit) }
-  if prospect is :ruled_out { grounds.push(:no_covered_work) }
+  if is_repair_ruled_out(filed.invoices, catalog) { grounds.push(:no_covered_work) }
   grounds
 }

@@ -3,7 +3,6 @@ part grounds, outcome
 part promises/hours, promises/money, promises/outcome
 
 import time { Date }
-import ./covered_repair { prospect_of }
 import ./filing { Claim, spells_each_payer_one_way }
 import ./gathering { bill_each, missing_facts }
 import ./hours { Judgment, hours_standing, judge, standing_by_review }
@@ -164,6 +163,11 @@ fn decide(
   claim if amounts(result) is some(settlement) { has_each_payer_once(settlement.reimbursements) }
   claim if amounts(result) is not none {
     any invoice in filed.invoices { rules.has_covered_repair(invoice, catalog) }
+  } by {
+    // The proof is found without this, but only by the longer search.
+    prove rules.any_may_list_covered_repair(filed.invoices, catalog)
+    unfold rules.any_may_list_covered_repair(filed.invoices, catalog)
+    rules.repair_is_never_assumed(filed.invoices, catalog)
   }
 
   claim if amounts(result) is not none { rules.has_later_findings(filed.invoices, catalog) } by {
@@ -175,12 +179,11 @@ fn decide(
   }
 
   // Nobody is sent looking for papers, or made to wait for a review, that can't help them.
-  prospect = prospect_of(filed.invoices, catalog)
-  grounds = grounds_to_decline(program, filed, standing, prospect)
+  grounds = grounds_to_decline(program, catalog, filed, standing)
   if not grounds.is_empty() { return :declined(grounds) }
 
   (bills, for_invoices) = bill_each(filed.invoices, catalog)
-  needed = missing_facts(program, filed, prospect) + for_invoices
+  needed = missing_facts(program, catalog, filed) + for_invoices
   if_within: IfWithin = if needed.is_empty() {
     proof totals_agree(bills, filed.invoices, catalog)
     proof proven_outlays_agree(bills, filed.invoices, catalog)

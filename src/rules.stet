@@ -74,7 +74,7 @@ spec fn has_lump_sum(invoices: [Invoice]) -> Bool {
   }
 }
 
-spec fn any_may_list_covered_repair(invoices: [Invoice], catalog: Catalog) -> Bool {
+pub spec fn any_may_list_covered_repair(invoices: [Invoice], catalog: Catalog) -> Bool {
   opaque
   any invoice in invoices { may_list_covered_repair(invoice, catalog) }
 }
@@ -239,12 +239,13 @@ pub spec fn has_other_ground(program: Program, filed: Claim, catalog: Catalog) -
     or lacks_covered_repair(filed.invoices, catalog)
 }
 
-pub spec fn has_all_facts(program: Program, filed: Claim) -> Bool {
+pub spec fn has_all_facts(program: Program, filed: Claim, catalog: Catalog) -> Bool {
   filed.serial is not none
     and filed.failed_on is not none
     and (filed.delivered_on is not none or program.month_limit is none)
     and filed.readings.size + filed.meter_changes.size > 0
     and not filed.invoices.is_empty()
+    and not needs_parts(filed.invoices, catalog)
     and every earlier in filed.goodwill { is_payer(earlier.payer, filed) }
 }
 
@@ -256,8 +257,7 @@ spec fn is_payer(name: Str, filed: Claim) -> Bool {
 
 pub spec fn is_complete(program: Program, filed: Claim, catalog: Catalog) -> Bool {
   opaque
-  has_all_facts(program, filed)
-    and not needs_parts(filed.invoices, catalog)
+  has_all_facts(program, filed, catalog)
     and every invoice in filed.invoices { has_all_evidence(invoice, filed.invoices, catalog) }
 }
 
@@ -383,6 +383,15 @@ proof fn due_is_within_charge(shared: SharedLabor, jobs: [Job], catalog: Catalog
 
   served = served_by(shared, jobs)
   prove 0 <= reimbursed_hours(served, catalog) <= served.sum(job => hours_of(job))
+}
+
+// Once its evidence is in, an invoice that may list a covered repair does have one.
+pub proof fn repair_is_never_assumed(invoices: [Invoice], catalog: Catalog) {
+  require every invoice in invoices { has_all_evidence(invoice, invoices, catalog) }
+
+  claim every invoice in invoices {
+    may_list_covered_repair(invoice, catalog) == has_covered_repair(invoice, catalog)
+  }
 }
 
 // Whether each reimbursed job, after the date of a covered repair, has the dealer's finding.

@@ -4,7 +4,7 @@ import time { Date }
 import ./filing { Claim }
 import ./meter { Hours, MeterChange, MeterTenths, Reading }
 import ./program { Program }
-import ./repairs { Assessment, assess }
+import ./repairs { assess }
 import ./review { Review }
 import ./samples { complete_claim, date, gearbox_program }
 
@@ -129,12 +129,10 @@ fn model(filed: Claim) -> Answer? {
   model_answer(left, review.hours?.units, true)
 }
 
-fn assessed(filed: Claim) -> Assessment {
-  assess(Program { ..gearbox_program(), hour_limit: tenths(limit) }, filed)
-}
+fn terms() -> Program { Program { ..gearbox_program(), hour_limit: tenths(limit) } }
 
 fn answer(filed: Claim) -> Answer? {
-  assessment = assessed(filed) catch _ { return none }
+  assessment = assess(terms(), filed) catch _ { return none }
   Answer {
     range: if assessment.hours is some(:known(span, _)) {
       (span.at_least.units, span.at_most.units)
@@ -158,8 +156,8 @@ test "the range, the verdict on hours and the use of a review are the model's" (
 
 test "a review changes nothing but what a referral comes to" (history: History) {
   filed = history.filed()
-  after = assessed(filed) catch _ { return }
-  before = assessed(Claim { ..filed, review: none })
+  after = assess(terms(), filed) catch _ { return }
+  before = assess(terms(), Claim { ..filed, review: none })
   :referred(referral) = before.outcome else {
     expect after.hours == before.hours and after.outcome == before.outcome
     return

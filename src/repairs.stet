@@ -185,6 +185,8 @@ fn decide(
   (bills, for_invoices) = bill_each(filed.invoices, catalog)
   needed = missing_facts(program, catalog, filed) + for_invoices
   if_within: IfWithin = if needed.is_empty() {
+    // The proof is found without this step, but only by the longer search.
+    prove rules.is_complete(program, filed, catalog)
     proof totals_agree(bills, filed.invoices, catalog)
     proof proven_outlays_agree(bills, filed.invoices, catalog)
     :at_stake(settle_under(program, bills, filed.goodwill))
